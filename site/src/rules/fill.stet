@@ -1,0 +1,121 @@
+// One bottle's part in a week: which of its doses are in the box, and what it still holds.
+import json { Json }
+import ./calendar { Boundary, Compartment, compartment_count }
+import ./tablets { Count, Dose, Halves }
+
+pub data Cell is Json { dose: Dose, is_placed: Bool = false }
+
+pub fn amount_placed(cell: Cell) -> Dose {
+  if cell.is_placed { cell.dose } else { 0 }
+}
+
+fn amount_owed(cell: Cell) -> Dose {
+  if cell.is_placed { 0 } else { cell.dose }
+}
+
+// A dose is `lit` if it can be placed now, and `short` if the bottle runs out first. It's `missed`
+// if its time passed before it was placed.
+pub type Status = no_dose | placed | lit | short | missed
+
+// The compartments before `passed` are history, so nothing goes into them or comes back out.
+// `corrected` is the sum of the differences that recounts have found.
+pub type Fill {
+  pub readonly cells: List<Cell>,
+  pub readonly passed: Boundary = 0,
+  pub readonly starting: Halves,
+  pub readonly refilled: Halves = 0,
+  pub readonly corrected: Int = 0,
+  pub readonly left: Halves,
+} where cells.size == compartment_count
+  // No tablet appears or goes missing.
+  claim @cells.sum(amount_placed) + @left == @starting + @refilled + @corrected
+  // A dose is only ever in the box if the bottle can still cover every earlier one.
+  claim every at in @passed..compartment_count {
+    if @cells[at].is_placed { owed_through(@cells, @passed, at) <= @left }
+  }
+
+pub Fill is Json
+
+fn owed_through(cells: [Cell], first: Int, last: Int) -> Int {
+  cells[first..last + 1].sum(amount_owed)
+}
+
+pub fn Fill.new(doses: [Dose], count: Halves) -> Fill {
+  require doses.size == compartment_count
+  claim result.starting == count and result.left == count
+  claim every at in 0..compartment_count { result.cells[at] == Cell { dose: doses[at] } }
+
+  Fill { cells: doses.map(dose => Cell { dose }), starting: count, left: count }
+}
+
+pub fn Fill.placed(self) -> Int { @cells.sum(amount_placed) }
+
+pub fn Fill.status(self, at: Compartment) -> Status {
+  if @cells[at].dose == 0 { return :no_dose }
+  if @cells[at].is_placed { return :placed }
+  if at < @passed { return :missed }
+  if owed_through(@cells, @passed, at) <= @left { :lit } else { :short }
+}
+
+pub fn Fill.compartments(self, wanted: Status) -> List<Compartment> {
+  claim every at in 0..compartment_count { result.has(at) == (@status(at) == wanted) }
+
+  var found = List<Compartment>()
+  for at in 0..compartment_count {
+    if @status(at) == wanted { found.push(at) }
+  }
+
+  found
+}
+
+// How much more the bottle needs to finish the week.
+pub fn Fill.shortfall(self) -> Halves { max(0, @cells[@passed..].sum(amount_owed) - @left) }
+
+// Once the bottle has run out, it fills nothing later, even a smaller dose that would fit.
+pub proof fn earliest_doses_come_first(fill: Fill, earlier: Compartment, later: Compartment) {
+  require earlier < later and fill.status(earlier) == :short
+  claim fill.status(later) is :short | :no_dose
+}
+
+// Moves a whole dose from the bottle to the box, if its compartment is lit.
+pub fn Fill.place(edit self, at: Compartment) {
+  claim if old @status(at) == :lit {
+    @status(at) == :placed and @left == old @left - @cells[at].dose
+  } else {
+    identical(self, old self)
+  }
+
+  // So the lit compartments can be filled in any order.
+  claim every other in 0..compartment_count {
+    other == at or @status(other) == (old self).status(other)
+  }
+
+  if @status(at) != :lit { return }
+  @left -= @cells[at].dose
+  @cells[at].is_placed = true
+}
+
+// Undoes `place`, unless that dose's time has passed.
+pub fn Fill.take_back(edit self, at: Compartment) {
+  claim if old @status(at) == :placed and at >= @passed {
+    @status(at) == :lit and @left == old @left + @cells[at].dose
+  } else {
+    identical(self, old self)
+  }
+
+  if @status(at) != :placed or at < @passed { return }
+  @left += @cells[at].dose
+  @cells[at].is_placed = false
+}
+
+pub fn Fill.pass_to(edit self, now: Boundary) { @passed = max(@passed, now) }
+
+pub fn Fill.refill(edit self, added: Count) {
+  claim @left == old @left + added and @cells == old @cells
+
+  // The shortfall is just what it takes to close every gap, and half a tablet less won't do.
+  claim (added >= old @shortfall()) == every at in 0..compartment_count { @status(at) != :short }
+
+  @refilled += added
+  @left += added
+}

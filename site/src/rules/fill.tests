@@ -1,0 +1,59 @@
+// The doses go in the first compartments, and the rest of the week has none.
+fn fill_of(doses: [Dose], count: Halves) -> Fill {
+  Fill(List.filled_by(compartment_count, at => doses.get(at) else 0), count)
+}
+
+fn statuses(fill: Fill, count: Size) -> List<Status> {
+  List.filled_by(count, at => fill.status(at))
+}
+
+test "a short bottle gives no part of a dose, and doesn't skip to a smaller one" {
+  fill = fill_of([4, 0, 4, 1], 7)
+  expect statuses(fill, 4) == [:lit, :no_dose, :short, :short]
+  expect fill.shortfall() == 2
+}
+
+test "a bottle with exactly enough ends up empty" {
+  var fill = fill_of([3, 1, 3], 7)
+  for at in [2, 0, 1] { fill.place(at) }
+  expect (fill.placed(), fill.left, fill.shortfall()) == (7, 0, 0)
+}
+
+test "placing or taking back twice moves the tablets once" {
+  var fill = fill_of([3, 3], 10)
+  for _ in 0..2 { fill.place(1) }
+  expect fill.left == 7
+  for _ in 0..2 { fill.take_back(1) }
+  expect fill == fill_of([3, 3], 10)
+}
+
+test "a late refill lights only the doses that are still ahead" {
+  var fill = fill_of([2, 2, 2, 2], 2)
+  fill.place(0)
+  fill.pass_to(2)
+  expect fill.shortfall() == 4
+  fill.refill(2)
+  fill.take_back(0)
+  expect statuses(fill, 4) == [:placed, :missed, :lit, :short]
+}
+
+type SmallDose = Int where 0 <= it <= 5
+
+test "any order of filling ends as dealing from the first dose would" (
+  doses: List<SmallDose>,
+  count: u8,
+  taps: List<Compartment>,
+) {
+  var fill = fill_of(doses.map(dose => Dose(dose)), count)
+  for at in taps { fill.place(at) }
+  for at in fill.compartments(:lit) { fill.place(at) }
+
+  var left = Int(count), has_run_out = false
+  for cell in fill.cells {
+    if cell.dose > left { has_run_out = true }
+    if not has_run_out { left -= cell.dose }
+    expect cell.is_placed == (cell.dose > 0 and not has_run_out)
+  }
+
+  expect fill.left == left
+}
