@@ -21,6 +21,8 @@ pub const compartment_count = days_in_week * times_in_day
 // Compartments are numbered in the order that they're taken, from the first day's morning.
 pub type Compartment = Int where 0 <= it < compartment_count
 
+pub const all_compartments = List.filled_by(compartment_count, at => Compartment(at))
+
 // A point in the week, as the number of compartments that come before it.
 pub type Boundary = Int where 0 <= it <= compartment_count
 

@@ -60,12 +60,7 @@ pub fn Fill.status(self, at: Compartment) -> Status {
 pub fn Fill.compartments(self, wanted: Status) -> List<Compartment> {
   claim every at in 0..compartment_count { result.has(at) == (@status(at) == wanted) }
 
-  var found = List<Compartment>()
-  for at in 0..compartment_count {
-    if @status(at) == wanted { found.push(at) }
-  }
-
-  found
+  calendar.all_compartments.filter(at => @status(at) == wanted)
 }
 
 // How much more the bottle needs to finish the week.
@@ -118,4 +113,53 @@ pub fn Fill.refill(edit self, added: Count) {
 
   @refilled += added
   @left += added
+}
+
+// Takes the person's word for what the bottle holds. If that's too little for an earlier dose
+// that's still waiting, the latest doses come back out of the box, so that the earliest are the
+// ones filled.
+pub fn Fill.recount(edit self, counted: Count) {
+  claim @placed() + @left == old @placed() + counted
+  claim every at in 0..compartment_count { @cells[at].dose == (old @cells)[at].dose }
+
+  // Until the bottle has been used, a recount is simply a better starting count.
+  if @placed() == 0 and @refilled == 0 {
+    (@starting, @corrected) = (counted, 0)
+  } else {
+    @corrected += counted - @left
+  }
+
+  @left = counted
+  for at in reverse @passed..compartment_count {
+    if owed_through(@cells, @passed, at) <= @left { break }
+    @left += amount_placed(@cells[at])
+    @cells[at].is_placed = false
+  }
+}
+
+// Follows changed directions. From the first dose that differs, what was placed goes back in the
+// bottle, to be filled afresh.
+pub fn Fill.redirect(edit self, doses: [Dose]) {
+  require doses.size == compartment_count
+  claim @placed() + @left == old @placed() + old @left and @passed == old @passed
+  claim every at in @passed..compartment_count { @cells[at].dose == doses[at] }
+
+  var first_change = @passed
+  while first_change < compartment_count and @cells[first_change].dose == doses[first_change] {
+    first_change += 1
+  }
+
+  for at in first_change..compartment_count {
+    invariant @cells[..first_change] == (old @cells)[..first_change] and @left >= old @left
+    invariant @cells.sum(amount_placed) + @left == old @placed() + old @left
+    invariant every done in first_change..at { @cells[done] == Cell { dose: doses[done] } }
+
+    @left += amount_placed(@cells[at])
+    @cells[at] = Cell { dose: doses[at] }
+  }
+}
+
+// The compartments that someone has to empty of these tablets, for the box to match `after`.
+pub fn Fill.emptied_by(self, after: Fill) -> List<Compartment> {
+  calendar.all_compartments.filter(at => @status(at) == :placed and after.status(at) != :placed)
 }

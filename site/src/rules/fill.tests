@@ -57,3 +57,28 @@ test "any order of filling ends as dealing from the first dose would" (
 
   expect fill.left == left
 }
+
+test "a recount before filling replaces the starting count" {
+  var fill = fill_of([2, 2], 10)
+  fill.recount(3)
+  expect fill == fill_of([2, 2], 3)
+}
+
+test "a bottle that's found short takes back its latest doses for the earlier ones" {
+  var before = fill_of([2, 2, 2, 2], 20)
+  for at in [0, 2, 3] { before.place(at) }
+  var after = copy before
+  after.recount(1)
+  expect statuses(after, 4) == [:placed, :lit, :placed, :short]
+  expect before.emptied_by(after) == [3]
+  expect (after.starting, after.corrected, after.left) == (20, -13, 3)
+}
+
+test "new directions keep what's past, and what comes before the first change" {
+  var fill = fill_of([2, 2, 2, 2], 8)
+  for at in 0..4 { fill.place(at) }
+  fill.pass_to(1)
+  fill.redirect(fill_of([1, 2, 3, 2], 0).cells.map(cell => cell.dose))
+  expect statuses(fill, 4) == [:placed, :placed, :lit, :short]
+  expect (fill.placed(), fill.left) == (4, 4)
+}
