@@ -1,0 +1,28 @@
+// The example week, for the tests of the rules.
+import ./example
+import ./week { Week }
+
+pub const sunday = 20_828  // January 10, 2027
+
+pub const samplamine = 1
+pub const demoxin = 2
+pub const examplone = 3
+pub const fictatin = 4
+
+pub fn example_week() -> Week {
+  var week = Week(sunday)
+  example.add_bottles(edit week)
+  week
+}
+
+pub fn fill_from(edit week: Week, id: Int) {
+  week.open(id)
+  for at in 0..28 { week.place(id, at) }
+  week.close(id)
+}
+
+pub fn filled_week() -> Week {
+  var week = example_week()
+  for id in [samplamine, demoxin, examplone, fictatin] { fill_from(edit week, id) }
+  week
+}

@@ -1,0 +1,50 @@
+import ./fixtures { demoxin, example_week, fictatin, filled_week, samplamine, sunday }
+
+test "the example week uses what its labels add up to" {
+  week = filled_week()
+  expect week.is_filled()
+  expect week.bottles.map(bottle => bottle.fill.placed()) == [28, 11, 30, 8]
+  expect week.bottles.map(bottle => bottle.fill.left) == [52, 5, 10, 0]
+}
+
+test "a second bottle can't be opened or used until the first is closed" {
+  var week = example_week()
+  week.open(demoxin)
+  before = copy week
+  week.open(samplamine)
+  week.place(samplamine, 0)
+  week.close(samplamine)
+  expect week == before
+}
+
+test "removing the open bottle frees the counter, and later changes to it do nothing" {
+  var week = example_week()
+  week.open(demoxin)
+  week.remove(demoxin)
+  before = copy week
+  week.open(demoxin)
+  week.refill(demoxin, 2)
+  expect week == before and week.open_id is none and week.bottles.size == 3
+}
+
+test "a bottle that's added in midweek starts from today" {
+  var week = Week(sunday)
+  week.catch_up(sunday + 5)
+  week.add(example_week().bottles[3].medicine, 20)
+  expect week.bottles[0].fill.compartments(:lit) == [23, 27]
+}
+
+test "a dose that's passed over leaves its tablets for the next one" {
+  var week = example_week()
+  week.pass_over(fictatin, 3)
+  expect week.bottles[3].fill.compartments(:missed) == [3]
+  expect week.bottles[3].fill.compartments(:lit) == [7, 11, 15, 19]
+}
+
+test "a saved week reads back, unless its counts or its doses have been tampered with" {
+  week = filled_week()
+  text = json.encode(week)
+  expect json.try_decode<Week>(text) == week
+  expect json.try_decode<Week>(text.replace(`"left":52`, `"left":53`)) is none
+  expect json.try_decode<Week>(text.replace(`"bedtime":2`, `"bedtime":4`)) is none
+}
