@@ -1,0 +1,97 @@
+/* The pill box. It sizes itself by the width of its container, which is a .bench. */
+.box {
+  --pill: clamp(0.55rem, 2.1cqw, 1.1rem);
+  display: grid;
+  grid-template-columns: auto repeat(7, minmax(0, 1fr));
+  gap: 0.8cqw;
+  padding: 1.6cqw;
+  border: 1px solid var(--border);
+  border-radius: 3cqw;
+  background: var(--card);
+  box-shadow: 0 5px 0 var(--border), 0 18px 30px -12px #0003;
+  print-color-adjust: exact;
+}
+
+.box .day, .box .times {
+  display: grid;
+  grid-template-columns: minmax(0, 1fr);
+  grid-template-rows: 2.9rem;
+  grid-auto-rows: minmax(clamp(3.9rem, 11.5cqw, 6.2rem), 1fr);
+  gap: 0.6cqw;
+  padding: 0.6cqw;
+}
+
+.box .day {
+  border-radius: 2cqw;
+  background: oklch(var(--plastic) var(--hue));
+  color: oklch(var(--lettering) var(--hue));
+}
+
+/* Each of these is a lightness and a chroma, to which a day adds its own hue. */
+.box { --plastic: 0.88 0.065; --lettering: 0.32 0.08; --floor: 0.965 0.018; }
+
+@media screen and (prefers-color-scheme: dark) {
+  .box { --plastic: 0.38 0.06; --lettering: 0.95 0.03; --floor: 0.26 0.025; }
+}
+
+.weekday-0 { --hue: 20; }
+.weekday-1 { --hue: 60; }
+.weekday-2 { --hue: 125; }
+.weekday-3 { --hue: 170; }
+.weekday-4 { --hue: 220; }
+.weekday-5 { --hue: 275; }
+.weekday-6 { --hue: 325; }
+.box .day.past { background: var(--accent); color: var(--muted-foreground); }
+.past .pill { opacity: 0.3; }
+
+.lid { display: grid; place-content: center; text-align: center; line-height: 1.2; }
+.lid b { font-size: clamp(0.72rem, 2.3cqw, 1.15rem); text-transform: uppercase; }
+.lid small { color: inherit; font-size: clamp(0.6rem, 1.7cqw, 0.8rem); white-space: nowrap; }
+
+.time {
+  display: grid;
+  place-content: center;
+  justify-items: center;
+  gap: 0.2rem;
+  color: var(--muted-foreground);
+  font-size: 0.78rem;
+}
+
+.time svg { width: 1.2rem; height: 1.2rem; }
+
+.well {
+  position: relative;
+  display: flex;
+  flex-wrap: wrap;
+  place-content: center;
+  align-items: center;
+  gap: 0.35cqw;
+  min-width: 0;
+  height: auto;
+  padding: 0.6cqw;
+  border: 2px solid transparent;
+  border-radius: 1.5cqw;
+  background: oklch(var(--floor) var(--hue));
+  box-shadow: inset 0 2px 4px #0002;
+  color: var(--foreground);
+}
+
+.well.gap { padding-bottom: 1.2rem; border: 2px dashed var(--destructive); }
+
+.gap-mark {
+  position: absolute;
+  inset: auto 1px 1px;
+  border-radius: 0.3rem 0.3rem 1.1cqw 1.1cqw;
+  background: var(--destructive-fill);
+  color: var(--destructive-foreground);
+  font-size: clamp(0.55rem, 1.6cqw, 0.75rem);
+  font-weight: 700;
+  line-height: 1.4;
+  text-align: center;
+  white-space: nowrap;
+}
+
+@container (width < 32rem) {
+  .time span { display: none; }
+  .box .times { padding-inline: 0; }
+}

@@ -1,0 +1,90 @@
+// The pill box. Each screen draws its own compartments in it.
+import icons { Icon }
+import ../rules/calendar { Compartment, TimeOfDay }
+import ../rules/contents { Portion }
+import ../rules/tablets
+import ../rules/week { Bottle }
+import ../state
+import ../words
+import ./pills { Pills }
+
+table icon_for(time_of_day: TimeOfDay) -> icons.Drawing {
+  :morning => icons.sunrise
+  :noon    => icons.sun
+  :evening => icons.sunset
+  :bedtime => icons.moon
+}
+
+pub view PillBox(label: Str, compartment: view(Compartment)) {
+  <div class="box" role="group" aria-label={label}>
+    <div class="times" aria-hidden="true">
+      <span></span>
+      for time_of_day in TimeOfDay.all {
+        <span class="time">
+          <Icon name={icon_for(time_of_day)}/><span>{time_of_day.label}</span>
+        </span>
+      }
+    </div>
+    for day_index in 0..calendar.days_in_week {
+      day = state.week.start + day_index
+      <div class="day weekday-{calendar.weekday(day)}" class.past={day < state.today}>
+        <div class="lid">
+          <b>{words.short_weekday(day)}</b>
+          <small>
+            if day == state.today { "Today" } else { {words.date(day)} }
+          </small>
+        </div>
+        for time_of_day in TimeOfDay.all {
+          compartment(calendar.compartment_at(day_index, time_of_day))
+        }
+      </div>
+    }
+  </div>
+}
+
+// A compartment that's only there to be looked at. A screen reader is told what's in it.
+pub view Well(at: Compartment, portions: [Portion], children: view(), ...div) {
+  <div
+    class="well"
+    class.gap={portions.any(it => it.is_gap())}
+    role="img"
+    aria-label={describe(at, portions)}
+    ...
+  >
+    children()
+  </div>
+}
+
+fn describe(at: Compartment, portions: [Portion]) -> Text {
+  parts = portions.map(it => {
+    amount = "{tablets.phrase(it.dose)} of {it.title}"
+    if it.is_gap() { "missing {amount}" } else { amount }
+  })
+
+  listed = if parts.is_empty() { "empty" } else { parts.join(", ") }
+  "{words.compartment(state.week.start, at)}: {listed}"
+}
+
+// The tablets in a compartment, and a mark if any are missing.
+pub view Tablets(portions: [Portion], is_faint: Bool = false) {
+  gap_count = portions.count(it => it.is_gap())
+
+  for portion in portions if not portion.is_gap() {
+    <Pills look={portion.look} dose={portion.dose} is_faint={is_faint}/>
+  }
+  if gap_count > 0 {
+    <span class="gap-mark">
+      if gap_count == 1 { "Gap" } else { "{gap_count} gaps" }
+    </span>
+  }
+}
+
+// The box as it will be once these bottles have given all that they can.
+pub view PlannedBox(label: Str, bottles: [Bottle]) {
+  <PillBox label={label}>
+    view compartment(at) {
+      portions = contents.portions(bottles, at)
+      <Well at={at} portions={portions}><Tablets portions={portions}/></Well>
+    }
+  </PillBox>
+}

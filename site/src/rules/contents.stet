@@ -1,0 +1,36 @@
+// What one compartment holds, from all the bottles together.
+import ./calendar { Compartment }
+import ./fill { Status }
+import ./medicine { Look }
+import ./tablets { Dose }
+import ./week { Bottle }
+
+// One bottle's dose for one compartment.
+pub data Portion { key bottle_id: Int, title: Text, look: Look, dose: Dose, status: Status }
+
+pub fn Portion.is_gap(self) -> Bool { @status is :short | :missed }
+
+pub fn portion(bottle: Bottle, at: Compartment) -> Portion {
+  Portion {
+    bottle_id: bottle.id,
+    title: bottle.medicine.title(),
+    look: bottle.medicine.look,
+    dose: bottle.fill.cells[at].dose,
+    status: bottle.fill.status(at),
+  }
+}
+
+pub fn portions(bottles: [Bottle], at: Compartment) -> List<Portion> {
+  bottles.map(bottle => portion(bottle, at)).filter(it => it.dose > 0)
+}
+
+pub fn gaps(bottles: [Bottle], at: Compartment) -> List<Portion> {
+  // A dose that isn't in the box, and isn't about to go in, is always among the gaps.
+  claim every bottle in bottles {
+    cell = bottle.fill.cells[at]
+    is_left_out = cell.dose > 0 and not cell.is_placed and bottle.fill.status(at) != :lit
+    result.has(portion(bottle, at)) == is_left_out
+  }
+
+  portions(bottles, at).filter(it => it.is_gap())
+}

@@ -1,0 +1,38 @@
+// What someone sees until they've added a bottle.
+import ../parts/box { PlannedBox }
+import ../rules/calendar { Day }
+import ../rules/example
+import ../rules/week { Week }
+import ../state
+
+fn example_week(start: Day) -> Week {
+  var week = Week(start)
+  example.add_bottles(edit week)
+  week
+}
+
+fn try_example() {
+  state.change(week => if week.bottles.is_empty() { example.add_bottles(edit week) })
+}
+
+pub view Welcome() {
+  live sample = example_week(state.week.start)
+
+  <div class="welcome">
+    <div class="stack">
+      <h2>"Fill the week one bottle at a time, and never lose your place."</h2>
+      <ol>
+        <li><b>"Copy each label."</b>" Half tablets, alternate days and tapers all fit."</li>
+        <li><b>"Fill what lights up."</b>" If the phone rings, your place is saved."</li>
+        <li><b>"Count each compartment."</b>" Anything short goes on a refill list."</li>
+      </ol>
+      <div class="row">
+        <button class="large" on.click={try_example()}>"Try an example"</button>
+      </div>
+    </div>
+    <div class="bench">
+      <PlannedBox label="An example week" bottles={@sample.bottles}/>
+      <p class="muted">"In this example, the blue capsules run out after four nights."</p>
+    </div>
+  </div>
+}

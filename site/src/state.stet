@@ -1,0 +1,40 @@
+// The week, which is saved at every change so that an interruption loses nothing.
+import locale
+import storage
+import ./rules/calendar { Day }
+import ./rules/week { Week }
+
+pub var today = read_today()
+
+// The area :unsent keeps the latest tap even if the browser is killed.
+live saved = storage.slot("week", Week(calendar.sunday_on_or_after(@today)), area: :unsent)
+
+pub live week = as_of(@saved.value, @today)
+pub live is_unreadable = @saved.is_unreadable
+
+task follow_the_date {
+  loop {
+    await sleep(1m)
+    @today = read_today()
+  }
+}
+
+fn read_today() -> Day {
+  date = locale.local_date(Clock.now()) else panic("the clock has no date")
+  calendar.day_from(date) else panic("the clock is centuries out")
+}
+
+fn as_of(take current: Week, day: Day) -> Week {
+  current.catch_up(day)
+  current
+}
+
+// Every change goes through here, so none of them can fill a day that has passed.
+pub fn change(make_change: pure fn(edit Week)) {
+  @today = read_today()
+  day = @today
+  @saved.change(it => {
+    it.catch_up(day)
+    make_change(edit it)
+  })
+}

@@ -1,0 +1,20 @@
+// Steps that the page tests share. Each test begins on Monday, March 1, 2027, so the week to be
+// filled runs from Sunday the 7th to Saturday the 13th.
+import test_tabs { BrowserTab, css, open_tab }
+
+pub const weekdays: List<Text> = [
+  "Sunday", "Monday", "Tuesday", "Wednesday", "Thursday", "Friday", "Saturday",
+]
+
+pub fn open_example() -> BrowserTab {
+  tab = open_tab("/")
+  tab.click("Try an example")
+  tab
+}
+
+// How many elements match `selector` in each compartment of one row, from Sunday to Saturday.
+pub fn drawn(tab: BrowserTab, time_of_day: Str, selector: Str, within: Str = "main") -> List<Int> {
+  weekdays.map(
+    day => tab.count(css("{within} .well[aria-label^='{day} {time_of_day}'] {selector}"))
+  )
+}

@@ -1,0 +1,18 @@
+// How dates and compartments are written.
+import locale
+import ./rules/calendar { Compartment }
+
+pub fn weekday(day: Int) -> Text { locale.date(calendar.date_of(day), :weekday) }
+
+pub fn short_weekday(day: Int) -> Text { locale.date(calendar.date_of(day), :short_weekday) }
+
+// Gives "Mar 7".
+pub fn date(day: Int) -> Text { locale.date(calendar.date_of(day), :month_and_day) }
+
+// Gives "Sunday, Mar 7".
+pub fn day_and_date(day: Int) -> Text { "{weekday(day)}, {date(day)}" }
+
+// Gives "Sunday morning".
+pub fn compartment(start: Int, at: Compartment) -> Text {
+  "{weekday(calendar.day_of(start, at))} {calendar.time_of(at).name}"
+}
