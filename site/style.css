@@ -18,3 +18,16 @@ h3 { font-size: 1.25rem; }
 .page { display: grid; grid-template-columns: minmax(0, 1fr); gap: 1.25rem; max-width: 80rem; margin-inline: auto; padding: 1rem clamp(0.6rem, 2.5vw, 2rem) 2rem; }
 .bench { container-type: inline-size; display: grid; gap: 1rem; align-content: start; }
 button.large { height: auto; min-height: 3.2rem; padding-inline: 1.2rem; font-size: 1.08rem; font-weight: 600; white-space: normal; }
+
+/* Each screen has a column of words, and the box beside it. */
+.screen { display: grid; grid-template-columns: minmax(0, 1fr); gap: 1.5rem 2rem; align-items: start; }
+
+@media screen and (width >= 60rem) {
+  .screen { grid-template-columns: 24.5rem minmax(0, 1fr); }
+  .screen > .bench { position: sticky; top: 1rem; }
+}
+
+.cards { display: grid; gap: 0.75rem; margin: 0; padding: 0; list-style: none; outline: none; }
+.card.stack { gap: 0.75rem; padding: 1.1rem; }
+.bottle-heading { --vial: 2.4rem; display: flex; align-items: center; gap: 0.9rem; overflow-wrap: anywhere; }
+.bottle-heading p { font-size: 0.9rem; }

@@ -1,5 +1,6 @@
 // A guide that fills a weekly pill box, one bottle at a time.
-import ./parts/box { PlannedBox }
+import widgets/dialog
+import ./screens/bottles { Bottles }
 import ./screens/welcome { Welcome }
 import ./state
 
@@ -15,13 +16,12 @@ view Page() {
       if state.week.bottles.is_empty() {
         <Welcome/>
       } else {
-        <div class="bench">
-          <PlannedBox label="The plan for the week" bottles={state.week.bottles}/>
-        </div>
+        <Bottles/>
       }
     </main>
     <footer class="muted">
       "This page follows the directions that you enter, and doesn't check them. Ask your pharmacist about any dose. Nothing that you enter leaves this browser."
     </footer>
+    <dialog.ConfirmDialog/>
   </div>
 }

@@ -9,6 +9,14 @@ pub fn short_weekday(day: Int) -> Text { locale.date(calendar.date_of(day), :sho
 // Gives "Mar 7".
 pub fn date(day: Int) -> Text { locale.date(calendar.date_of(day), :month_and_day) }
 
+// Gives "Mar 7, 2027".
+pub fn full_date(day: Int) -> Text { locale.date(calendar.date_of(day)) }
+
+// Gives "Sun" for 0.
+pub fn weekday_name(number: Int) -> Text {
+  locale.weekday_name(if number == 0 { 7 } else { number }, short: true)
+}
+
 // Gives "Sunday, Mar 7".
 pub fn day_and_date(day: Int) -> Text { "{weekday(day)}, {date(day)}" }
 

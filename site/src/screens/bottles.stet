@@ -1,0 +1,63 @@
+// The bottles and their labels, beside the week that they'll make.
+import icons { Icon }
+import widgets/dialog
+import ../parts/box { PlannedBox }
+import ../parts/label { Label, Shortage }
+import ../parts/pills { Vial }
+import ../rules/tablets
+import ../rules/week { Bottle }
+import ../state
+
+pub view Bottles() {
+  <div class="screen">
+    <section class="stack">
+      <h2>"Your bottles"</h2>
+      <ul class="cards" tabindex="-1">
+        for bottle in state.week.bottles { <BottleCard bottle={bottle}/> }
+      </ul>
+    </section>
+    <section class="bench">
+      <h2>"The plan for the week"</h2>
+      <PlannedBox label="The plan for the week" bottles={state.week.bottles}/>
+    </section>
+  </div>
+}
+
+view BottleCard(bottle: Bottle) {
+  title = bottle.medicine.title()
+  weekly = bottle.fill.cells.sum(cell => Int(cell.dose))
+
+  <li class="card stack">
+    <header class="bottle-heading">
+      <Vial look={bottle.medicine.look} holds={bottle.fill.left}/>
+      <div>
+        <h3>{title}</h3>
+        <p class="muted stock">
+          "Holds {tablets.phrase(bottle.fill.left)}. The whole week takes {tablets.number(weekly)}."
+        </p>
+      </div>
+    </header>
+    <Label medicine={bottle.medicine}/>
+    <Shortage bottle={bottle}/>
+    <div class="row">
+      <button class="small ghost end" aria-label="Remove {title}" on.click={remove(bottle)}>
+        <Icon name={icons.trash_2}/>"Remove"
+      </button>
+    </div>
+  </li>
+}
+
+action remove(bottle: Bottle) {
+  skip if running
+
+  detail = if bottle.fill.placed() > 0 {
+    "Take its tablets out of the box too, since the counts will no longer include them."
+  } else {
+    "Its directions and its count will be forgotten."
+  }
+
+  question = "Remove {bottle.medicine.title()}?"
+  if await dialog.confirm(question, detail, accept: "Remove it", is_destructive: true) {
+    state.change(week => week.remove(bottle.id))
+  }
+}

@@ -1,0 +1,37 @@
+import test_tabs { css }
+import ../steps { drawn, open_example }
+
+with test_tabs
+
+test "each bottle reads back its label, its count and where it runs out" {
+  tab = open_example()
+  expect tab.texts(css(".label li")) == [
+    "From Mar 7, 2027: 1 tablet in the morning and 1 tablet in the evening, every day",
+    "Take with food",
+    "From Mar 7, 2027: 1 tablet in the evening one day, then ½ tablet in the evening the next",
+    "Mar 7 to Mar 8, 2027: 3 tablets in the morning, every day",
+    "Mar 9 to Mar 11, 2027: 2 tablets in the morning, every day",
+    "Mar 12 to Mar 15, 2027: 1½ tablets in the morning, every day",
+    "From Mar 7, 2027: 1 tablet at bedtime, every day",
+  ]
+
+  expect tab.texts(css(".stock")) == [
+    "Holds 40 tablets. The whole week takes 14.",
+    "Holds 8 tablets. The whole week takes 5½.",
+    "Holds 20 tablets. The whole week takes 15.",
+    "Holds 4 tablets. The whole week takes 7.",
+  ]
+
+  expect tab.texts(css(".shortage")) == ["Runs out before Thursday bedtime, 3 tablets short."]
+}
+
+test "a bottle is only removed once that's confirmed" {
+  tab = open_example()
+  tab.click("Remove Demoxin 5 mg")
+  tab.click("Cancel")
+  expect tab.count(css(".cards h3")) == 4
+  tab.click("Remove Demoxin 5 mg")
+  tab.click("Remove it")
+  expect tab.texts(css(".cards h3")) == ["Samplamine 500 mg", "Examplone 10 mg", "Fictatin 20 mg"]
+  expect drawn(tab, "evening", ".pill") == [1; 7]
+}
