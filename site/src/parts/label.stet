@@ -37,8 +37,9 @@ fn dates(written: Directions, index: Size) -> Text {
 fn describe(step: Step) -> Text {
   main = describe_day(step.doses)
   other = describe_day(step.other_doses)
-  has_other = step.other_doses != DayDoses {}
+  has_other = not step.other_doses.is_empty()
   match step.rhythm {
+    :daily if step.doses.is_empty() => "No tablets"
     :daily => "{main}, every day"
     :alternating if has_other => "{main} one day, then {other} the next"
     :alternating => "{main}, every other day"

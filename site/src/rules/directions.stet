@@ -10,6 +10,8 @@ pub data DayDoses is Json {
   bedtime: Dose = 0,
 }
 
+pub fn DayDoses.is_empty(self) -> Bool { self == DayDoses {} }
+
 pub fn DayDoses.at(self, time_of_day: TimeOfDay) -> Dose {
   match time_of_day {
     :morning => @morning
