@@ -11,12 +11,13 @@
 }
 
 html, body { background: color-mix(in oklab, var(--sidebar), #d9a441 5%); }
-h1, h2, h3 { font-family: var(--font-heading); font-weight: 700; }
+h1, h2, h3 { margin: 0; font-family: var(--font-heading); font-weight: 700; }
 h2 { font-size: 1.7rem; line-height: 1.15; }
 h3 { font-size: 1.25rem; }
 
 .page { display: grid; grid-template-columns: minmax(0, 1fr); gap: 1.25rem; max-width: 80rem; margin-inline: auto; padding: 1rem clamp(0.6rem, 2.5vw, 2rem) 2rem; }
 .bench { container-type: inline-size; display: grid; gap: 1rem; align-content: start; }
+button:not(.primary, .danger, .ghost, .plain, .link, [role="tab"]) { box-shadow: inset 0 0 0 1px color-mix(in oklab, var(--input), transparent 45%); }
 button.large { height: auto; min-height: 3.2rem; padding-inline: 1.2rem; font-size: 1.08rem; font-weight: 600; white-space: normal; }
 
 /* Each screen has a column of words, and the box beside it. */

@@ -5,7 +5,7 @@ import ../rules/tablets { Dose }
 // More tablets than this can't be counted at a glance, so they're drawn as one and a number.
 const most_drawn = 6
 
-const most_in_bottle = 12
+const most_in_bottle = 8
 
 pub view Pill(look: Look, is_half: Bool = false) {
   <i class="pill {look.shape.name} {look.color.name}" class.half={is_half}></i>

@@ -71,6 +71,18 @@ fn from_doses(doses: DayDoses) -> List<Text> {
   TimeOfDay.all.map(it => if doses.at(it) == 0 { "" } else { tablets.number(doses.at(it)) })
 }
 
+// How many days a step lasts, if it has a start and an end. Labels usually give a taper this way.
+pub fn Draft.length_of_step(self, index: Size) -> Int? {
+  first = (try @steps[index].first_day).day_number()
+  end = if @steps.get(index + 1) is some(next) {
+    Int((try next.first_day).day_number())
+  } else {
+    (try @last_day).day_number() + 1
+  }
+
+  if end > first { end - first } else { none }
+}
+
 pub fn Draft.read(self) -> Medicine {
   if @name.is_blank() { fail Problem { message: "Enter the medicine's name." } }
   Medicine {

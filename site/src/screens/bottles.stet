@@ -1,6 +1,7 @@
 // The bottles and their labels, beside the week that they'll make.
 import icons { Icon }
 import widgets/dialog
+import ../dialogs/editor { Editor }
 import ../parts/box { PlannedBox }
 import ../parts/label { Label, Shortage }
 import ../parts/pills { Vial }
@@ -8,10 +9,13 @@ import ../rules/tablets
 import ../rules/week { Bottle }
 import ../state
 
-pub view Bottles() {
+pub view Bottles(on.add) {
   <div class="screen">
     <section class="stack">
-      <h2>"Your bottles"</h2>
+      <header class="row">
+        <h2>"Your bottles"</h2>
+        <button class="end" on.click={on.add()}><Icon name={icons.plus}/>"Add a bottle"</button>
+      </header>
       <ul class="cards" tabindex="-1">
         for bottle in state.week.bottles { <BottleCard bottle={bottle}/> }
       </ul>
@@ -24,6 +28,8 @@ pub view Bottles() {
 }
 
 view BottleCard(bottle: Bottle) {
+  var is_editing = false
+
   title = bottle.medicine.title()
   weekly = bottle.fill.cells.sum(cell => Int(cell.dose))
 
@@ -39,7 +45,11 @@ view BottleCard(bottle: Bottle) {
     </header>
     <Label medicine={bottle.medicine}/>
     <Shortage bottle={bottle}/>
+    if @is_editing { <Editor bottle={bottle} on.close={@is_editing = false}/> }
     <div class="row">
+      <button class="small" aria-label="Edit {title}" on.click={@is_editing = true}>
+        <Icon name={icons.pencil}/>"Edit"
+      </button>
       <button class="small ghost end" aria-label="Remove {title}" on.click={remove(bottle)}>
         <Icon name={icons.trash_2}/>"Remove"
       </button>

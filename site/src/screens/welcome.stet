@@ -15,7 +15,7 @@ fn try_example() {
   state.change(week => if week.bottles.is_empty() { example.add_bottles(edit week) })
 }
 
-pub view Welcome() {
+pub view Welcome(on.add) {
   live sample = example_week(state.week.start)
 
   <div class="welcome">
@@ -27,6 +27,7 @@ pub view Welcome() {
         <li><b>"Count each compartment."</b>" Anything short goes on a refill list."</li>
       </ol>
       <div class="row">
+        <button class="primary large" on.click={on.add()}>"Add a bottle"</button>
         <button class="large" on.click={try_example()}>"Try an example"</button>
       </div>
     </div>

@@ -1,0 +1,88 @@
+import test_tabs { BrowserTab, css, open_tab }
+import ../steps { drawn, open_example }
+
+with test_tabs
+
+fn begin_label() -> BrowserTab {
+  tab = open_tab("/")
+  tab.click("Add a bottle")
+  tab.type("Medicine", "Testol")
+  tab.type("Tablets in the bottle now", "30.5")
+  tab
+}
+
+fn in_step(number: Int, selector: Str) -> Text { css("[aria-label='Step {number}'] {selector}") }
+
+test "alternating doses count from their starting date, though it's before the week" {
+  tab = begin_label()
+  tab.type("How often", "Two doses, on alternate days")
+  tab.type("Starting on", "2027-03-04")
+  expect tab.texts(css("legend")) == [
+    "Tablets on Thursday, Mar 4, then Mar 6 and so on",
+    "Tablets on Friday, Mar 5, then Mar 7 and so on",
+  ]
+
+  tab.type(in_step(1, "fieldset:nth-of-type(1) label:nth-child(2) input"), "2")
+  tab.type(in_step(1, "fieldset:nth-of-type(2) label:nth-child(2) input"), "1/2")
+  expect drawn(tab, "noon", ".half", within: "dialog") == [1, 0, 1, 0, 1, 0, 1]
+  tab.click("Save bottle")
+  expect drawn(tab, "noon", ".pill:not(.half)") == [0, 2, 0, 2, 0, 2, 0]
+  expect tab.texts(css(".stock")) == ["Holds 30½ tablets. The whole week takes 8."]
+}
+
+test "a taper is entered a step at a time, and each step starts blank" {
+  tab = begin_label()
+  tab.type("Morning", "3")
+  tab.click("Add a dose change")
+  second_dose = in_step(2, "fieldset label:first-child input")
+  expect tab.value(second_dose) == ""
+  tab.type(second_dose, "1")
+  tab.type(in_step(2, "[type=date]"), "2027-03-09")
+  tab.type("Last day (if it ends)", "2027-03-11")
+  expect tab.texts(css(".step .badge")) == ["8 days", "3 days"]
+  tab.click("Save bottle")
+  expect drawn(tab, "morning", ".pill") == [3, 3, 1, 1, 1, 0, 0]
+}
+
+test "a weekly tablet goes in on its day alone, in the color and shape that were chosen" {
+  tab = begin_label()
+  tab.type("Bedtime", "4")
+  tab.type("How often", "Certain days of the week")
+  for choice in ["Tue", "green", "square", "Save bottle"] { tab.click(choice) }
+  expect drawn(tab, "bedtime", ".green.square") == [0, 0, 4, 0, 0, 0, 0]
+  expect tab.texts(css(".label li")) == ["From Mar 1, 2027: 4 tablets at bedtime, on Tue only"]
+}
+
+test "a mistake is explained, and nothing is saved until it's mended" {
+  tab = begin_label()
+  tab.type("Evening", "0.25")
+  tab.click("Save bottle")
+  expect tab.is_visible("“0.25” isn't a number of whole or half tablets.")
+  tab.type("Evening", "1")
+  tab.type("Tablets in the bottle now", "")
+  tab.click("Save bottle")
+  expect tab.is_visible("Count the tablets, and enter the number.")
+  tab.type("Tablets in the bottle now", "0")
+  tab.click("Save bottle")
+  expect tab.texts(css(".shortage")) == ["Runs out before Sunday evening, 7 tablets short."]
+}
+
+test "Escape asks before it throws away a half-filled form" {
+  tab = begin_label()
+  tab.press("escape")
+  tab.click("Keep typing")
+  expect tab.value("Medicine") == "Testol"
+  tab.click("Cancel")
+  tab.click("Discard")
+  tab.click("Add a bottle")
+  expect tab.value("Medicine") == ""
+}
+
+test "editing a label changes its plan, and keeps its count" {
+  tab = open_example()
+  tab.click("Edit Fictatin 20 mg")
+  expect tab.value("Bedtime") == "1"
+  tab.type("Bedtime", "1 1/2")
+  tab.click("Save bottle")
+  expect tab.texts(css(".shortage")) == ["Runs out before Tuesday bedtime, 6½ tablets short."]
+}

@@ -1,0 +1,33 @@
+// Some changes mean that tablets have to come back out of the box. These functions ask for that
+// first, and return whether the change may go ahead.
+import locale
+import widgets/dialog
+import ../rules/fill { Fill }
+import ../rules/medicine { Medicine }
+import ../rules/tablets
+import ../rules/week { Bottle }
+import ../state
+import ../words
+
+pub fn confirm_revision(id: Int, revised: Medicine) -> Bool {
+  bottle = copy state.week.bottle(id) else return true
+  var after = copy bottle.fill
+  after.redirect(revised.directions.week_from(state.week.start))
+  await confirm(bottle, after, "These were filled by the old directions.")
+}
+
+fn confirm(bottle: Bottle, after: Fill, reason: Str) -> Bool {
+  emptied = bottle.fill.emptied_by(after)
+  if emptied.is_empty() { return true }
+
+  places = emptied.map(at => {
+    "{words.compartment(state.week.start, at)} ({tablets.number(bottle.fill.cells[at].dose)})"
+  })
+
+  await dialog.confirm(
+    "Put some {bottle.medicine.title()} back in its bottle",
+    "Take it out of {locale.list(places)}. {reason}",
+    accept: "It's back in the bottle",
+    decline: "Go back",
+  )
+}
