@@ -3,6 +3,7 @@
   --pill: clamp(0.55rem, 2.1cqw, 1.1rem);
   display: grid;
   grid-template-columns: auto repeat(7, minmax(0, 1fr));
+  grid-template-rows: 3.2rem repeat(4, minmax(clamp(3.9rem, 12cqw, 6.2rem), auto));
   gap: 0.8cqw;
   padding: 1.6cqw;
   border: 1px solid var(--border);
@@ -15,9 +16,8 @@
 .box .day, .box .times {
   display: grid;
   grid-template-columns: minmax(0, 1fr);
-  grid-template-rows: 2.9rem;
-  grid-auto-rows: minmax(clamp(3.9rem, 11.5cqw, 6.2rem), 1fr);
-  gap: 0.6cqw;
+  grid-template-rows: subgrid;
+  grid-row: 1 / -1;
   padding: 0.6cqw;
 }
 
@@ -90,6 +90,41 @@
   text-align: center;
   white-space: nowrap;
 }
+
+.figure { width: 100%; font-size: clamp(1.05rem, 3.6cqw, 1.8rem); font-weight: 700; line-height: 1; text-align: center; }
+
+.tick {
+  position: absolute;
+  top: -0.3rem;
+  right: -0.3rem;
+  width: clamp(0.95rem, 2.8cqw, 1.4rem);
+  height: auto;
+  padding: 2px;
+  border-radius: 50%;
+  background: #17773f;
+  color: white;
+  stroke-width: 4;
+}
+
+/* While a bottle is open the box goes dark, so that its compartments light up. */
+.box.dimmed { --plastic: 0.4 0.045; --lettering: 0.95 0.03; --floor: 0.3 0.025; border-color: #22262b; background: #22262b; }
+.dimmed .time { color: #c9ccd1; }
+.dimmed .well.aside.gap, .dimmed .well.lit.gap { border-color: transparent; }
+.dimmed :is(.aside, button) .gap-mark { background: #6d4846; color: white; }
+.box .day, .well { transition: background-color 0.3s; }
+
+.well.lit { background: #ffe9a3; box-shadow: 0 0 1.6cqw 1px #ffd54a99; color: #3a2a00; }
+.well.next { z-index: 1; background: #fffbea; box-shadow: 0 0 0 3px #ffb300, 0 0 3cqw 0.7cqw #ffd54a; }
+.well.placed { background: #2c5842; color: white; }
+.dimmed .well:focus-visible { outline: 3px solid white; outline-offset: 3px; }
+
+@media (prefers-reduced-motion: no-preference) {
+  .well.next { animation: beckon 1s ease-in-out infinite alternate; }
+  .well.placed .pill { animation: drop 0.3s ease-in; }
+}
+
+@keyframes beckon { to { box-shadow: 0 0 0 3px #ffb300, 0 0 1cqw 0.2cqw #ffd54a; } }
+@keyframes drop { from { transform: translateY(-1.2rem) scale(1.8); } }
 
 @container (width < 32rem) {
   .time span { display: none; }

@@ -14,6 +14,7 @@ html, body { background: color-mix(in oklab, var(--sidebar), #d9a441 5%); }
 h1, h2, h3 { margin: 0; font-family: var(--font-heading); font-weight: 700; }
 h2 { font-size: 1.7rem; line-height: 1.15; }
 h3 { font-size: 1.25rem; }
+p { margin: 0; }
 
 .page { display: grid; grid-template-columns: minmax(0, 1fr); gap: 1.25rem; max-width: 80rem; margin-inline: auto; padding: 1rem clamp(0.6rem, 2.5vw, 2rem) 2rem; }
 .bench { container-type: inline-size; display: grid; gap: 1rem; align-content: start; }
@@ -24,11 +25,15 @@ button.large { height: auto; min-height: 3.2rem; padding-inline: 1.2rem; font-si
 .screen { display: grid; grid-template-columns: minmax(0, 1fr); gap: 1.5rem 2rem; align-items: start; }
 
 @media screen and (width >= 60rem) {
-  .screen { grid-template-columns: 24.5rem minmax(0, 1fr); }
-  .screen > .bench { position: sticky; top: 1rem; }
+  .screen { grid-template-columns: 24.5rem minmax(0, 1fr); grid-template-rows: auto 1fr; row-gap: 0.75rem; }
+  .screen > .bench { grid-area: 1 / 2 / span 2; position: sticky; top: 1rem; }
 }
 
 .cards { display: grid; gap: 0.75rem; margin: 0; padding: 0; list-style: none; outline: none; }
 .card.stack { gap: 0.75rem; padding: 1.1rem; }
 .bottle-heading { --vial: 2.4rem; display: flex; align-items: center; gap: 0.9rem; overflow-wrap: anywhere; }
 .bottle-heading p { font-size: 0.9rem; }
+.guide > button.large { width: 100%; }
+.guide .bottle-heading { --vial: 3rem; }
+.eyebrow { color: var(--primary-text); font-size: 0.9rem; font-weight: 700; }
+.paper { padding: 0.7rem 0.9rem; border-radius: var(--radius); background: var(--muted); overflow-wrap: anywhere; }

@@ -1,7 +1,12 @@
 // A guide that fills a weekly pill box, one bottle at a time.
 import widgets/dialog
+import widgets/tabs
 import ./dialogs/editor { Editor }
+import ./navigation { Screen }
+import ./parts/pills { Vial }
+import ./rules/medicine { Look }
 import ./screens/bottles { Bottles }
+import ./screens/filling { Filling }
 import ./screens/welcome { Welcome }
 import ./state
 
@@ -9,7 +14,10 @@ view Page() {
   var is_adding = false
 
   <div class="page">
-    <header class="masthead"><h1>"Pill Box Filler"</h1></header>
+    <header class="masthead">
+      <h1><Vial look={Look {}} holds={14}/>"Pill Box Filler"</h1>
+      if not state.week.bottles.is_empty() { <ScreenTabs/> }
+    </header>
     <main class="stack">
       if state.is_unreadable {
         <p class="alert danger" role="alert">
@@ -19,7 +27,12 @@ view Page() {
       if state.week.bottles.is_empty() {
         <Welcome on.add={@is_adding = true}/>
       } else {
-        <Bottles on.add={@is_adding = true}/>
+        <tabs.Panel id="screens">
+          match navigation.screen {
+            :bottles => <Bottles on.add={@is_adding = true}/>
+            :fill => <Filling/>
+          }
+        </tabs.Panel>
       }
     </main>
     <footer class="muted">
@@ -28,4 +41,18 @@ view Page() {
     if @is_adding { <Editor on.close={@is_adding = false}/> }
     <dialog.ConfirmDialog/>
   </div>
+}
+
+view ScreenTabs() {
+  <tabs.Tabs
+    id="screens"
+    aria-label="Steps"
+    items={Screen.all}
+    selected={navigation.screen}
+    on.select={navigation.show(value)}
+  >
+    view label(screen) {
+      <span class="step-number" aria-hidden="true">"{Int(screen) + 1}"</span>{screen.label}
+    }
+  </tabs.Tabs>
 }

@@ -1,6 +1,6 @@
 // Steps that the page tests share. Each test begins on Monday, March 1, 2027, so the week to be
 // filled runs from Sunday the 7th to Saturday the 13th.
-import test_tabs { BrowserTab, css, open_tab }
+import test_tabs { BrowserTab, css, open_tab, wait }
 
 pub const weekdays: List<Text> = [
   "Sunday", "Monday", "Tuesday", "Wednesday", "Thursday", "Friday", "Saturday",
@@ -17,4 +17,22 @@ pub fn drawn(tab: BrowserTab, time_of_day: Str, selector: Str, within: Str = "ma
   weekdays.map(
     day => tab.count(css("{within} .well[aria-label^='{day} {time_of_day}'] {selector}"))
   )
+}
+
+// Clicks, and then pauses as a person would, since the page ignores a hasty second press.
+pub fn step(tab: BrowserTab, target: Str) {
+  tab.click(target)
+  wait(1s)
+}
+
+pub fn fill_next_bottle(tab: BrowserTab) {
+  step(tab, "Open the bottle")
+  while tab.is_visible("It's in") { step(tab, "It's in") }
+  step(tab, "Close the bottle")
+}
+
+pub fn open_from_shelf(tab: BrowserTab, position: Int) {
+  tab.click("Fill")
+  tab.click(css(".shelf button:nth-child({position})"))
+  step(tab, "Open the bottle")
 }

@@ -15,8 +15,8 @@ table icon_for(time_of_day: TimeOfDay) -> icons.Drawing {
   :bedtime => icons.moon
 }
 
-pub view PillBox(label: Str, compartment: view(Compartment)) {
-  <div class="box" role="group" aria-label={label}>
+pub view PillBox(label: Str, compartment: view(Compartment), is_dimmed: Bool = false) {
+  <div class="box" class.dimmed={is_dimmed} role="group" aria-label={label}>
     <div class="times" aria-hidden="true">
       <span></span>
       for time_of_day in TimeOfDay.all {
@@ -67,16 +67,27 @@ fn describe(at: Compartment, portions: [Portion]) -> Text {
 
 // The tablets in a compartment, and a mark if any are missing.
 pub view Tablets(portions: [Portion], is_faint: Bool = false) {
-  gap_count = portions.count(it => it.is_gap())
-
   for portion in portions if not portion.is_gap() {
     <Pills look={portion.look} dose={portion.dose} is_faint={is_faint}/>
   }
-  if gap_count > 0 {
+  <GapMark count={portions.count(it => it.is_gap())}/>
+}
+
+pub view GapMark(count: Int) {
+  if count > 0 {
     <span class="gap-mark">
-      if gap_count == 1 { "Gap" } else { "{gap_count} gaps" }
+      if count == 1 { "Gap" } else { "{count} gaps" }
     </span>
   }
+}
+
+pub view CurrentBox() {
+  <PillBox label="What's in the box">
+    view compartment(at) {
+      portions = contents.settled(state.week.bottles, at)
+      <Well at={at} portions={portions}><Tablets portions={portions}/></Well>
+    }
+  </PillBox>
 }
 
 // The box as it will be once these bottles have given all that they can.

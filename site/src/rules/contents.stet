@@ -24,6 +24,11 @@ pub fn portions(bottles: [Bottle], at: Compartment) -> List<Portion> {
   bottles.map(bottle => portion(bottle, at)).filter(it => it.dose > 0)
 }
 
+// What's in the compartment now, and its gaps. This leaves out doses that are waiting to go in.
+pub fn settled(bottles: [Bottle], at: Compartment) -> List<Portion> {
+  portions(bottles, at).filter(it => it.status != :lit)
+}
+
 pub fn gaps(bottles: [Bottle], at: Compartment) -> List<Portion> {
   // A dose that isn't in the box, and isn't about to go in, is always among the gaps.
   claim every bottle in bottles {

@@ -50,6 +50,13 @@ pub fn Fill.new(doses: [Dose], count: Halves) -> Fill {
 
 pub fn Fill.placed(self) -> Int { @cells.sum(amount_placed) }
 
+// The starting count, with any refills and corrections since.
+pub fn Fill.supply(self) -> Int {
+  claim result == @placed() + @left
+
+  @starting + @refilled + @corrected
+}
+
 pub fn Fill.status(self, at: Compartment) -> Status {
   if @cells[at].dose == 0 { return :no_dose }
   if @cells[at].is_placed { return :placed }

@@ -2,6 +2,7 @@
 import icons { Icon }
 import widgets/dialog
 import ../dialogs/editor { Editor }
+import ../navigation
 import ../parts/box { PlannedBox }
 import ../parts/label { Label, Shortage }
 import ../parts/pills { Vial }
@@ -21,7 +22,12 @@ pub view Bottles(on.add) {
       </ul>
     </section>
     <section class="bench">
-      <h2>"The plan for the week"</h2>
+      <header class="row">
+        <h2>"The plan for the week"</h2>
+        <button class="primary end" on.click={navigation.show(:fill)}>
+          "Fill the box"<Icon name={icons.arrow_right}/>
+        </button>
+      </header>
       <PlannedBox label="The plan for the week" bottles={state.week.bottles}/>
     </section>
   </div>

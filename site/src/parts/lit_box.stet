@@ -1,0 +1,64 @@
+// The box while a bottle is open. Only that bottle's compartments stand out.
+import icons { Icon }
+import widgets/dialog
+import ../rules/calendar { Compartment }
+import ../rules/contents { Portion }
+import ../rules/tablets
+import ../rules/week { Bottle }
+import ../state
+import ../words
+import ./box { GapMark, PillBox, Tablets, Well }
+import ./pills { Pills }
+import ./step_button
+
+pub view LitBox(bottle: Bottle) {
+  live next = bottle.fill.compartments(:lit).first()
+
+  <PillBox label="Compartments for {bottle.medicine.title()}" is_dimmed={true}>
+    view compartment(at) {
+      portion = contents.portion(bottle, at)
+      if portion.status is :lit | :placed {
+        <Target at={at} portion={portion} is_next={@next == at}/>
+      } else {
+        others = contents.settled(state.week.bottles, at)
+        <Well at={at} portions={others} class.aside={not portion.is_gap()}>
+          <Tablets portions={others} is_faint={true}/>
+        </Well>
+      }
+    }
+  </PillBox>
+}
+
+view Target(at: Compartment, portion: Portion, is_next: Bool) {
+  is_placed = portion.status == :placed
+  gap_count = contents.gaps(state.week.bottles, at).size
+
+  <button
+    class="plain well {portion.status.name}"
+    class.next={is_next}
+    class.gap={gap_count > 0}
+    aria-label="{words.compartment(state.week.start, at)}: {tablets.phrase(portion.dose)}"
+    aria-pressed={is_placed}
+    on.click={if step_button.is_deliberate_press() { await toggle(at, portion) }}
+  >
+    <b class="figure">{tablets.number(portion.dose)}</b>
+    <Pills look={portion.look} dose={portion.dose}/>
+    if is_placed { <Icon class="tick" name={icons.check}/> }
+    <GapMark count={gap_count}/>
+  </button>
+}
+
+// A stray tap that relit a full compartment would invite a second dose, so taking back asks first.
+fn toggle(at: Compartment, portion: Portion) {
+  id = portion.bottle_id
+  if portion.status == :lit { return state.change(week => week.place(id, at)) }
+
+  if await dialog.confirm(
+    "Undo {words.compartment(state.week.start, at)}?",
+    "If you put {tablets.phrase(portion.dose)} of {portion.title} in, return that to the bottle.",
+    accept: "Undo it",
+    decline: "Leave it in",
+  ) {
+    state.change(week => week.take_back(id, at))
+  }
+}

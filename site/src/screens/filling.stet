@@ -1,0 +1,97 @@
+// The routine itself: pick up a bottle, fill what lights up, close it, and go on to the next.
+import ../parts/box { CurrentBox }
+import ../parts/label { Label, Shortage }
+import ../parts/lit_box { LitBox }
+import ../parts/pills { Vial }
+import ../parts/step_button { StepButton }
+import ../rules/tablets
+import ../rules/week { Bottle }
+import ../state
+import ./open_bottle { BottleDetails, OpenBottle }
+
+pub view Filling() {
+  var chosen_id: Int? = none
+
+  live waiting = state.week.bottles.filter(bottle => bottle.has_lit())
+  live next = @waiting.first_where(bottle => bottle.id == @chosen_id) else @waiting.first()
+  live open = state.week.open_bottle()
+
+  <div class="screen">
+    <section class="card stack guide">
+      if @open is some(bottle) {
+        <OpenBottle bottle={bottle}/>
+      } else if @next is some(bottle) {
+        <PickUp bottle={bottle}/>
+      } else {
+        <h2>"Every bottle is closed"</h2>
+        <p>"All that could go in the box is in."</p>
+      }
+    </section>
+    <section class="bench">
+      if @open is some(bottle) { <LitBox bottle={bottle}/> } else { <CurrentBox/> }
+      <Shelf current_id={state.week.open_id else @next?.id} on.choose={@chosen_id = value}/>
+    </section>
+    if @open is some(bottle) { <BottleDetails bottle={bottle}/> }
+  </div>
+}
+
+view PickUp(bottle: Bottle) {
+  lit = bottle.fill.compartments(:lit)
+  amount = lit.sum(at => Int(bottle.fill.cells[at].dose))
+  halves = lit.count(at => bottle.fill.cells[at].dose % 2 == 1)
+
+  <header class="bottle-heading">
+    <Vial look={bottle.medicine.look} holds={bottle.fill.left}/>
+    <div>
+      <p class="eyebrow">"Pick up this bottle"</p>
+      <h2>{bottle.medicine.title()}</h2>
+    </div>
+  </header>
+  <p>"Check that its label says:"</p>
+  <div class="paper"><Label medicine={bottle.medicine}/></div>
+  <p class="job">
+    "It should hold " <b>{tablets.phrase(bottle.fill.left)}</b> ". "
+    "You'll put {tablets.number(amount)} into {lit.size.with_noun("compartment", "compartments")}"
+    if halves > 0 { ", using {halves.with_noun("half", "halves")}" }
+    "."
+  </p>
+  <Shortage bottle={bottle}/>
+  <StepButton on.press={state.change(week => week.open(bottle.id))}>"Open the bottle"</StepButton>
+}
+
+view Shelf(current_id: Int?, on.choose: Int) {
+  <div class="shelf" role="group" aria-label="Bottles to fill from">
+    for bottle in state.week.bottles {
+      <button
+        class="plain"
+        aria-pressed={bottle.id == current_id}
+        disabled={state.week.open_id is not none or not bottle.has_lit()}
+        on.click={on.choose(bottle.id)}
+      >
+        <Vial
+          look={bottle.medicine.look}
+          holds={bottle.fill.left}
+          is_open={bottle.id == state.week.open_id}
+        />
+        <span><b>{bottle.medicine.title()}</b> <Progress bottle={bottle}/></span>
+      </button>
+    }
+  </div>
+}
+
+view Progress(bottle: Bottle) {
+  to_fill = bottle.fill.compartments(:lit).size
+  gaps = bottle.fill.compartments(:short).size + bottle.fill.compartments(:missed).size
+
+  if bottle.id == state.week.open_id {
+    <span class="badge warning">"Open"</span>
+  } else if to_fill > 0 {
+    <span class="badge">"{to_fill} to fill"</span>
+  } else if gaps > 0 {
+    <span class="badge danger">{gaps.with_noun("gap", "gaps")}</span>
+  } else if bottle.fill.placed() > 0 {
+    <span class="badge success">"Done"</span>
+  } else {
+    <span class="badge">"None this week"</span>
+  }
+}

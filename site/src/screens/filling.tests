@@ -1,0 +1,113 @@
+import test_tabs { BrowserTab, css, open_tab, wait }
+import ../steps { drawn, fill_next_bottle, open_example, open_from_shelf, step }
+
+with test_tabs
+
+fn instruction(tab: BrowserTab) -> Text { tab.texts(css(".instruction p")).join("") }
+
+fn sum(tab: BrowserTab) -> List<Text> { tab.texts(css(".sum dd")) }
+
+test "a bottle lights only its own compartments, and is counted down dose by dose" {
+  tab = open_example()
+  tab.click("Fill the box")
+  tab.click(css(".shelf button:nth-child(2)"))
+  expect tab.texts(css(".job"))
+    == ["It should hold 8 tablets. You'll put 5½ into 7 compartments, using 3 halves."]
+  expect tab.count(css(".lit")) == 0
+  step(tab, "Open the bottle")
+  expect tab.texts(css(".lit .figure")) == ["1", "½", "1", "½", "1", "½", "1"]
+  expect drawn(tab, "evening", ".figure") == [1; 7]
+  expect tab.count(css(".shelf button:disabled")) == 4
+  expect instruction(tab) == "Put 1 tablet in Sunday evening"
+  step(tab, "It's in")
+  expect instruction(tab) == "Put ½ tablet in Monday evening"
+  expect tab.attribute(css(".next"), "aria-label") == "Monday evening: ½ tablet"
+  step(tab, "It's in")
+  expect sum(tab) == ["1½", "6½", "8"]
+  step(tab, "I've filled all 5 lit ones")
+  expect instruction(tab) == "That's all from this bottle. It should now hold 2½ tablets"
+}
+
+test "a short bottle lights its earliest doses, and the rest stay marked" {
+  tab = open_example()
+  open_from_shelf(tab, 4)
+  expect drawn(tab, "bedtime", ".figure") == [1, 1, 1, 1, 0, 0, 0]
+  step(tab, "I've filled all 4 lit ones")
+  step(tab, "Close the bottle")
+  fill_next_bottle(tab)
+  expect drawn(tab, "morning", ".pill") == [1; 7]
+  step(tab, "Open the bottle")
+  expect drawn(tab, "bedtime", ".gap-mark") == [0, 0, 0, 0, 1, 1, 1]
+  expect tab.texts(css(".shelf .badge")) == ["Done", "Open", "7 to fill", "3 gaps"]
+}
+
+test "an interruption loses nothing, whatever order the compartments were filled in" {
+  tab = open_example()
+  open_from_shelf(tab, 3)
+  step(tab, "Friday morning: 1½ tablets")
+  step(tab, "Sunday morning: 3 tablets")
+  tab.reload()
+  expect instruction(tab) == "Put 3 tablets in Monday morning"
+  step(tab, "Close it for now")
+  open_from_shelf(tab, 3)
+  expect sum(tab) == ["4½", "15½", "20"]
+}
+
+test "a double click or a held key ticks off one dose" {
+  tab = open_example()
+  open_from_shelf(tab, 1)
+  tab.double_click("It's in")
+  expect sum(tab) == ["1", "39", "40"]
+  wait(1s)
+  tab.key_down("enter")
+  wait(1s)
+  tab.key_repeat("enter")
+  tab.key_up("enter")
+  expect sum(tab) == ["2", "38", "40"]
+}
+
+test "Enter alone goes through a bottle and on to the next" {
+  tab = open_example()
+  open_from_shelf(tab, 4)
+  for _ in 0..6 {
+    tab.press("enter")
+    wait(1s)
+  }
+
+  expect tab.texts(css(".shelf .badge")) == ["Open", "7 to fill", "7 to fill", "3 gaps"]
+}
+
+test "a filled compartment only lights again once that's confirmed" {
+  tab = open_example()
+  open_from_shelf(tab, 1)
+  for target in ["It's in", "Sunday morning: 1 tablet", "Leave it in"] { step(tab, target) }
+  expect sum(tab) == ["1", "39", "40"]
+  for target in ["Sunday morning: 1 tablet", "Undo it"] { step(tab, target) }
+  expect sum(tab) == ["0", "40", "40"]
+}
+
+test "two tabs share one open bottle and one count" {
+  first = open_example()
+  open_from_shelf(first, 1)
+  second = open_tab("/")
+  first.click("Monday morning: 1 tablet")
+  second.click("Tuesday morning: 1 tablet")
+  wait(1s)
+  expect sum(first) == ["2", "38", "40"] and sum(second) == sum(first)
+}
+
+test "changing the directions asks for what they placed to be taken out" {
+  tab = open_example()
+  open_from_shelf(tab, 4)
+  for target in ["It's in", "It's in", "Bottles", "Edit Fictatin 20 mg"] { step(tab, target) }
+  tab.type("Bedtime", "0.5")
+  tab.click("Save bottle")
+  expect tab.has_text(
+    css("dialog.confirm"),
+    "Take it out of Sunday bedtime (1) and Monday bedtime (1).",
+  )
+  tab.click("It's back in the bottle")
+  tab.click("Fill")
+  expect tab.texts(css(".lit .figure")) == List.filled(7, "½")
+  expect sum(tab) == ["0", "4", "4"]
+}

@@ -1,0 +1,75 @@
+// What to do next with the bottle that's open.
+import ../parts/label { Label, Shortage }
+import ../parts/pills { Pills, Vial }
+import ../parts/step_button { StepButton }
+import ../rules/calendar { Compartment }
+import ../rules/tablets
+import ../rules/week { Bottle }
+import ../state
+import ../words
+
+pub view OpenBottle(bottle: Bottle) {
+  lit = bottle.fill.compartments(:lit)
+
+  <header class="bottle-heading">
+    <Vial look={bottle.medicine.look} holds={bottle.fill.left} is_open={true}/>
+    <div>
+      <p class="eyebrow">"Open now"</p>
+      <h2>{bottle.medicine.title()}</h2>
+    </div>
+  </header>
+  <div class="instruction" class.finished={lit.is_empty()} role="status">
+    if lit.first() is some(at) {
+      dose = bottle.fill.cells[at].dose
+      <p>
+        "Put "
+        <b>{tablets.phrase(dose)}</b>
+        " in "
+        <strong>{words.compartment(state.week.start, at)}</strong>
+      </p>
+      <div class="hand"><Pills look={bottle.medicine.look} dose={dose}/></div>
+    } else {
+      <p>
+        "That's all from this bottle. It should now hold "
+        <strong>{tablets.phrase(bottle.fill.left)}</strong>
+      </p>
+    }
+  </div>
+  if lit.first() is some(at) {
+    <StepButton on.press={place(bottle.id, [at])}>"It's in"</StepButton>
+  } else {
+    <StepButton on.press={state.change(week => week.close(bottle.id))}>
+      "Close the bottle"
+    </StepButton>
+  }
+}
+
+fn place(id: Int, compartments: [Compartment]) {
+  state.change(week => for at in compartments { week.place(id, at) })
+}
+
+pub view BottleDetails(bottle: Bottle) {
+  lit = bottle.fill.compartments(:lit)
+
+  <section class="card stack">
+    <dl class="sum">
+      <div><dt>"In the box"</dt><dd>{tablets.number(bottle.fill.placed())}</dd></div>
+      <div><dt>"In the bottle"</dt><dd>{tablets.number(bottle.fill.left)}</dd></div>
+      <div><dt>"In all"</dt><dd>{tablets.number(bottle.fill.supply())}</dd></div>
+    </dl>
+    <Shortage bottle={bottle}/>
+    <div class="paper"><Label medicine={bottle.medicine}/></div>
+    <div class="row">
+      if lit.size > 1 {
+        <button class="small" on.click={place(bottle.id, lit)}>
+          "I've filled all {lit.size} lit ones"
+        </button>
+      }
+      if not lit.is_empty() {
+        <button class="small" on.click={state.change(week => week.close(bottle.id))}>
+          "Close it for now"
+        </button>
+      }
+    </div>
+  </section>
+}
