@@ -1,6 +1,7 @@
 // A guide that fills a weekly pill box, one bottle at a time.
 import widgets/dialog
 import widgets/tabs
+import widgets/toasts
 import ./dialogs/editor { Editor }
 import ./navigation { Screen }
 import ./parts/pills { Vial }
@@ -40,6 +41,7 @@ view Page() {
     </footer>
     if @is_adding { <Editor on.close={@is_adding = false}/> }
     <dialog.ConfirmDialog/>
+    <toasts.ToastList/>
   </div>
 }
 

@@ -36,3 +36,16 @@ pub fn open_from_shelf(tab: BrowserTab, position: Int) {
   tab.click(css(".shelf button:nth-child({position})"))
   step(tab, "Open the bottle")
 }
+
+pub fn add_refill(tab: BrowserTab, title: Str, count: Str) {
+  tab.click("Refill {title}")
+  tab.type("New tablets", count)
+  tab.click("Save")
+}
+
+// Closes the page, and opens it again some days later.
+pub fn come_back(tab: BrowserTab, days: Int) -> BrowserTab {
+  tab.close()
+  wait(24h * days)
+  open_tab("/")
+}

@@ -4,7 +4,7 @@ import locale
 import widgets/dialog
 import ../rules/fill { Fill }
 import ../rules/medicine { Medicine }
-import ../rules/tablets
+import ../rules/tablets { Count }
 import ../rules/week { Bottle }
 import ../state
 import ../words
@@ -14,6 +14,17 @@ pub fn confirm_revision(id: Int, revised: Medicine) -> Bool {
   var after = copy bottle.fill
   after.redirect(revised.directions.week_from(state.week.start))
   await confirm(bottle, after, "These were filled by the old directions.")
+}
+
+pub fn confirm_recount(id: Int, counted: Count) -> Bool {
+  bottle = copy state.week.bottle(id) else return true
+  var after = copy bottle.fill
+  after.recount(counted)
+  await confirm(
+    bottle,
+    after,
+    "There isn't enough for the week, and the earliest doses come first.",
+  )
 }
 
 fn confirm(bottle: Bottle, after: Fill, reason: Str) -> Bool {

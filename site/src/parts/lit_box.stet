@@ -17,7 +17,7 @@ pub view LitBox(bottle: Bottle) {
   <PillBox label="Compartments for {bottle.medicine.title()}" is_dimmed={true}>
     view compartment(at) {
       portion = contents.portion(bottle, at)
-      if portion.status is :lit | :placed {
+      if at >= bottle.fill.passed and portion.status is :lit | :placed {
         <Target at={at} portion={portion} is_next={@next == at}/>
       } else {
         others = contents.settled(state.week.bottles, at)

@@ -2,6 +2,7 @@
 import icons { Icon }
 import widgets/dialog
 import ../dialogs/editor { Editor }
+import ../dialogs/stock { StockButton }
 import ../navigation
 import ../parts/box { PlannedBox }
 import ../parts/label { Label, Shortage }
@@ -51,13 +52,17 @@ view BottleCard(bottle: Bottle) {
     </header>
     <Label medicine={bottle.medicine}/>
     <Shortage bottle={bottle}/>
-    if @is_editing { <Editor bottle={bottle} on.close={@is_editing = false}/> }
+    if @is_editing {
+      <Editor key={bottle.id} bottle={copy bottle} on.close={@is_editing = false}/>
+    }
     <div class="row">
       <button class="small" aria-label="Edit {title}" on.click={@is_editing = true}>
         <Icon name={icons.pencil}/>"Edit"
       </button>
-      <button class="small ghost end" aria-label="Remove {title}" on.click={remove(bottle)}>
-        <Icon name={icons.trash_2}/>"Remove"
+      <StockButton class="small" bottle={bottle} entry={:recount}/>
+      <StockButton class="small" bottle={bottle} entry={:refill}/>
+      <button class="small ghost icon end" aria-label="Remove {title}" on.click={remove(bottle)}>
+        <Icon name={icons.trash_2}/>
       </button>
     </div>
   </li>

@@ -1,4 +1,5 @@
 // The routine itself: pick up a bottle, fill what lights up, close it, and go on to the next.
+import ../dialogs/stock { StockButton }
 import ../parts/box { CurrentBox }
 import ../parts/label { Label, Shortage }
 import ../parts/lit_box { LitBox }
@@ -21,7 +22,7 @@ pub view Filling() {
       if @open is some(bottle) {
         <OpenBottle bottle={bottle}/>
       } else if @next is some(bottle) {
-        <PickUp bottle={bottle}/>
+        <PickUp key={bottle.id} bottle={bottle}/>
       } else {
         <h2>"Every bottle is closed"</h2>
         <p>"All that could go in the box is in."</p>
@@ -31,19 +32,22 @@ pub view Filling() {
       if @open is some(bottle) { <LitBox bottle={bottle}/> } else { <CurrentBox/> }
       <Shelf current_id={state.week.open_id else @next?.id} on.choose={@chosen_id = value}/>
     </section>
-    if @open is some(bottle) { <BottleDetails bottle={bottle}/> }
+    if @open is some(bottle) { <BottleDetails key={bottle.id} bottle={bottle}/> }
   </div>
 }
 
 view PickUp(bottle: Bottle) {
   lit = bottle.fill.compartments(:lit)
   amount = lit.sum(at => Int(bottle.fill.cells[at].dose))
+  is_top_up = bottle.fill.refilled > 0 and bottle.fill.placed() > 0
   halves = lit.count(at => bottle.fill.cells[at].dose % 2 == 1)
 
   <header class="bottle-heading">
     <Vial look={bottle.medicine.look} holds={bottle.fill.left}/>
     <div>
-      <p class="eyebrow">"Pick up this bottle"</p>
+      <p class="eyebrow">
+        if is_top_up { "Top up from this bottle" } else { "Pick up this bottle" }
+      </p>
       <h2>{bottle.medicine.title()}</h2>
     </div>
   </header>
@@ -57,6 +61,10 @@ view PickUp(bottle: Bottle) {
   </p>
   <Shortage bottle={bottle}/>
   <StepButton on.press={state.change(week => week.open(bottle.id))}>"Open the bottle"</StepButton>
+  <div class="row">
+    <span class="muted">"Does it hold a different number?"</span>
+    <StockButton class="small end" bottle={bottle} entry={:recount}/>
+  </div>
 }
 
 view Shelf(current_id: Int?, on.choose: Int) {

@@ -1,4 +1,6 @@
 // What to do next with the bottle that's open.
+import widgets/dialog
+import ../dialogs/stock { StockButton }
 import ../parts/label { Label, Shortage }
 import ../parts/pills { Pills, Vial }
 import ../parts/step_button { StepButton }
@@ -37,6 +39,14 @@ pub view OpenBottle(bottle: Bottle) {
   </div>
   if lit.first() is some(at) {
     <StepButton on.press={place(bottle.id, [at])}>"It's in"</StepButton>
+    if calendar.day_of(state.week.start, at) == state.today {
+      <div class="row">
+        <span class="muted">"This dose is for today."</span>
+        <button class="small end" on.click={await pass_over(bottle.id, at)}>
+          "Its time has passed"
+        </button>
+      </div>
+    }
   } else {
     <StepButton on.press={state.change(week => week.close(bottle.id))}>
       "Close the bottle"
@@ -46,6 +56,16 @@ pub view OpenBottle(bottle: Bottle) {
 
 fn place(id: Int, compartments: [Compartment]) {
   state.change(week => for at in compartments { week.place(id, at) })
+}
+
+fn pass_over(id: Int, at: Compartment) {
+  if await dialog.confirm(
+    "Leave {words.compartment(state.week.start, at)} unfilled?",
+    "It will stay marked as a gap, and won't light up again.",
+    accept: "Leave it unfilled",
+  ) {
+    state.change(week => week.pass_over(id, at))
+  }
 }
 
 pub view BottleDetails(bottle: Bottle) {
@@ -65,6 +85,7 @@ pub view BottleDetails(bottle: Bottle) {
           "I've filled all {lit.size} lit ones"
         </button>
       }
+      <StockButton class="small" bottle={bottle} entry={:recount}/>
       if not lit.is_empty() {
         <button class="small" on.click={state.change(week => week.close(bottle.id))}>
           "Close it for now"
