@@ -3,7 +3,7 @@
   --pill: clamp(0.55rem, 2.1cqw, 1.1rem);
   display: grid;
   grid-template-columns: auto repeat(7, minmax(0, 1fr));
-  grid-template-rows: 3.2rem repeat(4, minmax(clamp(3.9rem, 12cqw, 6.2rem), auto));
+  grid-template-rows: 3.2rem repeat(var(--rows), minmax(clamp(3.9rem, 12cqw, 6.2rem), auto));
   gap: 0.8cqw;
   padding: 1.6cqw;
   border: 1px solid var(--border);

@@ -6,6 +6,7 @@ import ../rules/tablets
 import ../rules/week { Bottle }
 import ../state
 import ../words
+import ./box_shape
 import ./pills { Pills }
 
 table icon_for(time_of_day: TimeOfDay) -> icons.Drawing {
@@ -15,17 +16,28 @@ table icon_for(time_of_day: TimeOfDay) -> icons.Drawing {
   :bedtime => icons.moon
 }
 
-pub view PillBox(label: Str, compartment: view(Compartment), is_dimmed: Bool = false) {
-  <div class="box" class.dimmed={is_dimmed} role="group" aria-label={label}>
+pub view PillBox(
+  label: Str,
+  rows: [TimeOfDay],
+  compartment: view(Compartment),
+  is_dimmed: Bool = false,
+) {
+  <div
+    class="box"
+    style.--rows="{rows.size}"
+    class.dimmed={is_dimmed}
+    role="group"
+    aria-label={label}
+  >
     <div class="times" aria-hidden="true">
       <span></span>
-      for time_of_day in TimeOfDay.all {
+      for time_of_day in rows {
         <span class="time">
           <Icon name={icon_for(time_of_day)}/><span>{time_of_day.label}</span>
         </span>
       }
     </div>
-    for day_index in 0..calendar.days_in_week {
+    for day_index in box_shape.columns {
       day = state.week.start + day_index
       <div class="day weekday-{calendar.weekday(day)}" class.past={day < state.today}>
         <div class="lid">
@@ -34,9 +46,7 @@ pub view PillBox(label: Str, compartment: view(Compartment), is_dimmed: Bool = f
             if day == state.today { "Today" } else { {words.date(day)} }
           </small>
         </div>
-        for time_of_day in TimeOfDay.all {
-          compartment(calendar.compartment_at(day_index, time_of_day))
-        }
+        for time_of_day in rows { compartment(calendar.compartment_at(day_index, time_of_day)) }
       </div>
     }
   </div>
@@ -82,7 +92,7 @@ pub view GapMark(count: Int) {
 }
 
 pub view CurrentBox() {
-  <PillBox label="What's in the box">
+  <PillBox label="What's in the box" rows={box_shape.rows}>
     view compartment(at) {
       portions = contents.settled(state.week.bottles, at)
       <Well at={at} portions={portions}><Tablets portions={portions}/></Well>
@@ -92,7 +102,7 @@ pub view CurrentBox() {
 
 // The box as it will be once these bottles have given all that they can.
 pub view PlannedBox(label: Str, bottles: [Bottle]) {
-  <PillBox label={label}>
+  <PillBox label={label} rows={box_shape.rows_for(bottles)}>
     view compartment(at) {
       portions = contents.portions(bottles, at)
       <Well at={at} portions={portions}><Tablets portions={portions}/></Well>

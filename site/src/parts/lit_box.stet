@@ -8,13 +8,18 @@ import ../rules/week { Bottle }
 import ../state
 import ../words
 import ./box { GapMark, PillBox, Tablets, Well }
+import ./box_shape
 import ./pills { Pills }
 import ./step_button
 
 pub view LitBox(bottle: Bottle) {
   live next = bottle.fill.compartments(:lit).first()
 
-  <PillBox label="Compartments for {bottle.medicine.title()}" is_dimmed={true}>
+  <PillBox
+    label="Compartments for {bottle.medicine.title()}"
+    rows={box_shape.rows}
+    is_dimmed={true}
+  >
     view compartment(at) {
       portion = contents.portion(bottle, at)
       if at >= bottle.fill.passed and portion.status is :lit | :placed {

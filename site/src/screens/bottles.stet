@@ -5,6 +5,7 @@ import ../dialogs/editor { Editor }
 import ../dialogs/stock { StockButton }
 import ../navigation
 import ../parts/box { PlannedBox }
+import ../parts/box_shape { BoxShape }
 import ../parts/label { Label, Shortage }
 import ../parts/pills { Vial }
 import ../rules/tablets
@@ -30,6 +31,7 @@ pub view Bottles(on.add) {
         </button>
       </header>
       <PlannedBox label="The plan for the week" bottles={state.week.bottles}/>
+      <BoxShape/>
     </section>
   </div>
 }

@@ -35,3 +35,18 @@ test "a bottle is only removed once that's confirmed" {
   expect tab.texts(css(".cards h3")) == ["Samplamine 500 mg", "Examplone 10 mg", "Fictatin 20 mg"]
   expect drawn(tab, "evening", ".pill") == [1; 7]
 }
+
+test "the picture takes the shape of the person's box, but never hides a dose" {
+  tab = open_example()
+  expect tab.is_disabled("Bedtime row")
+  tab.click("Noon row")
+  tab.type("Its leftmost lid", "Monday")
+  tab.reload()
+  expect tab.count(css(".well")) == 21
+  expect tab.texts(css(".lid small")) == [8, 9, 10, 11, 12, 13, 7].map(day => "Mar {day}")
+  expect tab.count(css(".day:last-child .well[aria-label^='Sunday']")) == 3
+  tab.click("Edit Samplamine 500 mg")
+  tab.type(css(".doses label:nth-child(2) input"), "1")
+  tab.click("Save bottle")
+  expect drawn(tab, "noon", ".pill") == [1; 7]
+}
