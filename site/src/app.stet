@@ -7,6 +7,7 @@ import ./navigation { Screen }
 import ./parts/pills { Vial }
 import ./rules/medicine { Look }
 import ./screens/bottles { Bottles }
+import ./screens/counting { Counting }
 import ./screens/filling { Filling }
 import ./screens/welcome { Welcome }
 import ./state
@@ -32,6 +33,7 @@ view Page() {
           match navigation.screen {
             :bottles => <Bottles on.add={@is_adding = true}/>
             :fill => <Filling/>
+            :count => <Counting/>
           }
         </tabs.Panel>
       }

@@ -5,6 +5,7 @@ import storage
 pub table Screen | label: Str {
   bottles        | "Bottles"
   fill           | "Fill"
+  count          | "Count"
 }
 
 Screen is Json

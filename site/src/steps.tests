@@ -49,3 +49,11 @@ pub fn come_back(tab: BrowserTab, days: Int) -> BrowserTab {
   wait(24h * days)
   open_tab("/")
 }
+
+pub fn open_filled_example() -> BrowserTab {
+  tab = open_example()
+  tab.click("Fill")
+  for _ in 0..4 { fill_next_bottle(tab) }
+  step(tab, "Count the compartments")
+  tab
+}

@@ -1,6 +1,7 @@
 // How dates and compartments are written.
 import locale
 import ./rules/calendar { Compartment }
+import ./rules/contents { Pieces }
 
 pub fn weekday(day: Int) -> Text { locale.date(calendar.date_of(day), :weekday) }
 
@@ -23,4 +24,12 @@ pub fn day_and_date(day: Int) -> Text { "{weekday(day)}, {date(day)}" }
 // Gives "Sunday morning".
 pub fn compartment(start: Int, at: Compartment) -> Text {
   "{weekday(calendar.day_of(start, at))} {calendar.time_of(at).name}"
+}
+
+// Gives "2 whole and 1 half", or "nothing".
+pub fn pieces(found: Pieces) -> Text {
+  var parts = List<Text>()
+  if found.whole > 0 { parts.push("{found.whole} whole") }
+  if found.halves > 0 { parts.push(found.halves.with_noun("half", "halves")) }
+  if parts.is_empty() { "nothing" } else { parts.join(" and ") }
 }

@@ -65,7 +65,7 @@ pub view Well(at: Compartment, portions: [Portion], children: view(), ...div) {
   </div>
 }
 
-fn describe(at: Compartment, portions: [Portion]) -> Text {
+pub fn describe(at: Compartment, portions: [Portion]) -> Text {
   parts = portions.map(it => {
     amount = "{tablets.phrase(it.dose)} of {it.title}"
     if it.is_gap() { "missing {amount}" } else { amount }

@@ -39,3 +39,22 @@ pub fn gaps(bottles: [Bottle], at: Compartment) -> List<Portion> {
 
   portions(bottles, at).filter(it => it.is_gap())
 }
+
+// What someone sees when they look in a compartment. Halves of two medicines are two pieces, and
+// never add up to one tablet.
+pub data Pieces { whole: Int, halves: Int }
+
+pub fn Pieces.total(self) -> Int { @whole + @halves }
+
+pub fn pieces(bottles: [Bottle], at: Compartment) -> Pieces {
+  claim 2 * result.whole + result.halves == bottles.sum(bottle => bottle.placed_in(at))
+  claim result.halves == bottles.count(bottle => bottle.placed_in(at) % 2 == 1)
+
+  var found = Pieces { whole: 0, halves: 0 }
+  for bottle in bottles {
+    found.whole += bottle.placed_in(at) / 2
+    found.halves += bottle.placed_in(at) % 2
+  }
+
+  found
+}

@@ -70,6 +70,8 @@ pub fn Fill.compartments(self, wanted: Status) -> List<Compartment> {
   calendar.all_compartments.filter(at => @status(at) == wanted)
 }
 
+pub fn Fill.gaps(self) -> List<Compartment> { @compartments(:missed) + @compartments(:short) }
+
 // How much more the bottle needs to finish the week.
 pub fn Fill.shortfall(self) -> Halves { max(0, @cells[@passed..].sum(amount_owed) - @left) }
 

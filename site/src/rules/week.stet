@@ -1,19 +1,25 @@
 // A week's box and the bottles that fill it, of which at most one is open.
 import json { Json }
 import ./calendar { Boundary, Compartment, Day, compartment_count }
-import ./fill { Fill }
+import ./fill { Fill, amount_placed }
 import ./medicine { Medicine }
-import ./tablets { Count }
+import ./tablets { Count, Halves }
 
 pub data Bottle is Json { key id: Int, medicine: Medicine, fill: Fill }
 
 pub fn Bottle.has_lit(self) -> Bool { not @fill.compartments(:lit).is_empty() }
+
+pub fn Bottle.placed_in(self, at: Compartment) -> Halves { amount_placed(@fill.cells[at]) }
+
+// How much of one bottle's medicine a compartment holds.
+data Held is Json { id: Int, amount: Halves }
 
 pub type Week {
   pub readonly start: Day,
   pub readonly passed: Boundary = 0,
   pub readonly bottles: List<Bottle> = [],
   pub readonly open_id: Int? = none,
+  counted: Map<Int, List<Held>> = Map(),
   next_id: Int = 1,
 }
   // Every dose that can still be placed is the one that its directions give for that day and time.
@@ -105,3 +111,16 @@ pub fn Week.recount(edit self, id: Int, counted: Count) {
 pub fn Week.refill(edit self, id: Int, added: Count) {
   @bottles[@position(id) else return].fill.refill(added)
 }
+
+fn Week.held_in(self, at: Compartment) -> List<Held> {
+  @bottles
+    .map(bottle => Held { id: bottle.id, amount: bottle.placed_in(at) })
+    .filter(it => it.amount > 0)
+}
+
+// A count only stands while the compartment holds just what it held then.
+pub fn Week.is_counted(self, at: Compartment) -> Bool { @counted.get(at) == @held_in(at) }
+
+pub fn Week.needs_count(self, at: Compartment) -> Bool { at >= @passed and not @is_counted(at) }
+
+pub fn Week.mark_counted(edit self, at: Compartment) { @counted[at] = @held_in(at) }

@@ -1,5 +1,6 @@
 // The routine itself: pick up a bottle, fill what lights up, close it, and go on to the next.
 import ../dialogs/stock { StockButton }
+import ../navigation
 import ../parts/box { CurrentBox }
 import ../parts/label { Label, Shortage }
 import ../parts/lit_box { LitBox }
@@ -25,7 +26,8 @@ pub view Filling() {
         <PickUp key={bottle.id} bottle={bottle}/>
       } else {
         <h2>"Every bottle is closed"</h2>
-        <p>"All that could go in the box is in."</p>
+        <p>"All that could go in the box is in. Now check it, a day at a time."</p>
+        <StepButton on.press={navigation.show(:count)}>"Count the compartments"</StepButton>
       }
     </section>
     <section class="bench">
@@ -89,7 +91,7 @@ view Shelf(current_id: Int?, on.choose: Int) {
 
 view Progress(bottle: Bottle) {
   to_fill = bottle.fill.compartments(:lit).size
-  gaps = bottle.fill.compartments(:short).size + bottle.fill.compartments(:missed).size
+  gaps = bottle.fill.gaps().size
 
   if bottle.id == state.week.open_id {
     <span class="badge warning">"Open"</span>

@@ -111,3 +111,15 @@ test "changing the directions asks for what they placed to be taken out" {
   expect tab.texts(css(".lit .figure")) == List.filled(7, "½")
   expect sum(tab) == ["0", "4", "4"]
 }
+
+test "someone who lost their place is told what the next compartment holds either way" {
+  tab = open_example()
+  tab.click("Fill")
+  fill_next_bottle(tab)
+  open_from_shelf(tab, 3)
+  for _ in 0..5 { step(tab, "It's in") }
+  tab.click("Interrupted? Find your place")
+  expect tab.texts(css("details p")) == [
+    "Count the pieces in Friday morning. If you find 1, this dose isn't in yet. If you find 3, it is, so tick it off.",
+  ]
+}

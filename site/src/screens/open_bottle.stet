@@ -5,6 +5,7 @@ import ../parts/label { Label, Shortage }
 import ../parts/pills { Pills, Vial }
 import ../parts/step_button { StepButton }
 import ../rules/calendar { Compartment }
+import ../rules/contents
 import ../rules/tablets
 import ../rules/week { Bottle }
 import ../state
@@ -78,6 +79,7 @@ pub view BottleDetails(bottle: Bottle) {
       <div><dt>"In all"</dt><dd>{tablets.number(bottle.fill.supply())}</dd></div>
     </dl>
     <Shortage bottle={bottle}/>
+    if lit.first() is some(at) { <LostPlace bottle={bottle} at={at}/> }
     <div class="paper"><Label medicine={bottle.medicine}/></div>
     <div class="row">
       if lit.size > 1 {
@@ -93,4 +95,18 @@ pub view BottleDetails(bottle: Bottle) {
       }
     </div>
   </section>
+}
+
+// After an interruption, the doubt is whether the next dose went in without being ticked off.
+view LostPlace(bottle: Bottle, at: Compartment) {
+  before = contents.pieces(state.week.bottles, at).total()
+  after = before + bottle.fill.cells[at].dose.ceil_div(2)
+
+  <details>
+    <summary>"Interrupted? Find your place"</summary>
+    <p>
+      "Count the pieces in {words.compartment(state.week.start, at)}. "
+      "If you find {before}, this dose isn't in yet. If you find {after}, it is, so tick it off."
+    </p>
+  </details>
 }

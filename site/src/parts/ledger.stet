@@ -1,0 +1,66 @@
+// Where each bottle's tablets have gone this week.
+import fields
+import extra/data_table
+import ../rules/tablets
+import ../rules/week { Bottle }
+import ../state
+
+pub data Line {
+  id: Int,
+  title: Text,
+  starting: Text,
+  refilled: Text,
+  corrected: Text,
+  placed: Text,
+  left: Text,
+}
+
+pub Line is fields.Fields
+
+fn line_for(bottle: Bottle) -> Line {
+  Line {
+    id: bottle.id,
+    title: bottle.medicine.title(),
+    starting: tablets.number(bottle.fill.starting),
+    refilled: signed(bottle.fill.refilled),
+    corrected: signed(bottle.fill.corrected),
+    placed: tablets.number(bottle.fill.placed()),
+    left: tablets.number(bottle.fill.left),
+  }
+}
+
+fn signed(halves: Int) -> Text {
+  sign = if halves < 0 { "−" } else if halves > 0 { "+" } else { "" }
+  "{sign}{tablets.number(halves.abs())}"
+}
+
+fn columns_for(bottles: [Bottle]) -> List<data_table.Column> {
+  var columns: List<data_table.Column> = [
+    data_table.column("title", "Bottle", sortable: false),
+    amounts("starting", "Started with"),
+  ]
+  if bottles.any(bottle => bottle.fill.refilled != 0) {
+    columns.push(amounts("refilled", "Refilled"))
+  }
+
+  if bottles.any(bottle => bottle.fill.corrected != 0) {
+    columns.push(amounts("corrected", "Recounts"))
+  }
+
+  columns + [amounts("placed", "Placed"), amounts("left", "Left")]
+}
+
+fn amounts(field: Str, label: Str) -> data_table.Column {
+  data_table.column(field, label, sortable: false, numeric: true)
+}
+
+pub view Ledger() {
+  live lines = state.week.bottles.map(line_for)
+  live table =
+    data_table.table(@lines, line => "{line.id}", columns_for(state.week.bottles), is_paged: false)
+
+  <div class="card stack ledger">
+    <h3>"Every tablet, accounted for"</h3>
+    <data_table.Table table={@table} label="Tablets placed and left"/>
+  </div>
+}

@@ -1,0 +1,142 @@
+// The last check: count what's in each compartment, a day at a time.
+import icons { Icon }
+import ../navigation
+import ../parts/box { PillBox, Tablets }
+import ../parts/box_shape
+import ../parts/ledger { Ledger }
+import ../parts/pills { Pills }
+import ../parts/step_button { StepButton }
+import ../rules/calendar { Compartment }
+import ../rules/contents
+import ../rules/tablets
+import ../state
+import ../words
+
+fn compartments_of(day_index: Int) -> List<Compartment> {
+  box_shape.rows.map(row => calendar.compartment_at(day_index, row))
+}
+
+fn uncounted_in(day_index: Int) -> List<Compartment> {
+  compartments_of(day_index).filter(at => state.week.needs_count(at))
+}
+
+fn first_uncounted_day() -> Int? {
+  for day_index in 0..calendar.days_in_week {
+    if not uncounted_in(day_index).is_empty() { return day_index }
+  }
+
+  none
+}
+
+pub view Counting() {
+  var chosen_day: Int? = none
+
+  live day_index = @chosen_day
+    else if state.week.is_filled() { first_uncounted_day() } else { none }
+
+  <div class="screen">
+    <section class="card stack guide">
+      if @day_index is some(index) {
+        <DayCount day_index={index} on.done={@chosen_day = none}/>
+      } else if not state.week.is_filled() {
+        <h2>"The count comes last"</h2>
+        <p>"There's still a bottle to finish. These numbers are what has gone in so far."</p>
+        <StepButton on.press={navigation.show(:fill)}>"Go on filling"</StepButton>
+      } else {
+        <Finished/>
+      }
+    </section>
+    <section class="bench">
+      <PillBox label="Pieces in each compartment" rows={box_shape.rows}>
+        view compartment(at) {
+          index = at / calendar.times_in_day
+          <CountedWell at={at} is_current={@day_index == index} on.choose={@chosen_day = index}/>
+        }
+      </PillBox>
+      <Ledger/>
+    </section>
+  </div>
+}
+
+view CountedWell(at: Compartment, is_current: Bool, on.choose) {
+  portions = contents.settled(state.week.bottles, at)
+
+  <button
+    class="plain well"
+    class.gap={portions.any(it => it.is_gap())}
+    class.current={is_current}
+    aria-label={box.describe(at, portions)}
+    on.click={on.choose()}
+  >
+    <b class="figure">"{contents.pieces(state.week.bottles, at).total()}"</b>
+    <Tablets portions={portions}/>
+    if state.week.is_counted(at) { <Icon class="tick" name={icons.check}/> }
+  </button>
+}
+
+// After a top-up, this asks only about the compartments that changed. A day with nothing to count
+// is simply shown.
+view DayCount(day_index: Int, on.done) {
+  live to_count = if state.week.is_filled() { uncounted_in(day_index) } else { [] }
+
+  fn confirm() {
+    counted = copy @to_count
+    state.change(week => for at in counted { week.mark_counted(at) })
+    on.done()
+  }
+
+  <header role="status">
+    <p class="eyebrow">
+      if @to_count.is_empty() { "What went in" } else { "Count the pieces" }
+    </p>
+    <h2>{words.day_and_date(state.week.start + day_index)}</h2>
+  </header>
+  <ul class="compartments">
+    for at in if @to_count.is_empty() { compartments_of(day_index) } else { @to_count } {
+      <Breakdown at={at}/>
+    }
+  </ul>
+  <StepButton on.press={confirm()}>
+    if @to_count.is_empty() { "Back" } else { "These match" }
+  </StepButton>
+  <details>
+    <summary>"If one doesn't match"</summary>
+    <p>
+      "Tip it out, and put back just what's listed. A stray tablet has often landed next door, so look there before you take another from the bottle. If you can't tell which is which, ask your pharmacist."
+    </p>
+  </details>
+}
+
+view Breakdown(at: Compartment) {
+  pieces = contents.pieces(state.week.bottles, at)
+
+  <li>
+    <b class="total" aria-hidden="true">"{pieces.total()}"</b>
+    <div>
+      <p class="tally"><b>{calendar.time_of(at).label}</b>": {words.pieces(pieces)}"</p>
+      for portion in contents.settled(state.week.bottles, at) {
+        if portion.is_gap() {
+          <p class="portion danger">"Gap: {tablets.number(portion.dose)} × {portion.title}"</p>
+        } else {
+          <p class="portion">
+            <span>"{tablets.number(portion.dose)} × {portion.title}"</span>
+            <Pills look={portion.look} dose={portion.dose}/>
+          </p>
+        }
+      }
+    </div>
+  </li>
+}
+
+view Finished() {
+  gap_count = state.week.bottles.sum(bottle => bottle.fill.gaps().size)
+
+  <Icon class="seal" name={icons.badge_check}/>
+  if gap_count == 0 {
+    <h2>"The box is filled and counted"</h2>
+    <p>"Close the lids. Every dose for the week is in."</p>
+  } else {
+    <h2>"Counted, with {gap_count.with_noun("gap", "gaps")}"</h2>
+    <p>"Close the lids, and put a bit of tape on each one that's marked as a gap."</p>
+  }
+}

@@ -1,0 +1,73 @@
+import test_tabs { BrowserTab, css }
+import ../steps { add_refill, drawn, fill_next_bottle, open_example, open_filled_example, step }
+
+with test_tabs
+
+fn figures(tab: BrowserTab, time_of_day: Str) -> Text {
+  tab.texts(css(".well[aria-label*=' {time_of_day}:'] .figure")).join(" ")
+}
+
+test "each compartment's count is the pieces that went in" {
+  tab = open_filled_example()
+  expect figures(tab, "morning") == "4 4 3 3 3 3 3"
+  expect figures(tab, "noon") == "0 0 0 0 0 0 0"
+  expect figures(tab, "evening") == "2 2 2 2 2 2 2"
+  expect figures(tab, "bedtime") == "1 1 1 1 0 0 0"
+  for _ in 0..5 { step(tab, "These match") }
+  expect tab.is_visible("Friday, Mar 12")
+  expect drawn(tab, "evening", ".tick") == [1, 1, 1, 1, 1, 0, 0]
+  expect tab.texts(css(".tally")) == [
+    "Morning: 2 whole and 1 half",
+    "Noon: nothing",
+    "Evening: 1 whole and 1 half",
+    "Bedtime: nothing",
+  ]
+  expect tab.texts(css(".portion")) == [
+    "1 × Samplamine 500 mg",
+    "1½ × Examplone 10 mg",
+    "1 × Samplamine 500 mg",
+    "½ × Demoxin 5 mg",
+    "Gap: 1 × Fictatin 20 mg",
+  ]
+  for _ in 0..2 { step(tab, "These match") }
+  expect tab.is_visible("Counted, with 3 gaps")
+}
+
+test "the table accounts for every tablet, through a refill and a recount" {
+  tab = open_filled_example()
+  expect tab.texts(css(".ledger td:not(:first-child)")).join(" ")
+    == "40 14 26 8 5½ 2½ 20 15 5 4 4 0"
+  tab.click("Bottles")
+  add_refill(tab, "Samplamine 500 mg", "10")
+  tab.click("Recount Samplamine 500 mg")
+  tab.type("Tablets in the bottle now", "34.5")
+  tab.click("Save")
+  tab.click("Count")
+  expect tab.texts(css(".ledger td:not(:first-child)"))[..5] == ["40", "+10", "−1½", "14", "34½"]
+}
+
+test "nothing can be ticked off as counted while a bottle is waiting" {
+  tab = open_example()
+  tab.click("Count")
+  expect tab.is_visible("The count comes last")
+  expect figures(tab, "morning") == "0 0 0 0 0 0 0"
+  tab.click("Sunday morning: empty")
+  step(tab, "Back")
+  expect tab.count(css(".tick")) == 0
+}
+
+test "after a top-up, only the compartments that changed are counted again" {
+  tab = open_filled_example()
+  for _ in 0..7 { step(tab, "These match") }
+  tab.click("Bottles")
+  add_refill(tab, "Fictatin 20 mg", "30")
+  tab.click("Fill")
+  fill_next_bottle(tab)
+  step(tab, "Count the compartments")
+  for day in ["Thursday, Mar 11", "Friday, Mar 12", "Saturday, Mar 13"] {
+    expect tab.is_visible(day) and tab.texts(css(".tally")) == ["Bedtime: 1 whole"]
+    step(tab, "These match")
+  }
+
+  expect tab.is_visible("The box is filled and counted")
+}
