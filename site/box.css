@@ -76,9 +76,10 @@
   color: var(--foreground);
 }
 
-.well.gap { padding-bottom: 1.2rem; border: 2px dashed var(--destructive); }
+.well.gap, .well:has(.waiting-mark) { padding-bottom: 1.2rem; }
+.well.gap { border: 2px dashed var(--destructive); }
 
-.gap-mark {
+.gap-mark, .waiting-mark {
   position: absolute;
   inset: auto 1px 1px;
   border-radius: 0.3rem 0.3rem 1.1cqw 1.1cqw;
@@ -90,6 +91,8 @@
   text-align: center;
   white-space: nowrap;
 }
+
+.waiting-mark { background: #ffe9a3; color: #3a2a00; }
 
 .figure { width: 100%; font-size: clamp(1.05rem, 3.6cqw, 1.8rem); font-weight: 700; line-height: 1; text-align: center; }
 

@@ -37,3 +37,12 @@ button.large { height: auto; min-height: 3.2rem; padding-inline: 1.2rem; font-si
 .guide .bottle-heading { --vial: 3rem; }
 .eyebrow { color: var(--primary-text); font-size: 0.9rem; font-weight: 700; }
 .paper { padding: 0.7rem 0.9rem; border-radius: var(--radius); background: var(--muted); overflow-wrap: anywhere; }
+.dose-list { display: grid; gap: 0.2rem; margin: 0; list-style: none; }
+.dose-list li { display: flex; flex-wrap: wrap; justify-content: space-between; gap: 0 0.5rem; }
+
+@media print {
+  html, body { background: white; }
+  button:not(.well), [role="tablist"], .screen-only { display: none; }
+  .cards { grid-template-columns: 1fr 1fr; }
+  .card, .bench { break-inside: avoid; }
+}

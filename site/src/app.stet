@@ -9,6 +9,7 @@ import ./rules/medicine { Look }
 import ./screens/bottles { Bottles }
 import ./screens/counting { Counting }
 import ./screens/filling { Filling }
+import ./screens/refill_list { RefillList }
 import ./screens/welcome { Welcome }
 import ./state
 
@@ -34,6 +35,7 @@ view Page() {
             :bottles => <Bottles on.add={@is_adding = true}/>
             :fill => <Filling/>
             :count => <Counting/>
+            :refills => <RefillList/>
           }
         </tabs.Panel>
       }

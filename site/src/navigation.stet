@@ -6,6 +6,7 @@ pub table Screen | label: Str {
   bottles        | "Bottles"
   fill           | "Fill"
   count          | "Count"
+  refills        | "Refills"
 }
 
 Screen is Json

@@ -22,7 +22,7 @@ pub fn drawn(tab: BrowserTab, time_of_day: Str, selector: Str, within: Str = "ma
 // Clicks, and then pauses as a person would, since the page ignores a hasty second press.
 pub fn step(tab: BrowserTab, target: Str) {
   tab.click(target)
-  wait(1s)
+  wait(600ms)
 }
 
 pub fn fill_next_bottle(tab: BrowserTab) {
@@ -53,7 +53,12 @@ pub fn come_back(tab: BrowserTab, days: Int) -> BrowserTab {
 pub fn open_filled_example() -> BrowserTab {
   tab = open_example()
   tab.click("Fill")
-  for _ in 0..4 { fill_next_bottle(tab) }
+  for lit in [14, 7, 7, 4] {
+    for target in ["Open the bottle", "I've filled all {lit} lit ones", "Close the bottle"] {
+      step(tab, target)
+    }
+  }
+
   step(tab, "Count the compartments")
   tab
 }

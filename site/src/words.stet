@@ -1,6 +1,6 @@
 // How dates and compartments are written.
 import locale
-import ./rules/calendar { Compartment }
+import ./rules/calendar { Compartment, TimeOfDay }
 import ./rules/contents { Pieces }
 
 pub fn weekday(day: Int) -> Text { locale.date(calendar.date_of(day), :weekday) }
@@ -24,6 +24,11 @@ pub fn day_and_date(day: Int) -> Text { "{weekday(day)}, {date(day)}" }
 // Gives "Sunday morning".
 pub fn compartment(start: Int, at: Compartment) -> Text {
   "{weekday(calendar.day_of(start, at))} {calendar.time_of(at).name}"
+}
+
+// Gives "Sunday morning, Mar 7".
+pub fn dated_time(day: Int, time_of_day: TimeOfDay) -> Text {
+  "{weekday(day)} {time_of_day.name}, {date(day)}"
 }
 
 // Gives "2 whole and 1 half", or "nothing".

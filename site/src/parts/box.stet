@@ -91,11 +91,24 @@ pub view GapMark(count: Int) {
   }
 }
 
+// Once filling has begun, a compartment that still lacks a dose says so. That keeps a gap marked
+// between its refill and its top-up.
+pub view WaitingMark(bottles: [Bottle], at: Compartment) {
+  has_begun = bottles.any(bottle => bottle.fill.placed() > 0)
+  is_waiting = bottles.any(bottle => bottle.fill.status(at) == :lit)
+
+  if has_begun and is_waiting and contents.gaps(bottles, at).is_empty() {
+    <span class="waiting-mark">"To fill"</span>
+  }
+}
+
 pub view CurrentBox() {
   <PillBox label="What's in the box" rows={box_shape.rows}>
     view compartment(at) {
       portions = contents.settled(state.week.bottles, at)
-      <Well at={at} portions={portions}><Tablets portions={portions}/></Well>
+      <Well at={at} portions={portions}>
+        <Tablets portions={portions}/><WaitingMark bottles={state.week.bottles} at={at}/>
+      </Well>
     }
   </PillBox>
 }
@@ -105,7 +118,9 @@ pub view PlannedBox(label: Str, bottles: [Bottle]) {
   <PillBox label={label} rows={box_shape.rows_for(bottles)}>
     view compartment(at) {
       portions = contents.portions(bottles, at)
-      <Well at={at} portions={portions}><Tablets portions={portions}/></Well>
+      <Well at={at} portions={portions}>
+        <Tablets portions={portions}/><WaitingMark bottles={bottles} at={at}/>
+      </Well>
     }
   </PillBox>
 }

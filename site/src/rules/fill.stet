@@ -75,6 +75,9 @@ pub fn Fill.gaps(self) -> List<Compartment> { @compartments(:missed) + @compartm
 // How much more the bottle needs to finish the week.
 pub fn Fill.shortfall(self) -> Halves { max(0, @cells[@passed..].sum(amount_owed) - @left) }
 
+// What the bottle will still hold once the week is filled.
+pub fn Fill.surplus(self) -> Halves { max(0, @left - @cells[@passed..].sum(amount_owed)) }
+
 // Once the bottle has run out, it fills nothing later, even a smaller dose that would fit.
 pub proof fn earliest_doses_come_first(fill: Fill, earlier: Compartment, later: Compartment) {
   require earlier < later and fill.status(earlier) == :short

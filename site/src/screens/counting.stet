@@ -1,7 +1,7 @@
 // The last check: count what's in each compartment, a day at a time.
 import icons { Icon }
 import ../navigation
-import ../parts/box { PillBox, Tablets }
+import ../parts/box { PillBox, Tablets, WaitingMark }
 import ../parts/box_shape
 import ../parts/ledger { Ledger }
 import ../parts/pills { Pills }
@@ -70,6 +70,7 @@ view CountedWell(at: Compartment, is_current: Bool, on.choose) {
   >
     <b class="figure">"{contents.pieces(state.week.bottles, at).total()}"</b>
     <Tablets portions={portions}/>
+    <WaitingMark bottles={state.week.bottles} at={at}/>
     if state.week.is_counted(at) { <Icon class="tick" name={icons.check}/> }
   </button>
 }
@@ -139,4 +140,5 @@ view Finished() {
     <h2>"Counted, with {gap_count.with_noun("gap", "gaps")}"</h2>
     <p>"Close the lids, and put a bit of tape on each one that's marked as a gap."</p>
   }
+  <StepButton on.press={navigation.show(:refills)}>"See the refill list"</StepButton>
 }

@@ -1,0 +1,133 @@
+// What to get from the pharmacy, and the top-ups that are waiting for it.
+import icons { Icon }
+import widgets/toasts
+import ../dialogs/stock { StockButton }
+import ../navigation
+import ../parts/box { CurrentBox }
+import ../parts/pills { Vial }
+import ../rules/calendar
+import ../rules/fill { Status }
+import ../rules/refills { Need }
+import ../rules/tablets
+import ../rules/week { Bottle }
+import ../state
+import ../words
+
+live needs = refills.needs(state.week.bottles, state.week.start)
+
+pub view RefillList() {
+  <div class="screen">
+    <section class="stack">
+      <header class="row">
+        <h2>"Refill list"</h2>
+        <button class="small end" disabled={@needs.is_empty()} on.click={copy_list()}>
+          <Icon name={icons.copy_icon}/>"Copy"
+        </button>
+        <button class="small" on.click={Window.print()}><Icon name={icons.printer}/>"Print"</button>
+      </header>
+      <ul class="cards" tabindex="-1">
+        for bottle in state.week.bottles if bottle.fill.refilled > 0 and bottle.has_lit() {
+          <TopUp bottle={bottle}/>
+        }
+        for need in @needs key need.bottle.id { <NeedCard need={need}/> }
+        if @needs.is_empty() {
+          <li class="card stack">
+            "Nothing to order. Every bottle covers this week and the next."
+          </li>
+        }
+        for bottle in state.week.bottles if not bottle.fill.compartments(:missed).is_empty() {
+          <Missed bottle={bottle}/>
+        }
+      </ul>
+    </section>
+    <section class="bench">
+      <h2>"The box as it stands"</h2>
+      <CurrentBox/>
+    </section>
+  </div>
+}
+
+view NeedCard(need: Need) {
+  bottle = need.bottle
+
+  <li class="card stack need">
+    <header class="bottle-heading">
+      <Vial look={bottle.medicine.look} holds={bottle.fill.left}/>
+      <div>
+        if need.this_week > 0 {
+          <p class="danger">"Short this week"</p>
+        } else {
+          <p class="warning">"Runs out next week"</p>
+        }
+        <h3>{bottle.medicine.title()}</h3>
+      </div>
+    </header>
+    <p class="order">{describe(need)}</p>
+    <Doses bottle={bottle} status={:short}/>
+    <div class="row screen-only">
+      <span class="muted">"Has it arrived?"</span>
+      <StockButton class="end" bottle={bottle} entry={:refill}/>
+    </div>
+  </li>
+}
+
+view TopUp(bottle: Bottle) {
+  <li class="card stack top-up">
+    <header>
+      <p class="eyebrow">"Refilled, but not in the box yet"</p>
+      <h3>{bottle.medicine.title()}</h3>
+    </header>
+    <Doses bottle={bottle} status={:lit}/>
+    <button class="primary" on.click={navigation.show(:fill)}>
+      "Top up the box"<Icon name={icons.arrow_right}/>
+    </button>
+  </li>
+}
+
+view Missed(bottle: Bottle) {
+  <li class="card stack missed">
+    <header>
+      <p class="danger">"Not filled in time"</p>
+      <h3>{bottle.medicine.title()}</h3>
+    </header>
+    <Doses bottle={bottle} status={:missed}/>
+    <p class="muted">
+      "These aren't moved to another day. If a dose was missed, ask your pharmacist what to do."
+    </p>
+  </li>
+}
+
+view Doses(bottle: Bottle, status: Status) {
+  listed = bottle.fill.compartments(status)
+
+  if listed.is_empty() { return }
+
+  <ul class="paper dose-list">
+    for at in listed {
+      when = words.dated_time(calendar.day_of(state.week.start, at), calendar.time_of(at))
+      <li><span>"{when}: "</span><b>{tablets.phrase(bottle.fill.cells[at].dose)}</b></li>
+    }
+  </ul>
+}
+
+fn describe(need: Need) -> Text {
+  when = words.dated_time(need.day, need.time_of_day)
+  if need.this_week == 0 {
+    return "Get at least {tablets.phrase(need.through_next_week)} before {when}."
+  }
+
+  order = "Get at least {tablets.phrase(need.this_week)} before {when}"
+  if need.through_next_week == need.this_week { return "{order}." }
+  "{order}, or {tablets.number(need.through_next_week)} to cover next week too."
+}
+
+action copy_list() {
+  skip if running
+
+  lines = @needs.map(need => "{need.bottle.medicine.title()}: {describe(need)}")
+  if await Clipboard.write(lines.join("\n")) {
+    toasts.show("The refill list is copied.", kind: :success)
+  } else {
+    toasts.show("This browser wouldn't copy the list.", kind: :error)
+  }
+}
