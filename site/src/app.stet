@@ -3,6 +3,7 @@ import widgets/dialog
 import widgets/tabs
 import widgets/toasts
 import ./dialogs/editor { Editor }
+import ./dialogs/new_week { NewWeekDialog }
 import ./navigation { Screen }
 import ./parts/pills { Vial }
 import ./rules/medicine { Look }
@@ -30,6 +31,12 @@ view Page() {
       if state.week.bottles.is_empty() {
         <Welcome on.add={@is_adding = true}/>
       } else {
+        if state.week.is_over() {
+          <div class="alert warning row">
+            "This week is over."
+            <button class="primary end" on.click={new_week.choose()}>"Start the next week"</button>
+          </div>
+        }
         <tabs.Panel id="screens">
           match navigation.screen {
             :bottles => <Bottles on.add={@is_adding = true}/>
@@ -44,6 +51,7 @@ view Page() {
       "This page follows the directions that you enter, and doesn't check them. Ask your pharmacist about any dose. Nothing that you enter leaves this browser."
     </footer>
     if @is_adding { <Editor on.close={@is_adding = false}/> }
+    <NewWeekDialog/>
     <dialog.ConfirmDialog/>
     <toasts.ToastList/>
   </div>

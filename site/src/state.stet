@@ -38,3 +38,5 @@ pub fn change(make_change: pure fn(edit Week)) {
     make_change(edit it)
   })
 }
+
+pub fn start_over() { @saved.set(Week(calendar.sunday_on_or_after(@today))) }

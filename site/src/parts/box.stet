@@ -94,10 +94,9 @@ pub view GapMark(count: Int) {
 // Once filling has begun, a compartment that still lacks a dose says so. That keeps a gap marked
 // between its refill and its top-up.
 pub view WaitingMark(bottles: [Bottle], at: Compartment) {
-  has_begun = bottles.any(bottle => bottle.fill.placed() > 0)
   is_waiting = bottles.any(bottle => bottle.fill.status(at) == :lit)
 
-  if has_begun and is_waiting and contents.gaps(bottles, at).is_empty() {
+  if week.has_begun(bottles) and is_waiting and contents.gaps(bottles, at).is_empty() {
     <span class="waiting-mark">"To fill"</span>
   }
 }

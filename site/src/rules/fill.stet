@@ -50,6 +50,8 @@ pub fn Fill.new(doses: [Dose], count: Halves) -> Fill {
 
 pub fn Fill.placed(self) -> Int { @cells.sum(amount_placed) }
 
+pub fn Fill.placed_from(self, first: Boundary) -> Halves { @cells[first..].sum(amount_placed) }
+
 // The starting count, with any refills and corrections since.
 pub fn Fill.supply(self) -> Int {
   claim result == @placed() + @left

@@ -1,15 +1,20 @@
 // A week's box and the bottles that fill it, of which at most one is open.
 import json { Json }
-import ./calendar { Boundary, Compartment, Day, compartment_count }
+import ./calendar { Boundary, Compartment, Day, TimeOfDay, compartment_count }
 import ./fill { Fill, amount_placed }
 import ./medicine { Medicine }
-import ./tablets { Count, Halves }
+import ./tablets { Count, Dose, Halves }
 
 pub data Bottle is Json { key id: Int, medicine: Medicine, fill: Fill }
 
 pub fn Bottle.has_lit(self) -> Bool { not @fill.compartments(:lit).is_empty() }
 
 pub fn Bottle.placed_in(self, at: Compartment) -> Halves { amount_placed(@fill.cells[at]) }
+
+pub fn has_begun(bottles: [Bottle]) -> Bool { bottles.any(bottle => bottle.fill.placed() > 0) }
+
+// A dose that the previous box still lacked when this week was started.
+pub data EarlierGap is Json { title: Text, day: Int, time_of_day: TimeOfDay, dose: Dose }
 
 // How much of one bottle's medicine a compartment holds.
 data Held is Json { id: Int, amount: Halves }
@@ -19,6 +24,7 @@ pub type Week {
   pub readonly passed: Boundary = 0,
   pub readonly bottles: List<Bottle> = [],
   pub readonly open_id: Int? = none,
+  pub readonly earlier_gaps: List<EarlierGap> = [],
   counted: Map<Int, List<Held>> = Map(),
   next_id: Int = 1,
 }
@@ -124,3 +130,47 @@ pub fn Week.is_counted(self, at: Compartment) -> Bool { @counted.get(at) == @hel
 pub fn Week.needs_count(self, at: Compartment) -> Bool { at >= @passed and not @is_counted(at) }
 
 pub fn Week.mark_counted(edit self, at: Compartment) { @counted[at] = @held_in(at) }
+
+// Tablets that were placed for `start` or later go back in their bottle when a week begins then,
+// since those days are about to be filled again.
+pub fn Week.returned_by(self, bottle: Bottle, start: Day) -> Halves {
+  bottle.fill.placed_from(max(bottle.fill.passed, calendar.boundary_before(@start, start)))
+}
+
+// An empty box for the week that begins on `start`, with the same bottles.
+pub fn Week.moved_to(self, start: Day, today: Day) -> Week {
+  claim result.bottles.size == @bottles.size
+  claim every i, bottle in @bottles {
+    next = result.bottles[i]
+    next.medicine == bottle.medicine
+      and next.fill.starting == bottle.fill.left + @returned_by(bottle, start)
+  }
+
+  bottles = @bottles.map(bottle => {
+    count = bottle.fill.left + @returned_by(bottle, start)
+    Bottle { ..bottle, fill: Fill(bottle.medicine.directions.week_from(start), count) }
+  })
+
+  earlier_gaps = (@earlier_gaps + @unfilled()).filter(gap => today <= gap.day < start)
+  Week { start, bottles, earlier_gaps, next_id: @next_id }
+}
+
+// A week that was never begun is only a plan, and leaves no gaps behind.
+fn Week.unfilled(self) -> List<EarlierGap> {
+  if not has_begun(@bottles) { return [] }
+
+  var found = List<EarlierGap>()
+  for at in calendar.all_compartments {
+    for bottle in @bottles {
+      if bottle.fill.status(at) is :no_dose | :placed { continue }
+      found.push(EarlierGap {
+        title: bottle.medicine.title(),
+        day: calendar.day_of(@start, at),
+        time_of_day: calendar.time_of(at),
+        dose: bottle.fill.cells[at].dose,
+      })
+    }
+  }
+
+  found
+}

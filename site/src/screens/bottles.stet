@@ -2,6 +2,7 @@
 import icons { Icon }
 import widgets/dialog
 import ../dialogs/editor { Editor }
+import ../dialogs/new_week
 import ../dialogs/stock { StockButton }
 import ../navigation
 import ../parts/box { PlannedBox }
@@ -11,6 +12,7 @@ import ../parts/pills { Vial }
 import ../rules/tablets
 import ../rules/week { Bottle }
 import ../state
+import ../words
 
 pub view Bottles(on.add) {
   <div class="screen">
@@ -22,10 +24,14 @@ pub view Bottles(on.add) {
       <ul class="cards" tabindex="-1">
         for bottle in state.week.bottles { <BottleCard bottle={bottle}/> }
       </ul>
+      <button class="small ghost" on.click={remove_all()}>"Remove all bottles"</button>
     </section>
     <section class="bench">
       <header class="row">
-        <h2>"The plan for the week"</h2>
+        <h2>"{words.date(state.week.start)} to {words.date(state.week.start + 6)}"</h2>
+        <button class="small" on.click={new_week.choose()}>
+          <Icon name={icons.calendar}/>"Change week"
+        </button>
         <button class="primary end" on.click={navigation.show(:fill)}>
           "Fill the box"<Icon name={icons.arrow_right}/>
         </button>
@@ -82,5 +88,19 @@ action remove(bottle: Bottle) {
   question = "Remove {bottle.medicine.title()}?"
   if await dialog.confirm(question, detail, accept: "Remove it", is_destructive: true) {
     state.change(week => week.remove(bottle.id))
+  }
+}
+
+action remove_all() {
+  skip if running
+
+  detail = "All their directions and counts will be forgotten, along with what's in the box."
+  if await dialog.confirm(
+    "Remove every bottle?",
+    detail,
+    accept: "Remove them",
+    is_destructive: true,
+  ) {
+    state.start_over()
   }
 }

@@ -50,3 +50,11 @@ test "the picture takes the shape of the person's box, but never hides a dose" {
   tab.click("Save bottle")
   expect drawn(tab, "noon", ".pill") == [1; 7]
 }
+
+test "the example can be cleared in one go" {
+  tab = open_example()
+  tab.click("Remove all bottles")
+  tab.click("Remove them")
+  tab.reload()
+  expect tab.is_visible("Try an example")
+}

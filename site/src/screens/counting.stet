@@ -1,5 +1,6 @@
 // The last check: count what's in each compartment, a day at a time.
 import icons { Icon }
+import ../dialogs/new_week
 import ../navigation
 import ../parts/box { PillBox, Tablets, WaitingMark }
 import ../parts/box_shape
@@ -42,6 +43,9 @@ pub view Counting() {
         <h2>"The count comes last"</h2>
         <p>"There's still a bottle to finish. These numbers are what has gone in so far."</p>
         <StepButton on.press={navigation.show(:fill)}>"Go on filling"</StepButton>
+      } else if state.week.is_over() {
+        <h2>"Nothing left to count"</h2>
+        <p>"These numbers are what went in."</p>
       } else {
         <Finished/>
       }
@@ -141,4 +145,5 @@ view Finished() {
     <p>"Close the lids, and put a bit of tape on each one that's marked as a gap."</p>
   }
   <StepButton on.press={navigation.show(:refills)}>"See the refill list"</StepButton>
+  <button class="large" on.click={new_week.choose()}>"Fill another week"</button>
 }

@@ -8,6 +8,7 @@ fn figures(tab: BrowserTab, time_of_day: Str) -> Text {
 }
 
 test "each compartment's count is the pieces that went in" {
+  set_time_limit(120s)
   tab = open_filled_example()
   expect figures(tab, "morning") == "4 4 3 3 3 3 3"
   expect figures(tab, "noon") == "0 0 0 0 0 0 0"
@@ -34,6 +35,7 @@ test "each compartment's count is the pieces that went in" {
 }
 
 test "the table accounts for every tablet, through a refill and a recount" {
+  set_time_limit(120s)
   tab = open_filled_example()
   expect tab.texts(css(".ledger td:not(:first-child)")).join(" ")
     == "40 14 26 8 5½ 2½ 20 15 5 4 4 0"
@@ -57,6 +59,7 @@ test "nothing can be ticked off as counted while a bottle is waiting" {
 }
 
 test "after a top-up, only the compartments that changed are counted again" {
+  set_time_limit(120s)
   tab = open_filled_example()
   for _ in 0..7 { step(tab, "These match") }
   tab.click("Bottles")

@@ -9,28 +9,31 @@ import ../rules/calendar
 import ../rules/fill { Status }
 import ../rules/refills { Need }
 import ../rules/tablets
-import ../rules/week { Bottle }
+import ../rules/week { Bottle, EarlierGap }
 import ../state
 import ../words
 
 live needs = refills.needs(state.week.bottles, state.week.start)
+live earlier_gaps = state.week.earlier_gaps.filter(gap => gap.day >= state.today)
+live is_empty = @needs.is_empty() and @earlier_gaps.is_empty()
 
 pub view RefillList() {
   <div class="screen">
     <section class="stack">
       <header class="row">
         <h2>"Refill list"</h2>
-        <button class="small end" disabled={@needs.is_empty()} on.click={copy_list()}>
+        <button class="small end" disabled={@is_empty} on.click={copy_list()}>
           <Icon name={icons.copy_icon}/>"Copy"
         </button>
         <button class="small" on.click={Window.print()}><Icon name={icons.printer}/>"Print"</button>
       </header>
       <ul class="cards" tabindex="-1">
+        if not @earlier_gaps.is_empty() { <EarlierGaps/> }
         for bottle in state.week.bottles if bottle.fill.refilled > 0 and bottle.has_lit() {
           <TopUp bottle={bottle}/>
         }
         for need in @needs key need.bottle.id { <NeedCard need={need}/> }
-        if @needs.is_empty() {
+        if @is_empty {
           <li class="card stack">
             "Nothing to order. Every bottle covers this week and the next."
           </li>
@@ -97,6 +100,18 @@ view Missed(bottle: Bottle) {
   </li>
 }
 
+view EarlierGaps() {
+  <li class="card stack earlier">
+    <h3>"Gaps in the previous box"</h3>
+    <ul class="paper dose-list">
+      for index, gap in @earlier_gaps key index { <li>{describe_earlier(gap)}</li> }
+    </ul>
+    <p class="muted">
+      "These are on top of any amounts below. Fill them first, by hand, and enter the rest as the refill."
+    </p>
+  </li>
+}
+
 view Doses(bottle: Bottle, status: Status) {
   listed = bottle.fill.compartments(status)
 
@@ -121,10 +136,15 @@ fn describe(need: Need) -> Text {
   "{order}, or {tablets.number(need.through_next_week)} to cover next week too."
 }
 
+fn describe_earlier(gap: EarlierGap) -> Text {
+  "{gap.title}: {tablets.phrase(gap.dose)} for {words.dated_time(gap.day, gap.time_of_day)}"
+}
+
 action copy_list() {
   skip if running
 
-  lines = @needs.map(need => "{need.bottle.medicine.title()}: {describe(need)}")
+  orders = @needs.map(need => "{need.bottle.medicine.title()}: {describe(need)}")
+  lines = @earlier_gaps.map(describe_earlier) + orders
   if await Clipboard.write(lines.join("\n")) {
     toasts.show("The refill list is copied.", kind: :success)
   } else {

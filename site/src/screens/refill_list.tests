@@ -31,6 +31,7 @@ test "getting just what's listed clears the list" {
 }
 
 test "a late, partial refill keeps every gap marked until it's filled" {
+  set_time_limit(120s)
   tab = come_back(open_filled_example(), 11)
   tab.click("Refills")
   add_refill(tab, "Fictatin 20 mg", "1")

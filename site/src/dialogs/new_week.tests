@@ -1,0 +1,56 @@
+import test_tabs { BrowserTab, css }
+import ../steps { come_back, drawn, fill_next_bottle, open_example }
+
+with test_tabs
+
+fn open_filled() -> BrowserTab {
+  tab = open_example()
+  tab.click("Fill")
+  for _ in 0..4 { fill_next_bottle(tab) }
+  tab.click("Bottles")
+  tab
+}
+
+test "the next week starts from what's left, and goes on alternating and tapering" {
+  tab = come_back(open_filled(), 13)
+  tab.click("Start the next week")
+  expect tab.value("First day") == "2027-03-14" and tab.count(css("dialog .alert")) == 0
+  tab.click("Start this week")
+  expect tab.texts(css(".stock")) == [
+    "Holds 26 tablets. The whole week takes 14.",
+    "Holds 2½ tablets. The whole week takes 5.",
+    "Holds 5 tablets. The whole week takes 3.",
+    "Holds 0 tablets. The whole week takes 7.",
+  ]
+
+  expect drawn(tab, "evening", ".pink.half") == [1, 0, 1, 0, 0, 0, 0]
+  expect drawn(tab, "morning", ".orange") == [2, 2, 0, 0, 0, 0, 0]
+}
+
+test "an overlapping week takes back its days' tablets, and earlier gaps stay listed" {
+  tab = open_filled()
+  tab.click("Change week")
+  tab.type("First day", "2027-03-12")
+  expect tab.has_text(
+    css("dialog .warning"),
+    ": 4 tablets of Samplamine 500 mg, 1½ tablets of Demoxin 5 mg, and 3 tablets of Examplone 10 mg.",
+  )
+  expect tab.has_text(css("dialog .danger"), "showing 1 gap before")
+  tab.click("Start this week")
+  expect tab.texts(css(".stock"))[0] == "Holds 30 tablets. The whole week takes 14."
+  expect tab.texts(css(".lid small")) == [14, 15, 16, 17, 18, 12, 13].map(day => "Mar {day}")
+  tab.click("Refills")
+  expect tab.texts(css(".earlier li")) == ["Fictatin 20 mg: 1 tablet for Thursday bedtime, Mar 11"]
+}
+
+test "a week can't start in the past or years ahead" {
+  tab = open_example()
+  tab.click("Change week")
+  for date in ["2027-02-28", "9999-12-31", ""] {
+    tab.type("First day", date)
+    expect tab.is_disabled("Start this week")
+  }
+
+  tab.type("First day", "2027-03-01")
+  expect tab.is_enabled("Start this week")
+}
