@@ -32,7 +32,7 @@ fn read_start(date: time.Date?) -> Day? {
 
 fn begin(start: Day) {
   today = state.today
-  state.change(it => it = it.moved_to(start, today))
+  state.change(it => it.move_to(start, today))
   navigation.show(:bottles)
   @is_open = false
 }
@@ -69,7 +69,7 @@ view Consequences(start: Day) {
     }
   })
 
-  gap_count = state.week.moved_to(start, state.today).earlier_gaps.size
+  gap_count = state.week.gaps_before(start, state.today).size
 
   <p>
     "You'll fill an empty box for {words.day_and_date(start)} to {words.day_and_date(start + days_in_week - 1)}. "

@@ -88,6 +88,7 @@ pub proof fn earliest_doses_come_first(fill: Fill, earlier: Compartment, later: 
 
 // Moves a whole dose from the bottle to the box, if its compartment is lit.
 pub fn Fill.place(edit self, at: Compartment) {
+  claim @supply() == old @supply()
   claim if old @status(at) == :lit {
     @status(at) == :placed and @left == old @left - @cells[at].dose
   } else {
@@ -106,6 +107,7 @@ pub fn Fill.place(edit self, at: Compartment) {
 
 // Undoes `place`, unless that dose's time has passed.
 pub fn Fill.take_back(edit self, at: Compartment) {
+  claim @supply() == old @supply()
   claim if old @status(at) == :placed and at >= @passed {
     @status(at) == :lit and @left == old @left + @cells[at].dose
   } else {

@@ -26,11 +26,19 @@ pub fn Layout.columns(self, start: Day) -> List<Int> {
 }
 
 pub fn is_row_used(bottles: [Bottle], row: TimeOfDay) -> Bool {
-  bottles.any(bottle => {
-    any at in 0..calendar.compartment_count {
-      calendar.time_of(at) == row and bottle.fill.cells[at].dose > 0
+  claim every bottle in bottles {
+    every at in 0..calendar.compartment_count {
+      if bottle.fill.cells[at].dose > 0 and calendar.time_of(at) == row { result }
     }
-  })
+  }
+
+  for bottle in bottles {
+    for at in 0..calendar.compartment_count {
+      if bottle.fill.cells[at].dose > 0 and calendar.time_of(at) == row { return true }
+    }
+  }
+
+  false
 }
 
 pub fn Layout.rows(self, bottles: [Bottle]) -> List<TimeOfDay> {
@@ -41,7 +49,18 @@ pub fn Layout.rows(self, bottles: [Bottle]) -> List<TimeOfDay> {
     }
   }
 
-  TimeOfDay.all.filter(row => not @missing_rows.has(row) or is_row_used(bottles, row))
+  shown = TimeOfDay.all.filter(row => is_row_used(bottles, row) or not @missing_rows.has(row))
+  prove every row: TimeOfDay {
+    if is_row_used(bottles, row) { shown.has(row) }
+  }
+
+  prove every bottle in bottles {
+    every at in 0..calendar.compartment_count {
+      if bottle.fill.cells[at].dose > 0 { is_row_used(bottles, calendar.time_of(at)) }
+    }
+  }
+
+  shown
 }
 
 test "a week that starts on Wednesday wraps round the box" {

@@ -137,13 +137,12 @@ pub fn Week.returned_by(self, bottle: Bottle, start: Day) -> Halves {
   bottle.fill.placed_from(max(bottle.fill.passed, calendar.boundary_before(@start, start)))
 }
 
-// An empty box for the week that begins on `start`, with the same bottles.
-pub fn Week.moved_to(self, start: Day, today: Day) -> Week {
-  claim result.bottles.size == @bottles.size
-  claim every i, bottle in @bottles {
-    next = result.bottles[i]
-    next.medicine == bottle.medicine
-      and next.fill.starting == bottle.fill.left + @returned_by(bottle, start)
+// Begins an empty box on `start`, with the same bottles.
+pub fn Week.move_to(edit self, start: Day, today: Day) {
+  claim @start == start and @bottles.size == old @bottles.size
+  claim every i, bottle in old @bottles {
+    count = bottle.fill.left + (old self).returned_by(bottle, start)
+    @bottles[i].medicine == bottle.medicine and @bottles[i].fill.starting == count
   }
 
   bottles = @bottles.map(bottle => {
@@ -151,8 +150,12 @@ pub fn Week.moved_to(self, start: Day, today: Day) -> Week {
     Bottle { ..bottle, fill: Fill(bottle.medicine.directions.week_from(start), count) }
   })
 
-  earlier_gaps = (@earlier_gaps + @unfilled()).filter(gap => today <= gap.day < start)
-  Week { start, bottles, earlier_gaps, next_id: @next_id }
+  self = Week { start, bottles, earlier_gaps: @gaps_before(start, today), next_id: @next_id }
+}
+
+// The doses that are still ahead and unfilled, but that a week beginning on `start` wouldn't cover.
+pub fn Week.gaps_before(self, start: Day, today: Day) -> List<EarlierGap> {
+  (@earlier_gaps + @unfilled()).filter(gap => today <= gap.day < start)
 }
 
 // A week that was never begun is only a plan, and leaves no gaps behind.
