@@ -22,6 +22,12 @@ pub view Editor(bottle: Bottle? = none, on.close) {
 
   fn save() {
     entered = @typed.read()
+    if state.week.has_twin(entered, bottle?.id) {
+      fail draft.Problem {
+        message: "That's already on your list. Edit or refill that bottle instead.",
+      }
+    }
+
     if bottle is some(existing) {
       if not await take_out.confirm_revision(existing.id, entered) { return }
       state.change(week => week.revise(existing.id, entered))
@@ -60,6 +66,11 @@ pub view Editor(bottle: Bottle? = none, on.close) {
           }
           <label>"Note (optional)" <input autocomplete="off" value={edit @typed.note}/></label>
         </div>
+        if bottle is not none and @typed.strength != @original.strength {
+          <p class="alert warning">
+            "Only change this to mend a typo. Tablets of another strength need a bottle of their own."
+          </p>
+        }
         <LookFields look={edit @typed.look}/>
         <DirectionFields typed={edit @typed}/>
       </div>

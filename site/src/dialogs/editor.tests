@@ -86,3 +86,17 @@ test "editing a label changes its plan, and keeps its count" {
   tab.click("Save bottle")
   expect tab.texts(css(".shortage")) == ["Runs out before Tuesday bedtime, 6½ tablets short."]
 }
+
+test "a label can't be entered twice, but a second strength can" {
+  tab = open_example()
+  tab.click("Add a bottle")
+  tab.type("Medicine", "demoxin")
+  tab.type("Strength (optional)", "5MG")
+  tab.type("Tablets in the bottle now", "8")
+  tab.type("Evening", "1")
+  tab.click("Save bottle")
+  expect tab.is_visible("That's already on your list. Edit or refill that bottle instead.")
+  tab.type("Strength (optional)", "1 mg")
+  tab.click("Save bottle")
+  expect tab.count(css(".stock")) == 5
+}

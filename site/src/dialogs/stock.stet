@@ -9,7 +9,7 @@ import ./take_out
 
 pub table Entry | verb: Str | field: Str                  | hint: Str {
   recount       | "Recount" | "Tablets in the bottle now" | "Leave out the ones that are ticked off as in the box."
-  refill        | "Refill"  | "New tablets"               | "Count only the new ones. They're added to what the bottle holds."
+  refill        | "Refill"  | "New tablets"               | "Count only the new ones, and check that they're the same strength."
 }
 
 pub view StockButton(bottle: Bottle, entry: Entry, ...button) {

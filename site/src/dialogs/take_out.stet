@@ -2,6 +2,7 @@
 // first, and return whether the change may go ahead.
 import locale
 import widgets/dialog
+import ../rules/calendar
 import ../rules/fill { Fill }
 import ../rules/medicine { Medicine }
 import ../rules/tablets { Count }
@@ -35,9 +36,11 @@ fn confirm(bottle: Bottle, after: Fill, reason: Str) -> Bool {
     "{words.compartment(state.week.start, at)} ({tablets.number(bottle.fill.cells[at].dose)})"
   })
 
+  is_today = calendar.day_of(state.week.start, emptied[0]) == state.today
+  caution = if is_today { " If some were taken today, recount the bottle afterward." } else { "" }
   await dialog.confirm(
     "Put some {bottle.medicine.title()} back in its bottle",
-    "Take it out of {locale.list(places)}. {reason}",
+    "Take it out of {locale.list(places)}. {reason}{caution}",
     accept: "It's back in the bottle",
     decline: "Go back",
   )

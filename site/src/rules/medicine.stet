@@ -1,5 +1,6 @@
 // What's copied from a bottle's label, and what its tablets look like.
 import json { Json }
+import unicode
 import ./directions { Directions }
 
 pub type Color = white | yellow | orange | pink | red | purple | blue | green | brown
@@ -22,3 +23,5 @@ pub data Medicine is Json {
 pub fn Medicine.title(self) -> Text {
   if @strength.is_empty() { @name } else { "{@name} {@strength}" }
 }
+
+pub fn Medicine.title_key(self) -> Text { unicode.lower(@title()).replace(" ", "") }

@@ -46,6 +46,14 @@ pub fn Week.bottle(self, id: Int) -> Bottle? { @bottles[try @position(id)] }
 
 pub fn Week.open_bottle(self) -> Bottle? { @bottle(try @open_id) }
 
+// A label that's entered twice would double its doses. Case and spaces don't make a title
+// different.
+pub fn Week.has_twin(self, medicine: Medicine, own_id: Int?) -> Bool {
+  @bottles.any(
+    bottle => bottle.id != own_id and bottle.medicine.title_key() == medicine.title_key()
+  )
+}
+
 pub fn Week.is_over(self) -> Bool { @passed == compartment_count }
 
 // Whether everything that can go in the box is in, and the last bottle is closed.

@@ -96,6 +96,11 @@ view DayCount(day_index: Int, on.done) {
     </p>
     <h2>{words.day_and_date(state.week.start + day_index)}</h2>
   </header>
+  if state.week.start + day_index == state.today and not @to_count.is_empty() {
+    <p class="alert warning">
+      "This is today. Skip any that have been taken, and don't fill them again."
+    </p>
+  }
   <ul class="compartments">
     for at in if @to_count.is_empty() { compartments_of(day_index) } else { @to_count } {
       <Breakdown at={at}/>

@@ -15,15 +15,21 @@ pub view Filling() {
   var chosen_id: Int? = none
 
   live waiting = state.week.bottles.filter(bottle => bottle.has_lit())
-  live next = @waiting.first_where(bottle => bottle.id == @chosen_id) else @waiting.first()
+  live next =
+    state.week.bottles.first_where(bottle => bottle.id == @chosen_id) else @waiting.first()
   live open = state.week.open_bottle()
+
+  fn take_cap_off(id: Int) {
+    @chosen_id = none
+    state.change(week => week.open(id))
+  }
 
   <div class="screen">
     <section class="card stack guide">
       if @open is some(bottle) {
         <OpenBottle bottle={bottle}/>
       } else if @next is some(bottle) {
-        <PickUp key={bottle.id} bottle={bottle}/>
+        <PickUp key={bottle.id} bottle={bottle} on.open={take_cap_off(bottle.id)}/>
       } else {
         <h2>"Every bottle is closed"</h2>
         <p>"All that could go in the box is in. Now check it, a day at a time."</p>
@@ -38,7 +44,7 @@ pub view Filling() {
   </div>
 }
 
-view PickUp(bottle: Bottle) {
+view PickUp(bottle: Bottle, on.open) {
   lit = bottle.fill.compartments(:lit)
   amount = lit.sum(at => Int(bottle.fill.cells[at].dose))
   is_top_up = bottle.fill.refilled > 0 and bottle.fill.placed() > 0
@@ -57,12 +63,16 @@ view PickUp(bottle: Bottle) {
   <div class="paper"><Label medicine={bottle.medicine}/></div>
   <p class="job">
     "It should hold " <b>{tablets.phrase(bottle.fill.left)}</b> ". "
-    "You'll put {tablets.number(amount)} into {lit.size.with_noun("compartment", "compartments")}"
+    if lit.is_empty() {
+      "There's nothing to fill from it, so only open it to undo a mistake"
+    } else {
+      "You'll put {tablets.number(amount)} into {lit.size.with_noun("compartment", "compartments")}"
+    }
     if halves > 0 { ", using {halves.with_noun("half", "halves")}" }
     "."
   </p>
   <Shortage bottle={bottle}/>
-  <StepButton on.press={state.change(week => week.open(bottle.id))}>"Open the bottle"</StepButton>
+  <StepButton on.press={on.open()}>"Open the bottle"</StepButton>
   <div class="row">
     <span class="muted">"Does it hold a different number?"</span>
     <StockButton class="small end" bottle={bottle} entry={:recount}/>
@@ -75,7 +85,7 @@ view Shelf(current_id: Int?, on.choose: Int) {
       <button
         class="plain"
         aria-pressed={bottle.id == current_id}
-        disabled={state.week.open_id is not none or not bottle.has_lit()}
+        disabled={state.week.open_id is not none}
         on.click={on.choose(bottle.id)}
       >
         <Vial

@@ -123,3 +123,14 @@ test "someone who lost their place is told what the next compartment holds eithe
     "Count the pieces in Friday morning. If you find 1, this dose isn't in yet. If you find 3, it is, so tick it off.",
   ]
 }
+
+test "a bottle that was finished by mistake can be reopened" {
+  tab = open_example()
+  tab.click("Fill")
+  fill_next_bottle(tab)
+  open_from_shelf(tab, 1)
+  for target in ["Friday evening: 1 tablet", "Undo it"] { step(tab, target) }
+  expect instruction(tab) == "Put 1 tablet in Friday evening"
+  for target in ["It's in", "Close the bottle"] { step(tab, target) }
+  expect tab.texts(css(".guide h2")) == ["Demoxin 5 mg"]
+}

@@ -42,7 +42,7 @@ pub view OpenBottle(bottle: Bottle) {
     <StepButton on.press={place(bottle.id, [at])}>"It's in"</StepButton>
     if calendar.day_of(state.week.start, at) == state.today {
       <div class="row">
-        <span class="muted">"This dose is for today."</span>
+        <span class="warning">"Today's dose. Already taken?"</span>
         <button class="small end" on.click={await pass_over(bottle.id, at)}>
           "Its time has passed"
         </button>
