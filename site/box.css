@@ -109,6 +109,9 @@
   stroke-width: 4;
 }
 
+/* A gap that has been counted is still a gap, so its tick isn't green. */
+.gap:not(.placed) .tick { background: #6f6a62; }
+
 /* While a bottle is open the box goes dark, so that its compartments light up. */
 .box.dimmed { --plastic: 0.4 0.045; --lettering: 0.95 0.03; --floor: 0.3 0.025; border-color: #22262b; background: #22262b; }
 .dimmed .time { color: #c9ccd1; }

@@ -11,7 +11,7 @@
 }
 
 html, body { background: color-mix(in oklab, var(--sidebar), #d9a441 5%); }
-h1, h2, h3 { margin: 0; font-family: var(--font-heading); font-weight: 700; }
+h1, h2, h3 { overflow-wrap: anywhere; margin: 0; font-family: var(--font-heading); font-weight: 700; }
 h2 { font-size: 1.7rem; line-height: 1.15; }
 h3 { font-size: 1.25rem; }
 p { margin: 0; }
@@ -29,9 +29,11 @@ button.large { height: auto; min-height: 3.2rem; padding-inline: 1.2rem; font-si
   .screen > .bench { grid-area: 1 / 2 / span 2; position: sticky; top: 1rem; }
 }
 
+.screen > .stack:not(.card) { gap: 1rem; }
 .cards { display: grid; gap: 0.75rem; margin: 0; padding: 0; list-style: none; outline: none; }
 .card.stack { gap: 0.75rem; padding: 1.1rem; }
-.bottle-heading { --vial: 2.4rem; display: flex; align-items: center; gap: 0.9rem; overflow-wrap: anywhere; }
+.card > header { display: block; margin: 0; }
+.card > .bottle-heading { --vial: 2.4rem; display: flex; flex-wrap: nowrap; align-items: center; gap: 0.9rem; overflow-wrap: anywhere; }
 .bottle-heading p { font-size: 0.9rem; }
 .guide > button.large { width: 100%; }
 .guide .bottle-heading { --vial: 3rem; }

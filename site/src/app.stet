@@ -1,4 +1,5 @@
 // A guide that fills a weekly pill box, one bottle at a time.
+import site
 import widgets/dialog
 import widgets/tabs
 import widgets/toasts
@@ -14,11 +15,13 @@ import ./screens/refill_list { RefillList }
 import ./screens/welcome { Welcome }
 import ./state
 
+const config = site.Config { base: "./" }
+
 view Page() {
   var is_adding = false
 
   <div class="page">
-    <header class="masthead">
+    <header id="masthead" class="masthead">
       <h1><Vial look={Look {}} holds={14}/>"Pill Box Filler"</h1>
       if not state.week.bottles.is_empty() { <ScreenTabs/> }
     </header>

@@ -1,5 +1,5 @@
 import test_tabs { css, open_blank_tab, role }
-import ./steps { drawn, open_example }
+import ./steps { drawn, fill_next_bottle, open_example }
 
 with test_tabs
 
@@ -21,4 +21,30 @@ test "the page says so if what was saved can't be read" {
   tab.store(:unsent, "week", "damaged")
   tab.reload()
   expect tab.has_text(role(:alert), "couldn't be read")
+}
+
+test "every screen fits a phone, even with a long name and a large dose" {
+  set_time_limit(120s)
+  tab = open_example()
+  tab.resize(360, 740)
+  tab.click("Edit Samplamine 500 mg")
+  tab.type("Medicine", "Hydrochlorosamplaminedihydrate")
+  tab.type("Morning", "12.5")
+  expect not tab.overflows_horizontally(css("dialog.editor"))
+  tab.click("Save bottle")
+  expect tab.texts(css(".many")) == ["12×", "12×", "12×"]
+  tab.click("Fill")
+  fill_next_bottle(tab)
+  for screen in Screen.all {
+    tab.click(screen.label)
+    expect not tab.overflows_horizontally(css("html"))
+  }
+}
+
+test "clicking at random never breaks the page, or what it saves" {
+  set_time_limit(120s)
+  tab = open_example()
+  tab.run_random_steps(80)
+  tab.reload()
+  expect not tab.has_text(css("main"), "couldn't be read")
 }

@@ -15,4 +15,7 @@ live saved = storage.slot("screen", Screen.bottles)
 
 pub live screen = @saved.value
 
-pub fn show(next: Screen) { @saved.set(next) }
+pub fn show(next: Screen) {
+  @saved.set(next)
+  Window.scroll_into_view("masthead")
+}

@@ -54,7 +54,12 @@ view BottleCard(bottle: Bottle) {
       <div>
         <h3>{title}</h3>
         <p class="muted stock">
-          "Holds {tablets.phrase(bottle.fill.left)}. The whole week takes {tablets.number(weekly)}."
+          "Holds {tablets.phrase(bottle.fill.left)}. "
+          if bottle.fill.placed() > 0 {
+            "Placed {tablets.number(bottle.fill.placed())} of {tablets.number(weekly)}."
+          } else {
+            "The whole week takes {tablets.number(weekly)}."
+          }
         </p>
       </div>
     </header>

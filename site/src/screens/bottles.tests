@@ -1,5 +1,5 @@
 import test_tabs { css }
-import ../steps { drawn, open_example }
+import ../steps { drawn, open_example, open_from_shelf, step }
 
 with test_tabs
 
@@ -57,4 +57,12 @@ test "the example can be cleared in one go" {
   tab.click("Remove them")
   tab.reload()
   expect tab.is_visible("Try an example")
+}
+
+test "a bottle that's been used says how far it has got" {
+  tab = open_example()
+  open_from_shelf(tab, 3)
+  step(tab, "It's in")
+  tab.click("Bottles")
+  expect tab.texts(css(".stock"))[2] == "Holds 17 tablets. Placed 3 of 15."
 }

@@ -7,3 +7,4 @@
 .portion span { margin-right: auto; }
 
 .seal { width: 3.5rem; height: 3.5rem; color: var(--success); }
+.seal.incomplete { color: var(--warning); }

@@ -141,11 +141,12 @@ view Breakdown(at: Compartment) {
 view Finished() {
   gap_count = state.week.bottles.sum(bottle => bottle.fill.gaps().size)
 
-  <Icon class="seal" name={icons.badge_check}/>
   if gap_count == 0 {
+    <Icon class="seal" name={icons.badge_check}/>
     <h2>"The box is filled and counted"</h2>
     <p>"Close the lids. Every dose for the week is in."</p>
   } else {
+    <Icon class="seal incomplete" name={icons.badge_alert}/>
     <h2>"Counted, with {gap_count.with_noun("gap", "gaps")}"</h2>
     <p>"Close the lids, and put a bit of tape on each one that's marked as a gap."</p>
   }

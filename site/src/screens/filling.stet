@@ -37,7 +37,14 @@ pub view Filling() {
       }
     </section>
     <section class="bench">
-      if @open is some(bottle) { <LitBox bottle={bottle}/> } else { <CurrentBox/> }
+      if @open is some(bottle) {
+        <LitBox bottle={bottle}/>
+        <p class="muted hint">
+          "You can also tap the lit compartments in any order, or a ticked one to undo it."
+        </p>
+      } else {
+        <CurrentBox/>
+      }
       <Shelf current_id={state.week.open_id else @next?.id} on.choose={@chosen_id = value}/>
     </section>
     if @open is some(bottle) { <BottleDetails key={bottle.id} bottle={bottle}/> }
