@@ -94,7 +94,13 @@
 
 .waiting-mark { background: #ffe9a3; color: #3a2a00; }
 
-.figure { width: 100%; font-size: clamp(1.05rem, 3.6cqw, 1.8rem); font-weight: 700; line-height: 1; text-align: center; }
+.figure {
+  width: 100%;
+  font-size: clamp(1.05rem, 3.6cqw, 1.8rem);
+  font-weight: 700;
+  line-height: 1;
+  text-align: center;
+}
 
 .tick {
   position: absolute;
@@ -113,14 +119,27 @@
 .gap:not(.placed) .tick { background: #6f6a62; }
 
 /* While a bottle is open the box goes dark, so that its compartments light up. */
-.box.dimmed { --plastic: 0.4 0.045; --lettering: 0.95 0.03; --floor: 0.3 0.025; border-color: #22262b; background: #22262b; }
+.box.dimmed {
+  --plastic: 0.4 0.045;
+  --lettering: 0.95 0.03;
+  --floor: 0.3 0.025;
+  border-color: #22262b;
+  background: #22262b;
+}
+
 .dimmed .time { color: #c9ccd1; }
 .dimmed .well.aside.gap, .dimmed .well.lit.gap { border-color: transparent; }
 .dimmed :is(.aside, button) .gap-mark { background: #6d4846; color: white; }
 .box .day, .well { transition: background-color 0.3s; }
 
 .well.lit { background: #ffe9a3; box-shadow: 0 0 1.6cqw 1px #ffd54a99; color: #3a2a00; }
-.well.next { z-index: 1; background: #fffbea; box-shadow: 0 0 0 3px #ffb300, 0 0 3cqw 0.7cqw #ffd54a; }
+
+.well.next {
+  z-index: 1;
+  background: #fffbea;
+  box-shadow: 0 0 0 3px #ffb300, 0 0 3cqw 0.7cqw #ffd54a;
+}
+
 .well.placed { background: #2c5842; color: white; }
 .dimmed .well:focus-visible { outline: 3px solid white; outline-offset: 3px; }
 

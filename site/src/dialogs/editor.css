@@ -1,12 +1,44 @@
 .editor { width: min(68rem, 100vw - 1rem); max-width: none; padding: 0; }
-form { display: grid; grid-template-columns: minmax(0, 1fr); gap: 0; max-width: none; align-items: start; }
+
+form {
+  display: grid;
+  grid-template-columns: minmax(0, 1fr);
+  gap: 0;
+  max-width: none;
+  align-items: start;
+}
+
 .fields, aside { padding: clamp(0.8rem, 2.5vw, 1.5rem); }
 .fields { gap: 0.85rem; }
-.pair { display: grid; grid-template-columns: repeat(auto-fit, minmax(min(12rem, 100%), 1fr)); gap: 0.75rem; align-items: end; }
 
-.looks, .looks div { --pill: 1.2rem; display: flex; flex-wrap: wrap; justify-content: space-between; }
-.looks button { display: grid; place-items: center; width: auto; min-width: 2.1rem; height: 2.3rem; padding: 0 0.35rem; border-radius: 0.6rem; }
-.looks [aria-pressed="true"] { background: var(--selected); box-shadow: inset 0 0 0 2px var(--primary-text); }
+.pair {
+  display: grid;
+  grid-template-columns: repeat(auto-fit, minmax(min(12rem, 100%), 1fr));
+  gap: 0.75rem;
+  align-items: end;
+}
+
+.looks, .looks div {
+  --pill: 1.2rem;
+  display: flex;
+  flex-wrap: wrap;
+  justify-content: space-between;
+}
+
+.looks button {
+  display: grid;
+  place-items: center;
+  width: auto;
+  min-width: 2.1rem;
+  height: 2.3rem;
+  padding: 0 0.35rem;
+  border-radius: 0.6rem;
+}
+
+.looks [aria-pressed="true"] {
+  background: var(--selected);
+  box-shadow: inset 0 0 0 2px var(--primary-text);
+}
 
 form > footer {
   position: sticky;
