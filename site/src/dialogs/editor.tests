@@ -100,3 +100,25 @@ test "a label can't be entered twice, but a second strength can" {
   tab.click("Save bottle")
   expect tab.count(css(".stock")) == 5
 }
+
+test "every pattern is read back as it was entered" {
+  tab = begin_label()
+  tab.type("Noon", "1")
+  tab.type("How often", "Every other day")
+  expect tab.texts(css(".label li")) == ["From Mar 1, 2027: 1 tablet at noon, every other day"]
+  tab.type("How often", "Certain days of the week")
+  for day in ["Sun", "Thu"] { tab.click(css(".weekdays label", text: day)) }
+  tab.type(in_step(1, "fieldset:nth-of-type(2) label:nth-child(2) input"), ".5")
+  expect tab.texts(css(".label li"))
+    == ["From Mar 1, 2027: 1 tablet at noon on Sun and Thu, and ½ tablet at noon on other days"]
+  expect drawn(tab, "noon", ".half", within: "dialog") == [0, 1, 1, 1, 0, 1, 1]
+}
+
+test "removing a step keeps the one after it" {
+  tab = begin_label()
+  tab.click("Add a dose change")
+  tab.type(in_step(2, "select"), "A pause, with no tablets")
+  tab.type(in_step(2, "[type=date]"), "2027-03-09")
+  tab.click("Remove step 1")
+  expect tab.texts(css(".label li")) == ["From Mar 9, 2027: No tablets"]
+}

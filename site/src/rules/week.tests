@@ -1,4 +1,5 @@
 import ./fixtures { demoxin, example_week, fictatin, filled_week, samplamine, sunday }
+import ./refills
 
 test "the example week uses what its labels add up to" {
   week = filled_week()
@@ -47,4 +48,51 @@ test "a saved week reads back, unless its counts or its doses have been tampered
   expect json.try_decode<Week>(text) == week
   expect json.try_decode<Week>(text.replace(`"left":52`, `"left":53`)) is none
   expect json.try_decode<Week>(text.replace(`"bedtime":2`, `"bedtime":4`)) is none
+}
+
+type Id = Int where 1 <= it <= 4
+type Few = Int where 0 <= it <= 12
+
+type Move =
+  | tap(Id, Compartment)
+  | undo(Id, Compartment)
+  | fill_all(Id)
+  | pass_over(Id, Compartment)
+  | recount(Id, Few)
+  | refill(Id, Few)
+  | relabel(Id, Id)
+  | count(Compartment)
+  | next_day
+  | new_week(Few)
+
+fn make_move(edit week: Week, edit today: Day, move: Move) {
+  match move {
+    :tap(id, at) | :undo(id, at) => {
+      week.open(id)
+      if move is :tap(_, _) { week.place(id, at) } else { week.take_back(id, at) }
+      week.close(id)
+    }
+    :fill_all(id) => fixtures.fill_from(edit week, id)
+    :pass_over(id, at) => week.pass_over(id, at)
+    :recount(id, counted) => week.recount(id, counted)
+    :refill(id, added) => week.refill(id, added)
+    :relabel(id, source) => week.revise(id, example_week().bottles[source - 1].medicine)
+    :count(at) => week.mark_counted(at)
+    :next_day => today += 1
+    :new_week(ahead) => week.move_to(today + ahead, today)
+  }
+
+  week.catch_up(today)
+}
+
+test "after any moves, the week reads back as saved and every short bottle is listed" (
+  moves: List<Move>,
+) {
+  var week = example_week(), today: Day = sunday
+  for move in moves { make_move(edit week, edit today, move) }
+  expect json.try_decode<Week>(json.encode(week)) == week
+
+  listed = refills.needs(week.bottles, week.start).filter(need => need.this_week > 0)
+  short = week.bottles.filter(bottle => not bottle.fill.compartments(:short).is_empty())
+  expect listed.map(need => need.bottle.id).sorted() == short.map(bottle => bottle.id)
 }
