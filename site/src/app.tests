@@ -7,6 +7,7 @@ test "the box draws each dose of the example, and marks the gaps" {
   tab = open_example()
   tab.reload()
   expect tab.texts(css(".lid small")) == List.filled_by(7, i => "Mar {7 + i}")
+  expect tab.texts(css(".lid b")).join(" ").upper_ascii() == "SUN MON TUE WED THU FRI SAT"
   expect drawn(tab, "morning", ".orange:not(.half)") == [3, 3, 2, 2, 2, 1, 1]
   expect drawn(tab, "morning", ".orange.half") == [0, 0, 0, 0, 0, 1, 1]
   expect drawn(tab, "evening", ".pink:not(.half)") == [1, 0, 1, 0, 1, 0, 1]
@@ -47,4 +48,11 @@ test "clicking at random never breaks the page, or what it saves" {
   tab.run_random_steps(80)
   tab.reload()
   expect not tab.has_text(css("main"), "couldn't be read")
+}
+
+test "today is the person's own date, which in Honolulu is still Sunday" {
+  tab = open_blank_tab()
+  tab.set_time_zone("Pacific/Honolulu")
+  tab.visit("/")
+  expect tab.texts(css(".lid small"))[..2] == ["Today", "Mar 1"]
 }

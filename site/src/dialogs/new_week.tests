@@ -41,6 +41,9 @@ test "an overlapping week takes back its days' tablets, and earlier gaps stay li
   expect tab.texts(css(".lid small")) == [14, 15, 16, 17, 18, 12, 13].map(day => "Mar {day}")
   tab.click("Refills")
   expect tab.texts(css(".earlier li")) == ["Fictatin 20 mg: 1 tablet for Thursday bedtime, Mar 11"]
+  thursday = come_back(tab, 10)
+  expect thursday.count(css(".earlier li")) == 1
+  expect come_back(thursday, 1).count(css(".earlier li")) == 0
 }
 
 test "a week can't start in the past or years ahead" {

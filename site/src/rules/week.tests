@@ -96,3 +96,9 @@ test "after any moves, the week reads back as saved and every short bottle is li
   short = week.bottles.filter(bottle => not bottle.fill.compartments(:short).is_empty())
   expect listed.map(need => need.bottle.id).sorted() == short.map(bottle => bottle.id)
 }
+
+test "days that have passed aren't counted, since their tablets are gone" {
+  var week = filled_week()
+  week.catch_up(sunday + 6)
+  expect calendar.all_compartments.filter(at => week.needs_count(at)) == [24, 25, 26, 27]
+}

@@ -21,6 +21,7 @@ test "a bottle lights only its own compartments, and is counted down dose by dos
   expect instruction(tab) == "Put 1 tablet in Sunday evening"
   step(tab, "It's in")
   expect instruction(tab) == "Put ½ tablet in Monday evening"
+  expect tab.count(css(".hand .pill")) == 1 and tab.count(css(".hand .pink.half")) == 1
   expect tab.attribute(css(".next"), "aria-label") == "Monday evening: ½ tablet"
   step(tab, "It's in")
   expect sum(tab) == ["1½", "6½", "8"]
@@ -133,4 +134,14 @@ test "a bottle that was finished by mistake can be reopened" {
   expect instruction(tab) == "Put 1 tablet in Friday evening"
   for target in ["It's in", "Close the bottle"] { step(tab, target) }
   expect tab.texts(css(".guide h2")) == ["Demoxin 5 mg"]
+}
+
+test "one bottle's gap stays marked while another lights the same compartment" {
+  tab = open_example()
+  tab.click("Edit Samplamine 500 mg")
+  tab.type("Bedtime", "1")
+  tab.click("Save bottle")
+  open_from_shelf(tab, 1)
+  expect drawn(tab, "bedtime", ".figure") == [1; 7]
+  expect drawn(tab, "bedtime", ".gap-mark") == [0, 0, 0, 0, 1, 1, 1]
 }
