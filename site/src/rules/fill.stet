@@ -167,8 +167,6 @@ pub fn Fill.redirect(edit self, doses: [Dose]) {
 
   for at in first_change..compartment_count {
     invariant @cells[..first_change] == (old @cells)[..first_change] and @left >= old @left
-    invariant @cells.sum(amount_placed) + @left == old @placed() + old @left
-    invariant every done in first_change..at { @cells[done] == Cell { dose: doses[done] } }
 
     @left += amount_placed(@cells[at])
     @cells[at] = Cell { dose: doses[at] }

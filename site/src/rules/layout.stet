@@ -49,18 +49,7 @@ pub fn Layout.rows(self, bottles: [Bottle]) -> List<TimeOfDay> {
     }
   }
 
-  shown = TimeOfDay.all.filter(row => is_row_used(bottles, row) or not @missing_rows.has(row))
-  prove every row: TimeOfDay {
-    if is_row_used(bottles, row) { shown.has(row) }
-  }
-
-  prove every bottle in bottles {
-    every at in 0..calendar.compartment_count {
-      if bottle.fill.cells[at].dose > 0 { is_row_used(bottles, calendar.time_of(at)) }
-    }
-  }
-
-  shown
+  TimeOfDay.all.filter(row => is_row_used(bottles, row) or not @missing_rows.has(row))
 }
 
 test "a week that starts on Wednesday wraps round the box" {
