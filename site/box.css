@@ -144,7 +144,7 @@
 .dimmed .well:focus-visible { outline: 3px solid white; outline-offset: 3px; }
 
 @media (prefers-reduced-motion: no-preference) {
-  .well.next { animation: beckon 1s ease-in-out infinite alternate; }
+  .well.next { animation: beckon 1s ease-in-out 4 alternate; }
   .well.placed .pill { animation: drop 0.3s ease-in; }
 }
 
