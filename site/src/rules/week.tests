@@ -18,6 +18,19 @@ test "a second bottle can't be opened or used until the first is closed" {
   expect week == before
 }
 
+test "a dose only goes back into the bottle that's open" {
+  var week = filled_week()
+  if each(false, true) { week.open(demoxin) }
+  before = copy week
+  week.take_back(samplamine, 2)
+  expect week == before
+
+  week.close(demoxin)
+  week.open(samplamine)
+  week.take_back(samplamine, 2)
+  expect week.bottles.map(bottle => bottle.fill.left) == [54, 5, 10, 0]
+}
+
 test "removing the open bottle frees the counter, and later changes to it do nothing" {
   var week = example_week()
   week.open(demoxin)
@@ -40,6 +53,41 @@ test "a dose that's passed over leaves its tablets for the next one" {
   week.pass_over(fictatin, 3)
   expect week.bottles[3].fill.compartments(:missed) == [3]
   expect week.bottles[3].fill.compartments(:lit) == [7, 11, 15, 19]
+}
+
+// Gives "6 bedtime: 2 of Fictatin 20 mg", in days after the example's Sunday and in halves.
+fn described(gaps: [EarlierGap]) -> List<Text> {
+  gaps.map(gap => "{gap.day - sunday} {gap.time_of_day.name}: {gap.dose} of {gap.title}")
+}
+
+test "a dose that was lit but never placed is a gap once the next week is started" {
+  var week = filled_week()
+  week.open(demoxin)
+  week.take_back(demoxin, 22)
+  week.refill(fictatin, 2)
+  week.move_to(sunday + 7, sunday)
+  expect described(week.earlier_gaps) == [
+    "4 bedtime: 2 of Fictatin 20 mg",
+    "5 evening: 1 of Demoxin 5 mg",
+    "5 bedtime: 2 of Fictatin 20 mg",
+    "6 bedtime: 2 of Fictatin 20 mg",
+  ]
+}
+
+test "today's gap is kept when the next week is started, and yesterday's isn't" {
+  var week = filled_week()
+  week.catch_up(sunday + 5)
+  for start in [sunday + 7, sunday + 8] {
+    week.move_to(start, sunday + 5)
+    expect described(week.earlier_gaps)
+      == ["5 bedtime: 2 of Fictatin 20 mg", "6 bedtime: 2 of Fictatin 20 mg"]
+  }
+}
+
+test "a week that was never begun leaves no gaps behind" {
+  var week = example_week()
+  week.move_to(sunday + 7, sunday)
+  expect week.earlier_gaps.is_empty()
 }
 
 test "a saved week reads back, unless its counts or its doses have been tampered with" {
