@@ -33,9 +33,18 @@ pub fn date_of(day: Int) -> time.Date { time.Date.from_day_number(day) }
 // Counts from 0 for Sunday. The first day of 1970 was a Thursday.
 pub fn weekday(day: Int) -> Int { (day + 4).floor_mod(days_in_week) }
 
+// January 10, 2027 was a Sunday, and the weekdays go round in order.
+pub proof fn weekdays_go_round(day: Day) {
+  claim weekday(20_828) == 0
+  claim weekday(day + 1) == if weekday(day) == 6 { 0 } else { weekday(day) + 1 }
+}
+
 pub fn sunday_on_or_after(day: Day) -> Day { day + (-weekday(day)).floor_mod(days_in_week) }
 
 pub fn compartment_at(day_index: Int, time_of_day: TimeOfDay) -> Compartment {
+  claim every start: Day { day_of(start, result) == start + day_index }
+  claim time_of(result) == time_of_day
+
   day_index * times_in_day + Int(time_of_day)
 }
 

@@ -38,6 +38,10 @@ pub data Step is Json {
 // is odd, so one week's pattern is the opposite of the next one's.
 fn Step.doses_on(self, day: Int) -> DayDoses {
   claim result == @doses or result == @other_doses
+  claim if @rhythm == :daily { result == @doses }
+  claim if @rhythm is :weekdays(chosen) {
+    result == if chosen.has(calendar.weekday(day)) { @doses } else { @other_doses }
+  }
 
   is_main_day = match @rhythm {
     :daily => true
@@ -95,6 +99,16 @@ pub fn Directions.end_of_step(self, index: Size) -> Int? {
 
 // The dose for one compartment of the week that begins on `start`.
 pub fn Directions.dose_for(self, start: Int, at: calendar.Compartment) -> Dose {
+  // Each day's four compartments get that day's doses, from morning to bedtime. This is spelled
+  // out, so that it shares no mistake with the calendar's functions.
+  spec day = start + at / 4
+  spec doses = @doses_on(day)
+  claim result == [doses.morning, doses.noon, doses.evening, doses.bedtime][at % 4]
+
+  // Nobody is given a tablet before their course has begun, or after it has ended.
+  claim if every step in @steps { day < step.first_day } { result == 0 }
+  claim if @last_day is some(last) and last < day { result == 0 }
+
   @doses_on(calendar.day_of(start, at)).at(calendar.time_of(at))
 }
 
