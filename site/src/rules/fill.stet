@@ -33,6 +33,10 @@ pub type Fill {
   claim every at in @passed..compartment_count {
     if @cells[at].is_placed { owed_through(@cells, @passed, at) <= @left }
   }
+  // No change rewrites a dose whose time has passed, or whether it was placed.
+  claim every pub method {
+    @passed >= old @passed and every at in 0..old @passed { @cells[at] == (old @cells)[at] }
+  }
 
 pub Fill is Json
 
@@ -43,12 +47,17 @@ fn owed_through(cells: [Cell], first: Int, last: Int) -> Int {
 pub fn Fill.new(doses: [Dose], count: Halves) -> Fill {
   require doses.size == compartment_count
   claim result.starting == count and result.left == count
+  claim result.passed == 0 and result.refilled == 0 and result.corrected == 0
   claim every at in 0..compartment_count { result.cells[at] == Cell { dose: doses[at] } }
 
   Fill { cells: doses.map(dose => Cell { dose }), starting: count, left: count }
 }
 
-pub fn Fill.placed(self) -> Int { @cells.sum(amount_placed) }
+pub fn Fill.placed(self) -> Int {
+  claim result == @cells.sum(cell => if cell.is_placed { Int(cell.dose) } else { 0 })
+
+  @cells.sum(amount_placed)
+}
 
 pub fn Fill.placed_from(self, first: Boundary) -> Halves { @cells[first..].sum(amount_placed) }
 
@@ -59,7 +68,28 @@ pub fn Fill.supply(self) -> Int {
   @starting + @refilled + @corrected
 }
 
+// Whether a compartment should have a dose from this bottle, and doesn't. Claims use this and
+// `can_reach` in place of the code's helpers, so that one slip can't change both.
+pub spec fn Fill.lacks(self, at: Compartment) -> Bool {
+  @cells[at].dose > 0 and not @cells[at].is_placed
+}
+
+// Whether the bottle holds enough for all that's still to go in, up to and including `at`.
+pub spec fn Fill.can_reach(self, at: Compartment) -> Bool {
+  at >= @passed
+    and @cells[@passed..at + 1].sum(cell => if cell.is_placed { 0 } else { Int(cell.dose) })
+      <= @left
+}
+
 pub fn Fill.status(self, at: Compartment) -> Status {
+  claim (result == :no_dose) == (@cells[at].dose == 0)
+  claim (result == :placed) == (@cells[at].dose > 0 and @cells[at].is_placed)
+  claim (result == :missed) == (@lacks(at) and at < @passed)
+  claim (result == :lit) == (@lacks(at) and @can_reach(at))
+
+  // Nobody is told to put in a dose that the bottle doesn't hold.
+  claim if result == :lit { @cells[at].dose <= @left }
+
   if @cells[at].dose == 0 { return :no_dose }
   if @cells[at].is_placed { return :placed }
   if at < @passed { return :missed }
@@ -68,11 +98,18 @@ pub fn Fill.status(self, at: Compartment) -> Status {
 
 pub fn Fill.compartments(self, wanted: Status) -> List<Compartment> {
   claim every at in 0..compartment_count { result.has(at) == (@status(at) == wanted) }
+  claim every later in 0..result.size {
+    every earlier in 0..later { result[earlier] < result[later] }
+  }
 
   calendar.all_compartments.filter(at => @status(at) == wanted)
 }
 
-pub fn Fill.gaps(self) -> List<Compartment> { @compartments(:missed) + @compartments(:short) }
+pub fn Fill.gaps(self) -> List<Compartment> {
+  claim every at in 0..compartment_count { result.has(at) == (@lacks(at) and @status(at) != :lit) }
+
+  @compartments(:missed) + @compartments(:short)
+}
 
 // How much more the bottle needs to finish the week.
 pub fn Fill.shortfall(self) -> Halves { max(0, @cells[@passed..].sum(amount_owed) - @left) }
@@ -114,15 +151,22 @@ pub fn Fill.take_back(edit self, at: Compartment) {
     identical(self, old self)
   }
 
+  claim every other in 0..compartment_count { other == at or @cells[other] == (old @cells)[other] }
+
   if @status(at) != :placed or at < @passed { return }
   @left += @cells[at].dose
   @cells[at].is_placed = false
 }
 
-pub fn Fill.pass_to(edit self, now: Boundary) { @passed = max(@passed, now) }
+pub fn Fill.pass_to(edit self, now: Boundary) {
+  claim @passed == max(old @passed, now) and @cells == old @cells and @left == old @left
+
+  @passed = max(@passed, now)
+}
 
 pub fn Fill.refill(edit self, added: Count) {
   claim @left == old @left + added and @cells == old @cells
+  claim @refilled == old @refilled + added and @starting == old @starting and @passed == old @passed
 
   // The shortfall is just what it takes to close every gap, and half a tablet less won't do.
   claim (added >= old @shortfall()) == every at in 0..compartment_count { @status(at) != :short }
@@ -137,6 +181,21 @@ pub fn Fill.refill(edit self, added: Count) {
 pub fn Fill.recount(edit self, counted: Count) {
   claim @placed() + @left == old @placed() + counted
   claim every at in 0..compartment_count { @cells[at].dose == (old @cells)[at].dose }
+  claim @passed == old @passed and @refilled == old @refilled
+  claim if old @placed() > 0 { @starting == old @starting }
+
+  // A recount ticks nothing off. It only calls a dose back if that dose is then short, even with
+  // all that was called back in the bottle again.
+  claim every at in 0..compartment_count {
+    if (old @cells)[at].is_placed {
+      @status(at) is :placed | :short | :no_dose
+    } else {
+      not @cells[at].is_placed
+    }
+  }
+
+  // If the bottle covers the rest of the week, no tablet has to be moved.
+  claim if counted >= (old @cells)[@passed..].sum(amount_owed) { @left == counted }
 
   // Until the bottle has been used, a recount is simply a better starting count.
   if @placed() == 0 and @refilled == 0 {
@@ -159,6 +218,13 @@ pub fn Fill.redirect(edit self, doses: [Dose]) {
   require doses.size == compartment_count
   claim @placed() + @left == old @placed() + old @left and @passed == old @passed
   claim every at in @passed..compartment_count { @cells[at].dose == doses[at] }
+  claim @starting == old @starting and @refilled == old @refilled
+
+  // A dose stays in the box just if neither it nor an earlier one has changed.
+  claim every at in @passed..compartment_count {
+    is_as_before = every earlier in @passed..at + 1 { (old @cells)[earlier].dose == doses[earlier] }
+    @cells[at].is_placed == ((old @cells)[at].is_placed and is_as_before)
+  }
 
   var first_change = @passed
   while first_change < compartment_count and @cells[first_change].dose == doses[first_change] {
@@ -175,5 +241,9 @@ pub fn Fill.redirect(edit self, doses: [Dose]) {
 
 // The compartments that someone has to empty of these tablets, for the box to match `after`.
 pub fn Fill.emptied_by(self, after: Fill) -> List<Compartment> {
+  claim every at in 0..compartment_count {
+    result.has(at) == (amount_placed(@cells[at]) > 0 and amount_placed(after.cells[at]) == 0)
+  }
+
   calendar.all_compartments.filter(at => @status(at) == :placed and after.status(at) != :placed)
 }
