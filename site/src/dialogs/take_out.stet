@@ -12,18 +12,15 @@ import ../words
 
 pub fn confirm_revision(id: Int, revised: Medicine) -> Bool {
   bottle = copy state.week.bottle(id) else return true
-  var after = copy bottle.fill
-  after.redirect(revised.directions.week_from(state.week.start))
+  after = bottle.fill.redirected(revised.directions.week_from(state.week.start))
   await confirm(bottle, after, "These were filled by the old directions.")
 }
 
 pub fn confirm_recount(id: Int, counted: Count) -> Bool {
   bottle = copy state.week.bottle(id) else return true
-  var after = copy bottle.fill
-  after.recount(counted)
   await confirm(
     bottle,
-    after,
+    bottle.fill.recounted(counted),
     "There isn't enough for the week, and the earliest doses come first.",
   )
 }

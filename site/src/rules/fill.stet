@@ -53,6 +53,15 @@ pub fn Fill.new(doses: [Dose], count: Halves) -> Fill {
   Fill { cells: doses.map(dose => Cell { dose }), starting: count, left: count }
 }
 
+// Whether all of a starting count of `count` is still in the bottle, and none in the box.
+pub spec fn Fill.is_untouched(self, count: Int) -> Bool {
+  @starting == count
+    and @left == count
+    and @refilled == 0
+    and @corrected == 0
+    and every cell in @cells { not cell.is_placed }
+}
+
 pub fn Fill.placed(self) -> Int {
   claim result == @cells.sum(cell => if cell.is_placed { Int(cell.dose) } else { 0 })
 
@@ -237,6 +246,21 @@ pub fn Fill.redirect(edit self, doses: [Dose]) {
     @left += amount_placed(@cells[at])
     @cells[at] = Cell { dose: doses[at] }
   }
+}
+
+// What `recount` and `redirect` would leave, for asking before either is done.
+pub fn Fill.recounted(self, counted: Count) -> Fill {
+  var after = copy self
+  after.recount(counted)
+  after
+}
+
+pub fn Fill.redirected(self, doses: [Dose]) -> Fill {
+  require doses.size == compartment_count
+
+  var after = copy self
+  after.redirect(doses)
+  after
 }
 
 // The compartments that someone has to empty of these tablets, for the box to match `after`.

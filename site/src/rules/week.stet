@@ -34,15 +34,63 @@ pub type Week {
       bottle.fill.cells[at].dose == bottle.medicine.directions.dose_for(@start, at)
     }
   }
+  // An id names one bottle at most, and the bottle that's open is on the list.
+  // allow(slow-guard): one person has a few dozen bottles at most.
+  claim every later, bottle in @bottles {
+    bottle.id < @next_id and every earlier in 0..later { @bottles[earlier].id != bottle.id }
+  }
+  claim @open_id is none or any bottle in @bottles { bottle.id == @open_id }
+  // Only `place` ever ticks a dose off as in the box, and only `open` takes a cap off.
+  claim every pub method except [place] { @has_no_more_placed_than(old self) }
+  claim every pub method except [open] { @open_id is none or @open_id == old @open_id }
 
 pub Week is Json
+
+spec fn Week.has_no_more_placed_than(self, before: Week) -> Bool {
+  every bottle in @bottles {
+    every at in 0..compartment_count {
+      if bottle.fill.cells[at].is_placed {
+        any was in before.bottles { was.id == bottle.id and was.fill.cells[at].is_placed }
+      }
+    }
+  }
+}
+
+// Whether the dates, the counts and the earlier gaps are all as they were.
+spec fn Week.is_same_box_as(self, before: Week) -> Bool {
+  @start == before.start
+    and @passed == before.passed
+    and identical(@counted, before.counted)
+    and identical(@earlier_gaps, before.earlier_gaps)
+}
+
+// Whether nothing has changed but the fill of the bottle `id`.
+spec fn Week.differs_only_in_fill(self, before: Week, id: Int) -> Bool {
+  @is_same_box_as(before)
+    and @open_id == before.open_id
+    and @bottles.size == before.bottles.size
+    and every i, was in before.bottles {
+      identical(
+        @bottles[i],
+        if was.id == id { Bottle { ..was, fill: @bottles[i].fill } } else { was },
+      )
+    }
+}
 
 pub fn Week.new(start: Day) -> Week { Week { start } }
 
 // Another tab may have removed a bottle, so a change to one that's gone does nothing.
 fn Week.position(self, id: Int) -> Size? { @bottles.find_where(bottle => bottle.id == id) }
 
-pub fn Week.bottle(self, id: Int) -> Bottle? { @bottles[try @position(id)] }
+pub fn Week.bottle(self, id: Int) -> Bottle? {
+  claim every bottle in @bottles {
+    if bottle.id == id { identical(result, some(bottle)) }
+  }
+
+  claim (result is none) == every bottle in @bottles { bottle.id != id }
+
+  @bottles[try @position(id)]
+}
 
 pub fn Week.open_bottle(self) -> Bottle? { @bottle(try @open_id) }
 
@@ -69,11 +117,32 @@ pub fn Week.catch_up(edit self, today: Day) {
     }
   }
 
+  // It closes nothing from today on, and moves no tablets.
+  claim @start == old @start and @bottles.size == old @bottles.size
+  claim every at in 0..compartment_count {
+    (at < @passed) == (at < old @passed or calendar.day_of(@start, at) < today)
+  }
+
+  claim every i, was in old @bottles {
+    fill = @bottles[i].fill
+    fill.passed == max(was.fill.passed, @passed)
+      and fill.cells == was.fill.cells
+      and fill.left == was.fill.left
+  }
+
   @passed = max(@passed, calendar.boundary_before(@start, today))
   for edit bottle in @bottles { bottle.fill.pass_to(@passed) }
 }
 
 pub fn Week.add(edit self, medicine: Medicine, count: Count) {
+  claim @is_same_box_as(old self) and @open_id == old @open_id
+  claim @bottles.size == old @bottles.size + 1
+  claim every i, was in old @bottles { identical(@bottles[i], was) }
+  claim @bottles.last() is some(added)
+    and added.medicine == medicine
+    and added.fill.is_untouched(count)
+    and added.fill.passed == @passed
+
   var fill = Fill(medicine.directions.week_from(@start), count)
   fill.pass_to(@passed)
   @bottles.push(Bottle { id: @next_id, medicine, fill })
@@ -81,23 +150,43 @@ pub fn Week.add(edit self, medicine: Medicine, count: Count) {
 }
 
 pub fn Week.revise(edit self, id: Int, medicine: Medicine) {
+  claim @is_same_box_as(old self) and @open_id == old @open_id
+  claim @bottles.size == old @bottles.size
+  claim every i, was in old @bottles {
+    if was.id == id {
+      fill = was.fill.redirected(medicine.directions.week_from(@start))
+      @bottles[i] == Bottle { id, medicine, fill }
+    } else {
+      identical(@bottles[i], was)
+    }
+  }
+
   edit bottle = @bottles[@position(id) else return]
   bottle.fill.redirect(medicine.directions.week_from(@start))
   bottle.medicine = medicine
 }
 
 pub fn Week.remove(edit self, id: Int) {
+  claim @is_same_box_as(old self)
+  claim identical(@bottles, (old @bottles).filter(bottle => bottle.id != id))
+  claim old @open_id == id or @open_id == old @open_id
+
   @close(id)
   @bottles.retain(bottle => bottle.id != id)
 }
 
 pub fn Week.open(edit self, id: Int) {
   claim if old @open_id is not none { identical(self, old self) }
+  claim if old @open_id is none and @bottles.any(bottle => bottle.id == id) { @open_id == id }
+  claim @is_same_box_as(old self) and identical(@bottles, old @bottles)
 
   if @open_id is none and @position(id) is not none { @open_id = id }
 }
 
 pub fn Week.close(edit self, id: Int) {
+  claim if old @open_id == id { @open_id is none } else { @open_id == old @open_id }
+  claim @is_same_box_as(old self) and identical(@bottles, old @bottles)
+
   if @open_id == id { @open_id = none }
 }
 
@@ -105,24 +194,65 @@ pub fn Week.place(edit self, id: Int, at: Compartment) {
   // Tablets only come out of the bottle that's open.
   claim @bottles.size == old @bottles.size
   claim every i, bottle in old @bottles { bottle.id == @open_id or identical(@bottles[i], bottle) }
+  claim @differs_only_in_fill(old self, id)
+  claim every i, was in old @bottles {
+    if was.id == id and @open_id == id and was.fill.status(at) == :lit {
+      fill = @bottles[i].fill
+      fill.status(at) == :placed and fill.left == was.fill.left - was.fill.cells[at].dose
+    }
+  }
 
   if @open_id == id { @bottles[@position(id) else return].fill.place(at) }
 }
 
 pub fn Week.take_back(edit self, id: Int, at: Compartment) {
+  // Tablets only go back into the bottle that's open.
+  claim @open_id == id or identical(self, old self)
+  claim @differs_only_in_fill(old self, id)
+  claim every i, was in old @bottles {
+    if was.id == id
+        and @open_id == id
+        and was.fill.status(at) == :placed
+        and at >= was.fill.passed {
+      fill = @bottles[i].fill
+      fill.status(at) == :lit and fill.left == was.fill.left + was.fill.cells[at].dose
+    }
+  }
+
   if @open_id == id { @bottles[@position(id) else return].fill.take_back(at) }
 }
 
 // The page knows the date, but only the person knows which of today's doses are behind them.
 pub fn Week.pass_over(edit self, id: Int, at: Compartment) {
+  claim @differs_only_in_fill(old self, id)
+  claim every i, was in old @bottles {
+    fill = @bottles[i].fill
+    if was.id == id {
+      fill.passed == max(was.fill.passed, at + 1) and fill.cells == was.fill.cells
+    }
+  }
+
   @bottles[@position(id) else return].fill.pass_to(at + 1)
 }
 
 pub fn Week.recount(edit self, id: Int, counted: Count) {
+  claim @differs_only_in_fill(old self, id)
+  claim every i, was in old @bottles {
+    if was.id == id { @bottles[i].fill == was.fill.recounted(counted) }
+  }
+
   @bottles[@position(id) else return].fill.recount(counted)
 }
 
 pub fn Week.refill(edit self, id: Int, added: Count) {
+  claim @differs_only_in_fill(old self, id)
+  claim every i, was in old @bottles {
+    fill = @bottles[i].fill
+    if was.id == id {
+      fill.left == was.fill.left + added and fill.cells == was.fill.cells
+    }
+  }
+
   @bottles[@position(id) else return].fill.refill(added)
 }
 
