@@ -11,7 +11,13 @@ pub fn Bottle.has_lit(self) -> Bool { not @fill.compartments(:lit).is_empty() }
 
 pub fn Bottle.placed_in(self, at: Compartment) -> Halves { amount_placed(@fill.cells[at]) }
 
-pub fn has_begun(bottles: [Bottle]) -> Bool { bottles.any(bottle => bottle.fill.placed() > 0) }
+pub fn has_begun(bottles: [Bottle]) -> Bool {
+  claim result == any bottle in bottles {
+    any cell in bottle.fill.cells { cell.is_placed and cell.dose > 0 }
+  }
+
+  bottles.any(bottle => bottle.fill.placed() > 0)
+}
 
 // A dose that the previous box still lacked when this week was started.
 pub data EarlierGap is Json { title: Text, day: Int, time_of_day: TimeOfDay, dose: Dose }
@@ -272,6 +278,15 @@ pub fn Week.mark_counted(edit self, at: Compartment) { @counted[at] = @held_in(a
 // Tablets that were placed for `start` or later go back in their bottle when a week begins then,
 // since those days are about to be filled again.
 pub fn Week.returned_by(self, bottle: Bottle, start: Day) -> Halves {
+  claim result == range_list(0, compartment_count).sum(at => {
+    is_ahead = at >= bottle.fill.passed and @start + at / 4 >= start
+    if is_ahead and bottle.fill.cells.get(at) is some(cell) and cell.is_placed {
+      Int(cell.dose)
+    } else {
+      0
+    }
+  })
+
   bottle.fill.placed_from(max(bottle.fill.passed, calendar.boundary_before(@start, start)))
 }
 
@@ -280,8 +295,15 @@ pub fn Week.move_to(edit self, start: Day, today: Day) {
   claim @start == start and @bottles.size == old @bottles.size
   claim every i, bottle in old @bottles {
     count = bottle.fill.left + (old self).returned_by(bottle, start)
-    @bottles[i].medicine == bottle.medicine and @bottles[i].fill.starting == count
+    @bottles[i].medicine == bottle.medicine and @bottles[i].fill.is_untouched(count)
   }
+
+  claim every i, bottle in old @bottles {
+    @bottles[i].id == bottle.id and @bottles[i].fill.passed == 0
+  }
+
+  claim @passed == 0 and @open_id is none and @counted.size == 0
+  claim @earlier_gaps == (old self).gaps_before(start, today)
 
   bottles = @bottles.map(bottle => {
     count = bottle.fill.left + @returned_by(bottle, start)
@@ -291,13 +313,55 @@ pub fn Week.move_to(edit self, start: Day, today: Day) {
   self = Week { start, bottles, earlier_gaps: @gaps_before(start, today), next_id: @next_id }
 }
 
+// Whether `gap` describes what `bottle` should have put in the compartment `at`.
+spec fn Week.is_gap_for(self, gap: EarlierGap, bottle: Bottle, at: Compartment) -> Bool {
+  bottle.fill.lacks(at)
+    and gap.title == bottle.medicine.title()
+    and gap.day == @start + at / 4
+    and Int(gap.time_of_day) == at % 4
+    and gap.dose == bottle.fill.cells[at].dose
+}
+
+spec fn Week.is_missing(self, gap: EarlierGap) -> Bool {
+  any bottle in @bottles {
+    any at in 0..compartment_count { @is_gap_for(gap, bottle, at) }
+  }
+}
+
 // The doses that are still ahead and unfilled, but that a week beginning on `start` wouldn't cover.
 pub fn Week.gaps_before(self, start: Day, today: Day) -> List<EarlierGap> {
+  // No dose that's due from today on is forgotten, whether it was short, lit or passed over.
+  claim every bottle in @bottles {
+    every at in 0..compartment_count {
+      if has_begun(@bottles) and bottle.fill.lacks(at) and today <= @start + at / 4 < start {
+        any gap in result { @is_gap_for(gap, bottle, at) }
+      }
+    }
+  }
+
+  claim every gap in @earlier_gaps {
+    if today <= gap.day < start { result.has(gap) }
+  }
+
+  // Nobody is told to top up a dose that's in the box, has passed, or is in the new week.
+  claim every gap in result {
+    today <= gap.day < start and (@earlier_gaps.has(gap) or @is_missing(gap))
+  }
+
   (@earlier_gaps + @unfilled()).filter(gap => today <= gap.day < start)
 }
 
 // A week that was never begun is only a plan, and leaves no gaps behind.
 fn Week.unfilled(self) -> List<EarlierGap> {
+  claim every gap in result { @is_missing(gap) }
+  claim every bottle in @bottles {
+    every at in 0..compartment_count {
+      if has_begun(@bottles) and bottle.fill.lacks(at) {
+        any gap in result { @is_gap_for(gap, bottle, at) }
+      }
+    }
+  }
+
   if not has_begun(@bottles) { return [] }
 
   var found = List<EarlierGap>()
