@@ -121,7 +121,11 @@ pub fn Fill.gaps(self) -> List<Compartment> {
 }
 
 // How much more the bottle needs to finish the week.
-pub fn Fill.shortfall(self) -> Halves { max(0, @cells[@passed..].sum(amount_owed) - @left) }
+pub fn Fill.shortfall(self) -> Halves {
+  claim (result == 0) == every at in 0..compartment_count { @status(at) != :short }
+
+  max(0, @cells[@passed..].sum(amount_owed) - @left)
+}
 
 // What the bottle will still hold once the week is filled.
 pub fn Fill.surplus(self) -> Halves { max(0, @left - @cells[@passed..].sum(amount_owed)) }
