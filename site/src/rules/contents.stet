@@ -11,6 +11,9 @@ pub data Portion { key bottle_id: Int, title: Text, look: Look, dose: Dose, stat
 pub fn Portion.is_gap(self) -> Bool { @status is :short | :missed }
 
 pub fn portion(bottle: Bottle, at: Compartment) -> Portion {
+  claim result.bottle_id == bottle.id and result.title == bottle.medicine.title()
+  claim result.dose == bottle.fill.cells[at].dose and result.status == bottle.fill.status(at)
+
   Portion {
     bottle_id: bottle.id,
     title: bottle.medicine.title(),
@@ -26,6 +29,10 @@ pub fn portions(bottles: [Bottle], at: Compartment) -> List<Portion> {
 
 // What's in the compartment now, and its gaps. This leaves out doses that are waiting to go in.
 pub fn settled(bottles: [Bottle], at: Compartment) -> List<Portion> {
+  claim every bottle in bottles {
+    result.has(portion(bottle, at)) == (bottle.fill.status(at) is :placed | :short | :missed)
+  }
+
   portions(bottles, at).filter(it => it.status != :lit)
 }
 

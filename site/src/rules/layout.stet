@@ -16,6 +16,16 @@ pub data Layout is Json { first_lid: FirstLid = :sunday, missing_rows: List<Time
 
 // Which day of the week being filled is in each column, from left to right.
 pub fn Layout.columns(self, start: Day) -> List<Int> {
+  // The days run in order from the leftmost lid, so each is drawn once and under its own weekday.
+  claim result.size == 7
+  claim every column, day_index in result {
+    0 <= day_index < 7 and match @first_lid {
+      :sunday => calendar.weekday(start + day_index) == column
+      :monday => calendar.weekday(start + day_index) == (column + 1) % 7
+      :first_day => day_index == column
+    }
+  }
+
   leftmost = match @first_lid {
     :sunday => -calendar.weekday(start)
     :monday => 1 - calendar.weekday(start)

@@ -9,7 +9,11 @@ pub data Bottle is Json { key id: Int, medicine: Medicine, fill: Fill }
 
 pub fn Bottle.has_lit(self) -> Bool { not @fill.compartments(:lit).is_empty() }
 
-pub fn Bottle.placed_in(self, at: Compartment) -> Halves { amount_placed(@fill.cells[at]) }
+pub fn Bottle.placed_in(self, at: Compartment) -> Halves {
+  claim result == if @fill.cells[at].is_placed { Int(@fill.cells[at].dose) } else { 0 }
+
+  amount_placed(@fill.cells[at])
+}
 
 pub fn has_begun(bottles: [Bottle]) -> Bool {
   claim result == any bottle in bottles {
@@ -112,6 +116,18 @@ pub fn Week.is_over(self) -> Bool { @passed == compartment_count }
 
 // Whether everything that can go in the box is in, and the last bottle is closed.
 pub fn Week.is_filled(self) -> Bool {
+  claim result
+    == (@open_id is none and every bottle in @bottles {
+      every at in 0..compartment_count { bottle.fill.status(at) != :lit }
+    })
+
+  // A box that's called filled, with no gaps, isn't missing any dose.
+  claim every bottle in @bottles {
+    every at in 0..compartment_count {
+      if result and bottle.fill.lacks(at) { bottle.fill.gaps().has(at) }
+    }
+  }
+
   @open_id is none and not @bottles.any(bottle => bottle.has_lit())
 }
 
@@ -263,6 +279,18 @@ pub fn Week.refill(edit self, id: Int, added: Count) {
 }
 
 fn Week.held_in(self, at: Compartment) -> List<Held> {
+  claim every bottle in @bottles {
+    cell = bottle.fill.cells[at]
+    if cell.is_placed and cell.dose > 0 { result.has(Held { id: bottle.id, amount: cell.dose }) }
+  }
+
+  claim every held in result {
+    any bottle in @bottles {
+      cell = bottle.fill.cells[at]
+      bottle.id == held.id and cell.is_placed and cell.dose == held.amount
+    }
+  }
+
   @bottles
     .map(bottle => Held { id: bottle.id, amount: bottle.placed_in(at) })
     .filter(it => it.amount > 0)
@@ -273,7 +301,30 @@ pub fn Week.is_counted(self, at: Compartment) -> Bool { @counted.get(at) == @hel
 
 pub fn Week.needs_count(self, at: Compartment) -> Bool { at >= @passed and not @is_counted(at) }
 
-pub fn Week.mark_counted(edit self, at: Compartment) { @counted[at] = @held_in(at) }
+pub fn Week.mark_counted(edit self, at: Compartment) {
+  claim not @needs_count(at) and identical(@bottles, old @bottles)
+  claim every other in 0..compartment_count {
+    other == at or @counted.get(other) == (old @counted).get(other)
+  }
+
+  @counted[at] = @held_in(at)
+}
+
+// If a dose goes into a counted compartment or comes out of it, it has to be counted again.
+pub proof fn a_change_needs_a_new_count(
+  before: Week,
+  after: Week,
+  i: Size,
+  j: Size,
+  at: Compartment,
+) {
+  require identical(before.counted, after.counted) and before.is_counted(at) and at >= after.passed
+  require i < before.bottles.size and j < after.bottles.size
+  require before.bottles[i].id == after.bottles[j].id
+  claim if before.bottles[i].placed_in(at) != after.bottles[j].placed_in(at) {
+    after.needs_count(at)
+  }
+}
 
 // Tablets that were placed for `start` or later go back in their bottle when a week begins then,
 // since those days are about to be filled again.
