@@ -46,6 +46,23 @@ test "an overlapping week takes back its days' tablets, and earlier gaps stay li
   expect come_back(thursday, 1).count(css(".earlier li")) == 0
 }
 
+fn choose_week(tab: BrowserTab, date: Str) {
+  for target in ["Bottles", "Change week"] { tab.click(target) }
+  tab.type("First day", date)
+  for target in ["Start this week", "Refills"] { tab.click(target) }
+}
+
+test "choosing a wrong date, and then the right one, loses none of the old box's gaps" {
+  tab = open_filled()
+  for (date, listed) in [("2027-03-14", 3), ("2027-03-12", 1), ("2027-03-14", 3)] {
+    choose_week(tab, date)
+    expect tab.count(css(".earlier li")) == listed
+  }
+
+  tab.click("Copy")
+  expect (tab.copied() else "").starts_with(tab.texts(css(".earlier li")).join("\n"))
+}
+
 test "a week can't start in the past or years ahead" {
   tab = open_example()
   tab.click("Change week")

@@ -354,14 +354,52 @@ pub fn Week.move_to(edit self, start: Day, today: Day) {
   }
 
   claim @passed == 0 and @open_id is none and @counted.size == 0
-  claim @earlier_gaps == (old self).gaps_before(start, today)
+  claim @earlier_gaps == (old self).gaps_before(start, today) + (old self).gaps_from(start)
+
+  // Trying out dates never loses a gap that's still ahead.
+  claim every gap in old @earlier_gaps {
+    if today <= gap.day and not (old self).replaces(gap) { @earlier_gaps.has(gap) }
+  }
 
   bottles = @bottles.map(bottle => {
     count = bottle.fill.left + @returned_by(bottle, start)
     Bottle { ..bottle, fill: Fill(bottle.medicine.directions.week_from(start), count) }
   })
 
-  self = Week { start, bottles, earlier_gaps: @gaps_before(start, today), next_id: @next_id }
+  earlier_gaps = @gaps_before(start, today) + @gaps_from(start)
+  self = Week { start, bottles, earlier_gaps, next_id: @next_id }
+}
+
+fn Week.covers(self, day: Int) -> Bool { @start <= day < @start + calendar.days_in_week }
+
+// Once filling has begun, this box takes the place of any earlier one for its own days.
+fn Week.replaces(self, gap: EarlierGap) -> Bool {
+  claim result == (has_begun(@bottles) and @start <= gap.day <= @start + 6)
+
+  @covers(gap.day) and has_begun(@bottles)
+}
+
+fn Week.standing_gaps(self) -> List<EarlierGap> { @earlier_gaps.filter(gap => not @replaces(gap)) }
+
+// These are kept in case the week that begins on `start` is never filled, or ends before them.
+fn Week.gaps_from(self, start: Day) -> List<EarlierGap> {
+  claim every gap in result {
+    @earlier_gaps.has(gap) and gap.day >= start and not @replaces(gap)
+  }
+
+  @standing_gaps().filter(gap => gap.day >= start)
+}
+
+// The earlier gaps for the refill list. This week's own compartments show those on its days.
+pub fn Week.gaps_to_list(self, today: Day) -> List<EarlierGap> {
+  claim is_permutation(
+    result,
+    @earlier_gaps.filter(gap => gap.day >= today and (gap.day < @start or gap.day > @start + 6)),
+  )
+
+  @earlier_gaps
+    .filter(gap => gap.day >= today and not @covers(gap.day))
+    .sorted_by(gap => (gap.day, Int(gap.time_of_day)))
 }
 
 // Whether `gap` describes what `bottle` should have put in the compartment `at`.
@@ -391,15 +429,16 @@ pub fn Week.gaps_before(self, start: Day, today: Day) -> List<EarlierGap> {
   }
 
   claim every gap in @earlier_gaps {
-    if today <= gap.day < start { result.has(gap) }
+    if today <= gap.day < start and not @replaces(gap) { result.has(gap) }
   }
 
   // Nobody is told to top up a dose that's in the box, has passed, or is in the new week.
   claim every gap in result {
-    today <= gap.day < start and (@earlier_gaps.has(gap) or @is_missing(gap))
+    today <= gap.day < start
+      and (@is_missing(gap) or (@earlier_gaps.has(gap) and not @replaces(gap)))
   }
 
-  (@earlier_gaps + @unfilled()).filter(gap => today <= gap.day < start)
+  (@standing_gaps() + @unfilled()).filter(gap => today <= gap.day < start)
 }
 
 // A week that was never begun is only a plan, and leaves no gaps behind.

@@ -84,6 +84,31 @@ test "today's gap is kept when the next week is started, and yesterday's isn't" 
   }
 }
 
+test "the old box's gaps outlast a week that's chosen and never filled" {
+  var week = filled_week()
+  today = sunday - 6
+  week.move_to(sunday + 7, today)
+  gaps = week.gaps_to_list(today)
+  expect gaps.size == 3
+
+  // Each of these weeks shows the gaps on its own days in its compartments, and lists the rest.
+  (start, listed) = each((-6, 3), (-3, 3), (-2, 2), (0, 0), (4, 0), (5, 1))
+  week.move_to(sunday + start, today)
+  expect week.gaps_to_list(today).size == listed
+  week.move_to(sunday + 7, today)
+  expect week.gaps_to_list(today) == gaps
+}
+
+test "a day that's filled afresh has only its new box's gaps" {
+  var week = filled_week()
+  for start in [sunday + 7, sunday + 5] { week.move_to(start, sunday) }
+  week.refill(fictatin, 2)
+  for id in samplamine..=fictatin { fixtures.fill_from(edit week, id) }
+  week.move_to(sunday + 7, sunday)
+  expect described(week.gaps_to_list(sunday))
+    == ["4 bedtime: 2 of Fictatin 20 mg", "6 bedtime: 2 of Fictatin 20 mg"]
+}
+
 test "a week that was never begun leaves no gaps behind" {
   var week = example_week()
   week.move_to(sunday + 7, sunday)

@@ -14,7 +14,7 @@ import ../state
 import ../words
 
 live needs = refills.needs(state.week.bottles, state.week.start)
-live earlier_gaps = state.week.earlier_gaps.filter(gap => gap.day >= state.today)
+live earlier_gaps = state.week.gaps_to_list(state.today)
 live is_empty = @needs.is_empty() and @earlier_gaps.is_empty()
 
 pub view RefillList() {
