@@ -63,6 +63,29 @@ test "choosing a wrong date, and then the right one, loses none of the old box's
   expect (tab.copied() else "").starts_with(tab.texts(css(".earlier li")).join("\n"))
 }
 
+test "the old box's gaps stay listed, but name no dose that the directions have stopped giving" {
+  tab = open_filled()
+  choose_week(tab, "2027-03-14")
+  for target in ["Bottles", "Edit Fictatin 20 mg"] { tab.click(target) }
+  tab.type("Last day (if it ends)", "2027-03-12")
+  for target in ["Save bottle", "Refills"] { tab.click(target) }
+  advice = "That bottle has been edited or removed, so check its label."
+  expect tab.texts(css(".earlier li")) == [
+    "Fictatin 20 mg: 1 tablet for Thursday bedtime, Mar 11",
+    "Fictatin 20 mg: 1 tablet for Friday bedtime, Mar 12",
+    "Fictatin 20 mg: a gap on Saturday bedtime, Mar 13. {advice}",
+  ]
+
+  // Another medicine's dose at the same time doesn't stand in for the one that's gone.
+  for target in ["Bottles", "Remove Fictatin 20 mg", "Remove it", "Edit Samplamine 500 mg"] {
+    tab.click(target)
+  }
+
+  tab.type("Bedtime", "1")
+  for target in ["Save bottle", "Refills"] { tab.click(target) }
+  expect tab.texts(css(".earlier li")).count(line => line.ends_with(advice)) == 3
+}
+
 test "a week can't start in the past or years ahead" {
   tab = open_example()
   tab.click("Change week")

@@ -402,6 +402,14 @@ pub fn Week.gaps_to_list(self, today: Day) -> List<EarlierGap> {
     .sorted_by(gap => (gap.day, Int(gap.time_of_day)))
 }
 
+// An earlier gap's dose is only worth naming while a bottle's directions still give it.
+pub fn Week.still_directs(self, gap: EarlierGap) -> Bool {
+  @bottles.any(bottle => {
+    dose = bottle.medicine.directions.doses_on(gap.day).at(gap.time_of_day)
+    bottle.medicine.title() == gap.title and dose == gap.dose
+  })
+}
+
 // Whether `gap` describes what `bottle` should have put in the compartment `at`.
 spec fn Week.is_gap_for(self, gap: EarlierGap, bottle: Bottle, at: Compartment) -> Bool {
   bottle.fill.lacks(at)

@@ -137,7 +137,12 @@ fn describe(need: Need) -> Text {
 }
 
 fn describe_earlier(gap: EarlierGap) -> Text {
-  "{gap.title}: {tablets.phrase(gap.dose)} for {words.dated_time(gap.day, gap.time_of_day)}"
+  when = words.dated_time(gap.day, gap.time_of_day)
+  if state.week.still_directs(gap) {
+    "{gap.title}: {tablets.phrase(gap.dose)} for {when}"
+  } else {
+    "{gap.title}: a gap on {when}. That bottle has been edited or removed, so check its label."
+  }
 }
 
 action copy_list() {
