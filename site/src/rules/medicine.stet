@@ -24,4 +24,14 @@ pub fn Medicine.title(self) -> Text {
   if @strength.is_empty() { @name } else { "{@name} {@strength}" }
 }
 
-pub fn Medicine.title_key(self) -> Text { unicode.lower(@title()).replace(" ", "") }
+// Case and spaces make no difference to a key. A pasted title may have spaces of any kind.
+pub fn Medicine.title_key(self) -> Text {
+  var visible = ""
+  for letter in @title().chars {
+    if not letter.is_space() and not unicode.is_default_ignorable(letter) {
+      visible.push_char(letter)
+    }
+  }
+
+  unicode.name_key(visible)
+}

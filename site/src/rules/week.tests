@@ -41,6 +41,20 @@ test "removing the open bottle frees the counter, and later changes to it do not
   expect week == before and week.open_id is none and week.bottles.size == 3
 }
 
+test "a pasted label is a twin of one that looks the same" {
+  var week = example_week()
+  typed = Medicine { ..week.bottles[0].medicine, name: "Café", strength: "5 mg" }
+  week.add(typed, 2)
+  pasted = Medicine {
+    ..typed,
+    name: each("CAFÉ", "Cafe\u{301}", "Ca\u{ad}fé"),
+    strength: each("5mg", "5\u{a0}mg", "5\u{202f}mg"),
+  }
+
+  expect week.has_twin(pasted, none) and week.has_twin(pasted, samplamine)
+  expect not week.has_twin(pasted, week.bottles[4].id)
+}
+
 test "a bottle that's added in midweek starts from today" {
   var week = Week(sunday)
   week.catch_up(sunday + 5)
