@@ -15,9 +15,11 @@ pub live is_unreadable = @saved.is_unreadable
 task follow_the_date {
   loop {
     await sleep(1m)
-    @today = read_today()
+    update_today()
   }
 }
+
+pub fn update_today() { @today = read_today() }
 
 fn read_today() -> Day {
   date = locale.local_date(Clock.now()) else panic("the clock has no date")
@@ -31,7 +33,7 @@ fn as_of(take current: Week, day: Day) -> Week {
 
 // Every change goes through here, so none of them can fill a day that has passed.
 pub fn change(make_change: pure fn(edit Week)) {
-  @today = read_today()
+  update_today()
   day = @today
   @saved.change(it => {
     it.catch_up(day)

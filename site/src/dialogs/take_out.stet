@@ -1,7 +1,6 @@
 // Some changes mean that tablets have to come back out of the box. These functions ask for that
 // first, and return whether the change may go ahead.
 import locale
-import widgets/dialog
 import ../rules/calendar
 import ../rules/fill { Fill }
 import ../rules/medicine { Medicine }
@@ -9,6 +8,7 @@ import ../rules/tablets { Count }
 import ../rules/week { Bottle }
 import ../state
 import ../words
+import ./question
 
 pub fn confirm_revision(id: Int, revised: Medicine) -> Bool {
   bottle = copy state.week.bottle(id) else return true
@@ -35,7 +35,7 @@ fn confirm(bottle: Bottle, after: Fill, reason: Str) -> Bool {
 
   is_today = calendar.day_of(state.week.start, emptied[0]) == state.today
   caution = if is_today { " If some were taken today, recount the bottle afterward." } else { "" }
-  await dialog.confirm(
+  await question.confirm(
     "Put some {bottle.medicine.title()} back in its bottle",
     "Take it out of {locale.list(places)}. {reason}{caution}",
     accept: "It's back in the bottle",

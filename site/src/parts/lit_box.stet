@@ -1,6 +1,6 @@
 // The box while a bottle is open. Only that bottle's compartments stand out.
 import icons { Icon }
-import widgets/dialog
+import ../dialogs/question
 import ../rules/calendar { Compartment }
 import ../rules/contents { Portion }
 import ../rules/tablets
@@ -58,7 +58,7 @@ fn toggle(at: Compartment, portion: Portion) {
   id = portion.bottle_id
   if portion.status == :lit { return state.change(week => week.place(id, at)) }
 
-  if await dialog.confirm(
+  if await question.confirm(
     "Undo {words.compartment(state.week.start, at)}?",
     "If you put {tablets.phrase(portion.dose)} of {portion.title} in, return that to the bottle.",
     accept: "Undo it",

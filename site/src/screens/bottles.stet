@@ -3,6 +3,7 @@ import icons { Icon }
 import widgets/dialog
 import ../dialogs/editor { Editor }
 import ../dialogs/new_week
+import ../dialogs/question
 import ../dialogs/stock { StockButton }
 import ../navigation
 import ../parts/box { PlannedBox }
@@ -90,8 +91,8 @@ action remove(bottle: Bottle) {
     "Its directions and its count will be forgotten."
   }
 
-  question = "Remove {bottle.medicine.title()}?"
-  if await dialog.confirm(question, detail, accept: "Remove it", is_destructive: true) {
+  title = "Remove {bottle.medicine.title()}?"
+  if await question.confirm(title, detail, accept: "Remove it", is_destructive: true) {
     state.change(week => week.remove(bottle.id))
   }
 }

@@ -1,5 +1,5 @@
 // What to do next with the bottle that's open.
-import widgets/dialog
+import ../dialogs/question
 import ../dialogs/stock { StockButton }
 import ../parts/label { Label, Shortage }
 import ../parts/pills { Pills, Vial }
@@ -60,7 +60,7 @@ fn place(id: Int, compartments: [Compartment]) {
 }
 
 fn pass_over(id: Int, at: Compartment) {
-  if await dialog.confirm(
+  if await question.confirm(
     "Leave {words.compartment(state.week.start, at)} unfilled?",
     "It will stay marked as a gap, and won't light up again.",
     accept: "Leave it unfilled",
