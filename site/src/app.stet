@@ -5,9 +5,12 @@ import widgets/tabs
 import widgets/toasts
 import ./dialogs/editor { Editor }
 import ./dialogs/new_week { NewWeekDialog }
+import ./dialogs/question
+import ./dialogs/take_out
 import ./navigation { Screen }
 import ./parts/pills { Vial }
 import ./rules/medicine { Look }
+import ./rules/week { Week }
 import ./screens/bottles { Bottles }
 import ./screens/counting { Counting }
 import ./screens/filling { Filling }
@@ -16,6 +19,14 @@ import ./screens/welcome { Welcome }
 import ./state
 
 const config = site.Config { base: "./" }
+
+// No handler takes tablets out of the box, gives up on a dose or forgets a bottle without asking.
+claim before Week.take_back(_, _, _) { question.confirm returned true }
+claim before Week.pass_over(_, _, _) { question.confirm returned true }
+claim before Week.remove(_, _) { question.confirm returned true }
+claim before Week.recount(_, id, counted) { take_out.confirm_recount(id, counted) returned true }
+claim before Week.revise(_, id, revised) { take_out.confirm_revision(id, revised) returned true }
+claim before state.start_over() { dialog.confirm returned true }
 
 view Page() {
   var is_adding = false

@@ -12,6 +12,8 @@ pub fn confirm(
   decline: Str? = none,
   is_destructive: Bool = false,
 ) -> Bool {
+  claim if result { dialog.confirm returned true }
+
   asked_about = copy state.week
   if not await dialog.confirm(
     title,
