@@ -50,6 +50,13 @@ pub fn come_back(tab: BrowserTab, days: Int) -> BrowserTab {
   open_tab("/")
 }
 
+// The page reads the date each minute, so it won't notice this midnight for another 40 seconds.
+pub fn come_back_20s_before_midnight(tab: BrowserTab) -> BrowserTab {
+  tab.close()
+  wait(24h - Duration.from_ms(Clock.now().ms() % 24h.ms()) - 20s)
+  open_tab("/")
+}
+
 pub fn open_filled_example() -> BrowserTab {
   tab = open_example()
   tab.click("Fill")

@@ -1,5 +1,5 @@
 import test_tabs { BrowserTab, css }
-import ../steps { come_back, drawn, fill_next_bottle, open_example }
+import ../steps { add_refill, come_back, drawn, fill_next_bottle, open_example }
 
 with test_tabs
 
@@ -86,14 +86,29 @@ test "the old box's gaps stay listed, but name no dose that the directions have 
   expect tab.texts(css(".earlier li")).count(line => line.ends_with(advice)) == 3
 }
 
+test "tonight's gap is still listed once next week is started and has all that it needs" {
+  tab = come_back(open_filled(), 12)
+  choose_week(tab, "2027-03-14")
+  for title in ["Samplamine 500 mg", "Demoxin 5 mg", "Fictatin 20 mg"] {
+    add_refill(tab, title, "30")
+  }
+
+  expect tab.texts(css(".earlier li")) == ["Fictatin 20 mg: 1 tablet for Saturday bedtime, Mar 13"]
+  all_clear = "Nothing to order. Every bottle covers this week and the next."
+  expect not tab.is_visible(all_clear)
+  expect come_back(tab, 1).is_visible(all_clear)
+}
+
 test "a week can't start in the past or years ahead" {
   tab = open_example()
   tab.click("Change week")
-  for date in ["2027-02-28", "9999-12-31", ""] {
+  for date in ["2027-02-28", "2027-08-29", "9999-12-31", ""] {
     tab.type("First day", date)
     expect tab.is_disabled("Start this week")
   }
 
-  tab.type("First day", "2027-03-01")
-  expect tab.is_enabled("Start this week")
+  for date in ["2027-03-01", "2027-08-28"] {
+    tab.type("First day", date)
+    expect tab.is_enabled("Start this week")
+  }
 }

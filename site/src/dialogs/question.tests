@@ -1,5 +1,5 @@
 import test_tabs { BrowserTab, css, open_tab, wait }
-import ../steps { come_back, open_example, open_from_shelf, step }
+import ../steps { come_back, come_back_20s_before_midnight, open_example, open_from_shelf, step }
 
 with test_tabs
 
@@ -24,10 +24,10 @@ test "a recount calls back no dose that another tab placed after the question wa
 }
 
 test "an undo that's confirmed after midnight says that it wasn't saved" {
-  tab = come_back(open_example(), 6)
+  tab = come_back_20s_before_midnight(come_back(open_example(), 6))
   open_from_shelf(tab, 4)
   for target in ["It's in", "Sunday bedtime: 1 tablet"] { step(tab, target) }
-  wait(16h)
+  wait(each(30s, 1h))
   tab.click("Undo it")
   expect is_refused(tab) and tab.texts(css(".sum dd")) == ["1", "3", "4"]
 }

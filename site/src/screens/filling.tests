@@ -1,5 +1,5 @@
 import test_tabs { BrowserTab, css, open_tab, wait }
-import ../steps { drawn, fill_next_bottle, open_example, open_from_shelf, step }
+import ../steps { come_back, drawn, fill_next_bottle, open_example, open_from_shelf, step }
 
 with test_tabs
 
@@ -144,4 +144,16 @@ test "one bottle's gap stays marked while another lights the same compartment" {
   open_from_shelf(tab, 1)
   expect drawn(tab, "bedtime", ".figure") == [1; 7]
   expect drawn(tab, "bedtime", ".gap-mark") == [0, 0, 0, 0, 1, 1, 1]
+}
+
+test "only today's dose can be passed over, or may have been taken before it's called back" {
+  tab = come_back(open_example(), 6)
+  open_from_shelf(tab, 4)
+  expect tab.is_visible("Its time has passed")
+  step(tab, "It's in")
+  expect not tab.is_visible("Its time has passed")
+  for target in ["Bottles", "Edit Fictatin 20 mg"] { tab.click(target) }
+  tab.type("Bedtime", "2")
+  tab.click("Save bottle")
+  expect tab.has_text(css("dialog.confirm"), "If some were taken today, recount the bottle")
 }
