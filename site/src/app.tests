@@ -1,5 +1,5 @@
 import test_tabs { css, open_blank_tab, role }
-import ./steps { drawn, fill_next_bottle, open_example }
+import ./steps { drawn, fill_at_once, fill_next_bottle, open_example }
 
 with test_tabs
 
@@ -14,6 +14,30 @@ test "the box draws each dose of the example, and marks the gaps" {
   expect drawn(tab, "evening", ".pink.half") == [0, 1, 0, 1, 0, 1, 0]
   expect drawn(tab, "bedtime", ".pill") == [1, 1, 1, 1, 0, 0, 0]
   expect drawn(tab, "bedtime", ".gap-mark") == [0, 0, 0, 0, 1, 1, 1]
+}
+
+test "every screen marks every gap, even beside a tablet or another gap" {
+  set_time_limit(120s)
+  tab = open_example()
+  for (title, count) in [("Samplamine 500 mg", "11"), ("Demoxin 5 mg", "5")] {
+    tab.click("Recount {title}")
+    tab.type("Tablets in the bottle now", count)
+    tab.click("Save")
+  }
+
+  tab.click("Fill")
+  for lit in [11, 6, 7, 4] { fill_at_once(tab, lit) }
+  for screen in Screen.all {
+    tab.click(screen.label)
+    expect drawn(tab, "morning", ".gap-mark") == [0, 0, 0, 0, 0, 0, 1]
+    expect drawn(tab, "evening", ".gap-mark") == [0, 0, 0, 0, 0, 1, 1]
+    expect drawn(tab, "bedtime", ".gap-mark") == [0, 0, 0, 0, 1, 1, 1]
+    expect tab.texts(css(".well.gap .gap-mark")).join(", ").lower_ascii()
+      == "gap, gap, gap, gap, 2 gaps, gap"
+    expect tab.count(css(".well.gap")) == 6
+    expect tab.attribute(css("[aria-label^='Friday evening']"), "aria-label")
+      == "Friday evening: missing 1 tablet of Samplamine 500 mg, ½ tablet of Demoxin 5 mg"
+  }
 }
 
 test "the page says so if what was saved can't be read" {

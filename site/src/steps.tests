@@ -31,6 +31,12 @@ pub fn fill_next_bottle(tab: BrowserTab) {
   step(tab, "Close the bottle")
 }
 
+pub fn fill_at_once(tab: BrowserTab, lit: Int) {
+  for target in ["Open the bottle", "I've filled all {lit} lit ones", "Close the bottle"] {
+    step(tab, target)
+  }
+}
+
 pub fn open_from_shelf(tab: BrowserTab, position: Int) {
   tab.click("Fill")
   tab.click(css(".shelf button:nth-child({position})"))
@@ -60,12 +66,7 @@ pub fn come_back_20s_before_midnight(tab: BrowserTab) -> BrowserTab {
 pub fn open_filled_example() -> BrowserTab {
   tab = open_example()
   tab.click("Fill")
-  for lit in [14, 7, 7, 4] {
-    for target in ["Open the bottle", "I've filled all {lit} lit ones", "Close the bottle"] {
-      step(tab, target)
-    }
-  }
-
+  for lit in [14, 7, 7, 4] { fill_at_once(tab, lit) }
   step(tab, "Count the compartments")
   tab
 }

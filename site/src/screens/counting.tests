@@ -1,5 +1,7 @@
 import test_tabs { BrowserTab, css }
-import ../steps { add_refill, drawn, fill_next_bottle, open_example, open_filled_example, step }
+import ../steps {
+  add_refill, come_back, drawn, fill_next_bottle, open_example, open_filled_example, step,
+}
 
 with test_tabs
 
@@ -73,4 +75,18 @@ test "after a top-up, only the compartments that changed are counted again" {
   }
 
   expect tab.is_visible("The box is filled and counted")
+}
+
+test "a box whose gaps have passed is never called complete" {
+  set_time_limit(120s)
+  tab = come_back(open_filled_example(), 12)
+  tab.click("Bottles")
+  add_refill(tab, "Fictatin 20 mg", "30")
+  tab.click("Fill")
+  fill_next_bottle(tab)
+  expect tab.texts(css(".shelf .badge")) == ["Done", "Done", "Done", "2 gaps"]
+  step(tab, "Count the compartments")
+  expect tab.is_visible("This is today. Skip any that have been taken, and don't fill them again.")
+  step(tab, "These match")
+  expect tab.is_visible("Counted, with 2 gaps")
 }

@@ -33,6 +33,7 @@ test "a short bottle lights its earliest doses, and the rest stay marked" {
   tab = open_example()
   open_from_shelf(tab, 4)
   expect drawn(tab, "bedtime", ".figure") == [1, 1, 1, 1, 0, 0, 0]
+  expect tab.count(css(".well.gap:not(.aside)")) == 3
   step(tab, "I've filled all 4 lit ones")
   step(tab, "Close the bottle")
   fill_next_bottle(tab)
