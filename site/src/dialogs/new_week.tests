@@ -76,6 +76,11 @@ test "the old box's gaps stay listed, but name no dose that the directions have 
     "Fictatin 20 mg: a gap on Saturday bedtime, Mar 13. {advice}",
   ]
 
+  for target in ["Bottles", "Edit Fictatin 20 mg"] { tab.click(target) }
+  tab.type("Bedtime", "0.5")
+  for target in ["Save bottle", "Refills"] { tab.click(target) }
+  expect tab.texts(css(".earlier li")).count(line => line.ends_with(advice)) == 3
+
   // Another medicine's dose at the same time doesn't stand in for the one that's gone.
   for target in ["Bottles", "Remove Fictatin 20 mg", "Remove it", "Edit Samplamine 500 mg"] {
     tab.click(target)

@@ -21,6 +21,17 @@ test "a step keeps its doses through the form" (doses: DayDoses, other_doses: Da
   expect from_step(step).read() == step
 }
 
+test "a pause is still a pause when its label is opened again" {
+  pause = Step { first_day: sunday, doses: DayDoses {} }
+  expect from_step(pause).read() == pause
+}
+
+test "a dose can be up to 99 tablets, and a count up to 9,999" {
+  expect read_dose("99") == 198 and read_count("9999") == 19_998
+  expect read_dose("99.5") fails Problem { .. }
+  expect read_count("9999.5") fails Problem { .. }
+}
+
 test "hidden fields are ignored" {
   step = StepDraft { ..typed_step(sunday, "1", :every_other_day), other_doses: ["2", "x", "", ""] }
   expect step.read().other_doses.is_empty()
@@ -42,5 +53,7 @@ test "dates have to be there, and in order" {
   expect problem_with([first, typed_step(sunday, "1")]).starts_with("Each step has to start later")
   expect problem_with([first], calendar.date_of(sunday - 1)).starts_with("The last day can't")
   expect problem_with([first], calendar.date_of(sunday)) == "none"
+  expect problem_with([first, typed_step(sunday + 2, "1")], calendar.date_of(sunday + 1))
+    .starts_with("The last day can't")
   expect problem_with([first], time.Date.of(27, 1, 10)) == "Check the year in 0027-01-10."
 }

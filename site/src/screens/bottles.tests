@@ -36,6 +36,13 @@ test "a bottle is only removed once that's confirmed" {
   expect drawn(tab, "evening", ".pill") == [1; 7]
 }
 
+test "removing a bottle that's been used says to take its tablets out" {
+  tab = open_example()
+  open_from_shelf(tab, 2)
+  for target in ["Monday evening: ½ tablet", "Bottles", "Remove Demoxin 5 mg"] { step(tab, target) }
+  expect tab.has_text(css("dialog.confirm"), "Take its tablets out of the box too")
+}
+
 test "the picture takes the shape of the person's box, but never hides a dose" {
   tab = open_example()
   expect tab.is_disabled("Bedtime row")

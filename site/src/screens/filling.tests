@@ -68,6 +68,13 @@ test "a double click or a held key ticks off one dose" {
   expect sum(tab) == ["2", "38", "40"]
 }
 
+test "a double click on a compartment fills it, and doesn't go on to undo it" {
+  tab = open_example()
+  open_from_shelf(tab, 1)
+  tab.double_click("Monday morning: 1 tablet")
+  expect sum(tab) == ["1", "39", "40"] and not tab.is_visible("Undo it")
+}
+
 test "Enter alone goes through a bottle and on to the next" {
   tab = open_example()
   open_from_shelf(tab, 4)
