@@ -90,6 +90,13 @@ pub spec fn Fill.can_reach(self, at: Compartment) -> Bool {
       <= @left
 }
 
+// Whether the total is the same, and every compartment but `at` stands as it did.
+pub spec fn Fill.differs_only_at(self, before: Fill, at: Compartment) -> Bool {
+  @placed() + @left == before.placed() + before.left
+    and @passed == before.passed
+    and every other in 0..compartment_count { other == at or @cells[other] == before.cells[other] }
+}
+
 pub fn Fill.status(self, at: Compartment) -> Status {
   claim (result == :no_dose) == (@cells[at].dose == 0)
   claim (result == :placed) == (@cells[at].dose > 0 and @cells[at].is_placed)

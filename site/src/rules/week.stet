@@ -139,7 +139,9 @@ pub fn Week.catch_up(edit self, today: Day) {
     }
   }
 
-  // It closes nothing from today on, and moves no tablets.
+  // It closes nothing from today on, and changes nothing else.
+  claim identical(@earlier_gaps, old @earlier_gaps) and identical(@counted, old @counted)
+  claim @open_id == old @open_id
   claim @start == old @start and @bottles.size == old @bottles.size
   claim every at in 0..compartment_count {
     (at < @passed) == (at < old @passed or calendar.day_of(@start, at) < today)
@@ -147,7 +149,8 @@ pub fn Week.catch_up(edit self, today: Day) {
 
   claim every i, was in old @bottles {
     fill = @bottles[i].fill
-    fill.passed == max(was.fill.passed, @passed)
+    @bottles[i] == Bottle { ..was, fill }
+      and fill.passed == max(was.fill.passed, @passed)
       and fill.cells == was.fill.cells
       and fill.left == was.fill.left
   }
@@ -220,7 +223,11 @@ pub fn Week.place(edit self, id: Int, at: Compartment) {
   claim every i, was in old @bottles {
     if was.id == id and @open_id == id and was.fill.status(at) == :lit {
       fill = @bottles[i].fill
-      fill.status(at) == :placed and fill.left == was.fill.left - was.fill.cells[at].dose
+      fill.status(at) == :placed
+        and fill.left == was.fill.left - was.fill.cells[at].dose
+        and fill.differs_only_at(was.fill, at)
+    } else {
+      identical(@bottles[i], was)
     }
   }
 
@@ -237,7 +244,11 @@ pub fn Week.take_back(edit self, id: Int, at: Compartment) {
         and was.fill.status(at) == :placed
         and at >= was.fill.passed {
       fill = @bottles[i].fill
-      fill.status(at) == :lit and fill.left == was.fill.left + was.fill.cells[at].dose
+      fill.status(at) == :lit
+        and fill.left == was.fill.left + was.fill.cells[at].dose
+        and fill.differs_only_at(was.fill, at)
+    } else {
+      identical(@bottles[i], was)
     }
   }
 
@@ -250,7 +261,9 @@ pub fn Week.pass_over(edit self, id: Int, at: Compartment) {
   claim every i, was in old @bottles {
     fill = @bottles[i].fill
     if was.id == id {
-      fill.passed == max(was.fill.passed, at + 1) and fill.cells == was.fill.cells
+      fill.passed == max(was.fill.passed, at + 1)
+        and fill.cells == was.fill.cells
+        and fill.left == was.fill.left
     }
   }
 
@@ -425,7 +438,7 @@ spec fn Week.is_missing(self, gap: EarlierGap) -> Bool {
   }
 }
 
-// The doses that are still ahead and unfilled, but that a week beginning on `start` wouldn't cover.
+// The doses that are still ahead and unfilled, and are due before a week that begins on `start`.
 pub fn Week.gaps_before(self, start: Day, today: Day) -> List<EarlierGap> {
   // No dose that's due from today on is forgotten, whether it was short, lit or passed over.
   claim every bottle in @bottles {
