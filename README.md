@@ -25,9 +25,16 @@ in Stet, whose pages are experimental, and it has only been tried in Chromium.
   week. The page doesn't know which of today's doses are behind you, so it lets you pass over those.
 - **Alternate days count from the step's starting date,** so each week is the opposite of the last.
 - **A recount or changed directions can call tablets back out of the box.** The page names the
-  compartments, and waits for you to confirm.
+  compartments, and waits for you to confirm. A recount calls back as few as it can. Changed
+  directions call back everything from the first dose that differs, even later doses that don't.
+- **A yes only holds for the box that it was asked about.** If midnight or another tab changes the
+  week while you're asked to undo, call back, pass over or remove something, that isn't saved, and
+  the page says so.
 - **There's one box at a time.** If you start another week early, the old box's coming gaps stay on
-  the refill list until their dates pass, but topping those up isn't guided.
+  the refill list until their dates pass, but topping those up isn't guided. If the directions stop
+  giving such a dose, its gap stays listed without an amount. A week that covers a gap's day shows
+  that day in its own compartments instead, and replaces the gap once it has a tablet in it. A week
+  with no tablet in it is only a plan, and leaves no gaps.
 - **Quarter tablets are refused,** and never rounded. So are a dose of over 99 tablets, a count of over
   9,999, and a second bottle with the same name and strength.
 - A week can start today, or up to 180 days ahead. While you fill and count, a second press within
@@ -35,16 +42,76 @@ in Stet, whose pages are experimental, and it has only been tried in Chromium.
 
 ## The rules, and how they're checked
 
-The proofs cover the code in site/src/rules. No proof covers what's drawn.
+The proofs cover the code in site/src/rules, and which changes wait for a yes. No proof covers what's
+drawn, or that a form or a button passes on the right bottle and number. Page tests check those.
 
-| Rule | Proved | Only tested |
-|-|-|-|
-| The page follows the directions, and never suggests a different dose | Every dose that can still be placed is the one that the directions give, and it goes in whole or not at all. A day follows the step that's in force, or gets nothing. Alternating doses begin on the starting date, and change every day. | Reading what's typed, daily and weekday patterns, and matching a compartment to its date and time. |
-| Tablets placed plus tablets left equal the starting count | That holds to the half tablet after every change, counting any refills and recounts. Placing and undoing never change the total. A new week starts with what was left, plus what's put back. | Which tablets a new week puts back. |
-| A short bottle fills the earliest doses first | After a dose that's short, no later one is lit or in the box, whatever order you filled in. The shortfall is exactly enough to close the gaps that are still ahead. Once the week is told the date, no earlier day is lit. | Keeping up with the date. |
-| Every gap stays marked | A compartment's gaps include every dose that's neither placed nor ready to be. No choice of rows leaves out one with a dose. | Drawing the marks, putting the refill list together, next week's needs, and carrying gaps over. |
-| One bottle at a time | A bottle can't be opened while another is open, and placing a dose changes no other bottle. | The buttons, double clicks, reloads and a second tab. |
-| The count is what went in | A compartment's whole and half pieces add up to what was placed, and halves of two medicines stay two pieces. | Asking for a new count after a change. |
+### The page follows the directions, and never suggests a different dose
+
+- **Proved:** Every dose that can still be placed is the one that the directions give for that day
+  and time, and it goes in whole or not at all. A day follows the step that's in force, and gets
+  nothing before the course or after it. Daily and weekday doses fall on their days. Alternating doses
+  begin on the starting date, and change every day. Adding or editing a bottle gives the directions to
+  that bottle, and changes no other. The days are put in order from the lid that you chose.
+- **Only tested:** Reading what's typed, refusing a second bottle with the same label, and leaving out
+  the amount of an old box's gap once its directions have changed.
+
+### Tablets placed plus tablets left equal the starting count
+
+- **Proved:** That holds to the half tablet after every change, counting any refills and recounts.
+  Placing, undoing and changed directions never change the total. A first count, a refill or a recount
+  goes in full to the bottle named, and changes no other. A new week's box is empty, and each bottle
+  holds what was left plus what's put back, which is what was placed for the new first day or later
+  and hasn't passed. Within a week, nothing changes a past dose, or whether it was placed.
+- **Only tested:** The table of tablets, and telling you what to put back for a new week.
+
+### A short bottle fills the earliest doses first
+
+- **Proved:** A dose that's waiting is lit just when the bottle covers it and all that wait before it.
+  After a dose that's short, no later one is lit or in the box, whatever order you filled in. A recount
+  only calls back doses that are then short. Changed directions call back nothing before the first
+  dose that differs. The shortfall is exactly enough to close the gaps that are still ahead. Telling
+  the week the date closes every earlier day, and no other.
+- **Only tested:** Keeping up with the date, which is read each minute and at each change.
+
+### Every gap stays marked
+
+- **Proved:** A compartment's gaps include every dose that's neither placed nor ready to be. No choice
+  of rows leaves out one with a dose. A box that's filled and has no gaps lacks no dose. The refill
+  list has just the bottles that won't last through next week, soonest day first, with exactly what
+  they lack, and a date no later than any dose that's short this week. When you leave a box that has a
+  tablet in it, each dose that it lacks from today until the new week is carried over, and none is made
+  up. Those are kept until they pass, or a box is begun for their days.
+- **Only tested:** Drawing the marks, and the exact date that a refill is needed by.
+
+### One bottle at a time
+
+- **Proved:** A bottle opens just when no other is open. Placing and undoing work on the open bottle
+  alone, and on one compartment. No other change ticks a dose off, or opens a bottle.
+- **Only tested:** The buttons, double clicks, reloads and a second tab.
+
+### The count is what went in
+
+- **Proved:** A compartment's whole and half pieces add up to what was placed, and halves of two
+  medicines stay two pieces. If a bottle's dose goes into a counted compartment or comes out, and its
+  day hasn't passed, it needs a new count.
+- **Only tested:** Going through the days, and asking for just the counts that are needed.
+
+### The page asks first
+
+- **Proved:** No handler undoes a dose, passes one over or removes bottles without a yes. Every recount
+  and edit is first cleared by dialogs/take_out.stet. These proofs rest on Stet's experimental model
+  of a page.
+- **Only tested:** That take_out asks when tablets have to move, what each question says, and refusing
+  a yes that's out of date.
+
+### Other checks
+
+- **Checked at run time:** A saved week is refused as it's read if its counts don't add up, a coming
+  dose doesn't match its directions, or two bottles share an id. The page then says so.
+- **Tested against a model:** rules/model.tests makes random moves on the real week and on a plain one,
+  and compares their doses, counts, refills and gaps after each.
+- The claims about totals and dates assume that the sums fit in 64 bits. The forms' limits keep them
+  far below that.
 
 ## Working on it
 

@@ -20,7 +20,8 @@ import ./state
 
 const config = site.Config { base: "./" }
 
-// No handler takes tablets out of the box, gives up on a dose or forgets a bottle without asking.
+// No handler undoes a dose, gives up on one or forgets a bottle without asking. A recount or a new
+// label goes through take_out, which asks if any tablets have to be moved.
 claim before Week.take_back(_, _, _) { question.confirm returned true }
 claim before Week.pass_over(_, _, _) { question.confirm returned true }
 claim before Week.remove(_, _) { question.confirm returned true }
