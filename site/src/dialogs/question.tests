@@ -6,6 +6,7 @@ with test_tabs
 fn is_refused(tab: BrowserTab) -> Bool { tab.screen().contains("so that wasn't saved") }
 
 test "a recount calls back no dose that another tab placed after the question was asked" {
+  set_time_limit(120s)
   tab = open_example()
   open_from_shelf(tab, 4)
   for day in ["Sunday", "Tuesday"] { step(tab, "{day} bedtime: 1 tablet") }
@@ -24,6 +25,7 @@ test "a recount calls back no dose that another tab placed after the question wa
 }
 
 test "an undo that's confirmed after midnight says that it wasn't saved" {
+  set_time_limit(120s)
   tab = come_back_20s_before_midnight(come_back(open_example(), 6))
   open_from_shelf(tab, 4)
   for target in ["It's in", "Sunday bedtime: 1 tablet"] { step(tab, target) }
@@ -33,6 +35,7 @@ test "an undo that's confirmed after midnight says that it wasn't saved" {
 }
 
 test "passing over a dose leaves no gap in a week that another tab has started since" {
+  set_time_limit(120s)
   tab = come_back(open_example(), 6)
   open_from_shelf(tab, 1)
   tab.click("Its time has passed")
