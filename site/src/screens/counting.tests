@@ -1,6 +1,7 @@
 import test_tabs { BrowserTab, css }
 import ../steps {
-  add_refill, come_back, drawn, fill_next_bottle, open_example, open_filled_example, step,
+  add_refill, come_back, drawn, fill_next_bottle, open_example, open_filled_example,
+  open_from_shelf, step,
 }
 
 with test_tabs
@@ -75,6 +76,20 @@ test "after a top-up, only the compartments that changed are counted again" {
   }
 
   expect tab.is_visible("The box is filled and counted")
+}
+
+test "a compartment that's emptied and filled again is counted again" {
+  set_time_limit(120s)
+  tab = open_filled_example()
+  for _ in 0..7 { step(tab, "These match") }
+  open_from_shelf(tab, 1)
+  for target in ["Friday evening: 1 tablet", "Undo it", "It's in", "Close the bottle"] {
+    step(tab, target)
+  }
+
+  step(tab, "Count the compartments")
+  expect tab.texts(css(".guide h2")) == ["Friday, Mar 12"]
+  expect tab.texts(css(".tally")) == ["Evening: 2 whole"]
 }
 
 test "a box whose gaps have passed is never called complete" {
