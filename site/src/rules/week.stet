@@ -53,6 +53,8 @@ pub type Week {
   // Only `place` ever ticks a dose off as in the box, and only `open` takes a cap off.
   claim every pub method except [place] { @has_no_more_placed_than(old self) }
   claim every pub method except [open] { @open_id is none or @open_id == old @open_id }
+  // No count vouches for a tablet that went in after it was made.
+  claim every pub method { @has_counted_nothing_placed_since(old self) }
 
 pub Week is Json
 
@@ -60,6 +62,16 @@ spec fn Week.has_no_more_placed_than(self, before: Week) -> Bool {
   every bottle in @bottles {
     every at in 0..compartment_count {
       if bottle.fill.cells[at].is_placed {
+        any was in before.bottles { was.id == bottle.id and was.fill.cells[at].is_placed }
+      }
+    }
+  }
+}
+
+spec fn Week.has_counted_nothing_placed_since(self, before: Week) -> Bool {
+  every bottle in @bottles {
+    every at in 0..compartment_count {
+      if bottle.fill.cells[at].is_placed and @is_counted(at) {
         any was in before.bottles { was.id == bottle.id and was.fill.cells[at].is_placed }
       }
     }
