@@ -93,7 +93,7 @@ drawn, or that a form or a button passes on the right bottle and number. Page te
 
 - **Proved:** A compartment's whole and half pieces add up to what was placed, and halves of two
   medicines stay two pieces. If a bottle's dose goes into a counted compartment or comes out, and its
-  day hasn't passed, it needs a new count.
+  day hasn't passed, it needs a new count, even if the same dose is then put back.
 - **Only tested:** Going through the days, and asking for just the counts that are needed.
 
 ### The page asks first

@@ -231,7 +231,11 @@ pub fn Week.place(edit self, id: Int, at: Compartment) {
   // Tablets only come out of the bottle that's open.
   claim @bottles.size == old @bottles.size
   claim every i, bottle in old @bottles { bottle.id == @open_id or identical(@bottles[i], bottle) }
-  claim @differs_only_in_fill(old self, id)
+  claim @differs_only_in_fill(Week { ..old self, counted: @counted }, id)
+  claim every other in 0..compartment_count {
+    other == at or @counted.get(other) == (old @counted).get(other)
+  }
+
   claim every i, was in old @bottles {
     if was.id == id and @open_id == id and was.fill.status(at) == :lit {
       fill = @bottles[i].fill
@@ -243,7 +247,10 @@ pub fn Week.place(edit self, id: Int, at: Compartment) {
     }
   }
 
-  if @open_id == id { @bottles[@position(id) else return].fill.place(at) }
+  index = @position(id) else return
+  if @open_id != id or @bottles[index].fill.status(at) != :lit { return }
+  @bottles[index].fill.place(at)
+  _ = @counted.swap_remove(at)
 }
 
 pub fn Week.take_back(edit self, id: Int, at: Compartment) {

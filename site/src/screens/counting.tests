@@ -89,7 +89,7 @@ test "a compartment that's emptied and filled again is counted again" {
 
   step(tab, "Count the compartments")
   expect tab.texts(css(".guide h2")) == ["Friday, Mar 12"]
-  expect tab.texts(css(".tally")) == ["Evening: 2 whole"]
+  expect tab.texts(css(".tally")) == ["Evening: 1 whole and 1 half"]
 }
 
 test "a box whose gaps have passed is never called complete" {
