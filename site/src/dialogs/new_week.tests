@@ -63,6 +63,16 @@ test "choosing a wrong date, and then the right one, loses none of the old box's
   expect (tab.copied() else "").starts_with(tab.texts(css(".earlier li")).join("\n"))
 }
 
+test "going back to a week that was filled asks for its tablets, and doesn't fill it twice" {
+  tab = open_filled()
+  choose_week(tab, "2027-03-14")
+  for target in ["Bottles", "Change week"] { tab.click(target) }
+  tab.type("First day", "2027-03-07")
+  expect tab.has_text(css("dialog"), "back in their bottles: 14 tablets of Samplamine 500 mg, 5½")
+  tab.click("Start this week")
+  expect tab.texts(css(".stock"))[0] == "Holds 40 tablets. The whole week takes 14."
+}
+
 test "the old box's gaps stay listed, but name no dose that the directions have stopped giving" {
   tab = open_filled()
   choose_week(tab, "2027-03-14")
