@@ -1,0 +1,58 @@
+// Follows someone through any run of weeks, and keeps their real boxes by date. Unlike
+// model.tests, this knows none of the page's rules, and only looks for what would harm them.
+import ./calendar { Day }
+import ./fixtures { example_week, sunday }
+import ./week { Week }
+
+type Id = Int where 1 <= it <= 4
+type Few = Int where 0 <= it <= 14
+type Move = fill_from(Id) | refill(Id, Few) | choose_week(Few) | next_day
+
+// One bottle's dose for one date and time of day.
+data Due { id: Int, day: Int, time: Int, dose: Int }
+
+type Home { week: Week, today: Day = sunday, bought: List<Int>, boxed: List<Due> = [] }
+
+fn Home.dues(self, id: Int, compartments: [calendar.Compartment]) -> List<Due> {
+  cells = @week.bottles[id - 1].fill.cells
+  compartments.map(at => Due { id, day: @week.start + at / 4, time: at % 4, dose: cells[at].dose })
+}
+
+fn Home.lit(self, id: Int) -> List<Due> { @dues(id, @week.bottles[id - 1].fill.compartments(:lit)) }
+
+fn Home.make(edit self, move: Move) {
+  match move {
+    :fill_from(id) => {
+      @boxed += @lit(id)
+      fixtures.fill_from(edit @week, id)
+    }
+    :refill(id, added) => {
+      @bought[id - 1] += added
+      @week.refill(id, added)
+    }
+    :choose_week(ahead) => {
+      start = @today + ahead
+      @boxed.retain(due => due.day < start)
+      @week.move_to(start, @today)
+    }
+    :next_day => @today += 1
+  }
+
+  @week.catch_up(@today)
+}
+
+fn Home.expect_no_harm(self, id: Int) {
+  // No dose is given twice, and every tablet is in a box or its bottle.
+  expect not @lit(id).any(due => @boxed.has(due))
+  in_boxes = @boxed.filter(due => due.id == id).sum(due => due.dose)
+  expect in_boxes + @week.bottles[id - 1].fill.left == @bought[id - 1]
+}
+
+test "no run of weeks does any harm" (counts: (Few, Few, Few, Few), moves: List<Move>) {
+  var home = Home { week: example_week(), bought: [counts.0, counts.1, counts.2, counts.3] }
+  for id in 1..=4 { home.week.recount(id, home.bought[id - 1]) }
+  for move in moves {
+    home.make(move)
+    for id in 1..=4 { home.expect_no_harm(id) }
+  }
+}
