@@ -30,6 +30,8 @@ in Stet, whose pages are experimental, and it has only been tried in Chromium.
 - **A yes only holds for the box that it was asked about.** If midnight or another tab changes the
   week while you're asked to undo, call back, pass over or remove something, that isn't saved, and
   the page says so.
+- **Starting a week calls back every tablet that was placed for its first day or later,** even from a
+  box that you've already moved on from, so no day is filled twice.
 - **There's one box at a time.** If you start another week early, the old box's coming gaps stay on
   the refill list until their dates pass, but topping those up isn't guided. If the directions stop
   giving such a dose, its gap stays listed without an amount. A week that covers a gap's day shows
@@ -60,9 +62,11 @@ drawn, or that a form or a button passes on the right bottle and number. Page te
 - **Proved:** That holds to the half tablet after every change, counting any refills and recounts.
   Placing, undoing and changed directions never change the total. A first count, a refill or a recount
   goes in full to the bottle named, and changes no other. A new week's box is empty, and each bottle
-  holds what was left plus what's put back, which is what was placed for the new first day or later
-  and hasn't passed. Within a week, nothing changes a past dose, or whether it was placed.
-- **Only tested:** The table of tablets, and telling you what to put back for a new week.
+  holds what was left plus what's put back. The box being left gives back what was placed for the new
+  first day or later and hasn't passed. Within a week, nothing changes a past dose, or whether it was
+  placed.
+- **Only tested:** The table of tablets, what earlier boxes give back, and telling you what to put
+  back for a new week.
 
 ### A short bottle fills the earliest doses first
 

@@ -77,7 +77,8 @@ view Consequences(start: Day) {
   </p>
   if not returns.is_empty() {
     <p class="alert warning">
-      "You've already placed tablets for {words.date(start)} or later. First put those back in their bottles: {locale.list(returns)}."
+      "You've already placed tablets for {words.date(start)} or later. First put those back in their bottles: {locale.list(returns)}. "
+      "If you find a different number, as when some were taken today, recount that bottle afterward."
     </p>
   }
   if gap_count > 0 {

@@ -47,7 +47,7 @@ fn dose_at(label: Label, slot: Int) -> Int {
 }
 
 data Due { slot: Int, dose: Int, is_in: Bool = false, is_past: Bool = false }
-data Jar { label: Label, holds: Int, dues: List<Due> }
+data Jar { label: Label, holds: Int, dues: List<Due>, boxed: List<Due> = [] }
 
 // Each gap is a slot and a dose.
 data Model { today: Int = 0, start: Int = 0, jars: List<Jar> = [], gaps: List<(Int, Int)> = [] }
@@ -133,7 +133,9 @@ fn Model.begin(edit self, start: Int) {
       if jar.dues[at].slot / 4 >= start { jar.take_out(at) }
     }
 
-    jar = Jar(jar.label, jar.holds, start)
+    boxed = jar.boxed + jar.dues.filter(due => due.is_in and not due.is_past)
+    holds = jar.holds + boxed.filter(due => due.slot / 4 >= start).sum(due => due.dose)
+    jar = Jar { ..Jar(jar.label, holds, start), boxed: boxed.filter(due => due.slot / 4 < start) }
   }
 
   @start = start

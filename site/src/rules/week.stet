@@ -5,7 +5,15 @@ import ./fill { Fill, amount_placed }
 import ./medicine { Medicine }
 import ./tablets { Count, Dose, Halves }
 
-pub data Bottle is Json { key id: Int, medicine: Medicine, fill: Fill }
+// A dose that went into an earlier box, for a day before this week.
+pub data EarlierDose is Json { day: Int, dose: Dose }
+
+pub data Bottle is Json {
+  key id: Int,
+  medicine: Medicine,
+  fill: Fill,
+  earlier_doses: List<EarlierDose> = [],
+}
 
 pub fn Bottle.has_lit(self) -> Bool { not @fill.compartments(:lit).is_empty() }
 
@@ -192,7 +200,7 @@ pub fn Week.revise(edit self, id: Int, medicine: Medicine) {
   claim every i, was in old @bottles {
     if was.id == id {
       fill = was.fill.redirected(medicine.directions.week_from(@start))
-      @bottles[i] == Bottle { id, medicine, fill }
+      @bottles[i] == Bottle { ..was, medicine, fill }
     } else {
       identical(@bottles[i], was)
     }
@@ -359,8 +367,18 @@ pub proof fn a_change_needs_a_new_count(
 }
 
 // Tablets that were placed for `start` or later go back in their bottle when a week begins then,
-// since those days are about to be filled again.
+// whichever box they're in, since those days are about to be filled again.
 pub fn Week.returned_by(self, bottle: Bottle, start: Day) -> Halves {
+  claim result >= @placed_from(bottle, start)
+  claim if every it in bottle.earlier_doses { it.day < start } {
+    result == @placed_from(bottle, start)
+  }
+
+  earlier = bottle.earlier_doses.sum(it => if it.day >= start { Int(it.dose) } else { 0 })
+  earlier + @placed_from(bottle, start)
+}
+
+fn Week.placed_from(self, bottle: Bottle, start: Day) -> Halves {
   claim result == range_list(0, compartment_count).sum(at => {
     is_ahead = at >= bottle.fill.passed and @start + at / 4 >= start
     if is_ahead and bottle.fill.cells.get(at) is some(cell) and cell.is_placed {
@@ -371,6 +389,15 @@ pub fn Week.returned_by(self, bottle: Bottle, start: Day) -> Halves {
   })
 
   bottle.fill.placed_from(max(bottle.fill.passed, calendar.boundary_before(@start, start)))
+}
+
+// The doses that stay in their boxes when a week begins on `start`, and are still to be taken.
+fn Week.left_behind(self, bottle: Bottle, start: Day, today: Day) -> List<EarlierDose> {
+  placed = bottle.fill.compartments(:placed)
+    .filter(at => at >= bottle.fill.passed)
+    .map(at => EarlierDose { day: calendar.day_of(@start, at), dose: bottle.fill.cells[at].dose })
+
+  (bottle.earlier_doses + placed).filter(it => today <= it.day < start)
 }
 
 // Begins an empty box on `start`, with the same bottles.
@@ -395,7 +422,8 @@ pub fn Week.move_to(edit self, start: Day, today: Day) {
 
   bottles = @bottles.map(bottle => {
     count = bottle.fill.left + @returned_by(bottle, start)
-    Bottle { ..bottle, fill: Fill(bottle.medicine.directions.week_from(start), count) }
+    fill = Fill(bottle.medicine.directions.week_from(start), count)
+    Bottle { ..bottle, fill, earlier_doses: @left_behind(bottle, start, today) }
   })
 
   earlier_gaps = @gaps_before(start, today) + @gaps_from(start)
