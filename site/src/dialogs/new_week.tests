@@ -63,6 +63,20 @@ test "choosing a wrong date, and then the right one, loses none of the old box's
   expect (tab.copied() else "").starts_with(tab.texts(css(".earlier li")).join("\n"))
 }
 
+test "a wrong date that overlaps the box loses none of its gaps, nor the doses that it took out" {
+  tab = open_filled()
+  for date in ["2027-03-13", "2027-03-14"] { choose_week(tab, date) }
+  expect tab.texts(css(".earlier li")) == [
+    "Fictatin 20 mg: 1 tablet for Thursday bedtime, Mar 11",
+    "Fictatin 20 mg: 1 tablet for Friday bedtime, Mar 12",
+    "Samplamine 500 mg: 1 tablet for Saturday morning, Mar 13",
+    "Examplone 10 mg: 1½ tablets for Saturday morning, Mar 13",
+    "Samplamine 500 mg: 1 tablet for Saturday evening, Mar 13",
+    "Demoxin 5 mg: 1 tablet for Saturday evening, Mar 13",
+    "Fictatin 20 mg: 1 tablet for Saturday bedtime, Mar 13",
+  ]
+}
+
 test "going back to a week that was filled asks for its tablets, and doesn't fill it twice" {
   tab = open_filled()
   choose_week(tab, "2027-03-14")
