@@ -11,7 +11,14 @@ type Move = fill_from(Id) | refill(Id, Few) | choose_week(Few) | next_day
 // One bottle's dose for one date and time of day.
 data Due { id: Int, day: Int, time: Int, dose: Int }
 
-type Home { week: Week, today: Day = sunday, bought: List<Int>, boxed: List<Due> = [] }
+// `relied_on` has every dose of each week that they set about filling.
+type Home {
+  week: Week,
+  today: Day = sunday,
+  bought: List<Int>,
+  boxed: List<Due> = [],
+  relied_on: List<Due> = [],
+}
 
 fn Home.dues(self, id: Int, compartments: [calendar.Compartment]) -> List<Due> {
   cells = @week.bottles[id - 1].fill.cells
@@ -20,9 +27,18 @@ fn Home.dues(self, id: Int, compartments: [calendar.Compartment]) -> List<Due> {
 
 fn Home.lit(self, id: Int) -> List<Due> { @dues(id, @week.bottles[id - 1].fill.compartments(:lit)) }
 
+fn Home.rely_on_week(edit self) {
+  for id in 1..=4 {
+    for due in @dues(id, calendar.all_compartments) {
+      if due.dose > 0 and not @relied_on.has(due) { @relied_on.push(due) }
+    }
+  }
+}
+
 fn Home.make(edit self, move: Move) {
   match move {
     :fill_from(id) => {
+      if not @lit(id).is_empty() { @rely_on_week() }
       @boxed += @lit(id)
       fixtures.fill_from(edit @week, id)
     }
@@ -46,6 +62,16 @@ fn Home.expect_no_harm(self, id: Int) {
   expect not @lit(id).any(due => @boxed.has(due))
   in_boxes = @boxed.filter(due => due.id == id).sum(due => due.dose)
   expect in_boxes + @week.bottles[id - 1].fill.left == @bought[id - 1]
+
+  // Until this week begins, the list has just the doses that they count on and don't have.
+  title = @week.bottles[id - 1].medicine.title()
+  listed = @week.gaps_to_list(@today).filter(gap => gap.title == title)
+  missing = @relied_on.filter(
+    due => due.id == id and @today <= due.day < @week.start and not @boxed.has(due)
+  )
+
+  expect listed.map(gap => Due { id, day: gap.day, time: Int(gap.time_of_day), dose: gap.dose })
+    == missing.sorted_by(due => (due.day, due.time))
 }
 
 test "no run of weeks does any harm" (counts: (Few, Few, Few, Few), moves: List<Move>) {
