@@ -34,8 +34,8 @@ in Stet, whose pages are experimental, and it has only been tried in Chromium.
   box that you've already moved on from, so no day is filled twice.
 - **There's one box at a time.** If you start another week early, the old box's coming gaps stay on
   the refill list until their dates pass, but topping those up isn't guided. If the directions stop
-  giving such a dose, its gap stays listed without an amount. A week that covers a gap's day shows
-  that day in its own compartments instead, and replaces the gap once it has a tablet in it. A week
+  giving such a dose, its gap stays listed without an amount. Gaps from the new first day on, and
+  the doses that were called back, are listed only if you then skip those days. A week
   with no tablet in it is only a plan, and leaves no gaps.
 - **Quarter tablets are refused,** and never rounded. So are a dose of over 99 tablets, a count of over
   9,999, and a second bottle with the same name and strength.
@@ -83,9 +83,10 @@ drawn, or that a form or a button passes on the right bottle and number. Page te
   of rows leaves out one with a dose. A box that's filled and has no gaps lacks no dose. The refill
   list has just the bottles that won't last through next week, soonest day first, with exactly what
   they lack, and a date no later than any dose that's short this week. When you leave a box that has a
-  tablet in it, each dose that it lacks from today until the new week is carried over, and none is made
+  tablet in it, each dose from today on that it lacks or gives back is carried over, and none is made
   up. Those are kept until they pass, or a box is begun for their days.
-- **Only tested:** Drawing the marks, and the exact date that a refill is needed by.
+- **Only tested:** Drawing the marks, the exact date that a refill is needed by, and the gaps that
+  are made by calling doses back from a box before the last.
 
 ### One bottle at a time
 

@@ -69,7 +69,7 @@ view Consequences(start: Day) {
     }
   })
 
-  gap_count = state.week.gaps_before(start, state.today).size
+  gap_count = state.week.gaps_left(start, state.today).count(gap => gap.day < start)
 
   <p>
     "You'll fill an empty box for {words.day_and_date(start)} to {words.day_and_date(start + days_in_week - 1)}. "

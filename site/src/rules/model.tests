@@ -119,10 +119,18 @@ fn Jar.need(self, start: Int) -> (Int, Int, Int)? {
 fn Model.covers(self, slot: Int) -> Bool { @start <= slot / 4 < @start + 7 }
 
 fn Model.begin(edit self, start: Int) {
-  if @jars.any(jar => jar.dues.any(due => due.is_in)) {
-    @gaps = @gaps.filter(gap => not @covers(gap.0))
+  is_begun = @jars.any(jar => jar.dues.any(due => due.is_in))
+  if is_begun { @gaps = @gaps.filter(gap => not @covers(gap.0)) }
+  for edit jar in @jars {
+    for due in jar.boxed.filter(it => it.slot / 4 >= start) {
+      jar.holds += due.dose
+      @gaps.push((due.slot, due.dose))
+    }
+  }
+
+  if is_begun {
     for due in @jars.flat_map(jar => jar.dues) {
-      if due.dose > 0 and not due.is_in and due.slot / 4 < start {
+      if due.dose > 0 and (not due.is_in or due.slot / 4 >= start) {
         @gaps.push((due.slot, due.dose))
       }
     }
@@ -134,8 +142,8 @@ fn Model.begin(edit self, start: Int) {
     }
 
     boxed = jar.boxed + jar.dues.filter(due => due.is_in and not due.is_past)
-    holds = jar.holds + boxed.filter(due => due.slot / 4 >= start).sum(due => due.dose)
-    jar = Jar { ..Jar(jar.label, holds, start), boxed: boxed.filter(due => due.slot / 4 < start) }
+    jar = Jar(jar.label, jar.holds, start)
+    jar.boxed = boxed.filter(due => due.slot / 4 < start)
   }
 
   @start = start
@@ -215,8 +223,8 @@ fn expect_alike(week: Week, model: Model) {
   expect needs.map(it => (slot_of(it.day, it.time_of_day), it.this_week, it.through_next_week))
     == model.jars.filter_map(jar => jar.need(model.start)).sorted_by(need => need.0)
 
-  // A gap on one of this week's days is shown in its compartment, and not listed a second time.
-  elsewhere = model.gaps.filter(gap => not model.covers(gap.0))
+  // A gap from this week on is filled with its own week, and not listed a second time.
+  elsewhere = model.gaps.filter(gap => gap.0 / 4 < model.start)
   gaps = week.gaps_to_list(sunday + model.today)
   expect gaps.map(gap => (slot_of(gap.day, gap.time_of_day), Int(gap.dose)))
     == elsewhere.filter(gap => gap.0 / 4 >= model.today).sorted_by(gap => gap.0)

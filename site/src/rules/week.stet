@@ -6,7 +6,7 @@ import ./medicine { Medicine }
 import ./tablets { Count, Dose, Halves }
 
 // A dose that went into an earlier box, for a day before this week.
-pub data EarlierDose is Json { day: Int, dose: Dose }
+pub data EarlierDose is Json { day: Int, time_of_day: TimeOfDay, dose: Dose }
 
 pub data Bottle is Json {
   key id: Int,
@@ -31,8 +31,18 @@ pub fn has_begun(bottles: [Bottle]) -> Bool {
   bottles.any(bottle => bottle.fill.placed() > 0)
 }
 
-// A dose that the previous box still lacked when this week was started.
+// A dose that an earlier box lacked, or that was called back out of it for another week.
 pub data EarlierGap is Json { title: Text, day: Int, time_of_day: TimeOfDay, dose: Dose }
+
+// The gaps that a week beginning on `start` makes, by calling doses back from earlier boxes.
+fn Bottle.gaps_made_from(self, start: Day) -> List<EarlierGap> {
+  @earlier_doses.filter(it => it.day >= start).map(it => EarlierGap {
+    title: @medicine.title(),
+    day: it.day,
+    time_of_day: it.time_of_day,
+    dose: it.dose,
+  })
+}
 
 // How much of one bottle's medicine a compartment holds.
 data Held is Json { id: Int, amount: Halves }
@@ -395,7 +405,11 @@ fn Week.placed_from(self, bottle: Bottle, start: Day) -> Halves {
 fn Week.left_behind(self, bottle: Bottle, start: Day, today: Day) -> List<EarlierDose> {
   placed = bottle.fill.compartments(:placed)
     .filter(at => at >= bottle.fill.passed)
-    .map(at => EarlierDose { day: calendar.day_of(@start, at), dose: bottle.fill.cells[at].dose })
+    .map(at => EarlierDose {
+      day: calendar.day_of(@start, at),
+      time_of_day: calendar.time_of(at),
+      dose: bottle.fill.cells[at].dose,
+    })
 
   (bottle.earlier_doses + placed).filter(it => today <= it.day < start)
 }
@@ -413,12 +427,7 @@ pub fn Week.move_to(edit self, start: Day, today: Day) {
   }
 
   claim @passed == 0 and @open_id is none and @counted.size == 0
-  claim @earlier_gaps == (old self).gaps_before(start, today) + (old self).gaps_from(start)
-
-  // Trying out dates never loses a gap that's still ahead.
-  claim every gap in old @earlier_gaps {
-    if today <= gap.day and not (old self).replaces(gap) { @earlier_gaps.has(gap) }
-  }
+  claim @earlier_gaps == (old self).gaps_left(start, today)
 
   bottles = @bottles.map(bottle => {
     count = bottle.fill.left + @returned_by(bottle, start)
@@ -426,8 +435,7 @@ pub fn Week.move_to(edit self, start: Day, today: Day) {
     Bottle { ..bottle, fill, earlier_doses: @left_behind(bottle, start, today) }
   })
 
-  earlier_gaps = @gaps_before(start, today) + @gaps_from(start)
-  self = Week { start, bottles, earlier_gaps, next_id: @next_id }
+  self = Week { start, bottles, earlier_gaps: @gaps_left(start, today), next_id: @next_id }
 }
 
 fn Week.covers(self, day: Int) -> Bool { @start <= day < @start + calendar.days_in_week }
@@ -439,26 +447,13 @@ fn Week.replaces(self, gap: EarlierGap) -> Bool {
   @covers(gap.day) and has_begun(@bottles)
 }
 
-fn Week.standing_gaps(self) -> List<EarlierGap> { @earlier_gaps.filter(gap => not @replaces(gap)) }
-
-// These are kept in case the week that begins on `start` is never filled, or ends before them.
-fn Week.gaps_from(self, start: Day) -> List<EarlierGap> {
-  claim every gap in result {
-    @earlier_gaps.has(gap) and gap.day >= start and not @replaces(gap)
-  }
-
-  @standing_gaps().filter(gap => gap.day >= start)
-}
-
-// The earlier gaps for the refill list. This week's own compartments show those on its days.
+// The earlier gaps for the refill list. Those from this week on will be filled with their own week,
+// and are only kept in case that's skipped.
 pub fn Week.gaps_to_list(self, today: Day) -> List<EarlierGap> {
-  claim is_permutation(
-    result,
-    @earlier_gaps.filter(gap => gap.day >= today and (gap.day < @start or gap.day > @start + 6)),
-  )
+  claim is_permutation(result, @earlier_gaps.filter(gap => today <= gap.day < @start))
 
   @earlier_gaps
-    .filter(gap => gap.day >= today and not @covers(gap.day))
+    .filter(gap => today <= gap.day < @start)
     .sorted_by(gap => (gap.day, Int(gap.time_of_day)))
 }
 
@@ -470,51 +465,60 @@ pub fn Week.still_directs(self, gap: EarlierGap) -> Bool {
   })
 }
 
-// Whether `gap` describes what `bottle` should have put in the compartment `at`.
+// Whether `gap` describes what `bottle` should put in the compartment `at`.
 spec fn Week.is_gap_for(self, gap: EarlierGap, bottle: Bottle, at: Compartment) -> Bool {
-  bottle.fill.lacks(at)
-    and gap.title == bottle.medicine.title()
+  gap.title == bottle.medicine.title()
     and gap.day == @start + at / 4
     and Int(gap.time_of_day) == at % 4
     and gap.dose == bottle.fill.cells[at].dose
 }
 
-spec fn Week.is_missing(self, gap: EarlierGap) -> Bool {
+// Whether a dose is out of this box once a week has begun on `start`.
+spec fn Week.will_lack(self, bottle: Bottle, at: Compartment, start: Day) -> Bool {
+  bottle.fill.lacks(at) or (bottle.fill.cells[at].dose > 0 and @start + at / 4 >= start)
+}
+
+spec fn Week.is_missing(self, gap: EarlierGap, start: Day) -> Bool {
   any bottle in @bottles {
-    any at in 0..compartment_count { @is_gap_for(gap, bottle, at) }
+    any at in 0..compartment_count {
+      @will_lack(bottle, at, start) and @is_gap_for(gap, bottle, at)
+    }
   }
 }
 
-// The doses that are still ahead and unfilled, and are due before a week that begins on `start`.
-pub fn Week.gaps_before(self, start: Day, today: Day) -> List<EarlierGap> {
-  // No dose that's due from today on is forgotten, whether it was short, lit or passed over.
+// The doses that are still ahead and in no box, once a week has begun on `start`.
+pub fn Week.gaps_left(self, start: Day, today: Day) -> List<EarlierGap> {
+  // Whatever date is chosen, no dose that's due from today on is forgotten.
   claim every bottle in @bottles {
     every at in 0..compartment_count {
-      if has_begun(@bottles) and bottle.fill.lacks(at) and today <= @start + at / 4 < start {
+      if has_begun(@bottles) and @will_lack(bottle, at, start) and today <= @start + at / 4 {
         any gap in result { @is_gap_for(gap, bottle, at) }
       }
     }
   }
 
   claim every gap in @earlier_gaps {
-    if today <= gap.day < start and not @replaces(gap) { result.has(gap) }
+    if today <= gap.day and not @replaces(gap) { result.has(gap) }
   }
 
-  // Nobody is told to top up a dose that's in the box, has passed, or is in the new week.
+  // Nobody is told to top up a dose that's in the box, or has passed.
   claim every gap in result {
-    today <= gap.day < start
-      and (@is_missing(gap) or (@earlier_gaps.has(gap) and not @replaces(gap)))
+    still_stands = @earlier_gaps.has(gap) and not @replaces(gap)
+    is_made = any bottle in @bottles { bottle.gaps_made_from(start).has(gap) }
+    today <= gap.day and (is_made or @is_missing(gap, start) or still_stands)
   }
 
-  (@standing_gaps() + @unfilled()).filter(gap => today <= gap.day < start)
+  standing = @earlier_gaps.filter(gap => not @replaces(gap))
+  made = @bottles.flat_map(bottle => bottle.gaps_made_from(start))
+  (standing + made + @unfilled(start)).filter(gap => today <= gap.day)
 }
 
 // A week that was never begun is only a plan, and leaves no gaps behind.
-fn Week.unfilled(self) -> List<EarlierGap> {
-  claim every gap in result { @is_missing(gap) }
+fn Week.unfilled(self, start: Day) -> List<EarlierGap> {
+  claim every gap in result { @is_missing(gap, start) }
   claim every bottle in @bottles {
     every at in 0..compartment_count {
-      if has_begun(@bottles) and bottle.fill.lacks(at) {
+      if has_begun(@bottles) and @will_lack(bottle, at, start) {
         any gap in result { @is_gap_for(gap, bottle, at) }
       }
     }
@@ -524,13 +528,15 @@ fn Week.unfilled(self) -> List<EarlierGap> {
 
   var found = List<EarlierGap>()
   for at in calendar.all_compartments {
+    day = calendar.day_of(@start, at)
     for bottle in @bottles {
-      if bottle.fill.status(at) is :no_dose | :placed { continue }
+      cell = bottle.fill.cells[at]
+      if cell.dose == 0 or (cell.is_placed and day < start) { continue }
       found.push(EarlierGap {
         title: bottle.medicine.title(),
-        day: calendar.day_of(@start, at),
+        day,
         time_of_day: calendar.time_of(at),
-        dose: bottle.fill.cells[at].dose,
+        dose: cell.dose,
       })
     }
   }

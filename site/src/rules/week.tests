@@ -105,12 +105,14 @@ test "the old box's gaps outlast a week that's chosen and never filled" {
   gaps = week.gaps_to_list(today)
   expect gaps.size == 3
 
-  // Each of these weeks shows the gaps on its own days in its compartments, and lists the rest.
-  (start, listed) = each((-6, 3), (-3, 3), (-2, 2), (0, 0), (4, 0), (5, 1))
+  // Each of these weeks lists just the gaps that come before it.
+  (start, listed, called_back) =
+    each((-6, 0, 32), (-3, 0, 32), (-2, 0, 32), (0, 0, 32), (4, 0, 12), (5, 1, 8))
   week.move_to(sunday + start, today)
   expect week.gaps_to_list(today).size == listed
   week.move_to(sunday + 7, today)
-  expect week.gaps_to_list(today) == gaps
+  expect week.gaps_to_list(today).filter(gap => gaps.has(gap)) == gaps
+  expect week.gaps_to_list(today).size == 3 + called_back
 }
 
 test "a day that's filled afresh has only its new box's gaps" {
