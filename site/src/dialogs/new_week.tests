@@ -79,6 +79,18 @@ test "a wrong date that overlaps the box loses none of its gaps, nor the doses t
   ]
 }
 
+test "a week whose bottles were all empty keeps its gaps" {
+  tab = open_example()
+  for title in ["Samplamine 500 mg", "Demoxin 5 mg", "Examplone 10 mg", "Fictatin 20 mg"] {
+    tab.click("Recount {title}")
+    tab.type("Tablets in the bottle now", "0")
+    tab.click("Save")
+  }
+
+  choose_week(tab, "2027-03-14")
+  expect tab.count(css(".earlier li")) == 14 + 7 + 7 + 7
+}
+
 test "going back to a week that was filled asks for its tablets, and doesn't fill it twice" {
   tab = open_filled()
   choose_week(tab, "2027-03-14")
