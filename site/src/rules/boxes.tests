@@ -11,7 +11,7 @@ type Move = fill_from(Id) | refill(Id, Few) | choose_week(Few) | next_day
 // One bottle's dose for one date and time of day.
 data Due { id: Int, day: Int, time: Int, dose: Int }
 
-// `relied_on` has every dose of each week that they set about filling.
+// `relied_on` has every dose of each week that they set about filling, or had nothing to fill with.
 type Home {
   week: Week,
   today: Day = sunday,
@@ -47,6 +47,7 @@ fn Home.make(edit self, move: Move) {
       @week.refill(id, added)
     }
     :choose_week(ahead) => {
+      if @week.is_filled() { @rely_on_week() }
       start = @today + ahead
       @boxed.retain(due => due.day < start)
       @week.move_to(start, @today)
