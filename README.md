@@ -36,7 +36,7 @@ in Stet, whose pages are experimental, and it has only been tried in Chromium.
   the refill list until their dates pass, but topping those up isn't guided. If the directions stop
   giving such a dose, its gap stays listed without an amount. Gaps from the new first day on, and
   the doses that were called back, are listed only if you then skip those days. A week
-  with no tablet in it is only a plan, and leaves no gaps.
+  that could be filled, and hasn't been touched, is only a plan and leaves no gaps.
 - **Quarter tablets are refused,** and never rounded. So are a dose of over 99 tablets, a count of over
   9,999, and a second bottle with the same name and strength.
 - A week can start today, or up to 180 days ahead. While you fill and count, a second press within
@@ -83,8 +83,8 @@ drawn, or that a form or a button passes on the right bottle and number. Page te
   of rows leaves out one with a dose. A box that's filled and has no gaps lacks no dose. The refill
   list has just the bottles that won't last through next week, soonest day first, with exactly what
   they lack, and a date no later than any dose that's short this week. When you leave a box that has a
-  tablet in it, each dose from today on that it lacks or gives back is carried over, and none is made
-  up. Those are kept until they pass, or a box is begun for their days.
+  tablet in it, or that nothing could go into, each dose from today on that it lacks or gives back is
+  carried over, and none is made up. Those are kept until they pass, or a box is begun for their days.
 - **Only tested:** Drawing the marks, the exact date that a refill is needed by, and the gaps that
   are made by calling doses back from a box before the last.
 

@@ -119,7 +119,8 @@ fn Jar.need(self, start: Int) -> (Int, Int, Int)? {
 fn Model.covers(self, slot: Int) -> Bool { @start <= slot / 4 < @start + 7 }
 
 fn Model.begin(edit self, start: Int) {
-  is_begun = @jars.any(jar => jar.dues.any(due => due.is_in))
+  is_begun =
+    @jars.any(jar => jar.dues.any(due => due.is_in)) or @jars.all(jar => not jar.deal().has(:lit))
   if is_begun { @gaps = @gaps.filter(gap => not @covers(gap.0)) }
   for edit jar in @jars {
     for due in jar.boxed.filter(it => it.slot / 4 >= start) {

@@ -440,11 +440,18 @@ pub fn Week.move_to(edit self, start: Day, today: Day) {
 
 fn Week.covers(self, day: Int) -> Bool { @start <= day < @start + calendar.days_in_week }
 
-// Once filling has begun, this box takes the place of any earlier one for its own days.
-fn Week.replaces(self, gap: EarlierGap) -> Bool {
-  claim result == (has_begun(@bottles) and @start <= gap.day <= @start + 6)
+// A week is only a plan while it could be filled, and nothing has been done about it.
+fn Week.is_in_use(self) -> Bool {
+  claim if has_begun(@bottles) or @is_filled() { result }
 
-  @covers(gap.day) and has_begun(@bottles)
+  has_begun(@bottles) or @counted.size > 0 or not @bottles.any(bottle => bottle.has_lit())
+}
+
+// Once it's in use, this box takes the place of any earlier one for its own days.
+fn Week.replaces(self, gap: EarlierGap) -> Bool {
+  claim result == (@is_in_use() and @start <= gap.day <= @start + 6)
+
+  @covers(gap.day) and @is_in_use()
 }
 
 // The earlier gaps for the refill list. Those from this week on will be filled with their own week,
@@ -491,7 +498,7 @@ pub fn Week.gaps_left(self, start: Day, today: Day) -> List<EarlierGap> {
   // Whatever date is chosen, no dose that's due from today on is forgotten.
   claim every bottle in @bottles {
     every at in 0..compartment_count {
-      if has_begun(@bottles) and @will_lack(bottle, at, start) and today <= @start + at / 4 {
+      if @is_in_use() and @will_lack(bottle, at, start) and today <= @start + at / 4 {
         any gap in result { @is_gap_for(gap, bottle, at) }
       }
     }
@@ -513,18 +520,18 @@ pub fn Week.gaps_left(self, start: Day, today: Day) -> List<EarlierGap> {
   (standing + made + @unfilled(start)).filter(gap => today <= gap.day)
 }
 
-// A week that was never begun is only a plan, and leaves no gaps behind.
+// A week that's only a plan leaves no gaps behind.
 fn Week.unfilled(self, start: Day) -> List<EarlierGap> {
   claim every gap in result { @is_missing(gap, start) }
   claim every bottle in @bottles {
     every at in 0..compartment_count {
-      if has_begun(@bottles) and @will_lack(bottle, at, start) {
+      if @is_in_use() and @will_lack(bottle, at, start) {
         any gap in result { @is_gap_for(gap, bottle, at) }
       }
     }
   }
 
-  if not has_begun(@bottles) { return [] }
+  if not @is_in_use() { return [] }
 
   var found = List<EarlierGap>()
   for at in calendar.all_compartments {

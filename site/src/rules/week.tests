@@ -131,6 +131,15 @@ test "a week that was never begun leaves no gaps behind" {
   expect week.earlier_gaps.is_empty()
 }
 
+test "a box that was counted empty keeps its gaps, though their refill has come" {
+  var week = Week(sunday)
+  week.add(example_week().bottles[3].medicine, 0)
+  week.mark_counted(3)
+  week.refill(1, 2)
+  week.move_to(sunday + 7, sunday)
+  expect week.gaps_to_list(sunday).size == 7
+}
+
 test "a saved week reads back, unless its counts or its doses have been tampered with" {
   week = filled_week()
   text = json.encode(week)
