@@ -1,5 +1,7 @@
 import test_tabs { BrowserTab, css }
-import ../steps { add_refill, come_back, drawn, fill_next_bottle, open_example }
+import ../steps {
+  add_refill, come_back, drawn, fill_next_bottle, open_example, open_from_shelf, step,
+}
 
 with test_tabs
 
@@ -89,6 +91,30 @@ test "a week whose bottles were all empty keeps its gaps" {
 
   choose_week(tab, "2027-03-14")
   expect tab.count(css(".earlier li")) == 14 + 7 + 7 + 7
+}
+
+fn pass_over_sunday_morning() -> BrowserTab {
+  tab = come_back(open_example(), 6)
+  open_from_shelf(tab, 1)
+  for target in ["Its time has passed", "Leave it unfilled", "It's in"] { step(tab, target) }
+  tab
+}
+
+test "a dose that was passed over doesn't light up in a week that starts today" {
+  tab = pass_over_sunday_morning()
+  choose_week(tab, "2027-03-07")
+  open_from_shelf(tab, 1)
+  expect tab.texts(css(".instruction p")) == ["Put 1 tablet in Sunday evening"]
+}
+
+test "a dose that was passed over isn't listed for topping up by hand" {
+  tab = pass_over_sunday_morning()
+  choose_week(tab, "2027-03-08")
+  expect tab.texts(css(".earlier li")) == [
+    "Examplone 10 mg: 3 tablets for Sunday morning, Mar 7",
+    "Demoxin 5 mg: 1 tablet for Sunday evening, Mar 7",
+    "Fictatin 20 mg: 1 tablet for Sunday bedtime, Mar 7",
+  ]
 }
 
 test "going back to a week that was filled asks for its tablets, and doesn't fill it twice" {
