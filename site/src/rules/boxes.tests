@@ -6,7 +6,7 @@ import ./week { Week }
 
 type Id = Int where 1 <= it <= 4
 type Few = Int where 0 <= it <= 14
-type Move = fill_from(Id) | refill(Id, Few) | choose_week(Few) | next_day
+type Move = fill_from(Id) | pass_over(Id) | refill(Id, Few) | choose_week(Few) | next_day
 
 // One bottle's dose for one date and time of day.
 data Due { id: Int, day: Int, time: Int, dose: Int }
@@ -18,6 +18,7 @@ type Home {
   bought: List<Int>,
   boxed: List<Due> = [],
   relied_on: List<Due> = [],
+  passed_over: List<Due> = [],
 }
 
 fn Home.dues(self, id: Int, compartments: [calendar.Compartment]) -> List<Due> {
@@ -42,6 +43,13 @@ fn Home.make(edit self, move: Move) {
       @boxed += @lit(id)
       fixtures.fill_from(edit @week, id)
     }
+    :pass_over(id) => {
+      // The page offers this for the next dose, if that's today's.
+      due = @lit(id).first() else return
+      if due.day != @today { return }
+      @passed_over.push(due)
+      @week.pass_over(id, 4 * (due.day - @week.start) + due.time)
+    }
     :refill(id, added) => {
       @bought[id - 1] += added
       @week.refill(id, added)
@@ -49,7 +57,7 @@ fn Home.make(edit self, move: Move) {
     :choose_week(ahead) => {
       if @week.is_filled() { @rely_on_week() }
       start = @today + ahead
-      @boxed.retain(due => due.day < start)
+      @boxed = @boxed.filter(due => due.day < start or @is_behind(due))
       @week.move_to(start, @today)
     }
     :next_day => @today += 1
@@ -58,9 +66,15 @@ fn Home.make(edit self, move: Move) {
   @week.catch_up(@today)
 }
 
+fn Home.is_seen_to(self, due: Due) -> Bool { @boxed.has(due) or @is_behind(due) }
+
+fn Home.is_behind(self, due: Due) -> Bool {
+  @passed_over.any(it => it.id == due.id and (due.day, due.time) <= (it.day, it.time))
+}
+
 fn Home.expect_no_harm(self, id: Int) {
   // No dose is given twice, and every tablet is in a box or its bottle.
-  expect not @lit(id).any(due => @boxed.has(due))
+  expect not @lit(id).any(due => @is_seen_to(due))
   in_boxes = @boxed.filter(due => due.id == id).sum(due => due.dose)
   expect in_boxes + @week.bottles[id - 1].fill.left == @bought[id - 1]
 
@@ -68,7 +82,7 @@ fn Home.expect_no_harm(self, id: Int) {
   title = @week.bottles[id - 1].medicine.title()
   listed = @week.gaps_to_list(@today).filter(gap => gap.title == title)
   missing = @relied_on.filter(
-    due => due.id == id and @today <= due.day < @week.start and not @boxed.has(due)
+    due => due.id == id and @today <= due.day < @week.start and not @is_seen_to(due)
   )
 
   expect listed.map(gap => Due { id, day: gap.day, time: Int(gap.time_of_day), dose: gap.dose })
