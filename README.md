@@ -23,6 +23,7 @@ in Stet, whose pages are experimental, and it has only been tried in Chromium.
   at the first one that it can't give, even if a smaller one later would fit, and keeps the remainder.
 - **A gap whose day has passed is never filled or moved.** It stays marked until you start another
   week. The page doesn't know which of today's doses are behind you, so it lets you pass over those.
+  It won't ask for them again, whichever week you choose.
 - **Alternate days count from the step's starting date,** so each week is the opposite of the last.
 - **A recount or changed directions can call tablets back out of the box.** The page names the
   compartments, and waits for you to confirm. A recount calls back as few as it can. Changed
@@ -36,7 +37,8 @@ in Stet, whose pages are experimental, and it has only been tried in Chromium.
   the refill list until their dates pass, but topping those up isn't guided. If the directions stop
   giving such a dose, its gap stays listed without an amount. Gaps from the new first day on, and
   the doses that were called back, are listed only if you then skip those days. A week
-  that could be filled, and hasn't been touched, is only a plan and leaves no gaps.
+  that could be filled is only a plan, and leaves no gaps, while nothing in it is placed, passed over
+  or counted.
 - **Quarter tablets are refused,** and never rounded. So are a dose of over 99 tablets, a count of over
   9,999, and a second bottle with the same name and strength.
 - A week can start today, or up to 180 days ahead. While you fill and count, a second press within
@@ -83,7 +85,7 @@ drawn, or that a form or a button passes on the right bottle and number. Page te
   of rows leaves out one with a dose. A box that's filled and has no gaps lacks no dose. The refill
   list has just the bottles that won't last through next week, soonest day first, with exactly what
   they lack, and a date no later than any dose that's short this week. When you leave a box that has a
-  tablet in it, or that nothing could go into, each dose from today on that it lacks or gives back is
+  tablet in it, or that nothing could go into, each dose still ahead that it lacks or gives back is
   carried over, and none is made up. Those are kept until they pass, or a box is begun for their days.
 - **Only tested:** Drawing the marks, the exact date that a refill is needed by, and the gaps that
   are made by calling doses back from a box before the last.

@@ -47,6 +47,7 @@ fn Home.make(edit self, move: Move) {
       // The page offers this for the next dose, if that's today's.
       due = @lit(id).first() else return
       if due.day != @today { return }
+      @rely_on_week()
       @passed_over.push(due)
       @week.pass_over(id, 4 * (due.day - @week.start) + due.time)
     }

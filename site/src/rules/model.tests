@@ -47,10 +47,16 @@ fn dose_at(label: Label, slot: Int) -> Int {
 }
 
 data Due { slot: Int, dose: Int, is_in: Bool = false, is_past: Bool = false }
-data Jar { label: Label, holds: Int, dues: List<Due>, boxed: List<Due> = [] }
+data Jar { label: Label, holds: Int, dues: List<Due>, boxed: List<Due> = [], last_passed: Int = -1 }
 
 // Each gap is a slot and a dose.
-data Model { today: Int = 0, start: Int = 0, jars: List<Jar> = [], gaps: List<(Int, Int)> = [] }
+data Model {
+  today: Int = 0,
+  start: Int = 0,
+  jars: List<Jar> = [],
+  gaps: List<(Int, Int)> = [],
+  has_passed_over: Bool = false,
+}
 
 fn Jar.new(label: Label, holds: Int, start: Int) -> Jar {
   slots = List.filled_by(28, at => 4 * start + at)
@@ -119,35 +125,26 @@ fn Jar.need(self, start: Int) -> (Int, Int, Int)? {
 fn Model.covers(self, slot: Int) -> Bool { @start <= slot / 4 < @start + 7 }
 
 fn Model.begin(edit self, start: Int) {
-  is_begun =
-    @jars.any(jar => jar.dues.any(due => due.is_in)) or @jars.all(jar => not jar.deal().has(:lit))
-  if is_begun { @gaps = @gaps.filter(gap => not @covers(gap.0)) }
-  for edit jar in @jars {
-    for due in jar.boxed.filter(it => it.slot / 4 >= start) {
-      jar.holds += due.dose
-      @gaps.push((due.slot, due.dose))
-    }
-  }
+  is_in_use = @has_passed_over
+    or @jars.any(jar => jar.dues.any(due => due.is_in))
+    or @jars.all(jar => not jar.deal().has(:lit))
+  if is_in_use { @gaps = @gaps.filter(gap => not @covers(gap.0)) }
 
-  if is_begun {
-    for due in @jars.flat_map(jar => jar.dues) {
-      if due.dose > 0 and (not due.is_in or due.slot / 4 >= start) {
+  for edit jar in @jars {
+    var next = Jar { ..Jar(jar.label, jar.holds, start), last_passed: jar.last_passed }
+    for due in jar.boxed + jar.dues.filter(it => is_in_use and it.dose > 0 and not it.is_past) {
+      if due.is_in and due.slot / 4 < start {
+        next.boxed.push(due)
+      } else {
+        if due.is_in { next.holds += due.dose }
         @gaps.push((due.slot, due.dose))
       }
     }
+
+    jar = next
   }
 
-  for edit jar in @jars {
-    for at in 0..28 {
-      if jar.dues[at].slot / 4 >= start { jar.take_out(at) }
-    }
-
-    boxed = jar.boxed + jar.dues.filter(due => due.is_in and not due.is_past)
-    jar = Jar(jar.label, jar.holds, start)
-    jar.boxed = boxed.filter(due => due.slot / 4 < start)
-  }
-
-  @start = start
+  (@start, @has_passed_over) = (start, false)
 }
 
 type Id = Int where 1 <= it <= 2
@@ -170,7 +167,10 @@ fn Model.make(edit self, move: Move) {
     :tap(id, at) => @jars[id - 1].put_in(at)
     :fill_from(id, first) => for at in first..28 { @jars[id - 1].put_in(at) }
     :undo(id, at) => @jars[id - 1].take_out(at)
-    :pass_over(id, last) => for at in 0..=last { @jars[id - 1].dues[at].is_past = true }
+    :pass_over(id, at) => {
+      @jars[id - 1].last_passed = max(@jars[id - 1].last_passed, 4 * @start + at)
+      @has_passed_over = true
+    }
     :recount(id, counted) => @jars[id - 1].recount(counted)
     :refill(id, added) => @jars[id - 1].holds += added
     :relabel(id, label) => @jars[id - 1].relabel(label)
@@ -180,7 +180,7 @@ fn Model.make(edit self, move: Move) {
 
   for edit jar in @jars {
     for edit due in jar.dues {
-      if due.slot / 4 < @today { due.is_past = true }
+      if due.slot / 4 < @today or due.slot <= jar.last_passed { due.is_past = true }
     }
   }
 }

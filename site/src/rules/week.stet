@@ -1,6 +1,6 @@
 // A week's box and the bottles that fill it, of which at most one is open.
 import json { Json }
-import ./calendar { Boundary, Compartment, Day, TimeOfDay, compartment_count }
+import ./calendar { Boundary, Compartment, Day, TimeOfDay, compartment_count, times_in_day }
 import ./fill { Fill, amount_placed }
 import ./medicine { Medicine }
 import ./tablets { Count, Dose, Halves }
@@ -8,11 +8,14 @@ import ./tablets { Count, Dose, Halves }
 // A dose that went into an earlier box, for a day before this week.
 pub data EarlierDose is Json { day: Int, time_of_day: TimeOfDay, dose: Dose }
 
+// Before this week was chosen, the person passed over the doses before `passed_over`. That counts
+// the times of day since 1970, so it means the same in any week.
 pub data Bottle is Json {
   key id: Int,
   medicine: Medicine,
   fill: Fill,
   earlier_doses: List<EarlierDose> = [],
+  passed_over: Int = 0,
 }
 
 pub fn Bottle.has_lit(self) -> Bool { not @fill.compartments(:lit).is_empty() }
@@ -54,6 +57,7 @@ pub type Week {
   pub readonly open_id: Int? = none,
   pub readonly earlier_gaps: List<EarlierGap> = [],
   counted: Map<Int, List<Held>> = Map(),
+  has_passed_over: Bool = false,
   next_id: Int = 1,
 }
   // Every dose that can still be placed is the one that its directions give for that day and time.
@@ -305,6 +309,7 @@ pub fn Week.pass_over(edit self, id: Int, at: Compartment) {
   }
 
   @bottles[@position(id) else return].fill.pass_to(at + 1)
+  @has_passed_over = true
 }
 
 pub fn Week.recount(edit self, id: Int, counted: Count) {
@@ -414,6 +419,12 @@ fn Week.left_behind(self, bottle: Bottle, start: Day, today: Day) -> List<Earlie
   (bottle.earlier_doses + placed).filter(it => today <= it.day < start)
 }
 
+// The bottle's `passed_over`, with anything that has been passed over in this week.
+fn Week.passed_over_by(self, bottle: Bottle) -> Int {
+  if bottle.fill.passed <= @passed { return bottle.passed_over }
+  max(bottle.passed_over, @start * times_in_day + bottle.fill.passed)
+}
+
 // Begins an empty box on `start`, with the same bottles.
 pub fn Week.move_to(edit self, start: Day, today: Day) {
   claim @start == start and @bottles.size == old @bottles.size
@@ -422,8 +433,15 @@ pub fn Week.move_to(edit self, start: Day, today: Day) {
     @bottles[i].medicine == bottle.medicine and @bottles[i].fill.is_untouched(count)
   }
 
-  claim every i, bottle in old @bottles {
-    @bottles[i].id == bottle.id and @bottles[i].fill.passed == 0
+  claim every i, bottle in old @bottles { @bottles[i].id == bottle.id }
+
+  // What was passed over stays closed, and nothing else is.
+  claim every i, was in old @bottles {
+    every at in 0..compartment_count {
+      time = 4 * start + at
+      is_newly_passed = was.fill.passed > old @passed and time < 4 * old @start + was.fill.passed
+      (at < @bottles[i].fill.passed) == (is_newly_passed or time < was.passed_over)
+    }
   }
 
   claim @passed == 0 and @open_id is none and @counted.size == 0
@@ -431,8 +449,10 @@ pub fn Week.move_to(edit self, start: Day, today: Day) {
 
   bottles = @bottles.map(bottle => {
     count = bottle.fill.left + @returned_by(bottle, start)
-    fill = Fill(bottle.medicine.directions.week_from(start), count)
-    Bottle { ..bottle, fill, earlier_doses: @left_behind(bottle, start, today) }
+    passed_over = @passed_over_by(bottle)
+    var fill = Fill(bottle.medicine.directions.week_from(start), count)
+    fill.pass_to((passed_over - start * times_in_day).clamp(0, compartment_count))
+    Bottle { ..bottle, fill, earlier_doses: @left_behind(bottle, start, today), passed_over }
   })
 
   self = Week { start, bottles, earlier_gaps: @gaps_left(start, today), next_id: @next_id }
@@ -444,7 +464,8 @@ fn Week.covers(self, day: Int) -> Bool { @start <= day < @start + calendar.days_
 fn Week.is_in_use(self) -> Bool {
   claim if has_begun(@bottles) or @is_filled() { result }
 
-  has_begun(@bottles) or @counted.size > 0 or not @bottles.any(bottle => bottle.has_lit())
+  is_touched = has_begun(@bottles) or @has_passed_over or @counted.size > 0
+  is_touched or not @bottles.any(bottle => bottle.has_lit())
 }
 
 // Once it's in use, this box takes the place of any earlier one for its own days.
@@ -480,9 +501,10 @@ spec fn Week.is_gap_for(self, gap: EarlierGap, bottle: Bottle, at: Compartment) 
     and gap.dose == bottle.fill.cells[at].dose
 }
 
-// Whether a dose is out of this box once a week has begun on `start`.
+// Whether a dose is still wanted, and out of this box, once a week has begun on `start`.
 spec fn Week.will_lack(self, bottle: Bottle, at: Compartment, start: Day) -> Bool {
-  bottle.fill.lacks(at) or (bottle.fill.cells[at].dose > 0 and @start + at / 4 >= start)
+  is_called_back = bottle.fill.cells[at].dose > 0 and @start + at / 4 >= start
+  at >= bottle.fill.passed and (bottle.fill.lacks(at) or is_called_back)
 }
 
 spec fn Week.is_missing(self, gap: EarlierGap, start: Day) -> Bool {
@@ -508,7 +530,7 @@ pub fn Week.gaps_left(self, start: Day, today: Day) -> List<EarlierGap> {
     if today <= gap.day and not @replaces(gap) { result.has(gap) }
   }
 
-  // Nobody is told to top up a dose that's in the box, or has passed.
+  // Nobody is told to top up a dose that's in the box, has passed, or was passed over.
   claim every gap in result {
     still_stands = @earlier_gaps.has(gap) and not @replaces(gap)
     is_made = any bottle in @bottles { bottle.gaps_made_from(start).has(gap) }
@@ -538,7 +560,7 @@ fn Week.unfilled(self, start: Day) -> List<EarlierGap> {
     day = calendar.day_of(@start, at)
     for bottle in @bottles {
       cell = bottle.fill.cells[at]
-      if cell.dose == 0 or (cell.is_placed and day < start) { continue }
+      if cell.dose == 0 or at < bottle.fill.passed or (cell.is_placed and day < start) { continue }
       found.push(EarlierGap {
         title: bottle.medicine.title(),
         day,
