@@ -1,5 +1,7 @@
 import test_tabs { BrowserTab, css, open_tab, wait }
-import ../steps { come_back, come_back_20s_before_midnight, open_example, open_from_shelf, step }
+import ../steps {
+  add_refill, come_back, come_back_20s_before_midnight, open_example, open_from_shelf, step,
+}
 
 with test_tabs
 
@@ -46,4 +48,25 @@ test "passing over a dose leaves no gap in a week that another tab has started s
   step(tab, "Leave it unfilled")
   expect is_refused(tab)
   expect tab.count(css(".well.gap[aria-label^='Sunday morning']")) == 0
+}
+
+test "a week isn't started on a day that has ended since it said what to put back" {
+  set_time_limit(120s)
+  tab = come_back_20s_before_midnight(come_back(open_example(), 6))
+  open_from_shelf(tab, 4)
+  for target in ["It's in", "Bottles", "Change week"] { step(tab, target) }
+  tab.type("First day", "2027-03-07")
+  wait(30s)
+  expect tab.has_text(css("dialog"), "back in their bottles: 1 tablet of Fictatin")
+  tab.click("Start this week")
+  expect is_refused(tab) and tab.is_disabled("Start this week")
+}
+
+test "removing every bottle doesn't forget what another tab has entered since" {
+  set_time_limit(120s)
+  tab = open_example()
+  tab.click("Remove all bottles")
+  add_refill(open_tab("/"), "Fictatin 20 mg", "3")
+  tab.click("Remove them")
+  expect is_refused(tab) and tab.count(css(".stock")) == 4
 }
