@@ -27,7 +27,11 @@ claim before Week.pass_over(_, _, _) { question.confirm returned true }
 claim before Week.remove(_, _) { question.confirm returned true }
 claim before Week.recount(_, id, counted) { take_out.confirm_recount(id, counted) returned true }
 claim before Week.revise(_, id, revised) { take_out.confirm_revision(id, revised) returned true }
-claim before state.start_over() { dialog.confirm returned true }
+claim before state.start_over() { question.confirm returned true }
+
+// The other changes that move tablets need no yes, but still check that the box is as it was shown.
+claim before Week.place(_, _, _) { question.is_current returned true }
+claim before Week.move_to(_, _, _) { question.is_current returned true }
 
 view Page() {
   var is_adding = false

@@ -1,6 +1,7 @@
 // Asks about moving real tablets, where a yes only holds for the box that the question described.
 import widgets/dialog
 import widgets/toasts
+import ../rules/week { Week }
 import ../state
 
 // Midnight or another tab can change the week while the question is open. Going ahead then would
@@ -25,11 +26,16 @@ pub fn confirm(
     return false
   }
 
+  is_current(asked_about)
+}
+
+// Whether the week is still the one that the person saw. If it isn't, they're told.
+pub fn is_current(take seen: Week) -> Bool {
   state.update_today()
-  if state.week == asked_about { return true }
+  if state.week == seen { return true }
 
   toasts.show(
-    "The box or the date changed while you were answering, so that wasn't saved. Check the box against the picture, and try again.",
+    "The box or the date has just changed, so that wasn't saved. Check the box against the picture, and try again.",
     kind: :warning,
     duration: 0s,
   )
