@@ -30,7 +30,7 @@ in Stet, whose pages are experimental, and it has only been tried in Chromium.
   directions call back everything from the first dose that differs, even later doses that don't.
 - **A yes only holds for the box that it was asked about.** If midnight or another tab changes the
   week while you're asked to undo, call back, pass over or remove something, that isn't saved, and
-  the page says so.
+  the page says so. The same goes for ticking a dose off or starting a week just after midnight.
 - **Starting a week calls back every tablet that was placed for its first day or later,** even from a
   box that you've already moved on from, so no day is filled twice.
 - **There's one box at a time.** If you start another week early, the old box's coming gaps stay on
@@ -106,10 +106,10 @@ drawn, or that a form or a button passes on the right bottle and number. Page te
 ### The page asks first
 
 - **Proved:** No handler undoes a dose, passes one over or removes bottles without a yes. Every recount
-  and edit is first cleared by dialogs/take_out.stet. These proofs rest on Stet's experimental model
-  of a page.
+  and edit is first cleared by dialogs/take_out.stet. No dose is ticked off and no week started without
+  the check that the box is as it was shown. These proofs rest on Stet's experimental model of a page.
 - **Only tested:** That take_out asks when tablets have to move, what each question says, and refusing
-  a yes that's out of date.
+  a yes or a tap that's out of date.
 
 ### Other checks
 

@@ -8,6 +8,7 @@ import ../rules/tablets
 import ../rules/week
 import ../state
 import ../words
+import ./question
 
 // A date any later than this is a slip in typing the year.
 const most_days_ahead = 180
@@ -31,6 +32,7 @@ fn read_start(date: time.Date?) -> Day? {
 }
 
 fn begin(start: Day) {
+  if not question.is_current(state.week) { return }
   today = state.today
   state.change(it => it.move_to(start, today))
   navigation.show(:bottles)

@@ -53,10 +53,16 @@ view Target(at: Compartment, portion: Portion, is_next: Bool) {
   </button>
 }
 
+pub fn place(id: Int, compartments: [Compartment]) {
+  if question.is_current(state.week) {
+    state.change(week => for at in compartments { week.place(id, at) })
+  }
+}
+
 // A stray tap that relit a full compartment would invite a second dose, so taking back asks first.
 fn toggle(at: Compartment, portion: Portion) {
   id = portion.bottle_id
-  if portion.status == :lit { return state.change(week => week.place(id, at)) }
+  if portion.status == :lit { return place(id, [at]) }
 
   if await question.confirm(
     "Undo {words.compartment(state.week.start, at)}?",

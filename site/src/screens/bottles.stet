@@ -1,6 +1,5 @@
 // The bottles and their labels, beside the week that they'll make.
 import icons { Icon }
-import widgets/dialog
 import ../dialogs/editor { Editor }
 import ../dialogs/new_week
 import ../dialogs/question
@@ -101,7 +100,7 @@ action remove_all() {
   skip if running
 
   detail = "All their directions and counts will be forgotten, along with what's in the box."
-  if await dialog.confirm(
+  if await question.confirm(
     "Remove every bottle?",
     detail,
     accept: "Remove them",

@@ -2,6 +2,7 @@
 import ../dialogs/question
 import ../dialogs/stock { StockButton }
 import ../parts/label { Label, Shortage }
+import ../parts/lit_box { place }
 import ../parts/pills { Pills, Vial }
 import ../parts/step_button { StepButton }
 import ../rules/calendar { Compartment }
@@ -53,10 +54,6 @@ pub view OpenBottle(bottle: Bottle) {
       "Close the bottle"
     </StepButton>
   }
-}
-
-fn place(id: Int, compartments: [Compartment]) {
-  state.change(week => for at in compartments { week.place(id, at) })
 }
 
 fn pass_over(id: Int, at: Compartment) {
