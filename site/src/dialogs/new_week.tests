@@ -117,6 +117,15 @@ test "a dose that was passed over isn't listed for topping up by hand" {
   ]
 }
 
+test "stopping a medicine says that the previous box still holds it" {
+  tab = come_back(open_filled(), 8)
+  choose_week(tab, "2027-03-14")
+  for target in ["Bottles", "Edit Demoxin 5 mg"] { tab.click(target) }
+  tab.type("Last day (if it ends)", "2027-03-09")
+  tab.click("Save bottle")
+  expect tab.has_text(css("body"), "the previous box from Wednesday, Mar 10")
+}
+
 test "going back to a week that was filled asks for its tablets, and doesn't fill it twice" {
   tab = open_filled()
   choose_week(tab, "2027-03-14")
