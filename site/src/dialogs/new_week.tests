@@ -126,6 +126,34 @@ test "stopping a medicine says that the previous box still holds it" {
   expect tab.has_text(css("body"), "the previous box from Wednesday, Mar 10")
 }
 
+test "any change to a bottle names the first day that the previous box is wrong for, if any" {
+  set_time_limit(120s)
+  tab = come_back(open_filled(), 8)
+  choose_week(tab, "2027-03-14")
+  tab.click("Bottles")
+  (field, typed, first_wrong) = each(
+    ("Bedtime", "0.5", "Tuesday, Mar 9"),
+    ("Noon", "1", "Tuesday, Mar 9"),
+    ("How often", "Every other day", "Wednesday, Mar 10"),
+    ("Starting on", "2027-03-10", "Tuesday, Mar 9"),
+    ("Starting on", "2027-03-09", ""),
+    ("Last day (if it ends)", "2027-03-10", "Thursday, Mar 11"),
+    ("Last day (if it ends)", "2027-03-13", ""),
+    ("Note (optional)", "With water", ""),
+    ("Remove", "", "Tuesday, Mar 9"),
+  )
+
+  if field == "Remove" {
+    tab.click("Remove Fictatin 20 mg")
+  } else {
+    tab.click("Edit Fictatin 20 mg")
+    tab.type(field, typed)
+    tab.click("Save bottle")
+  }
+
+  expect tab.has_text(css("body"), "the previous box from {first_wrong}") == (first_wrong != "")
+}
+
 test "going back to a week that was filled asks for its tablets, and doesn't fill it twice" {
   tab = open_filled()
   choose_week(tab, "2027-03-14")
