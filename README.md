@@ -27,7 +27,8 @@ in Stet, whose pages are experimental, and it has only been tried in Chromium.
 - **Alternate days count from the step's starting date,** so each week is the opposite of the last.
 - **A recount or changed directions can call tablets back out of the box.** The page names the
   compartments, and waits for you to confirm. A recount calls back as few as it can. Changed
-  directions call back everything from the first dose that differs, even later doses that don't.
+  directions call back everything from the first dose that differs, even later doses that don't. If
+  they differ for a box that you've moved on from, the page names the day, and you change it by hand.
 - **A yes only holds for the box that it was asked about.** If midnight or another tab changes the
   week while you're asked to undo, call back, pass over or remove something, that isn't saved, and
   the page says so. The same goes for ticking a dose off or starting a week just after midnight.

@@ -1,14 +1,12 @@
 import test_tabs { BrowserTab, css }
-import ../steps {
-  add_refill, come_back, drawn, fill_next_bottle, open_example, open_from_shelf, step,
-}
+import ../steps { add_refill, come_back, drawn, fill_at_once, open_example, open_from_shelf, step }
 
 with test_tabs
 
 fn open_filled() -> BrowserTab {
   tab = open_example()
   tab.click("Fill")
-  for _ in 0..4 { fill_next_bottle(tab) }
+  for lit in [14, 7, 7, 4] { fill_at_once(tab, lit) }
   tab.click("Bottles")
   tab
 }
@@ -120,10 +118,18 @@ test "a dose that was passed over isn't listed for topping up by hand" {
 test "stopping a medicine says that the previous box still holds it" {
   tab = come_back(open_filled(), 8)
   choose_week(tab, "2027-03-14")
+  (is_in_both, yes) = each((false, "I've changed it"), (true, "It's back in the bottle"))
+  if is_in_both {
+    open_from_shelf(tab, 2)
+    tab.click("It's in")
+  }
+
   for target in ["Bottles", "Edit Demoxin 5 mg"] { tab.click(target) }
   tab.type("Last day (if it ends)", "2027-03-09")
   tab.click("Save bottle")
   expect tab.has_text(css("body"), "the previous box from Wednesday, Mar 10")
+  tab.click(yes)
+  expect tab.texts(css(".stock"))[1] == "Holds 2½ tablets. The whole week takes 0."
 }
 
 test "any change to a bottle names the first day that the previous box is wrong for, if any" {
@@ -169,7 +175,7 @@ test "the old box's gaps stay listed, but name no dose that the directions have 
   choose_week(tab, "2027-03-14")
   for target in ["Bottles", "Edit Fictatin 20 mg"] { tab.click(target) }
   tab.type("Last day (if it ends)", "2027-03-12")
-  for target in ["Save bottle", "Refills"] { tab.click(target) }
+  for target in ["Save bottle", "I've changed it", "Refills"] { tab.click(target) }
   advice = "That bottle has been edited or removed, so check its label."
   expect tab.texts(css(".earlier li")) == [
     "Fictatin 20 mg: 1 tablet for Thursday bedtime, Mar 11",
@@ -179,7 +185,7 @@ test "the old box's gaps stay listed, but name no dose that the directions have 
 
   for target in ["Bottles", "Edit Fictatin 20 mg"] { tab.click(target) }
   tab.type("Bedtime", "0.5")
-  for target in ["Save bottle", "Refills"] { tab.click(target) }
+  for target in ["Save bottle", "I've changed it", "Refills"] { tab.click(target) }
   expect tab.texts(css(".earlier li")).count(line => line.ends_with(advice)) == 3
 
   // Another medicine's dose at the same time doesn't stand in for the one that's gone.
@@ -188,7 +194,7 @@ test "the old box's gaps stay listed, but name no dose that the directions have 
   }
 
   tab.type("Bedtime", "1")
-  for target in ["Save bottle", "Refills"] { tab.click(target) }
+  for target in ["Save bottle", "I've changed it", "Refills"] { tab.click(target) }
   expect tab.texts(css(".earlier li")).count(line => line.ends_with(advice)) == 3
 }
 

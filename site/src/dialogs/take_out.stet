@@ -2,6 +2,7 @@
 // first, and return whether the change may go ahead.
 import locale
 import ../rules/calendar
+import ../rules/directions { Directions }
 import ../rules/fill { Fill }
 import ../rules/medicine { Medicine }
 import ../rules/tablets { Count }
@@ -13,7 +14,28 @@ import ./question
 pub fn confirm_revision(id: Int, revised: Medicine) -> Bool {
   bottle = copy state.week.bottle(id) else return true
   after = bottle.fill.redirected(revised.directions.week_from(state.week.start))
-  await confirm(bottle, after, "These were filled by the old directions.")
+  reason = "These were filled by the old directions."
+  day = first_outdated_day(bottle, revised.directions)
+    else return await confirm(bottle, after, reason)
+
+  advice = "Change the previous box from {day} on by hand, to match the new directions. Then recount the bottle."
+  if bottle.fill.emptied_by(after).is_empty() {
+    await question.confirm(
+      "Change the previous box too",
+      advice,
+      accept: "I've changed it",
+      decline: "Go back",
+    )
+  } else {
+    await confirm(bottle, after, "{reason} {advice}")
+  }
+}
+
+// The page only draws this week's box, so this is all that it says about an earlier one.
+pub fn first_outdated_day(bottle: Bottle, revised: Directions) -> Text? {
+  words.day_and_date(
+    try state.week.first_outdated_day(bottle.medicine.directions, revised, state.today)
+  )
 }
 
 pub fn confirm_recount(id: Int, counted: Count) -> Bool {

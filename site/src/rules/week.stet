@@ -1,6 +1,7 @@
 // A week's box and the bottles that fill it, of which at most one is open.
 import json { Json }
 import ./calendar { Boundary, Compartment, Day, TimeOfDay, compartment_count, times_in_day }
+import ./directions { Directions }
 import ./fill { Fill, amount_placed }
 import ./medicine { Medicine }
 import ./tablets { Count, Dose, Halves }
@@ -491,6 +492,15 @@ pub fn Week.still_directs(self, gap: EarlierGap) -> Bool {
     dose = bottle.medicine.directions.doses_on(gap.day).at(gap.time_of_day)
     bottle.medicine.title() == gap.title and dose == gap.dose
   })
+}
+
+// The first day that an earlier box is wrong for, if a bottle's directions go from `was` to `now`.
+// Any bottle's dose shows that a day has a box, since `was` may have given nothing that day.
+pub fn Week.first_outdated_day(self, was: Directions, now: Directions, today: Day) -> Int? {
+  @bottles
+    .flat_map(bottle => bottle.earlier_doses.map(it => it.day))
+    .filter(day => day >= today and was.doses_on(day) != now.doses_on(day))
+    .min()
 }
 
 // Whether `gap` describes what `bottle` should put in the compartment `at`.

@@ -4,11 +4,13 @@ import ../dialogs/editor { Editor }
 import ../dialogs/new_week
 import ../dialogs/question
 import ../dialogs/stock { StockButton }
+import ../dialogs/take_out
 import ../navigation
 import ../parts/box { PlannedBox }
 import ../parts/box_shape { BoxShape }
 import ../parts/label { Label, Shortage }
 import ../parts/pills { Vial }
+import ../rules/directions { Directions }
 import ../rules/tablets
 import ../rules/week { Bottle }
 import ../state
@@ -84,10 +86,14 @@ view BottleCard(bottle: Bottle) {
 action remove(bottle: Bottle) {
   skip if running
 
-  detail = if bottle.fill.placed() > 0 {
+  var detail: Text = if bottle.fill.placed() > 0 {
     "Take its tablets out of the box too, since the counts will no longer include them."
   } else {
     "Its directions and its count will be forgotten."
+  }
+
+  if take_out.first_outdated_day(bottle, Directions { steps: [] }) is some(day) {
+    detail += " If it has been stopped, take it out of the previous box from {day} on."
   }
 
   title = "Remove {bottle.medicine.title()}?"
