@@ -160,6 +160,16 @@ test "any change to a bottle names the first day that the previous box is wrong 
   expect tab.has_text(css("body"), "the previous box from {first_wrong}") == (first_wrong != "")
 }
 
+test "a bottle isn't opened for next week without a word about its earlier gaps" {
+  tab = open_filled()
+  add_refill(tab, "Fictatin 20 mg", "3")
+  choose_week(tab, "2027-03-14")
+  tab.click("Fill")
+  expect tab.count(css(".guide .alert")) == 0
+  tab.click(css(".shelf button:nth-child(4)"))
+  expect tab.has_text(css(".guide"), "3 gaps for this, from Thursday bedtime, Mar 11.")
+}
+
 test "going back to a week that was filled asks for its tablets, and doesn't fill it twice" {
   tab = open_filled()
   choose_week(tab, "2027-03-14")
