@@ -73,12 +73,14 @@ drawn, or that a form or a button passes on the right bottle and number. Page te
 
 ### A short bottle fills the earliest doses first
 
-- **Proved:** A dose that's waiting is lit just when the bottle covers it and all that wait before it.
+- **Proved, within one week:** A dose that's waiting is lit just when the bottle covers it and all that wait before it.
   After a dose that's short, no later one is lit or in the box, whatever order you filled in. A recount
   only calls back doses that are then short. Changed directions call back nothing before the first
   dose that differs. The shortfall is exactly enough to close the gaps that are still ahead. Telling
   the week the date closes every earlier day, and no other.
 - **Only tested:** Keeping up with the date, which is read each minute and at each change.
+- **Not enforced:** No tablets are held back for the previous box's gaps. The page says to fill those
+  first, on the refill list and before it opens the bottle.
 
 ### Every gap stays marked
 

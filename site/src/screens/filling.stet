@@ -9,6 +9,7 @@ import ../parts/step_button { StepButton }
 import ../rules/tablets
 import ../rules/week { Bottle }
 import ../state
+import ../words
 import ./open_bottle { BottleDetails, OpenBottle }
 
 pub view Filling() {
@@ -79,11 +80,23 @@ view PickUp(bottle: Bottle, on.open) {
     "."
   </p>
   <Shortage bottle={bottle}/>
+  <EarlierGapsFirst bottle={bottle}/>
   <StepButton on.press={on.open()}>"Open the bottle"</StepButton>
   <div class="row">
     <span class="muted">"Does it hold a different number?"</span>
     <StockButton class="small end" bottle={bottle} entry={:recount}/>
   </div>
+}
+
+// No tablets are held back for the previous box, so the person has to see to it first.
+view EarlierGapsFirst(bottle: Bottle) {
+  gaps = state.week.gaps_to_list(state.today).filter(gap => gap.title == bottle.medicine.title())
+  first = gaps.first() else return
+
+  <p class="alert warning">
+    "The previous box has {gaps.size.with_noun("gap", "gaps")} for this, from {words.dated_time(first.day, first.time_of_day)}. "
+    "Those come first. If you haven't yet, see to them from the refill list, and recount the bottle."
+  </p>
 }
 
 view Shelf(current_id: Int?, on.choose: Int) {
