@@ -122,3 +122,20 @@ test "removing a step keeps the one after it" {
   tab.click("Remove step 1")
   expect tab.texts(css(".label li")) == ["From Mar 9, 2027: No tablets"]
 }
+
+test "a label that's being typed outlasts another tab's change of screen" {
+  tab = open_example()
+  tab.click("Edit Fictatin 20 mg")
+  tab.type("Bedtime", "2")
+  open_tab("/").click("Refills")
+  expect tab.count(css("dialog.editor")) == 1 and tab.value("Bedtime") == "2"
+}
+
+test "a reload asks before it throws away a half-filled form, and only then" {
+  tab = begin_label()
+  tab.reload()
+  expect tab.browser_messages() == ["Leave site?"]
+  tab.click("Add a bottle")
+  tab.reload()
+  expect tab.browser_messages() == ["Leave site?"]
+}
