@@ -13,9 +13,11 @@ Screen is Json
 
 live saved = storage.slot("screen", Screen.bottles)
 
-pub live screen = @saved.value
+// This doesn't follow other tabs, since leaving a screen would close a form that's being typed in.
+pub var screen = @saved.value
 
 pub fn show(next: Screen) {
+  @screen = next
   @saved.set(next)
   Window.scroll_into_view("masthead")
 }

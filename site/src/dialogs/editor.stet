@@ -1,5 +1,6 @@
 // The form for copying a label, beside the week that it would make.
 import icons { Icon }
+import router
 import widgets/dialog
 import ../parts/box { PlannedBox }
 import ../parts/label { Label }
@@ -19,6 +20,14 @@ pub view Editor(bottle: Bottle? = none, on.close) {
   var typed = first_draft(bottle)
   var count = ""
   var problem = ""
+
+  live has_changes = @typed != @original or not @count.is_empty()
+
+  task guard_changes {
+    run while @has_changes
+
+    await router.ask_before_leaving("Discard what you've typed?")
+  }
 
   fn save() {
     entered = @typed.read()
@@ -42,8 +51,7 @@ pub view Editor(bottle: Bottle? = none, on.close) {
   action cancel() {
     skip if running
 
-    is_untouched = @typed == @original and @count.is_empty()
-    if is_untouched or await confirm_discard() { await on.close() }
+    if not @has_changes or await confirm_discard() { await on.close() }
   }
 
   <dialog.AlertDialog class="editor" aria-label="Copy the label" on.close={cancel()}>
