@@ -139,3 +139,17 @@ test "a reload asks before it throws away a half-filled form, and only then" {
   tab.reload()
   expect tab.browser_messages() == ["Leave site?"]
 }
+
+test "saving a note doesn't quietly undo a dose that another tab has changed" {
+  tab = open_example()
+  other = open_tab("/")
+  for it in [tab, other] { it.click("Edit Fictatin 20 mg") }
+  other.type("Bedtime", "0.5")
+  other.click("Save bottle")
+  tab.type("Note (optional)", "With water")
+  tab.click("Save bottle")
+  expect drawn(other, "bedtime", ".half") == [1; 7]
+  expect tab.has_text(css("dialog.editor"), "Another tab has changed this label")
+  tab.click("Save bottle")
+  expect drawn(other, "bedtime", ".half") == [0; 7]
+}
