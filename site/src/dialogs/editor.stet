@@ -38,6 +38,14 @@ pub view Editor(bottle: Bottle? = none, on.close) {
     }
 
     if bottle is some(existing) {
+      latest = draft.from_medicine(existing.medicine)
+      if latest != @original {
+        @original = latest
+        fail draft.Problem {
+          message: "Another tab has changed this label. Cancel to see it, or save again to replace it.",
+        }
+      }
+
       if not await take_out.confirm_revision(existing.id, entered) { return }
       state.change(week => week.revise(existing.id, entered))
     } else {
