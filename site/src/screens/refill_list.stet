@@ -107,7 +107,8 @@ view EarlierGaps() {
       for index, gap in @earlier_gaps key index { <li>{describe_earlier(gap)}</li> }
     </ul>
     <p class="muted">
-      "These are on top of any amounts below. Fill them first, by hand, and enter the rest as the refill."
+      "These are on top of any amounts below. Fill them first, by hand, and enter the rest as the refill. "
+      "If you use tablets that were already in a bottle, recount it."
     </p>
   </li>
 }
