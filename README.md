@@ -17,6 +17,23 @@ in Stet, whose pages are experimental, and it has only been tried in Chromium.
 4. **Refills.** Copy or print what to get, and by when. Enter the refill when it comes. The top-up
    lights just the gaps, and asks you to count just those again.
 
+## Questions for the owner
+
+- **Should the previous box get a guided top-up?** Once the next week is started, its gaps and any
+  changed doses are seen to by hand. The page holds no tablets back for them and can't tick them off,
+  so a gap stays listed after it's filled, and the count is wrong until a recount. The alternative is
+  to keep two boxes going.
+- **Should changed directions call back only the doses that differ?** Changing the morning dose of a
+  twice-daily bottle empties all 14 compartments. The alternative moves fewer tablets, but needs a
+  second round if the bottle is then short.
+- **Should days that no box covers count?** The days before the first week, or skipped between two,
+  get no gaps and aren't on the refill list. Nor is a new bottle's dose for the previous box.
+- **Should the refill list follow today's date?** It covers the chosen week and the next, so long
+  after that week is over, it still gives dates that have passed.
+- **Should quick taps on different compartments all count?** One within half a second of the last is
+  ignored, and its compartment stays lit though it may be full. Counting it would let a shaky finger
+  tick off an empty one.
+
 ## Choices that the brief left open
 
 - **A short bottle gives whole doses only,** since part of a dose would be a different dose. It stops
@@ -36,10 +53,9 @@ in Stet, whose pages are experimental, and it has only been tried in Chromium.
   box that you've already moved on from, so no day is filled twice.
 - **There's one box at a time.** If you start another week early, the old box's coming gaps stay on
   the refill list until their dates pass, but topping those up isn't guided. If the directions stop
-  giving such a dose, its gap stays listed without an amount. Gaps from the new first day on, and
-  the doses that were called back, are listed only if you then skip those days. A week
-  that could be filled is only a plan, and leaves no gaps, while nothing in it is placed, passed over
-  or counted.
+  giving such a dose, its gap stays listed without an amount. Gaps from the new first day on, and the
+  doses that were called back, are listed only if you then skip those days. A week that could be
+  filled is only a plan, and leaves no gaps, while nothing in it is placed, passed over or counted.
 - **Quarter tablets are refused,** and never rounded. So are a dose of over 99 tablets, a count of over
   9,999, and a second bottle with the same name and strength.
 - A week can start today, or up to 180 days ahead. While you fill and count, a second press within
@@ -73,11 +89,11 @@ drawn, or that a form or a button passes on the right bottle and number. Page te
 
 ### A short bottle fills the earliest doses first
 
-- **Proved, within one week:** A dose that's waiting is lit just when the bottle covers it and all that wait before it.
-  After a dose that's short, no later one is lit or in the box, whatever order you filled in. A recount
-  only calls back doses that are then short. Changed directions call back nothing before the first
-  dose that differs. The shortfall is exactly enough to close the gaps that are still ahead. Telling
-  the week the date closes every earlier day, and no other.
+- **Proved, within one week:** A dose that's waiting is lit just when the bottle covers it and all
+  that wait before it. After a dose that's short, no later one is lit or in the box, whatever order
+  you filled in. A recount only calls back doses that are then short. Changed directions call back
+  nothing before the first dose that differs. The shortfall is exactly enough to close the gaps that
+  are still ahead. Telling the week the date closes every earlier day, and no other.
 - **Only tested:** Keeping up with the date, which is read each minute and at each change.
 - **Not enforced:** No tablets are held back for the previous box's gaps. The page says to fill those
   first, on the refill list and before it opens the bottle.
@@ -111,15 +127,16 @@ drawn, or that a form or a button passes on the right bottle and number. Page te
 - **Proved:** No handler undoes a dose, passes one over or removes bottles without a yes. Every recount
   and edit is first cleared by dialogs/take_out.stet. No dose is ticked off and no week started without
   the check that the box is as it was shown. These proofs rest on Stet's experimental model of a page.
-- **Only tested:** That take_out asks when tablets have to move, what each question says, and refusing
-  a yes or a tap that's out of date.
+- **Only tested:** That take_out asks when tablets have to move in this box or the previous one, what
+  each question says, and refusing a yes or a tap that's out of date.
 
 ### Other checks
 
 - **Checked at run time:** A saved week is refused as it's read if its counts don't add up, a coming
   dose doesn't match its directions, or two bottles share an id. The page then says so.
 - **Tested against a model:** rules/model.tests makes random moves on the real week and on a plain one,
-  and compares their doses, counts, refills and gaps after each.
+  and compares their doses, counts, refills and gaps after each. rules/boxes.tests follows real boxes
+  through random weeks, and looks for a doubled dose, a lost tablet or a gap that isn't listed.
 - The claims about totals and dates assume that the sums fit in 64 bits. The forms' limits keep them
   far below that.
 
