@@ -1,5 +1,7 @@
 // The example week, for the tests of the rules.
+import ./directions { DayDoses, Directions, Step }
 import ./example
+import ./medicine { Medicine }
 import ./week { Week }
 
 pub const sunday = 20_828  // January 10, 2027
@@ -25,4 +27,8 @@ pub fn filled_week() -> Week {
   var week = example_week()
   for id in [samplamine, demoxin, examplone, fictatin] { fill_from(edit week, id) }
   week
+}
+
+pub fn daily(name: Str, doses: DayDoses) -> Medicine {
+  Medicine { name, directions: Directions { steps: [Step { first_day: sunday - 6, doses }] } }
 }

@@ -385,10 +385,8 @@ pub proof fn a_change_needs_a_new_count(
 // Tablets that were placed for `start` or later go back in their bottle when a week begins then,
 // whichever box they're in, since those days are about to be filled again.
 pub fn Week.returned_by(self, bottle: Bottle, start: Day) -> Halves {
-  claim result >= @placed_from(bottle, start)
-  claim if every it in bottle.earlier_doses { it.day < start } {
-    result == @placed_from(bottle, start)
-  }
+  spec called_back = bottle.earlier_doses.filter(boxed => boxed.day >= start)
+  claim result == called_back.sum(boxed => Int(boxed.dose)) + @placed_from(bottle, start)
 
   earlier = bottle.earlier_doses.sum(it => if it.day >= start { Int(it.dose) } else { 0 })
   earlier + @placed_from(bottle, start)

@@ -200,3 +200,17 @@ test "days that have passed aren't counted, since their tablets are gone" {
   week.catch_up(sunday + 6)
   expect calendar.all_compartments.filter(at => week.needs_count(at)) == [24, 25, 26, 27]
 }
+
+test "a week that begins inside two filled boxes calls back just its own days and later" {
+  var week = Week(sunday)
+  week.add(fixtures.daily("A", directions.DayDoses { evening: 2 }), 2 * 30)
+  for start in [sunday + 7, sunday + 14] {
+    fixtures.fill_from(edit week, 1)
+    week.move_to(start, sunday - 6)
+  }
+
+  expect week.bottles[0].fill.left == 2 * 16
+  expect week.returned_by(week.bottles[0], sunday + 5) == 2 * 9
+  week.move_to(sunday + 5, sunday - 6)
+  expect week.bottles[0].fill.left == 2 * 25
+}
