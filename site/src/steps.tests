@@ -70,3 +70,20 @@ pub fn open_filled_example() -> BrowserTab {
   step(tab, "Count the compartments")
   tab
 }
+
+// Begins the label of a bottle that gives one tablet at each of `times`, every day.
+pub fn type_label(tab: BrowserTab, name: Str, count: Int, times: [Str]) {
+  tab.click("Add a bottle")
+  tab.type("Medicine", name)
+  tab.type("Tablets in the bottle now", "{count}")
+  for time_of_day in times { tab.type(time_of_day, "1") }
+}
+
+// Fills what it can of the week from one bottle, A, which gives one tablet each evening.
+pub fn open_filled_from_a(count: Int) -> BrowserTab {
+  tab = open_tab("/")
+  type_label(tab, "A", count, ["Evening"])
+  for target in ["Save bottle", "Fill"] { tab.click(target) }
+  fill_at_once(tab, min(count, 7))
+  tab
+}

@@ -46,3 +46,14 @@ test "a late, partial refill keeps every gap marked until it's filled" {
   expect drawn(tab, "bedtime", ".gap-mark") == [0, 0, 0, 0, 1, 0, 1]
   expect tab.count(css(".waiting-mark")) == 0
 }
+
+test "once the week is over, the list gives no order and no all-clear" {
+  (count, on_the_last_day) = each((14, "Nothing to order."), (7, "Get at least 7 tablets"))
+  saturday = come_back(steps.open_filled_from_a(count), 12)
+  saturday.click("Refills")
+  expect saturday.has_text(css(".cards"), on_the_last_day)
+
+  tab = come_back(saturday, each(1, 18))
+  expect tab.texts(css(".cards li")) == ["Start a week first, to see what to order."]
+  expect tab.is_disabled("Copy")
+}
