@@ -2,6 +2,7 @@
 // model.tests, this knows none of the page's rules, and only looks for what would harm them.
 import ./calendar { Day }
 import ./fixtures { example_week, sunday }
+import ./refills
 import ./week { Week }
 
 type Id = Int where 1 <= it <= 4
@@ -90,11 +91,19 @@ fn Home.expect_no_harm(self, id: Int) {
     == missing.sorted_by(due => (due.day, due.time))
 }
 
+// No order is for a day that has gone, and an all-clear is good for a week at least.
+fn Home.expect_timely_orders(self) {
+  orders = refills.orders(@week) else return
+  expect orders.all(need => need.day >= @today)
+  expect not orders.is_empty() or @week.start + 13 >= @today + 7
+}
+
 test "no run of weeks does any harm" (counts: (Few, Few, Few, Few), moves: List<Move>) {
   var home = Home { week: example_week(), bought: [counts.0, counts.1, counts.2, counts.3] }
   for id in 1..=4 { home.week.recount(id, home.bought[id - 1]) }
   for move in moves {
     home.make(move)
     for id in 1..=4 { home.expect_no_harm(id) }
+    home.expect_timely_orders()
   }
 }

@@ -1,7 +1,7 @@
 // What to ask the pharmacy for.
 import ./calendar { Day, TimeOfDay, days_in_week }
 import ./fill { Fill }
-import ./week { Bottle }
+import ./week { Bottle, Week }
 
 // A bottle that runs out this week or next. `day` and `time_of_day` are those of the first dose
 // that it can't give, and `through_next_week` includes `this_week`.
@@ -82,4 +82,13 @@ pub fn needs(bottles: [Bottle], start: Day) -> List<Need> {
   bottles
     .filter_map(bottle => need_of(bottle, start))
     .sorted_by(need => (need.day, Int(need.time_of_day)))
+}
+
+// The refill list, where an empty one is the all-clear.
+pub fn orders(week: Week) -> List<Need>? {
+  // It speaks just while some of the chosen week is still to come.
+  claim (result is not none) == (week.passed < calendar.compartment_count)
+  claim if result is some(listed) { identical(listed, needs(week.bottles, week.start)) }
+
+  needs(week.bottles, week.start)
 }

@@ -13,7 +13,8 @@ import ../rules/week { Bottle, EarlierGap }
 import ../state
 import ../words
 
-live needs = refills.needs(state.week.bottles, state.week.start)
+live orders = refills.orders(state.week)
+live needs = @orders else []
 live earlier_gaps = state.week.gaps_to_list(state.today)
 live is_empty = @needs.is_empty() and @earlier_gaps.is_empty()
 
@@ -149,8 +150,8 @@ fn describe_earlier(gap: EarlierGap) -> Text {
 action copy_list() {
   skip if running
 
-  orders = @needs.map(need => "{need.bottle.medicine.title()}: {describe(need)}")
-  lines = @earlier_gaps.map(describe_earlier) + orders
+  lines = @earlier_gaps.map(describe_earlier)
+    + @needs.map(need => "{need.bottle.medicine.title()}: {describe(need)}")
   if await Clipboard.write(lines.join("\n")) {
     toasts.show("The refill list is copied.", kind: :success)
   } else {
