@@ -28,8 +28,6 @@ in Stet, whose pages are experimental, and it has only been tried in Chromium.
   second round if the bottle is then short.
 - **Should days that no box covers count?** The days before the first week, or skipped between two,
   get no gaps and aren't on the refill list. Nor is a new bottle's dose for the previous box.
-- **Should the refill list follow today's date?** It covers the chosen week and the next, so long
-  after that week is over, it still gives dates that have passed.
 - **Should quick taps on different compartments all count?** One within half a second of the last is
   ignored, and its compartment stays lit though it may be full. Counting it would let a shaky finger
   tick off an empty one.
@@ -56,6 +54,8 @@ in Stet, whose pages are experimental, and it has only been tried in Chromium.
   giving such a dose, its gap stays listed without an amount. Gaps from the new first day on, and the
   doses that were called back, are listed only if you then skip those days. A week that could be
   filled is only a plan, and leaves no gaps, while nothing in it is placed, passed over or counted.
+- **Once the chosen week is over, the refill list says to start a week first.** It gives no order and
+  no all-clear.
 - **Quarter tablets are refused,** and never rounded. So are a dose of over 99 tablets, a count of over
   9,999, and a second bottle with the same name and strength.
 - A week can start today, or up to 180 days ahead. While you fill and count, a second press within

@@ -90,5 +90,6 @@ pub fn orders(week: Week) -> List<Need>? {
   claim (result is not none) == (week.passed < calendar.compartment_count)
   claim if result is some(listed) { identical(listed, needs(week.bottles, week.start)) }
 
+  if week.is_over() { return none }
   needs(week.bottles, week.start)
 }

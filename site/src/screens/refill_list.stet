@@ -34,7 +34,9 @@ pub view RefillList() {
           <TopUp bottle={bottle}/>
         }
         for need in @needs key need.bottle.id { <NeedCard need={need}/> }
-        if @is_empty {
+        if @orders is none {
+          <li class="card stack">"Start a week first, to see what to order."</li>
+        } else if @is_empty {
           <li class="card stack">
             "Nothing to order. Every bottle covers this week and the next."
           </li>
