@@ -26,11 +26,6 @@ in Stet, whose pages are experimental, and it has only been tried in Chromium.
 - **Should changed directions call back only the doses that differ?** Changing the morning dose of a
   twice-daily bottle empties all 14 compartments. The alternative moves fewer tablets, but needs a
   second round if the bottle is then short.
-- **Should days that no box covers count?** The days before the first week, or skipped between two,
-  get no gaps and aren't on the refill list. Nor is a new bottle's dose for the previous box.
-- **Should quick taps on different compartments all count?** One within half a second of the last is
-  ignored, and its compartment stays lit though it may be full. Counting it would let a shaky finger
-  tick off an empty one.
 
 ## Choices that the brief left open
 
@@ -58,8 +53,11 @@ in Stet, whose pages are experimental, and it has only been tried in Chromium.
   no all-clear.
 - **Quarter tablets are refused,** and never rounded. So are a dose of over 99 tablets, a count of over
   9,999, and a second bottle with the same name and strength.
-- A week can start today, or up to 180 days ahead. While you fill and count, a second press within
-  half a second is ignored.
+- **Days that no box has covered get no gaps,** and aren't on the refill list. Those are the days
+  before the first week, and any that are skipped between two. The owner has settled this.
+- **While you fill and count, a second press within half a second is ignored,** even on another
+  compartment, so that a shaky finger can't tick off an empty one. The owner has settled this too.
+- A week can start today, or up to 180 days ahead.
 
 ## The rules, and how they're checked
 
