@@ -23,9 +23,6 @@ in Stet, whose pages are experimental, and it has only been tried in Chromium.
   changed doses are seen to by hand. The page holds no tablets back for them and can't tick them off,
   so a gap stays listed after it's filled, and the count is wrong until a recount. The alternative is
   to keep two boxes going.
-- **Should changed directions call back only the doses that differ?** Changing the morning dose of a
-  twice-daily bottle empties all 14 compartments. The alternative moves fewer tablets, but needs a
-  second round if the bottle is then short.
 
 ## Choices that the brief left open
 
@@ -37,7 +34,7 @@ in Stet, whose pages are experimental, and it has only been tried in Chromium.
 - **Alternate days count from the step's starting date,** so each week is the opposite of the last.
 - **A recount or changed directions can call tablets back out of the box.** The page names the
   compartments, and waits for you to confirm. A recount calls back as few as it can. Changed
-  directions call back everything from the first dose that differs, even later doses that don't. If
+  directions call back the doses that differ, and then as few of the latest as a recount would. If
   they differ for a box that you've moved on from, the page names the day, and you change it by hand.
 - **A yes only holds for the box that it was asked about.** If midnight or another tab changes the
   week while you're asked to undo, call back, pass over or remove something, that isn't saved, and

@@ -14,7 +14,14 @@ import ./question
 pub fn confirm_revision(id: Int, revised: Medicine) -> Bool {
   bottle = copy state.week.bottle(id) else return true
   after = bottle.fill.redirected(revised.directions.week_from(state.week.start))
-  reason = "These were filled by the old directions."
+  is_short =
+    bottle.fill.emptied_by(after).any(at => after.cells[at].dose == bottle.fill.cells[at].dose)
+  reason = if is_short {
+    "Some were filled by the old directions. The rest are needed for earlier doses."
+  } else {
+    "These were filled by the old directions."
+  }
+
   day = first_outdated_day(bottle, revised.directions)
     else return await confirm(bottle, after, reason)
 

@@ -195,9 +195,19 @@ pub fn Fill.refill(edit self, added: Count) {
   @left += added
 }
 
-// Takes the person's word for what the bottle holds. If that's too little for an earlier dose
-// that's still waiting, the latest doses come back out of the box, so that the earliest are the
-// ones filled.
+// If `left` is too little for a dose that's still waiting, the latest doses come back out of the
+// box, so that the earliest are the ones filled.
+fn call_back_latest(edit cells: List<Cell>, edit left: Halves, passed: Boundary) {
+  require cells.size == compartment_count
+
+  for at in reverse passed..compartment_count {
+    if owed_through(cells, passed, at) <= left { break }
+    left += amount_placed(cells[at])
+    cells[at].is_placed = false
+  }
+}
+
+// Takes the person's word for what the bottle holds.
 pub fn Fill.recount(edit self, counted: Count) {
   claim @placed() + @left == old @placed() + counted
   claim every at in 0..compartment_count { @cells[at].dose == (old @cells)[at].dose }
@@ -225,38 +235,33 @@ pub fn Fill.recount(edit self, counted: Count) {
   }
 
   @left = counted
-  for at in reverse @passed..compartment_count {
-    if owed_through(@cells, @passed, at) <= @left { break }
-    @left += amount_placed(@cells[at])
-    @cells[at].is_placed = false
-  }
+  call_back_latest(edit @cells, edit @left, @passed)
 }
 
-// Follows changed directions. From the first dose that differs, what was placed goes back in the
-// bottle, to be filled afresh.
+// Follows changed directions. Each dose that differs goes back in the bottle, to be filled afresh.
 pub fn Fill.redirect(edit self, doses: [Dose]) {
   require doses.size == compartment_count
   claim @placed() + @left == old @placed() + old @left and @passed == old @passed
   claim every at in @passed..compartment_count { @cells[at].dose == doses[at] }
   claim @starting == old @starting and @refilled == old @refilled
 
-  // A dose stays in the box just if neither it nor an earlier one has changed.
+  // A dose that differs comes out, and nothing is ticked off. Any other dose only comes out if it's
+  // then short, even with all that was called back in the bottle again.
   claim every at in @passed..compartment_count {
-    is_as_before = every earlier in @passed..at + 1 { (old @cells)[earlier].dose == doses[earlier] }
-    @cells[at].is_placed == ((old @cells)[at].is_placed and is_as_before)
+    if (old @cells)[at].is_placed and (old @cells)[at].dose == doses[at] {
+      @status(at) is :placed | :short | :no_dose
+    } else {
+      not @cells[at].is_placed
+    }
   }
 
-  var first_change = @passed
-  while first_change < compartment_count and @cells[first_change].dose == doses[first_change] {
-    first_change += 1
-  }
-
-  for at in first_change..compartment_count {
-    invariant @cells[..first_change] == (old @cells)[..first_change] and @left >= old @left
-
+  for at in @passed..compartment_count {
+    if @cells[at].dose == doses[at] { continue }
     @left += amount_placed(@cells[at])
     @cells[at] = Cell { dose: doses[at] }
   }
+
+  call_back_latest(edit @cells, edit @left, @passed)
 }
 
 // What `recount` and `redirect` would leave, for asking before either is done.

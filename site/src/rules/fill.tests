@@ -82,3 +82,10 @@ test "new directions keep what's past, and what comes before the first change" {
   expect statuses(fill, 4) == [:placed, :placed, :lit, :short]
   expect (fill.placed(), fill.left) == (4, 4)
 }
+
+test "new directions leave a later dose in, while the bottle covers those before it" {
+  var fill = fill_of([2, 2, 2, 2], 9)
+  for at in 0..4 { fill.place(at) }
+  fill.redirect(fill_of([2, 3, 2, 2], 0).cells.map(cell => cell.dose))
+  expect statuses(fill, 4) == [:placed, :lit, :placed, :placed] and fill.left == 3
+}

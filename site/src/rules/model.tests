@@ -102,12 +102,14 @@ fn Jar.recount(edit self, counted: Int) {
 
 fn Jar.relabel(edit self, label: Label) {
   @label = label
-  first =
-    @dues.find_where(due => not due.is_past and due.dose != dose_at(label, due.slot)) else return
-  for at in first..28 {
+  for at in 0..28 {
+    dose = dose_at(label, @dues[at].slot)
+    if @dues[at].is_past or @dues[at].dose == dose { continue }
     @take_out(at)
-    @dues[at].dose = dose_at(label, @dues[at].slot)
+    @dues[at].dose = dose
   }
+
+  @recount(@holds)
 }
 
 // The first slot that the jar can't fill, and what it lacks by the end of this week and the next.
