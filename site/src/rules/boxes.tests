@@ -31,7 +31,7 @@ fn Home.lit(self, id: Int) -> List<Due> { @dues(id, @week.bottles[id - 1].fill.c
 
 fn Home.rely_on_week(edit self) {
   for id in 1..=4 {
-    for due in @dues(id, calendar.all_compartments) {
+    for due in @dues(id, calendar.compartments(28)) {
       if due.dose > 0 and not @relied_on.has(due) { @relied_on.push(due) }
     }
   }

@@ -18,13 +18,14 @@ pub const days_in_week = 7
 pub const times_in_day = 4
 pub const compartment_count = days_in_week * times_in_day
 
-// Compartments are numbered in the order that they're taken, from the first day's morning.
-pub type Compartment = Int where 0 <= it < compartment_count
+// Compartments are numbered in the order that they're taken, from the first day's morning. The
+// numbers run on from one box to the next.
+pub type Compartment = Size
 
-pub const all_compartments = List.filled_by(compartment_count, at => Compartment(at))
+// A point in time, as the number of compartments that come before it.
+pub type Boundary = Int where it >= 0
 
-// A point in the week, as the number of compartments that come before it.
-pub type Boundary = Int where 0 <= it <= compartment_count
+pub fn compartments(count: Size) -> List<Compartment> { List.filled_by(count, at => Compartment(at)) }
 
 pub fn day_from(date: time.Date) -> Day? { Day.of(date.day_number()) }
 
@@ -52,9 +53,10 @@ pub fn day_of(start: Int, at: Compartment) -> Int { start + at / times_in_day }
 
 pub fn time_of(at: Compartment) -> TimeOfDay { TimeOfDay.all[at % times_in_day] }
 
-// Where `day` begins, in the week that begins on `start`.
-pub fn boundary_before(start: Day, day: Day) -> Boundary {
-  claim every at in 0..compartment_count { (at < result) == (day_of(start, at) < day) }
+// Where `day` begins, among `count` compartments that begin on `start`.
+pub fn boundary_before(start: Day, day: Day, count: Size) -> Boundary {
+  claim result <= count
+  claim every at in 0..count { (at < result) == (day_of(start, at) < day) }
 
-  (day - start).clamp(0, days_in_week) * times_in_day
+  ((day - start) * times_in_day).clamp(0, count)
 }

@@ -1,6 +1,6 @@
 // One bottle's part in a week: which of its doses are in the box, and what it still holds.
 import json { Json }
-import ./calendar { Boundary, Compartment, compartment_count }
+import ./calendar { Boundary, Compartment }
 import ./tablets { Count, Dose, Halves }
 
 pub data Cell is Json { dose: Dose, is_placed: Bool = false }
@@ -26,16 +26,18 @@ pub type Fill {
   pub readonly refilled: Halves = 0,
   pub readonly corrected: Int = 0,
   pub readonly left: Halves,
-} where cells.size == compartment_count
+} where passed <= cells.size
   // No tablet appears or goes missing.
   claim @cells.sum(amount_placed) + @left == @starting + @refilled + @corrected
   // A dose is only ever in the box if the bottle can still cover every earlier one.
-  claim every at in @passed..compartment_count {
+  claim every at in @passed..@cells.size {
     if @cells[at].is_placed { owed_through(@cells, @passed, at) <= @left }
   }
   // No change rewrites a dose whose time has passed, or whether it was placed.
   claim every pub method {
-    @passed >= old @passed and every at in 0..old @passed { @cells[at] == (old @cells)[at] }
+    @cells.size == old @cells.size
+      and @passed >= old @passed
+      and every at in 0..old @passed { @cells[at] == (old @cells)[at] }
   }
 
 pub Fill is Json
@@ -45,10 +47,9 @@ fn owed_through(cells: [Cell], first: Int, last: Int) -> Int {
 }
 
 pub fn Fill.new(doses: [Dose], count: Halves) -> Fill {
-  require doses.size == compartment_count
-  claim result.starting == count and result.left == count
+  claim result.cells.size == doses.size and result.starting == count and result.left == count
   claim result.passed == 0 and result.refilled == 0 and result.corrected == 0
-  claim every at in 0..compartment_count { result.cells[at] == Cell { dose: doses[at] } }
+  claim every at in 0..doses.size { result.cells[at] == Cell { dose: doses[at] } }
 
   Fill { cells: doses.map(dose => Cell { dose }), starting: count, left: count }
 }
@@ -80,11 +81,15 @@ pub fn Fill.supply(self) -> Int {
 // Whether a compartment should have a dose from this bottle, and doesn't. Claims use this and
 // `can_reach` in place of the code's helpers, so that one slip can't change both.
 pub spec fn Fill.lacks(self, at: Compartment) -> Bool {
+  require at < @cells.size
+
   @cells[at].dose > 0 and not @cells[at].is_placed
 }
 
 // Whether the bottle holds enough for all that's still to go in, up to and including `at`.
 pub spec fn Fill.can_reach(self, at: Compartment) -> Bool {
+  require at < @cells.size
+
   at >= @passed
     and @cells[@passed..at + 1].sum(cell => if cell.is_placed { 0 } else { Int(cell.dose) })
       <= @left
@@ -94,10 +99,12 @@ pub spec fn Fill.can_reach(self, at: Compartment) -> Bool {
 pub spec fn Fill.differs_only_at(self, before: Fill, at: Compartment) -> Bool {
   @placed() + @left == before.placed() + before.left
     and @passed == before.passed
-    and every other in 0..compartment_count { other == at or @cells[other] == before.cells[other] }
+    and @cells.size == before.cells.size
+    and every other in 0..@cells.size { other == at or @cells[other] == before.cells[other] }
 }
 
 pub fn Fill.status(self, at: Compartment) -> Status {
+  require at < @cells.size
   claim (result == :no_dose) == (@cells[at].dose == 0)
   claim (result == :placed) == (@cells[at].dose > 0 and @cells[at].is_placed)
   claim (result == :missed) == (@lacks(at) and at < @passed)
@@ -113,23 +120,23 @@ pub fn Fill.status(self, at: Compartment) -> Status {
 }
 
 pub fn Fill.compartments(self, wanted: Status) -> List<Compartment> {
-  claim every at in 0..compartment_count { result.has(at) == (@status(at) == wanted) }
+  claim every at in 0..@cells.size { result.has(at) == (@status(at) == wanted) }
   claim every later in 0..result.size {
     every earlier in 0..later { result[earlier] < result[later] }
   }
 
-  calendar.all_compartments.filter(at => @status(at) == wanted)
+  calendar.compartments(@cells.size).filter(at => @status(at) == wanted)
 }
 
 pub fn Fill.gaps(self) -> List<Compartment> {
-  claim every at in 0..compartment_count { result.has(at) == (@lacks(at) and @status(at) != :lit) }
+  claim every at in 0..@cells.size { result.has(at) == (@lacks(at) and @status(at) != :lit) }
 
   @compartments(:missed) + @compartments(:short)
 }
 
 // How much more the bottle needs to finish the week.
 pub fn Fill.shortfall(self) -> Halves {
-  claim (result == 0) == every at in 0..compartment_count { @status(at) != :short }
+  claim (result == 0) == every at in 0..@cells.size { @status(at) != :short }
 
   max(0, @cells[@passed..].sum(amount_owed) - @left)
 }
@@ -139,12 +146,13 @@ pub fn Fill.surplus(self) -> Halves { max(0, @left - @cells[@passed..].sum(amoun
 
 // Once the bottle has run out, it fills nothing later, even a smaller dose that would fit.
 pub proof fn earliest_doses_come_first(fill: Fill, earlier: Compartment, later: Compartment) {
-  require earlier < later and fill.status(earlier) == :short
+  require earlier < later < fill.cells.size and fill.status(earlier) == :short
   claim fill.status(later) is :short | :no_dose
 }
 
 // Moves a whole dose from the bottle to the box, if its compartment is lit.
 pub fn Fill.place(edit self, at: Compartment) {
+  require at < @cells.size
   claim @supply() == old @supply()
   claim if old @status(at) == :lit {
     @status(at) == :placed and @left == old @left - @cells[at].dose
@@ -153,9 +161,7 @@ pub fn Fill.place(edit self, at: Compartment) {
   }
 
   // So the lit compartments can be filled in any order.
-  claim every other in 0..compartment_count {
-    other == at or @status(other) == (old self).status(other)
-  }
+  claim every other in 0..@cells.size { other == at or @status(other) == (old self).status(other) }
 
   if @status(at) != :lit { return }
   @left -= @cells[at].dose
@@ -164,6 +170,7 @@ pub fn Fill.place(edit self, at: Compartment) {
 
 // Undoes `place`, unless that dose's time has passed.
 pub fn Fill.take_back(edit self, at: Compartment) {
+  require at < @cells.size
   claim @supply() == old @supply()
   claim if old @status(at) == :placed and at >= @passed {
     @status(at) == :lit and @left == old @left + @cells[at].dose
@@ -171,7 +178,7 @@ pub fn Fill.take_back(edit self, at: Compartment) {
     identical(self, old self)
   }
 
-  claim every other in 0..compartment_count { other == at or @cells[other] == (old @cells)[other] }
+  claim every other in 0..@cells.size { other == at or @cells[other] == (old @cells)[other] }
 
   if @status(at) != :placed or at < @passed { return }
   @left += @cells[at].dose
@@ -179,6 +186,7 @@ pub fn Fill.take_back(edit self, at: Compartment) {
 }
 
 pub fn Fill.pass_to(edit self, now: Boundary) {
+  require now <= @cells.size
   claim @passed == max(old @passed, now) and @cells == old @cells and @left == old @left
 
   @passed = max(@passed, now)
@@ -189,7 +197,7 @@ pub fn Fill.refill(edit self, added: Count) {
   claim @refilled == old @refilled + added and @starting == old @starting and @passed == old @passed
 
   // The shortfall is just what it takes to close every gap, and half a tablet less won't do.
-  claim (added >= old @shortfall()) == every at in 0..compartment_count { @status(at) != :short }
+  claim (added >= old @shortfall()) == every at in 0..@cells.size { @status(at) != :short }
 
   @refilled += added
   @left += added
@@ -198,9 +206,7 @@ pub fn Fill.refill(edit self, added: Count) {
 // If `left` is too little for a dose that's still waiting, the latest doses come back out of the
 // box, so that the earliest are the ones filled.
 fn call_back_latest(edit cells: List<Cell>, edit left: Halves, passed: Boundary) {
-  require cells.size == compartment_count
-
-  for at in reverse passed..compartment_count {
+  for at in reverse passed..cells.size {
     if owed_through(cells, passed, at) <= left { break }
     left += amount_placed(cells[at])
     cells[at].is_placed = false
@@ -210,13 +216,13 @@ fn call_back_latest(edit cells: List<Cell>, edit left: Halves, passed: Boundary)
 // Takes the person's word for what the bottle holds.
 pub fn Fill.recount(edit self, counted: Count) {
   claim @placed() + @left == old @placed() + counted
-  claim every at in 0..compartment_count { @cells[at].dose == (old @cells)[at].dose }
+  claim every at in 0..@cells.size { @cells[at].dose == (old @cells)[at].dose }
   claim @passed == old @passed and @refilled == old @refilled
   claim if old @placed() > 0 { @starting == old @starting }
 
   // A recount ticks nothing off. It only calls a dose back if that dose is then short, even with
   // all that was called back in the bottle again.
-  claim every at in 0..compartment_count {
+  claim every at in 0..@cells.size {
     if (old @cells)[at].is_placed {
       @status(at) is :placed | :short | :no_dose
     } else {
@@ -240,14 +246,14 @@ pub fn Fill.recount(edit self, counted: Count) {
 
 // Follows changed directions. Each dose that differs goes back in the bottle, to be filled afresh.
 pub fn Fill.redirect(edit self, doses: [Dose]) {
-  require doses.size == compartment_count
+  require doses.size == @cells.size
   claim @placed() + @left == old @placed() + old @left and @passed == old @passed
-  claim every at in @passed..compartment_count { @cells[at].dose == doses[at] }
+  claim every at in @passed..@cells.size { @cells[at].dose == doses[at] }
   claim @starting == old @starting and @refilled == old @refilled
 
   // A dose that differs comes out, and nothing is ticked off. Any other dose only comes out if it's
   // then short, even with all that was called back in the bottle again.
-  claim every at in @passed..compartment_count {
+  claim every at in @passed..@cells.size {
     if (old @cells)[at].is_placed and (old @cells)[at].dose == doses[at] {
       @status(at) is :placed | :short | :no_dose
     } else {
@@ -255,7 +261,7 @@ pub fn Fill.redirect(edit self, doses: [Dose]) {
     }
   }
 
-  for at in @passed..compartment_count {
+  for at in @passed..@cells.size {
     if @cells[at].dose == doses[at] { continue }
     @left += amount_placed(@cells[at])
     @cells[at] = Cell { dose: doses[at] }
@@ -272,7 +278,7 @@ pub fn Fill.recounted(self, counted: Count) -> Fill {
 }
 
 pub fn Fill.redirected(self, doses: [Dose]) -> Fill {
-  require doses.size == compartment_count
+  require doses.size == @cells.size
 
   var after = copy self
   after.redirect(doses)
@@ -281,9 +287,11 @@ pub fn Fill.redirected(self, doses: [Dose]) -> Fill {
 
 // The compartments that someone has to empty of these tablets, for the box to match `after`.
 pub fn Fill.emptied_by(self, after: Fill) -> List<Compartment> {
-  claim every at in 0..compartment_count {
+  require after.cells.size == @cells.size
+  claim every at in 0..@cells.size {
     result.has(at) == (amount_placed(@cells[at]) > 0 and amount_placed(after.cells[at]) == 0)
   }
 
-  calendar.all_compartments.filter(at => @status(at) == :placed and after.status(at) != :placed)
+  calendar.compartments(@cells.size)
+    .filter(at => @status(at) == :placed and after.status(at) != :placed)
 }

@@ -1,6 +1,6 @@
 // The doses go in the first compartments, and the rest of the week has none.
 fn fill_of(doses: [Dose], count: Halves) -> Fill {
-  Fill(List.filled_by(compartment_count, at => doses.get(at) else 0), count)
+  Fill(List.filled_by(28, at => doses.get(at) else 0), count)
 }
 
 fn statuses(fill: Fill, count: Size) -> List<Status> {
@@ -37,12 +37,13 @@ test "a late refill lights only the doses that are still ahead" {
   expect statuses(fill, 4) == [:placed, :missed, :lit, :short]
 }
 
+type InWeek = Int where 0 <= it < 28
 type SmallDose = Int where 0 <= it <= 5
 
 test "any order of filling ends as dealing from the first dose would" (
   doses: List<SmallDose>,
   count: u8,
-  taps: List<Compartment>,
+  taps: List<InWeek>,
 ) {
   var fill = fill_of(doses.map(dose => Dose(dose)), count)
   for at in taps { fill.place(at) }

@@ -1,7 +1,7 @@
 // A plain model of the box, written from README.md. It keeps each dose by its date, deals tablets
 // out one dose at a time, and shares no code with the rules.
 import json
-import ./calendar { Compartment }
+import ./calendar
 import ./contents
 import ./directions { DayDoses, Directions, Step }
 import ./fill { Status }
@@ -150,14 +150,15 @@ fn Model.begin(edit self, start: Int) {
 }
 
 type Id = Int where 1 <= it <= 2
+type InWeek = Int where 0 <= it < 28
 type Few = Int where 0 <= it <= 20
 type Offset = Int where -9 <= it <= 9
 
 type Move =
-  | tap(Id, Compartment)
-  | fill_from(Id, Compartment)
-  | undo(Id, Compartment)
-  | pass_over(Id, Compartment)
+  | tap(Id, InWeek)
+  | fill_from(Id, InWeek)
+  | undo(Id, InWeek)
+  | pass_over(Id, InWeek)
   | recount(Id, Few)
   | refill(Id, Few)
   | relabel(Id, Label)

@@ -60,7 +60,8 @@ pub type Week {
   counted: Map<Int, List<Held>> = Map(),
   has_passed_over: Bool = false,
   next_id: Int = 1,
-}
+} where passed <= compartment_count
+  claim every bottle in @bottles { bottle.fill.cells.size == compartment_count }
   // Every dose that can still be placed is the one that its directions give for that day and time.
   claim every bottle in @bottles {
     every at in bottle.fill.passed..compartment_count {
@@ -190,7 +191,7 @@ pub fn Week.catch_up(edit self, today: Day) {
       and fill.left == was.fill.left
   }
 
-  @passed = max(@passed, calendar.boundary_before(@start, today))
+  @passed = max(@passed, calendar.boundary_before(@start, today, compartment_count))
   for edit bottle in @bottles { bottle.fill.pass_to(@passed) }
 }
 
@@ -402,7 +403,9 @@ fn Week.placed_from(self, bottle: Bottle, start: Day) -> Halves {
     }
   })
 
-  bottle.fill.placed_from(max(bottle.fill.passed, calendar.boundary_before(@start, start)))
+  bottle.fill.placed_from(
+    max(bottle.fill.passed, calendar.boundary_before(@start, start, compartment_count))
+  )
 }
 
 // The doses that stay in their boxes when a week begins on `start`, and are still to be taken.
@@ -564,7 +567,7 @@ fn Week.unfilled(self, start: Day) -> List<EarlierGap> {
   if not @is_in_use() { return [] }
 
   var found = List<EarlierGap>()
-  for at in calendar.all_compartments {
+  for at in calendar.compartments(compartment_count) {
     day = calendar.day_of(@start, at)
     for bottle in @bottles {
       cell = bottle.fill.cells[at]

@@ -149,17 +149,18 @@ test "a saved week reads back, unless its counts or its doses have been tampered
 }
 
 type Id = Int where 1 <= it <= 4
+type InWeek = Int where 0 <= it < 28
 type Few = Int where 0 <= it <= 12
 
 type Move =
-  | tap(Id, Compartment)
-  | undo(Id, Compartment)
+  | tap(Id, InWeek)
+  | undo(Id, InWeek)
   | fill_all(Id)
-  | pass_over(Id, Compartment)
+  | pass_over(Id, InWeek)
   | recount(Id, Few)
   | refill(Id, Few)
   | relabel(Id, Id)
-  | count(Compartment)
+  | count(InWeek)
   | next_day
   | new_week(Few)
 
@@ -198,7 +199,7 @@ test "after any moves, the week reads back as saved and every short bottle is li
 test "days that have passed aren't counted, since their tablets are gone" {
   var week = filled_week()
   week.catch_up(sunday + 6)
-  expect calendar.all_compartments.filter(at => week.needs_count(at)) == [24, 25, 26, 27]
+  expect calendar.compartments(28).filter(at => week.needs_count(at)) == [24, 25, 26, 27]
 }
 
 test "a week that begins inside two filled boxes calls back just its own days and later" {
