@@ -87,3 +87,9 @@ pub fn open_filled_from_a(count: Int) -> BrowserTab {
   fill_at_once(tab, min(count, 7))
   tab
 }
+
+pub fn choose_week(tab: BrowserTab, date: Str) {
+  for target in ["Bottles", "Change week"] { tab.click(target) }
+  tab.type("First day", date)
+  for target in ["Start this week", "Refills"] { tab.click(target) }
+}

@@ -1,5 +1,5 @@
 import test_tabs { BrowserTab, css }
-import ../steps { add_refill, come_back, drawn, fill_at_once, open_example, open_from_shelf, step }
+import ../steps { add_refill, choose_week, come_back, drawn, fill_at_once, open_example, open_from_shelf, step }
 
 with test_tabs
 
@@ -44,12 +44,6 @@ test "an overlapping week takes back its days' tablets, and earlier gaps stay li
   thursday = come_back(tab, 10)
   expect thursday.count(css(".earlier li")) == 1
   expect come_back(thursday, 1).count(css(".earlier li")) == 0
-}
-
-fn choose_week(tab: BrowserTab, date: Str) {
-  for target in ["Bottles", "Change week"] { tab.click(target) }
-  tab.type("First day", date)
-  for target in ["Start this week", "Refills"] { tab.click(target) }
 }
 
 test "choosing a wrong date, and then the right one, loses none of the old box's gaps" {
