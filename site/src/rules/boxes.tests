@@ -1,66 +1,108 @@
 // Follows someone through any run of weeks, and keeps their real boxes by date. Unlike
 // model.tests, this knows none of the page's rules, and only looks for what would harm them.
-import ./calendar { Day }
+import ./calendar { Compartment, Day }
+import ./fill { Status }
 import ./fixtures { example_week, sunday }
 import ./refills
 import ./week { Week }
 
 type Id = Int where 1 <= it <= 4
 type Few = Int where 0 <= it <= 14
-type Move = fill_from(Id) | pass_over(Id) | refill(Id, Few) | choose_week(Few) | next_day
+type Stock = Int where 0 <= it <= 60
+
+type Move =
+  | fill_from(Id)
+  | pass_over(Id)
+  | refill(Id, Stock)
+  | recount(Id, Few)
+  | relabel(Id, Id)
+  | add(Id, Few)
+  | choose_week(Few)
+  | next_day
 
 // One bottle's dose for one date and time of day.
 data Due { id: Int, day: Int, time: Int, dose: Int }
 
-// `relied_on` has every dose of each week that they set about filling, or had nothing to fill with.
+// `relied_on` has the days of each week that they left with something done about it, or with
+// nothing to fill it with.
 type Home {
   week: Week,
   today: Day = sunday,
+  start: Day = sunday,
   bought: List<Int>,
   boxed: List<Due> = [],
-  relied_on: List<Due> = [],
+  relied_on: List<Int> = [],
   passed_over: List<Due> = [],
 }
 
-fn Home.dues(self, id: Int, compartments: [calendar.Compartment]) -> List<Due> {
+fn Home.dues(self, id: Int, compartments: [Compartment]) -> List<Due> {
   cells = @week.bottles[id - 1].fill.cells
   compartments.map(at => Due { id, day: @week.start + at / 4, time: at % 4, dose: cells[at].dose })
 }
 
-fn Home.lit(self, id: Int) -> List<Due> { @dues(id, @week.bottles[id - 1].fill.compartments(:lit)) }
+// The doses that the page shows them with this status.
+fn Home.shown(self, id: Int, status: Status) -> List<Due> {
+  bottle = @week.bottles[id - 1]
+  listed = @week.gaps_to_list(@today)
+    .filter(gap => status == :short and gap.title == bottle.medicine.title())
+    .map(gap => Due { id, day: gap.day, time: Int(gap.time_of_day), dose: gap.dose })
+  listed + @dues(id, bottle.fill.compartments(status))
+}
 
-fn Home.rely_on_week(edit self) {
-  for id in 1..=4 {
-    for due in @dues(id, calendar.compartments(28)) {
-      if due.dose > 0 and not @relied_on.has(due) { @relied_on.push(due) }
-    }
-  }
+fn Home.week_shows(self, status: Status) -> Bool {
+  @week.bottles.any(bottle => @shown(bottle.id, status).any(due => due.day >= @start))
+}
+
+fn Home.rely_on_week(edit self) { @relied_on += List.filled_by(7, i => @start + i) }
+
+// Makes a change, and takes out of their boxes just what the page tells them to.
+fn Home.change(edit self, id: Int, make_change: fn(edit Week)) {
+  var after = copy @week
+  make_change(edit after)
+  told = @dues(id, @week.bottles[id - 1].fill.emptied_by(after.bottles[id - 1].fill))
+  @boxed.retain(due => not told.has(due))
+  @week = after
 }
 
 fn Home.make(edit self, move: Move) {
   match move {
     :fill_from(id) => {
-      if not @lit(id).is_empty() { @rely_on_week() }
-      @boxed += @lit(id)
+      @boxed += @shown(id, :lit)
       fixtures.fill_from(edit @week, id)
     }
     :pass_over(id) => {
       // The page offers this for the next dose, if that's today's.
-      due = @lit(id).first() else return
+      at = @week.bottles[id - 1].fill.compartments(:lit).first() else return
+      due = @dues(id, [at])[0]
       if due.day != @today { return }
-      @rely_on_week()
+      if due.day >= @start { @rely_on_week() }
       @passed_over.push(due)
-      @week.pass_over(id, 4 * (due.day - @week.start) + due.time)
+      @week.pass_over(id, at)
     }
     :refill(id, added) => {
       @bought[id - 1] += added
       @week.refill(id, added)
     }
+    :recount(id, counted) => {
+      @bought[id - 1] = @in_boxes(id) + counted
+      @change(id, it => it.recount(id, counted))
+    }
+    :relabel(id, source) => {
+      var revised = copy @week.bottles[id - 1].medicine
+      revised.directions = example_week().bottles[source - 1].medicine.directions
+      @change(id, it => it.revise(id, revised))
+    }
+    :add(source, count) => {
+      var added = copy example_week().bottles[source - 1].medicine
+      added.name = "Bottle {@bought.size}"
+      @bought.push(count)
+      @week.add(added, count)
+    }
     :choose_week(ahead) => {
-      if @week.is_filled() { @rely_on_week() }
-      start = @today + ahead
-      @boxed = @boxed.filter(due => due.day < start or @is_behind(due))
-      @week.move_to(start, @today)
+      if @week_shows(:placed) or (@week_shows(:short) and not @week_shows(:lit)) { @rely_on_week() }
+      @start = @today + ahead
+      @boxed = @boxed.filter(due => due.day < @start or @is_behind(due))
+      @week.move_to(@start, @today)
     }
     :next_day => @today += 1
   }
@@ -68,42 +110,55 @@ fn Home.make(edit self, move: Move) {
   @week.catch_up(@today)
 }
 
-fn Home.is_seen_to(self, due: Due) -> Bool { @boxed.has(due) or @is_behind(due) }
+fn Home.in_boxes(self, id: Int) -> Int { @boxed.filter(due => due.id == id).sum(due => due.dose) }
 
 fn Home.is_behind(self, due: Due) -> Bool {
-  @passed_over.any(it => it.id == due.id and (due.day, due.time) <= (it.day, it.time))
+  due.day < @today
+    or @passed_over.any(it => it.id == due.id and (due.day, due.time) <= (it.day, it.time))
+}
+
+// The coming doses that the label gives for the days that they count on, in order.
+fn Home.wanted(self, id: Int) -> List<Due> {
+  var found = List<Due>()
+  for day in @today..@start + 7 {
+    if day < @start and not @relied_on.has(day) { continue }
+    doses = @week.bottles[id - 1].medicine.directions.doses_on(day)
+    for time, dose in [doses.morning, doses.noon, doses.evening, doses.bedtime] {
+      found.push(Due { id, day, time, dose })
+    }
+  }
+
+  found.filter(due => due.dose > 0 and not @is_behind(due))
 }
 
 fn Home.expect_no_harm(self, id: Int) {
-  // No dose is given twice, and every tablet is in a box or its bottle.
-  expect not @lit(id).any(due => @is_seen_to(due))
-  in_boxes = @boxed.filter(due => due.id == id).sum(due => due.dose)
-  expect in_boxes + @week.bottles[id - 1].fill.left == @bought[id - 1]
+  // Every tablet is in a box or its bottle.
+  expect @in_boxes(id) + @week.bottles[id - 1].fill.left == @bought[id - 1]
 
-  // Until this week begins, the list has just the doses that they count on and don't have.
-  title = @week.bottles[id - 1].medicine.title()
-  listed = @week.gaps_to_list(@today).filter(gap => gap.title == title)
-  missing = @relied_on.filter(
-    due => due.id == id and @today <= due.day < @week.start and not @is_seen_to(due)
-  )
+  // No box holds a coming dose that the label doesn't give.
+  wanted = @wanted(id)
+  expect @boxed.all(due => due.id != id or @is_behind(due) or wanted.has(due))
 
-  expect listed.map(gap => Due { id, day: gap.day, time: Int(gap.time_of_day), dose: gap.dose })
-    == missing.sorted_by(due => (due.day, due.time))
+  // Of the doses that they count on and don't have, the earliest are lit and the rest are marked.
+  // Nothing else is, so no dose is given twice. Nor is one in a box while an earlier one is short.
+  short = @shown(id, :short)
+  expect @shown(id, :lit) + short == wanted.filter(due => not @boxed.has(due))
+  expect short == wanted[wanted.size - short.size..]
 }
 
 // No order is for a day that has gone, and an all-clear is good for a week at least.
 fn Home.expect_timely_orders(self) {
   orders = refills.orders(@week) else return
   expect orders.all(need => need.day >= @today)
-  expect not orders.is_empty() or @week.start + 13 >= @today + 7
+  expect not orders.is_empty() or @start + 13 >= @today + 7
 }
 
-test "no run of weeks does any harm" (counts: (Few, Few, Few, Few), moves: List<Move>) {
+test "no run of weeks does any harm" (counts: (Stock, Stock, Few, Few), moves: List<Move>) {
   var home = Home { week: example_week(), bought: [counts.0, counts.1, counts.2, counts.3] }
   for id in 1..=4 { home.week.recount(id, home.bought[id - 1]) }
   for move in moves {
     home.make(move)
-    for id in 1..=4 { home.expect_no_harm(id) }
+    for id in 1..=home.bought.size { home.expect_no_harm(id) }
     home.expect_timely_orders()
   }
 }
