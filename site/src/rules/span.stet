@@ -1,0 +1,140 @@
+// The days that the page is looking after, and which box each is in. They run from the first day of
+// the earliest box that's kept to the last day of the chosen week.
+import json { Json }
+import ./calendar { Boundary, Compartment, Day, TimeOfDay, days_in_week, times_in_day }
+import ./directions { Directions }
+import ./tablets { Dose }
+
+// What had become of a week when the person moved on. It's `touched` if a dose in it was placed,
+// passed over or counted. If not, it's `waiting` if it has gaps and nothing to fill them with.
+pub type Use = plan | waiting | touched
+pub Use is Json
+
+// A box that the person has moved on from, by the first day of its week.
+pub data KeptBox is Json { start: Day, use: Use }
+
+// Compartments are numbered from the morning of `origin`, and the chosen week begins on `start`.
+// `kept` gives each day's box. Its days from `start` on are empty, and only matter if they're later
+// skipped.
+pub type Span {
+  pub readonly origin: Day,
+  pub readonly start: Day,
+  pub readonly kept: Map<Int, KeptBox>,
+} where origin <= start
+  claim every day, box in @kept { @origin <= day and box.start <= day < box.start + 7 }
+
+pub Span is Json
+
+pub fn Span.new(start: Day) -> Span { Span { origin: start, start, kept: Map() } }
+
+// How many compartments there are, counting those of any days that were skipped.
+pub fn Span.size(self) -> Size { (@start - @origin + days_in_week) * times_in_day }
+
+pub fn Span.day_of(self, at: Compartment) -> Int { calendar.day_of(@origin, at) }
+
+pub fn Span.boundary_before(self, day: Day) -> Boundary {
+  calendar.boundary_before(@origin, day, @size())
+}
+
+// Counts the times of day since 1970, so it means the same whichever week is chosen.
+pub fn Span.time_at(self, at: Boundary) -> Int { @origin * times_in_day + at }
+
+pub fn Span.has_box(self, day: Int) -> Bool { day >= @start or @kept.has(day) }
+
+pub fn Span.dose_for(self, directions: Directions, at: Compartment) -> Dose {
+  spec day = @origin + at / 4
+  claim if day >= @start or @kept.has(day) {
+    result == directions.dose_for(@origin, at)
+  } else {
+    result == 0
+  }
+
+  if @has_box(@day_of(at)) { directions.dose_for(@origin, at) } else { 0 }
+}
+
+pub fn Span.doses(self, directions: Directions) -> List<Dose> {
+  claim result.size == @size()
+  claim every at in 0..@size() { result[at] == @dose_for(directions, at) }
+
+  List.filled_by(@size(), at => @dose_for(directions, at))
+}
+
+// The span once a week has begun on `start`. `use` describes the week that's being left.
+pub fn Span.moved_to(self, start: Day, today: Day, use: Use) -> Span {
+  claim result.start == start and (result.origin >= @origin or result.origin == start)
+
+  // A day that's still to come keeps its box, and gains one only from a week that wasn't a plan.
+  claim every day: Int {
+    if day >= min(today, result.origin) {
+      result.kept.has(day) == (@kept.has(day) or (use != :plan and @start <= day < @start + 7))
+    }
+  }
+
+  // Days that were emptied stay with their old box, until something is done in a new one.
+  claim every day, box in @kept {
+    if day >= today and box.use == :touched and use != :touched { result.kept.get(day) == box }
+  }
+
+  var kept = copy @kept
+  for day in @start..@start + days_in_week {
+    if use == :touched or (use == :waiting and kept.get(day)?.use != :touched) {
+      kept[day] = KeptBox { start: @start, use }
+    }
+  }
+
+  // The only past days to keep are those of the box that's being taken today.
+  var origin = start
+  for day, box in kept {
+    if day < origin and (day >= today or kept.get(today)?.start == box.start) { origin = day }
+  }
+
+  kept.retain((day, _) => day >= origin)
+  Span { origin, start, kept }
+}
+
+// A box as it's drawn and named. It's laid out for the week from `start`, but another box may have
+// taken over some of those days.
+pub data DatedBox { origin: Day, start: Day, key first_day: Int, last_day: Int }
+
+pub fn DatedBox.has_day(self, day: Int) -> Bool { @first_day <= day <= @last_day }
+
+pub fn DatedBox.has(self, at: Compartment) -> Bool { @has_day(calendar.day_of(@origin, at)) }
+
+pub fn DatedBox.compartment(self, day: Int, time_of_day: TimeOfDay) -> Compartment {
+  calendar.compartment_at(day - @origin, time_of_day)
+}
+
+pub fn Span.chosen_box(self) -> DatedBox {
+  DatedBox {
+    origin: @origin,
+    start: @start,
+    first_day: @start,
+    last_day: @start + days_in_week - 1,
+  }
+}
+
+// The kept boxes that come before the chosen week, in date order.
+pub fn Span.kept_boxes(self) -> List<DatedBox> {
+  // Every day that has a box is drawn in that box, and no other day is.
+  claim every day, kept in @kept {
+    day >= @start or any box in result { box.has_day(day) and box.start == kept.start }
+  }
+
+  claim every box in result {
+    box.origin == @origin
+      and box.last_day < @start
+      and every day in box.first_day..=box.last_day { @kept.get(day)?.start == box.start }
+  }
+
+  var found = List<DatedBox>()
+  for day in @origin..@start {
+    kept = @kept.get(day) else continue
+    if found.last() is some(last) and last.start == kept.start and last.last_day == day - 1 {
+      found[found.size - 1].last_day = day
+    } else {
+      found.push(DatedBox { origin: @origin, start: kept.start, first_day: day, last_day: day })
+    }
+  }
+
+  found
+}

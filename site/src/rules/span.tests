@@ -1,0 +1,25 @@
+// Begins with the week from day 7, and leaves each week in turn for one on the day that's given.
+fn after(moves: [(Use, Day)], today: Day = 1) -> List<(Int, Int)> {
+  var span = Span(7)
+  for (use, start) in moves { span = span.moved_to(start, today, use) }
+  span.kept_boxes().map(box => (box.first_day, box.last_day))
+}
+
+test "every box is kept but a plan" {
+  expect after([(:touched, 14), (:plan, 21), (:waiting, 30)]) == [(7, 13), (21, 27)]
+}
+
+test "a box is kept whole until its last day is over" {
+  expect after([(:touched, 14)], today: 13) == [(7, 13)]
+  expect after([(:touched, 14)], today: 14) == []
+}
+
+test "days that were emptied and then skipped go back to their old boxes" {
+  expect after([(:touched, 14), (:touched, 12)]) == [(7, 11)]
+  use = each(Use.plan, Use.waiting)
+  expect after([(:touched, 14), (:touched, 12), (use, 21)]) == [(7, 13), (14, 20)]
+}
+
+test "a box that was begun takes its days from the boxes that it overlaps" {
+  expect after([(:touched, 14), (:touched, 12), (:touched, 21)]) == [(7, 11), (12, 18), (19, 20)]
+}
