@@ -42,6 +42,7 @@
 .weekday-5 { --hue: 275; }
 .weekday-6 { --hue: 325; }
 .box .day.past { background: var(--accent); color: var(--muted-foreground); }
+.box .day.unused { outline: 1px dashed var(--input); background: none; color: var(--muted-foreground); }
 .past .pill { opacity: 0.3; }
 
 .lid { display: grid; place-content: center; text-align: center; line-height: 1.2; }

@@ -10,6 +10,7 @@ pub var today = read_today()
 live saved = storage.slot("week", Week(calendar.sunday_on_or_after(@today)), area: :unsent)
 
 pub live week = as_of(@saved.value, @today)
+pub live boxes = @week.boxes()
 pub live is_unreadable = @saved.is_unreadable
 
 task follow_the_date {

@@ -170,7 +170,7 @@ view DirectionFields(edit typed: Draft) {
 view Preview(typed: Draft) {
   readable = typed.read_directions() catch _ { Directions { steps: [] } }
   entered = Medicine { name: typed.name, look: typed.look, directions: readable }
-  doses = readable.week_from(state.week.start)
+  doses = state.week.span.doses(readable)
   full_bottle = Bottle { id: 0, medicine: entered, fill: Fill(doses, doses.sum(dose => Int(dose))) }
 
   <aside class="bench">
@@ -180,6 +180,10 @@ view Preview(typed: Draft) {
     } else {
       <Label medicine={entered}/>
     }
-    <PlannedBox label="This bottle's week" bottles={[full_bottle]}/>
+    <PlannedBox
+      label="This bottle's week"
+      box={state.week.span.chosen_box()}
+      bottles={[full_bottle]}
+    />
   </aside>
 }

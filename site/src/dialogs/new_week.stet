@@ -5,7 +5,6 @@ import widgets/dialog
 import ../navigation
 import ../rules/calendar { Day, days_in_week }
 import ../rules/tablets
-import ../rules/week
 import ../state
 import ../words
 import ./question
@@ -22,8 +21,8 @@ pub view NewWeekDialog() {
 }
 
 fn likely_start() -> Int {
-  ahead = if week.has_begun(state.week.bottles) { days_in_week } else { 0 }
-  max(state.week.start + ahead, state.today)
+  ahead = if state.week.has_in(state.week.span.chosen_box(), :placed) { days_in_week } else { 0 }
+  max(state.week.span.start + ahead, state.today)
 }
 
 fn read_start(date: time.Date?) -> Day? {
@@ -71,7 +70,11 @@ view Consequences(start: Day) {
     }
   })
 
-  gap_count = state.week.gaps_left(start, state.today).count(gap => gap.day < start)
+  after = state.week.moved_to(start, state.today)
+  gap_count = after.bottles.sum(bottle => {
+    lacking = bottle.fill.compartments(:lit) + bottle.fill.compartments(:short)
+    lacking.count(at => after.span.day_of(at) < start)
+  })
 
   <p>
     "You'll fill an empty box for {words.day_and_date(start)} to {words.day_and_date(start + days_in_week - 1)}. "
@@ -85,7 +88,7 @@ view Consequences(start: Day) {
   }
   if gap_count > 0 {
     <p class="alert danger">
-      "The refill list will go on showing {gap_count.with_noun("gap", "gaps")} before then, for you to top up by hand."
+      "The page will go on showing {gap_count.with_noun("gap", "gaps")} before then, to be filled first."
     </p>
   }
 }

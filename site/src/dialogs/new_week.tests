@@ -1,5 +1,7 @@
 import test_tabs { BrowserTab, css }
-import ../steps { add_refill, choose_week, come_back, drawn, fill_at_once, open_example, open_from_shelf, step }
+import ../steps {
+  add_refill, choose_week, come_back, drawn, fill_at_once, open_example, open_from_shelf, step,
+}
 
 with test_tabs
 
@@ -9,6 +11,21 @@ fn open_filled() -> BrowserTab {
   for lit in [14, 7, 7, 4] { fill_at_once(tab, lit) }
   tab.click("Bottles")
   tab
+}
+
+// The doses that the refill list has for any box before the chosen week's, a bottle at a time.
+fn earlier(tab: BrowserTab, before: Int) -> List<Text> {
+  var title = "", found = List<Text>()
+  for line in tab.texts(css(".top-up h3, .top-up li, .need h3, .need li")) {
+    (_, some(rest)) = line.cut_text(", Mar ") else {
+      title = copy line
+      continue
+    }
+
+    if rest.cut(':').0.to_int() is some(date) and date < before { found.push("{title}, {line}") }
+  }
+
+  found
 }
 
 test "the next week starts from what's left, and goes on alternating and tapering" {
@@ -37,39 +54,41 @@ test "an overlapping week takes back its days' tablets, and earlier gaps stay li
   )
   expect tab.has_text(css("dialog .danger"), "showing 1 gap before")
   tab.click("Start this week")
-  expect tab.texts(css(".stock"))[0] == "Holds 30 tablets. The whole week takes 14."
+  expect tab.texts(css(".stock"))[0] == "Holds 30 tablets. Placed 10 of 24."
   expect tab.texts(css(".lid small")) == [14, 15, 16, 17, 18, 12, 13].map(day => "Mar {day}")
   tab.click("Refills")
-  expect tab.texts(css(".earlier li")) == ["Fictatin 20 mg: 1 tablet for Thursday bedtime, Mar 11"]
+  expect earlier(tab, 12) == ["Fictatin 20 mg, Thursday bedtime, Mar 11: 1 tablet"]
   thursday = come_back(tab, 10)
-  expect thursday.count(css(".earlier li")) == 1
-  expect come_back(thursday, 1).count(css(".earlier li")) == 0
+  expect earlier(thursday, 12).size == 1
+  expect earlier(come_back(thursday, 1), 12).size == 0
 }
 
 test "choosing a wrong date, and then the right one, loses none of the old box's gaps" {
   tab = open_filled()
 
   // The wrong date calls back Friday's and Saturday's eight doses, which are then gaps too.
-  for (date, listed) in [("2027-03-14", 3), ("2027-03-12", 1), ("2027-03-14", 3 + 8)] {
-    choose_week(tab, date)
-    expect tab.count(css(".earlier li")) == listed
+  for (date, listed) in [(14, 3), (12, 1), (14, 3 + 8)] {
+    choose_week(tab, "2027-03-{date}")
+    expect earlier(tab, date).size == listed
   }
 
   tab.click("Copy")
-  expect (tab.copied() else "").starts_with(tab.texts(css(".earlier li")).join("\n"))
+  expect (tab.copied() else "").starts_with(
+    "Fictatin 20 mg: Get at least 10 tablets before Thursday bedtime, Mar 11, or 17"
+  )
 }
 
 test "a wrong date that overlaps the box loses none of its gaps, nor the doses that it took out" {
   tab = open_filled()
   for date in ["2027-03-13", "2027-03-14"] { choose_week(tab, date) }
-  expect tab.texts(css(".earlier li")) == [
-    "Fictatin 20 mg: 1 tablet for Thursday bedtime, Mar 11",
-    "Fictatin 20 mg: 1 tablet for Friday bedtime, Mar 12",
-    "Samplamine 500 mg: 1 tablet for Saturday morning, Mar 13",
-    "Examplone 10 mg: 1½ tablets for Saturday morning, Mar 13",
-    "Samplamine 500 mg: 1 tablet for Saturday evening, Mar 13",
-    "Demoxin 5 mg: 1 tablet for Saturday evening, Mar 13",
-    "Fictatin 20 mg: 1 tablet for Saturday bedtime, Mar 13",
+  expect earlier(tab, 14) == [
+    "Samplamine 500 mg, Saturday morning, Mar 13: 1 tablet",
+    "Samplamine 500 mg, Saturday evening, Mar 13: 1 tablet",
+    "Demoxin 5 mg, Saturday evening, Mar 13: 1 tablet",
+    "Examplone 10 mg, Saturday morning, Mar 13: 1½ tablets",
+    "Fictatin 20 mg, Thursday bedtime, Mar 11: 1 tablet",
+    "Fictatin 20 mg, Friday bedtime, Mar 12: 1 tablet",
+    "Fictatin 20 mg, Saturday bedtime, Mar 13: 1 tablet",
   ]
 }
 
@@ -82,7 +101,7 @@ test "a week whose bottles were all empty keeps its gaps" {
   }
 
   choose_week(tab, "2027-03-14")
-  expect tab.count(css(".earlier li")) == 14 + 7 + 7 + 7
+  expect earlier(tab, 14).size == 14 + 7 + 7 + 7
 }
 
 fn pass_over_sunday_morning() -> BrowserTab {
@@ -99,21 +118,21 @@ test "a dose that was passed over doesn't light up in a week that starts today" 
   expect tab.texts(css(".instruction p")) == ["Put 1 tablet in Sunday evening"]
 }
 
-test "a dose that was passed over isn't listed for topping up by hand" {
+test "a dose that was passed over isn't listed for topping up" {
   tab = pass_over_sunday_morning()
   choose_week(tab, "2027-03-08")
-  expect tab.texts(css(".earlier li")) == [
-    "Examplone 10 mg: 3 tablets for Sunday morning, Mar 7",
-    "Demoxin 5 mg: 1 tablet for Sunday evening, Mar 7",
-    "Fictatin 20 mg: 1 tablet for Sunday bedtime, Mar 7",
+  expect earlier(tab, 8) == [
+    "Demoxin 5 mg, Sunday evening, Mar 7: 1 tablet",
+    "Examplone 10 mg, Sunday morning, Mar 7: 3 tablets",
+    "Fictatin 20 mg, Sunday bedtime, Mar 7: 1 tablet",
   ]
 }
 
-test "stopping a medicine says that the previous box still holds it" {
+test "stopping a medicine calls it back from the previous box" {
+  set_time_limit(120s)
   tab = come_back(open_filled(), 8)
   choose_week(tab, "2027-03-14")
-  (is_in_both, yes) = each((false, "I've changed it"), (true, "It's back in the bottle"))
-  if is_in_both {
+  if each(false, true) {
     open_from_shelf(tab, 2)
     tab.click("It's in")
   }
@@ -121,47 +140,39 @@ test "stopping a medicine says that the previous box still holds it" {
   for target in ["Bottles", "Edit Demoxin 5 mg"] { tab.click(target) }
   tab.type("Last day (if it ends)", "2027-03-09")
   tab.click("Save bottle")
-  expect tab.has_text(css("body"), "the previous box from Wednesday, Mar 10")
-  tab.click(yes)
-  expect tab.texts(css(".stock"))[1] == "Holds 2½ tablets. The whole week takes 0."
+  expect tab.has_text(css("dialog.confirm"), "it out of Wednesday evening (½), Thursday")
+  tab.click("It's back in the bottle")
+  expect tab.texts(css(".stock"))[1] == "Holds 5½ tablets. Placed 2½ of 2½."
 }
 
-test "any change to a bottle names the first day that the previous box is wrong for, if any" {
+test "any change to a bottle names the doses that the previous box is wrong for, if any" {
   set_time_limit(120s)
-  tab = come_back(open_filled(), 8)
+  tab = come_back(steps.open_filled_from_a(7), 10)
   choose_week(tab, "2027-03-14")
-  tab.click("Bottles")
-  (field, typed, first_wrong) = each(
-    ("Bedtime", "0.5", "Tuesday, Mar 9"),
-    ("Noon", "1", "Tuesday, Mar 9"),
-    ("How often", "Every other day", "Wednesday, Mar 10"),
-    ("Starting on", "2027-03-10", "Tuesday, Mar 9"),
-    ("Starting on", "2027-03-09", ""),
-    ("Last day (if it ends)", "2027-03-10", "Thursday, Mar 11"),
+  all = "Thursday evening (1), Friday evening (1), and Saturday evening (1)."
+  (field, typed, wrong) = each(
+    ("Evening", "0.5", all),
+    ("Noon", "1", "Friday evening (1) and Saturday evening (1)."),
+    ("How often", "Every other day", "Friday evening (1)."),
+    ("Starting on", "2027-03-12", "Thursday evening (1)."),
+    ("Starting on", "2027-03-11", ""),
+    ("Last day (if it ends)", "2027-03-12", "Saturday evening (1)."),
     ("Last day (if it ends)", "2027-03-13", ""),
     ("Note (optional)", "With water", ""),
-    ("Remove", "", "Tuesday, Mar 9"),
   )
 
-  if field == "Remove" {
-    tab.click("Remove Fictatin 20 mg")
-  } else {
-    tab.click("Edit Fictatin 20 mg")
-    tab.type(field, typed)
-    tab.click("Save bottle")
-  }
-
-  expect tab.has_text(css("body"), "the previous box from {first_wrong}") == (first_wrong != "")
+  for target in ["Bottles", "Edit A"] { tab.click(target) }
+  tab.type(field, typed)
+  tab.click("Save bottle")
+  expect tab.has_text(css("body"), "it out of {wrong}") == (wrong != "")
 }
 
-test "a bottle isn't opened for next week without a word about its earlier gaps" {
+test "a refill that came before next week was started still goes to the earlier gaps" {
   tab = open_filled()
   add_refill(tab, "Fictatin 20 mg", "3")
   choose_week(tab, "2027-03-14")
-  tab.click("Fill")
-  expect tab.count(css(".guide .alert")) == 0
-  tab.click(css(".shelf button:nth-child(4)"))
-  expect tab.has_text(css(".guide"), "3 gaps for this, from Thursday bedtime, Mar 11.")
+  open_from_shelf(tab, 4)
+  expect tab.texts(css(".day:has(.lit) .lid small")) == ["Mar 11", "Mar 12", "Mar 13"]
 }
 
 test "going back to a week that was filled asks for its tablets, and doesn't fill it twice" {
@@ -174,32 +185,25 @@ test "going back to a week that was filled asks for its tablets, and doesn't fil
   expect tab.texts(css(".stock"))[0] == "Holds 40 tablets. The whole week takes 14."
 }
 
-test "the old box's gaps stay listed, but name no dose that the directions have stopped giving" {
+test "the old box's gaps follow the directions, and go with their bottle" {
+  set_time_limit(120s)
   tab = open_filled()
   choose_week(tab, "2027-03-14")
   for target in ["Bottles", "Edit Fictatin 20 mg"] { tab.click(target) }
   tab.type("Last day (if it ends)", "2027-03-12")
-  for target in ["Save bottle", "I've changed it", "Refills"] { tab.click(target) }
-  advice = "That bottle has been edited or removed, so check its label."
-  expect tab.texts(css(".earlier li")) == [
-    "Fictatin 20 mg: 1 tablet for Thursday bedtime, Mar 11",
-    "Fictatin 20 mg: 1 tablet for Friday bedtime, Mar 12",
-    "Fictatin 20 mg: a gap on Saturday bedtime, Mar 13. {advice}",
+  for target in ["Save bottle", "Refills"] { tab.click(target) }
+  expect earlier(tab, 14) == [
+    "Fictatin 20 mg, Thursday bedtime, Mar 11: 1 tablet",
+    "Fictatin 20 mg, Friday bedtime, Mar 12: 1 tablet",
   ]
 
   for target in ["Bottles", "Edit Fictatin 20 mg"] { tab.click(target) }
   tab.type("Bedtime", "0.5")
-  for target in ["Save bottle", "I've changed it", "Refills"] { tab.click(target) }
-  expect tab.texts(css(".earlier li")).count(line => line.ends_with(advice)) == 3
+  for target in ["Save bottle", "It's back in the bottle", "Refills"] { tab.click(target) }
+  expect earlier(tab, 14).map(line => line.ends_with(": ½ tablet")) == [true; 6]
 
-  // Another medicine's dose at the same time doesn't stand in for the one that's gone.
-  for target in ["Bottles", "Remove Fictatin 20 mg", "Remove it", "Edit Samplamine 500 mg"] {
-    tab.click(target)
-  }
-
-  tab.type("Bedtime", "1")
-  for target in ["Save bottle", "I've changed it", "Refills"] { tab.click(target) }
-  expect tab.texts(css(".earlier li")).count(line => line.ends_with(advice)) == 3
+  for target in ["Bottles", "Remove Fictatin 20 mg", "Remove it", "Refills"] { tab.click(target) }
+  expect earlier(tab, 14) == []
 }
 
 test "tonight's gap is still listed once next week is started and has all that it needs" {
@@ -209,10 +213,10 @@ test "tonight's gap is still listed once next week is started and has all that i
     add_refill(tab, title, "30")
   }
 
-  expect tab.texts(css(".earlier li")) == ["Fictatin 20 mg: 1 tablet for Saturday bedtime, Mar 13"]
-  all_clear = "Nothing to order. Every bottle covers this week and the next."
-  expect not tab.is_visible(all_clear)
-  expect come_back(tab, 1).is_visible(all_clear)
+  expect earlier(tab, 14) == ["Fictatin 20 mg, Saturday bedtime, Mar 13: 1 tablet"]
+  sunday = come_back(tab, 1)
+  expect earlier(sunday, 14) == []
+  expect sunday.is_visible("Nothing to order. Every bottle covers this week and the next.")
 }
 
 test "a week can't start in the past or years ahead" {

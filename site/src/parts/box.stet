@@ -2,6 +2,7 @@
 import icons { Icon }
 import ../rules/calendar { Compartment, TimeOfDay }
 import ../rules/contents { Portion }
+import ../rules/span { DatedBox }
 import ../rules/tablets
 import ../rules/week { Bottle }
 import ../state
@@ -18,6 +19,7 @@ table icon_for(time_of_day: TimeOfDay) -> icons.Drawing {
 
 pub view PillBox(
   label: Str,
+  box: DatedBox,
   rows: [TimeOfDay],
   compartment: view(Compartment),
   is_dimmed: Bool = false,
@@ -37,8 +39,14 @@ pub view PillBox(
         </span>
       }
     </div>
-    for day_index in box_shape.columns {
-      day = state.week.start + day_index
+    for day_index in box_shape.columns_for(box.start) {
+      day = box.start + day_index
+      if not box.has_day(day) {
+        <div class="day unused" aria-hidden="true">
+          <div class="lid"><b>{words.short_weekday(day)}</b></div>
+        </div>
+        continue
+      }
       <div class="day weekday-{calendar.weekday(day)}" class.past={day < state.today}>
         <div class="lid">
           <b>{words.short_weekday(day)}</b>
@@ -46,33 +54,33 @@ pub view PillBox(
             if day == state.today { "Today" } else { {words.date(day)} }
           </small>
         </div>
-        for time_of_day in rows { compartment(calendar.compartment_at(day_index, time_of_day)) }
+        for time_of_day in rows { compartment(box.compartment(day, time_of_day)) }
       </div>
     }
   </div>
 }
 
 // A compartment that's only there to be looked at. A screen reader is told what's in it.
-pub view Well(at: Compartment, portions: [Portion], children: view(), ...div) {
+pub view Well(box: DatedBox, at: Compartment, portions: [Portion], children: view(), ...div) {
   <div
     class="well"
     class.gap={portions.any(it => it.is_gap())}
     role="img"
-    aria-label={describe(at, portions)}
+    aria-label={describe(box, at, portions)}
     ...
   >
     children()
   </div>
 }
 
-pub fn describe(at: Compartment, portions: [Portion]) -> Text {
+pub fn describe(box: DatedBox, at: Compartment, portions: [Portion]) -> Text {
   parts = portions.map(it => {
     amount = "{tablets.phrase(it.dose)} of {it.title}"
     if it.is_gap() { "missing {amount}" } else { amount }
   })
 
   listed = if parts.is_empty() { "empty" } else { parts.join(", ") }
-  "{words.compartment(state.week.start, at)}: {listed}"
+  "{words.compartment(box.origin, at)}: {listed}"
 }
 
 // The tablets in a compartment, and a mark if any are missing.
@@ -93,32 +101,34 @@ pub view GapMark(count: Int) {
 
 // Once filling has begun, a compartment that still lacks a dose says so. That keeps a gap marked
 // between its refill and its top-up.
-pub view WaitingMark(bottles: [Bottle], at: Compartment) {
+pub view WaitingMark(bottles: [Bottle], box: DatedBox, at: Compartment) {
   is_waiting = bottles.any(bottle => bottle.fill.status(at) == :lit)
+  has_begun =
+    box.last_day < state.week.span.start or bottles.any(bottle => bottle.placed_in_all([box]) > 0)
 
-  if week.has_begun(bottles) and is_waiting and contents.gaps(bottles, at).is_empty() {
+  if has_begun and is_waiting and contents.gaps(bottles, at).is_empty() {
     <span class="waiting-mark">"To fill"</span>
   }
 }
 
-pub view CurrentBox() {
-  <PillBox label="What's in the box" rows={box_shape.rows}>
+pub view CurrentBox(box: DatedBox) {
+  <PillBox label="What's in the box" box={box} rows={box_shape.rows}>
     view compartment(at) {
       portions = contents.settled(state.week.bottles, at)
-      <Well at={at} portions={portions}>
-        <Tablets portions={portions}/><WaitingMark bottles={state.week.bottles} at={at}/>
+      <Well box={box} at={at} portions={portions}>
+        <Tablets portions={portions}/><WaitingMark bottles={state.week.bottles} box={box} at={at}/>
       </Well>
     }
   </PillBox>
 }
 
 // The box as it will be once these bottles have given all that they can.
-pub view PlannedBox(label: Str, bottles: [Bottle]) {
-  <PillBox label={label} rows={box_shape.rows_for(bottles)}>
+pub view PlannedBox(label: Str, box: DatedBox, bottles: [Bottle]) {
+  <PillBox label={label} box={box} rows={box_shape.rows_for(bottles)}>
     view compartment(at) {
       portions = contents.portions(bottles, at)
-      <Well at={at} portions={portions}>
-        <Tablets portions={portions}/><WaitingMark bottles={bottles} at={at}/>
+      <Well box={box} at={at} portions={portions}>
+        <Tablets portions={portions}/><WaitingMark bottles={bottles} box={box} at={at}/>
       </Well>
     }
   </PillBox>

@@ -1,14 +1,15 @@
 // The saved shape of the person's box, and the controls that set it.
 import storage
-import ../rules/calendar { TimeOfDay }
+import ../rules/calendar { Day, TimeOfDay }
 import ../rules/layout { FirstLid, Layout }
 import ../rules/week { Bottle }
 import ../state
 
 live saved = storage.slot("layout", Layout {})
 
-pub live columns = @saved.value.columns(state.week.start)
 pub live rows = rows_for(state.week.bottles)
+
+pub fn columns_for(start: Day) -> List<Int> { @saved.value.columns(start) }
 
 pub fn rows_for(bottles: [Bottle]) -> List<TimeOfDay> { @saved.value.rows(bottles) }
 

@@ -20,7 +20,7 @@ pub view Label(medicine: Medicine) {
 // Says where a short bottle runs out, and draws nothing if it doesn't.
 pub view Shortage(bottle: Bottle) {
   first = bottle.fill.compartments(:short).first() else return
-  when = words.compartment(state.week.start, first)
+  when = words.compartment(state.week.span.origin, first)
 
   <p class="shortage">"Runs out before {when}, {tablets.phrase(bottle.fill.shortfall())} short."</p>
 }

@@ -3,6 +3,7 @@ import icons { Icon }
 import ../dialogs/question
 import ../rules/calendar { Compartment }
 import ../rules/contents { Portion }
+import ../rules/span { DatedBox }
 import ../rules/tablets
 import ../rules/week { Bottle }
 import ../state
@@ -12,11 +13,12 @@ import ./box_shape
 import ./pills { Pills }
 import ./step_button
 
-pub view LitBox(bottle: Bottle) {
+pub view LitBox(bottle: Bottle, box: DatedBox) {
   live next = bottle.fill.compartments(:lit).first()
 
   <PillBox
     label="Compartments for {bottle.medicine.title()}"
+    box={box}
     rows={box_shape.rows}
     is_dimmed={true}
   >
@@ -26,7 +28,7 @@ pub view LitBox(bottle: Bottle) {
         <Target at={at} portion={portion} is_next={@next == at}/>
       } else {
         others = contents.settled(state.week.bottles, at)
-        <Well at={at} portions={others} class.aside={not portion.is_gap()}>
+        <Well box={box} at={at} portions={others} class.aside={not portion.is_gap()}>
           <Tablets portions={others} is_faint={true}/>
         </Well>
       }
@@ -42,7 +44,7 @@ view Target(at: Compartment, portion: Portion, is_next: Bool) {
     class="plain well {portion.status.name}"
     class.next={is_next}
     class.gap={gap_count > 0}
-    aria-label="{words.compartment(state.week.start, at)}: {tablets.phrase(portion.dose)}"
+    aria-label="{words.compartment(state.week.span.origin, at)}: {tablets.phrase(portion.dose)}"
     aria-pressed={is_placed}
     on.click={if step_button.is_deliberate_press() { await toggle(at, portion) }}
   >
@@ -65,7 +67,7 @@ fn toggle(at: Compartment, portion: Portion) {
   if portion.status == :lit { return place(id, [at]) }
 
   if await question.confirm(
-    "Undo {words.compartment(state.week.start, at)}?",
+    "Undo {words.compartment(state.week.span.origin, at)}?",
     "If you put {tablets.phrase(portion.dose)} of {portion.title} in, return that to the bottle.",
     accept: "Undo it",
     decline: "Leave it in",

@@ -37,16 +37,18 @@ type Home {
 
 fn Home.dues(self, id: Int, compartments: [Compartment]) -> List<Due> {
   cells = @week.bottles[id - 1].fill.cells
-  compartments.map(at => Due { id, day: @week.start + at / 4, time: at % 4, dose: cells[at].dose })
+  compartments.map(at => Due {
+    id,
+    day: @week.span.origin + at / 4,
+    time: at % 4,
+    dose: cells[at].dose,
+  })
 }
 
 // The doses that the page shows them with this status.
 fn Home.shown(self, id: Int, status: Status) -> List<Due> {
   bottle = @week.bottles[id - 1]
-  listed = @week.gaps_to_list(@today)
-    .filter(gap => status == :short and gap.title == bottle.medicine.title())
-    .map(gap => Due { id, day: gap.day, time: Int(gap.time_of_day), dose: gap.dose })
-  listed + @dues(id, bottle.fill.compartments(status))
+  @dues(id, @week.boxes().flat_map(box => bottle.compartments_in(box, status)))
 }
 
 fn Home.week_shows(self, status: Status) -> Bool {

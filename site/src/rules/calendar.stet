@@ -25,7 +25,9 @@ pub type Compartment = Size
 // A point in time, as the number of compartments that come before it.
 pub type Boundary = Int where it >= 0
 
-pub fn compartments(count: Size) -> List<Compartment> { List.filled_by(count, at => Compartment(at)) }
+pub fn compartments(count: Size) -> List<Compartment> {
+  List.filled_by(count, at => Compartment(at))
+}
 
 pub fn day_from(date: time.Date) -> Day? { Day.of(date.day_number()) }
 

@@ -11,6 +11,7 @@ pub data Portion { key bottle_id: Int, title: Text, look: Look, dose: Dose, stat
 pub fn Portion.is_gap(self) -> Bool { @status is :short | :missed }
 
 pub fn portion(bottle: Bottle, at: Compartment) -> Portion {
+  require at < bottle.fill.cells.size
   claim result.bottle_id == bottle.id and result.title == bottle.medicine.title()
   claim result.dose == bottle.fill.cells[at].dose and result.status == bottle.fill.status(at)
 
@@ -24,11 +25,14 @@ pub fn portion(bottle: Bottle, at: Compartment) -> Portion {
 }
 
 pub fn portions(bottles: [Bottle], at: Compartment) -> List<Portion> {
+  require every bottle in bottles { at < bottle.fill.cells.size }
+
   bottles.map(bottle => portion(bottle, at)).filter(it => it.dose > 0)
 }
 
 // What's in the compartment now, and its gaps. This leaves out doses that are waiting to go in.
 pub fn settled(bottles: [Bottle], at: Compartment) -> List<Portion> {
+  require every bottle in bottles { at < bottle.fill.cells.size }
   claim every bottle in bottles {
     result.has(portion(bottle, at)) == (bottle.fill.status(at) is :placed | :short | :missed)
   }
@@ -37,6 +41,8 @@ pub fn settled(bottles: [Bottle], at: Compartment) -> List<Portion> {
 }
 
 pub fn gaps(bottles: [Bottle], at: Compartment) -> List<Portion> {
+  require every bottle in bottles { at < bottle.fill.cells.size }
+
   // A dose that isn't in the box, and isn't about to go in, is always among the gaps.
   claim every bottle in bottles {
     cell = bottle.fill.cells[at]
@@ -54,6 +60,7 @@ pub data Pieces { whole: Int, halves: Int }
 pub fn Pieces.total(self) -> Int { @whole + @halves }
 
 pub fn pieces(bottles: [Bottle], at: Compartment) -> Pieces {
+  require every bottle in bottles { at < bottle.fill.cells.size }
   claim 2 * result.whole + result.halves == bottles.sum(bottle => bottle.placed_in(at))
   claim result.halves == bottles.count(bottle => bottle.placed_in(at) % 2 == 1)
 

@@ -6,10 +6,10 @@ import ./medicine { Look, Medicine }
 import ./week { Week }
 
 pub fn add_bottles(edit week: Week) {
-  week.add(twice_daily(week.start), 2 * 40)
-  week.add(alternating(week.start), 2 * 8)
-  week.add(tapering(week.start), 2 * 20)
-  week.add(at_bedtime(week.start), 2 * 4)
+  week.add(twice_daily(week.span.start), 2 * 40)
+  week.add(alternating(week.span.start), 2 * 8)
+  week.add(tapering(week.span.start), 2 * 20)
+  week.add(at_bedtime(week.span.start), 2 * 4)
 }
 
 fn twice_daily(start: Day) -> Medicine {

@@ -1,9 +1,11 @@
-// One bottle's part in a week: which of its doses are in the box, and what it still holds.
+// One bottle's part in the boxes: which of its doses are in them, and what it still holds.
 import json { Json }
 import ./calendar { Boundary, Compartment }
 import ./tablets { Count, Dose, Halves }
 
-pub data Cell is Json { dose: Dose, is_placed: Bool = false }
+// An earlier version could fill next week while the box in use was short. Only a dose that it left
+// so is `is_out_of_turn`, and only until that dose comes out.
+pub data Cell is Json { dose: Dose, is_placed: Bool = false, is_out_of_turn: Bool = false }
 
 pub fn amount_placed(cell: Cell) -> Dose {
   if cell.is_placed { cell.dose } else { 0 }
@@ -31,7 +33,9 @@ pub type Fill {
   claim @cells.sum(amount_placed) + @left == @starting + @refilled + @corrected
   // A dose is only ever in the box if the bottle can still cover every earlier one.
   claim every at in @passed..@cells.size {
-    if @cells[at].is_placed { owed_through(@cells, @passed, at) <= @left }
+    if @cells[at].is_placed and not @cells[at].is_out_of_turn {
+      owed_through(@cells, @passed, at) <= @left
+    }
   }
   // No change rewrites a dose whose time has passed, or whether it was placed.
   claim every pub method {
@@ -69,7 +73,11 @@ pub fn Fill.placed(self) -> Int {
   @cells.sum(amount_placed)
 }
 
-pub fn Fill.placed_from(self, first: Boundary) -> Halves { @cells[first..].sum(amount_placed) }
+pub fn Fill.placed_from(self, first: Boundary) -> Halves {
+  require first <= @cells.size
+
+  @cells[first..].sum(amount_placed)
+}
 
 // The starting count, with any refills and corrections since.
 pub fn Fill.supply(self) -> Int {
@@ -128,20 +136,14 @@ pub fn Fill.compartments(self, wanted: Status) -> List<Compartment> {
   calendar.compartments(@cells.size).filter(at => @status(at) == wanted)
 }
 
-pub fn Fill.gaps(self) -> List<Compartment> {
-  claim every at in 0..@cells.size { result.has(at) == (@lacks(at) and @status(at) != :lit) }
-
-  @compartments(:missed) + @compartments(:short)
-}
-
-// How much more the bottle needs to finish the week.
+// How much more the bottle needs to finish the boxes.
 pub fn Fill.shortfall(self) -> Halves {
   claim (result == 0) == every at in 0..@cells.size { @status(at) != :short }
 
   max(0, @cells[@passed..].sum(amount_owed) - @left)
 }
 
-// What the bottle will still hold once the week is filled.
+// What the bottle will still hold once the boxes are filled.
 pub fn Fill.surplus(self) -> Halves { max(0, @left - @cells[@passed..].sum(amount_owed)) }
 
 // Once the bottle has run out, it fills nothing later, even a smaller dose that would fit.
@@ -165,7 +167,13 @@ pub fn Fill.place(edit self, at: Compartment) {
 
   if @status(at) != :lit { return }
   @left -= @cells[at].dose
-  @cells[at].is_placed = true
+  @cells[at] = Cell { dose: @cells[at].dose, is_placed: true }
+}
+
+pub spec fn Fill.is_waiting_again(self, before: Fill, at: Compartment) -> Bool {
+  require at < @cells.size and at < before.cells.size
+
+  @status(at) == :lit or (@status(at) == :short and before.cells[at].is_out_of_turn)
 }
 
 // Undoes `place`, unless that dose's time has passed.
@@ -173,7 +181,7 @@ pub fn Fill.take_back(edit self, at: Compartment) {
   require at < @cells.size
   claim @supply() == old @supply()
   claim if old @status(at) == :placed and at >= @passed {
-    @status(at) == :lit and @left == old @left + @cells[at].dose
+    @is_waiting_again(old self, at) and @left == old @left + @cells[at].dose
   } else {
     identical(self, old self)
   }
@@ -182,7 +190,7 @@ pub fn Fill.take_back(edit self, at: Compartment) {
 
   if @status(at) != :placed or at < @passed { return }
   @left += @cells[at].dose
-  @cells[at].is_placed = false
+  @cells[at] = Cell { dose: @cells[at].dose }
 }
 
 pub fn Fill.pass_to(edit self, now: Boundary) {
@@ -209,7 +217,7 @@ fn call_back_latest(edit cells: List<Cell>, edit left: Halves, passed: Boundary)
   for at in reverse passed..cells.size {
     if owed_through(cells, passed, at) <= left { break }
     left += amount_placed(cells[at])
-    cells[at].is_placed = false
+    cells[at] = Cell { dose: cells[at].dose }
   }
 }
 
@@ -230,7 +238,7 @@ pub fn Fill.recount(edit self, counted: Count) {
     }
   }
 
-  // If the bottle covers the rest of the week, no tablet has to be moved.
+  // If the bottle covers all that's still to go in, no tablet has to be moved.
   claim if counted >= (old @cells)[@passed..].sum(amount_owed) { @left == counted }
 
   // Until the bottle has been used, a recount is simply a better starting count.
@@ -268,6 +276,48 @@ pub fn Fill.redirect(edit self, doses: [Dose]) {
   }
 
   call_back_latest(edit @cells, edit @left, @passed)
+}
+
+// Begins a new account, with the compartments `from..to` as they stand, and then empty ones for
+// `doses`. The bottle now holds `count`.
+pub fn Fill.carried_over(self, from: Boundary, to: Boundary, doses: [Dose], count: Halves) -> Fill {
+  require from <= to <= @cells.size and count >= @left
+  claim result.cells.size == to - from + doses.size
+  claim every at in 0..to - from { result.cells[at] == @cells[from + at] }
+  claim every at in to - from..result.cells.size {
+    result.cells[at] == Cell { dose: doses[at - (to - from)] }
+  }
+
+  claim result.passed == (@passed - from).clamp(0, to - from)
+  claim result.left == count and result.refilled == 0 and result.corrected == 0
+
+  cells = @cells[from..to] + doses.map(dose => Cell { dose })
+  Fill {
+    cells,
+    passed: (@passed - from).clamp(0, to - from),
+    starting: cells.sum(amount_placed) + count,
+    left: count,
+  }
+}
+
+// Puts the compartments of earlier boxes in front, for a week that was saved without them.
+// `passed` of those are behind the person.
+pub fn Fill.preceded_by(self, earlier: [Cell], passed: Boundary) -> Fill {
+  require passed <= earlier.size
+  spec joined = earlier + @cells
+  claim result.left == @left and result.cells.size == joined.size
+  claim result.passed == if @passed > 0 { earlier.size + @passed } else { passed }
+  claim every at, cell in result.cells {
+    cell.dose == joined[at].dose and cell.is_placed == joined[at].is_placed
+  }
+
+  first = if @passed > 0 { earlier.size + @passed } else { passed }
+  var cells = earlier + @cells
+  for at in first..cells.size {
+    cells[at].is_out_of_turn = cells[at].is_placed and owed_through(cells, first, at) > @left
+  }
+
+  Fill { ..self, cells, passed: first, starting: @starting + earlier.sum(amount_placed) }
 }
 
 // What `recount` and `redirect` would leave, for asking before either is done.

@@ -19,7 +19,7 @@ pub fn example_week() -> Week {
 
 pub fn fill_from(edit week: Week, id: Int) {
   week.open(id)
-  for at in 0..28 { week.place(id, at) }
+  for at in 0..week.span.size() { week.place(id, at) }
   week.close(id)
 }
 

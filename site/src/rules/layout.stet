@@ -37,13 +37,13 @@ pub fn Layout.columns(self, start: Day) -> List<Int> {
 
 pub fn is_row_used(bottles: [Bottle], row: TimeOfDay) -> Bool {
   claim every bottle in bottles {
-    every at in 0..calendar.compartment_count {
+    every at in 0..bottle.fill.cells.size {
       if bottle.fill.cells[at].dose > 0 and calendar.time_of(at) == row { result }
     }
   }
 
   for bottle in bottles {
-    for at in 0..calendar.compartment_count {
+    for at in 0..bottle.fill.cells.size {
       if bottle.fill.cells[at].dose > 0 and calendar.time_of(at) == row { return true }
     }
   }
@@ -54,7 +54,7 @@ pub fn is_row_used(bottles: [Bottle], row: TimeOfDay) -> Bool {
 pub fn Layout.rows(self, bottles: [Bottle]) -> List<TimeOfDay> {
   // No choice of rows can hide a dose or a gap.
   claim every bottle in bottles {
-    every at in 0..calendar.compartment_count {
+    every at in 0..bottle.fill.cells.size {
       if bottle.fill.cells[at].dose > 0 { result.has(calendar.time_of(at)) }
     }
   }

@@ -47,14 +47,14 @@ fn dose_at(label: Label, slot: Int) -> Int {
 }
 
 data Due { slot: Int, dose: Int, is_in: Bool = false, is_past: Bool = false }
-data Jar { label: Label, holds: Int, dues: List<Due>, boxed: List<Due> = [], last_passed: Int = -1 }
+data Jar { label: Label, holds: Int, dues: List<Due>, last_passed: Int = -1 }
 
-// Each gap is a slot and a dose.
+// `kept` has the days of each week that was left, unless it was only a plan.
 data Model {
   today: Int = 0,
   start: Int = 0,
   jars: List<Jar> = [],
-  gaps: List<(Int, Int)> = [],
+  kept: List<Int> = [],
   has_passed_over: Bool = false,
 }
 
@@ -102,7 +102,7 @@ fn Jar.recount(edit self, counted: Int) {
 
 fn Jar.relabel(edit self, label: Label) {
   @label = label
-  for at in 0..28 {
+  for at in 0..@dues.size {
     dose = dose_at(label, @dues[at].slot)
     if @dues[at].is_past or @dues[at].dose == dose { continue }
     @take_out(at)
@@ -124,55 +124,65 @@ fn Jar.need(self, start: Int) -> (Int, Int, Int)? {
   (try first, this_week, -in_hand)
 }
 
-fn Model.covers(self, slot: Int) -> Bool { @start <= slot / 4 < @start + 7 }
+// What the jars do for the chosen week, whose dues are the last 28.
+fn Model.week(self) -> List<Status> {
+  @jars.flat_map(jar => jar.deal()[jar.dues.size - 28..].map(it => it))
+}
 
 fn Model.begin(edit self, start: Int) {
-  is_in_use = @has_passed_over
-    or @jars.any(jar => jar.dues.any(due => due.is_in))
-    or @jars.all(jar => not jar.deal().has(:lit))
-  if is_in_use { @gaps = @gaps.filter(gap => not @covers(gap.0)) }
+  is_kept =
+    @has_passed_over or @week().has(:placed) or (@week().has(:short) and not @week().has(:lit))
+  if is_kept { @kept += List.filled_by(7, i => @start + i) }
 
   for edit jar in @jars {
-    var next = Jar { ..Jar(jar.label, jar.holds, start), last_passed: jar.last_passed }
-    for due in jar.boxed + jar.dues.filter(it => is_in_use and it.dose > 0 and not it.is_past) {
-      if due.is_in and due.slot / 4 < start {
-        next.boxed.push(due)
-      } else {
-        if due.is_in { next.holds += due.dose }
-        @gaps.push((due.slot, due.dose))
-      }
+    if not is_kept { jar.dues.truncate(jar.dues.size - 28) }
+    for at in 0..jar.dues.size {
+      if jar.dues[at].slot >= 4 * start { jar.take_out(at) }
     }
 
-    jar = next
+    var dues = List<Due>()
+    for slot in 4 * @today..4 * start {
+      if not @kept.has(slot / 4) { continue }
+      dues.push(jar.dues.first_where(due => due.slot == slot)
+        else Due { slot, dose: dose_at(jar.label, slot) })
+    }
+
+    jar.dues = dues + Jar(jar.label, 0, start).dues
   }
 
   (@start, @has_passed_over) = (start, false)
 }
 
 type Id = Int where 1 <= it <= 2
-type InWeek = Int where 0 <= it < 28
 type Few = Int where 0 <= it <= 20
 type Offset = Int where -9 <= it <= 9
 
+// A u8 picks one of the dues, from any box.
 type Move =
-  | tap(Id, InWeek)
-  | fill_from(Id, InWeek)
-  | undo(Id, InWeek)
-  | pass_over(Id, InWeek)
+  | tap(Id, u8)
+  | fill_from(Id, u8)
+  | undo(Id, u8)
+  | pass_over(Id, u8)
   | recount(Id, Few)
   | refill(Id, Few)
   | relabel(Id, Label)
   | next_day
   | new_week(Offset)
 
+fn Model.index(self, pick: u8) -> Int { Int(pick) % @jars[0].dues.size }
+
+fn Model.slot(self, pick: u8) -> Int { @jars[0].dues[@index(pick)].slot }
+
 fn Model.make(edit self, move: Move) {
   match move {
-    :tap(id, at) => @jars[id - 1].put_in(at)
-    :fill_from(id, first) => for at in first..28 { @jars[id - 1].put_in(at) }
-    :undo(id, at) => @jars[id - 1].take_out(at)
-    :pass_over(id, at) => {
-      @jars[id - 1].last_passed = max(@jars[id - 1].last_passed, 4 * @start + at)
-      @has_passed_over = true
+    :tap(id, pick) | :undo(id, pick) => {
+      at = @index(pick)
+      if move is :tap(_, _) { @jars[id - 1].put_in(at) } else { @jars[id - 1].take_out(at) }
+    }
+    :fill_from(id, pick) => for at in @index(pick)..@jars[0].dues.size { @jars[id - 1].put_in(at) }
+    :pass_over(id, pick) => {
+      @jars[id - 1].last_passed = max(@jars[id - 1].last_passed, @slot(pick))
+      if @slot(pick) >= 4 * @start { @has_passed_over = true }
     }
     :recount(id, counted) => @jars[id - 1].recount(counted)
     :refill(id, added) => @jars[id - 1].holds += added
@@ -188,18 +198,27 @@ fn Model.make(edit self, move: Move) {
   }
 }
 
-fn make(edit week: Week, move: Move, today: Int) {
+fn compartment_for(week: Week, slot: Int) -> Int { slot + 4 * (sunday - week.span.origin) }
+
+fn make(edit week: Week, move: Move, model: Model) {
+  today = sunday + model.today
+  at = match move {
+    :tap(_, pick) | :fill_from(_, pick) | :undo(_, pick) | :pass_over(_, pick) =>
+      compartment_for(week, model.slot(pick))
+    else => 0
+  }
+
   if move is :tap(id, _) | :fill_from(id, _) | :undo(id, _) { week.open(id) }
   match move {
-    :tap(id, at) => week.place(id, at)
-    :fill_from(id, first) => for at in first..28 { week.place(id, at) }
-    :undo(id, at) => week.take_back(id, at)
-    :pass_over(id, at) => week.pass_over(id, at)
+    :tap(id, _) => week.place(id, at)
+    :fill_from(id, _) => for later in at..week.span.size() { week.place(id, later) }
+    :undo(id, _) => week.take_back(id, at)
+    :pass_over(id, _) => week.pass_over(id, at)
     :recount(id, counted) => week.recount(id, counted)
     :refill(id, added) => week.refill(id, added)
     :relabel(id, label) => week.revise(id, medicine_for(label))
     :next_day => {}
-    :new_week(offset) => week.move_to(max(today, week.start + offset), today)
+    :new_week(offset) => week.move_to(max(today, week.span.start + offset), today)
   }
 
   if week.open_id is some(id) { week.close(id) }
@@ -214,24 +233,25 @@ fn expect_alike(week: Week, model: Model) {
   for i, jar in model.jars {
     fill = week.bottles[i].fill
     expect fill.left == jar.holds
-    expect fill.cells.map(cell => Int(cell.dose)) == jar.dues.map(due => due.dose)
-    expect List.filled_by(28, at => fill.status(at)) == jar.deal()
+    compartments = jar.dues.map(due => compartment_for(week, due.slot))
+    expect compartments.map(at => Int(fill.cells[at].dose)) == jar.dues.map(due => due.dose)
+    expect compartments.map(at => fill.status(at)) == jar.deal()
+
+    // Nothing is lit or short on a day that has no box.
+    for status in [Status.lit, Status.short] {
+      expect fill.compartments(status).all(at => compartments.has(at))
+    }
   }
 
-  for at in 0..28 {
-    inside = model.jars.map(jar => jar.dues[at]).filter(due => due.is_in)
-    expect contents.pieces(week.bottles, at).total() == inside.sum(due => due.dose.ceil_div(2))
+  for i, first in model.jars[0].dues {
+    inside = model.jars.map(jar => jar.dues[i]).filter(due => due.is_in)
+    pieces = contents.pieces(week.bottles, compartment_for(week, first.slot))
+    expect pieces.total() == inside.sum(due => due.dose.ceil_div(2))
   }
 
-  needs = refills.needs(week.bottles, week.start)
-  expect needs.map(it => (slot_of(it.day, it.time_of_day), it.this_week, it.through_next_week))
+  needs = refills.needs(week.bottles, week.span)
+  expect needs.map(it => (slot_of(it.day, it.time_of_day), it.for_boxes, it.through_next_week))
     == model.jars.filter_map(jar => jar.need(model.start)).sorted_by(need => need.0)
-
-  // A gap from this week on is filled with its own week, and not listed a second time.
-  elsewhere = model.gaps.filter(gap => gap.0 / 4 < model.start)
-  gaps = week.gaps_to_list(sunday + model.today)
-  expect gaps.map(gap => (slot_of(gap.day, gap.time_of_day), Int(gap.dose)))
-    == elsewhere.filter(gap => gap.0 / 4 >= model.today).sorted_by(gap => gap.0)
 }
 
 test "the week agrees with a plain model after every move" (
@@ -247,7 +267,7 @@ test "the week agrees with a plain model after every move" (
 
   for move in moves {
     model.make(move)
-    make(edit week, move, sunday + model.today)
+    make(edit week, move, model)
     expect_alike(week, model)
   }
 

@@ -27,6 +27,24 @@ pub Span is Json
 
 pub fn Span.new(start: Day) -> Span { Span { origin: start, start, kept: Map() } }
 
+// The span for a week that was saved with the `days` of earlier boxes, but not where those began.
+// They're taken to lie whole weeks from `start`, and to run from their first such day to their
+// last.
+pub fn Span.around(start: Day, days: [Day]) -> Span {
+  claim result.start == start
+  claim every day in days { result.kept.has(day) }
+
+  var kept = Map<Int, KeptBox>(), origin = start
+  for last in days {
+    box = KeptBox { start: max(0, last - (last - start).floor_mod(days_in_week)), use: :touched }
+    first = days.filter(day => box.start <= day <= last).min() else last
+    for day in first..last + 1 { kept[day] = box }
+    origin = min(origin, first)
+  }
+
+  Span { origin, start, kept }
+}
+
 // How many compartments there are, counting those of any days that were skipped.
 pub fn Span.size(self) -> Size { (@start - @origin + days_in_week) * times_in_day }
 
@@ -38,6 +56,10 @@ pub fn Span.boundary_before(self, day: Day) -> Boundary {
 
 // Counts the times of day since 1970, so it means the same whichever week is chosen.
 pub fn Span.time_at(self, at: Boundary) -> Int { @origin * times_in_day + at }
+
+pub fn Span.boundary_at(self, time: Int) -> Boundary {
+  time.clamp(@time_at(0), @time_at(@size())) - @time_at(0)
+}
 
 pub fn Span.has_box(self, day: Int) -> Bool { day >= @start or @kept.has(day) }
 
@@ -102,6 +124,11 @@ pub fn DatedBox.has(self, at: Compartment) -> Bool { @has_day(calendar.day_of(@o
 
 pub fn DatedBox.compartment(self, day: Int, time_of_day: TimeOfDay) -> Compartment {
   calendar.compartment_at(day - @origin, time_of_day)
+}
+
+pub fn DatedBox.compartments(self) -> List<Compartment> {
+  first = @compartment(@first_day, :morning)
+  List.filled_by((@last_day - @first_day + 1) * times_in_day, i => Compartment(first + i))
 }
 
 pub fn Span.chosen_box(self) -> DatedBox {

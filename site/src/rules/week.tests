@@ -1,9 +1,10 @@
 import ./fixtures { demoxin, example_week, fictatin, filled_week, samplamine, sunday }
 import ./refills
+import ./directions
 
 test "the example week uses what its labels add up to" {
   week = filled_week()
-  expect week.is_filled()
+  expect week.is_filled(week.span.chosen_box())
   expect week.bottles.map(bottle => bottle.fill.placed()) == [28, 11, 30, 8]
   expect week.bottles.map(bottle => bottle.fill.left) == [52, 5, 10, 0]
 }
@@ -69,18 +70,27 @@ test "a dose that's passed over leaves its tablets for the next one" {
   expect week.bottles[3].fill.compartments(:lit) == [7, 11, 15, 19]
 }
 
-// Gives "6 bedtime: 2 of Fictatin 20 mg", in days after the example's Sunday and in halves.
-fn described(gaps: [EarlierGap]) -> List<Text> {
-  gaps.map(gap => "{gap.day - sunday} {gap.time_of_day.name}: {gap.dose} of {gap.title}")
+// The coming doses that the kept boxes lack. Gives "6 bedtime: 2 of Fictatin 20 mg", in days after
+// the example's Sunday and in halves.
+fn lacking(week: Week) -> List<Text> {
+  var found = List<Text>()
+  for at in 0..week.span.size() - 28 {
+    for bottle in week.bottles.filter(it => it.fill.status(at) is :lit | :short) {
+      when = "{week.span.day_of(at) - sunday} {calendar.time_of(at).name}"
+      found.push("{when}: {bottle.fill.cells[at].dose} of {bottle.medicine.title()}")
+    }
+  }
+
+  found
 }
 
-test "a dose that was lit but never placed is a gap once the next week is started" {
+test "a dose that was lit but never placed is still wanted once the next week is started" {
   var week = filled_week()
   week.open(demoxin)
   week.take_back(demoxin, 22)
   week.refill(fictatin, 2)
   week.move_to(sunday + 7, sunday)
-  expect described(week.earlier_gaps) == [
+  expect lacking(week) == [
     "4 bedtime: 2 of Fictatin 20 mg",
     "5 evening: 1 of Demoxin 5 mg",
     "5 bedtime: 2 of Fictatin 20 mg",
@@ -93,8 +103,7 @@ test "today's gap is kept when the next week is started, and yesterday's isn't" 
   week.catch_up(sunday + 5)
   for start in [sunday + 7, sunday + 8] {
     week.move_to(start, sunday + 5)
-    expect described(week.earlier_gaps)
-      == ["5 bedtime: 2 of Fictatin 20 mg", "6 bedtime: 2 of Fictatin 20 mg"]
+    expect lacking(week) == ["5 bedtime: 2 of Fictatin 20 mg", "6 bedtime: 2 of Fictatin 20 mg"]
   }
 }
 
@@ -102,17 +111,17 @@ test "the old box's gaps outlast a week that's chosen and never filled" {
   var week = filled_week()
   today = sunday - 6
   week.move_to(sunday + 7, today)
-  gaps = week.gaps_to_list(today)
+  gaps = lacking(week)
   expect gaps.size == 3
 
   // Each of these weeks lists just the gaps that come before it.
   (start, listed, called_back) =
     each((-6, 0, 32), (-3, 0, 32), (-2, 0, 32), (0, 0, 32), (4, 0, 12), (5, 1, 8))
   week.move_to(sunday + start, today)
-  expect week.gaps_to_list(today).size == listed
+  expect lacking(week).size == listed
   week.move_to(sunday + 7, today)
-  expect week.gaps_to_list(today).filter(gap => gaps.has(gap)) == gaps
-  expect week.gaps_to_list(today).size == 3 + called_back
+  expect lacking(week).filter(gap => gaps.has(gap)) == gaps
+  expect lacking(week).size == 3 + called_back
 }
 
 test "a day that's filled afresh has only its new box's gaps" {
@@ -121,14 +130,13 @@ test "a day that's filled afresh has only its new box's gaps" {
   week.refill(fictatin, 2)
   for id in samplamine..=fictatin { fixtures.fill_from(edit week, id) }
   week.move_to(sunday + 7, sunday)
-  expect described(week.gaps_to_list(sunday))
-    == ["4 bedtime: 2 of Fictatin 20 mg", "6 bedtime: 2 of Fictatin 20 mg"]
+  expect lacking(week) == ["5 bedtime: 2 of Fictatin 20 mg", "6 bedtime: 2 of Fictatin 20 mg"]
 }
 
 test "a week that was never begun leaves no gaps behind" {
   var week = example_week()
   week.move_to(sunday + 7, sunday)
-  expect week.earlier_gaps.is_empty()
+  expect lacking(week).is_empty()
 }
 
 test "a box that was counted empty keeps its gaps, though their refill has come" {
@@ -137,7 +145,7 @@ test "a box that was counted empty keeps its gaps, though their refill has come"
   week.mark_counted(3)
   week.refill(1, 2)
   week.move_to(sunday + 7, sunday)
-  expect week.gaps_to_list(sunday).size == 7
+  expect lacking(week).size == 7
 }
 
 test "a saved week reads back, unless its counts or its doses have been tampered with" {
@@ -191,7 +199,7 @@ test "after any moves, the week reads back as saved and every short bottle is li
   for move in moves { make_move(edit week, edit today, move) }
   expect json.try_decode<Week>(json.encode(week)) == week
 
-  listed = refills.needs(week.bottles, week.start).filter(need => need.this_week > 0)
+  listed = refills.needs(week.bottles, week.span).filter(need => need.for_boxes > 0)
   short = week.bottles.filter(bottle => not bottle.fill.compartments(:short).is_empty())
   expect listed.map(need => need.bottle.id).sorted() == short.map(bottle => bottle.id)
 }

@@ -4,13 +4,11 @@ import ../dialogs/editor { Editor }
 import ../dialogs/new_week
 import ../dialogs/question
 import ../dialogs/stock { StockButton }
-import ../dialogs/take_out
 import ../navigation
 import ../parts/box { PlannedBox }
 import ../parts/box_shape { BoxShape }
 import ../parts/label { Label, Shortage }
 import ../parts/pills { Vial }
-import ../rules/directions { Directions }
 import ../rules/tablets
 import ../rules/week { Bottle }
 import ../state
@@ -30,7 +28,7 @@ pub view Bottles(on.add) {
     </section>
     <section class="bench">
       <header class="row">
-        <h2>"{words.date(state.week.start)} to {words.date(state.week.start + 6)}"</h2>
+        <h2>"{words.date(state.week.span.start)} to {words.date(state.week.span.start + 6)}"</h2>
         <button class="small" on.click={new_week.choose()}>
           <Icon name={icons.calendar}/>"Change week"
         </button>
@@ -38,7 +36,11 @@ pub view Bottles(on.add) {
           "Fill the box"<Icon name={icons.arrow_right}/>
         </button>
       </header>
-      <PlannedBox label="The plan for the week" bottles={state.week.bottles}/>
+      <PlannedBox
+        label="The plan for the week"
+        box={state.week.span.chosen_box()}
+        bottles={state.week.bottles}
+      />
       <BoxShape/>
     </section>
   </div>
@@ -48,7 +50,9 @@ view BottleCard(bottle: Bottle) {
   var is_editing = false
 
   title = bottle.medicine.title()
-  weekly = bottle.fill.cells.sum(cell => Int(cell.dose))
+  placed = bottle.placed_in_all(state.boxes)
+  wanted =
+    state.boxes.flat_map(box => box.compartments()).sum(at => Int(bottle.fill.cells[at].dose))
 
   <li class="card stack">
     <header class="bottle-heading">
@@ -57,10 +61,10 @@ view BottleCard(bottle: Bottle) {
         <h3>{title}</h3>
         <p class="muted stock">
           "Holds {tablets.phrase(bottle.fill.left)}. "
-          if bottle.fill.placed() > 0 {
-            "Placed {tablets.number(bottle.fill.placed())} of {tablets.number(weekly)}."
+          if placed > 0 {
+            "Placed {tablets.number(placed)} of {tablets.number(wanted)}."
           } else {
-            "The whole week takes {tablets.number(weekly)}."
+            "The whole week takes {tablets.number(wanted)}."
           }
         </p>
       </div>
@@ -86,14 +90,10 @@ view BottleCard(bottle: Bottle) {
 action remove(bottle: Bottle) {
   skip if running
 
-  var detail: Text = if bottle.fill.placed() > 0 {
+  detail = if bottle.fill.placed() > 0 {
     "Take its tablets out of the box too, since the counts will no longer include them."
   } else {
     "Its directions and its count will be forgotten."
-  }
-
-  if take_out.first_outdated_day(bottle, Directions { steps: [] }) is some(day) {
-    detail += " If it has been stopped, take it out of the previous box from {day} on."
   }
 
   title = "Remove {bottle.medicine.title()}?"

@@ -2,44 +2,57 @@
 import icons { Icon }
 import ../dialogs/new_week
 import ../navigation
-import ../parts/box { PillBox, Tablets, WaitingMark }
+import ../parts/box { PillBox, Tablets, WaitingMark, describe }
 import ../parts/box_shape
 import ../parts/ledger { Ledger }
 import ../parts/pills { Pills }
 import ../parts/step_button { StepButton }
 import ../rules/calendar { Compartment }
 import ../rules/contents
+import ../rules/span { DatedBox }
 import ../rules/tablets
 import ../state
 import ../words
 
-fn compartments_of(day_index: Int) -> List<Compartment> {
-  box_shape.rows.map(row => calendar.compartment_at(day_index, row))
+fn compartments_of(box: DatedBox, day: Int) -> List<Compartment> {
+  box_shape.rows.map(row => box.compartment(day, row))
 }
 
-fn uncounted_in(day_index: Int) -> List<Compartment> {
-  compartments_of(day_index).filter(at => state.week.needs_count(at))
+fn uncounted_in(box: DatedBox, day: Int) -> List<Compartment> {
+  compartments_of(box, day).filter(at => state.week.needs_count(at))
 }
 
-fn first_uncounted_day() -> Int? {
-  for day_index in 0..calendar.days_in_week {
-    if not uncounted_in(day_index).is_empty() { return day_index }
+// A box can be counted as soon as it's filled, even if another isn't.
+fn day_to_count(box: DatedBox) -> Int? {
+  if not state.week.is_filled(box) { return none }
+  for day in box.first_day..=box.last_day {
+    if not uncounted_in(box, day).is_empty() { return day }
   }
 
   none
 }
 
+// The first box that can be counted, or else the first that's still to be filled.
+fn unfinished_box() -> DatedBox? {
+  state.boxes.first_where(box => day_to_count(box) is not none)
+    else state.boxes.first_where(box => not state.week.is_filled(box))
+}
+
 pub view Counting() {
   var chosen_day: Int? = none
 
-  live day_index = @chosen_day
-    else if state.week.is_filled() { first_uncounted_day() } else { none }
+  live shown = unfinished_box() else state.week.span.chosen_box()
+  live day = if @chosen_day is some(chosen) and @shown.has_day(chosen) {
+    @chosen_day
+  } else {
+    day_to_count(@shown)
+  }
 
   <div class="screen">
     <section class="card stack guide">
-      if @day_index is some(index) {
-        <DayCount day_index={index} on.done={@chosen_day = none}/>
-      } else if not state.week.is_filled() {
+      if @day is some(day) {
+        <DayCount box={@shown} day={day} on.done={@chosen_day = none}/>
+      } else if not state.week.is_filled(@shown) {
         <h2>"The count comes last"</h2>
         <p>"There's still a bottle to finish. These numbers are what has gone in so far."</p>
         <StepButton on.press={navigation.show(:fill)}>"Go on filling"</StepButton>
@@ -47,14 +60,19 @@ pub view Counting() {
         <h2>"Nothing left to count"</h2>
         <p>"These numbers are what went in."</p>
       } else {
-        <Finished/>
+        <Finished box={@shown}/>
       }
     </section>
     <section class="bench">
-      <PillBox label="Pieces in each compartment" rows={box_shape.rows}>
+      <PillBox label="Pieces in each compartment" box={@shown} rows={box_shape.rows}>
         view compartment(at) {
-          index = at / calendar.times_in_day
-          <CountedWell at={at} is_current={@day_index == index} on.choose={@chosen_day = index}/>
+          its_day = state.week.span.day_of(at)
+          <CountedWell
+            box={@shown}
+            at={at}
+            is_current={@day == its_day}
+            on.choose={@chosen_day = its_day}
+          />
         }
       </PillBox>
       <Ledger/>
@@ -62,27 +80,27 @@ pub view Counting() {
   </div>
 }
 
-view CountedWell(at: Compartment, is_current: Bool, on.choose) {
+view CountedWell(box: DatedBox, at: Compartment, is_current: Bool, on.choose) {
   portions = contents.settled(state.week.bottles, at)
 
   <button
     class="plain well"
     class.gap={portions.any(it => it.is_gap())}
     class.current={is_current}
-    aria-label={box.describe(at, portions)}
+    aria-label={describe(box, at, portions)}
     on.click={on.choose()}
   >
     <b class="figure">"{contents.pieces(state.week.bottles, at).total()}"</b>
     <Tablets portions={portions}/>
-    <WaitingMark bottles={state.week.bottles} at={at}/>
+    <WaitingMark bottles={state.week.bottles} box={box} at={at}/>
     if state.week.is_counted(at) { <Icon class="tick" name={icons.check}/> }
   </button>
 }
 
 // After a top-up, this asks only about the compartments that changed. A day with nothing to count
 // is simply shown.
-view DayCount(day_index: Int, on.done) {
-  live to_count = if state.week.is_filled() { uncounted_in(day_index) } else { [] }
+view DayCount(box: DatedBox, day: Int, on.done) {
+  live to_count = if state.week.is_filled(box) { uncounted_in(box, day) } else { [] }
 
   fn confirm() {
     counted = copy @to_count
@@ -94,15 +112,15 @@ view DayCount(day_index: Int, on.done) {
     <p class="eyebrow">
       if @to_count.is_empty() { "What went in" } else { "Count the pieces" }
     </p>
-    <h2>{words.day_and_date(state.week.start + day_index)}</h2>
+    <h2>{words.day_and_date(day)}</h2>
   </header>
-  if state.week.start + day_index == state.today and not @to_count.is_empty() {
+  if day == state.today and not @to_count.is_empty() {
     <p class="alert warning">
       "This is today. Skip any that have been taken, and don't fill them again."
     </p>
   }
   <ul class="compartments">
-    for at in if @to_count.is_empty() { compartments_of(day_index) } else { @to_count } {
+    for at in if @to_count.is_empty() { compartments_of(box, day) } else { @to_count } {
       <Breakdown at={at}/>
     }
   </ul>
@@ -138,8 +156,8 @@ view Breakdown(at: Compartment) {
   </li>
 }
 
-view Finished() {
-  gap_count = state.week.bottles.sum(bottle => bottle.fill.gaps().size)
+view Finished(box: DatedBox) {
+  gap_count = state.week.bottles.sum(bottle => bottle.gaps_in(box).size)
 
   if gap_count == 0 {
     <Icon class="seal" name={icons.badge_check}/>

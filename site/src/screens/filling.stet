@@ -6,6 +6,7 @@ import ../parts/label { Label, Shortage }
 import ../parts/lit_box { LitBox }
 import ../parts/pills { Vial }
 import ../parts/step_button { StepButton }
+import ../rules/span { DatedBox }
 import ../rules/tablets
 import ../rules/week { Bottle }
 import ../state
@@ -19,6 +20,7 @@ pub view Filling() {
   live next =
     state.week.bottles.first_where(bottle => bottle.id == @chosen_id) else @waiting.first()
   live open = state.week.open_bottle()
+  live shown = box_to_fill(@open else @next)
 
   fn take_cap_off(id: Int) {
     @chosen_id = none
@@ -39,23 +41,32 @@ pub view Filling() {
     </section>
     <section class="bench">
       if @open is some(bottle) {
-        <LitBox bottle={bottle}/>
+        <LitBox bottle={bottle} box={@shown}/>
         <p class="muted hint">
           "You can also tap the lit compartments in any order, or a ticked one to undo it."
         </p>
       } else {
-        <CurrentBox/>
+        <CurrentBox box={@shown}/>
       }
       <Shelf current_id={state.week.open_id else @next?.id} on.choose={@chosen_id = value}/>
     </section>
-    if @open is some(bottle) { <BottleDetails key={bottle.id} bottle={bottle}/> }
+    if @open is some(bottle) {
+      <BottleDetails key={bottle.id} bottle={bottle} box={@shown}/>
+    }
   </div>
+}
+
+// The box for the bottle's next dose, or else the last that it has a dose in.
+fn box_to_fill(in_hand: Bottle?) -> DatedBox {
+  bottle = in_hand else return state.week.span.chosen_box()
+  if bottle.fill.compartments(:lit).first() is some(at) { return state.week.box_for(at) }
+  state.boxes.last_where(box => bottle.placed_in_all([box]) > 0) else state.week.span.chosen_box()
 }
 
 view PickUp(bottle: Bottle, on.open) {
   lit = bottle.fill.compartments(:lit)
   amount = lit.sum(at => Int(bottle.fill.cells[at].dose))
-  is_top_up = bottle.fill.refilled > 0 and bottle.fill.placed() > 0
+  is_top_up = bottle.fill.refilled > 0 and bottle.placed_in_all(state.boxes) > 0
   halves = lit.count(at => bottle.fill.cells[at].dose % 2 == 1)
 
   <header class="bottle-heading">
@@ -80,23 +91,11 @@ view PickUp(bottle: Bottle, on.open) {
     "."
   </p>
   <Shortage bottle={bottle}/>
-  <EarlierGapsFirst bottle={bottle}/>
   <StepButton on.press={on.open()}>"Open the bottle"</StepButton>
   <div class="row">
     <span class="muted">"Does it hold a different number?"</span>
     <StockButton class="small end" bottle={bottle} entry={:recount}/>
   </div>
-}
-
-// No tablets are held back for the previous box, so the person has to see to it first.
-view EarlierGapsFirst(bottle: Bottle) {
-  gaps = state.week.gaps_to_list(state.today).filter(gap => gap.title == bottle.medicine.title())
-  first = gaps.first() else return
-
-  <p class="alert warning">
-    "The previous box has {gaps.size.with_noun("gap", "gaps")} for this, from {words.dated_time(first.day, first.time_of_day)}. "
-    "Those come first. If you haven't yet, see to them from the refill list, and recount the bottle."
-  </p>
 }
 
 view Shelf(current_id: Int?, on.choose: Int) {
@@ -121,7 +120,7 @@ view Shelf(current_id: Int?, on.choose: Int) {
 
 view Progress(bottle: Bottle) {
   to_fill = bottle.fill.compartments(:lit).size
-  gaps = bottle.fill.gaps().size
+  gaps = state.boxes.sum(box => bottle.gaps_in(box).size)
 
   if bottle.id == state.week.open_id {
     <span class="badge warning">"Open"</span>
@@ -129,7 +128,7 @@ view Progress(bottle: Bottle) {
     <span class="badge">"{to_fill} to fill"</span>
   } else if gaps > 0 {
     <span class="badge danger">{gaps.with_noun("gap", "gaps")}</span>
-  } else if bottle.fill.placed() > 0 {
+  } else if bottle.placed_in_all(state.boxes) > 0 {
     <span class="badge success">"Done"</span>
   } else {
     <span class="badge">"None this week"</span>

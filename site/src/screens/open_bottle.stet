@@ -7,6 +7,7 @@ import ../parts/pills { Pills, Vial }
 import ../parts/step_button { StepButton }
 import ../rules/calendar { Compartment }
 import ../rules/contents
+import ../rules/span { DatedBox }
 import ../rules/tablets
 import ../rules/week { Bottle }
 import ../state
@@ -29,7 +30,7 @@ pub view OpenBottle(bottle: Bottle) {
         "Put "
         <b>{tablets.phrase(dose)}</b>
         " in "
-        <strong>{words.compartment(state.week.start, at)}</strong>
+        <strong>{words.compartment(state.week.span.origin, at)}</strong>
       </p>
       <div class="hand"><Pills look={bottle.medicine.look} dose={dose}/></div>
     } else {
@@ -41,7 +42,7 @@ pub view OpenBottle(bottle: Bottle) {
   </div>
   if lit.first() is some(at) {
     <StepButton on.press={place(bottle.id, [at])}>"It's in"</StepButton>
-    if calendar.day_of(state.week.start, at) == state.today {
+    if state.week.span.day_of(at) == state.today {
       <div class="row">
         <span class="warning">"Today's dose. Already taken?"</span>
         <button class="small end" on.click={await pass_over(bottle.id, at)}>
@@ -58,7 +59,7 @@ pub view OpenBottle(bottle: Bottle) {
 
 fn pass_over(id: Int, at: Compartment) {
   if await question.confirm(
-    "Leave {words.compartment(state.week.start, at)} unfilled?",
+    "Leave {words.compartment(state.week.span.origin, at)} unfilled?",
     "It will stay marked as a gap, and won't light up again.",
     accept: "Leave it unfilled",
   ) {
@@ -66,7 +67,8 @@ fn pass_over(id: Int, at: Compartment) {
   }
 }
 
-pub view BottleDetails(bottle: Bottle) {
+pub view BottleDetails(bottle: Bottle, box: DatedBox) {
+  lit_here = bottle.compartments_in(box, :lit)
   lit = bottle.fill.compartments(:lit)
 
   <section class="card stack">
@@ -79,9 +81,9 @@ pub view BottleDetails(bottle: Bottle) {
     if lit.first() is some(at) { <LostPlace bottle={bottle} at={at}/> }
     <div class="paper"><Label medicine={bottle.medicine}/></div>
     <div class="row">
-      if lit.size > 1 {
-        <button class="small" on.click={place(bottle.id, lit)}>
-          "I've filled all {lit.size} lit ones"
+      if lit_here.size > 1 {
+        <button class="small" on.click={place(bottle.id, lit_here)}>
+          "I've filled all {lit_here.size} lit ones"
         </button>
       }
       <StockButton class="small" bottle={bottle} entry={:recount}/>
@@ -102,7 +104,7 @@ view LostPlace(bottle: Bottle, at: Compartment) {
   <details>
     <summary>"Interrupted? Find your place"</summary>
     <p>
-      "Count the pieces in {words.compartment(state.week.start, at)}. "
+      "Count the pieces in {words.compartment(state.week.span.origin, at)}. "
       "If you find {before}, this dose isn't in yet. If you find {after}, it is, so tick it off."
     </p>
   </details>

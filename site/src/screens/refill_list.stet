@@ -5,52 +5,59 @@ import ../dialogs/stock { StockButton }
 import ../navigation
 import ../parts/box { CurrentBox }
 import ../parts/pills { Vial }
-import ../rules/calendar
+import ../rules/calendar { Compartment }
 import ../rules/fill { Status }
 import ../rules/refills { Need }
 import ../rules/tablets
-import ../rules/week { Bottle, EarlierGap }
+import ../rules/week { Bottle }
 import ../state
 import ../words
 
 live orders = refills.orders(state.week)
 live needs = @orders else []
-live earlier_gaps = state.week.gaps_to_list(state.today)
-live is_empty = @needs.is_empty() and @earlier_gaps.is_empty()
 
 pub view RefillList() {
   <div class="screen">
     <section class="stack">
       <header class="row">
         <h2>"Refill list"</h2>
-        <button class="small end" disabled={@is_empty} on.click={copy_list()}>
+        <button class="small end" disabled={@needs.is_empty()} on.click={copy_list()}>
           <Icon name={icons.copy_icon}/>"Copy"
         </button>
         <button class="small" on.click={Window.print()}><Icon name={icons.printer}/>"Print"</button>
       </header>
       <ul class="cards" tabindex="-1">
-        if not @earlier_gaps.is_empty() { <EarlierGaps/> }
-        for bottle in state.week.bottles if bottle.fill.refilled > 0 and bottle.has_lit() {
+        for bottle in state.week.bottles if needs_top_up(bottle) {
           <TopUp bottle={bottle}/>
         }
         for need in @needs key need.bottle.id { <NeedCard need={need}/> }
         if @orders is none {
           <li class="card stack">"Start a week first, to see what to order."</li>
-        } else if @is_empty {
+        } else if @needs.is_empty() {
           <li class="card stack">
             "Nothing to order. Every bottle covers this week and the next."
           </li>
         }
-        for bottle in state.week.bottles if not bottle.fill.compartments(:missed).is_empty() {
+        for bottle in state.week.bottles if not doses(bottle, :missed).is_empty() {
           <Missed bottle={bottle}/>
         }
       </ul>
     </section>
     <section class="bench">
       <h2>"The box as it stands"</h2>
-      <CurrentBox/>
+      for box in state.boxes { <CurrentBox box={box}/> }
     </section>
   </div>
+}
+
+fn doses(bottle: Bottle, status: Status) -> List<Compartment> {
+  state.boxes.flat_map(box => bottle.compartments_in(box, status))
+}
+
+// A kept box is always a top-up, even from tablets that were already in the bottle.
+fn needs_top_up(bottle: Bottle) -> Bool {
+  first = bottle.fill.compartments(:lit).first() else return false
+  bottle.fill.refilled > 0 or state.week.span.day_of(first) < state.week.span.start
 }
 
 view NeedCard(need: Need) {
@@ -60,7 +67,7 @@ view NeedCard(need: Need) {
     <header class="bottle-heading">
       <Vial look={bottle.medicine.look} holds={bottle.fill.left}/>
       <div>
-        if need.this_week > 0 {
+        if need.for_boxes > 0 {
           <p class="danger">"Short this week"</p>
         } else {
           <p class="warning">"Runs out next week"</p>
@@ -80,7 +87,13 @@ view NeedCard(need: Need) {
 view TopUp(bottle: Bottle) {
   <li class="card stack top-up">
     <header>
-      <p class="eyebrow">"Refilled, but not in the box yet"</p>
+      <p class="eyebrow">
+        if bottle.fill.refilled > 0 {
+          "Refilled, but not in the box yet"
+        } else {
+          "Not in the box yet"
+        }
+      </p>
       <h3>{bottle.medicine.title()}</h3>
     </header>
     <Doses bottle={bottle} status={:lit}/>
@@ -103,27 +116,14 @@ view Missed(bottle: Bottle) {
   </li>
 }
 
-view EarlierGaps() {
-  <li class="card stack earlier">
-    <h3>"Gaps in the previous box"</h3>
-    <ul class="paper dose-list">
-      for index, gap in @earlier_gaps key index { <li>{describe_earlier(gap)}</li> }
-    </ul>
-    <p class="muted">
-      "These are on top of any amounts below. Fill them first, by hand, and enter the rest as the refill. "
-      "If you use tablets that were already in a bottle, recount it."
-    </p>
-  </li>
-}
-
 view Doses(bottle: Bottle, status: Status) {
-  listed = bottle.fill.compartments(status)
+  listed = doses(bottle, status)
 
   if listed.is_empty() { return }
 
   <ul class="paper dose-list">
     for at in listed {
-      when = words.dated_time(calendar.day_of(state.week.start, at), calendar.time_of(at))
+      when = words.dated_time(state.week.span.day_of(at), calendar.time_of(at))
       <li><span>"{when}: "</span><b>{tablets.phrase(bottle.fill.cells[at].dose)}</b></li>
     }
   </ul>
@@ -131,29 +131,19 @@ view Doses(bottle: Bottle, status: Status) {
 
 fn describe(need: Need) -> Text {
   when = words.dated_time(need.day, need.time_of_day)
-  if need.this_week == 0 {
+  if need.for_boxes == 0 {
     return "Get at least {tablets.phrase(need.through_next_week)} before {when}."
   }
 
-  order = "Get at least {tablets.phrase(need.this_week)} before {when}"
-  if need.through_next_week == need.this_week { return "{order}." }
+  order = "Get at least {tablets.phrase(need.for_boxes)} before {when}"
+  if need.through_next_week == need.for_boxes { return "{order}." }
   "{order}, or {tablets.number(need.through_next_week)} to cover next week too."
-}
-
-fn describe_earlier(gap: EarlierGap) -> Text {
-  when = words.dated_time(gap.day, gap.time_of_day)
-  if state.week.still_directs(gap) {
-    "{gap.title}: {tablets.phrase(gap.dose)} for {when}"
-  } else {
-    "{gap.title}: a gap on {when}. That bottle has been edited or removed, so check its label."
-  }
 }
 
 action copy_list() {
   skip if running
 
-  lines = @earlier_gaps.map(describe_earlier)
-    + @needs.map(need => "{need.bottle.medicine.title()}: {describe(need)}")
+  lines = @needs.map(need => "{need.bottle.medicine.title()}: {describe(need)}")
   if await Clipboard.write(lines.join("\n")) {
     toasts.show("The refill list is copied.", kind: :success)
   } else {

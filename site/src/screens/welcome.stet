@@ -16,7 +16,7 @@ fn try_example() {
 }
 
 pub view Welcome(on.add) {
-  live sample = example_week(state.week.start)
+  live sample = example_week(state.week.span.start)
 
   <div class="welcome">
     <div class="stack">
@@ -32,7 +32,11 @@ pub view Welcome(on.add) {
       </div>
     </div>
     <div class="bench">
-      <PlannedBox label="An example week" bottles={@sample.bottles}/>
+      <PlannedBox
+        label="An example week"
+        box={@sample.span.chosen_box()}
+        bottles={@sample.bottles}
+      />
       <p class="muted">"In this example, the blue capsules run out after four nights."</p>
     </div>
   </div>

@@ -1,0 +1,122 @@
+import test_tabs
+import ./fill { Status }
+import ./week { Week }
+
+// Each of these saves has Mar 14, 2027 as its week, and dates are days of that March.
+fn march(date: Int) -> Day { 20_877 + date }
+
+fn evenings(dates: [Int], title: Str = "") -> Text {
+  dates
+    .map(date => "\{{title}\"day\":{march(date)},\"time_of_day\":\"evening\",\"dose\":2}")
+    .join(",")
+}
+
+const template = """
+  \{"start":20891,"passed":0,"bottles":[\{"id":1,"medicine":\{"name":"A","strength":"","note":"",
+  "look":\{"color":"white","shape":"round"},"directions":\{"steps":[\{"first_day":20878,
+  "rhythm":"daily","doses":\{"evening":2}}],"last_day":LAST_DAY}},"fill":\{"cells":[CELLS],
+  "passed":0,"starting":STARTING,"refilled":0,"corrected":0,"left":LEFT},
+  "earlier_doses":[DOSES],"passed_over":PASSED_OVER}],"earlier_gaps":[GAPS],
+  "counted":[[2,[\{"id":1,"amount":2}]]],"has_passed_over":false,"next_id":2}
+  """
+
+// What the last version saved for one bottle, which gives one tablet each evening.
+fn saved(
+  placed: [Int],
+  gaps: [Int],
+  tablets: Int,
+  last_date: Int = 31,
+  passed_over: Int = 0,
+) -> Text {
+  cells = List.filled_by(28, at => {
+    date = 14 + at / 4
+    json.encode(
+      if at % 4 == 2 and date <= last_date {
+        Cell { dose: 2, is_placed: placed.has(date) }
+      } else {
+        Cell { dose: 0 }
+      }
+    )
+  })
+
+  template
+    .replace("LAST_DAY", "{march(last_date)}")
+    .replace("CELLS", cells.join(",").replace(`,"is_out_of_turn":false`, ""))
+    .replace("STARTING", "{2 * (tablets + placed.count(date => date >= 14))}")
+    .replace("LEFT", "{2 * tablets}")
+    .replace("DOSES", evenings(placed.filter(date => date < 14)))
+    .replace("PASSED_OVER", "{passed_over}")
+    .replace("GAPS", evenings(gaps, title: `"title":"A",`))
+}
+
+fn open_on(date: Int, text: Str) -> Week {
+  var week = json.decode<Week>(text)
+  week.catch_up(march(date))
+  expect json.decode<Week>(json.encode(week)) == week
+  week
+}
+
+fn dates(week: Week, status: Status) -> List<Int> {
+  week.bottles[0].fill.compartments(status).map(at => week.span.day_of(at) - march(0))
+}
+
+fn boxes(week: Week) -> List<(Int, Int)> {
+  week.boxes().map(box => (box.first_day - march(0), box.last_day - march(0)))
+}
+
+test "an old week opens with its count, its doses, its gaps and what was counted" {
+  week = open_on(1, saved([14, 15], [], 1))
+  expect boxes(week) == [(14, 20)] and week.bottles[0].fill.left == 2
+  expect dates(week, :placed) == [14, 15] and dates(week, :short) == [17, 18, 19, 20]
+  expect week.is_counted(2) and not week.is_counted(6)
+}
+
+test "an earlier box is kept, and its gaps come first" {
+  week = open_on(1, saved([7, 8, 9, 10], [11, 12, 13], 4))
+  expect boxes(week) == [(7, 13), (14, 20)] and week.bottles[0].fill.left == 2 * 4
+  expect dates(week, :placed) == [7, 8, 9, 10] and dates(week, :lit) == [11, 12, 13, 14]
+}
+
+test "no gap is made up for a day that had been taken, or was skipped" {
+  week = open_on(4, saved([4, 5, 6, 7, 8], [9], 0))
+  expect boxes(week) == [(4, 6), (7, 9), (14, 20)]
+  expect dates(week, :missed) == [] and dates(week, :short)[..2] == [9, 14]
+}
+
+test "doses that were filled out of turn stay in, until a recount asks for them" {
+  var week = open_on(1, saved([7, 8, 9, 10, 14, 15, 16], [11, 12, 13], 0))
+  expect dates(week, :placed) == [7, 8, 9, 10, 14, 15, 16] and week.is_counted(28 + 2)
+  expect dates(week, :short) == [11, 12, 13, 17, 18, 19, 20]
+  week.recount(1, 0)
+  expect dates(week, :placed) == [7, 8, 9, 10] and dates(week, :lit) == [11, 12, 13]
+}
+
+test "doses that were taken out by hand aren't asked for again" {
+  week = open_on(9, saved([7, 8, 9, 10, 11, 12, 13], [], 27, last_date: 9))
+  expect dates(week, :placed) == [7, 8, 9]
+  expect week.moved_to(march(10), march(9)).bottles[0].fill.left == 2 * 27
+}
+
+test "a dose that was passed over in an earlier box stays closed" {
+  week = open_on(12, saved([], [12, 13], 1, passed_over: 4 * march(12) + 3))
+  expect dates(week, :missed) == [12] and dates(week, :lit) == [13]
+}
+
+test "gaps after the old week come back if their days are skipped" {
+  week = open_on(1, saved([14, 15, 16, 17, 18, 19, 20], [21, 22], 2))
+  expect boxes(week) == [(14, 20)]
+  expect dates(week.moved_to(march(28), march(1)), :lit) == [21, 22]
+}
+
+test "an old week is still refused if its counts or its doses have been tampered with" {
+  (sound, tampered) = each((`"left":2`, `"left":3`), (`"evening":2`, `"evening":4`))
+  expect json.try_decode<Week>(saved([14], [], 1).replace(sound, tampered)) is none
+}
+
+test "the page opens an old week, and orders for its earlier box" with test_tabs {
+  tab = test_tabs.open_tab("/")
+  tab.store(:unsent, "week", saved([7, 8, 9, 10], [11, 12, 13], 0))
+  tab.reload()
+  tab.click("Refills")
+  expect tab.has_text(test_tabs.css(".order"), "10 tablets before Thursday evening, Mar 11, or 17")
+}
