@@ -3,7 +3,7 @@
   --pill: clamp(0.55rem, 2.1cqw, 1.1rem);
   display: grid;
   grid-template-columns: auto repeat(7, minmax(0, 1fr));
-  grid-template-rows: 3.2rem repeat(var(--rows), minmax(clamp(3.9rem, 12cqw, 6.2rem), auto));
+  grid-template-rows: var(--name-row,) [lids] 3.2rem repeat(var(--rows), minmax(clamp(3.9rem, 12cqw, 6.2rem), auto));
   gap: 0.8cqw;
   padding: 1.6cqw;
   border: 1px solid var(--border);
@@ -13,11 +13,17 @@
   print-color-adjust: exact;
 }
 
+.box.named { --name-row: auto; }
+.box-name { grid-column: 1 / -1; padding: 0.2rem; border-radius: 1.5cqw; text-align: center; }
+.dimmed .box-name { color: white; }
+.box-tabs { flex-wrap: wrap; height: auto; }
+.box-tabs [role="tab"] { gap: 0.4rem; min-height: 2.75rem; }
+
 .box .day, .box .times {
   display: grid;
   grid-template-columns: minmax(0, 1fr);
   grid-template-rows: subgrid;
-  grid-row: 1 / -1;
+  grid-row: lids / -1;
   padding: 0.6cqw;
 }
 

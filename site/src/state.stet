@@ -11,6 +11,7 @@ live saved = storage.slot("week", Week(calendar.sunday_on_or_after(@today)), are
 
 pub live week = as_of(@saved.value, @today)
 pub live boxes = @week.boxes()
+pub live has_several_boxes = @boxes.size > 1
 pub live is_unreadable = @saved.is_unreadable
 
 task follow_the_date {

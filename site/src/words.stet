@@ -2,6 +2,7 @@
 import locale
 import ./rules/calendar { Compartment, TimeOfDay }
 import ./rules/contents { Pieces }
+import ./rules/span { DatedBox }
 
 pub fn weekday(day: Int) -> Text { locale.date(calendar.date_of(day), :weekday) }
 
@@ -20,6 +21,12 @@ pub fn weekday_name(number: Int) -> Text {
 
 // Gives "Sunday, Mar 7".
 pub fn day_and_date(day: Int) -> Text { "{weekday(day)}, {date(day)}" }
+
+// Gives "Mar 7 to Mar 13".
+pub fn dates(box: DatedBox) -> Text {
+  if box.first_day == box.last_day { return date(box.first_day) }
+  "{date(box.first_day)} to {date(box.last_day)}"
+}
 
 // Gives "Sunday morning".
 pub fn compartment(start: Int, at: Compartment) -> Text {

@@ -2,7 +2,7 @@
 import icons { Icon }
 import router
 import widgets/dialog
-import ../parts/box { PlannedBox }
+import ../parts/box { PlannedBoxes }
 import ../parts/label { Label }
 import ../parts/pills { Pill }
 import ../rules/directions { Directions }
@@ -180,10 +180,6 @@ view Preview(typed: Draft) {
     } else {
       <Label medicine={entered}/>
     }
-    <PlannedBox
-      label="This bottle's week"
-      box={state.week.span.chosen_box()}
-      bottles={[full_bottle]}
-    />
+    <PlannedBoxes id="preview" label="This bottle's week" bottles={[full_bottle]}/>
   </aside>
 }

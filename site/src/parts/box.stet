@@ -8,6 +8,7 @@ import ../rules/week { Bottle }
 import ../state
 import ../words
 import ./box_shape
+import ./box_tabs { BoxTabs }
 import ./pills { Pills }
 
 table icon_for(time_of_day: TimeOfDay) -> icons.Drawing {
@@ -24,13 +25,17 @@ pub view PillBox(
   compartment: view(Compartment),
   is_dimmed: Bool = false,
 ) {
+  is_named = state.has_several_boxes
+
   <div
     class="box"
     style.--rows="{rows.size}"
     class.dimmed={is_dimmed}
     role="group"
-    aria-label={label}
+    class.named={is_named}
+    aria-label={if is_named { "{label}, {words.dates(box)}" } else { "{label}" }}
   >
+    if is_named { <h3 class="box-name">"Box for {words.dates(box)}"</h3> }
     <div class="times" aria-hidden="true">
       <span></span>
       for time_of_day in rows {
@@ -132,4 +137,15 @@ pub view PlannedBox(label: Str, box: DatedBox, bottles: [Bottle]) {
       </Well>
     }
   </PillBox>
+}
+
+// The same for each of the boxes, beginning with the chosen week's.
+pub view PlannedBoxes(id: HtmlName, label: Str, bottles: [Bottle]) {
+  var looked_at: DatedBox? = none
+
+  live shown = box_tabs.still_there(@looked_at) else state.week.span.chosen_box()
+
+  <BoxTabs id={id} shown={@shown} bottles={bottles} on.select={@looked_at = value}>
+    <PlannedBox label={label} box={@shown} bottles={bottles}/>
+  </BoxTabs>
 }

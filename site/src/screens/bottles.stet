@@ -5,7 +5,7 @@ import ../dialogs/new_week
 import ../dialogs/question
 import ../dialogs/stock { StockButton }
 import ../navigation
-import ../parts/box { PlannedBox }
+import ../parts/box { PlannedBoxes }
 import ../parts/box_shape { BoxShape }
 import ../parts/label { Label, Shortage }
 import ../parts/pills { Vial }
@@ -28,19 +28,19 @@ pub view Bottles(on.add) {
     </section>
     <section class="bench">
       <header class="row">
-        <h2>"{words.date(state.week.span.start)} to {words.date(state.week.span.start + 6)}"</h2>
+        <h2>
+          if state.has_several_boxes { "Chosen week: " }
+          {words.dates(state.week.span.chosen_box())}
+        </h2>
         <button class="small" on.click={new_week.choose()}>
           <Icon name={icons.calendar}/>"Change week"
         </button>
         <button class="primary end" on.click={navigation.show(:fill)}>
-          "Fill the box"<Icon name={icons.arrow_right}/>
+          if state.has_several_boxes { "Fill the boxes" } else { "Fill the box" }
+          <Icon name={icons.arrow_right}/>
         </button>
       </header>
-      <PlannedBox
-        label="The plan for the week"
-        box={state.week.span.chosen_box()}
-        bottles={state.week.bottles}
-      />
+      <PlannedBoxes id="boxes" label="The plan for the week" bottles={state.week.bottles}/>
       <BoxShape/>
     </section>
   </div>

@@ -4,6 +4,7 @@ import ../dialogs/new_week
 import ../navigation
 import ../parts/box { PillBox, Tablets, WaitingMark, describe }
 import ../parts/box_shape
+import ../parts/box_tabs { BoxTabs }
 import ../parts/ledger { Ledger }
 import ../parts/pills { Pills }
 import ../parts/step_button { StepButton }
@@ -40,18 +41,31 @@ fn unfinished_box() -> DatedBox? {
 
 pub view Counting() {
   var chosen_day: Int? = none
+  var looked_at: DatedBox? = none
 
-  live shown = unfinished_box() else state.week.span.chosen_box()
+  live shown =
+    box_tabs.still_there(@looked_at) else unfinished_box() else state.week.span.chosen_box()
   live day = if @chosen_day is some(chosen) and @shown.has_day(chosen) {
     @chosen_day
   } else {
     day_to_count(@shown)
   }
 
+  fn look_at(box: DatedBox, chosen: Int? = none) {
+    @looked_at = box
+    @chosen_day = chosen
+  }
+
+  // Once a box has been counted, the routine goes on to the next.
+  fn finish_day(was_counted: Bool) {
+    @chosen_day = none
+    if was_counted and day_to_count(@shown) is none { @looked_at = none }
+  }
+
   <div class="screen">
     <section class="card stack guide">
       if @day is some(day) {
-        <DayCount box={@shown} day={day} on.done={@chosen_day = none}/>
+        <DayCount box={@shown} day={day} on.done={finish_day(value)}/>
       } else if not state.week.is_filled(@shown) {
         <h2>"The count comes last"</h2>
         <p>"There's still a bottle to finish. These numbers are what has gone in so far."</p>
@@ -64,17 +78,19 @@ pub view Counting() {
       }
     </section>
     <section class="bench">
-      <PillBox label="Pieces in each compartment" box={@shown} rows={box_shape.rows}>
-        view compartment(at) {
-          its_day = state.week.span.day_of(at)
-          <CountedWell
-            box={@shown}
-            at={at}
-            is_current={@day == its_day}
-            on.choose={@chosen_day = its_day}
-          />
-        }
-      </PillBox>
+      <BoxTabs id="boxes" shown={@shown} bottles={state.week.bottles} on.select={look_at(value)}>
+        <PillBox label="Pieces in each compartment" box={@shown} rows={box_shape.rows}>
+          view compartment(at) {
+            its_day = state.week.span.day_of(at)
+            <CountedWell
+              box={@shown}
+              at={at}
+              is_current={@day == its_day}
+              on.choose={look_at(@shown, chosen: its_day)}
+            />
+          }
+        </PillBox>
+      </BoxTabs>
       <Ledger/>
     </section>
   </div>
@@ -99,13 +115,13 @@ view CountedWell(box: DatedBox, at: Compartment, is_current: Bool, on.choose) {
 
 // After a top-up, this asks only about the compartments that changed. A day with nothing to count
 // is simply shown.
-view DayCount(box: DatedBox, day: Int, on.done) {
+view DayCount(box: DatedBox, day: Int, on.done: Bool) {
   live to_count = if state.week.is_filled(box) { uncounted_in(box, day) } else { [] }
 
   fn confirm() {
     counted = copy @to_count
     state.change(week => for at in counted { week.mark_counted(at) })
-    on.done()
+    on.done(not counted.is_empty())
   }
 
   <header role="status">

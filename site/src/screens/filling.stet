@@ -2,6 +2,7 @@
 import ../dialogs/stock { StockButton }
 import ../navigation
 import ../parts/box { CurrentBox }
+import ../parts/box_tabs { BoxTabs }
 import ../parts/label { Label, Shortage }
 import ../parts/lit_box { LitBox }
 import ../parts/pills { Vial }
@@ -15,12 +16,22 @@ import ./open_bottle { BottleDetails, OpenBottle }
 
 pub view Filling() {
   var chosen_id: Int? = none
+  var looked_at: DatedBox? = none
 
   live waiting = state.week.bottles.filter(bottle => bottle.has_lit())
   live next =
     state.week.bottles.first_where(bottle => bottle.id == @chosen_id) else @waiting.first()
   live open = state.week.open_bottle()
-  live shown = box_to_fill(@open else @next)
+  live in_hand = @open else @next
+  live shown = box_tabs.still_there(@looked_at) else box_to_fill(@in_hand)
+  live step = (state.week.open_id, @in_hand?.id, @in_hand?.fill.compartments(:lit).first())
+
+  // The picture goes back to the box that's being filled as soon as the routine moves on.
+  task follow_the_routine {
+    restart on @step
+
+    @looked_at = none
+  }
 
   fn take_cap_off(id: Int) {
     @chosen_id = none
@@ -40,13 +51,22 @@ pub view Filling() {
       }
     </section>
     <section class="bench">
-      if @open is some(bottle) {
-        <LitBox bottle={bottle} box={@shown}/>
+      <BoxTabs
+        id="boxes"
+        shown={@shown}
+        bottles={state.week.bottles}
+        on.select={@looked_at = value}
+      >
+        if @open is some(bottle) {
+          <LitBox bottle={bottle} box={@shown}/>
+        } else {
+          <CurrentBox box={@shown}/>
+        }
+      </BoxTabs>
+      if @open is not none {
         <p class="muted hint">
           "You can also tap the lit compartments in any order, or a ticked one to undo it."
         </p>
-      } else {
-        <CurrentBox box={@shown}/>
       }
       <Shelf current_id={state.week.open_id else @next?.id} on.choose={@chosen_id = value}/>
     </section>

@@ -44,7 +44,9 @@ pub view RefillList() {
       </ul>
     </section>
     <section class="bench">
-      <h2>"The box as it stands"</h2>
+      <h2>
+        if state.has_several_boxes { "The boxes as they stand" } else { "The box as it stands" }
+      </h2>
       for box in state.boxes { <CurrentBox box={box}/> }
     </section>
   </div>
