@@ -57,6 +57,13 @@ test "a medicine that's stopped comes out of both boxes, and only once" {
   for target in ["Bottles", "Edit A"] { tab.click(target) }
   tab.type("Last day (if it ends)", "2027-03-09")
   tab.click("Save bottle")
+  for order in [
+    "In the box for Mar 7 to Mar 13, take it out of Wednesday evening (1), Thursday evening (1), Friday evening (1), and Saturday evening (1).",
+    "In the box for Mar 14 to Mar 20, take it out of Sunday evening (1), Monday evening (1), Tuesday evening (1), Wednesday evening (1), Thursday evening (1), Friday evening (1), and Saturday evening (1).",
+  ] {
+    expect tab.has_text(css("dialog.confirm"), order)
+  }
+
   tab.click("It's back in the bottle")
   expect tab.has_text(css(".stock"), "Holds 27 tablets.")
 
@@ -113,11 +120,15 @@ test "a dose in a kept box can be undone, ticked off again or passed over" {
   open_from_shelf(tab, 1)
   look_at(tab, 1)
   for day in ["Saturday", "Friday"] {
-    for target in ["{day} evening: 1 tablet", "Undo it"] { step(tab, target) }
+    step(tab, "{day} evening: 1 tablet")
+    expect tab.is_visible("Undo {day} evening in the box for Mar 7 to Mar 13?")
+    step(tab, "Undo it")
   }
 
   expect tab.texts(css(".sum dd")) == ["12", "18", "30"]
-  for target in ["Its time has passed", "Leave it unfilled"] { step(tab, target) }
+  step(tab, "Its time has passed")
+  expect tab.is_visible("Leave Friday evening in the box for Mar 7 to Mar 13 unfilled?")
+  step(tab, "Leave it unfilled")
   expect drawn(tab, "evening", ".gap-mark") == [0, 0, 0, 0, 0, 1, 0]
   step(tab, "Saturday evening: 1 tablet")
   expect tab.texts(css(".sum dd")) == ["13", "17", "30"]
@@ -160,4 +171,89 @@ test "a late refill fills both boxes at one opening, and only what it changed is
   }
 
   expect tab.is_visible("Sunday, Mar 14") and tab.texts(css(".box-name")) == [second_box]
+  for _ in 0..7 { step(tab, "These match") }
+  expect tab.is_visible("Counted the box for Mar 14 to Mar 20, with 4 gaps")
+  expect tab.is_visible("Don't forget 1 gap in the box for Mar 7 to Mar 13.")
+}
+
+test "a kept box can be counted before the chosen week is filled" {
+  set_time_limit(120s)
+  tab = open_second_week(30)
+  tab.click("Count")
+  expect tab.is_visible("Count the pieces: the box for Mar 7 to Mar 13")
+  for _ in 0..7 { step(tab, "These match") }
+  look_at(tab, 1)
+  expect tab.is_visible("The box for Mar 7 to Mar 13 is filled and counted")
+  step(tab, "Go on to the box for Mar 14 to Mar 20")
+  expect tab.is_visible("The count comes last")
+
+  // That leaves the chosen week a plan.
+  choose_week(tab, "2027-03-21")
+  expect tab.texts(css(".box-name")) == [first_box, "Box for Mar 21 to Mar 27"]
+}
+
+test "days that were emptied and then skipped are filled again in their old box" {
+  set_time_limit(120s)
+  tab = open_two_filled_weeks()
+  choose_week(tab, "2027-03-21")
+  for target in ["Bottles", "Change week"] { tab.click(target) }
+  expect tab.has_text(css(".stock"), "Holds 16 tablets.")
+  tab.type("First day", "2027-03-12")
+  expect tab.has_text(css("dialog .warning"), "back in their bottles: 9 tablets of A.")
+  expect tab.texts(css("dialog li")) == [
+    "From the box for Mar 7 to Mar 13: 2 tablets of A",
+    "From the box for Mar 14 to Mar 20: 7 tablets of A",
+  ]
+  tab.click("Start this week")
+  expect tab.has_text(css(".stock"), "Holds 25 tablets.")
+  look_at(tab, 1)
+  expect tab.texts(css(".day:has(.pill) .lid small")) == march(7, 11)
+
+  tab.click("Change week")
+  tab.type("First day", "2027-03-14")
+  expect tab.texts(css("dialog .alert"))
+    == ["The box for Mar 7 to Mar 13 will be kept, with 2 gaps to fill first."]
+  for target in ["Start this week", "Fill"] { tab.click(target) }
+  expect tab.texts(css(".job")) == [
+    "It should hold 25 tablets. You'll put 9 into 9 compartments in the boxes for Mar 7 to Mar 13 and Mar 14 to Mar 20.",
+  ]
+
+  // One press ticks off no more than the box that's showing.
+  step(tab, "Open the bottle")
+  expect tab.texts(css(".instruction p"))
+    == ["Put 1 tablet in Friday evening in the box for Mar 7 to Mar 13"]
+  step(tab, "I've filled all 2 lit ones for Mar 7 to Mar 13")
+  expect follow_the_light(tab) == march(14, 20)
+}
+
+test "a recount calls back the second box's last dose for the first box" {
+  set_time_limit(120s)
+  tab = open_two_filled_weeks()
+  open_from_shelf(tab, 1)
+  look_at(tab, 1)
+  for target in ["Monday evening: 1 tablet", "Undo it", "Recount A"] { step(tab, target) }
+  tab.type("Tablets in the bottle now", "0")
+  tab.click("Save")
+  expect tab.has_text(
+    css("dialog.confirm"),
+    "In the box for Mar 14 to Mar 20, take it out of Saturday evening (1).",
+  )
+  tab.click("It's back in the bottle")
+  expect tab.texts(css(".shortage"))
+    == ["Runs out before Saturday evening in the box for Mar 14 to Mar 20, 1 tablet short."]
+  expect follow_the_light(tab) == ["Mar 8"]
+}
+
+test "removing a bottle names the boxes that hold it" {
+  set_time_limit(120s)
+  is_in_both = each(false, true)
+  tab = if is_in_both { open_two_filled_weeks() } else { open_second_week(30) }
+  for target in ["Bottles", "Remove A"] { tab.click(target) }
+  boxes = if is_in_both {
+    "boxes for Mar 7 to Mar 13 and Mar 14 to Mar 20"
+  } else {
+    "box for Mar 7 to Mar 13"
+  }
+
+  expect tab.has_text(css("dialog.confirm"), "Take its tablets out of the {boxes} too")
 }

@@ -3,8 +3,11 @@ import locale
 import time
 import widgets/dialog
 import ../navigation
+import ../parts/which_box
 import ../rules/calendar { Day, days_in_week }
+import ../rules/span { DatedBox }
 import ../rules/tablets
+import ../rules/week { Bottle }
 import ../state
 import ../words
 import ./question
@@ -60,21 +63,29 @@ view WeekForm() {
   </dialog.Dialog>
 }
 
-view Consequences(start: Day) {
+fn describe_return(bottle: Bottle, amount: Int) -> Text? {
+  if amount == 0 { return none }
+  "{tablets.phrase(amount)} of {bottle.medicine.title()}"
+}
+
+// Says what comes out of one of several boxes, if anything does.
+view ReturnsFrom(box: DatedBox, start: Day) {
   returns = state.week.bottles.filter_map(bottle => {
-    amount = state.week.returned_by(bottle, start)
-    if amount > 0 {
-      some("{tablets.phrase(amount)} of {bottle.medicine.title()}")
-    } else {
-      none
-    }
+    called_back = bottle.compartments_in(box, :placed)
+      .filter(at => at >= bottle.fill.passed and state.week.span.day_of(at) >= start)
+    describe_return(bottle, called_back.sum(at => bottle.placed_in(at)))
   })
 
+  if not returns.is_empty() {
+    <li>"From {which_box.name([box])}: {locale.list(returns)}"</li>
+  }
+}
+
+view Consequences(start: Day) {
+  returns = state.week.bottles.filter_map(
+    bottle => describe_return(bottle, state.week.returned_by(bottle, start))
+  )
   after = state.week.moved_to(start, state.today)
-  gap_count = after.bottles.sum(bottle => {
-    lacking = bottle.fill.compartments(:lit) + bottle.fill.compartments(:short)
-    lacking.count(at => after.span.day_of(at) < start)
-  })
 
   <p>
     "You'll fill an empty box for {words.day_and_date(start)} to {words.day_and_date(start + days_in_week - 1)}. "
@@ -85,10 +96,20 @@ view Consequences(start: Day) {
       "You've already placed tablets for {words.date(start)} or later. First put those back in their bottles: {locale.list(returns)}. "
       "If you find a different number, as when some were taken today, recount that bottle afterward."
     </p>
+    if state.has_several_boxes {
+      <ul class="paper dose-list">
+        for box in state.boxes { <ReturnsFrom box={box} start={start}/> }
+      </ul>
+    }
   }
-  if gap_count > 0 {
-    <p class="alert danger">
-      "The page will go on showing {gap_count.with_noun("gap", "gaps")} before then, to be filled first."
-    </p>
+  for box in after.span.kept_boxes() {
+    lacking = after.bottles.sum(
+      it => it.compartments_in(box, :lit).size + it.compartments_in(box, :short).size
+    )
+    if lacking > 0 {
+      <p class="alert danger">
+        "The box for {words.dates(box)} will be kept, with {lacking.with_noun("gap", "gaps")} to fill first."
+      </p>
+    }
   }
 }

@@ -52,7 +52,7 @@ test "an overlapping week takes back its days' tablets, and earlier gaps stay li
     css("dialog .warning"),
     ": 4 tablets of Samplamine 500 mg, 1½ tablets of Demoxin 5 mg, and 3 tablets of Examplone 10 mg.",
   )
-  expect tab.has_text(css("dialog .danger"), "showing 1 gap before")
+  expect tab.has_text(css("dialog .danger"), "Mar 7 to Mar 11 will be kept, with 1 gap")
   tab.click("Start this week")
   expect tab.texts(css(".stock"))[0] == "Holds 30 tablets. Placed 10 of 24."
   expect tab.texts(css(".lid small")) == [14, 15, 16, 17, 18, 12, 13].map(day => "Mar {day}")

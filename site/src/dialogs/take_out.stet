@@ -1,6 +1,7 @@
 // Some changes mean that tablets have to come back out of the box. These functions ask for that
 // first, and return whether the change may go ahead.
 import locale
+import ../parts/which_box
 import ../rules/fill { Fill }
 import ../rules/medicine { Medicine }
 import ../rules/tablets { Count }
@@ -36,15 +37,20 @@ fn confirm(bottle: Bottle, after: Fill, reason: Str) -> Bool {
   emptied = bottle.fill.emptied_by(after)
   if emptied.is_empty() { return true }
 
-  places = emptied.map(at => {
-    "{words.compartment(state.week.span.origin, at)} ({tablets.number(bottle.fill.cells[at].dose)})"
+  orders = state.boxes.filter(box => emptied.any(at => box.has(at))).map(box => {
+    places = emptied.filter(at => box.has(at)).map(at => {
+      "{words.compartment(box.origin, at)} ({tablets.number(bottle.fill.cells[at].dose)})"
+    })
+
+    verb: Text = if state.has_several_boxes { "In {which_box.name([box])}, take" } else { "Take" }
+    "{verb} it out of {locale.list(places)}."
   })
 
   is_today = state.week.span.day_of(emptied[0]) == state.today
   caution = if is_today { " If some were taken today, recount the bottle afterward." } else { "" }
   await question.confirm(
     "Put some {bottle.medicine.title()} back in its bottle",
-    "Take it out of {locale.list(places)}. {reason}{caution}",
+    "{orders.join(" ")} {reason}{caution}",
     accept: "It's back in the bottle",
     decline: "Go back",
   )

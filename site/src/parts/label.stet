@@ -5,8 +5,8 @@ import ../rules/directions { DayDoses, Directions, Step }
 import ../rules/medicine { Medicine }
 import ../rules/tablets
 import ../rules/week { Bottle }
-import ../state
 import ../words
+import ./which_box
 
 pub view Label(medicine: Medicine) {
   <ul class="label">
@@ -20,7 +20,7 @@ pub view Label(medicine: Medicine) {
 // Says where a short bottle runs out, and draws nothing if it doesn't.
 pub view Shortage(bottle: Bottle) {
   first = bottle.fill.compartments(:short).first() else return
-  when = words.compartment(state.week.span.origin, first)
+  when = which_box.compartment(first)
 
   <p class="shortage">"Runs out before {when}, {tablets.phrase(bottle.fill.shortfall())} short."</p>
 }

@@ -12,6 +12,7 @@ import ./box { GapMark, PillBox, Tablets, Well }
 import ./box_shape
 import ./pills { Pills }
 import ./step_button
+import ./which_box
 
 pub view LitBox(bottle: Bottle, box: DatedBox) {
   live next = bottle.fill.compartments(:lit).first()
@@ -67,7 +68,7 @@ fn toggle(at: Compartment, portion: Portion) {
   if portion.status == :lit { return place(id, [at]) }
 
   if await question.confirm(
-    "Undo {words.compartment(state.week.span.origin, at)}?",
+    "Undo {which_box.compartment(at)}?",
     "If you put {tablets.phrase(portion.dose)} of {portion.title} in, return that to the bottle.",
     accept: "Undo it",
     decline: "Leave it in",

@@ -9,6 +9,7 @@ import ../parts/box { PlannedBoxes }
 import ../parts/box_shape { BoxShape }
 import ../parts/label { Label, Shortage }
 import ../parts/pills { Vial }
+import ../parts/which_box
 import ../rules/tablets
 import ../rules/week { Bottle }
 import ../state
@@ -90,8 +91,9 @@ view BottleCard(bottle: Bottle) {
 action remove(bottle: Bottle) {
   skip if running
 
-  detail = if bottle.fill.placed() > 0 {
-    "Take its tablets out of the box too, since the counts will no longer include them."
+  holding = state.boxes.filter(box => bottle.placed_in_all([box]) > 0)
+  detail = if not holding.is_empty() {
+    "Take its tablets out of {which_box.name(holding)} too, since the counts will no longer include them."
   } else {
     "Its directions and its count will be forgotten."
   }
@@ -105,7 +107,7 @@ action remove(bottle: Bottle) {
 action remove_all() {
   skip if running
 
-  detail = "All their directions and counts will be forgotten, along with what's in the box."
+  detail = "All their directions and counts will be forgotten, along with what's in {which_box.name(state.boxes)}."
   if await question.confirm(
     "Remove every bottle?",
     detail,

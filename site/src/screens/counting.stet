@@ -8,6 +8,7 @@ import ../parts/box_tabs { BoxTabs }
 import ../parts/ledger { Ledger }
 import ../parts/pills { Pills }
 import ../parts/step_button { StepButton }
+import ../parts/which_box
 import ../rules/calendar { Compartment }
 import ../rules/contents
 import ../rules/span { DatedBox }
@@ -68,13 +69,17 @@ pub view Counting() {
         <DayCount box={@shown} day={day} on.done={finish_day(value)}/>
       } else if not state.week.is_filled(@shown) {
         <h2>"The count comes last"</h2>
-        <p>"There's still a bottle to finish. These numbers are what has gone in so far."</p>
+        <p>
+          "There's still a bottle to finish"
+          if state.has_several_boxes { " before you count {which_box.name([@shown])}" }
+          ". These numbers are what has gone in so far."
+        </p>
         <StepButton on.press={navigation.show(:fill)}>"Go on filling"</StepButton>
       } else if state.week.is_over() {
         <h2>"Nothing left to count"</h2>
         <p>"These numbers are what went in."</p>
       } else {
-        <Finished box={@shown}/>
+        <Finished box={@shown} on.next={@looked_at = none}/>
       }
     </section>
     <section class="bench">
@@ -127,6 +132,7 @@ view DayCount(box: DatedBox, day: Int, on.done: Bool) {
   <header role="status">
     <p class="eyebrow">
       if @to_count.is_empty() { "What went in" } else { "Count the pieces" }
+      if state.has_several_boxes { ": {which_box.name([box])}" }
     </p>
     <h2>{words.day_and_date(day)}</h2>
   </header>
@@ -172,18 +178,37 @@ view Breakdown(at: Compartment) {
   </li>
 }
 
-view Finished(box: DatedBox) {
-  gap_count = state.week.bottles.sum(bottle => bottle.gaps_in(box).size)
+fn count_gaps(box: DatedBox) -> Int { state.week.bottles.sum(bottle => bottle.gaps_in(box).size) }
+
+view Finished(box: DatedBox, on.next) {
+  gap_count = count_gaps(box)
 
   if gap_count == 0 {
     <Icon class="seal" name={icons.badge_check}/>
-    <h2>"The box is filled and counted"</h2>
+    <h2>
+      "The box "
+      if state.has_several_boxes { "for {words.dates(box)} " }
+      "is filled and counted"
+    </h2>
     <p>"Close the lids. Every dose for the week is in."</p>
   } else {
     <Icon class="seal incomplete" name={icons.badge_alert}/>
-    <h2>"Counted, with {gap_count.with_noun("gap", "gaps")}"</h2>
+    <h2>
+      "Counted"
+      if state.has_several_boxes { " {which_box.name([box])}" }
+      ", with {gap_count.with_noun("gap", "gaps")}"
+    </h2>
     <p>"Close the lids, and put a bit of tape on each one that's marked as a gap."</p>
   }
-  <StepButton on.press={navigation.show(:refills)}>"See the refill list"</StepButton>
-  <button class="large" on.click={new_week.choose()}>"Fill another week"</button>
+  for other in state.boxes if other != box and count_gaps(other) > 0 {
+    <p class="alert warning">
+      "Don't forget {count_gaps(other).with_noun("gap", "gaps")} in {which_box.name([other])}."
+    </p>
+  }
+  if unfinished_box() is some(next) {
+    <StepButton on.press={on.next()}>"Go on to {which_box.name([next])}"</StepButton>
+  } else {
+    <StepButton on.press={navigation.show(:refills)}>"See the refill list"</StepButton>
+    <button class="large" on.click={new_week.choose()}>"Fill another week"</button>
+  }
 }

@@ -7,6 +7,7 @@ import ../parts/label { Label, Shortage }
 import ../parts/lit_box { LitBox }
 import ../parts/pills { Vial }
 import ../parts/step_button { StepButton }
+import ../parts/which_box
 import ../rules/span { DatedBox }
 import ../rules/tablets
 import ../rules/week { Bottle }
@@ -46,7 +47,9 @@ pub view Filling() {
         <PickUp key={bottle.id} bottle={bottle} on.open={take_cap_off(bottle.id)}/>
       } else {
         <h2>"Every bottle is closed"</h2>
-        <p>"All that could go in the box is in. Now check it, a day at a time."</p>
+        <p>
+          "All that could go in {which_box.name(state.boxes)} is in. Now check it, a day at a time."
+        </p>
         <StepButton on.press={navigation.show(:count)}>"Count the compartments"</StepButton>
       }
     </section>
@@ -86,6 +89,7 @@ fn box_to_fill(in_hand: Bottle?) -> DatedBox {
 view PickUp(bottle: Bottle, on.open) {
   lit = bottle.fill.compartments(:lit)
   amount = lit.sum(at => Int(bottle.fill.cells[at].dose))
+  boxes = state.boxes.filter(box => lit.any(at => box.has(at)))
   is_top_up = bottle.fill.refilled > 0 and bottle.placed_in_all(state.boxes) > 0
   halves = lit.count(at => bottle.fill.cells[at].dose % 2 == 1)
 
@@ -106,6 +110,7 @@ view PickUp(bottle: Bottle, on.open) {
       "There's nothing to fill from it, so only open it to undo a mistake"
     } else {
       "You'll put {tablets.number(amount)} into {lit.size.with_noun("compartment", "compartments")}"
+      if state.has_several_boxes { " in {which_box.name(boxes)}" }
     }
     if halves > 0 { ", using {halves.with_noun("half", "halves")}" }
     "."

@@ -5,6 +5,7 @@ import ../parts/label { Label, Shortage }
 import ../parts/lit_box { place }
 import ../parts/pills { Pills, Vial }
 import ../parts/step_button { StepButton }
+import ../parts/which_box
 import ../rules/calendar { Compartment }
 import ../rules/contents
 import ../rules/span { DatedBox }
@@ -31,6 +32,7 @@ pub view OpenBottle(bottle: Bottle) {
         <b>{tablets.phrase(dose)}</b>
         " in "
         <strong>{words.compartment(state.week.span.origin, at)}</strong>
+        if state.has_several_boxes { " in {which_box.name([state.week.box_for(at)])}" }
       </p>
       <div class="hand"><Pills look={bottle.medicine.look} dose={dose}/></div>
     } else {
@@ -59,7 +61,7 @@ pub view OpenBottle(bottle: Bottle) {
 
 fn pass_over(id: Int, at: Compartment) {
   if await question.confirm(
-    "Leave {words.compartment(state.week.span.origin, at)} unfilled?",
+    "Leave {which_box.compartment(at)} unfilled?",
     "It will stay marked as a gap, and won't light up again.",
     accept: "Leave it unfilled",
   ) {
@@ -84,6 +86,7 @@ pub view BottleDetails(bottle: Bottle, box: DatedBox) {
       if lit_here.size > 1 {
         <button class="small" on.click={place(bottle.id, lit_here)}>
           "I've filled all {lit_here.size} lit ones"
+          if state.has_several_boxes { " for {words.dates(box)}" }
         </button>
       }
       <StockButton class="small" bottle={bottle} entry={:recount}/>
@@ -104,7 +107,7 @@ view LostPlace(bottle: Bottle, at: Compartment) {
   <details>
     <summary>"Interrupted? Find your place"</summary>
     <p>
-      "Count the pieces in {words.compartment(state.week.span.origin, at)}. "
+      "Count the pieces in {which_box.compartment(at)}. "
       "If you find {before}, this dose isn't in yet. If you find {after}, it is, so tick it off."
     </p>
   </details>
