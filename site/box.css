@@ -16,6 +16,17 @@
 .box.named { --name-row: auto; }
 .box-name { grid-column: 1 / -1; padding: 0.2rem; border-radius: 1.5cqw; text-align: center; }
 .dimmed .box-name { color: white; }
+
+.box-notice {
+  padding: 0.5rem;
+  border-radius: var(--radius);
+  background: var(--muted);
+  scroll-margin: 1rem;
+  text-align: center;
+}
+
+.box-notice b { display: block; font-size: 1.4rem; line-height: 1.2; }
+.box-notice.moved, .box-name.moved { background: #1d4ed8; color: white; }
 .box-tabs { flex-wrap: wrap; height: auto; }
 .box-tabs [role="tab"] { gap: 0.4rem; min-height: 2.75rem; }
 
@@ -151,7 +162,7 @@
 .dimmed .well:focus-visible { outline: 3px solid white; outline-offset: 3px; }
 
 @media (prefers-reduced-motion: no-preference) {
-  .well.next { animation: beckon 1s ease-in-out 4 alternate; }
+  .well.next, .box-notice.moved { animation: beckon 1s ease-in-out 4 alternate; }
   .well.placed .pill { animation: drop 0.3s ease-in; }
 }
 

@@ -171,6 +171,7 @@ test "a late refill fills both boxes at one opening, and only what it changed is
   }
 
   expect tab.is_visible("Sunday, Mar 14") and tab.texts(css(".box-name")) == [second_box]
+  expect tab.texts(css(".box-notice.moved b")) == ["Mar 14 to Mar 20"]
   for _ in 0..7 { step(tab, "These match") }
   expect tab.is_visible("Counted the box for Mar 14 to Mar 20, with 4 gaps")
   expect tab.is_visible("Don't forget 1 gap in the box for Mar 7 to Mar 13.")
@@ -256,4 +257,45 @@ test "removing a bottle names the boxes that hold it" {
   }
 
   expect tab.has_text(css("dialog.confirm"), "Take its tablets out of the {boxes} too")
+}
+
+test "a move to another box stands out on a phone, until a dose has gone into it" {
+  set_time_limit(120s)
+  tab = open_second_week(4)
+  tab.resize(360, 640)
+  add_refill(tab, "A", "5")
+  open_from_shelf(tab, 1)
+  var notices = List<Text>()
+  while tab.is_visible("It's in") {
+    notice = tab.texts(css(".box-notice"))[0]
+    expect tab.count(css(".moved")) == if notice.starts_with("Go") { 2 } else { 0 }
+    edges = tab.bounding_box(css(".box-notice"))
+    expect edges.y >= 0 and edges.y + edges.height <= 640
+    notices.push(notice)
+    step(tab, "It's in")
+  }
+
+  expect notices == [
+    "Go to the box for Mar 7 to Mar 13",
+    "Stay with the box for Mar 7 to Mar 13",
+    "Stay with the box for Mar 7 to Mar 13",
+    "Go to the box for Mar 14 to Mar 20",
+    "Stay with the box for Mar 14 to Mar 20",
+  ]
+
+  for screen in ["Bottles", "Fill", "Count", "Refills"] {
+    tab.click(screen)
+    expect not tab.overflows_horizontally(css("html"))
+  }
+}
+
+test "a move is brought into sight from the foot of a phone's page" {
+  set_time_limit(120s)
+  tab = open_second_week(4)
+  tab.resize(360, 640)
+  add_refill(tab, "A", "5")
+  open_from_shelf(tab, 1)
+  step(tab, "I've filled all 3 lit ones for Mar 7 to Mar 13")
+  edges = tab.bounding_box(css(".box-notice.moved"))
+  expect edges.y >= 0 and edges.y + edges.height <= 640
 }

@@ -37,6 +37,7 @@ fn begin(start: Day) {
   if not question.is_current(state.week) { return }
   today = state.today
   state.change(it => it.move_to(start, today))
+  which_box.forget_use()
   navigation.show(:bottles)
   @is_open = false
 }

@@ -24,6 +24,7 @@ pub view PillBox(
   rows: [TimeOfDay],
   compartment: view(Compartment),
   is_dimmed: Bool = false,
+  is_moved_to: Bool = false,
 ) {
   is_named = state.has_several_boxes
 
@@ -35,7 +36,9 @@ pub view PillBox(
     class.named={is_named}
     aria-label={if is_named { "{label}, {words.dates(box)}" } else { "{label}" }}
   >
-    if is_named { <h3 class="box-name">"Box for {words.dates(box)}"</h3> }
+    if is_named {
+      <h3 class="box-name" class.moved={is_moved_to}>"Box for {words.dates(box)}"</h3>
+    }
     <div class="times" aria-hidden="true">
       <span></span>
       for time_of_day in rows {

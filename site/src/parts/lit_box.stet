@@ -22,6 +22,7 @@ pub view LitBox(bottle: Bottle, box: DatedBox) {
     box={box}
     rows={box_shape.rows}
     is_dimmed={true}
+    is_moved_to={which_box.is_a_move_to(box)}
   >
     view compartment(at) {
       portion = contents.portion(bottle, at)
@@ -58,6 +59,7 @@ view Target(at: Compartment, portion: Portion, is_next: Bool) {
 
 pub fn place(id: Int, compartments: [Compartment]) {
   if question.is_current(state.week) {
+    which_box.note_use(state.week.box_for(compartments[0]))
     state.change(week => for at in compartments { week.place(id, at) })
   }
 }

@@ -8,7 +8,7 @@ import ../parts/box_tabs { BoxTabs }
 import ../parts/ledger { Ledger }
 import ../parts/pills { Pills }
 import ../parts/step_button { StepButton }
-import ../parts/which_box
+import ../parts/which_box { BoxNotice }
 import ../rules/calendar { Compartment }
 import ../rules/contents
 import ../rules/span { DatedBox }
@@ -126,9 +126,11 @@ view DayCount(box: DatedBox, day: Int, on.done: Bool) {
   fn confirm() {
     counted = copy @to_count
     state.change(week => for at in counted { week.mark_counted(at) })
+    if not counted.is_empty() { which_box.note_use(box) }
     on.done(not counted.is_empty())
   }
 
+  if not @to_count.is_empty() { <BoxNotice box={box}/> }
   <header role="status">
     <p class="eyebrow">
       if @to_count.is_empty() { "What went in" } else { "Count the pieces" }

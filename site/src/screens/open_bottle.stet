@@ -5,7 +5,7 @@ import ../parts/label { Label, Shortage }
 import ../parts/lit_box { place }
 import ../parts/pills { Pills, Vial }
 import ../parts/step_button { StepButton }
-import ../parts/which_box
+import ../parts/which_box { BoxNotice }
 import ../rules/calendar { Compartment }
 import ../rules/contents
 import ../rules/span { DatedBox }
@@ -24,6 +24,7 @@ pub view OpenBottle(bottle: Bottle) {
       <h2>{bottle.medicine.title()}</h2>
     </div>
   </header>
+  if lit.first() is some(at) { <BoxNotice box={state.week.box_for(at)}/> }
   <div class="instruction" class.finished={lit.is_empty()} role="status">
     if lit.first() is some(at) {
       dose = bottle.fill.cells[at].dose
