@@ -46,9 +46,22 @@ const second_box = "Box for Mar 14 to Mar 20"
 test "a refill goes to the first box's gaps before the second's" {
   set_time_limit(120s)
   tab = open_second_week(4)
+  expect tab.is_visible("Short in the boxes for Mar 7 to Mar 13 and Mar 14 to Mar 20")
+  expect tab.texts(css(".order")) == [
+    "Get at least 10 tablets before Thursday evening, Mar 11, or 17 to cover the week of Mar 21 too.",
+  ]
   add_refill(tab, "A", "3")
+  expect tab.is_visible("Refilled, but not in the box for Mar 7 to Mar 13 yet")
   open_from_shelf(tab, 1)
   expect follow_the_light(tab) == march(11, 13)
+
+  tab.click("Bottles")
+  expect tab.has_text(css(".stock"), "Holds 0 tablets.")
+  expect tab.texts(css(".box-tabs [role=tab]")) == ["Mar 7 to Mar 13", "Mar 14 to Mar 20 7 gaps"]
+  tab.click("Refills")
+  expect tab.texts(css(".order")) == [
+    "Get at least 7 tablets before Sunday evening, Mar 14, or 14 to cover the week of Mar 21 too.",
+  ]
 }
 
 test "a medicine that's stopped comes out of both boxes, and only once" {
@@ -83,6 +96,17 @@ test "a new medicine begins in the box that's in use" {
   tab.click("Save bottle")
   open_from_shelf(tab, 2)
   expect follow_the_light(tab) == march(10, 17)
+  expect drawn(tab, "morning", ".gap-mark") == [0, 0, 0, 0, 1, 1, 1]
+  tab.click("Refills")
+  expect tab.texts(css(".order")) == [
+    "Get at least 3 tablets before Thursday morning, Mar 18, or 10 to cover the week of Mar 21 too.",
+  ]
+  add_refill(tab, "B", "3")
+  expect tab.is_visible("Runs out in the week of Mar 21")
+  add_refill(tab, "B", "7")
+  expect tab.is_visible(
+    "Nothing to order. Every bottle covers the boxes for Mar 7 to Mar 13 and Mar 14 to Mar 20, and the week of Mar 21."
+  )
 }
 
 test "each screen can show each box with its gaps, and looking changes nothing" {

@@ -5,6 +5,7 @@ import ../dialogs/stock { StockButton }
 import ../navigation
 import ../parts/box { CurrentBox }
 import ../parts/pills { Vial }
+import ../parts/which_box
 import ../rules/calendar { Compartment }
 import ../rules/fill { Status }
 import ../rules/refills { Need }
@@ -15,6 +16,7 @@ import ../words
 
 live orders = refills.orders(state.week)
 live needs = @orders else []
+live next_start = words.date(state.week.span.start + calendar.days_in_week)
 
 pub view RefillList() {
   <div class="screen">
@@ -35,7 +37,11 @@ pub view RefillList() {
           <li class="card stack">"Start a week first, to see what to order."</li>
         } else if @needs.is_empty() {
           <li class="card stack">
-            "Nothing to order. Every bottle covers this week and the next."
+            if state.has_several_boxes {
+              "Nothing to order. Every bottle covers {which_box.name(state.boxes)}, and the week of {@next_start}."
+            } else {
+              "Nothing to order. Every bottle covers this week and the next."
+            }
           </li>
         }
         for bottle in state.week.bottles if not doses(bottle, :missed).is_empty() {
@@ -69,11 +75,9 @@ view NeedCard(need: Need) {
     <header class="bottle-heading">
       <Vial look={bottle.medicine.look} holds={bottle.fill.left}/>
       <div>
-        if need.for_boxes > 0 {
-          <p class="danger">"Short this week"</p>
-        } else {
-          <p class="warning">"Runs out next week"</p>
-        }
+        <p class={if need.for_boxes > 0 { "danger" } else { "warning" }}>
+          {urgency(need)}
+        </p>
         <h3>{bottle.medicine.title()}</h3>
       </div>
     </header>
@@ -87,13 +91,16 @@ view NeedCard(need: Need) {
 }
 
 view TopUp(bottle: Bottle) {
+  boxes =
+    which_box.name(state.boxes.filter(box => not bottle.compartments_in(box, :lit).is_empty()))
+
   <li class="card stack top-up">
     <header>
       <p class="eyebrow">
         if bottle.fill.refilled > 0 {
-          "Refilled, but not in the box yet"
+          "Refilled, but not in {boxes} yet"
         } else {
-          "Not in the box yet"
+          "Not in {boxes} yet"
         }
       </p>
       <h3>{bottle.medicine.title()}</h3>
@@ -131,6 +138,16 @@ view Doses(bottle: Bottle, status: Status) {
   </ul>
 }
 
+fn urgency(need: Need) -> Text {
+  short = state.boxes.filter(box => not need.bottle.compartments_in(box, :short).is_empty())
+  match (need.for_boxes > 0, state.has_several_boxes) {
+    (true, false) => "Short this week"
+    (true, true) => "Short in {which_box.name(short)}"
+    (false, false) => "Runs out next week"
+    (false, true) => "Runs out in the week of {@next_start}"
+  }
+}
+
 fn describe(need: Need) -> Text {
   when = words.dated_time(need.day, need.time_of_day)
   if need.for_boxes == 0 {
@@ -139,7 +156,8 @@ fn describe(need: Need) -> Text {
 
   order = "Get at least {tablets.phrase(need.for_boxes)} before {when}"
   if need.through_next_week == need.for_boxes { return "{order}." }
-  "{order}, or {tablets.number(need.through_next_week)} to cover next week too."
+  next: Text = if state.has_several_boxes { "the week of {@next_start}" } else { "next week" }
+  "{order}, or {tablets.number(need.through_next_week)} to cover {next} too."
 }
 
 action copy_list() {
