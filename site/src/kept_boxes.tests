@@ -323,3 +323,15 @@ test "a move is brought into sight from the foot of a phone's page" {
   edges = tab.bounding_box(css(".box-notice.moved"))
   expect edges.y >= 0 and edges.y + edges.height <= 640
 }
+
+test "the table accounts for the tablets in every box, even once the first is over" {
+  set_time_limit(120s)
+  tab = open_two_filled_weeks()
+  tab.click("Count")
+  expect tab.texts(css(".ledger td:not(:first-child)")) == ["30", "14", "16"]
+  sunday = come_back(tab, 13)
+  expect sunday.has_text(css(".ledger"), "In past boxes")
+  expect sunday.texts(css(".ledger td:not(:first-child)")) == ["30", "7", "7", "16"]
+  open_from_shelf(sunday, 1)
+  expect sunday.texts(css(".sum dd")) == ["7", "16", "23"]
+}

@@ -54,7 +54,7 @@ test "an overlapping week takes back its days' tablets, and earlier gaps stay li
   )
   expect tab.has_text(css("dialog .danger"), "Mar 7 to Mar 11 will be kept, with 1 gap")
   tab.click("Start this week")
-  expect tab.texts(css(".stock"))[0] == "Holds 30 tablets. Placed 10 of 24."
+  expect tab.texts(css(".stock"))[0] == "Holds 30 tablets. Placed 10 of 24, across 2 boxes."
   expect tab.texts(css(".lid small")) == [14, 15, 16, 17, 18, 12, 13].map(day => "Mar {day}")
   tab.click("Refills")
   expect earlier(tab, 12) == ["Fictatin 20 mg, Thursday bedtime, Mar 11: 1 tablet"]
@@ -142,7 +142,7 @@ test "stopping a medicine calls it back from the previous box" {
   tab.click("Save bottle")
   expect tab.has_text(css("dialog.confirm"), "it out of Wednesday evening (½), Thursday")
   tab.click("It's back in the bottle")
-  expect tab.texts(css(".stock"))[1] == "Holds 5½ tablets. Placed 2½ of 2½."
+  expect tab.texts(css(".stock"))[1] == "Holds 5½ tablets. Placed 2½ of 2½, across 2 boxes."
 }
 
 test "any change to a bottle names the doses that the previous box is wrong for, if any" {

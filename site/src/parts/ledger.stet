@@ -1,4 +1,5 @@
-// Where each bottle's tablets have gone this week.
+// Where each bottle's tablets have gone. Those in a kept box stay on the books after its last
+// day, until another week is started.
 import fields
 import extra/data_table
 import ../rules/tablets
@@ -11,11 +12,16 @@ pub data Line {
   starting: Text,
   refilled: Text,
   corrected: Text,
+  finished: Text,
   placed: Text,
   left: Text,
 }
 
 pub Line is fields.Fields
+
+fn in_finished_boxes(bottle: Bottle) -> Int {
+  bottle.fill.placed() - bottle.placed_in_all(state.boxes)
+}
 
 fn line_for(bottle: Bottle) -> Line {
   Line {
@@ -24,7 +30,8 @@ fn line_for(bottle: Bottle) -> Line {
     starting: tablets.number(bottle.fill.starting),
     refilled: signed(bottle.fill.refilled),
     corrected: signed(bottle.fill.corrected),
-    placed: tablets.number(bottle.fill.placed()),
+    finished: tablets.number(in_finished_boxes(bottle)),
+    placed: tablets.number(bottle.placed_in_all(state.boxes)),
     left: tablets.number(bottle.fill.left),
   }
 }
@@ -45,6 +52,10 @@ fn columns_for(bottles: [Bottle]) -> List<data_table.Column> {
 
   if bottles.any(bottle => bottle.fill.corrected != 0) {
     columns.push(amounts("corrected", "Recounts"))
+  }
+
+  if bottles.any(bottle => in_finished_boxes(bottle) > 0) {
+    columns.push(amounts("finished", "In past boxes"))
   }
 
   columns + [amounts("placed", "Placed"), amounts("left", "Left")]

@@ -62,7 +62,9 @@ view BottleCard(bottle: Bottle) {
         <h3>{title}</h3>
         <p class="muted stock">
           "Holds {tablets.phrase(bottle.fill.left)}. "
-          if placed > 0 {
+          if state.has_several_boxes {
+            "Placed {tablets.number(placed)} of {tablets.number(wanted)}, across {state.boxes.size} boxes."
+          } else if placed > 0 {
             "Placed {tablets.number(placed)} of {tablets.number(wanted)}."
           } else {
             "The whole week takes {tablets.number(wanted)}."

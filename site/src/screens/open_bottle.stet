@@ -71,14 +71,16 @@ fn pass_over(id: Int, at: Compartment) {
 }
 
 pub view BottleDetails(bottle: Bottle, box: DatedBox) {
+  placed = bottle.placed_in_all(state.boxes)
+  in_boxes = if state.has_several_boxes { "In the boxes" } else { "In the box" }
   lit_here = bottle.compartments_in(box, :lit)
   lit = bottle.fill.compartments(:lit)
 
   <section class="card stack">
     <dl class="sum">
-      <div><dt>"In the box"</dt><dd>{tablets.number(bottle.fill.placed())}</dd></div>
+      <div><dt>{in_boxes}</dt><dd>{tablets.number(placed)}</dd></div>
       <div><dt>"In the bottle"</dt><dd>{tablets.number(bottle.fill.left)}</dd></div>
-      <div><dt>"In all"</dt><dd>{tablets.number(bottle.fill.supply())}</dd></div>
+      <div><dt>"In all"</dt><dd>{tablets.number(placed + bottle.fill.left)}</dd></div>
     </dl>
     <Shortage bottle={bottle}/>
     if lit.first() is some(at) { <LostPlace bottle={bottle} at={at}/> }
