@@ -335,3 +335,14 @@ test "the table accounts for the tablets in every box, even once the first is ov
   open_from_shelf(sunday, 1)
   expect sunday.texts(css(".sum dd")) == ["7", "16", "23"]
 }
+
+test "both boxes' gaps stay marked until they're topped up, which takes more than a double click" {
+  set_time_limit(120s)
+  tab = open_second_week(4)
+  add_refill(tab, "A", "5")
+  expect tab.texts(css(".day:has(.waiting-mark) .lid small")) == march(11, 15)
+  open_from_shelf(tab, 1)
+  tab.click("I've filled all 3 lit ones for Mar 7 to Mar 13")
+  step(tab, "I've filled all 2 lit ones for Mar 14 to Mar 20")
+  expect follow_the_light(tab) == march(14, 15)
+}

@@ -109,10 +109,9 @@ pub view GapMark(count: Int) {
 
 // Once filling has begun, a compartment that still lacks a dose says so. That keeps a gap marked
 // between its refill and its top-up.
-pub view WaitingMark(bottles: [Bottle], box: DatedBox, at: Compartment) {
+pub view WaitingMark(bottles: [Bottle], at: Compartment) {
   is_waiting = bottles.any(bottle => bottle.fill.status(at) == :lit)
-  has_begun =
-    box.last_day < state.week.span.start or bottles.any(bottle => bottle.placed_in_all([box]) > 0)
+  has_begun = state.has_several_boxes or bottles.any(bottle => bottle.fill.placed() > 0)
 
   if has_begun and is_waiting and contents.gaps(bottles, at).is_empty() {
     <span class="waiting-mark">"To fill"</span>
@@ -124,7 +123,7 @@ pub view CurrentBox(box: DatedBox) {
     view compartment(at) {
       portions = contents.settled(state.week.bottles, at)
       <Well box={box} at={at} portions={portions}>
-        <Tablets portions={portions}/><WaitingMark bottles={state.week.bottles} box={box} at={at}/>
+        <Tablets portions={portions}/><WaitingMark bottles={state.week.bottles} at={at}/>
       </Well>
     }
   </PillBox>
@@ -136,7 +135,7 @@ pub view PlannedBox(label: Str, box: DatedBox, bottles: [Bottle]) {
     view compartment(at) {
       portions = contents.portions(bottles, at)
       <Well box={box} at={at} portions={portions}>
-        <Tablets portions={portions}/><WaitingMark bottles={bottles} box={box} at={at}/>
+        <Tablets portions={portions}/><WaitingMark bottles={bottles} at={at}/>
       </Well>
     }
   </PillBox>

@@ -113,7 +113,7 @@ view CountedWell(box: DatedBox, at: Compartment, is_current: Bool, on.choose) {
   >
     <b class="figure">"{contents.pieces(state.week.bottles, at).total()}"</b>
     <Tablets portions={portions}/>
-    <WaitingMark bottles={state.week.bottles} box={box} at={at}/>
+    <WaitingMark bottles={state.week.bottles} at={at}/>
     if state.week.is_counted(at) { <Icon class="tick" name={icons.check}/> }
   </button>
 }

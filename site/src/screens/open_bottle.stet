@@ -70,6 +70,11 @@ fn pass_over(id: Int, at: Compartment) {
   }
 }
 
+// With several boxes, the button comes straight back for the next one.
+fn place_all(id: Int, lit: [Compartment]) {
+  if not state.has_several_boxes or step_button.is_deliberate_press() { place(id, lit) }
+}
+
 pub view BottleDetails(bottle: Bottle, box: DatedBox) {
   placed = bottle.placed_in_all(state.boxes)
   in_boxes = if state.has_several_boxes { "In the boxes" } else { "In the box" }
@@ -87,7 +92,7 @@ pub view BottleDetails(bottle: Bottle, box: DatedBox) {
     <div class="paper"><Label medicine={bottle.medicine}/></div>
     <div class="row">
       if lit_here.size > 1 {
-        <button class="small" on.click={place(bottle.id, lit_here)}>
+        <button class="small" on.click={place_all(bottle.id, lit_here)}>
           "I've filled all {lit_here.size} lit ones"
           if state.has_several_boxes { " for {words.dates(box)}" }
         </button>
