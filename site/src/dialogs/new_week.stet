@@ -86,7 +86,7 @@ view Consequences(start: Day) {
   returns = state.week.bottles.filter_map(
     bottle => describe_return(bottle, state.week.returned_by(bottle, start))
   )
-  after = state.week.moved_to(start, state.today)
+  (next, bottles) = state.week.preview(start, state.today)
 
   <p>
     "You'll fill an empty box for {words.day_and_date(start)} to {words.day_and_date(start + days_in_week - 1)}. "
@@ -103,10 +103,10 @@ view Consequences(start: Day) {
       </ul>
     }
   }
-  for box in after.span.kept_boxes() {
-    lacking = after.bottles.sum(
-      it => it.compartments_in(box, :lit).size + it.compartments_in(box, :short).size
-    )
+  for box in next.kept_boxes() {
+    lacking = bottles
+      .flat_map(it => it.compartments_in(box, :lit) + it.compartments_in(box, :short))
+      .count(at => next.day_of(at) >= state.today)
     if lacking > 0 {
       <p class="alert danger">
         "The box for {words.dates(box)} will be kept, with {lacking.with_noun("gap", "gaps")} to fill first."

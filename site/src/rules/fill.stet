@@ -149,7 +149,8 @@ pub fn Fill.surplus(self) -> Halves { max(0, @left - @cells[@passed..].sum(amoun
 // Once the bottle has run out, it fills nothing later, even a smaller dose that would fit.
 pub proof fn earliest_doses_come_first(fill: Fill, earlier: Compartment, later: Compartment) {
   require earlier < later < fill.cells.size and fill.status(earlier) == :short
-  claim fill.status(later) is :short | :no_dose
+  claim fill.status(later) != :lit
+  claim fill.status(later) is :short | :no_dose or fill.cells[later].is_out_of_turn
 }
 
 // Moves a whole dose from the bottle to the box, if its compartment is lit.
@@ -209,6 +210,7 @@ pub fn Fill.refill(edit self, added: Count) {
 
   @refilled += added
   @left += added
+  prove @shortfall() == max(0, old @shortfall() - added)
 }
 
 // If `left` is too little for a dose that's still waiting, the latest doses come back out of the
@@ -304,18 +306,21 @@ pub fn Fill.carried_over(self, from: Boundary, to: Boundary, doses: [Dose], coun
 // `passed` of those are behind the person.
 pub fn Fill.preceded_by(self, earlier: [Cell], passed: Boundary) -> Fill {
   require passed <= earlier.size
-  spec joined = earlier + @cells
-  claim result.left == @left and result.cells.size == joined.size
+  spec before = earlier + @cells
+  claim result.left == @left and result.cells.size == before.size
   claim result.passed == if @passed > 0 { earlier.size + @passed } else { passed }
   claim every at, cell in result.cells {
-    cell.dose == joined[at].dose and cell.is_placed == joined[at].is_placed
+    cell.dose == before[at].dose and cell.is_placed == before[at].is_placed
   }
 
   first = if @passed > 0 { earlier.size + @passed } else { passed }
-  var cells = earlier + @cells
-  for at in first..cells.size {
-    cells[at].is_out_of_turn = cells[at].is_placed and owed_through(cells, first, at) > @left
-  }
+  joined = earlier + @cells
+  cells = List.filled_by(joined.size, at => Cell {
+    ..joined[at],
+    is_out_of_turn: joined[at].is_placed
+      and at >= first
+      and owed_through(joined, first, at) > @left,
+  })
 
   Fill { ..self, cells, passed: first, starting: @starting + earlier.sum(amount_placed) }
 }

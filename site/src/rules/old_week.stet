@@ -2,10 +2,10 @@
 // that were still to come when the person moved on.
 import json { Json }
 import ./calendar { Boundary, Day, TimeOfDay, compartment_count }
-import ./fill { Cell, Fill }
+import ./fill { Cell, Fill, amount_placed }
 import ./medicine { Medicine }
 import ./span { Span }
-import ./tablets { Dose }
+import ./tablets { Dose, max_dose_tablets }
 import ./week { Bottle, Held }
 
 pub data EarlierDose is Json { day: Int, time_of_day: TimeOfDay, dose: Dose }
@@ -20,27 +20,35 @@ pub data BottleV1 is Json {
   passed_over: Int = 0,
 }
 
-pub type WeekV1 {
-  pub readonly start: Day,
-  pub readonly passed: Boundary = 0,
-  pub readonly bottles: List<BottleV1> = [],
-  pub readonly open_id: Int? = none,
+pub data WeekV1 {
+  start: Day,
+  passed: Boundary = 0,
+  bottles: List<BottleV1> = [],
+  open_id: Int? = none,
   earlier_gaps: List<EarlierGap> = [],
-  pub readonly counted: Map<Int, List<Held>> = Map(),
-  pub readonly has_passed_over: Bool = false,
-  pub readonly next_id: Int = 1,
-} where passed <= compartment_count
-  claim every bottle in @bottles { bottle.fill.cells.size == compartment_count }
-  claim every bottle in @bottles {
-    every at in bottle.fill.passed..compartment_count {
-      bottle.fill.cells[at].dose == bottle.medicine.directions.dose_for(@start, at)
+  counted: Map<Int, List<Held>> = Map(),
+  has_passed_over: Bool = false,
+  next_id: Int = 1,
+}
+  where passed <= compartment_count
+    and (every _, bottle in bottles { bottle.is_sound(start) })
+    and have_ids(bottles, open_id, next_id)
+
+// The limit leaves room to add the earlier doses. No count from the forms could come near it.
+fn BottleV1.is_sound(self, start: Day) -> Bool {
+  @fill.starting <= (1 << 62)
+    and @fill.cells.size == compartment_count
+    and every at in @fill.passed..compartment_count {
+      @fill.cells[at].dose == @medicine.directions.dose_for(start, at)
     }
-  }
-  // allow(slow-guard): one person has a few dozen bottles at most.
-  claim every later, bottle in @bottles {
-    bottle.id < @next_id and every earlier in 0..later { @bottles[earlier].id != bottle.id }
-  }
-  claim @open_id is none or any bottle in @bottles { bottle.id == @open_id }
+}
+
+fn have_ids(bottles: [BottleV1], open_id: Int?, next_id: Int) -> Bool {
+  (open_id is none or bottles.any(bottle => bottle.id == open_id))
+    and every later, bottle in bottles {
+      bottle.id < next_id and every earlier in 0..later { bottles[earlier].id != bottle.id }
+    }
+}
 
 pub WeekV1 is Json
 
@@ -54,9 +62,18 @@ pub fn WeekV1.span(self) -> Span {
 // An earlier dose is taken to be what the directions now give, since the person had to say that
 // they'd changed it by hand before those were saved.
 pub fn BottleV1.upgraded(self, span: Span) -> Bottle {
-  require @fill.cells.size == compartment_count
+  require @is_sound(span.start)
   claim result.id == @id and result.medicine == @medicine and result.fill.left == @fill.left
   claim result.fill.cells.size == span.size()
+  claim every at in result.fill.passed..span.size() {
+    result.fill.cells[at].dose == span.dose_for(@medicine.directions, at)
+  }
+
+  // The chosen week's doses are in or out as they were.
+  claim every at, was in @fill.cells {
+    cell = result.fill.cells[span.size() - compartment_count + at]
+    cell.dose == was.dose and cell.is_placed == was.is_placed
+  }
 
   count = span.size() - compartment_count
   earlier = List.filled_by(count, at => {
@@ -65,6 +82,11 @@ pub fn BottleV1.upgraded(self, span: Span) -> Bottle {
       @earlier_doses.any(it => it.day == span.day_of(at) and it.time_of_day == calendar.time_of(at))
     Cell { dose, is_placed: is_listed and dose > 0 }
   })
+
+  prove earlier.sum(amount_placed) <= 2 * max_dose_tablets * count
+  prove every at in count..span.size() {
+    span.dose_for(@medicine.directions, at) == @medicine.directions.dose_for(span.start, at - count)
+  }
 
   fill = @fill.preceded_by(earlier, min(span.boundary_at(@passed_over), count))
   Bottle { id: @id, medicine: @medicine, fill, passed_over: @passed_over }

@@ -92,9 +92,10 @@ test "doses that were filled out of turn stay in, until a recount asks for them"
 }
 
 test "doses that were taken out by hand aren't asked for again" {
-  week = open_on(9, saved([7, 8, 9, 10, 11, 12, 13], [], 27, last_date: 9))
+  var week = open_on(9, saved([7, 8, 9, 10, 11, 12, 13], [], 27, last_date: 9))
   expect dates(week, :placed) == [7, 8, 9]
-  expect week.moved_to(march(10), march(9)).bottles[0].fill.left == 2 * 27
+  week.move_to(march(10), march(9))
+  expect week.bottles[0].fill.left == 2 * 27
 }
 
 test "a dose that was passed over in an earlier box stays closed" {
@@ -103,9 +104,10 @@ test "a dose that was passed over in an earlier box stays closed" {
 }
 
 test "gaps after the old week come back if their days are skipped" {
-  week = open_on(1, saved([14, 15, 16, 17, 18, 19, 20], [21, 22], 2))
+  var week = open_on(1, saved([14, 15, 16, 17, 18, 19, 20], [21, 22], 2))
   expect boxes(week) == [(14, 20)]
-  expect dates(week.moved_to(march(28), march(1)), :lit) == [21, 22]
+  week.move_to(march(28), march(1))
+  expect dates(week, :lit) == [21, 22]
 }
 
 test "an old week is still refused if its counts or its doses have been tampered with" {

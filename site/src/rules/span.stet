@@ -99,6 +99,16 @@ pub fn Span.moved_to(self, start: Day, today: Day, use: Use) -> Span {
 
   var kept = copy @kept
   for day in @start..@start + days_in_week {
+    invariant every other: Int {
+      kept.has(other) == (@kept.has(other) or (use != :plan and @start <= other < day))
+    }
+
+    invariant every other, box in @kept {
+      use == :touched or box.use != :touched or kept.get(other) == box
+    }
+
+    invariant every other, box in kept { box.start <= other < box.start + 7 }
+
     if use == :touched or (use == :waiting and kept.get(day)?.use != :touched) {
       kept[day] = KeptBox { start: @start, use }
     }
@@ -107,6 +117,8 @@ pub fn Span.moved_to(self, start: Day, today: Day, use: Use) -> Span {
   // The only past days to keep are those of the box that's being taken today.
   var origin = start
   for day, box in kept {
+    invariant every other, _ in kept { _rest.has(other) or other < today or origin <= other }
+
     if day < origin and (day >= today or kept.get(today)?.start == box.start) { origin = day }
   }
 

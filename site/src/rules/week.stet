@@ -470,6 +470,7 @@ fn Week.use(self) -> Use {
   spec own = @span.chosen_box()
   claim if @has_in(own, :placed) { result == :touched }
   claim if @has_in(own, :short) and not @has_in(own, :lit) { result != :plan }
+  claim if result == :waiting { not @has_in(own, :lit) }
 
   box = @span.chosen_box()
   is_counted = @counted.any((time, _) => time >= @span.start * calendar.times_in_day)
@@ -495,6 +496,12 @@ fn Week.carried_over(self, bottle: Bottle, next: Span) -> Bottle {
   Bottle { ..bottle, fill, passed_over }
 }
 
+// The boxes and the bottles that `move_to` leaves, for saying so before it's done.
+pub fn Week.preview(self, start: Day, today: Day) -> (Span, List<Bottle>) {
+  next = @span.moved_to(start, today, @use())
+  (next, @bottles.map(bottle => @carried_over(bottle, next)))
+}
+
 // Begins an empty box on `start`, with the same bottles.
 pub fn Week.move_to(edit self, start: Day, today: Day) {
   claim identical(@span, (old @span).moved_to(start, today, (old self).use()))
@@ -503,7 +510,11 @@ pub fn Week.move_to(edit self, start: Day, today: Day) {
     @bottles[i].id == was.id
       and @bottles[i].medicine == was.medicine
       and @bottles[i].fill.left == was.fill.left + (old self).returned_by(was, start)
+      and @bottles[i].fill.refilled == 0
+      and @bottles[i].fill.corrected == 0
   }
+
+  claim @passed == 0 or 4 * @span.origin + @passed <= 4 * old @span.origin + old @passed
 
   // The new box is empty, open and uncounted.
   claim every at in @span.boundary_before(start)..@span.size() {
@@ -534,23 +545,15 @@ pub fn Week.move_to(edit self, start: Day, today: Day) {
     }
   }
 
-  span = @span.moved_to(start, today, @use())
+  (span, bottles) = @preview(start, today)
   (from, to) = @staying(span)
   var counted = copy @counted
   counted.retain((time, _) => span.time_at(0) <= time < span.time_at(to - from))
   self = Week {
     span,
     passed: (@passed - from).clamp(0, to - from),
-    bottles: @bottles.map(bottle => @carried_over(bottle, span)),
+    bottles,
     counted,
     next_id: @next_id,
   }
-}
-
-// What `move_to` would leave, for saying so before it's done.
-pub fn Week.moved_to(self, start: Day, today: Day) -> Week {
-  var after = copy self
-  after.move_to(start, today)
-  after.catch_up(today)
-  after
 }
