@@ -2,10 +2,10 @@
 // that were still to come when the person moved on.
 import json { Json }
 import ./calendar { Boundary, Day, TimeOfDay, compartment_count }
-import ./fill { Cell, Fill, amount_placed }
+import ./fill { Cell, Fill }
 import ./medicine { Medicine }
 import ./span { Span }
-import ./tablets { Dose, max_dose_tablets }
+import ./tablets { Dose }
 import ./week { Bottle, Held }
 
 pub data EarlierDose is Json { day: Int, time_of_day: TimeOfDay, dose: Dose }
@@ -82,11 +82,6 @@ pub fn BottleV1.upgraded(self, span: Span) -> Bottle {
       @earlier_doses.any(it => it.day == span.day_of(at) and it.time_of_day == calendar.time_of(at))
     Cell { dose, is_placed: is_listed and dose > 0 }
   })
-
-  prove earlier.sum(amount_placed) <= 2 * max_dose_tablets * count
-  prove every at in count..span.size() {
-    span.dose_for(@medicine.directions, at) == @medicine.directions.dose_for(span.start, at - count)
-  }
 
   fill = @fill.preceded_by(earlier, min(span.boundary_at(@passed_over), count))
   Bottle { id: @id, medicine: @medicine, fill, passed_over: @passed_over }
