@@ -17,35 +17,47 @@ in Stet, whose pages are experimental, and it has only been tried in Chromium.
 4. **Refills.** Copy or print what to get, and by when. Enter the refill when it comes. The top-up
    lights just the gaps, and asks you to count just those again.
 
+You can start the next week while a box is still in use. That box is kept until its last day is over,
+and every step covers it too.
+
 ## Questions for the owner
 
-- **Should the previous box get a guided top-up?** Once the next week is started, its gaps and any
-  changed doses are seen to by hand. The page holds no tablets back for them and can't tick them off,
-  so a gap stays listed after it's filled, and the count is wrong until a recount. The alternative is
-  to keep two boxes going.
+- **Should the page ask at once to move doses that the last version filled out of turn?** An old save
+  may have next week filled while the box in use is short. It opens as it was, with those gaps marked
+  and first in line for a refill. The later doses are only called back at a recount or an edit.
+- **Should a week that changed directions have emptied count as a plan?** With nothing left in it,
+  and nothing passed over or counted, it does. So it isn't kept if you move on before you refill it.
 
 ## Choices that the brief left open
 
 - **A short bottle gives whole doses only,** since part of a dose would be a different dose. It stops
   at the first one that it can't give, even if a smaller one later would fit, and keeps the remainder.
-- **A gap whose day has passed is never filled or moved.** It stays marked until you start another
-  week. The page doesn't know which of today's doses are behind you, so it lets you pass over those.
+- **A gap whose day has passed is never filled or moved.** It stays marked for as long as its box is
+  shown. The page doesn't know which of today's doses are behind you, so it lets you pass over those.
   It won't ask for them again, whichever week you choose.
 - **Alternate days count from the step's starting date,** so each week is the opposite of the last.
-- **A recount or changed directions can call tablets back out of the box.** The page names the
+- **A recount or changed directions can call tablets back out of any box.** The page names the
   compartments, and waits for you to confirm. A recount calls back as few as it can. Changed
-  directions call back the doses that differ, and then as few of the latest as a recount would. If
-  they differ for a box that you've moved on from, the page names the day, and you change it by hand.
+  directions call back the doses that differ, and then as few of the latest as a recount would.
 - **A yes only holds for the box that it was asked about.** If midnight or another tab changes the
   week while you're asked to undo, call back, pass over or remove something, that isn't saved, and
   the page says so. The same goes for ticking a dose off or starting a week just after midnight.
 - **Starting a week calls back every tablet that was placed for its first day or later,** even from a
   box that you've already moved on from, so no day is filled twice.
-- **There's one box at a time.** If you start another week early, the old box's coming gaps stay on
-  the refill list until their dates pass, but topping those up isn't guided. If the directions stop
-  giving such a dose, its gap stays listed without an amount. Gaps from the new first day on, and the
-  doses that were called back, are listed only if you then skip those days. A week that could be
-  filled is only a plan, and leaves no gaps, while nothing in it is placed, passed over or counted.
+- **A bottle serves the kept boxes and the chosen week in date order,** at one opening, and has one
+  order on the refill list for them all. "I've filled all the lit ones" covers just the box that's
+  showing. A box can be counted as soon as it's filled, even if another isn't.
+- **A week that's only a plan isn't kept.** It's a plan while nothing in it is placed, passed over or
+  counted, unless it has coming gaps and nothing to fill them with.
+- **Days that a new week emptied go back to their old box if you then skip them,** unless something
+  was done in the new one. Till then, they aren't shown or ordered for as part of the old box.
+- **With several boxes, each is named by the days that it still has,** such as "Mar 7 to Mar 11". A
+  blue notice says to go to a box, until you've filled or counted something in it.
+- **The table of tablets starts afresh with each week,** from what's in the bottle and the kept boxes.
+- **A save from before boxes were kept has no first days for its earlier boxes.** They're taken to lie
+  whole weeks from the chosen one, each from its first saved dose or gap to its last. A dose in one is
+  taken to match the directions, as you were told to make it. Anything else that you put in by hand
+  wasn't saved, and shows as a gap, so look before you fill it. The last version can't read a new save.
 - **Once the chosen week is over, the refill list says to start a week first.** It gives no order and
   no all-clear.
 - **Quarter tablets are refused,** and never rounded. So are a dose of over 99 tablets, a count of over
@@ -63,46 +75,46 @@ drawn, or that a form or a button passes on the right bottle and number. Page te
 
 ### The page follows the directions, and never suggests a different dose
 
-- **Proved:** Every dose that can still be placed is the one that the directions give for that day
-  and time, and it goes in whole or not at all. A day follows the step that's in force, and gets
-  nothing before the course or after it. Daily and weekday doses fall on their days. Alternating doses
-  begin on the starting date, and change every day. Adding or editing a bottle gives the directions to
-  that bottle, and changes no other. The days are put in order from the lid that you chose.
-- **Only tested:** Reading what's typed, refusing a second bottle with the same label, and leaving out
-  the amount of an old box's gap once its directions have changed.
+- **Proved:** In every box, each coming dose is the one that the directions give for that day and
+  time, and it goes in whole or not at all. A day follows the step that's in force, and gets nothing
+  before the course or after it. Daily and weekday doses fall on their days. Alternating doses begin on
+  the starting date, and change every day. Adding or editing a bottle gives the directions to that
+  bottle, and changes no other. The days are put in order from the lid that you chose.
+- **Only tested:** Reading what's typed, and refusing a second bottle with the same label.
 
 ### Tablets placed plus tablets left equal the starting count
 
-- **Proved:** That holds to the half tablet after every change, counting any refills and recounts.
-  Placing, undoing and changed directions never change the total. A first count, a refill or a recount
-  goes in full to the bottle named, and changes no other. A new week's box is empty, and each bottle
-  holds what was left plus what's put back. The box being left gives back what was placed for the new
-  first day or later and hasn't passed. Within a week, nothing changes a past dose, or whether it was
-  placed.
-- **Only tested:** The table of tablets, what earlier boxes give back, and telling you what to put
-  back for a new week.
+- **Proved:** That holds across the boxes, to the half tablet, after every change, counting any refills
+  and recounts. Placing, undoing and changed directions never change the total. A first count, a refill
+  or a recount goes in full to the bottle named, and changes no other. A new week's box is empty. Each
+  bottle gets back exactly what was placed for the new first day or later and hasn't passed, and every
+  other coming dose stays where it is. Until the next week is started, nothing changes a past dose, or
+  whether it was placed. An old save keeps what each bottle holds, and its chosen week's doses.
+- **Only tested:** The table of tablets, telling you what to put back for a new week, and an old save's
+  earlier boxes.
 
 ### A short bottle fills the earliest doses first
 
-- **Proved, within one week:** A dose that's waiting is lit just when the bottle covers it and all
-  that wait before it. After a dose that's short, no later one is lit or in the box, whatever order
-  you filled in. A recount only calls back doses that are then short. Changed directions call back
-  nothing before the first dose that differs. The shortfall is exactly enough to close the gaps that
-  are still ahead. Telling the week the date closes every earlier day, and no other.
-- **Only tested:** Keeping up with the date, which is read each minute and at each change.
-- **Not enforced:** No tablets are held back for the previous box's gaps. The page says to fill those
-  first, on the refill list and before it opens the bottle.
+- **Proved, across the boxes:** A dose that's waiting is lit just when the bottle covers it and all
+  that wait before it. After a dose that's short, no later one is lit or in a box, whatever order you
+  filled in, unless it's marked as out of turn. A recount only calls back doses that are then short.
+  Changed directions call back each dose that differs, and otherwise only those that are then short.
+  The shortfall is exactly enough to close the gaps that are still ahead. Telling the week the date
+  closes every earlier day, and no other.
+- **Only tested:** Keeping up with the date, which is read each minute and at each change, and that
+  only an old save has doses out of turn.
 
 ### Every gap stays marked
 
 - **Proved:** A compartment's gaps include every dose that's neither placed nor ready to be. No choice
-  of rows leaves out one with a dose. A box that's filled and has no gaps lacks no dose. The refill
-  list has just the bottles that won't last through next week, soonest day first, with exactly what
-  they lack, and a date no later than any dose that's short this week. When you leave a box that has a
-  tablet in it, or that nothing could go into, each dose still ahead that it lacks or gives back is
-  carried over, and none is made up. Those are kept until they pass, or a box is begun for their days.
-- **Only tested:** Drawing the marks, the exact date that a refill is needed by, and the gaps that
-  are made by calling doses back from a box before the last.
+  of rows leaves out one with a dose. A box that's filled and has no gaps lacks no dose. When you leave
+  a week that has a tablet in it, or has coming gaps and nothing lit, its coming days are kept. They
+  have a box whichever weeks you choose, and each that's before the chosen week is in a box that you
+  can look at. The refill list has just the bottles that won't last through the week after the chosen
+  one, soonest day first, with exactly what they lack, and a date no later than any dose that's short
+  in a box. There's no list once the chosen week is over.
+- **Only tested:** Drawing the marks, the exact date that a refill is needed by, the other reasons to
+  keep a week or not, putting a box away after its last day, and saying which box is meant.
 
 ### One bottle at a time
 
@@ -122,8 +134,8 @@ drawn, or that a form or a button passes on the right bottle and number. Page te
 - **Proved:** No handler undoes a dose, passes one over or removes bottles without a yes. Every recount
   and edit is first cleared by dialogs/take_out.stet. No dose is ticked off and no week started without
   the check that the box is as it was shown. These proofs rest on Stet's experimental model of a page.
-- **Only tested:** That take_out asks when tablets have to move in this box or the previous one, what
-  each question says, and refusing a yes or a tap that's out of date.
+- **Only tested:** That take_out asks when tablets have to move in any box, what each question says,
+  and refusing a yes or a tap that's out of date.
 
 ### Other checks
 
@@ -131,7 +143,8 @@ drawn, or that a form or a button passes on the right bottle and number. Page te
   dose doesn't match its directions, or two bottles share an id. The page then says so.
 - **Tested against a model:** rules/model.tests makes random moves on the real week and on a plain one,
   and compares their doses, counts, refills and gaps after each. rules/boxes.tests follows real boxes
-  through random weeks, and looks for a doubled dose, a lost tablet or a gap that isn't listed.
+  through random weeks, and looks for a doubled dose, a lost tablet, a dose that's wrong or out of
+  turn, a gap that isn't marked, or an order that's out of date.
 - The claims about totals and dates assume that the sums fit in 64 bits. The forms' limits keep them
   far below that.
 
@@ -142,8 +155,8 @@ drawn, or that a form or a button passes on the right bottle and number. Page te
     stet test --thorough --scripts  # runs the tests, some of them in Chromium
     stet release                    # writes the site to site/dist
 
-In site/src, rules/ has no vars or views, and fill.stet is the place to start reading. state.stet
-saves the week, and screens/, dialogs/ and parts/ draw it.
+In site/src, rules/ has no vars or views, and fill.stet is the place to start reading. span.stet
+says which box each day is in. state.stet saves the week, and screens/, dialogs/ and parts/ draw it.
 
 The page uses Stet's look, icons, dialogs, tabs, toasts and extra/data_table. It leaves these parts:
 
