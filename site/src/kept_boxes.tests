@@ -346,3 +346,25 @@ test "both boxes' gaps stay marked until they're topped up, which takes more tha
   step(tab, "I've filled all 2 lit ones for Mar 14 to Mar 20")
   expect follow_the_light(tab) == march(14, 15)
 }
+
+test "someone who was sent to another box is sent back, though they put nothing in it" {
+  set_time_limit(120s)
+  tab = open_second_week(4)
+  add_refill(tab, "A", "5")
+  open_from_shelf(tab, 1)
+  for target in ["I've filled all 3 lit ones for Mar 7 to Mar 13", "Close it for now", "Count"] {
+    step(tab, target)
+  }
+
+  expect tab.texts(css(".box-notice.moved b")) == ["Mar 7 to Mar 13"]
+}
+
+test "clicking at random with two boxes never breaks the page, or what it saves" {
+  set_time_limit(120s)
+  tab = come_back(open_second_week(4), 10)
+  add_refill(tab, "A", "5")
+  open_from_shelf(tab, 1)
+  tab.run_random_steps(80)
+  tab.reload()
+  expect not tab.has_text(css("main"), "couldn't be read")
+}

@@ -6,8 +6,8 @@ import ../rules/span { DatedBox }
 import ../state
 import ../words
 
-// The box that this tab last saw filled or counted. After a reload or a new week, the person could
-// be holding any of them.
+// The box that this tab last saw filled or counted. After a reload, a new week or being sent to
+// another box, the person could be holding any of them.
 var last_used: DatedBox? = none
 
 pub fn note_use(box: DatedBox) { @last_used = box }
@@ -18,9 +18,10 @@ pub fn is_a_move_to(box: DatedBox) -> Bool { state.has_several_boxes and @last_u
 
 // Stands above an instruction, and stands out until something has been done in that box.
 pub view BoxNotice(box: DatedBox) {
-  task come_into_sight {
+  task announce {
     restart on box
 
+    if @last_used != box { forget_use() }
     Window.scroll_into_view("box-notice")
   }
 
