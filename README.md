@@ -55,9 +55,10 @@ and every step covers it too.
   blue notice says to go to a box, until you've filled or counted something in it.
 - **The table of tablets starts afresh with each week,** from what's in the bottle and the kept boxes.
 - **A save from before boxes were kept has no first days for its earlier boxes.** They're taken to lie
-  whole weeks from the chosen one, each from its first saved dose or gap to its last. A dose in one is
-  taken to match the directions, as you were told to make it. Anything else that you put in by hand
-  wasn't saved, and shows as a gap, so look before you fill it. The last version can't read a new save.
+  whole weeks from the chosen one, each from its first saved dose or gap to its last, even if a day
+  between was skipped. A dose in one is taken to match the directions, as you were told to make it.
+  Anything else that you put in by hand wasn't saved, and shows as a gap, so look before you fill it.
+  The last version can't read a new save.
 - **Once the chosen week is over, the refill list says to start a week first.** It gives no order and
   no all-clear.
 - **Quarter tablets are refused,** and never rounded. So are a dose of over 99 tablets, a count of over
