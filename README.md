@@ -9,24 +9,41 @@ in Stet, whose pages are experimental, and it has only been tried in Chromium.
 
 ## Using it
 
-1. **Bottles.** Copy each label and count its tablets, or choose "Try an example". Pick the week, and
-   match the picture to your own box.
+1. **Bottles.** Copy each label and count its tablets, or choose "Try an example". Pick the week and
+   how many boxes to fill, and match the picture to your own box.
 2. **Fill.** Open a bottle, and its compartments light up. Press "It's in" (or Enter) after each dose,
    or tap them in any order. Close that bottle, and go on to the next.
 3. **Count.** Check the pieces in each compartment, a day at a time.
 4. **Refills.** Copy or print what to get, and by when. Enter the refill when it comes. The top-up
-   lights just the gaps, and asks you to count just those again.
+   lights just the gaps, and asks you to count just those again. You can print a slip for each box here.
 
 You can start the next week while a box is still in use. That box is kept until its last day is over,
 and every step covers it too.
 
+### A sitting
+
+- **You fill 1 to 6 boxes at a sitting.** They run on from the chosen week's first day. The number is 1
+  at first and in older saves, and is remembered for later weeks.
+- **Raising the number adds empty boxes, and lowering it drops the last ones,** whose days become
+  uncovered. One question names their tablets by box, and a yes returns those to their bottles. A box
+  whose first day has come can't be dropped.
+- **Each box but the last is put away once it's over.** When the last is over, the number can't change,
+  and the refill list gives no order and no all-clear, until you start a week.
+- **Once a tablet is in, the form for a new week offers the day after the last box.**
+- **The refill list looks ahead to the next sitting,** which is as many boxes again, straight after
+  these. A bottle with coming gaps is due before the first of them, and has a second amount that covers
+  the next sitting too. One that only lacks tablets for the next sitting is due before its first day.
+- **Orders are rounded up to whole tablets,** and nothing else is. Two amounts that then agree are given
+  as one. A card with over seven doses sums them up by box.
+- **A slip shows what's in one box,** on a sheet of its own, for whoever takes the tablets. It marks
+  every dose that isn't in as missing, even one that's lit.
+
 ## Questions for the owner
 
-- **Should the page ask at once to move doses that the last version filled out of turn?** An old save
-  may have next week filled while the box in use is short. It opens as it was, with those gaps marked
-  and first in line for a refill. The later doses are only called back at a recount or an edit.
-- **Should a week that changed directions have emptied count as a plan?** With nothing left in it,
-  and nothing passed over or counted, it does. So it isn't kept if you move on before you refill it.
+- **Should a dropped box's days go back to an older box that once had them?** Say that you fill four
+  boxes, start a week inside them, which empties them, and then lower the number. The dropped days are
+  uncovered, as the ticket says, so they get no gaps if you go on to skip them. Emptied days that were
+  never dropped still go back to their old box.
 
 ## Choices that the brief left open
 
@@ -44,11 +61,14 @@ and every step covers it too.
   the page says so. The same goes for ticking a dose off or starting a week just after midnight.
 - **Starting a week calls back every tablet that was placed for its first day or later,** even from a
   box that you've already moved on from, so no day is filled twice.
-- **A bottle serves the kept boxes and the chosen week in date order,** at one opening, and has one
+- **A bottle serves the kept boxes and the whole sitting in date order,** at one opening, and has one
   order on the refill list for them all. "I've filled all the lit ones" covers just the box that's
   showing. A box can be counted as soon as it's filled, even if another isn't.
-- **A week that's only a plan isn't kept.** It's a plan while nothing in it is placed, passed over or
-  counted, unless it has coming gaps and nothing to fill them with.
+- **A sitting is kept, or dropped as a plan, as a whole.** It's a plan while nothing in it is placed,
+  passed over or counted, unless it has coming gaps and nothing to fill them with. Once changed
+  directions have called a dose back from it, it's kept, even if that left it empty.
+- **A first filling isn't called a top-up.** It's only a top-up if the bottle's next dose goes into a
+  box that already holds some of its tablets, or into a compartment that has been counted.
 - **Days that a new week emptied go back to their old box if you then skip them,** unless something
   was done in the new one. Till then, they aren't shown or ordered for as part of the old box.
 - **With several boxes, each is named by the days that it still has,** such as "Mar 7 to Mar 11". A
@@ -59,8 +79,8 @@ and every step covers it too.
   between was skipped. A dose in one is taken to match the directions, as you were told to make it.
   Anything else that you put in by hand wasn't saved, and shows as a gap, so look before you fill it.
   The last version can't read a new save.
-- **Once the chosen week is over, the refill list says to start a week first.** It gives no order and
-  no all-clear.
+- **Doses that such a save left out of turn stay in** until a recount or an edit calls them back. The
+  earlier gaps are marked, and are first in line for a refill. The owner has settled this.
 - **Quarter tablets are refused,** and never rounded. So are a dose of over 99 tablets, a count of over
   9,999, and a second bottle with the same name and strength.
 - **Days that no box has covered get no gaps,** and aren't on the refill list. Those are the days
