@@ -24,8 +24,8 @@ pub view NewWeekDialog() {
 }
 
 fn likely_start() -> Int {
-  ahead = if state.week.has_in(state.week.span.chosen_box(), :placed) { days_in_week } else { 0 }
-  max(state.week.span.start + ahead, state.today)
+  span = state.week.span
+  max(if state.week.sitting_has(:placed) { span.end() } else { span.start }, state.today)
 }
 
 fn read_start(date: time.Date?) -> Day? {

@@ -145,7 +145,7 @@ pub view PlannedBox(label: Str, box: DatedBox, bottles: [Bottle]) {
 pub view PlannedBoxes(id: HtmlName, label: Str, bottles: [Bottle]) {
   var looked_at: DatedBox? = none
 
-  live shown = box_tabs.still_there(@looked_at) else state.week.span.chosen_box()
+  live shown = box_tabs.still_there(@looked_at) else state.week.chosen_box()
 
   <BoxTabs id={id} shown={@shown} bottles={bottles} on.select={@looked_at = value}>
     <PlannedBox label={label} box={@shown} bottles={bottles}/>

@@ -4,6 +4,7 @@ import ./calendar { Compartment, Day }
 import ./fill { Status }
 import ./fixtures { example_week, sunday }
 import ./refills
+import ./span { BoxCount }
 import ./week { Week }
 
 type Id = Int where 1 <= it <= 4
@@ -18,20 +19,24 @@ type Move =
   | relabel(Id, Id)
   | add(Id, Few)
   | choose_week(Few)
+  | choose_after(Few)
+  | set_boxes(BoxCount)
   | next_day
 
 // One bottle's dose for one date and time of day.
 data Due { id: Int, day: Int, time: Int, dose: Int }
 
-// `relied_on` has the days of each week that they left with something done about it, or with
+// `relied_on` has the days of each sitting that they left with something done about it, or with
 // nothing to fill it with.
 type Home {
   week: Week,
   today: Day = sunday,
   start: Day = sunday,
+  boxes: Int = 1,
   bought: List<Int>,
   boxed: List<Due> = [],
   relied_on: List<Int> = [],
+  has_begun: Bool = false,
   passed_over: List<Due> = [],
 }
 
@@ -51,11 +56,11 @@ fn Home.shown(self, id: Int, status: Status) -> List<Due> {
   @dues(id, @week.boxes().flat_map(box => bottle.compartments_in(box, status)))
 }
 
+fn Home.end(self) -> Int { @start + 7 * @boxes }
+
 fn Home.week_shows(self, status: Status) -> Bool {
   @week.bottles.any(bottle => @shown(bottle.id, status).any(due => due.day >= @start))
 }
-
-fn Home.rely_on_week(edit self) { @relied_on += List.filled_by(7, i => @start + i) }
 
 // Makes a change, and takes out of their boxes just what the page tells them to.
 fn Home.change(edit self, id: Int, make_change: fn(edit Week)) {
@@ -64,6 +69,17 @@ fn Home.change(edit self, id: Int, make_change: fn(edit Week)) {
   told = @dues(id, @week.bottles[id - 1].fill.emptied_by(after.bottles[id - 1].fill))
   @boxed.retain(due => not told.has(due))
   @week = after
+}
+
+fn Home.choose_week(edit self, start: Day) {
+  has_tablets = @boxed.any(due => due.day >= @start)
+  if @has_begun or has_tablets or (@week_shows(:short) and not @week_shows(:lit)) {
+    @relied_on += List.filled_by(7 * @boxes, i => @start + i)
+  }
+
+  (@start, @has_begun) = (start, false)
+  @boxed = @boxed.filter(due => due.day < start or @is_behind(due))
+  @week.move_to(start, @today)
 }
 
 fn Home.make(edit self, move: Move) {
@@ -77,7 +93,7 @@ fn Home.make(edit self, move: Move) {
       at = @week.bottles[id - 1].fill.compartments(:lit).first() else return
       due = @dues(id, [at])[0]
       if due.day != @today { return }
-      if due.day >= @start { @rely_on_week() }
+      if due.day >= @start { @has_begun = true }
       @passed_over.push(due)
       @week.pass_over(id, at)
     }
@@ -100,11 +116,15 @@ fn Home.make(edit self, move: Move) {
       @bought.push(count)
       @week.add(added, count)
     }
-    :choose_week(ahead) => {
-      if @week_shows(:placed) or (@week_shows(:short) and not @week_shows(:lit)) { @rely_on_week() }
-      @start = @today + ahead
-      @boxed = @boxed.filter(due => due.day < @start or @is_behind(due))
-      @week.move_to(@start, @today)
+    :choose_week(ahead) => @choose_week(@today + ahead)
+    :choose_after(ahead) => @choose_week((@end() + ahead).clamp(@today, @today + 49))
+    :set_boxes(boxes) => {
+      @week.set_box_count(boxes)
+      (was_end, end) = (@end(), @start + 7 * boxes)
+      if @today >= min(was_end, end) { return }
+      @boxes = boxes
+      @boxed.retain(due => due.day < end)
+      @relied_on.retain(day => day < end or day >= was_end)
     }
     :next_day => @today += 1
   }
@@ -122,7 +142,7 @@ fn Home.is_behind(self, due: Due) -> Bool {
 // The coming doses that the label gives for the days that they count on, in order.
 fn Home.wanted(self, id: Int) -> List<Due> {
   var found = List<Due>()
-  for day in @today..@start + 7 {
+  for day in @today..@end() {
     if day < @start and not @relied_on.has(day) { continue }
     doses = @week.bottles[id - 1].medicine.directions.doses_on(day)
     for time, dose in [doses.morning, doses.noon, doses.evening, doses.bedtime] {
@@ -152,10 +172,11 @@ fn Home.expect_no_harm(self, id: Int) {
 fn Home.expect_timely_orders(self) {
   orders = refills.orders(@week) else return
   expect orders.all(need => need.day >= @today)
-  expect not orders.is_empty() or @start + 13 >= @today + 7
+  expect not orders.is_empty() or @end() + 6 >= @today + 7
 }
 
 test "no run of weeks does any harm" (counts: (Stock, Stock, Few, Few), moves: List<Move>) {
+  set_time_limit(480s)
   var home = Home { week: example_week(), bought: [counts.0, counts.1, counts.2, counts.3] }
   for id in 1..=4 { home.week.recount(id, home.bought[id - 1]) }
   for move in moves {

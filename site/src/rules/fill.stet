@@ -302,6 +302,27 @@ pub fn Fill.carried_over(self, from: Boundary, to: Boundary, doses: [Dose], coun
   }
 }
 
+// The same account, with one compartment for each of `doses`. Those that are added are empty, and
+// the tablets in those that are dropped are back in the bottle.
+pub fn Fill.resized(self, doses: [Dose]) -> Fill {
+  require @passed <= doses.size
+  claim result.cells.size == doses.size and result.passed == @passed
+  claim every at, cell in result.cells {
+    cell == if at < @cells.size { @cells[at] } else { Cell { dose: doses[at] } }
+  }
+
+  claim result.placed() + result.left == @placed() + @left
+  claim result.starting == @starting and result.refilled == @refilled
+  claim result.corrected == @corrected
+
+  staying = min(@cells.size, doses.size)
+  Fill {
+    ..self,
+    cells: @cells[..staying] + doses[staying..].map(dose => Cell { dose }),
+    left: @left + @placed_from(staying),
+  }
+}
+
 // Puts the compartments of earlier boxes in front, for a week that was saved without them.
 // `passed` of those are behind the person.
 pub fn Fill.preceded_by(self, earlier: [Cell], passed: Boundary) -> Fill {

@@ -8,6 +8,7 @@ import ./fill { Status }
 import ./fixtures { sunday }
 import ./medicine { Medicine }
 import ./refills
+import ./span { BoxCount }
 import ./week { Week }
 
 type Label = twice_daily | alternating | taper | on_mondays
@@ -49,17 +50,18 @@ fn dose_at(label: Label, slot: Int) -> Int {
 data Due { slot: Int, dose: Int, is_in: Bool = false, is_past: Bool = false }
 data Jar { label: Label, holds: Int, dues: List<Due>, last_passed: Int = -1 }
 
-// `kept` has the days of each week that was left, unless it was only a plan.
+// `kept` has the days of each sitting that was left, unless it was only a plan.
 data Model {
   today: Int = 0,
   start: Int = 0,
+  boxes: Int = 1,
   jars: List<Jar> = [],
   kept: List<Int> = [],
   has_passed_over: Bool = false,
 }
 
-fn Jar.new(label: Label, holds: Int, start: Int) -> Jar {
-  slots = List.filled_by(28, at => 4 * start + at)
+fn Jar.new(label: Label, holds: Int, start: Int, boxes: Int) -> Jar {
+  slots = List.filled_by(28 * boxes, at => 4 * start + at)
   Jar { label, holds, dues: slots.map(slot => Due { slot, dose: dose_at(label, slot) }) }
 }
 
@@ -113,29 +115,49 @@ fn Jar.relabel(edit self, label: Label) {
 }
 
 // The first slot that the jar can't fill, and what it lacks by the end of this week and the next.
-fn Jar.need(self, start: Int) -> (Int, Int, Int)? {
+fn Jar.need(self, end: Int) -> (Int, Int, Int)? {
   var in_hand = @holds, first: Int? = none, this_week = 0
-  for due in @dues + Jar(@label, 0, start + 7).dues {
+  for due in @dues + Jar(@label, 0, end, 1).dues {
     if not due.is_in and not due.is_past { in_hand -= due.dose }
     if in_hand < 0 and first is none { first = due.slot }
-    if in_hand < 0 and due.slot / 4 < start + 7 { this_week = -in_hand }
+    if in_hand < 0 and due.slot / 4 < end { this_week = -in_hand }
   }
 
   (try first, this_week, -in_hand)
 }
 
-// What the jars do for the chosen week, whose dues are the last 28.
-fn Model.week(self) -> List<Status> {
-  @jars.flat_map(jar => jar.deal()[jar.dues.size - 28..].map(it => it))
+fn Model.end(self) -> Int { @start + 7 * @boxes }
+
+// What the jars do for the sitting, whose dues are the last ones.
+fn Model.sitting(self) -> List<Status> {
+  @jars.flat_map(jar => jar.deal()[jar.dues.size - 28 * @boxes..].map(it => it))
+}
+
+fn Model.set_boxes(edit self, boxes: Int) {
+  (was_end, end, added) = (@end(), @start + 7 * boxes, boxes - @boxes)
+  has_come = @today >= end or @jars.any(jar => jar.last_passed >= 4 * end)
+  if @today >= was_end or (added < 0 and has_come) { return }
+
+  for edit jar in @jars {
+    for at in 0..jar.dues.size {
+      if jar.dues[at].slot >= 4 * end { jar.take_out(at) }
+    }
+
+    jar.dues.retain(due => due.slot < 4 * end)
+    if added > 0 { jar.dues += Jar(jar.label, 0, was_end, added).dues }
+  }
+
+  @kept = @kept.filter(day => day < end or day >= was_end)
+  @boxes = boxes
 }
 
 fn Model.begin(edit self, start: Int) {
-  is_kept =
-    @has_passed_over or @week().has(:placed) or (@week().has(:short) and not @week().has(:lit))
-  if is_kept { @kept += List.filled_by(7, i => @start + i) }
+  dealt = @sitting()
+  is_kept = @has_passed_over or dealt.has(:placed) or (dealt.has(:short) and not dealt.has(:lit))
+  if is_kept { @kept += List.filled_by(7 * @boxes, i => @start + i) }
 
   for edit jar in @jars {
-    if not is_kept { jar.dues.truncate(jar.dues.size - 28) }
+    if not is_kept { jar.dues.truncate(jar.dues.size - 28 * @boxes) }
     for at in 0..jar.dues.size {
       if jar.dues[at].slot >= 4 * start { jar.take_out(at) }
     }
@@ -147,7 +169,7 @@ fn Model.begin(edit self, start: Int) {
         else Due { slot, dose: dose_at(jar.label, slot) })
     }
 
-    jar.dues = dues + Jar(jar.label, 0, start).dues
+    jar.dues = dues + Jar(jar.label, 0, start, @boxes).dues
   }
 
   (@start, @has_passed_over) = (start, false)
@@ -168,6 +190,9 @@ type Move =
   | relabel(Id, Label)
   | next_day
   | new_week(Offset)
+  | next_sitting(Offset)
+  | set_boxes(BoxCount)
+  | next_week
 
 fn Model.index(self, pick: u8) -> Int { Int(pick) % @jars[0].dues.size }
 
@@ -189,6 +214,9 @@ fn Model.make(edit self, move: Move) {
     :relabel(id, label) => @jars[id - 1].relabel(label)
     :next_day => @today += 1
     :new_week(offset) => @begin(max(@today, @start + offset))
+    :next_sitting(offset) => @begin((@end() + offset).clamp(@today, @today + 49))
+    :set_boxes(boxes) => @set_boxes(boxes)
+    :next_week => @today += 7
   }
 
   for edit jar in @jars {
@@ -217,8 +245,11 @@ fn make(edit week: Week, move: Move, model: Model) {
     :recount(id, counted) => week.recount(id, counted)
     :refill(id, added) => week.refill(id, added)
     :relabel(id, label) => week.revise(id, medicine_for(label))
-    :next_day => {}
+    :next_day | :next_week => {}
     :new_week(offset) => week.move_to(max(today, week.span.start + offset), today)
+    :next_sitting(offset) =>
+      week.move_to((week.span.end() + offset).clamp(today, today + 49), today)
+    :set_boxes(boxes) => week.set_box_count(boxes)
   }
 
   if week.open_id is some(id) { week.close(id) }
@@ -230,6 +261,7 @@ fn slot_of(day: Int, time_of_day: calendar.TimeOfDay) -> Int {
 }
 
 fn expect_alike(week: Week, model: Model) {
+  expect week.span.box_count == model.boxes
   for i, jar in model.jars {
     fill = week.bottles[i].fill
     expect fill.left == jar.holds
@@ -251,7 +283,7 @@ fn expect_alike(week: Week, model: Model) {
 
   needs = refills.needs(week.bottles, week.span)
   expect needs.map(it => (slot_of(it.day, it.time_of_day), it.for_boxes, it.through_next_week))
-    == model.jars.filter_map(jar => jar.need(model.start)).sorted_by(need => need.0)
+    == model.jars.filter_map(jar => jar.need(model.end())).sorted_by(need => need.0)
 }
 
 test "the week agrees with a plain model after every move" (
@@ -259,10 +291,11 @@ test "the week agrees with a plain model after every move" (
   second: (Label, Few),
   moves: List<Move>,
 ) {
+  set_time_limit(480s)
   var week = Week(sunday), model = Model {}
   for (label, count) in [first, second] {
     week.add(medicine_for(label), count)
-    model.jars.push(Jar(label, count, 0))
+    model.jars.push(Jar(label, count, 0, 1))
   }
 
   for move in moves {

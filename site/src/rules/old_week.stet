@@ -53,7 +53,7 @@ fn have_ids(bottles: [BottleV1], open_id: Int?, next_id: Int) -> Bool {
 pub WeekV1 is Json
 
 pub fn WeekV1.span(self) -> Span {
-  claim result.start == @start
+  claim result.start == @start and result.box_count == 1
 
   filled = @bottles.flat_map(bottle => bottle.earlier_doses.filter_map(it => Day.of(it.day)))
   Span.around(@start, filled + @earlier_gaps.filter_map(gap => Day.of(gap.day)))

@@ -1,5 +1,5 @@
 // What to ask the pharmacy for.
-import ./calendar { Day, TimeOfDay, days_in_week }
+import ./calendar { Day, TimeOfDay }
 import ./fill { Fill }
 import ./span { Span }
 import ./week { Bottle, Week }
@@ -16,10 +16,10 @@ pub data Need {
 
 // How much more the bottle needs for the rest of the boxes and all of next week. It's negative if
 // there's some to spare.
-spec fn lacking_through_next_week(bottle: Bottle, start: Day) -> Int {
+spec fn lacking_through_next_week(bottle: Bottle, end: Int) -> Int {
   ahead = bottle.fill.cells[bottle.fill.passed..]
   for_boxes = ahead.sum(cell => if cell.is_placed { 0 } else { Int(cell.dose) })
-  next_week = bottle.medicine.directions.week_from(start + 7).sum(dose => Int(dose))
+  next_week = bottle.medicine.directions.week_from(end).sum(dose => Int(dose))
   for_boxes + next_week - bottle.fill.left
 }
 
@@ -39,16 +39,16 @@ fn need_of(bottle: Bottle, span: Span) -> Need? {
   }
 
   // A bottle is listed just if it won't last through next week, and with just what that takes.
-  claim (result is none) == (lacking_through_next_week(bottle, span.start) <= 0)
+  claim (result is none) == (lacking_through_next_week(bottle, span.end()) <= 0)
   claim if result is some(need) {
     identical(need.bottle, bottle)
-      and need.through_next_week == lacking_through_next_week(bottle, span.start)
+      and need.through_next_week == lacking_through_next_week(bottle, span.end())
   }
 
-  next_start = span.start + days_in_week
+  next_start = span.end()
   next = Fill(bottle.medicine.directions.week_from(next_start), bottle.fill.surplus())
   for_boxes = bottle.fill.shortfall()
-  prove for_boxes + next.shortfall() == max(0, lacking_through_next_week(bottle, span.start))
+  prove for_boxes + next.shortfall() == max(0, lacking_through_next_week(bottle, span.end()))
   (first_day, at) = if bottle.fill.compartments(:short).first() is some(first) {
     (Int(span.origin), first)
   } else {

@@ -1,11 +1,16 @@
 // The days that the page is looking after, and which box each is in. They run from the first day of
-// the earliest box that's kept to the last day of the chosen week.
+// the earliest box that's kept to the last day of the sitting.
 import json { Json }
 import ./calendar { Boundary, Compartment, Day, TimeOfDay, days_in_week, times_in_day }
 import ./directions { Directions }
 import ./tablets { Dose }
 
-// What had become of a week when the person moved on. It's `touched` if a dose in it was placed,
+pub const max_boxes = 6
+
+// How many boxes are filled at a sitting.
+pub type BoxCount = Int where 1 <= it <= max_boxes
+
+// What had become of a sitting when the person moved on. It's `touched` if a dose in it was placed,
 // passed over or counted. If not, it's `waiting` if it has gaps and nothing to fill them with.
 pub type Use = plan | waiting | touched
 pub Use is Json
@@ -13,13 +18,14 @@ pub Use is Json
 // A box that the person has moved on from, by the first day of its week.
 pub data KeptBox is Json { start: Day, use: Use }
 
-// Compartments are numbered from the morning of `origin`, and the chosen week begins on `start`.
-// `kept` gives each day's box. Its days from `start` on are empty, and only matter if they're later
-// skipped.
+// Compartments are numbered from the morning of `origin`, and the sitting's boxes run on from
+// `start`. `kept` gives each day's box. Its days from `start` on are empty, and only matter if
+// they're later skipped.
 pub type Span {
   pub readonly origin: Day,
   pub readonly start: Day,
   pub readonly kept: Map<Int, KeptBox>,
+  pub readonly box_count: BoxCount = 1,
 } where origin <= start
   claim every day, box in @kept { @origin <= day and box.start <= day < box.start + 7 }
 
@@ -31,7 +37,7 @@ pub fn Span.new(start: Day) -> Span { Span { origin: start, start, kept: Map() }
 // They're taken to lie whole weeks from `start`, and to run from their first such day to their
 // last.
 pub fn Span.around(start: Day, days: [Day]) -> Span {
-  claim result.start == start
+  claim result.start == start and result.box_count == 1
   claim every day in days { result.kept.has(day) }
 
   var kept = Map<Int, KeptBox>(), origin = start
@@ -45,8 +51,15 @@ pub fn Span.around(start: Day, days: [Day]) -> Span {
   Span { origin, start, kept }
 }
 
+// The day after the last box.
+pub fn Span.end(self) -> Int {
+  claim result == @start + 7 * @box_count
+
+  @start + days_in_week * @box_count
+}
+
 // How many compartments there are, counting those of any days that were skipped.
-pub fn Span.size(self) -> Size { (@start - @origin + days_in_week) * times_in_day }
+pub fn Span.size(self) -> Size { (@end() - @origin) * times_in_day }
 
 pub fn Span.day_of(self, at: Compartment) -> Int { calendar.day_of(@origin, at) }
 
@@ -81,14 +94,34 @@ pub fn Span.doses(self, directions: Directions) -> List<Dose> {
   List.filled_by(@size(), at => @dose_for(directions, at))
 }
 
-// The span once a week has begun on `start`. `use` describes the week that's being left.
+// The span with another number of boxes in its sitting.
+pub fn Span.resized(self, box_count: BoxCount) -> Span {
+  claim result.origin == @origin and result.start == @start and result.box_count == box_count
+
+  // A dropped day is uncovered, even if an older box once had it. No other day changes its box.
+  claim every day: Int {
+    if result.end() <= day < @end() {
+      not result.kept.has(day)
+    } else {
+      result.kept.get(day) == @kept.get(day)
+    }
+  }
+
+  var next = Span { ..self, box_count }
+  dropped_from = next.end()
+  next.kept.retain((day, _) => day < dropped_from or day >= @end())
+  next
+}
+
+// The span once a week has begun on `start`. `use` describes the sitting that's being left.
 pub fn Span.moved_to(self, start: Day, today: Day, use: Use) -> Span {
   claim result.start == start and (result.origin >= @origin or result.origin == start)
+  claim result.box_count == @box_count
 
-  // A day that's still to come keeps its box, and gains one only from a week that wasn't a plan.
+  // A day that's still to come keeps its box, and gains one only from a sitting that wasn't a plan.
   claim every day: Int {
     if day >= min(today, result.origin) {
-      result.kept.has(day) == (@kept.has(day) or (use != :plan and @start <= day < @start + 7))
+      result.kept.has(day) == (@kept.has(day) or (use != :plan and @start <= day < @end()))
     }
   }
 
@@ -98,7 +131,7 @@ pub fn Span.moved_to(self, start: Day, today: Day, use: Use) -> Span {
   }
 
   var kept = copy @kept
-  for day in @start..@start + days_in_week {
+  for day in @start..@end() {
     invariant every other: Int {
       kept.has(other) == (@kept.has(other) or (use != :plan and @start <= other < day))
     }
@@ -110,7 +143,7 @@ pub fn Span.moved_to(self, start: Day, today: Day, use: Use) -> Span {
     invariant every other, box in kept { box.start <= other < box.start + 7 }
 
     if use == :touched or (use == :waiting and kept.get(day)?.use != :touched) {
-      kept[day] = KeptBox { start: @start, use }
+      kept[day] = KeptBox { start: day - (day - @start) % days_in_week, use }
     }
   }
 
@@ -123,7 +156,7 @@ pub fn Span.moved_to(self, start: Day, today: Day, use: Use) -> Span {
   }
 
   kept.retain((day, _) => day >= origin)
-  Span { origin, start, kept }
+  Span { ..self, origin, start, kept }
 }
 
 // A box as it's drawn and named. It's laid out for the week from `start`, but another box may have
@@ -143,16 +176,23 @@ pub fn DatedBox.compartments(self) -> List<Compartment> {
   List.filled_by((@last_day - @first_day + 1) * times_in_day, i => Compartment(first + i))
 }
 
-pub fn Span.chosen_box(self) -> DatedBox {
-  DatedBox {
-    origin: @origin,
-    start: @start,
-    first_day: @start,
-    last_day: @start + days_in_week - 1,
+// The sitting's boxes, in date order.
+pub fn Span.sitting(self) -> List<DatedBox> {
+  claim result.size == @box_count
+  claim every i, box in result {
+    box.origin == @origin
+      and box.start == @start + 7 * i
+      and box.first_day == box.start
+      and box.last_day == box.start + 6
   }
+
+  List.filled_by(@box_count, i => {
+    start = @start + days_in_week * i
+    DatedBox { origin: @origin, start, first_day: start, last_day: start + days_in_week - 1 }
+  })
 }
 
-// The kept boxes that come before the chosen week, in date order.
+// The kept boxes that come before the sitting, in date order.
 pub fn Span.kept_boxes(self) -> List<DatedBox> {
   // Every day that has a box is drawn in that box, and no other day is.
   claim every day, kept in @kept {

@@ -23,3 +23,14 @@ test "days that were emptied and then skipped go back to their old boxes" {
 test "a box that was begun takes its days from the boxes that it overlaps" {
   expect after([(:touched, 14), (:touched, 12), (:touched, 21)]) == [(7, 11), (12, 18), (19, 20)]
 }
+
+test "a sitting is kept box by box" {
+  span = Span(7).resized(3).moved_to(25, 16, :touched)
+  expect span.kept_boxes().map(box => (box.start, box.last_day)) == [(14, 20), (21, 24)]
+  expect span.sitting().map(box => (box.start, box.last_day)) == [(25, 31), (32, 38), (39, 45)]
+}
+
+test "a dropped day stays uncovered, though an older box once had it" {
+  span = Span(7).resized(4).moved_to(10, 1, :touched).resized(2).moved_to(42, 1, :touched)
+  expect span.kept_boxes().map(box => (box.first_day, box.last_day)) == [(7, 9), (10, 16), (17, 23)]
+}

@@ -1,11 +1,11 @@
-// The chosen week's box, the boxes that are kept from before it, and the bottles that fill them
-// all, of which at most one is open.
+// The sitting's boxes, the boxes that are kept from before it, and the bottles that fill them all,
+// of which at most one is open.
 import json { Json }
 import ./calendar { Boundary, Compartment, Day, compartment_count }
 import ./fill { Fill, Status, amount_placed }
 import ./medicine { Medicine }
 import ./old_week { WeekV1 }
-import ./span { DatedBox, Span, Use }
+import ./span { BoxCount, DatedBox, Span, Use }
 import ./tablets { Count, Halves }
 
 // Before this week was chosen, the person passed over the doses before `passed_over`. That counts
@@ -166,9 +166,9 @@ pub fn Week.has_twin(self, medicine: Medicine, own_id: Int?) -> Bool {
 
 pub fn Week.is_over(self) -> Bool { @passed == @span.size() }
 
-// The kept boxes that aren't over, and then the chosen week's.
+// The kept boxes, and then the sitting's. Each but the last is put away once it's over.
 pub fn Week.boxes(self) -> List<DatedBox> {
-  claim result.last() == @span.chosen_box()
+  claim result.last() == @span.sitting().last()
 
   // No coming dose or gap is in a box that can't be looked at.
   claim every at in @passed..@span.size() {
@@ -177,7 +177,13 @@ pub fn Week.boxes(self) -> List<DatedBox> {
     }
   }
 
-  @span.kept_boxes().filter(box => box.last_day >= @span.day_of(@passed)) + [@span.chosen_box()]
+  first_day = min(@span.day_of(@passed), @span.end() - 1)
+  (@span.kept_boxes() + @span.sitting()).filter(box => box.last_day >= first_day)
+}
+
+// The first of the sitting's boxes that hasn't been put away.
+pub fn Week.chosen_box(self) -> DatedBox {
+  @boxes().first_where(box => box.first_day >= @span.start) else panic("the last box is gone")
 }
 
 // The box for a dose that's still to come.
@@ -192,6 +198,17 @@ pub fn Week.has_in(self, box: DatedBox, wanted: Status) -> Bool {
   }
 
   @bottles.any(bottle => not bottle.compartments_in(box, wanted).is_empty())
+}
+
+// The same for the whole sitting, with any of its boxes that have been put away.
+pub fn Week.sitting_has(self, wanted: Status) -> Bool {
+  claim result == any bottle in @bottles {
+    any at in 0..@span.size() {
+      @span.origin + at / 4 >= @span.start and bottle.fill.status(at) == wanted
+    }
+  }
+
+  @span.sitting().any(box => @has_in(box, wanted))
 }
 
 // Whether everything that can go in `box` is in, and the last bottle is closed.
@@ -443,6 +460,59 @@ pub proof fn a_change_needs_a_new_count(
   }
 }
 
+// A box can't be dropped once its first day has come, and a sitting that's over can't change.
+pub fn Week.can_have(self, box_count: BoxCount) -> Bool {
+  spec first_dropped = 4 * (@span.start + 7 * box_count - @span.origin)
+  claim result
+    == (@passed < @span.size()
+      and @passed < first_dropped
+      and every bottle in @bottles { bottle.fill.passed <= first_dropped })
+
+  size = @span.resized(box_count).size()
+  not @is_over() and @passed < size and @bottles.all(bottle => bottle.fill.passed <= size)
+}
+
+fn Bottle.resized(self, next: Span) -> Bottle {
+  require @fill.passed <= next.size()
+
+  var fill = @fill.resized(next.doses(@medicine.directions))
+  fill.pass_to(next.boundary_at(@passed_over))
+  Bottle { ..self, fill }
+}
+
+// Adds empty boxes to the sitting, or drops its last ones and takes their tablets back.
+pub fn Week.set_box_count(edit self, box_count: BoxCount) {
+  claim if (old self).can_have(box_count) {
+    identical(@span, (old @span).resized(box_count))
+  } else {
+    identical(self, old self)
+  }
+
+  claim @passed == old @passed and @open_id == old @open_id and @bottles.size == old @bottles.size
+
+  // No tablet appears or goes missing, none moves in a box that stays, and a new box is empty.
+  claim every i, was in old @bottles {
+    fill = @bottles[i].fill
+    @bottles[i] == Bottle { ..was, fill }
+      and fill.placed() + fill.left == was.fill.placed() + was.fill.left
+      and every at, cell in fill.cells {
+        if at < was.fill.cells.size { cell == was.fill.cells[at] } else { not cell.is_placed }
+      }
+  }
+
+  // The boxes that stay keep their counts, and those that are dropped lose theirs.
+  claim every at in 0..max(@span.size(), (old @span).size()) {
+    time = 4 * @span.origin + at
+    @counted.get(time) == if at < @span.size() { (old @counted).get(time) } else { none }
+  }
+
+  if not @can_have(box_count) { return }
+  span = @span.resized(box_count)
+  var counted = copy @counted
+  counted.retain((time, _) => time < span.time_at(span.size()))
+  self = Week { ..self, span, bottles: @bottles.map(bottle => bottle.resized(span)), counted }
+}
+
 // Tablets that were placed for `start` or later go back in their bottle when a week begins then,
 // whichever box they're in, since those days are about to be filled again.
 pub fn Week.returned_by(self, bottle: Bottle, start: Day) -> Halves {
@@ -465,17 +535,15 @@ fn Week.passed_over_by(self, bottle: Bottle) -> Int {
   max(bottle.passed_over, @span.time_at(bottle.fill.passed))
 }
 
-// What's done in a kept box doesn't make the chosen week any more than a plan.
+// What's done in a kept box doesn't make the sitting any more than a plan.
 fn Week.use(self) -> Use {
-  spec own = @span.chosen_box()
-  claim if @has_in(own, :placed) { result == :touched }
-  claim if @has_in(own, :short) and not @has_in(own, :lit) { result != :plan }
-  claim if result == :waiting { not @has_in(own, :lit) }
+  claim if @sitting_has(:placed) { result == :touched }
+  claim if @sitting_has(:short) and not @sitting_has(:lit) { result != :plan }
+  claim if result == :waiting { not @sitting_has(:lit) }
 
-  box = @span.chosen_box()
   is_counted = @counted.any((time, _) => time >= @span.start * calendar.times_in_day)
-  if @has_in(box, :placed) or @has_passed_over or is_counted { return :touched }
-  if @has_in(box, :short) and not @has_in(box, :lit) { :waiting } else { :plan }
+  if @sitting_has(:placed) or @has_passed_over or is_counted { return :touched }
+  if @sitting_has(:short) and not @sitting_has(:lit) { :waiting } else { :plan }
 }
 
 // The compartments that stay just as they are, as the first ones of the span `next`.
@@ -502,7 +570,7 @@ pub fn Week.preview(self, start: Day, today: Day) -> (Span, List<Bottle>) {
   (next, @bottles.map(bottle => @carried_over(bottle, next)))
 }
 
-// Begins an empty box on `start`, with the same bottles.
+// Begins a sitting on `start`, with the same bottles and as many empty boxes.
 pub fn Week.move_to(edit self, start: Day, today: Day) {
   claim identical(@span, (old @span).moved_to(start, today, (old self).use()))
   claim @open_id is none and @bottles.size == old @bottles.size
@@ -516,7 +584,7 @@ pub fn Week.move_to(edit self, start: Day, today: Day) {
 
   claim @passed == 0 or 4 * @span.origin + @passed <= 4 * old @span.origin + old @passed
 
-  // The new box is empty, open and uncounted.
+  // The new boxes are empty, open and uncounted.
   claim every at in @span.boundary_before(start)..@span.size() {
     @needs_count(at) and every bottle in @bottles { not bottle.fill.cells[at].is_placed }
   }
@@ -532,7 +600,7 @@ pub fn Week.move_to(edit self, start: Day, today: Day) {
     }
   }
 
-  // What was passed over stays closed, and nothing else in the new box is.
+  // What was passed over stays closed, and nothing else in the new boxes is.
   claim every i, was in old @bottles {
     every at in 0..@span.size() {
       time = 4 * @span.origin + at

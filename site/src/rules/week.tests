@@ -4,7 +4,7 @@ import ./directions
 
 test "the example week uses what its labels add up to" {
   week = filled_week()
-  expect week.is_filled(week.span.chosen_box())
+  expect week.is_filled(week.chosen_box())
   expect week.bottles.map(bottle => bottle.fill.placed()) == [28, 11, 30, 8]
   expect week.bottles.map(bottle => bottle.fill.left) == [52, 5, 10, 0]
 }
@@ -222,4 +222,30 @@ test "a week that begins inside two filled boxes calls back just its own days an
   expect week.returned_by(week.bottles[0], sunday + 5) == 2 * 9
   week.move_to(sunday + 5, sunday - 6)
   expect week.bottles[0].fill.left == 2 * 25
+}
+
+fn filled_sitting(box_count: BoxCount) -> Week {
+  var week = Week(sunday)
+  week.add(fixtures.daily("A", directions.DayDoses { evening: 2 }), 2 * 30)
+  week.set_box_count(box_count)
+  fixtures.fill_from(edit week, 1)
+  week
+}
+
+test "a box that's dropped and added again is empty, and has to be counted afresh" {
+  var week = filled_sitting(2)
+  for at in 0..56 { week.mark_counted(at) }
+  for box_count in [1, 2] { week.set_box_count(box_count) }
+  expect week.bottles[0].fill.left == 2 * 23 and week.bottles[0].fill.placed() == 2 * 7
+  expect calendar.compartments(56).all(at => week.needs_count(at) == (at >= 28))
+}
+
+test "each box but the last is put away, and none is dropped once its first day has come" {
+  var week = filled_sitting(3)
+  (day, shown, fewest) = each((6, 3, 1), (7, 2, 2), (13, 2, 2), (14, 1, 3), (20, 1, 3), (21, 1, 7))
+  week.catch_up(sunday + day)
+  expect week.boxes().size == shown and week.is_over() == (day == 21)
+  box_count = each(1..7)
+  week.set_box_count(box_count)
+  expect week.span.box_count == if box_count >= fewest { box_count } else { 3 }
 }

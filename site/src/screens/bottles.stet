@@ -31,7 +31,7 @@ pub view Bottles(on.add) {
       <header class="row">
         <h2>
           if state.has_several_boxes { "Chosen week: " }
-          {words.dates(state.week.span.chosen_box())}
+          {words.dates(state.week.chosen_box())}
         </h2>
         <button class="small" on.click={new_week.choose()}>
           <Icon name={icons.calendar}/>"Change week"

@@ -81,9 +81,9 @@ pub view Filling() {
 
 // The box for the bottle's next dose, or else the last that it has a dose in.
 fn box_to_fill(in_hand: Bottle?) -> DatedBox {
-  bottle = in_hand else return state.week.span.chosen_box()
+  bottle = in_hand else return state.week.chosen_box()
   if bottle.fill.compartments(:lit).first() is some(at) { return state.week.box_for(at) }
-  state.boxes.last_where(box => bottle.placed_in_all([box]) > 0) else state.week.span.chosen_box()
+  state.boxes.last_where(box => bottle.placed_in_all([box]) > 0) else state.week.chosen_box()
 }
 
 view PickUp(bottle: Bottle, on.open) {

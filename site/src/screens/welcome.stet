@@ -34,7 +34,7 @@ pub view Welcome(on.add) {
     <div class="bench">
       <PlannedBox
         label="An example week"
-        box={@sample.span.chosen_box()}
+        box={@sample.chosen_box()}
         bottles={@sample.bottles}
       />
       <p class="muted">"In this example, the blue capsules run out after four nights."</p>
