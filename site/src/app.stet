@@ -20,13 +20,14 @@ import ./state
 
 const config = site.Config { base: "./" }
 
-// No handler undoes a dose, gives up on one or forgets a bottle without asking. A recount or a new
-// label goes through take_out, which asks if any tablets have to be moved.
+// No handler undoes a dose, gives up on one or forgets a bottle without asking. A recount, a new
+// label or a number of boxes goes through take_out, which asks if any tablets have to be moved.
 claim before Week.take_back(_, _, _) { question.confirm returned true }
 claim before Week.pass_over(_, _, _) { question.confirm returned true }
 claim before Week.remove(_, _) { question.confirm returned true }
 claim before Week.recount(_, id, counted) { take_out.confirm_recount(id, counted) returned true }
 claim before Week.revise(_, id, revised) { take_out.confirm_revision(id, revised) returned true }
+claim before Week.set_box_count(_, count) { take_out.confirm_box_count(count) returned true }
 claim before state.start_over() { question.confirm returned true }
 
 // The other changes that move tablets need no yes, but still check that the box is as it was shown.

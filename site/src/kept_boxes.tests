@@ -1,8 +1,8 @@
 // Follows people who start another week while a box is still in use.
 import test_tabs { BrowserTab, css }
 import ./steps {
-  add_refill, choose_week, come_back, drawn, fill_next_bottle, open_filled_from_a, open_from_shelf,
-  step, type_label,
+  add_refill, choose_week, come_back, drawn, fill_next_bottle, follow_the_light, look_at, march,
+  open_filled_from_a, open_from_shelf, step, type_label,
 }
 
 with test_tabs
@@ -18,26 +18,6 @@ fn open_two_filled_weeks() -> BrowserTab {
   tab.click("Fill")
   fill_next_bottle(tab)
   tab
-}
-
-// Ticks off all that the open bottle lights, and returns the date on the lid above each dose.
-fn follow_the_light(tab: BrowserTab) -> List<Text> {
-  var lids = List<Text>()
-  while tab.is_visible("It's in") {
-    lids += tab.texts(css(".day:has(.next) .lid small"))
-    step(tab, "It's in")
-  }
-
-  step(tab, "Close the bottle")
-  lids
-}
-
-fn march(first: Int, last: Int) -> List<Text> {
-  List.filled_by(last - first + 1, i => "Mar {first + i}")
-}
-
-fn look_at(tab: BrowserTab, position: Int) {
-  tab.click(css(".box-tabs [role=tab]:nth-child({position})"))
 }
 
 const first_box = "Box for Mar 7 to Mar 13"

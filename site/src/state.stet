@@ -12,6 +12,7 @@ live saved = storage.slot("week", Week(calendar.sunday_on_or_after(@today)), are
 pub live week = as_of(@saved.value, @today)
 pub live boxes = @week.boxes()
 pub live has_several_boxes = @boxes.size > 1
+pub live has_kept_box = @boxes.any(box => box.first_day < @week.span.start)
 pub live is_unreadable = @saved.is_unreadable
 
 task follow_the_date {
@@ -43,4 +44,7 @@ pub fn change(make_change: pure fn(edit Week)) {
   })
 }
 
-pub fn start_over() { @saved.set(Week(calendar.sunday_on_or_after(@today))) }
+// Forgets everything but the number of boxes.
+pub fn start_over() {
+  @saved.set(Week(calendar.sunday_on_or_after(@today), box_count: @week.span.box_count))
+}

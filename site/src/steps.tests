@@ -93,3 +93,54 @@ pub fn choose_week(tab: BrowserTab, date: Str) {
   tab.type("First day", date)
   for target in ["Start this week", "Refills"] { tab.click(target) }
 }
+
+// Ticks off all that the open bottle lights, and returns the date on the lid above each dose.
+pub fn follow_the_light(tab: BrowserTab) -> List<Text> {
+  var lids = List<Text>()
+  while tab.is_visible("It's in") {
+    lids += tab.texts(css(".day:has(.next) .lid small"))
+    step(tab, "It's in")
+  }
+
+  step(tab, "Close the bottle")
+  lids
+}
+
+pub fn march(first: Int, last: Int) -> List<Text> {
+  List.filled_by(last - first + 1, i => "Mar {first + i}")
+}
+
+pub fn look_at(tab: BrowserTab, position: Int) {
+  tab.click(css(".box-tabs [role=tab]:nth-child({position})"))
+}
+
+pub fn set_boxes(tab: BrowserTab, count: Int) {
+  tab.click("Bottles")
+  tab.type("Boxes to fill", "{count}")
+}
+
+// Has one bottle, A, which gives one tablet each evening, and nothing placed.
+pub fn open_sitting(count: Int, boxes: Int) -> BrowserTab {
+  tab = open_tab("/")
+  type_label(tab, "A", count, ["Evening"])
+  tab.click("Save bottle")
+  set_boxes(tab, boxes)
+  tab
+}
+
+// Fills all that the next bottle lights, a box at a time.
+pub fn fill_by_box(tab: BrowserTab) {
+  for target in ["Fill", "Open the bottle"] { step(tab, target) }
+  while tab.is_visible("It's in") {
+    all_lit = tab.texts(css("button")).first_where(label => label.starts_with("I've filled all"))
+    step(tab, all_lit else "It's in")
+  }
+
+  step(tab, "Close the bottle")
+}
+
+pub fn open_filled_sitting(count: Int, boxes: Int) -> BrowserTab {
+  tab = open_sitting(count, boxes)
+  fill_by_box(tab)
+  tab
+}

@@ -3,6 +3,8 @@ import locale
 import ./rules/calendar { Compartment, TimeOfDay }
 import ./rules/contents { Pieces }
 import ./rules/span { DatedBox }
+import ./rules/tablets
+import ./rules/week { Bottle }
 
 pub fn weekday(day: Int) -> Text { locale.date(calendar.date_of(day), :weekday) }
 
@@ -23,10 +25,11 @@ pub fn weekday_name(number: Int) -> Text {
 pub fn day_and_date(day: Int) -> Text { "{weekday(day)}, {date(day)}" }
 
 // Gives "Mar 7 to Mar 13".
-pub fn dates(box: DatedBox) -> Text {
-  if box.first_day == box.last_day { return date(box.first_day) }
-  "{date(box.first_day)} to {date(box.last_day)}"
+pub fn days(first: Int, last: Int) -> Text {
+  if first == last { date(first) } else { "{date(first)} to {date(last)}" }
 }
+
+pub fn dates(box: DatedBox) -> Text { days(box.first_day, box.last_day) }
 
 // Gives "Sunday morning".
 pub fn compartment(start: Int, at: Compartment) -> Text {
@@ -44,4 +47,10 @@ pub fn pieces(found: Pieces) -> Text {
   if found.whole > 0 { parts.push("{found.whole} whole") }
   if found.halves > 0 { parts.push(found.halves.with_noun("half", "halves")) }
   if parts.is_empty() { "nothing" } else { parts.join(" and ") }
+}
+
+// Gives "7 tablets of Demoxin 5 mg", unless there are none.
+pub fn tablets_of(bottle: Bottle, amount: Int) -> Text? {
+  if amount == 0 { return none }
+  "{tablets.phrase(amount)} of {bottle.medicine.title()}"
 }

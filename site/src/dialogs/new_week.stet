@@ -4,10 +4,8 @@ import time
 import widgets/dialog
 import ../navigation
 import ../parts/which_box
-import ../rules/calendar { Day, days_in_week }
+import ../rules/calendar { Day }
 import ../rules/span { DatedBox }
-import ../rules/tablets
-import ../rules/week { Bottle }
 import ../state
 import ../words
 import ./question
@@ -64,17 +62,12 @@ view WeekForm() {
   </dialog.Dialog>
 }
 
-fn describe_return(bottle: Bottle, amount: Int) -> Text? {
-  if amount == 0 { return none }
-  "{tablets.phrase(amount)} of {bottle.medicine.title()}"
-}
-
 // Says what comes out of one of several boxes, if anything does.
 view ReturnsFrom(box: DatedBox, start: Day) {
   returns = state.week.bottles.filter_map(bottle => {
     called_back = bottle.compartments_in(box, :placed)
       .filter(at => at >= bottle.fill.passed and state.week.span.day_of(at) >= start)
-    describe_return(bottle, called_back.sum(at => bottle.placed_in(at)))
+    words.tablets_of(bottle, called_back.sum(at => bottle.placed_in(at)))
   })
 
   if not returns.is_empty() {
@@ -84,12 +77,13 @@ view ReturnsFrom(box: DatedBox, start: Day) {
 
 view Consequences(start: Day) {
   returns = state.week.bottles.filter_map(
-    bottle => describe_return(bottle, state.week.returned_by(bottle, start))
+    bottle => words.tablets_of(bottle, state.week.returned_by(bottle, start))
   )
   (next, bottles) = state.week.preview(start, state.today)
+  boxes: Text = if next.box_count == 1 { "an empty box" } else { "{next.box_count} empty boxes" }
 
   <p>
-    "You'll fill an empty box for {words.day_and_date(start)} to {words.day_and_date(start + days_in_week - 1)}. "
+    "You'll fill {boxes} for {words.day_and_date(start)} to {words.day_and_date(next.end() - 1)}. "
     "The directions and the counts carry over."
   </p>
   if not returns.is_empty() {

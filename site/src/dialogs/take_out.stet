@@ -4,6 +4,7 @@ import locale
 import ../parts/which_box
 import ../rules/fill { Fill }
 import ../rules/medicine { Medicine }
+import ../rules/span { BoxCount }
 import ../rules/tablets { Count }
 import ../rules/week { Bottle }
 import ../state
@@ -26,10 +27,30 @@ pub fn confirm_revision(id: Int, revised: Medicine) -> Bool {
 
 pub fn confirm_recount(id: Int, counted: Count) -> Bool {
   bottle = copy state.week.bottle(id) else return true
+  wanted = if state.has_several_boxes { "every box" } else { "the week" }
   await confirm(
     bottle,
     bottle.fill.recounted(counted),
-    "There isn't enough for the week, and the earliest doses come first.",
+    "There isn't enough for {wanted}, and the earliest doses come first.",
+  )
+}
+
+pub fn confirm_box_count(box_count: BoxCount) -> Bool {
+  dropped =
+    state.week.span.sitting().filter(box => box.start >= state.week.span.resized(box_count).end())
+  orders = dropped.filter_map(box => {
+    held =
+      state.week.bottles.filter_map(bottle => words.tablets_of(bottle, bottle.placed_in_all([box])))
+    if held.is_empty() { return none }
+    "From {which_box.name([box])}, take {locale.list(held)}."
+  })
+
+  if orders.is_empty() { return question.is_current(state.week) }
+  await question.confirm(
+    "Put some tablets back in their bottles",
+    "{orders.join(" ")} No box will cover {words.days(dropped[0].first_day, state.week.span.end() - 1)}.",
+    accept: "They're back in their bottles",
+    decline: "Go back",
   )
 }
 

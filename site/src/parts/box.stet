@@ -111,7 +111,7 @@ pub view GapMark(count: Int) {
 // between its refill and its top-up.
 pub view WaitingMark(bottles: [Bottle], at: Compartment) {
   is_waiting = bottles.any(bottle => bottle.fill.status(at) == :lit)
-  has_begun = state.has_several_boxes or bottles.any(bottle => bottle.fill.placed() > 0)
+  has_begun = state.has_kept_box or bottles.any(bottle => bottle.fill.placed() > 0)
 
   if has_begun and is_waiting and contents.gaps(bottles, at).is_empty() {
     <span class="waiting-mark">"To fill"</span>
@@ -141,7 +141,7 @@ pub view PlannedBox(label: Str, box: DatedBox, bottles: [Bottle]) {
   </PillBox>
 }
 
-// The same for each of the boxes, beginning with the chosen week's.
+// The same for each of the boxes, beginning with the sitting's first.
 pub view PlannedBoxes(id: HtmlName, label: Str, bottles: [Bottle]) {
   var looked_at: DatedBox? = none
 

@@ -139,7 +139,9 @@ spec fn Week.differs_only_in_fill(self, before: Week, id: Int) -> Bool {
     }
 }
 
-pub fn Week.new(start: Day) -> Week { Week { span: Span(start) } }
+pub fn Week.new(start: Day, box_count: BoxCount = 1) -> Week {
+  Week { span: Span(start).resized(box_count) }
+}
 
 // Another tab may have removed a bottle, so a change to one that's gone does nothing.
 fn Week.position(self, id: Int) -> Size? { @bottles.find_where(bottle => bottle.id == id) }

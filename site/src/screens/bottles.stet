@@ -1,21 +1,25 @@
-// The bottles and their labels, beside the week that they'll make.
+// The bottles and their labels, beside the boxes that they'll make.
 import icons { Icon }
 import ../dialogs/editor { Editor }
 import ../dialogs/new_week
 import ../dialogs/question
 import ../dialogs/stock { StockButton }
+import ../dialogs/take_out
 import ../navigation
 import ../parts/box { PlannedBoxes }
 import ../parts/box_shape { BoxShape }
 import ../parts/label { Label, Shortage }
 import ../parts/pills { Vial }
 import ../parts/which_box
+import ../rules/span { BoxCount, max_boxes }
 import ../rules/tablets
 import ../rules/week { Bottle }
 import ../state
 import ../words
 
 pub view Bottles(on.add) {
+  span = state.week.span
+
   <div class="screen">
     <section class="stack">
       <header class="row">
@@ -30,12 +34,13 @@ pub view Bottles(on.add) {
     <section class="bench">
       <header class="row">
         <h2>
-          if state.has_several_boxes { "Chosen week: " }
-          {words.dates(state.week.chosen_box())}
+          if span.box_count > 1 { "Sitting: " } else if state.has_several_boxes { "Chosen week: " }
+          {words.days(span.start, span.end() - 1)}
         </h2>
         <button class="small" on.click={new_week.choose()}>
           <Icon name={icons.calendar}/>"Change week"
         </button>
+        <BoxCountField/>
         <button class="primary end" on.click={navigation.show(:fill)}>
           if state.has_several_boxes { "Fill the boxes" } else { "Fill the box" }
           <Icon name={icons.arrow_right}/>
@@ -45,6 +50,27 @@ pub view Bottles(on.add) {
       <BoxShape/>
     </section>
   </div>
+}
+
+view BoxCountField() {
+  <label class="box-count">
+    "Boxes to fill"
+    <select
+      value={state.week.span.box_count}
+      disabled={state.week.is_over()}
+      on.change={await set_box_count(value)}
+    >
+      for count in 1..=max_boxes {
+        <option value="{count}" disabled={not state.week.can_have(count)}>"{count}"</option>
+      }
+    </select>
+  </label>
+}
+
+fn set_box_count(count: BoxCount) {
+  if not await take_out.confirm_box_count(count) { return }
+  state.change(week => week.set_box_count(count))
+  which_box.forget_use()
 }
 
 view BottleCard(bottle: Bottle) {

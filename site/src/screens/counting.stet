@@ -45,7 +45,7 @@ pub view Counting() {
   var looked_at: DatedBox? = none
 
   live shown =
-    box_tabs.still_there(@looked_at) else unfinished_box() else state.week.chosen_box()
+    box_tabs.still_there(@looked_at) else unfinished_box() else state.boxes[state.boxes.size - 1]
   live day = if @chosen_day is some(chosen) and @shown.has_day(chosen) {
     @chosen_day
   } else {

@@ -156,6 +156,8 @@ view Progress(bottle: Bottle) {
   } else if bottle.placed_in_all(state.boxes) > 0 {
     <span class="badge success">"Done"</span>
   } else {
-    <span class="badge">"None this week"</span>
+    <span class="badge">
+      if state.has_several_boxes { "None to fill" } else { "None this week" }
+    </span>
   }
 }

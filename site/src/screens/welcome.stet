@@ -32,11 +32,7 @@ pub view Welcome(on.add) {
       </div>
     </div>
     <div class="bench">
-      <PlannedBox
-        label="An example week"
-        box={@sample.chosen_box()}
-        bottles={@sample.bottles}
-      />
+      <PlannedBox label="An example week" box={@sample.chosen_box()} bottles={@sample.bottles}/>
       <p class="muted">"In this example, the blue capsules run out after four nights."</p>
     </div>
   </div>

@@ -1,0 +1,2 @@
+.box-count { display: flex; align-items: center; gap: 0.5rem; }
+.box-count select { width: auto; }
