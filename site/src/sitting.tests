@@ -169,3 +169,16 @@ test "the number outlasts the bottles" {
   for target in ["Remove all bottles", "Remove them", "Try an example"] { tab.click(target) }
   expect tab.value("Boxes to fill") == "3"
 }
+
+test "a sitting that changed directions have emptied is kept" {
+  set_time_limit(120s)
+  tab = steps.open_filled_from_a(30)
+  for target in ["Bottles", "Edit A"] { tab.click(target) }
+  tab.type("Evening", "2")
+  for target in ["Save bottle", "It's back in the bottle"] { tab.click(target) }
+  tab.reload()
+  choose_week(tab, "2027-03-14")
+  open_from_shelf(tab, 1)
+  expect box_tabs(tab) == ["Mar 7 to Mar 13", "Mar 14 to Mar 20"]
+  expect follow_the_light(tab) == march(7, 20)
+}

@@ -108,7 +108,9 @@ fn Home.make(edit self, move: Move) {
     :relabel(id, source) => {
       var revised = copy @week.bottles[id - 1].medicine
       revised.directions = example_week().bottles[source - 1].medicine.directions
+      in_sitting = @boxed.count(due => due.day >= @start)
       @change(id, it => it.revise(id, revised))
+      if @boxed.count(due => due.day >= @start) < in_sitting { @has_begun = true }
     }
     :add(source, count) => {
       var added = copy example_week().bottles[source - 1].medicine

@@ -57,7 +57,7 @@ data Model {
   boxes: Int = 1,
   jars: List<Jar> = [],
   kept: List<Int> = [],
-  has_passed_over: Bool = false,
+  is_begun: Bool = false,
 }
 
 fn Jar.new(label: Label, holds: Int, start: Int, boxes: Int) -> Jar {
@@ -153,7 +153,7 @@ fn Model.set_boxes(edit self, boxes: Int) {
 
 fn Model.begin(edit self, start: Int) {
   dealt = @sitting()
-  is_kept = @has_passed_over or dealt.has(:placed) or (dealt.has(:short) and not dealt.has(:lit))
+  is_kept = @is_begun or dealt.has(:placed) or (dealt.has(:short) and not dealt.has(:lit))
   if is_kept { @kept += List.filled_by(7 * @boxes, i => @start + i) }
 
   for edit jar in @jars {
@@ -172,7 +172,7 @@ fn Model.begin(edit self, start: Int) {
     jar.dues = dues + Jar(jar.label, 0, start, @boxes).dues
   }
 
-  (@start, @has_passed_over) = (start, false)
+  (@start, @is_begun) = (start, false)
 }
 
 type Id = Int where 1 <= it <= 2
@@ -207,11 +207,15 @@ fn Model.make(edit self, move: Move) {
     :fill_from(id, pick) => for at in @index(pick)..@jars[0].dues.size { @jars[id - 1].put_in(at) }
     :pass_over(id, pick) => {
       @jars[id - 1].last_passed = max(@jars[id - 1].last_passed, @slot(pick))
-      if @slot(pick) >= 4 * @start { @has_passed_over = true }
+      if @slot(pick) >= 4 * @start { @is_begun = true }
     }
     :recount(id, counted) => @jars[id - 1].recount(counted)
     :refill(id, added) => @jars[id - 1].holds += added
-    :relabel(id, label) => @jars[id - 1].relabel(label)
+    :relabel(id, label) => {
+      placed = @sitting().count(status => status == :placed)
+      @jars[id - 1].relabel(label)
+      if @sitting().count(status => status == :placed) < placed { @is_begun = true }
+    }
     :next_day => @today += 1
     :new_week(offset) => @begin(max(@today, @start + offset))
     :next_sitting(offset) => @begin((@end() + offset).clamp(@today, @today + 49))

@@ -44,7 +44,8 @@ pub fn Bottle.placed_in_all(self, boxes: [DatedBox]) -> Int {
 // How much of one bottle's medicine a compartment holds.
 pub data Held is Json { id: Int, amount: Halves }
 
-// `counted` goes by `Span.time_at`, so that a kept box keeps its counts.
+// `counted` goes by `Span.time_at`, so that a kept box keeps its counts. `was_redirected` says that
+// changed directions have called a dose back from the sitting.
 pub type Week {
   pub readonly span: Span,
   pub readonly passed: Boundary = 0,
@@ -52,6 +53,7 @@ pub type Week {
   pub readonly open_id: Int? = none,
   counted: Map<Int, List<Held>> = Map(),
   has_passed_over: Bool = false,
+  was_redirected: Bool = false,
   next_id: Int = 1,
 }
   claim @passed <= @span.size()
@@ -285,9 +287,15 @@ pub fn Week.revise(edit self, id: Int, medicine: Medicine) {
     }
   }
 
+  // A sitting that this empties isn't mistaken for a plan.
+  claim if (old self).sitting_has(:placed) { @use() == :touched }
+
   edit bottle = @bottles[@position(id) else return]
+  first = @span.boundary_before(@span.start)
+  in_sitting = bottle.fill.placed_from(first)
   bottle.fill.redirect(@span.doses(medicine.directions))
   bottle.medicine = medicine
+  if bottle.fill.placed_from(first) < in_sitting { @was_redirected = true }
 }
 
 pub fn Week.remove(edit self, id: Int) {
@@ -544,7 +552,7 @@ fn Week.use(self) -> Use {
   claim if result == :waiting { not @sitting_has(:lit) }
 
   is_counted = @counted.any((time, _) => time >= @span.start * calendar.times_in_day)
-  if @sitting_has(:placed) or @has_passed_over or is_counted { return :touched }
+  if @sitting_has(:placed) or @has_passed_over or @was_redirected or is_counted { return :touched }
   if @sitting_has(:short) and not @sitting_has(:lit) { :waiting } else { :plan }
 }
 

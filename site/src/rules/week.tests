@@ -249,3 +249,11 @@ test "each box but the last is put away, and none is dropped once its first day 
   week.set_box_count(box_count)
   expect week.span.box_count == if box_count >= fewest { box_count } else { 3 }
 }
+
+test "changed directions that take nothing out of the sitting leave it a plan" {
+  var week = filled_sitting(1)
+  week.move_to(sunday + 7, sunday)
+  week.revise(1, fixtures.daily("A", directions.DayDoses { evening: 1 }))
+  week.move_to(sunday + 14, sunday)
+  expect week.boxes().map(box => box.start - sunday) == [0, 14]
+}
