@@ -28,7 +28,7 @@ test "a refill goes to the first box's gaps before the second's" {
   tab = open_second_week(4)
   expect tab.is_visible("Short in the boxes for Mar 7 to Mar 13 and Mar 14 to Mar 20")
   expect tab.texts(css(".order")) == [
-    "Get at least 10 tablets before Thursday evening, Mar 11, or 17 to cover the week of Mar 21 too.",
+    "Get at least 10 tablets before Thursday evening, Mar 11, or 17 to cover the next sitting too.",
   ]
   add_refill(tab, "A", "3")
   expect tab.is_visible("Refilled, but not in the box for Mar 7 to Mar 13 yet")
@@ -40,7 +40,7 @@ test "a refill goes to the first box's gaps before the second's" {
   expect tab.texts(css(".box-tabs [role=tab]")) == ["Mar 7 to Mar 13", "Mar 14 to Mar 20 7 gaps"]
   tab.click("Refills")
   expect tab.texts(css(".order")) == [
-    "Get at least 7 tablets before Sunday evening, Mar 14, or 14 to cover the week of Mar 21 too.",
+    "Get at least 7 tablets before Sunday evening, Mar 14, or 14 to cover the next sitting too.",
   ]
 }
 
@@ -79,13 +79,13 @@ test "a new medicine begins in the box that's in use" {
   expect drawn(tab, "morning", ".gap-mark") == [0, 0, 0, 0, 1, 1, 1]
   tab.click("Refills")
   expect tab.texts(css(".order")) == [
-    "Get at least 3 tablets before Thursday morning, Mar 18, or 10 to cover the week of Mar 21 too.",
+    "Get at least 3 tablets before Thursday morning, Mar 18, or 10 to cover the next sitting too.",
   ]
   add_refill(tab, "B", "3")
-  expect tab.is_visible("Runs out in the week of Mar 21")
+  expect tab.is_visible("Short for the next sitting")
   add_refill(tab, "B", "7")
   expect tab.is_visible(
-    "Nothing to order. Every bottle covers the boxes for Mar 7 to Mar 13 and Mar 14 to Mar 20, and the week of Mar 21."
+    "Nothing to order. Every bottle covers the boxes for Mar 7 to Mar 13 and Mar 14 to Mar 20, and the next sitting too."
   )
 }
 

@@ -1,8 +1,8 @@
 // Follows people who fill several boxes at one sitting.
 import test_tabs { BrowserTab, css, open_tab, wait }
 import ./steps {
-  choose_week, come_back, come_back_20s_before_midnight, fill_by_box, follow_the_light, march,
-  open_filled_sitting, open_from_shelf, open_sitting, set_boxes, step,
+  choose_week, come_back, come_back_20s_before_midnight, fill_by_box, follow_the_light, holds,
+  march, orders, open_filled_sitting, open_from_shelf, open_sitting, set_boxes, step,
 }
 
 with test_tabs
@@ -12,11 +12,6 @@ fn april(first: Int, last: Int) -> List<Text> {
 }
 
 fn box_tabs(tab: BrowserTab) -> List<Text> { tab.texts(css(".box-tabs [role=tab]")) }
-
-fn holds(tab: BrowserTab) -> Text {
-  tab.click("Bottles")
-  tab.texts(css(".stock"))[0].cut('.').0
-}
 
 // The numbers of boxes that can be chosen.
 fn choices(tab: BrowserTab) -> Text {
@@ -43,6 +38,8 @@ test "one opening fills four boxes in order, and the next sitting has four more"
   tab.reload()
   expect tab.texts(css(".box-notice.moved b")) == ["Mar 21 to Mar 27"]
   expect follow_the_light(tab) == march(21, 31) + april(1, 3)
+  expect orders(tab) == ["Get at least 26 tablets before Sunday, Apr 4."]
+  expect tab.is_visible("The next sitting is for Apr 4 to May 1.")
   expect holds(tab) == "Holds 2 tablets"
 
   tab.click("Change week")
@@ -125,6 +122,9 @@ test "a sitting is kept as a whole, or dropped as a plan" {
     expect box_tabs(tab).size == 8
     expect tab.texts(css(".box-tabs .badge")) == ["5 gaps", "7 gaps", "7 gaps", "7 gaps"]
     expect follow_the_light(tab) == march(14, 31) + april(1, 5)
+    expect orders(tab) == [
+      "Get at least 26 tablets before Tuesday evening, Apr 6, or 54 to cover the next sitting too.",
+    ]
   } else {
     expect box_tabs(tab).size == 4 and follow_the_light(tab) == april(4, 30) + ["May 1"]
   }
@@ -178,6 +178,7 @@ test "a sitting that changed directions have emptied is kept" {
   for target in ["Save bottle", "It's back in the bottle"] { tab.click(target) }
   tab.reload()
   choose_week(tab, "2027-03-14")
+  expect orders(tab) == ["Get at least 12 tablets before Sunday, Mar 21."]
   open_from_shelf(tab, 1)
   expect box_tabs(tab) == ["Mar 7 to Mar 13", "Mar 14 to Mar 20"]
   expect follow_the_light(tab) == march(7, 20)

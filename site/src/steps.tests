@@ -144,3 +144,13 @@ pub fn open_filled_sitting(count: Int, boxes: Int) -> BrowserTab {
   fill_by_box(tab)
   tab
 }
+
+pub fn holds(tab: BrowserTab) -> Text {
+  tab.click("Bottles")
+  tab.texts(css(".stock"))[0].cut('.').0
+}
+
+pub fn orders(tab: BrowserTab) -> List<Text> {
+  tab.click("Refills")
+  tab.texts(css(".order"))
+}

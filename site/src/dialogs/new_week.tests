@@ -216,7 +216,9 @@ test "tonight's gap is still listed once next week is started and has all that i
   expect earlier(tab, 14) == ["Fictatin 20 mg, Saturday bedtime, Mar 13: 1 tablet"]
   sunday = come_back(tab, 1)
   expect earlier(sunday, 14) == []
-  expect sunday.is_visible("Nothing to order. Every bottle covers this week and the next.")
+  expect sunday.is_visible(
+    "Nothing to order. Every bottle covers the box, and the next sitting too."
+  )
 }
 
 test "a week can't start in the past or years ahead" {

@@ -177,6 +177,22 @@ fn Home.expect_timely_orders(self) {
   expect not orders.is_empty() or @end() + 6 >= @today + 7
 }
 
+// Whether they'd have every coming dose, in these boxes and the next sitting's, with so many more.
+fn Home.would_manage(self, id: Int, tablets: Int) -> Bool {
+  var week = copy @week
+  week.refill(id, 2 * tablets)
+  fixtures.fill_from(edit week, id)
+  if not week.bottles[id - 1].fill.compartments(:short).is_empty() { return false }
+  week.move_to(@end(), @today)
+  week.bottles[id - 1].fill.compartments(:short).is_empty()
+}
+
+fn Home.expect_exact_order(self, id: Int) {
+  orders = refills.orders(@week) else return
+  tablets = orders.first_where(need => need.bottle.id == id)?.with_next_sitting else 0
+  expect @would_manage(id, tablets) and (tablets == 0 or not @would_manage(id, tablets - 1))
+}
+
 test "no run of weeks does any harm" (counts: (Stock, Stock, Few, Few), moves: List<Move>) {
   set_time_limit(480s)
   var home = Home { week: example_week(), bought: [counts.0, counts.1, counts.2, counts.3] }
@@ -186,4 +202,6 @@ test "no run of weeks does any harm" (counts: (Stock, Stock, Few, Few), moves: L
     for id in 1..=home.bought.size { home.expect_no_harm(id) }
     home.expect_timely_orders()
   }
+
+  for id in 1..=4 { home.expect_exact_order(id) }
 }

@@ -112,9 +112,9 @@ pub fn Directions.dose_for(self, start: Int, at: calendar.Compartment) -> Dose {
   @doses_on(calendar.day_of(start, at)).at(calendar.time_of(at))
 }
 
-pub fn Directions.week_from(self, start: Int) -> List<Dose> {
-  claim result.size == compartment_count
-  claim every at in 0..compartment_count { result[at] == @dose_for(start, at) }
+pub fn Directions.weeks_from(self, start: Int, weeks: Size) -> List<Dose> {
+  claim result.size == 28 * weeks
+  claim every at in 0..28 * weeks { result[at] == @dose_for(start, at) }
 
-  List.filled_by(compartment_count, at => @dose_for(start, at))
+  List.filled_by(compartment_count * weeks, at => @dose_for(start, at))
 }

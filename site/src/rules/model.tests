@@ -114,16 +114,21 @@ fn Jar.relabel(edit self, label: Label) {
   @recount(@holds)
 }
 
-// The first slot that the jar can't fill, and what it lacks by the end of this week and the next.
-fn Jar.need(self, end: Int) -> (Int, Int, Int)? {
-  var in_hand = @holds, first: Int? = none, this_week = 0
-  for due in @dues + Jar(@label, 0, end, 1).dues {
+// The slot that a refill is due by, and the tablets that the jar lacks by the end of this sitting
+// and the next. It's given a whole one whenever it can't make up a dose.
+fn Jar.need(self, end: Int, boxes: Int) -> (Int, Int, Int)? {
+  var in_hand = @holds, first = 4 * end, for_boxes = 0, given = 0
+  for due in @dues + Jar(@label, 0, end, boxes).dues {
     if not due.is_in and not due.is_past { in_hand -= due.dose }
-    if in_hand < 0 and first is none { first = due.slot }
-    if in_hand < 0 and due.slot / 4 < end { this_week = -in_hand }
+    while in_hand < 0 {
+      first = min(first, due.slot)
+      in_hand += 2
+      given += 1
+      if due.slot / 4 < end { for_boxes += 1 }
+    }
   }
 
-  (try first, this_week, -in_hand)
+  if given == 0 { none } else { (first, for_boxes, given) }
 }
 
 fn Model.end(self) -> Int { @start + 7 * @boxes }
@@ -286,8 +291,8 @@ fn expect_alike(week: Week, model: Model) {
   }
 
   needs = refills.needs(week.bottles, week.span)
-  expect needs.map(it => (slot_of(it.day, it.time_of_day), it.for_boxes, it.through_next_week))
-    == model.jars.filter_map(jar => jar.need(model.end())).sorted_by(need => need.0)
+  expect needs.map(it => (slot_of(it.day, it.time_of_day), it.for_boxes, it.with_next_sitting))
+    == model.jars.filter_map(jar => jar.need(model.end(), model.boxes)).sorted_by(need => need.0)
 }
 
 test "the week agrees with a plain model after every move" (

@@ -4,23 +4,29 @@ import ./fill { Fill }
 import ./span { Span }
 import ./week { Bottle, Week }
 
-// A bottle that runs out by the end of the week after the chosen one. `day` and `time_of_day` are
-// those of the first dose that it can't give, and `through_next_week` includes `for_boxes`.
+// A bottle that runs out by the end of the next sitting. `day` and `time_of_day` are those of its
+// first coming gap, or else that sitting's first morning. Both amounts are in whole tablets, and
+// `with_next_sitting` includes `for_boxes`.
 pub data Need {
   bottle: Bottle,
   day: Int,
   time_of_day: TimeOfDay,
   for_boxes: Int,
-  through_next_week: Int,
+  with_next_sitting: Int,
 }
 
-// How much more the bottle needs for the rest of the boxes and all of next week. It's negative if
-// there's some to spare.
-spec fn lacking_through_next_week(bottle: Bottle, end: Int) -> Int {
+// How many more halves the bottle needs for the rest of these boxes, and as many again straight
+// after them. It's negative if there's some to spare.
+spec fn lacking_with_next_sitting(bottle: Bottle, span: Span) -> Int {
   ahead = bottle.fill.cells[bottle.fill.passed..]
   for_boxes = ahead.sum(cell => if cell.is_placed { 0 } else { Int(cell.dose) })
-  next_week = bottle.medicine.directions.week_from(end).sum(dose => Int(dose))
-  for_boxes + next_week - bottle.fill.left
+  next = bottle.medicine.directions.weeks_from(span.start + 7 * span.box_count, span.box_count)
+  for_boxes + next.sum(dose => Int(dose)) - bottle.fill.left
+}
+
+// Whether so many whole tablets make up `halves`, and one fewer doesn't.
+spec fn is_just_enough(tablets: Int, halves: Int) -> Bool {
+  2 * (tablets - 1) < halves <= 2 * tablets
 }
 
 // Whether the refill is asked for by the time that the dose in `at` is due.
@@ -33,34 +39,43 @@ fn need_of(bottle: Bottle, span: Span) -> Need? {
   claim every at in 0..bottle.fill.cells.size {
     if bottle.fill.status(at) == :short {
       result is some(need)
-        and need.for_boxes == bottle.fill.shortfall()
+        and is_just_enough(need.for_boxes, bottle.fill.shortfall())
         and need.is_in_time_for(span.origin, at)
     }
   }
 
-  // A bottle is listed just if it won't last through next week, and with just what that takes.
-  claim (result is none) == (lacking_through_next_week(bottle, span.end()) <= 0)
+  // A bottle is listed just if it won't last through the next sitting, and with just what that
+  // takes.
+  claim (result is none) == (lacking_with_next_sitting(bottle, span) <= 0)
   claim if result is some(need) {
     identical(need.bottle, bottle)
-      and need.through_next_week == lacking_through_next_week(bottle, span.end())
+      and is_just_enough(need.with_next_sitting, lacking_with_next_sitting(bottle, span))
   }
 
-  next_start = span.end()
-  next = Fill(bottle.medicine.directions.week_from(next_start), bottle.fill.surplus())
+  // It's due at a gap, which can only be the first, or else as the next sitting begins.
+  claim if result is some(need) {
+    due = 4 * (need.day - span.origin) + Int(need.time_of_day)
+    if bottle.fill.shortfall() > 0 {
+      0 <= due < bottle.fill.cells.size and bottle.fill.status(due) == :short
+    } else {
+      need.for_boxes == 0 and due == 4 * (span.start + 7 * span.box_count - span.origin)
+    }
+  }
+
+  doses = bottle.medicine.directions.weeks_from(span.end(), span.box_count)
+  next = Fill(doses, bottle.fill.surplus())
   for_boxes = bottle.fill.shortfall()
-  prove for_boxes + next.shortfall() == max(0, lacking_through_next_week(bottle, span.end()))
-  (first_day, at) = if bottle.fill.compartments(:short).first() is some(first) {
-    (Int(span.origin), first)
-  } else {
-    (next_start, try next.compartments(:short).first())
-  }
+  in_all = for_boxes + next.shortfall()
+  prove in_all == max(0, lacking_with_next_sitting(bottle, span))
+  if in_all == 0 { return none }
 
+  at = bottle.fill.compartments(:short).first() else span.size()
   Need {
     bottle,
-    day: calendar.day_of(first_day, at),
+    day: span.day_of(at),
     time_of_day: calendar.time_of(at),
-    for_boxes,
-    through_next_week: for_boxes + next.shortfall(),
+    for_boxes: for_boxes.ceil_div(2),
+    with_next_sitting: in_all.ceil_div(2),
   }
 }
 
@@ -87,7 +102,7 @@ pub fn needs(bottles: [Bottle], span: Span) -> List<Need> {
 
 // The refill list, where an empty one is the all-clear.
 pub fn orders(week: Week) -> List<Need>? {
-  // It speaks just while some of the chosen week is still to come.
+  // It speaks just while some of the sitting is still to come.
   claim (result is not none) == (week.passed < week.span.size())
   claim if result is some(listed) { identical(listed, needs(week.bottles, week.span)) }
 

@@ -9,6 +9,7 @@ import ../parts/which_box
 import ../rules/calendar { Compartment }
 import ../rules/fill { Status }
 import ../rules/refills { Need }
+import ../rules/span { Span }
 import ../rules/tablets
 import ../rules/week { Bottle }
 import ../state
@@ -16,7 +17,7 @@ import ../words
 
 live orders = refills.orders(state.week)
 live needs = @orders else []
-live next_start = words.date(state.week.span.start + calendar.days_in_week)
+live next_sitting = days_of_next_sitting(state.week.span)
 
 pub view RefillList() {
   <div class="screen">
@@ -28,6 +29,9 @@ pub view RefillList() {
         </button>
         <button class="small" on.click={Window.print()}><Icon name={icons.printer}/>"Print"</button>
       </header>
+      if @orders is not none {
+        <p class="muted">"The next sitting is for {@next_sitting}."</p>
+      }
       <ul class="cards" tabindex="-1">
         for bottle in state.week.bottles if needs_top_up(bottle) {
           <TopUp bottle={bottle}/>
@@ -37,11 +41,7 @@ pub view RefillList() {
           <li class="card stack">"Start a week first, to see what to order."</li>
         } else if @needs.is_empty() {
           <li class="card stack">
-            if state.has_several_boxes {
-              "Nothing to order. Every bottle covers {which_box.name(state.boxes)}, and the week of {@next_start}."
-            } else {
-              "Nothing to order. Every bottle covers this week and the next."
-            }
+            "Nothing to order. Every bottle covers {which_box.name(state.boxes)}, and the next sitting too."
           </li>
         }
         for bottle in state.week.bottles if not doses(bottle, :missed).is_empty() {
@@ -56,6 +56,10 @@ pub view RefillList() {
       for box in state.boxes { <CurrentBox box={box}/> }
     </section>
   </div>
+}
+
+fn days_of_next_sitting(span: Span) -> Text {
+  words.days(span.end(), span.end() + calendar.days_in_week * span.box_count - 1)
 }
 
 fn doses(bottle: Bottle, status: Status) -> List<Compartment> {
@@ -139,25 +143,20 @@ view Doses(bottle: Bottle, status: Status) {
 }
 
 fn urgency(need: Need) -> Text {
+  if need.for_boxes == 0 { return "Short for the next sitting" }
   short = state.boxes.filter(box => not need.bottle.compartments_in(box, :short).is_empty())
-  match (need.for_boxes > 0, state.has_several_boxes) {
-    (true, false) => "Short this week"
-    (true, true) => "Short in {which_box.name(short)}"
-    (false, false) => "Runs out next week"
-    (false, true) => "Runs out in the week of {@next_start}"
-  }
+  if state.has_several_boxes { "Short in {which_box.name(short)}" } else { "Short this week" }
 }
 
 fn describe(need: Need) -> Text {
-  when = words.dated_time(need.day, need.time_of_day)
   if need.for_boxes == 0 {
-    return "Get at least {tablets.phrase(need.through_next_week)} before {when}."
+    return "Get at least {need.with_next_sitting.with_noun("tablet", "tablets")} before {words.day_and_date(need.day)}."
   }
 
-  order = "Get at least {tablets.phrase(need.for_boxes)} before {when}"
-  if need.through_next_week == need.for_boxes { return "{order}." }
-  next: Text = if state.has_several_boxes { "the week of {@next_start}" } else { "next week" }
-  "{order}, or {tablets.number(need.through_next_week)} to cover {next} too."
+  when = words.dated_time(need.day, need.time_of_day)
+  order = "Get at least {need.for_boxes.with_noun("tablet", "tablets")} before {when}"
+  if need.with_next_sitting == need.for_boxes { return "{order}." }
+  "{order}, or {need.with_next_sitting.with_commas()} to cover the next sitting too."
 }
 
 action copy_list() {
