@@ -13,16 +13,40 @@ fn open_filled() -> BrowserTab {
   tab
 }
 
-// The doses that the refill list has for any box before the chosen week's, a bottle at a time.
+// The lines that the refill list has for any box before the chosen week's, a bottle at a time.
 fn earlier(tab: BrowserTab, before: Int) -> List<Text> {
   var title = "", found = List<Text>()
   for line in tab.texts(css(".top-up h3, .top-up li, .need h3, .need li")) {
-    (_, some(rest)) = line.cut_text(", Mar ") else {
+    (_, some(rest)) = line.cut_text("Mar ") else {
       title = copy line
       continue
     }
 
-    if rest.cut(':').0.to_int() is some(date) and date < before { found.push("{title}, {line}") }
+    date = rest.cut(':').0.cut(' ').0.to_int() else panic("no date in {line}")
+    if date < before { found.push("{title}, {line}") }
+  }
+
+  found
+}
+
+// How many doses those lines stand for. One that's for a whole box says how many.
+fn earlier_doses(tab: BrowserTab, before: Int) -> Int {
+  earlier(tab, before).sum(line => {
+    (head, some(_)) = line.cut_text(" dose") else return 1
+    head.cut_last(' ').1?.to_int() else panic("no number in {line}")
+  })
+}
+
+// The compartments that the first box's picture marks as having a gap, or a dose to fill.
+fn marked(tab: BrowserTab) -> List<Text> {
+  var found = List<Text>()
+  for day in steps.weekdays {
+    for time_of_day in ["morning", "noon", "evening", "bedtime"] {
+      well = ".bench > .box:first-of-type .well[aria-label^='{day} {time_of_day}']"
+      if tab.count(css("{well} :is(.gap-mark, .waiting-mark)")) > 0 {
+        found.push("{day} {time_of_day}")
+      }
+    }
   }
 
   found
@@ -57,10 +81,11 @@ test "an overlapping week takes back its days' tablets, and earlier gaps stay li
   expect tab.texts(css(".stock"))[0] == "Holds 30 tablets. Placed 10 of 24, across 2 boxes."
   expect tab.texts(css(".lid small")) == [14, 15, 16, 17, 18, 12, 13].map(day => "Mar {day}")
   tab.click("Refills")
-  expect earlier(tab, 12) == ["Fictatin 20 mg, Thursday bedtime, Mar 11: 1 tablet"]
+  expect earlier(tab, 12) == ["Fictatin 20 mg, Mar 7 to Mar 11: 1 dose, 1 tablet"]
+  expect marked(tab) == ["Thursday bedtime"]
   thursday = come_back(tab, 10)
-  expect earlier(thursday, 12).size == 1
-  expect earlier(come_back(thursday, 1), 12).size == 0
+  expect earlier_doses(thursday, 12) == 1
+  expect earlier_doses(come_back(thursday, 1), 12) == 0
 }
 
 test "choosing a wrong date, and then the right one, loses none of the old box's gaps" {
@@ -69,7 +94,7 @@ test "choosing a wrong date, and then the right one, loses none of the old box's
   // The wrong date calls back Friday's and Saturday's eight doses, which are then gaps too.
   for (date, listed) in [(14, 3), (12, 1), (14, 3 + 8)] {
     choose_week(tab, "2027-03-{date}")
-    expect earlier(tab, date).size == listed
+    expect earlier_doses(tab, date) == listed
   }
 
   tab.click("Copy")
@@ -82,13 +107,14 @@ test "a wrong date that overlaps the box loses none of its gaps, nor the doses t
   tab = open_filled()
   for date in ["2027-03-13", "2027-03-14"] { choose_week(tab, date) }
   expect earlier(tab, 14) == [
-    "Samplamine 500 mg, Saturday morning, Mar 13: 1 tablet",
-    "Samplamine 500 mg, Saturday evening, Mar 13: 1 tablet",
+    "Samplamine 500 mg, Mar 7 to Mar 13: 2 doses, 2 tablets",
     "Demoxin 5 mg, Saturday evening, Mar 13: 1 tablet",
     "Examplone 10 mg, Saturday morning, Mar 13: 1½ tablets",
-    "Fictatin 20 mg, Thursday bedtime, Mar 11: 1 tablet",
-    "Fictatin 20 mg, Friday bedtime, Mar 12: 1 tablet",
-    "Fictatin 20 mg, Saturday bedtime, Mar 13: 1 tablet",
+    "Fictatin 20 mg, Mar 7 to Mar 13: 3 doses, 3 tablets",
+  ]
+  expect marked(tab) == [
+    "Thursday bedtime", "Friday bedtime", "Saturday morning", "Saturday evening",
+    "Saturday bedtime",
   ]
 }
 
@@ -101,7 +127,7 @@ test "a week whose bottles were all empty keeps its gaps" {
   }
 
   choose_week(tab, "2027-03-14")
-  expect earlier(tab, 14).size == 14 + 7 + 7 + 7
+  expect earlier_doses(tab, 14) == 14 + 7 + 7 + 7
 }
 
 fn pass_over_sunday_morning() -> BrowserTab {
@@ -122,8 +148,8 @@ test "a dose that was passed over isn't listed for topping up" {
   tab = pass_over_sunday_morning()
   choose_week(tab, "2027-03-08")
   expect earlier(tab, 8) == [
-    "Demoxin 5 mg, Sunday evening, Mar 7: 1 tablet",
-    "Examplone 10 mg, Sunday morning, Mar 7: 3 tablets",
+    "Demoxin 5 mg, Mar 7: 1 dose, 1 tablet",
+    "Examplone 10 mg, Mar 7: 1 dose, 3 tablets",
     "Fictatin 20 mg, Sunday bedtime, Mar 7: 1 tablet",
   ]
 }
@@ -213,7 +239,9 @@ test "tonight's gap is still listed once next week is started and has all that i
     add_refill(tab, title, "30")
   }
 
-  expect earlier(tab, 14) == ["Fictatin 20 mg, Saturday bedtime, Mar 13: 1 tablet"]
+  expect earlier(tab, 14) == ["Fictatin 20 mg, Mar 7 to Mar 13: 1 dose, 1 tablet"]
+  expect drawn(tab, "bedtime", ".waiting-mark", within: ".box:first-of-type")
+    == [0, 0, 0, 0, 0, 0, 1]
   sunday = come_back(tab, 1)
   expect earlier(sunday, 14) == []
   expect sunday.is_visible(

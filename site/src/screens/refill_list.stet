@@ -9,11 +9,14 @@ import ../parts/which_box
 import ../rules/calendar { Compartment }
 import ../rules/fill { Status }
 import ../rules/refills { Need }
-import ../rules/span { Span }
+import ../rules/span { DatedBox, Span }
 import ../rules/tablets
 import ../rules/week { Bottle }
 import ../state
 import ../words
+
+// A card with more doses than this sums them up by box.
+const most_listed = 7
 
 live orders = refills.orders(state.week)
 live needs = @orders else []
@@ -135,11 +138,27 @@ view Doses(bottle: Bottle, status: Status) {
   if listed.is_empty() { return }
 
   <ul class="paper dose-list">
-    for at in listed {
-      when = words.dated_time(state.week.span.day_of(at), calendar.time_of(at))
-      <li><span>"{when}: "</span><b>{tablets.phrase(bottle.fill.cells[at].dose)}</b></li>
+    if listed.size > most_listed {
+      for box in state.boxes { <BoxTotal bottle={bottle} box={box} status={status}/> }
+    } else {
+      for at in listed {
+        when = words.dated_time(state.week.span.day_of(at), calendar.time_of(at))
+        <li><span>"{when}: "</span><b>{tablets.phrase(bottle.fill.cells[at].dose)}</b></li>
+      }
     }
   </ul>
+}
+
+view BoxTotal(bottle: Bottle, box: DatedBox, status: Status) {
+  listed = bottle.compartments_in(box, status)
+  amount = listed.sum(at => Int(bottle.fill.cells[at].dose))
+
+  if listed.is_empty() { return }
+
+  <li>
+    <span>"{words.dates(box)}: "</span>
+    <b>"{listed.size.with_noun("dose", "doses")}, {tablets.phrase(amount)}"</b>
+  </li>
 }
 
 fn urgency(need: Need) -> Text {

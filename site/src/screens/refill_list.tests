@@ -91,6 +91,8 @@ test "orders are rounded up to whole tablets, and nothing else is" {
     "Get at least 9 tablets before Tuesday evening, Mar 23, or 30 to cover the next sitting too.",
   ]
 
+  expect tab.texts(css(".need li"))
+    == ["Mar 21 to Mar 27: 5 doses, 4 tablets", "Mar 28 to Apr 3: 7 doses, 5 tablets"]
   add_refill(tab, "D", "9")
   fill_by_box(tab)
   expect holds(tab) == "Holds ½ tablet" and tab.count(css(".box-tabs .badge")) == 0
@@ -126,4 +128,14 @@ test "a taper that ends in the next sitting is ordered for just that far" {
   expect orders(tab) == ["Get at least 3 tablets before Sunday, Apr 4."]
   add_refill(tab, "T", "3")
   expect orders(tab) == [] and tab.has_text(css(".cards"), "Nothing to order.")
+}
+
+test "a card lists up to seven doses, and sums up any more by box" {
+  tab = steps.open_sitting(6, 2)
+  tab.click("Refills")
+  expect tab.texts(css(".need li"))
+    == ["Mar 7 to Mar 13: 1 dose, 1 tablet", "Mar 14 to Mar 20: 7 doses, 7 tablets"]
+  add_refill(tab, "A", "1")
+  expect tab.texts(css(".need li"))
+    == List.filled_by(7, i => "{steps.weekdays[i]} evening, Mar {14 + i}: 1 tablet")
 }
