@@ -195,6 +195,13 @@ pub fn Week.box_for(self, at: Compartment) -> DatedBox {
   @boxes().first_where(box => box.has(at)) else panic("a coming dose has no box")
 }
 
+// Whether the bottle's next dose adds to a box that it has been used for, or to a compartment that
+// has been counted. Anything else is a first filling.
+pub fn Week.is_top_up(self, bottle: Bottle) -> Bool {
+  at = bottle.fill.compartments(:lit).first() else return false
+  bottle.placed_in_all([@box_for(at)]) > 0 or @is_counted(at)
+}
+
 // Whether any bottle has a dose with this status in `box`.
 pub fn Week.has_in(self, box: DatedBox, wanted: Status) -> Bool {
   claim result == any bottle in @bottles {

@@ -90,7 +90,7 @@ view PickUp(bottle: Bottle, on.open) {
   lit = bottle.fill.compartments(:lit)
   amount = lit.sum(at => Int(bottle.fill.cells[at].dose))
   boxes = state.boxes.filter(box => lit.any(at => box.has(at)))
-  is_top_up = bottle.fill.refilled > 0 and bottle.placed_in_all(state.boxes) > 0
+  is_top_up = bottle.fill.refilled > 0 and state.week.is_top_up(bottle)
   halves = lit.count(at => bottle.fill.cells[at].dose % 2 == 1)
 
   <header class="bottle-heading">

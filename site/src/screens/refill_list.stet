@@ -36,8 +36,8 @@ pub view RefillList() {
         <p class="muted">"The next sitting is for {@next_sitting}."</p>
       }
       <ul class="cards" tabindex="-1">
-        for bottle in state.week.bottles if needs_top_up(bottle) {
-          <TopUp bottle={bottle}/>
+        for bottle in state.week.bottles if is_waiting(bottle) {
+          <Waiting bottle={bottle}/>
         }
         for need in @needs key need.bottle.id { <NeedCard need={need}/> }
         if @orders is none {
@@ -69,8 +69,8 @@ fn doses(bottle: Bottle, status: Status) -> List<Compartment> {
   state.boxes.flat_map(box => bottle.compartments_in(box, status))
 }
 
-// A kept box is always a top-up, even from tablets that were already in the bottle.
-fn needs_top_up(bottle: Bottle) -> Bool {
+// A kept box's doses are always listed, even if their tablets were already in the bottle.
+fn is_waiting(bottle: Bottle) -> Bool {
   first = bottle.fill.compartments(:lit).first() else return false
   bottle.fill.refilled > 0 or state.week.span.day_of(first) < state.week.span.start
 }
@@ -97,9 +97,11 @@ view NeedCard(need: Need) {
   </li>
 }
 
-view TopUp(bottle: Bottle) {
-  boxes =
-    which_box.name(state.boxes.filter(box => not bottle.compartments_in(box, :lit).is_empty()))
+view Waiting(bottle: Bottle) {
+  lit = state.boxes.filter(box => not bottle.compartments_in(box, :lit).is_empty())
+  boxes = which_box.name(lit)
+  verb = if state.week.is_top_up(bottle) { "Top up" } else { "Fill" }
+  noun = if lit.size == 1 { "box" } else { "boxes" }
 
   <li class="card stack top-up">
     <header>
@@ -114,7 +116,7 @@ view TopUp(bottle: Bottle) {
     </header>
     <Doses bottle={bottle} status={:lit}/>
     <button class="primary" on.click={navigation.show(:fill)}>
-      "Top up the box"<Icon name={icons.arrow_right}/>
+      "{verb} the {noun}"<Icon name={icons.arrow_right}/>
     </button>
   </li>
 }

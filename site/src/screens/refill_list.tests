@@ -94,6 +94,8 @@ test "orders are rounded up to whole tablets, and nothing else is" {
   expect tab.texts(css(".need li"))
     == ["Mar 21 to Mar 27: 5 doses, 4 tablets", "Mar 28 to Apr 3: 7 doses, 5 tablets"]
   add_refill(tab, "D", "9")
+  tab.click("Top up the boxes")
+  expect tab.is_visible("Top up from this bottle")
   fill_by_box(tab)
   expect holds(tab) == "Holds ½ tablet" and tab.count(css(".box-tabs .badge")) == 0
   expect orders(tab) == ["Get at least 21 tablets before Sunday, Apr 4."]
@@ -138,4 +140,39 @@ test "a card lists up to seven doses, and sums up any more by box" {
   add_refill(tab, "A", "1")
   expect tab.texts(css(".need li"))
     == List.filled_by(7, i => "{steps.weekdays[i]} evening, Mar {14 + i}: 1 tablet")
+}
+
+type FirstFilling = after_a_refill | of_added_boxes | of_kept_boxes
+
+test "a first filling isn't called a top-up" {
+  set_time_limit(120s)
+  filling = each(FirstFilling.after_a_refill, :of_added_boxes, :of_kept_boxes)
+  tab = if filling == :after_a_refill {
+    steps.open_sitting(2, 4)
+  } else {
+    steps.open_filled_from_a(30)
+  }
+
+  set_boxes(tab, 4)
+  if filling == :of_kept_boxes {
+    steps.choose_week(tab, "2027-04-04")
+  } else {
+    add_refill(tab, "A", "26")
+  }
+
+  tab.click("Refills")
+  expect not tab.has_text(css("main"), "Top up")
+  tab.click("Fill the boxes")
+  expect tab.is_visible("Pick up this bottle")
+}
+
+test "filling the gaps of a box that was counted empty is a top-up" {
+  set_time_limit(120s)
+  tab = steps.open_sitting(0, 1)
+  tab.click("Count")
+  for _ in 0..7 { steps.step(tab, "These match") }
+  tab.click("Refills")
+  add_refill(tab, "A", "7")
+  tab.click("Top up the box")
+  expect tab.is_visible("Top up from this bottle")
 }
