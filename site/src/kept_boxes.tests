@@ -26,7 +26,7 @@ const second_box = "Box for Mar 14 to Mar 20"
 test "a refill goes to the first box's gaps before the second's" {
   set_time_limit(120s)
   tab = open_second_week(4)
-  expect tab.is_visible("Short in the boxes for Mar 7 to Mar 13 and Mar 14 to Mar 20")
+  expect tab.is_visible("Short in the 2 boxes from Mar 7 to Mar 20")
   expect tab.texts(css(".order")) == [
     "Get at least 10 tablets before Thursday evening, Mar 11, or 17 to cover the next sitting too.",
   ]
@@ -85,7 +85,7 @@ test "a new medicine begins in the box that's in use" {
   expect tab.is_visible("Short for the next sitting")
   add_refill(tab, "B", "7")
   expect tab.is_visible(
-    "Nothing to order. Every bottle covers the boxes for Mar 7 to Mar 13 and Mar 14 to Mar 20, and the next sitting too."
+    "Nothing to order. Every bottle covers the 2 boxes from Mar 7 to Mar 20, and the next sitting too."
   )
 }
 
@@ -220,7 +220,7 @@ test "days that were emptied and then skipped are filled again in their old box"
     == ["The box for Mar 7 to Mar 13 will be kept, with 2 gaps to fill first."]
   for target in ["Start this week", "Fill"] { tab.click(target) }
   expect tab.texts(css(".job")) == [
-    "It should hold 25 tablets. You'll put 9 into 9 compartments in the boxes for Mar 7 to Mar 13 and Mar 14 to Mar 20.",
+    "It should hold 25 tablets. You'll put 9 into 9 compartments in the 2 boxes from Mar 7 to Mar 20.",
   ]
 
   // One press ticks off no more than the box that's showing.
@@ -254,11 +254,7 @@ test "removing a bottle names the boxes that hold it" {
   is_in_both = each(false, true)
   tab = if is_in_both { open_two_filled_weeks() } else { open_second_week(30) }
   for target in ["Bottles", "Remove A"] { tab.click(target) }
-  boxes = if is_in_both {
-    "boxes for Mar 7 to Mar 13 and Mar 14 to Mar 20"
-  } else {
-    "box for Mar 7 to Mar 13"
-  }
+  boxes = if is_in_both { "2 boxes from Mar 7 to Mar 20" } else { "box for Mar 7 to Mar 13" }
 
   expect tab.has_text(css("dialog.confirm"), "Take its tablets out of the {boxes} too")
 }

@@ -183,3 +183,36 @@ test "a sitting that changed directions have emptied is kept" {
   expect box_tabs(tab) == ["Mar 7 to Mar 13", "Mar 14 to Mar 20"]
   expect follow_the_light(tab) == march(7, 20)
 }
+
+test "a sentence about many boxes gives their number, and the days that they run between" {
+  set_time_limit(120s)
+  tab = open_filled_sitting(7, 4)
+  tab.click("Count")
+  for _ in 0..28 { step(tab, "These match") }
+  steps.look_at(tab, 3)
+  expect tab.texts(css(".guide .alert"))
+    == ["Don't forget 14 gaps in the 2 boxes from Mar 14 to Mar 20 and Mar 28 to Apr 3."]
+
+  for target in ["Bottles", "Change week"] { tab.click(target) }
+  expect tab.texts(css("dialog .alert"))
+    == ["The 3 boxes from Mar 14 to Apr 3 will be kept, with 21 gaps to fill first."]
+  for target in ["Start this week", "Refills"] { tab.click(target) }
+  expect tab.is_visible("Short in the 7 boxes from Mar 14 to May 1")
+}
+
+test "boxes that lose the same doses share a sentence" {
+  set_time_limit(120s)
+  tab = open_filled_sitting(23, 4)
+  for target in ["Bottles", "Edit A"] { tab.click(target) }
+  tab.type("Last day (if it ends)", "2027-03-12")
+  tab.click("Save bottle")
+  all = "Sunday evening (1), Monday evening (1), Tuesday evening (1), Wednesday evening (1), Thursday evening (1), Friday evening (1), and Saturday evening (1)"
+  expect tab.texts(css("dialog.confirm p")) == [
+    [
+      "In the box for Mar 7 to Mar 13, take it out of Saturday evening (1).",
+      "In each of the 2 boxes from Mar 14 to Mar 27, take it out of {all}.",
+      "In the box for Mar 28 to Apr 3, take it out of Sunday evening (1) and Monday evening (1).",
+      "These were filled by the old directions.",
+    ].join(" "),
+  ]
+}

@@ -31,6 +31,20 @@ pub fn days(first: Int, last: Int) -> Text {
 
 pub fn dates(box: DatedBox) -> Text { days(box.first_day, box.last_day) }
 
+// Gives "Mar 7 to Mar 20 and Mar 28 to Apr 3". A stretch only ends at a box in `all` that's left out.
+pub fn stretches(boxes: [DatedBox], all: [DatedBox]) -> Text {
+  var found = List<Text>(), first: Int? = none
+  for i, box in all {
+    if not boxes.has(box) { continue }
+    from = first else box.first_day
+    goes_on = all.get(i + 1) is some(next) and boxes.has(next)
+    if not goes_on { found.push(days(from, box.last_day)) }
+    first = if goes_on { from } else { none }
+  }
+
+  locale.list(found)
+}
+
 // Gives "Sunday morning".
 pub fn compartment(start: Int, at: Compartment) -> Text {
   "{weekday(calendar.day_of(start, at))} {calendar.time_of(at).name}"

@@ -5,7 +5,8 @@ import widgets/dialog
 import ../navigation
 import ../parts/which_box
 import ../rules/calendar { Day }
-import ../rules/span { DatedBox }
+import ../rules/span { DatedBox, Span }
+import ../rules/week { Bottle }
 import ../state
 import ../words
 import ./question
@@ -97,14 +98,24 @@ view Consequences(start: Day) {
       </ul>
     }
   }
-  for box in next.kept_boxes() {
-    lacking = bottles
-      .flat_map(it => it.compartments_in(box, :lit) + it.compartments_in(box, :short))
-      .count(at => next.day_of(at) >= state.today)
-    if lacking > 0 {
-      <p class="alert danger">
-        "The box for {words.dates(box)} will be kept, with {lacking.with_noun("gap", "gaps")} to fill first."
-      </p>
-    }
-  }
+  <KeptGaps next={next} bottles={bottles}/>
+}
+
+fn count_lacking(bottles: [Bottle], box: DatedBox) -> Int {
+  bottles
+    .flat_map(it => it.compartments_in(box, :lit) + it.compartments_in(box, :short))
+    .count(at => calendar.day_of(box.origin, at) >= state.today)
+}
+
+view KeptGaps(next: Span, bottles: [Bottle]) {
+  lacking = next.kept_boxes().filter(box => count_lacking(bottles, box) > 0)
+  gaps = lacking.sum(box => count_lacking(bottles, box))
+  dates = words.stretches(lacking, next.kept_boxes())
+
+  if lacking.is_empty() { return }
+
+  <p class="alert danger">
+    if lacking.size == 1 { "The box for {dates}" } else { "The {lacking.size} boxes from {dates}" }
+    " will be kept, with {gaps.with_noun("gap", "gaps")} to fill first."
+  </p>
 }

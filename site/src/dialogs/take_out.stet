@@ -4,7 +4,7 @@ import locale
 import ../parts/which_box
 import ../rules/fill { Fill }
 import ../rules/medicine { Medicine }
-import ../rules/span { BoxCount }
+import ../rules/span { BoxCount, DatedBox }
 import ../rules/tablets { Count }
 import ../rules/week { Bottle }
 import ../state
@@ -58,13 +58,20 @@ fn confirm(bottle: Bottle, after: Fill, reason: Str) -> Bool {
   emptied = bottle.fill.emptied_by(after)
   if emptied.is_empty() { return true }
 
-  orders = state.boxes.filter(box => emptied.any(at => box.has(at))).map(box => {
+  // Boxes that lose the same doses share a sentence.
+  var alike = Map<Text, List<DatedBox>>()
+  for box in state.boxes {
     places = emptied.filter(at => box.has(at)).map(at => {
       "{words.compartment(box.origin, at)} ({tablets.number(bottle.fill.cells[at].dose)})"
     })
 
-    verb: Text = if state.has_several_boxes { "In {which_box.name([box])}, take" } else { "Take" }
-    "{verb} it out of {locale.list(places)}."
+    if not places.is_empty() { alike.get_or_insert(locale.list(places), []).push(box) }
+  }
+
+  orders = alike.map((places, boxes) => {
+    if not state.has_several_boxes { return "Take it out of {places}." }
+    each_of = if boxes.size > 1 { "each of " } else { "" }
+    "In {each_of}{which_box.name(boxes)}, take it out of {places}."
   })
 
   is_today = state.week.span.day_of(emptied[0]) == state.today

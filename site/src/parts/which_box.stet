@@ -1,6 +1,5 @@
 // Boxes look alike, so while there are several, whatever speaks of one gives its dates.
 import icons { Icon }
-import locale
 import ../rules/calendar { Compartment }
 import ../rules/span { DatedBox }
 import ../state
@@ -37,11 +36,12 @@ pub view BoxNotice(box: DatedBox) {
   </p>
 }
 
-// Gives "the box for Mar 7 to Mar 13", or just "the box" if there's no other.
+// Gives "the box for Mar 7 to Mar 13" or "the 4 boxes from Mar 7 to Apr 3", or just "the box" if
+// there's no other.
 pub fn name(boxes: [DatedBox]) -> Text {
   if not state.has_several_boxes { return "the box" }
-  noun = if boxes.size == 1 { "box" } else { "boxes" }
-  "the {noun} for {locale.list(boxes.map(words.dates))}"
+  if boxes is [only] { return "the box for {words.dates(only)}" }
+  "the {boxes.size} boxes from {words.stretches(boxes, state.boxes)}"
 }
 
 // Gives "Sunday morning in the box for Mar 7 to Mar 13", or just "Sunday morning".

@@ -184,6 +184,7 @@ fn count_gaps(box: DatedBox) -> Int { state.week.bottles.sum(bottle => bottle.ga
 
 view Finished(box: DatedBox, on.next) {
   gap_count = count_gaps(box)
+  others = state.boxes.filter(other => other != box and count_gaps(other) > 0)
 
   if gap_count == 0 {
     <Icon class="seal" name={icons.badge_check}/>
@@ -202,9 +203,9 @@ view Finished(box: DatedBox, on.next) {
     </h2>
     <p>"Close the lids, and put a bit of tape on each one that's marked as a gap."</p>
   }
-  for other in state.boxes if other != box and count_gaps(other) > 0 {
+  if not others.is_empty() {
     <p class="alert warning">
-      "Don't forget {count_gaps(other).with_noun("gap", "gaps")} in {which_box.name([other])}."
+      "Don't forget {others.sum(count_gaps).with_noun("gap", "gaps")} in {which_box.name(others)}."
     </p>
   }
   if unfinished_box() is some(next) {
