@@ -27,8 +27,26 @@
 
 .box-notice b { display: block; font-size: 1.4rem; line-height: 1.2; }
 .box-notice.moved, .box-name.moved { background: #1d4ed8; color: white; }
-.box-tabs { flex-wrap: wrap; height: auto; }
-.box-tabs [role="tab"] { gap: 0.4rem; min-height: 2.75rem; }
+.box-tabs { display: grid; grid-template-columns: repeat(var(--columns), minmax(0, 1fr)); gap: 2px; }
+
+.box-tabs [role="tab"] {
+  flex-direction: column;
+  justify-content: center;
+  gap: 0;
+  height: 3rem;
+  padding: 0;
+  font-size: 0.95rem;
+}
+
+.box-tabs [aria-selected="true"] { background: var(--card); }
+.box-tabs .badge { padding: 0 0.2rem; font-size: 0.8rem; }
+
+/* Where there's little room, a tab shows just its first day. The box below gives both dates. */
+@container (width < 48rem) {
+  .box-tabs [role="tab"] { font-size: 0.85rem; }
+  .box-tabs .badge { font-size: 0.72rem; }
+  .box-tabs .last-day { position: absolute; overflow: hidden; width: 1px; clip-path: inset(50%); }
+}
 
 .box .day, .box .times {
   display: grid;

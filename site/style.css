@@ -91,6 +91,8 @@ button.large {
   overflow-wrap: anywhere;
 }
 
+dialog.confirm p { white-space: pre-line; }
+
 .dose-list { display: grid; gap: 0.2rem; margin: 0; list-style: none; }
 .dose-list li { display: flex; flex-wrap: wrap; justify-content: space-between; gap: 0 0.5rem; }
 

@@ -216,3 +216,25 @@ test "boxes that lose the same doses share a sentence" {
     ].join(" "),
   ]
 }
+
+// Two tabs with gaps used to take 108 pixels.
+test "on a phone, up to twelve boxes take two rows, and each shows its gaps" {
+  set_time_limit(120s)
+  (boxes, date, shown) = each((4, "2027-03-28", 7), (6, "2027-04-18", 12))
+  tab = open_filled_sitting(7, boxes)
+  tab.resize(360, 640)
+  choose_week(tab, date)
+  for screen in ["Bottles", "Fill", "Count"] {
+    tab.click(screen)
+    edges = tab.bounding_box(css(".box-tabs"))
+    expect edges.height <= 108 and not tab.overflows_horizontally(css("html"))
+    expect tab.texts(css(".box-tabs .badge")) == List.filled(shown - 1, "7 gaps")
+    for position in 2..=shown {
+      target = css(".box-tabs [role=tab]:nth-child({position})")
+      expect tab.bounding_box(target).width >= 44 and not tab.overflows_horizontally(target)
+    }
+  }
+
+  steps.look_at(tab, 7)
+  expect tab.texts(css(".box-name")) == ["Box for Apr 18 to Apr 24"]
+}

@@ -48,7 +48,7 @@ pub fn confirm_box_count(box_count: BoxCount) -> Bool {
   if orders.is_empty() { return question.is_current(state.week) }
   await question.confirm(
     "Put some tablets back in their bottles",
-    "{orders.join(" ")} No box will cover {words.days(dropped[0].first_day, state.week.span.end() - 1)}.",
+    "{orders.join("\n")}\nNo box will cover {words.days(dropped[0].first_day, state.week.span.end() - 1)}.",
     accept: "They're back in their bottles",
     decline: "Go back",
   )
@@ -78,7 +78,7 @@ fn confirm(bottle: Bottle, after: Fill, reason: Str) -> Bool {
   caution = if is_today { " If some were taken today, recount the bottle afterward." } else { "" }
   await question.confirm(
     "Put some {bottle.medicine.title()} back in its bottle",
-    "{orders.join(" ")} {reason}{caution}",
+    "{orders.join("\n")} {reason}{caution}",
     accept: "It's back in the bottle",
     decline: "Go back",
   )

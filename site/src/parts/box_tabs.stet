@@ -8,6 +8,9 @@ import ../words
 // The box that the person chose, unless its last day has ended or the boxes have changed since.
 pub fn still_there(chosen: DatedBox?) -> DatedBox? { state.boxes.first_where(box => box == chosen) }
 
+// The tabs take one row or two, for as long as that leaves each wide enough to tap on a phone.
+fn count_columns(boxes: Int) -> Int { if boxes <= 4 { boxes } else { min(boxes.ceil_div(2), 6) } }
+
 pub view BoxTabs(
   id: HtmlName,
   shown: DatedBox,
@@ -19,6 +22,7 @@ pub view BoxTabs(
     <tabs.Tabs
       id={id}
       class="box-tabs"
+      style.--columns="{count_columns(state.boxes.size)}"
       aria-label="Boxes"
       items={state.boxes}
       selected={shown}
@@ -26,7 +30,10 @@ pub view BoxTabs(
     >
       view label(box) {
         gaps = bottles.sum(bottle => bottle.gaps_in(box).size)
-        <span>{words.dates(box)}</span>
+        <span>
+          {words.date(box.first_day)}
+          if box.last_day > box.first_day { <span class="last-day">" to {words.date(box.last_day)}"</span> }
+        </span>
         if gaps > 0 {
           " " <span class="badge danger">{gaps.with_noun("gap", "gaps")}</span>
         }
