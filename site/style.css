@@ -91,6 +91,7 @@ button.large {
   overflow-wrap: anywhere;
 }
 
+dialog.slips { display: block; width: 54rem; }
 dialog.confirm p { white-space: pre-line; }
 
 .dose-list { display: grid; gap: 0.2rem; margin: 0; list-style: none; }
@@ -99,6 +100,8 @@ dialog.confirm p { white-space: pre-line; }
 @media print {
   html, body { background: white; }
   button:not(.well), [role="tablist"], .screen-only { display: none; }
+  dialog.slips { width: auto; }
+  .page:has(> dialog.slips) > :not(dialog.slips) { display: none; }
   .cards { grid-template-columns: 1fr 1fr; }
   .card, .bench { break-inside: avoid; }
 }

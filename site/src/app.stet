@@ -6,6 +6,7 @@ import widgets/toasts
 import ./dialogs/editor { Editor }
 import ./dialogs/new_week { NewWeekDialog }
 import ./dialogs/question
+import ./dialogs/slips { SlipsDialog }
 import ./dialogs/take_out
 import ./navigation { Screen }
 import ./parts/pills { Vial }
@@ -72,6 +73,7 @@ view Page() {
     </footer>
     if @is_adding { <Editor on.close={@is_adding = false}/> }
     <NewWeekDialog/>
+    <SlipsDialog/>
     <dialog.ConfirmDialog/>
     <toasts.ToastList/>
   </div>

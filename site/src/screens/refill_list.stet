@@ -1,6 +1,7 @@
 // What to get from the pharmacy, and the top-ups that are waiting for it.
 import icons { Icon }
 import widgets/toasts
+import ../dialogs/slips { SlipsButton }
 import ../dialogs/stock { StockButton }
 import ../navigation
 import ../parts/box { CurrentBox }
@@ -53,9 +54,12 @@ pub view RefillList() {
       </ul>
     </section>
     <section class="bench">
-      <h2>
-        if state.has_several_boxes { "The boxes as they stand" } else { "The box as it stands" }
-      </h2>
+      <header class="row">
+        <h2>
+          if state.has_several_boxes { "The boxes as they stand" } else { "The box as it stands" }
+        </h2>
+        <SlipsButton class="small end"/>
+      </header>
       for box in state.boxes { <CurrentBox box={box}/> }
     </section>
   </div>
