@@ -122,3 +122,23 @@ test "the page opens an old week, and orders for its earlier box" with test_tabs
   tab.click("Refills")
   expect tab.has_text(test_tabs.css(".order"), "10 tablets before Thursday evening, Mar 11, or 17")
 }
+
+test "a week that was saved before sittings opens as it was, with one box to fill" {
+  week = open_on(1, saved([7, 8, 9, 10, 14, 15, 16], [11, 12, 13], 0))
+  var text = json.encode(week)
+  for added in [`,"box_count":1`, `,"was_redirected":false`] {
+    expect text.contains(added)
+    text = text.replace(added, "")
+  }
+
+  expect json.decode<Week>(text) == week and boxes(week) == [(7, 13), (14, 20)]
+}
+
+test "doses that were filled out of turn stay in as boxes are added and dropped" {
+  before = open_on(1, saved([7, 8, 9, 10, 14, 15, 16], [11, 12, 13], 0))
+  var week = copy before
+  week.set_box_count(3)
+  expect dates(week, :placed) == dates(before, :placed) and dates(week, :lit) == []
+  week.set_box_count(1)
+  expect week == before
+}
