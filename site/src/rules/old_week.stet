@@ -63,6 +63,7 @@ pub fn WeekV1.span(self) -> Span {
 // they'd changed it by hand before those were saved.
 pub fn BottleV1.upgraded(self, span: Span) -> Bottle {
   require @is_sound(span.start)
+  proved require span.box_count == 1
   claim result.id == @id and result.medicine == @medicine and result.fill.left == @fill.left
   claim result.fill.cells.size == span.size()
   claim every at in result.fill.passed..span.size() {

@@ -298,11 +298,12 @@ pub fn Week.revise(edit self, id: Int, medicine: Medicine) {
   claim if (old self).sitting_has(:placed) { @use() == :touched }
 
   edit bottle = @bottles[@position(id) else return]
-  first = @span.boundary_before(@span.start)
-  in_sitting = bottle.fill.placed_from(first)
+  before = copy bottle.fill
   bottle.fill.redirect(@span.doses(medicine.directions))
   bottle.medicine = medicine
-  if bottle.fill.placed_from(first) < in_sitting { @was_redirected = true }
+  if before.emptied_by(bottle.fill).any(at => @span.day_of(at) >= @span.start) {
+    @was_redirected = true
+  }
 }
 
 pub fn Week.remove(edit self, id: Int) {
