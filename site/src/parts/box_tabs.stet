@@ -9,7 +9,9 @@ import ../words
 pub fn still_there(chosen: DatedBox?) -> DatedBox? { state.boxes.first_where(box => box == chosen) }
 
 // The tabs take one row or two, for as long as that leaves each wide enough to tap on a phone.
-fn count_columns(boxes: Int) -> Int { if boxes <= 4 { boxes } else { min(boxes.ceil_div(2), 6) } }
+fn count_columns(boxes: Int) -> Int {
+  if boxes <= 4 { boxes } else { min(boxes.ceil_div(2), 6) }
+}
 
 pub view BoxTabs(
   id: HtmlName,
@@ -32,7 +34,9 @@ pub view BoxTabs(
         gaps = bottles.sum(bottle => bottle.gaps_in(box).size)
         <span>
           {words.date(box.first_day)}
-          if box.last_day > box.first_day { <span class="last-day">" to {words.date(box.last_day)}"</span> }
+          if box.last_day > box.first_day {
+            <span class="last-day">" to {words.date(box.last_day)}"</span>
+          }
         </span>
         if gaps > 0 {
           " " <span class="badge danger">{gaps.with_noun("gap", "gaps")}</span>

@@ -43,6 +43,12 @@ pub type Fill {
       and @passed >= old @passed
       and every at in 0..old @passed { @cells[at] == (old @cells)[at] }
   }
+  // No change puts a dose out of turn, to get round the order of filling.
+  claim every pub method {
+    every at, cell in @cells {
+      if cell.is_out_of_turn { (old @cells).get(at) == cell }
+    }
+  }
 
 pub Fill is Json
 

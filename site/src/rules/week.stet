@@ -75,6 +75,8 @@ pub type Week {
   claim every pub method except [open] { @open_id is none or @open_id == old @open_id }
   // No count vouches for a tablet that went in after it was made.
   claim every pub method { @has_counted_nothing_placed_since(old self) }
+  // Only opening an old save, by `upgrade`, can put a dose out of turn.
+  claim every pub method { @has_no_more_out_of_turn_than(old self) }
 
 pub Week is Json {
   is_saved = true
@@ -123,6 +125,18 @@ spec fn Week.has_counted_nothing_placed_since(self, before: Week) -> Bool {
   }
 }
 
+// Whether each dose that's out of turn already was, for the same bottle, day and time.
+spec fn Week.has_no_more_out_of_turn_than(self, before: Week) -> Bool {
+  every bottle in @bottles {
+    every at, cell in bottle.fill.cells {
+      if cell.is_out_of_turn {
+        was_at = at + 4 * (@span.origin - before.span.origin)
+        any was in before.bottles { was.id == bottle.id and was.fill.cells.get(was_at) == cell }
+      }
+    }
+  }
+}
+
 // Whether the boxes, the date and the counts are all as they were.
 spec fn Week.has_same_boxes_as(self, before: Week) -> Bool {
   identical(@span, before.span) and @passed == before.passed and identical(@counted, before.counted)
@@ -142,6 +156,8 @@ spec fn Week.differs_only_in_fill(self, before: Week, id: Int) -> Bool {
 }
 
 pub fn Week.new(start: Day, box_count: BoxCount = 1) -> Week {
+  claim result.bottles.is_empty() and result.span.box_count == box_count
+
   Week { span: Span(start).resized(box_count) }
 }
 
