@@ -31,8 +31,7 @@ pub fn days(first: Int, last: Int) -> Text {
 
 pub fn dates(box: DatedBox) -> Text { days(box.first_day, box.last_day) }
 
-// Gives "Mar 7 to Mar 20 and Mar 28 to Apr 3". A stretch only ends at a box in `all` that's left
-// out.
+// Gives "Mar 7 to Mar 20 and Mar 28 to Apr 3". A stretch ends where a box in `all` is left out.
 pub fn stretches(boxes: [DatedBox], all: [DatedBox]) -> Text {
   var found = List<Text>(), first: Int? = none
   for i, box in all {

@@ -1,7 +1,8 @@
 // What to ask the pharmacy for.
 import ./calendar { Day, TimeOfDay }
-import ./fill { Fill }
+import ./fill { Cell, Fill }
 import ./span { Span }
+import ./tablets { Halves }
 import ./week { Bottle, Week }
 
 // A bottle that runs out by the end of the next sitting. `day` and `time_of_day` are those of its
@@ -44,8 +45,7 @@ fn need_of(bottle: Bottle, span: Span) -> Need? {
     }
   }
 
-  // A bottle is listed just if it won't last through the next sitting, and with just what that
-  // takes.
+  // A bottle is listed just if it won't last through the next sitting, and with just enough.
   claim (result is none) == (lacking_with_next_sitting(bottle, span) <= 0)
   claim if result is some(need) {
     identical(need.bottle, bottle)
@@ -77,6 +77,21 @@ fn need_of(bottle: Bottle, span: Span) -> Need? {
     for_boxes: for_boxes.ceil_div(2),
     with_next_sitting: in_all.ceil_div(2),
   }
+}
+
+// Put the next sitting's empty boxes after these, and let the bottle hold `count`. No dose is short
+// just if that takes in the order's larger amount, or the bottle had no order.
+pub proof fn an_order_is_just_enough(bottle: Bottle, span: Span, got: Size, count: Halves) {
+  require count == bottle.fill.left + 2 * got
+
+  spec next = bottle.medicine.directions.weeks_from(span.end(), span.box_count)
+  spec both = bottle.fill.carried_over(0, bottle.fill.cells.size, next, count)
+  spec ordered = need_of(bottle, span)?.with_next_sitting else 0
+  claim (got >= ordered) == every at in 0..both.cells.size { both.status(at) != :short }
+
+  prove both.cells[both.passed..]
+    == bottle.fill.cells[bottle.fill.passed..] + next.map(dose => Cell { dose })
+  prove both.shortfall() == max(0, lacking_with_next_sitting(bottle, span) - 2 * got)
 }
 
 // The most urgent comes first.
