@@ -103,5 +103,5 @@ dialog.confirm p { white-space: pre-line; }
   dialog.slips { width: auto; }
   .page:has(> dialog.slips) > :not(dialog.slips) { display: none; }
   .cards { grid-template-columns: 1fr 1fr; }
-  .card, .bench { break-inside: avoid; }
+  .card, .bench, .box { break-inside: avoid; }
 }
