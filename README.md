@@ -33,8 +33,8 @@ and every step covers it too.
 - **The refill list looks ahead to the next sitting,** which is as many boxes again, straight after
   these. A bottle with coming gaps is due before the first of them, and has a second amount that covers
   the next sitting too. One that only lacks tablets for the next sitting is due before its first day.
-- **Orders are rounded up to whole tablets,** and nothing else is. Two amounts that then agree are given
-  as one. A card with over seven doses sums them up by box.
+- **Orders are rounded up to whole tablets,** and nothing else is. Two amounts that then agree are
+  given as one. A card with over seven doses sums them up by box.
 - **A slip shows what's in one box,** on a sheet of its own, for whoever takes the tablets. It marks
   every dose that isn't in as missing, even one that's lit.
 
@@ -72,13 +72,20 @@ and every step covers it too.
 - **Days that a new week emptied go back to their old box if you then skip them,** unless something
   was done in the new one. Till then, they aren't shown or ordered for as part of the old box.
 - **With several boxes, each is named by the days that it still has,** such as "Mar 7 to Mar 11". A
-  blue notice says to go to a box, until you've filled or counted something in it.
+  blue notice says to go to a box, until you've filled or counted something in it. A sentence about
+  several says "the 4 boxes from Mar 7 to Apr 3". On a phone, a box's tab has just its first day and
+  its gaps, and up to twelve take two rows.
+- **A slip lists the medicines that have a dose in its box,** with the days in the order of your lids.
+  A dose for a day that has passed is in parentheses, since it has probably been taken. The type
+  shrinks from 12 points to 6 to keep a slip on one sheet, which holds about 20 medicines that are
+  taken twice a day. A longer one runs on to another sheet.
+- **"Remove all bottles" keeps the number of boxes,** as it keeps their shape.
 - **The table of tablets starts afresh with each week,** from what's in the bottle and the kept boxes.
 - **A save from before boxes were kept has no first days for its earlier boxes.** They're taken to lie
   whole weeks from the chosen one, each from its first saved dose or gap to its last, even if a day
   between was skipped. A dose in one is taken to match the directions, as you were told to make it.
   Anything else that you put in by hand wasn't saved, and shows as a gap, so look before you fill it.
-  The last version can't read a new save.
+- **An earlier version can't read a save that has several boxes to a sitting.**
 - **Doses that such a save left out of turn stay in** until a recount or an edit calls them back. The
   earlier gaps are marked, and are first in line for a refill. The owner has settled this.
 - **Quarter tablets are refused,** and never rounded. So are a dose of over 99 tablets, a count of over
@@ -105,37 +112,60 @@ drawn, or that a form or a button passes on the right bottle and number. Page te
 
 ### Tablets placed plus tablets left equal the starting count
 
-- **Proved:** That holds across the boxes, to the half tablet, after every change, counting any refills
-  and recounts. Placing, undoing and changed directions never change the total. A first count, a refill
-  or a recount goes in full to the bottle named, and changes no other. A new week's box is empty. Each
-  bottle gets back exactly what was placed for the new first day or later and hasn't passed, and every
-  other coming dose stays where it is. Until the next week is started, nothing changes a past dose, or
-  whether it was placed. An old save keeps what each bottle holds, and its chosen week's doses.
-- **Only tested:** The table of tablets, telling you what to put back for a new week, and an old save's
-  earlier boxes.
+- **Proved:** That holds across the boxes, to the half tablet, after every change, counting any
+  refills and recounts. Placing, undoing and changed directions never change the total. A first count,
+  a refill or a recount goes in full to the bottle named, and changes no other. A new sitting's boxes
+  are empty. Each bottle gets back exactly what was placed for the new first day or later and hasn't
+  passed, and every other coming dose stays where it is. Until the next week is started, nothing
+  changes a past dose, or whether it was placed. An old save keeps what each bottle holds, and its
+  chosen week's doses.
+- **Proved, as the number of boxes changes:** The total stays the same, an added box is empty, and the
+  boxes that stay keep their tablets and their counts. The change is refused just if the sitting is
+  over, or it would drop a box whose first day has come or that has a dose passed over. The next
+  sitting has as many boxes.
+- **Only tested:** The table of tablets, telling you what to put back for a new week or a dropped box,
+  and an old save's earlier boxes.
 
 ### A short bottle fills the earliest doses first
 
 - **Proved, across the boxes:** A dose that's waiting is lit just when the bottle covers it and all
   that wait before it. After a dose that's short, no later one is lit or in a box, whatever order you
-  filled in, unless it's marked as out of turn. A recount only calls back doses that are then short.
-  Changed directions call back each dose that differs, and otherwise only those that are then short.
-  The shortfall is exactly enough to close the gaps that are still ahead. Telling the week the date
-  closes every earlier day, and no other.
-- **Only tested:** Keeping up with the date, which is read each minute and at each change, and that
-  only an old save has doses out of turn.
+  filled in and however the number of boxes changes, unless it's marked as out of turn. Only opening
+  an old save can mark one so, and no later change can. A recount only calls back doses that are then
+  short. Changed directions call back each dose that differs, and otherwise only those that are then
+  short. The shortfall is exactly enough to close the gaps that are still ahead. Telling the week the
+  date closes every earlier day, and no other.
+- **Only tested:** Keeping up with the date, which is read each minute and at each change.
 
 ### Every gap stays marked
 
 - **Proved:** A compartment's gaps include every dose that's neither placed nor ready to be. No choice
   of rows leaves out one with a dose. A box that's filled and has no gaps lacks no dose. When you leave
-  a week that has a tablet in it, or has coming gaps and nothing lit, its coming days are kept. They
-  have a box whichever weeks you choose, and each that's before the chosen week is in a box that you
-  can look at. The refill list has just the bottles that won't last through the week after the chosen
-  one, soonest day first, with exactly what they lack, and a date no later than any dose that's short
-  in a box. There's no list once the chosen week is over.
-- **Only tested:** Drawing the marks, the exact date that a refill is needed by, the other reasons to
-  keep a week or not, putting a box away after its last day, and saying which box is meant.
+  a sitting that has a tablet in it, or has coming gaps and nothing lit, all its coming days are kept.
+  Changed directions don't turn one that had a tablet in it into a plan. Kept days have a box whichever
+  weeks you choose, unless you drop the box that's on them. Each that's before the sitting, and each
+  coming day of the sitting, is in a box that you can look at.
+- **Only tested:** Drawing the marks, the other reasons to keep a sitting or not, that an emptied one
+  is still kept after later changes, putting a box away after its last day, and saying which box is
+  meant.
+
+### An order is just enough
+
+- **Proved:** With an order's larger or only amount, no coming dose is short in these boxes or in as
+  many again straight after them. With one tablet fewer, one is. A bottle that isn't listed is short of
+  nothing. The smaller amount is the fewest whole tablets that close these boxes' coming gaps. An order
+  is due at the first of those gaps, or else on the next sitting's first day, and the soonest day comes
+  first. There's no list once the last box is over.
+- **Only tested:** That following an order really fills the next sitting once you start it, wording
+  the order, and summing up a card's doses.
+
+### A slip never shows a dose as in when it isn't
+
+- **Proved:** A dose is marked as in just if it was placed and its day hasn't passed, and as missing
+  just if it wasn't placed, each with its own amount. Every dose in a box has a line on its slip. The
+  number of missing doses is 0 just when the box lacks none.
+- **Only tested:** Drawing those marks under the right days, the rest of what a slip says, and that it
+  fits its sheet. That each slip begins a new sheet was only checked by hand, in Chromium's PDFs.
 
 ### One bottle at a time
 
@@ -152,9 +182,10 @@ drawn, or that a form or a button passes on the right bottle and number. Page te
 
 ### The page asks first
 
-- **Proved:** No handler undoes a dose, passes one over or removes bottles without a yes. Every recount
-  and edit is first cleared by dialogs/take_out.stet. No dose is ticked off and no week started without
-  the check that the box is as it was shown. These proofs rest on Stet's experimental model of a page.
+- **Proved:** No handler undoes a dose, passes one over or removes bottles without a yes. Every
+  recount, edit and change in the number of boxes is first cleared by dialogs/take_out.stet. No dose
+  is ticked off and no week started without the check that the box is as it was shown. These proofs
+  rest on Stet's experimental model of a page.
 - **Only tested:** That take_out asks when tablets have to move in any box, what each question says,
   and refusing a yes or a tap that's out of date.
 
@@ -164,8 +195,8 @@ drawn, or that a form or a button passes on the right bottle and number. Page te
   dose doesn't match its directions, or two bottles share an id. The page then says so.
 - **Tested against a model:** rules/model.tests makes random moves on the real week and on a plain one,
   and compares their doses, counts, refills and gaps after each. rules/boxes.tests follows real boxes
-  through random weeks, and looks for a doubled dose, a lost tablet, a dose that's wrong or out of
-  turn, a gap that isn't marked, or an order that's out of date.
+  through random sittings, and looks for a doubled dose, a lost tablet, a dose that's wrong or out of
+  turn, a gap that isn't marked, or an order that's wrong or out of date.
 - The claims about totals and dates assume that the sums fit in 64 bits. The forms' limits keep them
   far below that.
 
@@ -182,6 +213,8 @@ says which box each day is in. state.stet saves the week, and screens/, dialogs/
 The page uses Stet's look, icons, dialogs, tabs, toasts and extra/data_table. It leaves these parts:
 
 - extra/data_table for the box itself, which is a picture that has to keep its shape on a phone.
+- extra/data_table for a slip, which is that picture on paper. Its columns follow the lids, and every
+  row has to be drawn to be printed, where a grouped table draws only those in view.
 - extra/sortable, since any bottle can be picked from the shelf next.
 - extra/undo, since an undo here means moving real tablets, so each one is named and confirmed.
 - widgets/shortcuts, since the one big button keeps the focus, and Enter is the only key needed.
