@@ -85,9 +85,9 @@ and every step covers it too.
   whole weeks from the chosen one, each from its first saved dose or gap to its last, even if a day
   between was skipped. A dose in one is taken to match the directions, as you were told to make it.
   Anything else that you put in by hand wasn't saved, and shows as a gap, so look before you fill it.
-- **An earlier version can't read a save that has several boxes to a sitting.**
 - **Doses that such a save left out of turn stay in** until a recount or an edit calls them back. The
   earlier gaps are marked, and are first in line for a refill. The owner has settled this.
+- **An earlier version can't read a save that has several boxes to a sitting.**
 - **Quarter tablets are refused,** and never rounded. So are a dose of over 99 tablets, a count of over
   9,999, and a second bottle with the same name and strength.
 - **Days that no box has covered get no gaps,** and aren't on the refill list. Those are the days
