@@ -25,8 +25,8 @@ and every step covers it too.
 - **You fill 1 to 6 boxes at a sitting.** They run on from the chosen week's first day. The number is 1
   at first and in older saves, and is remembered for later weeks.
 - **Raising the number adds empty boxes, and lowering it drops the last ones,** whose days become
-  uncovered. One question names their tablets by box, and a yes returns those to their bottles. A box
-  whose first day has come can't be dropped.
+  uncovered. One question names their tablets by box, with a line for each medicine, and a yes returns
+  those to their bottles. A box whose first day has come can't be dropped.
 - **Each box but the last is put away once it's over.** When the last is over, the number can't change,
   and the refill list gives no order and no all-clear, until you start a week.
 - **Once a tablet is in, the form for a new week offers the day after the last box.**
@@ -38,12 +38,24 @@ and every step covers it too.
 - **A slip shows what's in one box,** on a sheet of its own, for whoever takes the tablets. It marks
   every dose that isn't in as missing, even one that's lit.
 
+### A spill
+
+- **On the Count step, each listed compartment that holds tablets has "It spilled",** in any box that's
+  shown, counted or not. Choose a compartment in the picture to list its day. One whose time has passed
+  has no button: its day is over, or you passed over a dose of any medicine at that time or later.
+- **The page asks first,** and names the compartment, its date, and each medicine and amount.
+- **A yes writes off all that it held.** Those tablets never go back into their bottles. Its doses are
+  filled again by the usual routine, or are gaps, and it needs a new count.
+- **The earliest doses still come first.** If a bottle can't replace its dose, and has later ones in a
+  box, the same question calls back as few of the latest as it can. Those aren't written off.
+- **The table of tablets has a column, "Spilled",** while there are any. Recounts don't change it.
+
 ## Questions for the owner
 
-- **Should a dropped box's days go back to an older box that once had them?** Say that you fill four
-  boxes, start a week inside them, which empties them, and then lower the number. The dropped days are
-  uncovered, as the ticket says, so they get no gaps if you go on to skip them. Emptied days that were
-  never dropped still go back to their old box.
+- **Should a spill call back a later dose when its bottle has run out?** With 7 of A, fill a box and
+  spill Tuesday. The ticket doesn't say, and a short bottle has to fill the earliest doses first. So the
+  question also asks for Saturday's tablet back, Tuesday is lit, and Saturday is the gap. Leaving Tuesday
+  as the gap would move fewer tablets, but would break that rule, and make the refill due sooner.
 
 ## Choices that the brief left open
 
@@ -66,11 +78,12 @@ and every step covers it too.
   showing. A box can be counted as soon as it's filled, even if another isn't.
 - **A sitting is kept, or dropped as a plan, as a whole.** It's a plan while nothing in it is placed,
   passed over or counted, unless it has coming gaps and nothing to fill them with. Once changed
-  directions have called a dose back from it, it's kept, even if that left it empty.
+  directions or a spill have taken a dose out of it, it's kept, even if that left it empty.
 - **A first filling isn't called a top-up.** It's only a top-up if the bottle's next dose goes into a
   box that already holds some of its tablets, or into a compartment that has been counted.
 - **Days that a new week emptied go back to their old box if you then skip them,** unless something
-  was done in the new one. Till then, they aren't shown or ordered for as part of the old box.
+  was done in the new one. Till then, they aren't shown or ordered for as part of the old box. A
+  dropped box's days stay uncovered, even if an older box once had them. The owner has settled that.
 - **With several boxes, each is named by the days that it still has,** such as "Mar 7 to Mar 11". A
   blue notice says to go to a box, until you've filled or counted something in it. A sentence about
   several says "the 4 boxes from Mar 7 to Apr 3". On a phone, a box's tab has just its first day and
