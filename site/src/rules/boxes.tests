@@ -22,6 +22,7 @@ type Move =
   | choose_after(Few)
   | set_boxes(BoxCount)
   | next_day
+  | spill(u8)
 
 // One bottle's dose for one date and time of day.
 data Due { id: Int, day: Int, time: Int, dose: Int }
@@ -82,6 +83,21 @@ fn Home.choose_week(edit self, start: Day) {
   @week.move_to(start, @today)
 }
 
+// The tablets go down the sink, and they take out whatever else the page tells them to.
+fn Home.spill(edit self, day: Int, time: Int) {
+  at = 4 * (day - @week.span.origin) + time
+  in_sitting = @boxed.count(due => due.day >= @start)
+  for due in @boxed.filter(due => due.day == day and due.time == time) {
+    @bought[due.id - 1] -= due.dose
+    fill = @week.bottles[due.id - 1].fill
+    told = @dues(due.id, fill.emptied_by(fill.after_spill(at)))
+    @boxed.retain(other => other != due and not told.has(other))
+  }
+
+  if @boxed.count(due => due.day >= @start) < in_sitting { @has_begun = true }
+  @week.spill(at)
+}
+
 fn Home.make(edit self, move: Move) {
   match move {
     :fill_from(id) => {
@@ -129,6 +145,14 @@ fn Home.make(edit self, move: Move) {
       @relied_on.retain(day => day < end or day >= was_end)
     }
     :next_day => @today += 1
+    :spill(pick) => {
+      coming = @boxed.filter(
+        due => due.day >= @today and @passed_over.all(it => (it.day, it.time) < (due.day, due.time))
+      )
+      if coming.is_empty() { return }
+      spilled = coming[Int(pick) % coming.size]
+      @spill(spilled.day, spilled.time)
+    }
   }
 
   @week.catch_up(@today)
@@ -156,7 +180,7 @@ fn Home.wanted(self, id: Int) -> List<Due> {
 }
 
 fn Home.expect_no_harm(self, id: Int) {
-  // Every tablet is in a box or its bottle.
+  // Every tablet that wasn't spilled is in a box or its bottle.
   expect @in_boxes(id) + @week.bottles[id - 1].fill.left == @bought[id - 1]
 
   // No box holds a coming dose that the label doesn't give.

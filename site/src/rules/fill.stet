@@ -20,17 +20,21 @@ fn amount_owed(cell: Cell) -> Dose {
 pub type Status = no_dose | placed | lit | short | missed
 
 // The compartments before `passed` are history, so nothing goes into them or comes back out.
-// `corrected` is the sum of the differences that recounts have found.
+// `corrected` is the sum of the differences that recounts have found, and `spilled` is what has
+// been written off.
 pub type Fill {
   pub readonly cells: List<Cell>,
   pub readonly passed: Boundary = 0,
   pub readonly starting: Halves,
   pub readonly refilled: Halves = 0,
   pub readonly corrected: Int = 0,
+  pub readonly spilled: Halves = 0,
   pub readonly left: Halves,
 } where passed <= cells.size
   // No tablet appears or goes missing.
-  claim @cells.sum(amount_placed) + @left == @starting + @refilled + @corrected
+  claim @cells.sum(amount_placed) + @left + @spilled == @starting + @refilled + @corrected
+  // Only a spill writes a tablet off, and nothing writes it back on.
+  claim every pub method except [spill] { @spilled == old @spilled }
   // A dose is only ever in the box if the bottle can still cover every earlier one.
   claim every at in @passed..@cells.size {
     if @cells[at].is_placed and not @cells[at].is_out_of_turn {
@@ -59,6 +63,7 @@ fn owed_through(cells: [Cell], first: Int, last: Int) -> Int {
 pub fn Fill.new(doses: [Dose], count: Halves) -> Fill {
   claim result.cells.size == doses.size and result.starting == count and result.left == count
   claim result.passed == 0 and result.refilled == 0 and result.corrected == 0
+  claim result.spilled == 0
   claim every at in 0..doses.size { result.cells[at] == Cell { dose: doses[at] } }
 
   Fill { cells: doses.map(dose => Cell { dose }), starting: count, left: count }
@@ -70,6 +75,7 @@ pub spec fn Fill.is_untouched(self, count: Int) -> Bool {
     and @left == count
     and @refilled == 0
     and @corrected == 0
+    and @spilled == 0
     and every cell in @cells { not cell.is_placed }
 }
 
@@ -85,11 +91,11 @@ pub fn Fill.placed_from(self, first: Boundary) -> Halves {
   @cells[first..].sum(amount_placed)
 }
 
-// The starting count, with any refills and corrections since.
+// The starting count, with any refills, corrections and spills since.
 pub fn Fill.supply(self) -> Int {
   claim result == @placed() + @left
 
-  @starting + @refilled + @corrected
+  @starting + @refilled + @corrected - @spilled
 }
 
 // Whether a compartment should have a dose from this bottle, and doesn't. Claims use this and
@@ -221,8 +227,14 @@ pub fn Fill.refill(edit self, added: Count) {
 
 // If `left` is too little for a dose that's still waiting, the latest doses come back out of the
 // box, so that the earliest are the ones filled.
-fn call_back_latest(edit cells: List<Cell>, edit left: Halves, passed: Boundary) {
+fn call_back_latest(
+  edit cells: List<Cell>,
+  edit left: Halves,
+  passed: Boundary,
+  spares_out_of_turn: Bool = false,
+) {
   for at in reverse passed..cells.size {
+    if spares_out_of_turn and cells[at].is_out_of_turn { continue }
     if owed_through(cells, passed, at) <= left { break }
     left += amount_placed(cells[at])
     cells[at] = Cell { dose: cells[at].dose }
@@ -234,7 +246,7 @@ pub fn Fill.recount(edit self, counted: Count) {
   claim @placed() + @left == old @placed() + counted
   claim every at in 0..@cells.size { @cells[at].dose == (old @cells)[at].dose }
   claim @passed == old @passed and @refilled == old @refilled
-  claim if old @placed() > 0 { @starting == old @starting }
+  claim if old @placed() > 0 or @spilled > 0 { @starting == old @starting }
 
   // A recount ticks nothing off. It only calls a dose back if that dose is then short, even with
   // all that was called back in the bottle again.
@@ -250,7 +262,7 @@ pub fn Fill.recount(edit self, counted: Count) {
   claim if counted >= (old @cells)[@passed..].sum(amount_owed) { @left == counted }
 
   // Until the bottle has been used, a recount is simply a better starting count.
-  if @placed() == 0 and @refilled == 0 {
+  if @placed() == 0 and @refilled == 0 and @spilled == 0 {
     (@starting, @corrected) = (counted, 0)
   } else {
     @corrected += counted - @left
@@ -286,6 +298,33 @@ pub fn Fill.redirect(edit self, doses: [Dose]) {
   call_back_latest(edit @cells, edit @left, @passed)
 }
 
+// Writes off the dose in `at`. If the bottle can't replace it, the latest doses are called back, as
+// for a recount, but any that an old save left out of turn stay in.
+pub fn Fill.spill(edit self, at: Compartment) {
+  require @passed <= at < @cells.size
+  spec lost = if (old @cells)[at].is_placed { Int((old @cells)[at].dose) } else { 0 }
+  claim @spilled == old @spilled + lost and @placed() + @left == old @placed() + old @left - lost
+  claim @starting == old @starting and @refilled == old @refilled and @corrected == old @corrected
+  claim @passed == old @passed and amount_placed(@cells[at]) == 0
+  claim if lost == 0 { identical(self, old self) }
+
+  // Nothing is ticked off. Another dose only comes out if it's then short, even with all that was
+  // called back in the bottle again.
+  claim every other, was in old @cells {
+    @cells[other] == was
+      or (@cells[other] == Cell { dose: was.dose }
+        and (other == at or (not was.is_out_of_turn and @status(other) is :short | :no_dose)))
+  }
+
+  // If the bottle covers the lost dose and all that's still to go in, no tablet has to be moved.
+  claim if old @left >= lost + (old @cells)[@passed..].sum(amount_owed) { @left == old @left }
+
+  if @status(at) != :placed { return }
+  @spilled += @cells[at].dose
+  @cells[at] = Cell { dose: @cells[at].dose }
+  call_back_latest(edit @cells, edit @left, @passed, spares_out_of_turn: true)
+}
+
 // Begins a new account, with the compartments `from..to` as they stand, and then empty ones for
 // `doses`. The bottle now holds `count`.
 pub fn Fill.carried_over(self, from: Boundary, to: Boundary, doses: [Dose], count: Halves) -> Fill {
@@ -298,6 +337,7 @@ pub fn Fill.carried_over(self, from: Boundary, to: Boundary, doses: [Dose], coun
 
   claim result.passed == (@passed - from).clamp(0, to - from)
   claim result.left == count and result.refilled == 0 and result.corrected == 0
+  claim result.spilled == 0
 
   cells = @cells[from..to] + doses.map(dose => Cell { dose })
   Fill {
@@ -319,7 +359,7 @@ pub fn Fill.resized(self, doses: [Dose]) -> Fill {
 
   claim result.placed() + result.left == @placed() + @left
   claim result.starting == @starting and result.refilled == @refilled
-  claim result.corrected == @corrected
+  claim result.corrected == @corrected and result.spilled == @spilled
 
   staying = min(@cells.size, doses.size)
   Fill {
@@ -352,7 +392,7 @@ pub fn Fill.preceded_by(self, earlier: [Cell], passed: Boundary) -> Fill {
   Fill { ..self, cells, passed: first, starting: @starting + earlier.sum(amount_placed) }
 }
 
-// What `recount` and `redirect` would leave, for asking before either is done.
+// What `recount`, `redirect` and `spill` would leave, for asking before any is done.
 pub fn Fill.recounted(self, counted: Count) -> Fill {
   var after = copy self
   after.recount(counted)
@@ -364,6 +404,14 @@ pub fn Fill.redirected(self, doses: [Dose]) -> Fill {
 
   var after = copy self
   after.redirect(doses)
+  after
+}
+
+pub fn Fill.after_spill(self, at: Compartment) -> Fill {
+  require @passed <= at < @cells.size
+
+  var after = copy self
+  after.spill(at)
   after
 }
 

@@ -90,3 +90,27 @@ test "new directions leave a later dose in, while the bottle covers those before
   fill.redirect(fill_of([2, 3, 2, 2], 0).cells.map(cell => cell.dose))
   expect statuses(fill, 4) == [:placed, :lit, :placed, :placed] and fill.left == 3
 }
+
+test "a spilled dose is written off once, and is lit again" {
+  var fill = fill_of([2, 3, 2], 10)
+  for at in 0..3 { fill.place(at) }
+  for _ in 0..2 { fill.spill(1) }
+  expect statuses(fill, 3) == [:placed, :lit, :placed]
+  expect (fill.placed(), fill.left, fill.spilled) == (4, 3, 3)
+}
+
+test "a bottle that can't replace a spilled dose takes back as few of its latest as it can" {
+  var before = fill_of([2, 3, 1, 1, 1], 9)
+  for at in 0..5 { before.place(at) }
+  after = before.after_spill(1)
+  expect statuses(after, 5) == [:placed, :lit, :placed, :short, :short]
+  expect before.emptied_by(after) == [1, 3, 4] and (after.left, after.spilled) == (3, 3)
+}
+
+test "a recount after the only dose has spilled keeps the starting count and the spill" {
+  var fill = fill_of([2], 10)
+  fill.place(0)
+  fill.spill(0)
+  fill.recount(7)
+  expect (fill.starting, fill.corrected, fill.spilled, fill.left) == (10, -1, 2, 7)
+}

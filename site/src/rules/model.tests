@@ -48,7 +48,7 @@ fn dose_at(label: Label, slot: Int) -> Int {
 }
 
 data Due { slot: Int, dose: Int, is_in: Bool = false, is_past: Bool = false }
-data Jar { label: Label, holds: Int, dues: List<Due>, last_passed: Int = -1 }
+data Jar { label: Label, holds: Int, dues: List<Due>, last_passed: Int = -1, spilled: Int = 0 }
 
 // `kept` has the days of each sitting that was left, unless it was only a plan.
 data Model {
@@ -156,6 +156,20 @@ fn Model.set_boxes(edit self, boxes: Int) {
   @boxes = boxes
 }
 
+fn Model.spill(edit self, at: Int) {
+  if @jars.any(jar => jar.dues[at].is_past) { return }
+
+  placed = @sitting().count(status => status == :placed)
+  for edit jar in @jars {
+    if not jar.dues[at].is_in { continue }
+    jar.dues[at].is_in = false
+    jar.spilled += jar.dues[at].dose
+    jar.recount(jar.holds)
+  }
+
+  if @sitting().count(status => status == :placed) < placed { @is_begun = true }
+}
+
 fn Model.begin(edit self, start: Int) {
   dealt = @sitting()
   is_kept = @is_begun or dealt.has(:placed) or (dealt.has(:short) and not dealt.has(:lit))
@@ -175,6 +189,7 @@ fn Model.begin(edit self, start: Int) {
     }
 
     jar.dues = dues + Jar(jar.label, 0, start, @boxes).dues
+    jar.spilled = 0
   }
 
   (@start, @is_begun) = (start, false)
@@ -198,10 +213,18 @@ type Move =
   | next_sitting(Offset)
   | set_boxes(BoxCount)
   | next_week
+  | spill(u8)
 
 fn Model.index(self, pick: u8) -> Int { Int(pick) % @jars[0].dues.size }
 
 fn Model.slot(self, pick: u8) -> Int { @jars[0].dues[@index(pick)].slot }
+
+// Picks among the compartments that hold something, since few do.
+fn Model.held_index(self, pick: u8) -> Int {
+  held =
+    List.filled_by(@jars[0].dues.size, at => at).filter(at => @jars.any(jar => jar.dues[at].is_in))
+  if held.is_empty() { @index(pick) } else { held[Int(pick) % held.size] }
+}
 
 fn Model.make(edit self, move: Move) {
   match move {
@@ -226,6 +249,7 @@ fn Model.make(edit self, move: Move) {
     :next_sitting(offset) => @begin((@end() + offset).clamp(@today, @today + 49))
     :set_boxes(boxes) => @set_boxes(boxes)
     :next_week => @today += 7
+    :spill(pick) => @spill(@held_index(pick))
   }
 
   for edit jar in @jars {
@@ -237,11 +261,12 @@ fn Model.make(edit self, move: Move) {
 
 fn compartment_for(week: Week, slot: Int) -> Int { slot + 4 * (sunday - week.span.origin) }
 
-fn make(edit week: Week, move: Move, model: Model) {
-  today = sunday + model.today
+// `before` is the model as it was before this move.
+fn make(edit week: Week, move: Move, before: Model, today: Int) {
   at = match move {
     :tap(_, pick) | :fill_from(_, pick) | :undo(_, pick) | :pass_over(_, pick) =>
-      compartment_for(week, model.slot(pick))
+      compartment_for(week, before.slot(pick))
+    :spill(pick) => compartment_for(week, before.jars[0].dues[before.held_index(pick)].slot)
     else => 0
   }
 
@@ -259,6 +284,7 @@ fn make(edit week: Week, move: Move, model: Model) {
     :next_sitting(offset) =>
       week.move_to((week.span.end() + offset).clamp(today, today + 49), today)
     :set_boxes(boxes) => week.set_box_count(boxes)
+    :spill(_) => week.spill(at)
   }
 
   if week.open_id is some(id) { week.close(id) }
@@ -273,7 +299,7 @@ fn expect_alike(week: Week, model: Model) {
   expect week.span.box_count == model.boxes
   for i, jar in model.jars {
     fill = week.bottles[i].fill
-    expect fill.left == jar.holds
+    expect fill.left == jar.holds and fill.spilled == jar.spilled
     compartments = jar.dues.map(due => compartment_for(week, due.slot))
     expect compartments.map(at => Int(fill.cells[at].dose)) == jar.dues.map(due => due.dose)
     expect compartments.map(at => fill.status(at)) == jar.deal()
@@ -308,8 +334,9 @@ test "the week agrees with a plain model after every move" (
   }
 
   for move in moves {
+    before = copy model
     model.make(move)
-    make(edit week, move, model)
+    make(edit week, move, before, sunday + model.today)
     expect_alike(week, model)
   }
 

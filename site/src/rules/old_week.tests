@@ -142,3 +142,35 @@ test "doses that were filled out of turn stay in as boxes are added and dropped"
   week.set_box_count(1)
   expect week == before
 }
+
+test "doses that were filled out of turn stay in through a spill, unless it's their own" {
+  var week = open_on(1, saved([7, 8, 9, 10, 14, 15, 16], [11, 12, 13], 0))
+  for date in [8, 15] { week.spill(4 * (date - 7) + 2) }
+  expect dates(week, :placed) == [7, 9, 14, 16] and dates(week, :lit) == [8]
+  expect week.bottles[0].fill.left == 2 and week.bottles[0].fill.spilled == 4
+}
+
+// What the version before spills saved, with Mar 7 as its week.
+const before_spills = """
+  \{"stet_version":2,"span":\{"origin":20884,"start":20884,"kept":[],"box_count":1},"passed":0,
+  "bottles":[\{"id":1,"medicine":\{"name":"A","strength":"","note":"","look":\{"color":"white",
+  "shape":"round"},"directions":\{"steps":[\{"first_day":20878,"rhythm":"daily",
+  "doses":\{"evening":2}}]}},"fill":\{"cells":[CELLS],"passed":0,"starting":60,"refilled":4,
+  "corrected":-2,"left":48},"passed_over":0}],"counted":[[83538,[\{"id":1,"amount":2}]]],
+  "has_passed_over":false,"was_redirected":true,"next_id":2}
+  """
+
+test "a week that was saved before spills opens as it was, with none" {
+  cells = List.filled_by(
+    28,
+    at => json.encode(
+      if at % 4 == 2 { Cell { dose: 2, is_placed: true } } else { Cell { dose: 0 } }
+    ),
+  )
+  week = open_on(1, before_spills.replace("CELLS", cells.join(",")))
+  fill = week.bottles[0].fill
+  expect (fill.starting, fill.refilled, fill.corrected, fill.spilled, fill.left)
+    == (60, 4, -2, 0, 48)
+  expect dates(week, :placed) == [7, 8, 9, 10, 11, 12, 13] and week.is_counted(2)
+  expect json.encode(week).contains(`"was_redirected":true`)
+}

@@ -11,8 +11,8 @@ pub const max_boxes = 6
 pub type BoxCount = Int where 1 <= it <= max_boxes
 
 // What had become of a sitting when the person moved on. It's `touched` if a dose in it was placed,
-// passed over, counted or called back by changed directions. If not, it's `waiting` if it has gaps
-// and nothing to fill them with.
+// passed over, counted, or taken out by changed directions or a spill. If not, it's `waiting` if it
+// has gaps and nothing to fill them with.
 pub type Use = plan | waiting | touched
 pub Use is Json
 

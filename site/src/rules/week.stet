@@ -44,8 +44,8 @@ pub fn Bottle.placed_in_all(self, boxes: [DatedBox]) -> Int {
 // How much of one bottle's medicine a compartment holds.
 pub data Held is Json { id: Int, amount: Halves }
 
-// `counted` goes by `Span.time_at`, so that a kept box keeps its counts. `was_redirected` says that
-// changed directions have called a dose back from the sitting.
+// `counted` goes by `Span.time_at`, so that a kept box keeps its counts. `has_lost_dose` says that
+// changed directions or a spill have taken a dose out of the sitting.
 pub type Week {
   pub readonly span: Span,
   pub readonly passed: Boundary = 0,
@@ -53,7 +53,7 @@ pub type Week {
   pub readonly open_id: Int? = none,
   counted: Map<Int, List<Held>> = Map(),
   has_passed_over: Bool = false,
-  was_redirected: Bool = false,
+  has_lost_dose: Bool = false,
   next_id: Int = 1,
 }
   claim @passed <= @span.size()
@@ -81,6 +81,7 @@ pub type Week {
 pub Week is Json {
   is_saved = true
   version = 2
+  has_lost_dose as "was_redirected"
   fn upgrade(take old: WeekV1) -> Week {
     span = old.span()
     before = span.size() - compartment_count
@@ -317,9 +318,13 @@ pub fn Week.revise(edit self, id: Int, medicine: Medicine) {
   before = copy bottle.fill
   bottle.fill.redirect(@span.doses(medicine.directions))
   bottle.medicine = medicine
-  if before.emptied_by(bottle.fill).any(at => @span.day_of(at) >= @span.start) {
-    @was_redirected = true
-  }
+  if takes_from_sitting(@span, before, bottle.fill) { @has_lost_dose = true }
+}
+
+fn takes_from_sitting(span: Span, before: Fill, after: Fill) -> Bool {
+  require after.cells.size == before.cells.size
+
+  before.emptied_by(after).any(at => span.day_of(at) >= span.start)
 }
 
 pub fn Week.remove(edit self, id: Int) {
@@ -494,6 +499,59 @@ pub proof fn a_change_needs_a_new_count(
   }
 }
 
+// Passing over one bottle's dose says that its time has passed, and that goes for every bottle.
+pub fn Week.can_spill(self, at: Compartment) -> Bool {
+  require at < @span.size()
+  claim result
+    == (at >= @passed
+      and (every bottle in @bottles { at >= bottle.fill.passed })
+      and any bottle in @bottles {
+        bottle.fill.cells[at].is_placed and bottle.fill.cells[at].dose > 0
+      })
+
+  at >= @passed
+    and @bottles.all(bottle => at >= bottle.fill.passed)
+    and @bottles.any(bottle => bottle.placed_in(at) > 0)
+}
+
+// Writes off all that's in one compartment.
+pub fn Week.spill(edit self, at: Compartment) {
+  require at < @span.size()
+  claim (old self).can_spill(at) or identical(self, old self)
+  claim identical(@span, old @span) and @passed == old @passed and @open_id == old @open_id
+  claim @bottles.size == old @bottles.size
+  claim every other: Int {
+    other == @span.time_at(at) or @counted.get(other) == (old @counted).get(other)
+  }
+
+  claim if (old self).can_spill(at) {
+    @needs_count(at) and every i, was in old @bottles {
+      @bottles[i] == Bottle { ..was, fill: was.fill.after_spill(at) }
+    }
+  }
+
+  // Each bottle loses just what it had there, from the books for good.
+  claim every i, was in old @bottles {
+    fill = @bottles[i].fill
+    if (old self).can_spill(at) {
+      @bottles[i].placed_in(at) == 0
+        and fill.spilled == was.fill.spilled + was.placed_in(at)
+        and fill.placed() + fill.left == was.fill.placed() + was.fill.left - was.placed_in(at)
+    }
+  }
+
+  // A sitting that this empties isn't mistaken for a plan, which would hide its gaps.
+  claim if (old self).sitting_has(:placed) { @use() == :touched }
+
+  if not @can_spill(at) { return }
+  if @bottles.any(bottle => takes_from_sitting(@span, bottle.fill, bottle.fill.after_spill(at))) {
+    @has_lost_dose = true
+  }
+
+  @bottles = @bottles.map(bottle => Bottle { ..bottle, fill: bottle.fill.after_spill(at) })
+  _ = @counted.swap_remove(@span.time_at(at))
+}
+
 // A box can't be dropped once its first day has come, and a sitting that's over can't change.
 pub fn Week.can_have(self, box_count: BoxCount) -> Bool {
   spec first_dropped = 4 * (@span.start + 7 * box_count - @span.origin)
@@ -576,7 +634,7 @@ fn Week.use(self) -> Use {
   claim if result == :waiting { not @sitting_has(:lit) }
 
   is_counted = @counted.any((time, _) => time >= @span.start * calendar.times_in_day)
-  if @sitting_has(:placed) or @has_passed_over or @was_redirected or is_counted { return :touched }
+  if @sitting_has(:placed) or @has_passed_over or @has_lost_dose or is_counted { return :touched }
   if @sitting_has(:short) and not @sitting_has(:lit) { :waiting } else { :plan }
 }
 
@@ -614,6 +672,7 @@ pub fn Week.move_to(edit self, start: Day, today: Day) {
       and @bottles[i].fill.left == was.fill.left + (old self).returned_by(was, start)
       and @bottles[i].fill.refilled == 0
       and @bottles[i].fill.corrected == 0
+      and @bottles[i].fill.spilled == 0
   }
 
   claim @passed == 0 or 4 * @span.origin + @passed <= 4 * old @span.origin + old @passed

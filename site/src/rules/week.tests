@@ -257,3 +257,35 @@ test "changed directions that take nothing out of the sitting leave it a plan" {
   week.move_to(sunday + 14, sunday)
   expect week.boxes().map(box => box.start - sunday) == [0, 14]
 }
+
+test "a compartment can't be spilled once any bottle's dose there, or later, is passed over" {
+  var week = example_week()
+  fixtures.fill_from(edit week, samplamine)
+  week.pass_over(demoxin, 2)
+  before = copy week
+  week.spill(each(0, 2))
+  expect week == before and week.can_spill(4) and not week.can_spill(5)
+}
+
+test "a sitting that a spill has emptied is kept" {
+  var week = Week(sunday)
+  week.add(fixtures.daily("A", directions.DayDoses { evening: 2 }), 60)
+  week.open(1)
+  week.place(1, 2)
+  week.spill(2)
+  week.move_to(sunday + 7, sunday)
+  expect week.boxes().size == 2 and week.bottles[0].fill.compartments(:lit).size == 14
+}
+
+test "so is one whose only dose is called back for a spill in a kept box" {
+  var week = Week(sunday)
+  week.add(fixtures.daily("A", directions.DayDoses { evening: 2 }), 16)
+  fixtures.fill_from(edit week, 1)
+  week.move_to(sunday + 7, sunday)
+  fixtures.fill_from(edit week, 1)
+  week.add(fixtures.daily("B", directions.DayDoses { morning: 2 }), 60)
+  week.spill(2)
+  expect not week.sitting_has(:placed) and week.sitting_has(:lit)
+  week.move_to(sunday + 14, sunday)
+  expect week.boxes().size == 3
+}
