@@ -21,10 +21,12 @@ import ./state
 
 const config = site.Config { base: "./" }
 
-// No handler undoes a dose, gives up on one or forgets a bottle without asking. A recount, a new
-// label or a number of boxes goes through take_out, which asks if any tablets have to be moved.
+// No handler undoes a dose, gives up on one, writes one off or forgets a bottle without asking. A
+// recount, a new label or a number of boxes goes through take_out, which asks if any tablets have
+// to be moved.
 claim before Week.take_back(_, _, _) { question.confirm returned true }
 claim before Week.pass_over(_, _, _) { question.confirm returned true }
+claim before Week.spill(_, at) { take_out.confirm_spill(at) returned true }
 claim before Week.remove(_, _) { question.confirm returned true }
 claim before Week.recount(_, id, counted) { take_out.confirm_recount(id, counted) returned true }
 claim before Week.revise(_, id, revised) { take_out.confirm_revision(id, revised) returned true }

@@ -2,6 +2,7 @@
 // first, and return whether the change may go ahead.
 import locale
 import ../parts/which_box
+import ../rules/calendar { Compartment }
 import ../rules/fill { Fill }
 import ../rules/medicine { Medicine }
 import ../rules/span { BoxCount, DatedBox }
@@ -53,6 +54,49 @@ pub fn confirm_box_count(box_count: BoxCount) -> Bool {
     decline: "Go back",
   )
 }
+
+pub fn confirm_spill(at: Compartment) -> Bool {
+  claim if result { question.confirm returned true }
+
+  held = state.week.bottles.filter_map(bottle => words.tablets_of(bottle, bottle.placed_in(at)))
+  within: Text = if state.has_several_boxes { "In {box_of(at)}, it" } else { "It" }
+  var paragraphs: List<Text> = [
+    "{within} held:\n{bulleted(held)}",
+    "Don't use any that are left in it.",
+  ]
+
+  returns = state.week.bottles.flat_map(bottle => returns_for_spill(bottle, at))
+  if not returns.is_empty() {
+    paragraphs.push(
+      "There isn't enough to fill it again, and the earliest doses come first. So put these later doses back in their bottles:\n{bulleted(returns)}"
+    )
+  }
+
+  await question.confirm(
+    "Write off {dated(at)}?",
+    paragraphs.join("\n\n"),
+    accept: if returns.is_empty() { "Write it off" } else { "They're back. Write it off" },
+    decline: "Go back",
+    is_destructive: true,
+  )
+}
+
+// What has to come out of the other compartments, for the bottle to replace its dose in `at`.
+fn returns_for_spill(bottle: Bottle, at: Compartment) -> List<Text> {
+  bottle.fill.emptied_by(bottle.fill.after_spill(at)).filter(it => it != at).filter_map(later => {
+    within: Text = if state.has_several_boxes { ", in {box_of(later)}" } else { "" }
+    "{try words.tablets_of(bottle, bottle.placed_in(later))} from {dated(later)}{within}"
+  })
+}
+
+fn dated(at: Compartment) -> Text {
+  words.dated_time(state.week.span.day_of(at), calendar.time_of(at))
+}
+
+fn box_of(at: Compartment) -> Text { which_box.name([state.week.box_for(at)]) }
+
+// A long name wraps, so each line needs a mark to show where it begins.
+fn bulleted(lines: [Text]) -> Text { lines.map(line => "• {line}").join("\n") }
 
 fn confirm(bottle: Bottle, after: Fill, reason: Str) -> Bool {
   emptied = bottle.fill.emptied_by(after)

@@ -111,7 +111,8 @@ pub view GapMark(count: Int) {
 // between its refill and its top-up.
 pub view WaitingMark(bottles: [Bottle], at: Compartment) {
   is_waiting = bottles.any(bottle => bottle.fill.status(at) == :lit)
-  has_begun = state.has_kept_box or bottles.any(bottle => bottle.fill.placed() > 0)
+  has_begun =
+    state.has_kept_box or bottles.any(bottle => bottle.fill.placed() > 0 or bottle.fill.spilled > 0)
 
   if has_begun and is_waiting and contents.gaps(bottles, at).is_empty() {
     <span class="waiting-mark">"To fill"</span>

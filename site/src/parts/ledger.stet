@@ -12,6 +12,7 @@ pub data Line {
   starting: Text,
   refilled: Text,
   corrected: Text,
+  spilled: Text,
   finished: Text,
   placed: Text,
   left: Text,
@@ -30,6 +31,7 @@ fn line_for(bottle: Bottle) -> Line {
     starting: tablets.number(bottle.fill.starting),
     refilled: signed(bottle.fill.refilled),
     corrected: signed(bottle.fill.corrected),
+    spilled: tablets.number(bottle.fill.spilled),
     finished: tablets.number(in_finished_boxes(bottle)),
     placed: tablets.number(bottle.placed_in_all(state.boxes)),
     left: tablets.number(bottle.fill.left),
@@ -53,6 +55,8 @@ fn columns_for(bottles: [Bottle]) -> List<data_table.Column> {
   if bottles.any(bottle => bottle.fill.corrected != 0) {
     columns.push(amounts("corrected", "Recounts"))
   }
+
+  if bottles.any(bottle => bottle.fill.spilled > 0) { columns.push(amounts("spilled", "Spilled")) }
 
   if bottles.any(bottle => in_finished_boxes(bottle) > 0) {
     columns.push(amounts("finished", "In past boxes"))

@@ -1,6 +1,6 @@
 .well.current { border-color: var(--primary-text); box-shadow: 0 0 0 2px var(--primary-text); }
 
-.compartments { margin: 0; padding: 0; list-style: none; }
+.compartments { margin: 0; padding: 0; list-style: none; outline: none; }
 
 .compartments li {
   display: grid;
@@ -19,6 +19,8 @@
   background: var(--selected);
   font-size: 1.4rem;
 }
+
+.compartments .row:has(button) { margin-bottom: 0.25rem; }
 
 .portion {
   display: flex;

@@ -1,6 +1,7 @@
 // The last check: count what's in each compartment, a day at a time.
 import icons { Icon }
 import ../dialogs/new_week
+import ../dialogs/take_out
 import ../navigation
 import ../parts/box { PillBox, Tablets, WaitingMark, describe }
 import ../parts/box_shape
@@ -63,10 +64,24 @@ pub view Counting() {
     if was_counted and day_to_count(@shown) is none { @looked_at = none }
   }
 
+  action spill(at: Compartment) {
+    skip if running
+
+    // The second half of a double click can land on the yes, and then the question comes back.
+    loop {
+      if not await take_out.confirm_spill(at) { return }
+      if step_button.is_deliberate_press() { break }
+    }
+
+    look_at(state.week.box_for(at))
+    state.change(week => week.spill(at))
+    which_box.forget_use()
+  }
+
   <div class="screen">
     <section class="card stack guide">
       if @day is some(day) {
-        <DayCount box={@shown} day={day} on.done={finish_day(value)}/>
+        <DayCount box={@shown} day={day} on.done={finish_day(value)} on.spill={spill(value)}/>
       } else if not state.week.is_filled(@shown) {
         <h2>"The count comes last"</h2>
         <p>
@@ -120,7 +135,7 @@ view CountedWell(box: DatedBox, at: Compartment, is_current: Bool, on.choose) {
 
 // After a top-up, this asks only about the compartments that changed. A day with nothing to count
 // is simply shown.
-view DayCount(box: DatedBox, day: Int, on.done: Bool) {
+view DayCount(box: DatedBox, day: Int, on.done: Bool, on.spill: Compartment) {
   live to_count = if state.week.is_filled(box) { uncounted_in(box, day) } else { [] }
 
   fn confirm() {
@@ -143,9 +158,9 @@ view DayCount(box: DatedBox, day: Int, on.done: Bool) {
       "This is today. Skip any that have been taken, and don't fill them again."
     </p>
   }
-  <ul class="compartments">
+  <ul class="compartments" tabindex="-1">
     for at in if @to_count.is_empty() { compartments_of(box, day) } else { @to_count } {
-      <Breakdown at={at}/>
+      <Breakdown at={at} on.spill={on.spill(at)}/>
     }
   </ul>
   <StepButton on.press={confirm()}>
@@ -159,13 +174,24 @@ view DayCount(box: DatedBox, day: Int, on.done: Bool) {
   </details>
 }
 
-view Breakdown(at: Compartment) {
+view Breakdown(at: Compartment, on.spill) {
   pieces = contents.pieces(state.week.bottles, at)
 
   <li>
     <b class="total" aria-hidden="true">"{pieces.total()}"</b>
     <div>
-      <p class="tally"><b>{calendar.time_of(at).label}</b>": {words.pieces(pieces)}"</p>
+      <div class="row">
+        <p class="tally"><b>{calendar.time_of(at).label}</b>": {words.pieces(pieces)}"</p>
+        if state.week.can_spill(at) {
+          <button
+            class="small end"
+            aria-label="It spilled: {words.compartment(state.week.span.origin, at)}"
+            on.click={if step_button.is_deliberate_press() { on.spill() }}
+          >
+            "It spilled"
+          </button>
+        }
+      </div>
       for portion in contents.settled(state.week.bottles, at) {
         if portion.is_gap() {
           <p class="portion danger">"Gap: {tablets.number(portion.dose)} × {portion.title}"</p>
