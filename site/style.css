@@ -92,7 +92,24 @@ button.large {
 }
 
 dialog.slips { display: block; width: 54rem; }
-dialog.confirm p { white-space: pre-line; }
+dialog.confirm p { white-space: pre-line; overflow-wrap: anywhere; }
+.asks-with-list dialog.confirm { width: 42rem; }
+.asks-with-list dialog.confirm > p { margin-top: 0.75rem; text-indent: 0.65em hanging each-line; }
+
+/* One of the buttons takes the focus. They stay in view, so that a long question isn't scrolled. */
+dialog.confirm:has(> h2 + p) { container-type: scroll-state; padding-bottom: 0; }
+
+dialog.confirm > h2 + p + * {
+  position: sticky;
+  bottom: 0;
+  margin-top: 0;
+  padding-block: 1.25rem 1.5rem;
+  background: inherit;
+}
+
+@container scroll-state(scrollable: bottom) {
+  dialog.confirm > h2 + p + * { box-shadow: 0 -0.6rem 0.6rem -0.6rem var(--muted-foreground); }
+}
 
 .dose-list { display: grid; gap: 0.2rem; margin: 0; list-style: none; }
 .dose-list li { display: flex; flex-wrap: wrap; justify-content: space-between; gap: 0 0.5rem; }

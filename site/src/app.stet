@@ -40,7 +40,7 @@ claim before Week.move_to(_, _, _) { question.is_current returned true }
 view Page() {
   var is_adding = false
 
-  <div class="page">
+  <div class="page" class.asks-with-list={question.has_list}>
     <header id="masthead" class="masthead">
       <h1><Vial look={Look {}} holds={14}/>"Pill Box Filler"</h1>
       if not state.week.bottles.is_empty() { <ScreenTabs/> }

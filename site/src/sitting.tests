@@ -66,7 +66,7 @@ test "raising the number disturbs nothing, and lowering it asks for the last box
   before = tab.stored(:unsent, "week")
   set_boxes(tab, 2)
   expect tab.texts(css("dialog.confirm p")) == [
-    "From the box for Mar 21 to Mar 27, take 7 tablets of A. No box will cover Mar 21 to Mar 27.",
+    "From the box for Mar 21 to Mar 27, take: • 7 tablets of A No box will cover Mar 21 to Mar 27.",
   ]
   tab.click("Go back")
   expect tab.stored(:unsent, "week") == before and tab.value("Boxes to fill") == "3"
@@ -92,7 +92,7 @@ test "one question names every bottle's tablets in each box that's dropped" {
   fill_by_box(tab)
   set_boxes(tab, 1)
   expect tab.texts(css("dialog.confirm p")) == [
-    "From the box for Mar 14 to Mar 20, take 7 tablets of A and 1 tablet of B. From the box for Mar 21 to Mar 27, take 2 tablets of A. No box will cover Mar 14 to Apr 3.",
+    "From the box for Mar 14 to Mar 20, take: • 7 tablets of A • 1 tablet of B From the box for Mar 21 to Mar 27, take: • 2 tablets of A No box will cover Mar 14 to Apr 3.",
   ]
 }
 

@@ -42,7 +42,7 @@ fn fill_again(tab: BrowserTab) -> List<Text> {
   follow_the_light(tab)
 }
 
-const warning = "Don't use any that are left in it."
+const warning = "Don't use any tablets that are left in it."
 
 test "a spilled compartment is written off after a yes, and is filled and counted again" {
   set_time_limit(120s)
@@ -52,7 +52,7 @@ test "a spilled compartment is written off after a yes, and is filled and counte
   before = tab.stored(:unsent, "week")
   ask(tab, "Tuesday evening")
   expect question(tab)
-    == ["Write off Tuesday evening, Mar 9?", "It held: • 1 tablet of A {warning}"]
+    == ["Write off Tuesday evening, Mar 9?", "{warning} It held: • 1 tablet of A"]
   if each(false, true) { tab.press("escape") } else { tab.click("Go back") }
   expect tab.stored(:unsent, "week") == before
 
@@ -83,7 +83,7 @@ test "every medicine in it is written off, to the half tablet" {
   ask(tab, "Monday evening")
   expect tab.texts(css(".tally"))[0] == "Morning: nothing" and count_buttons(tab) == 1
   expect question(tab)
-    == ["Write off Monday evening, Mar 8?", "It held: • 1 tablet of A • ½ tablet of D {warning}"]
+    == ["Write off Monday evening, Mar 8?", "{warning} It held: • 1 tablet of A • ½ tablet of D"]
   step(tab, "Write it off")
   for _ in 0..2 { fill_by_box(tab) }
   expect ledger(tab)[1] == "30 1 7 22 20 ½ 5½ 14"
@@ -104,7 +104,7 @@ test "the slip and the order follow a spill in the second box" {
   ask(tab, "Wednesday evening", position: 2)
   expect question(tab) == [
     "Write off Wednesday evening, Mar 17?",
-    "In the box for Mar 14 to Mar 20, it held: • 1 tablet of A {warning}",
+    "{warning} In the box for Mar 14 to Mar 20, it held: • 1 tablet of A",
   ]
   step(tab, "Write it off")
   expect tab.texts(css(".box-name")) == ["Box for Mar 14 to Mar 20"]
@@ -133,8 +133,8 @@ test "if later doses are in, the latest is called back to replace it" {
   tab = open_filled_from_a(7)
   ask(tab, "Tuesday evening")
   expect question(tab)[1]
-    == "It held: • 1 tablet of A {warning} There isn't enough to fill it again, and the earliest doses come first. So put these later doses back in their bottles: • 1 tablet of A from Saturday evening, Mar 13"
-  step(tab, "They're back. Write it off")
+    == "{warning} It held: • 1 tablet of A There isn't enough to fill it again, and the earliest doses come first. So put these later doses back in their bottles: • 1 tablet of A from Saturday evening, Mar 13"
+  step(tab, "Later doses are back. Write it off")
   expect drawn(tab, "evening", ".gap-mark") == [0, 0, 0, 0, 0, 0, 1]
   expect holds(tab) == "Holds 1 tablet" and fill_again(tab) == ["Mar 9"]
   expect ledger(tab)[1] == "7 1 6 0" and orders(tab) == [saturdays_order]

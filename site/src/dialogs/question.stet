@@ -4,6 +4,14 @@ import widgets/toasts
 import ../rules/week { Week }
 import ../state
 
+const bullet = "• "
+
+// Whether the open question has a list, which style.css then makes room for.
+pub var has_list = false
+
+// A long name wraps, so each line needs a mark to show where it begins.
+pub fn bulleted(lines: [Text]) -> Text { lines.map(line => "{bullet}{line}").join("\n") }
+
 // Midnight or another tab can change the week while the question is open. Going ahead then would
 // record a move that the person was never asked to make.
 pub fn confirm(
@@ -16,17 +24,16 @@ pub fn confirm(
   claim if result { dialog.confirm returned true }
 
   asked_about = copy state.week
-  if not await dialog.confirm(
+  @has_list = detail.contains(bullet)
+  is_accepted = await dialog.confirm(
     title,
     detail,
     accept: accept,
     decline: decline,
     is_destructive: is_destructive,
-  ) {
-    return false
-  }
-
-  is_current(asked_about)
+  )
+  @has_list = false
+  is_accepted and is_current(asked_about)
 }
 
 // Whether the week is still the one that the person saw. If it isn't, they're told.

@@ -10,7 +10,7 @@ import ../rules/tablets { Count }
 import ../rules/week { Bottle }
 import ../state
 import ../words
-import ./question
+import ./question { bulleted }
 
 pub fn confirm_revision(id: Int, revised: Medicine) -> Bool {
   bottle = copy state.week.bottle(id) else return true
@@ -43,13 +43,13 @@ pub fn confirm_box_count(box_count: BoxCount) -> Bool {
     held =
       state.week.bottles.filter_map(bottle => words.tablets_of(bottle, bottle.placed_in_all([box])))
     if held.is_empty() { return none }
-    "From {which_box.name([box])}, take {locale.list(held)}."
+    "From {which_box.name([box])}, take:\n{bulleted(held)}"
   })
 
   if orders.is_empty() { return question.is_current(state.week) }
   await question.confirm(
     "Put some tablets back in their bottles",
-    "{orders.join("\n")}\nNo box will cover {words.days(dropped[0].first_day, state.week.span.end() - 1)}.",
+    "{orders.join("\n\n")}\n\nNo box will cover {words.days(dropped[0].first_day, state.week.span.end() - 1)}.",
     accept: "They're back in their bottles",
     decline: "Go back",
   )
@@ -60,22 +60,19 @@ pub fn confirm_spill(at: Compartment) -> Bool {
 
   held = state.week.bottles.filter_map(bottle => words.tablets_of(bottle, bottle.placed_in(at)))
   within: Text = if state.has_several_boxes { "In {box_of(at)}, it" } else { "It" }
-  var paragraphs: List<Text> = [
-    "{within} held:\n{bulleted(held)}",
-    "Don't use any that are left in it.",
-  ]
-
   returns = state.week.bottles.flat_map(bottle => returns_for_spill(bottle, at))
+
+  // The warning goes first, since a long list would push it out of sight.
+  var detail = "Don't use any tablets that are left in it.\n\n{within} held:\n{bulleted(held)}"
   if not returns.is_empty() {
-    paragraphs.push(
-      "There isn't enough to fill it again, and the earliest doses come first. So put these later doses back in their bottles:\n{bulleted(returns)}"
-    )
+    detail += "\n\nThere isn't enough to fill it again, and the earliest doses come first. "
+    detail += "So put these later doses back in their bottles:\n{bulleted(returns)}"
   }
 
   await question.confirm(
     "Write off {dated(at)}?",
-    paragraphs.join("\n\n"),
-    accept: if returns.is_empty() { "Write it off" } else { "They're back. Write it off" },
+    detail,
+    accept: if returns.is_empty() { "Write it off" } else { "Later doses are back. Write it off" },
     decline: "Go back",
     is_destructive: true,
   )
@@ -94,9 +91,6 @@ fn dated(at: Compartment) -> Text {
 }
 
 fn box_of(at: Compartment) -> Text { which_box.name([state.week.box_for(at)]) }
-
-// A long name wraps, so each line needs a mark to show where it begins.
-fn bulleted(lines: [Text]) -> Text { lines.map(line => "• {line}").join("\n") }
 
 fn confirm(bottle: Bottle, after: Fill, reason: Str) -> Bool {
   emptied = bottle.fill.emptied_by(after)

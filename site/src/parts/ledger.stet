@@ -45,7 +45,7 @@ fn signed(halves: Int) -> Text {
 
 fn columns_for(bottles: [Bottle]) -> List<data_table.Column> {
   var columns: List<data_table.Column> = [
-    data_table.column("title", "Bottle", sortable: false),
+    data_table.column("title", "Bottle", sortable: false, cell_class: "wrap"),
     amounts("starting", "Started with"),
   ]
   if bottles.any(bottle => bottle.fill.refilled != 0) {
