@@ -233,9 +233,28 @@ fn call_back_latest(
   passed: Boundary,
   spares_out_of_turn: Bool = false,
 ) {
+  require passed <= cells.size
+  claim cells.size == old cells.size
+  claim cells.sum(amount_placed) + left == (old cells).sum(amount_placed) + old left
+  claim every at, was in old cells {
+    cells[at] == was
+      or (cells[at] == Cell { dose: was.dose }
+        and at >= passed
+        and not (spares_out_of_turn and was.is_out_of_turn)
+        and owed_through(cells, passed, at) > left)
+  }
+
+  claim every at in passed..cells.size {
+    if cells[at].is_placed and not (spares_out_of_turn and cells[at].is_out_of_turn) {
+      owed_through(cells, passed, at) <= left
+    }
+  }
+
+  claim if (old cells)[passed..].sum(amount_owed) <= old left { left == old left }
+
   for at in reverse passed..cells.size {
-    if spares_out_of_turn and cells[at].is_out_of_turn { continue }
     if owed_through(cells, passed, at) <= left { break }
+    if spares_out_of_turn and cells[at].is_out_of_turn { continue }
     left += amount_placed(cells[at])
     cells[at] = Cell { dose: cells[at].dose }
   }
@@ -337,7 +356,7 @@ pub fn Fill.carried_over(self, from: Boundary, to: Boundary, doses: [Dose], coun
 
   claim result.passed == (@passed - from).clamp(0, to - from)
   claim result.left == count and result.refilled == 0 and result.corrected == 0
-  claim result.spilled == 0
+  claim result.spilled == 0 and result.placed() + @placed_from(to) <= @placed()
 
   cells = @cells[from..to] + doses.map(dose => Cell { dose })
   Fill {

@@ -77,6 +77,10 @@ pub type Week {
   claim every pub method { @has_counted_nothing_placed_since(old self) }
   // Only opening an old save, by `upgrade`, can put a dose out of turn.
   claim every pub method { @has_no_more_out_of_turn_than(old self) }
+  // What's written off never comes back, even in a new week. A bottle and its boxes only gain
+  // tablets by the person's own count.
+  claim every pub method except [add, refill, recount] { @has_no_more_tablets_than(old self) }
+  claim every pub method except [spill] { @has_no_more_spilled_than(old self) }
 
 pub Week is Json {
   is_saved = true
@@ -134,6 +138,23 @@ spec fn Week.has_no_more_out_of_turn_than(self, before: Week) -> Bool {
         was_at = at + 4 * (@span.origin - before.span.origin)
         any was in before.bottles { was.id == bottle.id and was.fill.cells.get(was_at) == cell }
       }
+    }
+  }
+}
+
+spec fn Week.has_no_more_tablets_than(self, before: Week) -> Bool {
+  every bottle in @bottles {
+    any was in before.bottles {
+      was.id == bottle.id
+        and bottle.fill.placed() + bottle.fill.left <= was.fill.placed() + was.fill.left
+    }
+  }
+}
+
+spec fn Week.has_no_more_spilled_than(self, before: Week) -> Bool {
+  every bottle in @bottles {
+    bottle.fill.spilled == 0 or any was in before.bottles {
+      was.id == bottle.id and was.fill.spilled == bottle.fill.spilled
     }
   }
 }
@@ -646,6 +667,7 @@ fn Week.staying(self, next: Span) -> (Boundary, Boundary) {
 
 fn Week.carried_over(self, bottle: Bottle, next: Span) -> Bottle {
   require bottle.fill.cells.size == @span.size()
+  claim result.fill.placed() + result.fill.left <= bottle.fill.placed() + bottle.fill.left
 
   (from, to) = @staying(next)
   doses = next.doses(bottle.medicine.directions)
