@@ -13,7 +13,7 @@ in Stet, whose pages are experimental, and it has only been tried in Chromium.
    how many boxes to fill, and match the picture to your own box.
 2. **Fill.** Open a bottle, and its compartments light up. Press "It's in" (or Enter) after each dose,
    or tap them in any order. Close that bottle, and go on to the next.
-3. **Count.** Check the pieces in each compartment, a day at a time.
+3. **Count.** Check the pieces in each compartment, a day at a time. If one spills, write it off here.
 4. **Refills.** Copy or print what to get, and by when. Enter the refill when it comes. The top-up
    lights just the gaps, and asks you to count just those again. You can print a slip for each box here.
 
@@ -41,8 +41,10 @@ and every step covers it too.
 ### A spill
 
 - **On the Count step, each listed compartment that holds tablets has "It spilled",** in any box that's
-  shown, counted or not. Choose a compartment in the picture to list its day. One whose time has passed
-  has no button: its day is over, or you passed over a dose of any medicine at that time or later.
+  shown, counted or not. One whose time has passed has none: its day is over, or you passed over a dose
+  of any medicine at that time or later.
+- **Choose a compartment in the picture to list its day.** While some of that day's compartments are
+  waiting to be counted, only those are listed, so count them first.
 - **The page asks first,** and names the compartment, its date, and each medicine and amount.
 - **A yes writes off all that it held.** Those tablets never go back into their bottles. Its doses are
   filled again by the usual routine, or are gaps, and it needs a new count.
@@ -69,8 +71,9 @@ and every step covers it too.
   compartments, and waits for you to confirm. A recount calls back as few as it can. Changed
   directions call back the doses that differ, and then as few of the latest as a recount would.
 - **A yes only holds for the box that it was asked about.** If midnight or another tab changes the
-  week while you're asked to undo, call back, pass over or remove something, that isn't saved, and
-  the page says so. The same goes for ticking a dose off or starting a week just after midnight.
+  week while you're asked to undo, call back, pass over, write off or remove something, that isn't
+  saved, and the page says so. The same goes for ticking a dose off or starting a week just after
+  midnight.
 - **Starting a week calls back every tablet that was placed for its first day or later,** even from a
   box that you've already moved on from, so no day is filled twice.
 - **A bottle serves the kept boxes and the whole sitting in date order,** at one opening, and has one
@@ -94,19 +97,23 @@ and every step covers it too.
   taken twice a day. A longer one runs on to another sheet.
 - **"Remove all bottles" keeps the number of boxes,** as it keeps their shape.
 - **The table of tablets starts afresh with each week,** from what's in the bottle and the kept boxes.
+  It shows each name whole, on several lines if need be.
+- **A long question opens at its title,** and scrolls behind its buttons.
 - **A save from before boxes were kept has no first days for its earlier boxes.** They're taken to lie
   whole weeks from the chosen one, each from its first saved dose or gap to its last, even if a day
   between was skipped. A dose in one is taken to match the directions, as you were told to make it.
   Anything else that you put in by hand wasn't saved, and shows as a gap, so look before you fill it.
 - **Doses that such a save left out of turn stay in** until a recount or an edit calls them back. The
-  earlier gaps are marked, and are first in line for a refill. The owner has settled this.
-- **An earlier version can't read a save that has several boxes to a sitting.**
+  earlier gaps are marked, and are first in line for a refill. The owner has settled this. So a spill in
+  another compartment doesn't call them back.
+- **An earlier version can't read a save that has several boxes to a sitting,** or spilled tablets.
 - **Quarter tablets are refused,** and never rounded. So are a dose of over 99 tablets, a count of over
   9,999, and a second bottle with the same name and strength.
 - **Days that no box has covered get no gaps,** and aren't on the refill list. Those are the days
   before the first week, and any that are skipped between two. The owner has settled this.
 - **While you fill and count, a second press within half a second is ignored,** even on another
-  compartment, so that a shaky finger can't tick off an empty one. The owner has settled this too.
+  compartment, so that a shaky finger can't tick off an empty one. The owner has settled this too. If a
+  spill's yes comes that soon after "It spilled", the question is asked again.
 - A week can start today, or up to 180 days ahead.
 
 ## The rules, and how they're checked
@@ -126,10 +133,10 @@ drawn, or that a form or a button passes on the right bottle and number. Page te
 ### Tablets placed plus tablets left equal the starting count
 
 - **Proved:** That holds across the boxes, to the half tablet, after every change, counting any
-  refills and recounts. Placing, undoing and changed directions never change the total. A first count,
-  a refill or a recount goes in full to the bottle named, and changes no other. A new sitting's boxes
-  are empty. Each bottle gets back exactly what was placed for the new first day or later and hasn't
-  passed, and every other coming dose stays where it is. Until the next week is started, nothing
+  refills, recounts and spills. Placing, undoing and changed directions never change the total. A first
+  count, a refill or a recount goes in full to the bottle named, and changes no other. A new sitting's
+  boxes are empty. Each bottle gets back exactly what was placed for the new first day or later and
+  hasn't passed, and every other coming dose stays where it is. Until the next week is started, nothing
   changes a past dose, or whether it was placed. An old save keeps what each bottle holds, and its
   chosen week's doses.
 - **Proved, as the number of boxes changes:** The total stays the same, an added box is empty, and the
@@ -139,15 +146,25 @@ drawn, or that a form or a button passes on the right bottle and number. Page te
 - **Only tested:** The table of tablets, telling you what to put back for a new week or a dropped box,
   and an old save's earlier boxes.
 
+### A spill writes off just what the compartment held, for good
+
+- **Proved:** A compartment can be spilled just if it holds a tablet and its time hasn't passed. It's
+  then empty and needs a count. Each bottle's spilled amount rises by exactly what it had there, and its
+  tablets placed plus tablets left fall by the same. No other change writes anything off. Only a first
+  count, a refill or a recount can raise a bottle's tablets placed plus tablets left, so not even a new
+  week brings a spilled one back. A new week begins with none spilled.
+- **Only tested:** Which compartments are drawn with the button, that the question names what's then
+  written off and called back, and the column.
+
 ### A short bottle fills the earliest doses first
 
 - **Proved, across the boxes:** A dose that's waiting is lit just when the bottle covers it and all
   that wait before it. After a dose that's short, no later one is lit or in a box, whatever order you
-  filled in and however the number of boxes changes, unless it's marked as out of turn. Only opening
-  an old save can mark one so, and no later change can. A recount only calls back doses that are then
-  short. Changed directions call back each dose that differs, and otherwise only those that are then
-  short. The shortfall is exactly enough to close the gaps that are still ahead. Telling the week the
-  date closes every earlier day, and no other.
+  filled in and however the number of boxes changes, unless it's marked as out of turn. Only opening an
+  old save can mark one so, and no later change can. A recount or a spill only calls back doses that
+  are then short. Changed directions call back each dose that differs, and otherwise only those that
+  are then short. The shortfall is exactly enough to close the gaps that are still ahead. Telling the
+  week the date closes every earlier day, and no other.
 - **Only tested:** Keeping up with the date, which is read each minute and at each change.
 
 ### Every gap stays marked
@@ -155,9 +172,9 @@ drawn, or that a form or a button passes on the right bottle and number. Page te
 - **Proved:** A compartment's gaps include every dose that's neither placed nor ready to be. No choice
   of rows leaves out one with a dose. A box that's filled and has no gaps lacks no dose. When you leave
   a sitting that has a tablet in it, or has coming gaps and nothing lit, all its coming days are kept.
-  Changed directions don't turn one that had a tablet in it into a plan. Kept days have a box whichever
-  weeks you choose, unless you drop the box that's on them. Each that's before the sitting, and each
-  coming day of the sitting, is in a box that you can look at.
+  Neither changed directions nor a spill turn one that had a tablet in it into a plan. Kept days have a
+  box whichever weeks you choose, unless you drop the box that's on them. Each that's before the
+  sitting, and each coming day of the sitting, is in a box that you can look at.
 - **Only tested:** Drawing the marks, the other reasons to keep a sitting or not, that an emptied one
   is still kept after later changes, putting a box away after its last day, and saying which box is
   meant.
@@ -195,10 +212,10 @@ drawn, or that a form or a button passes on the right bottle and number. Page te
 
 ### The page asks first
 
-- **Proved:** No handler undoes a dose, passes one over or removes bottles without a yes. Every
-  recount, edit and change in the number of boxes is first cleared by dialogs/take_out.stet. No dose
-  is ticked off and no week started without the check that the box is as it was shown. These proofs
-  rest on Stet's experimental model of a page.
+- **Proved:** No handler undoes a dose, passes one over, writes off a compartment or removes bottles
+  without a yes. Every recount, edit and change in the number of boxes is first cleared by
+  dialogs/take_out.stet. No dose is ticked off and no week started without the check that the box is as
+  it was shown. These proofs rest on Stet's experimental model of a page.
 - **Only tested:** That take_out asks when tablets have to move in any box, what each question says,
   and refusing a yes or a tap that's out of date.
 
@@ -207,9 +224,9 @@ drawn, or that a form or a button passes on the right bottle and number. Page te
 - **Checked at run time:** A saved week is refused as it's read if its counts don't add up, a coming
   dose doesn't match its directions, or two bottles share an id. The page then says so.
 - **Tested against a model:** rules/model.tests makes random moves on the real week and on a plain one,
-  and compares their doses, counts, refills and gaps after each. rules/boxes.tests follows real boxes
-  through random sittings, and looks for a doubled dose, a lost tablet, a dose that's wrong or out of
-  turn, a gap that isn't marked, or an order that's wrong or out of date.
+  and compares their doses, counts, refills, spills and gaps after each. rules/boxes.tests follows real
+  boxes through random sittings, and looks for a doubled dose, a lost tablet, a dose that's wrong or
+  out of turn, a gap that isn't marked, or an order that's wrong or out of date.
 - The claims about totals and dates assume that the sums fit in 64 bits. The forms' limits keep them
   far below that.
 
