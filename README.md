@@ -118,8 +118,16 @@ and every step covers it too.
 
 ## The rules, and how they're checked
 
-The proofs cover the code in site/src/rules, and which changes wait for a yes. No proof covers what's
-drawn, or that a form or a button passes on the right bottle and number. Page tests check those.
+The proofs cover the arithmetic of doses, counts and orders, and which changes wait for a yes. They have
+three limits, which apply to every rule below:
+
+- **No proof covers what's drawn or typed,** or that a form or a button passes on the right bottle and
+  number. Page tests check those.
+- **"Placed" and "in a box" mean ticked off.** The page can't see the box. A stray second press can still
+  tick off a dose or give a yes (REVIEWS.md, bug 1).
+- **"Passed" means that the page has closed that dose,** because its day is over or you passed over it.
+  Passing over a dose closes that bottle's earlier ones too, and a wrong date on the device closes days
+  that are still to come. A new week doesn't call back a closed dose (REVIEWS.md, bugs 2 and 3).
 
 ### The page follows the directions, and never suggests a different dose
 
@@ -134,25 +142,25 @@ drawn, or that a form or a button passes on the right bottle and number. Page te
 
 - **Proved:** That holds across the boxes, to the half tablet, after every change, counting any
   refills, recounts and spills. Placing, undoing and changed directions never change the total. A first
-  count, a refill or a recount goes in full to the bottle named, and changes no other. A new sitting's
-  boxes are empty. Each bottle gets back exactly what was placed for the new first day or later and
-  hasn't passed, and every other coming dose stays where it is. Until the next week is started, nothing
-  changes a past dose, or whether it was placed. An old save keeps what each bottle holds, and its
-  chosen week's doses.
+  count, a refill or a recount goes in full to the bottle named, and changes no other. Until the next
+  week is started, nothing changes a past dose, or whether it was placed.
+- **Proved, as a week is started:** Its boxes are empty. Each bottle gets back exactly the doses that were
+  placed for the new first day or later, apart from any that have passed. Every other coming dose stays
+  where it is.
+- **Proved, for a bottle from an old save:** It keeps its count, and its doses for the chosen week.
 - **Proved, as the number of boxes changes:** The total stays the same, an added box is empty, and the
   boxes that stay keep their tablets and their counts. The change is refused just if the sitting is
   over, or it would drop a box whose first day has come or that has a dose passed over. The next
   sitting has as many boxes.
-- **Only tested:** The table of tablets, telling you what to put back for a new week or a dropped box,
-  and an old save's earlier boxes.
+- **Only tested:** The table of tablets, and telling you what to put back for a new week or a dropped
+  box. For an old save, that every bottle is brought over, and what's in its earlier boxes.
 
 ### A spill writes off just what the compartment held, for good
 
 - **Proved:** A compartment can be spilled just if it holds a tablet and its time hasn't passed. It's
-  then empty and needs a count. Each bottle's spilled amount rises by exactly what it had there, and its
-  tablets placed plus tablets left fall by the same. No other change writes anything off. Only a first
-  count, a refill or a recount can raise a bottle's tablets placed plus tablets left, so not even a new
-  week brings a spilled one back. A new week begins with none spilled.
+  then empty and needs a count. Each bottle writes off exactly what it had there, and no other change
+  writes anything off. A spilled tablet never comes back, even in a new week: a bottle and its boxes only
+  gain tablets from a count or a refill that you enter. A new week begins with none spilled.
 - **Only tested:** Which compartments are drawn with the button, that the question names what's then
   written off and called back, and the column.
 
@@ -160,32 +168,34 @@ drawn, or that a form or a button passes on the right bottle and number. Page te
 
 - **Proved, across the boxes:** A dose that's waiting is lit just when the bottle covers it and all
   that wait before it. After a dose that's short, no later one is lit or in a box, whatever order you
-  filled in and however the number of boxes changes, unless it's marked as out of turn. Only opening an
-  old save can mark one so, and no later change can. A recount or a spill only calls back doses that
-  are then short. Changed directions call back each dose that differs, and otherwise only those that
-  are then short. The shortfall is exactly enough to close the gaps that are still ahead. Telling the
-  week the date closes every earlier day, and no other.
+  filled in and however the number of boxes changes. The one exception is a dose that an old save had
+  already placed out of turn. The amount that a bottle is short by is exactly enough to close its coming
+  gaps. Given today's date, the page closes every earlier day, and no other.
+- **Proved, for calling doses back:** A recount or a spill only calls back doses that are then short.
+  Changed directions call back each dose that differs, and otherwise only those that are then short.
 - **Only tested:** Keeping up with the date, which is read each minute and at each change.
 
 ### Every gap stays marked
 
-- **Proved:** A compartment's gaps include every dose that's neither placed nor ready to be. No choice
-  of rows leaves out one with a dose. A box that's filled and has no gaps lacks no dose. When you leave
-  a sitting that has a tablet in it, or has coming gaps and nothing lit, all its coming days are kept.
-  Neither changed directions nor a spill turn one that had a tablet in it into a plan. Kept days have a
-  box whichever weeks you choose, unless you drop the box that's on them. Each that's before the
-  sitting, and each coming day of the sitting, is in a box that you can look at.
+- **Proved:** Every dose that's neither placed nor lit is a gap. No choice of rows leaves out a row with
+  a dose. A box that's filled and has no gaps lacks no dose.
+- **Proved, as you move on:** A sitting's coming days are kept if it has a tablet in it, or has coming
+  gaps and nothing lit. They're also kept if changed directions or a spill have just emptied it. Kept
+  days stay kept whichever weeks you choose, unless you drop the box that's on them. You can look at the
+  box for every coming day that's in the sitting, or kept from before it.
 - **Only tested:** Drawing the marks, the other reasons to keep a sitting or not, that an emptied one
   is still kept after later changes, putting a box away after its last day, and saying which box is
   meant.
+- **Not covered:** A sitting that's dropped as a plan takes its gaps with it. That can be one that a
+  recount or an undo has emptied.
 
 ### An order is just enough
 
 - **Proved:** With an order's larger or only amount, no coming dose is short in these boxes or in as
-  many again straight after them. With one tablet fewer, one is. A bottle that isn't listed is short of
-  nothing. The smaller amount is the fewest whole tablets that close these boxes' coming gaps. An order
-  is due at the first of those gaps, or else on the next sitting's first day, and the soonest day comes
-  first. There's no list once the last box is over.
+  many again straight after them. With one tablet fewer, one is. A bottle that isn't listed already
+  covers all those doses. The smaller amount is the fewest whole tablets that close these boxes' coming
+  gaps. An order is due at the first of those gaps, or else on the next sitting's first day, and the
+  soonest day comes first. There's no list once the last box is over.
 - **Only tested:** That following an order really fills the next sitting once you start it, wording
   the order, and summing up a card's doses.
 
@@ -209,15 +219,17 @@ drawn, or that a form or a button passes on the right bottle and number. Page te
   medicines stay two pieces. If a bottle's dose goes into a counted compartment or comes out, and its
   day hasn't passed, it needs a new count, even if the same dose is then put back.
 - **Only tested:** Going through the days, and asking for just the counts that are needed.
+- **Not proved:** That removing a bottle makes its compartments need a new count.
 
 ### The page asks first
 
-- **Proved:** No handler undoes a dose, passes one over, writes off a compartment or removes bottles
-  without a yes. Every recount, edit and change in the number of boxes is first cleared by
-  dialogs/take_out.stet. No dose is ticked off and no week started without the check that the box is as
-  it was shown. These proofs rest on Stet's experimental model of a page.
-- **Only tested:** That take_out asks when tablets have to move in any box, what each question says,
-  and refusing a yes or a tap that's out of date.
+- **Proved:** Undoing a dose, passing one over, writing off a compartment and removing bottles each
+  wait for a yes. Every recount, edit and change in the number of boxes goes through the check for
+  tablets to put back. Ticking a dose off and starting a week go through the check that the box is as it
+  was shown. These proofs rest on Stet's experimental model of a page.
+- **Only tested:** That those checks work, so that you're asked whenever tablets have to come out, and a
+  yes or a tap that's out of date is refused. What each question says is only tested too.
+- Starting a week asks no separate question. Its form lists the tablets to put back.
 
 ### Other checks
 
