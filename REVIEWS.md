@@ -74,3 +74,79 @@ These follow README.md, but could hurt someone.
   morning medicine and 7 of an evening one. Spill Saturday morning. Saturday evening then has no button
   until you press "These match" for the morning, and nothing on the page says so. One lid often covers a
   whole day.
+
+## January 8, 2027, at 3cb394f: a second look
+
+I looked where the review above didn't, on the released page in Chromium. I tried:
+
+- Saves made by running four earlier versions (91f8500, feaa6fe, b628dd0 and 5658fb3), a tab left open
+  across an update, a save cut short, a killed browser, a frozen tab and the Back button.
+- Mixing the mouse with Enter, holding Enter down, and changes late on the day of a dose.
+- High contrast, small and sideways phones, five locales and time zones, and Hebrew and Arabic names.
+- About 12,000 random presses as the days went by. None crashed the page, upset the totals, filled a
+  dose out of turn, or took a coming dose out of a box without asking.
+- 20 bottles, four times a day, in 18 boxes. No press took over 0.3 s.
+
+No proved rule failed. I didn't try another browser, or a screen reader.
+
+### Bugs, worst first
+
+These are numbered on from those above, and begin on the same day, with the same week and the same A.
+
+**4. After an undo, Enter ticks off a compartment that the page didn't ask for.**
+
+- **Input:** Open A, and press Enter for Sunday. Click Friday evening by mistake, click it again, and
+  click "Undo it". The page says "Put 1 tablet in Monday evening". Do so, and press Enter. There are two
+  seconds between presses, so this isn't bug 1.
+- **Right:** Monday is ticked off. README.md says to press "It's in" (or Enter) after each dose, and that
+  "the one big button keeps the focus". Monday is the only compartment that's drawn with a ring.
+- **Seen:** The empty Friday is ticked off, and the page asks for a tablet in Monday again. Following it
+  leaves two in Monday and none in Friday. The bottle's count still agrees, so only the Count step can
+  catch it. After any click on a lit compartment, too, Enter asks to undo that one, and ticks nothing off.
+
+**5. A save from the earliest version lights compartments that are already full.**
+
+- **Input:** In the page at 91f8500, enter just 4 of A, and 30 of B, one each morning. Fill and count the
+  box, and start Mar 14. Then open today's page.
+- **Right:** B is lit for Mar 14 to Mar 20 alone, or the page says to look in the old box first. B's doses
+  for Mar 11 to Mar 13 were ticked off and counted. README.md only warns of those put in by hand.
+- **Seen:** The page says "Put 1 tablet in Thursday morning in the box for Mar 11 to Mar 13", and the
+  same box is lit for Friday and Saturday, with no warning. That would double three doses. Its slip says
+  that 6 doses are missing, where 3 are. The same steps in the three later versions open correctly.
+
+**6. A killed browser forgets the leftmost lid, but not the doses.**
+
+- **Input:** Choose Monday as the leftmost lid. Open A, and tick off three doses. Kill the browser 20
+  seconds later, and open the page again.
+- **Right:** The picture still begins with Monday. README.md says that every tap is saved.
+- **Seen:** The three doses are kept, but the picture begins with Sunday, with no message. Someone who
+  goes by position is now one lid out.
+
+**7. In high contrast, nothing lights up.**
+
+- **Input:** Turn on forced colors, light or dark, as Windows' contrast themes do. I used Chromium's
+  emulation. Try the example with 2 boxes, and open a bottle.
+- **Right:** The compartments to fill stand out, as SPEC.md says, and all the words can be read.
+- **Seen:** A lit compartment has the same fill and border as an unlit one, and the next isn't marked.
+  The chosen box's dates on its tab, and the open bottle's name on the shelf, are white on white or black
+  on near black. The numbers, the gaps and the written instruction still show.
+
+### For the owner to decide
+
+README.md names or allows each of these, but they could hurt someone.
+
+- **Should a tab from before an update be able to save over newer work?** Fill the box at 5658fb3, and
+  leave that tab on Count. Open today's page at the same address, and spill Sunday evening. The old tab
+  says that the save couldn't be read, but goes on working. Press "These match" there, and the spill is
+  gone from today's page too, with no message. The lost tablet counts as placed, and the slip says
+  "Nothing is missing." README.md only says that an earlier version can't read such a save.
+- **Should the page itself warn about an old save's gaps?** At feaa6fe, fill with 4 of A, start Mar 14,
+  refill 30, top up Mar 11 to Mar 13 by hand as that page says to, and recount. Today's page lights those
+  three full evenings, and says "Top up the box". Only README.md says to look before you fill them.
+- **Should a dose that was taken today be called missing once its directions change?** Fill a box with
+  one tablet each morning. At 5 pm on Mar 9, change that to 2, recount as told, and choose "Its time has
+  passed". The list has "Tuesday morning, Mar 9: 2 tablets" under "Not filled in time", and the slip
+  counts it as missing. Nothing says that one tablet had gone in.
+- **Should you be able to pass over a gap?** Take 1 tablet, at 2 each morning and 1 each evening, and open
+  the bottle at 5 pm on Mar 7. Only a lit dose has "Its time has passed", so the morning's gap holds back
+  tonight's dose, which the bottle could give. The page says "All that could go in the box is in."
