@@ -114,6 +114,8 @@ and every step covers it too.
 - **While you fill and count, a second press within half a second is ignored,** even on another
   compartment, so that a shaky finger can't tick off an empty one. The owner has settled this too. If a
   spill's yes comes that soon after "It spilled", the question is asked again.
+- **Enter does what the big button says,** once you've used a compartment or answered its question, on
+  the Count step too. To use another compartment by the keys, tab to it.
 - A week can start today, or up to 180 days ahead.
 
 ## The rules, and how they're checked
@@ -211,7 +213,7 @@ three limits, which apply to every rule below:
 
 - **Proved:** A bottle opens just when no other is open. Placing and undoing work on the open bottle
   alone, and on one compartment. No other change ticks a dose off, or opens a bottle.
-- **Only tested:** The buttons, double clicks, reloads and a second tab.
+- **Only tested:** The buttons, what Enter does, double clicks, reloads and a second tab.
 
 ### The count is what went in
 

@@ -1,6 +1,8 @@
 // Follows people who mix the pointer with Enter.
 import test_tabs { BrowserTab, css, wait }
-import ./steps { come_back, drawn, open_filled_from_a, open_from_shelf, open_sitting, step }
+import ./steps {
+  Hand, come_back, drawn, open_filled_from_a, open_from_shelf, open_sitting, press, step,
+}
 
 with test_tabs
 
@@ -28,16 +30,7 @@ test "after an undo or a click, Enter ticks off the dose that's asked for" {
   expect ticks(tab) == [1, 1, 1, 0, 1, 0, 0] and tab.texts(css(".sum dd"))[1] == "26"
 }
 
-type Hand = mouse | finger | keys
 type Answer = yes | no | escape
-
-fn press(tab: BrowserTab, hand: Hand, target: Str) {
-  match hand {
-    :mouse => tab.click(target)
-    :finger => tab.tap(target)
-    :keys => tab.press_in(target, "enter")
-  }
-}
 
 // Presses something, and answers any question that it asks.
 fn use(tab: BrowserTab, hand: Hand, target: Str, answer: Answer) {
@@ -125,7 +118,7 @@ test "using a compartment on a phone doesn't scroll the box from under the finge
   tab.resize(360, 400)
   open_from_shelf(tab, 1)
   saturday = "Saturday evening: 1 tablet"
-  tab.hover(css(".shelf"))
+  step(tab, "Interrupted? Find your place")
   tab.hover(saturday)
   before = tab.bounding_box(saturday).y
   expect tab.bounding_box("It's in").y < 0

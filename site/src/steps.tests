@@ -154,3 +154,13 @@ pub fn orders(tab: BrowserTab) -> List<Text> {
   tab.click("Refills")
   tab.texts(css(".order"))
 }
+
+pub type Hand = mouse | finger | keys
+
+pub fn press(tab: BrowserTab, hand: Hand, target: Str) {
+  match hand {
+    :mouse => tab.click(target)
+    :finger => tab.tap(target)
+    :keys => tab.press_in(target, "enter")
+  }
+}

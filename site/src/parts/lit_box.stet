@@ -38,6 +38,7 @@ pub view LitBox(bottle: Bottle, box: DatedBox) {
   </PillBox>
 }
 
+// A click doesn't focus it, or one that's ignored as hasty would leave Enter to tick this one off.
 view Target(at: Compartment, portion: Portion, is_next: Bool) {
   is_placed = portion.status == :placed
   gap_count = contents.gaps(state.week.bottles, at).size
@@ -48,6 +49,7 @@ view Target(at: Compartment, portion: Portion, is_next: Bool) {
     class.gap={gap_count > 0}
     aria-label="{words.compartment(state.week.span.origin, at)}: {tablets.phrase(portion.dose)}"
     aria-pressed={is_placed}
+    on.mousedown={event.prevent_default()}
     on.click={if step_button.is_deliberate_press() { await toggle(at, portion) }}
   >
     <b class="figure">{tablets.number(portion.dose)}</b>
@@ -58,6 +60,7 @@ view Target(at: Compartment, portion: Portion, is_next: Bool) {
 }
 
 pub fn place(id: Int, compartments: [Compartment]) {
+  step_button.take_focus()
   if question.is_current(state.week) {
     which_box.note_use(state.week.box_for(compartments[0]))
     state.change(week => for at in compartments { week.place(id, at) })
@@ -77,4 +80,6 @@ fn toggle(at: Compartment, portion: Portion) {
   ) {
     state.change(week => week.take_back(id, at))
   }
+
+  step_button.take_focus()
 }

@@ -69,7 +69,9 @@ pub view Counting() {
 
     // The second half of a double click can land on the yes, and then the question comes back.
     loop {
-      if not await take_out.confirm_spill(at) { return }
+      is_accepted = await take_out.confirm_spill(at)
+      step_button.take_focus()
+      if not is_accepted { return }
       if step_button.is_deliberate_press() { break }
     }
 
@@ -124,7 +126,7 @@ view CountedWell(box: DatedBox, at: Compartment, is_current: Bool, on.choose) {
     class.gap={portions.any(it => it.is_gap())}
     class.current={is_current}
     aria-label={describe(box, at, portions)}
-    on.click={on.choose()}
+    on.click={on.choose(); step_button.take_focus()}
   >
     <b class="figure">"{contents.pieces(state.week.bottles, at).total()}"</b>
     <Tablets portions={portions}/>

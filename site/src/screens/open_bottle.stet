@@ -68,6 +68,8 @@ fn pass_over(id: Int, at: Compartment) {
   ) {
     state.change(week => week.pass_over(id, at))
   }
+
+  step_button.take_focus()
 }
 
 // With several boxes, the button comes straight back for the next one.
@@ -92,7 +94,7 @@ pub view BottleDetails(bottle: Bottle, box: DatedBox) {
     <div class="paper"><Label medicine={bottle.medicine}/></div>
     <div class="row">
       if lit_here.size > 1 {
-        <button class="small" on.click={place_all(bottle.id, lit_here)}>
+        <button class="small" on.mousedown={event.prevent_default()} on.click={place_all(bottle.id, lit_here)}>
           "I've filled all {lit_here.size} lit ones"
           if state.has_several_boxes { " for {words.dates(box)}" }
         </button>
