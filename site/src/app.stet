@@ -10,6 +10,7 @@ import ./dialogs/slips { SlipsDialog }
 import ./dialogs/take_out
 import ./navigation { Screen }
 import ./parts/pills { Vial }
+import ./parts/step_button
 import ./rules/medicine { Look }
 import ./rules/week { Week }
 import ./screens/bottles { Bottles }
@@ -36,6 +37,12 @@ claim before state.start_over() { question.confirm returned true }
 // The other changes that move tablets need no yes, but still check that the box is as it was shown.
 claim before Week.place(_, _, _) { question.is_current returned true }
 claim before Week.move_to(_, _, _) { question.is_current returned true }
+
+// Nothing is ticked off, counted or agreed to by a press that hasn't been checked for haste. The
+// form for a new week stands for a question, since it asks for tablets back.
+claim before Week.place(_, _, _) { step_button.is_deliberate_press returned true }
+claim before Week.mark_counted(_, _) { step_button.is_deliberate_press returned true }
+claim before Week.move_to(_, _, _) { step_button.is_deliberate_press returned true }
 
 view Page() {
   var is_adding = false

@@ -1,6 +1,6 @@
 // Follows people whose hands shake.
 import test_tabs { BrowserTab, css, wait }
-import ./steps { add_refill, drawn, open_from_shelf, open_sitting, step }
+import ./steps { Hand, add_refill, come_back, drawn, open_from_shelf, open_sitting, press, step }
 
 with test_tabs
 
@@ -73,4 +73,111 @@ test "two clicks on a compartment leave its question waiting" {
   tab.resize(1280, 800)
   click_shakily(tab, 790.0, 436.0)
   expect tab.is_visible("Undo Tuesday evening?") and in_bottle(tab) == "23"
+}
+
+// "Escape" and "Left" are keys, and any other target is a control.
+fn press_or_type(tab: BrowserTab, hand: Hand, target: Str) {
+  if target is "Escape" | "Left" {
+    tab.press(target.lower_ascii())
+  } else {
+    press(tab, hand, target)
+  }
+}
+
+// The last of `presses` comes in haste, and has to change nothing until it's made again in time.
+fn expect_last_waits(tab: BrowserTab, hand: Hand, presses: [Str]) {
+  last = presses[presses.size - 1]
+  for target in presses[..presses.size - 1] {
+    wait(1s)
+    press_or_type(tab, hand, target)
+  }
+
+  before = (tab.stored(:unsent, "week"), tab.count(css("dialog")))
+  for pause in [0ms, 490ms] {
+    wait(pause)
+    press(tab, hand, last)
+    expect (tab.stored(:unsent, "week"), tab.count(css("dialog"))) == before
+  }
+
+  wait(20ms)
+  press(tab, hand, last)
+  expect (tab.stored(:unsent, "week"), tab.count(css("dialog"))) != before
+}
+
+const monday = "Monday evening: 1 tablet"
+
+test "whatever was pressed, no dose is ticked off for half a second" {
+  set_time_limit(120s)
+  tab = come_back(open_sitting(30, 1), 6)
+  open_from_shelf(tab, 1)
+  step(tab, monday)
+  first: List<Str> = match each(0..9) {
+    0 => ["Refills", "Fill"]
+    1 => ["Bottles", "Fill the box"]
+    2 => ["Interrupted? Find your place"]
+    3 => ["Recount A", "Cancel"]
+    4 => ["Recount A", "Escape"]
+    5 => [monday, "Leave it in"]
+    6 => [monday, "Undo it"]
+    7 => [monday, "Escape"]
+    else => ["Its time has passed", "Leave it unfilled"]
+  }
+
+  second = each("It's in", "Friday evening: 1 tablet", css("button", showing: "I've filled all"))
+  expect_last_waits(tab, each(Hand.mouse, Hand.keys), first + [second])
+}
+
+test "a finger waits as long" {
+  set_time_limit(120s)
+  expect_last_waits(
+    open_with(30, 2),
+    :finger,
+    each(["Refills", "Fill", "It's in"], ["Fill", monday, "Undo it"]),
+  )
+}
+
+test "so does a press after an arrow key has changed the step" {
+  set_time_limit(120s)
+  tab = open_with(30, 2)
+  step(tab, "Count")
+  tab.focus("Count")
+  expect_last_waits(tab, :keys, ["Left", "It's in"])
+}
+
+test "whatever was pressed, no count is confirmed for half a second" {
+  set_time_limit(120s)
+  tab = steps.open_filled_from_a(30)
+  tuesday = "Tuesday evening: 1 tablet of A"
+  first: List<Str> = match each(0..3) {
+    0 => ["Count"]
+    1 => ["Count", tuesday]
+    else => ["Count", tuesday, "It spilled: Tuesday evening", "Go back"]
+  }
+
+  expect_last_waits(tab, :mouse, first + ["These match"])
+}
+
+test "no question takes a yes in its first half second" {
+  set_time_limit(120s)
+  tab = come_back(open_sitting(30, 1), 6)
+  open_from_shelf(tab, 1)
+  step(tab, monday)
+  presses = each(
+    ["Fill", monday, "Undo it"],
+    ["Fill", "Its time has passed", "Leave it unfilled"],
+    ["Bottles", "Remove A", "Remove it"],
+    ["Bottles", "Remove all bottles", "Remove them"],
+    ["Bottles", "Change week", "Start this week"],
+  )
+  expect_last_waits(tab, each(Hand.mouse, Hand.keys), presses)
+}
+
+test "nor does one that a form asks" {
+  set_time_limit(120s)
+  tab = open_with(30, 2)
+  for target in ["Bottles", "Edit A"] { step(tab, target) }
+  tab.type("Evening", "2")
+  presses =
+    each(["Save bottle", "It's back in the bottle"], ["Cancel", "Discard"], ["Escape", "Discard"])
+  expect_last_waits(tab, :mouse, presses)
 }

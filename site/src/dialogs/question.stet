@@ -1,6 +1,7 @@
 // Asks about moving real tablets, where a yes only holds for the box that the question described.
 import widgets/dialog
 import widgets/toasts
+import ../parts/step_button
 import ../rules/week { Week }
 import ../state
 
@@ -21,7 +22,7 @@ pub fn confirm(
   decline: Str? = none,
   is_destructive: Bool = false,
 ) -> Bool {
-  claim if result { dialog.confirm returned true }
+  claim if result { dialog.confirm returned true and step_button.is_deliberate_press returned true }
 
   asked_about = copy state.week
   @has_list = detail.contains(bullet)
