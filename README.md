@@ -111,9 +111,10 @@ and every step covers it too.
   9,999, and a second bottle with the same name and strength.
 - **Days that no box has covered get no gaps,** and aren't on the refill list. Those are the days
   before the first week, and any that are skipped between two. The owner has settled this.
-- **While you fill and count, a second press within half a second is ignored,** even on another
-  compartment, so that a shaky finger can't tick off an empty one. The owner has settled this too. If a
-  spill's yes comes that soon after "It spilled", the question is asked again.
+- **For half a second after any press, a second can't tick off a dose, confirm a count or give a yes,**
+  by mouse, touch or keys. The big button and "Start this week" wait too, and after a hasty yes the
+  question is asked again. Typing, Tab and a press that was ignored don't start the wait, and a held
+  Enter is one press.
 - **Enter does what the big button says,** once you've used a compartment or answered its question, on
   the Count step too. To use another compartment by the keys, tab to it.
 - A week can start today, or up to 180 days ahead.
@@ -125,8 +126,7 @@ three limits, which apply to every rule below:
 
 - **No proof covers what's drawn or typed,** or that a form or a button passes on the right bottle and
   number. Page tests check those.
-- **"Placed" and "in a box" mean ticked off.** The page can't see the box. A stray second press can still
-  tick off a dose or give a yes (REVIEWS.md, bug 1).
+- **"Placed" and "in a box" mean ticked off.** The page can't see the box.
 - **"Passed" means that the page has closed that dose,** because its day is over or you passed over it.
   Passing over a dose closes that bottle's earlier ones too, and a wrong date on the device closes days
   that are still to come. A new week doesn't call back a closed dose (REVIEWS.md, bugs 2 and 3).
@@ -232,6 +232,12 @@ three limits, which apply to every rule below:
 - **Only tested:** That those checks work, so that you're asked whenever tablets have to come out, and a
   yes or a tap that's out of date is refused. What each question says is only tested too.
 - Starting a week asks no separate question. Its form lists the tablets to put back.
+
+### A hasty second press never ticks off a dose or gives a yes
+
+- **Proved:** Ticking a dose off, confirming a count, starting a week and the yes to each of the page's
+  questions go through the check for haste. These proofs rest on that model of a page too.
+- **Only tested:** That the check works, so that it hears each kind of press, and lasts half a second.
 
 ### Other checks
 

@@ -1,4 +1,5 @@
 // A guide that fills a weekly pill box, one bottle at a time.
+import browser
 import site
 import widgets/dialog
 import widgets/tabs
@@ -10,7 +11,7 @@ import ./dialogs/slips { SlipsDialog }
 import ./dialogs/take_out
 import ./navigation { Screen }
 import ./parts/pills { Vial }
-import ./parts/step_button
+import ./presses
 import ./rules/medicine { Look }
 import ./rules/week { Week }
 import ./screens/bottles { Bottles }
@@ -40,14 +41,15 @@ claim before Week.move_to(_, _, _) { question.is_current returned true }
 
 // Nothing is ticked off, counted or agreed to by a press that hasn't been checked for haste. The
 // form for a new week stands for a question, since it asks for tablets back.
-claim before Week.place(_, _, _) { step_button.is_deliberate_press returned true }
-claim before Week.mark_counted(_, _) { step_button.is_deliberate_press returned true }
-claim before Week.move_to(_, _, _) { step_button.is_deliberate_press returned true }
+claim before Week.place(_, _, _) { presses.is_deliberate returned true }
+claim before Week.mark_counted(_, _) { presses.is_deliberate returned true }
+claim before Week.move_to(_, _, _) { presses.is_deliberate returned true }
+claim never uses dialog.confirm except [question.ask]
 
 view Page() {
   var is_adding = false
 
-  <div class="page" class.asks-with-list={question.has_list}>
+  <div class="page" class.asks-with-list={question.has_list} on.mount={presses.listen_in(element)}>
     <header id="masthead" class="masthead">
       <h1><Vial look={Look {}} holds={14}/>"Pill Box Filler"</h1>
       if not state.week.bottles.is_empty() { <ScreenTabs/> }

@@ -57,13 +57,13 @@ test "a medicine that's stopped comes out of both boxes, and only once" {
     expect tab.has_text(css("dialog.confirm"), order)
   }
 
-  tab.click("It's back in the bottle")
+  step(tab, "It's back in the bottle")
   expect tab.has_text(css(".stock"), "Holds 27 tablets.")
 
   tab.click("Change week")
   tab.type("First day", "2027-03-10")
   expect tab.count(css("dialog .alert")) == 0
-  tab.click("Start this week")
+  step(tab, "Start this week")
   expect tab.has_text(css(".stock"), "Holds 27 tablets.")
 }
 
@@ -209,7 +209,7 @@ test "days that were emptied and then skipped are filled again in their old box"
     "From the box for Mar 7 to Mar 13: 2 tablets of A",
     "From the box for Mar 14 to Mar 20: 7 tablets of A",
   ]
-  tab.click("Start this week")
+  step(tab, "Start this week")
   expect tab.has_text(css(".stock"), "Holds 25 tablets.")
   look_at(tab, 1)
   expect tab.texts(css(".day:has(.pill) .lid small")) == march(7, 11)
@@ -218,7 +218,7 @@ test "days that were emptied and then skipped are filled again in their old box"
   tab.type("First day", "2027-03-14")
   expect tab.texts(css("dialog .alert"))
     == ["The box for Mar 7 to Mar 13 will be kept, with 2 gaps to fill first."]
-  for target in ["Start this week", "Fill"] { tab.click(target) }
+  for target in ["Start this week", "Fill"] { step(tab, target) }
   expect tab.texts(css(".job")) == [
     "It should hold 25 tablets. You'll put 9 into 9 compartments in the 2 boxes from Mar 7 to Mar 20.",
   ]
@@ -243,7 +243,7 @@ test "a recount calls back the second box's last dose for the first box" {
     css("dialog.confirm"),
     "In the box for Mar 14 to Mar 20, take it out of Saturday evening (1).",
   )
-  tab.click("It's back in the bottle")
+  step(tab, "It's back in the bottle")
   expect tab.texts(css(".shortage"))
     == ["Runs out before Saturday evening in the box for Mar 14 to Mar 20, 1 tablet short."]
   expect follow_the_light(tab) == ["Mar 8"]
@@ -319,7 +319,7 @@ test "both boxes' gaps stay marked until they're topped up, which takes more tha
   expect tab.texts(css(".day:has(.waiting-mark) .lid small")) == march(11, 15)
   open_from_shelf(tab, 1)
   tab.click("I've filled all 3 lit ones for Mar 7 to Mar 13")
-  step(tab, "I've filled all 2 lit ones for Mar 14 to Mar 20")
+  tab.click("I've filled all 2 lit ones for Mar 14 to Mar 20")
   expect follow_the_light(tab) == march(14, 15)
 }
 

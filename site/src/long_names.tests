@@ -48,7 +48,7 @@ test "a long question opens at its title, with its buttons in view" {
   tab = open_nine(each(360, 1280))
   if each(false, true) {
     tab.click("Count")
-    tab.click("It spilled: Sunday evening")
+    step(tab, "It spilled: Sunday evening")
   } else {
     set_boxes(tab, 1)
   }

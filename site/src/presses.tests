@@ -84,24 +84,28 @@ fn press_or_type(tab: BrowserTab, hand: Hand, target: Str) {
   }
 }
 
-// The last of `presses` comes in haste, and has to change nothing until it's made again in time.
+// A press on `target` has to change nothing for half a second, and then has to work.
+fn expect_waits(tab: BrowserTab, hand: Hand, target: Str) {
+  before = (tab.stored(:unsent, "week"), tab.count(css("dialog")))
+  for pause in [0ms, 490ms] {
+    wait(pause)
+    press(tab, hand, target)
+    expect (tab.stored(:unsent, "week"), tab.count(css("dialog"))) == before
+  }
+
+  wait(20ms)
+  press(tab, hand, target)
+  expect (tab.stored(:unsent, "week"), tab.count(css("dialog"))) != before
+}
+
+// The presses are a second apart, but for the last, which comes at once.
 fn expect_last_waits(tab: BrowserTab, hand: Hand, presses: [Str]) {
-  last = presses[presses.size - 1]
   for target in presses[..presses.size - 1] {
     wait(1s)
     press_or_type(tab, hand, target)
   }
 
-  before = (tab.stored(:unsent, "week"), tab.count(css("dialog")))
-  for pause in [0ms, 490ms] {
-    wait(pause)
-    press(tab, hand, last)
-    expect (tab.stored(:unsent, "week"), tab.count(css("dialog"))) == before
-  }
-
-  wait(20ms)
-  press(tab, hand, last)
-  expect (tab.stored(:unsent, "week"), tab.count(css("dialog"))) != before
+  expect_waits(tab, hand, presses[presses.size - 1])
 }
 
 const monday = "Monday evening: 1 tablet"
@@ -180,4 +184,36 @@ test "nor does one that a form asks" {
   presses =
     each(["Save bottle", "It's back in the bottle"], ["Cancel", "Discard"], ["Escape", "Discard"])
   expect_last_waits(tab, :mouse, presses)
+}
+
+test "nor does one that's asked from a list, nor a week that's picked from the calendar" {
+  set_time_limit(120s)
+  tab = steps.open_filled_sitting(30, 2)
+  step(tab, "Bottles")
+  is_list = each(false, true)
+  if is_list {
+    tab.type("Boxes to fill", "1")
+  } else {
+    for target in ["Change week", "First day"] { step(tab, target) }
+    tab.fire_event("First day", "input")
+  }
+
+  expect_waits(
+    tab,
+    :mouse,
+    if is_list { "They're back in their bottles" } else { "Start this week" },
+  )
+}
+
+test "Enter in the form for a new week starts it, but not if it's hasty or held down" {
+  tab = open_with(30, 2)
+  step(tab, "Bottles")
+  tab.press_in("Change week", "enter")
+  tab.key_down("enter")
+  wait(1s)
+  tab.key_repeat("enter")
+  tab.key_up("enter")
+  expect tab.is_visible("Start this week")
+  tab.press("enter")
+  expect tab.is_visible("Chosen week: Mar 14 to Mar 20")
 }

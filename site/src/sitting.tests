@@ -45,7 +45,7 @@ test "one opening fills four boxes in order, and the next sitting has four more"
   tab.click("Change week")
   expect tab.value("First day") == "2027-04-04"
   expect tab.has_text(css("dialog"), "fill 4 empty boxes for Sunday, Apr 4 to Saturday, May 1.")
-  tab.click("Start this week")
+  step(tab, "Start this week")
   expect tab.is_visible("Sitting: Apr 4 to May 1") and tab.value("Boxes to fill") == "4"
   expect box_tabs(tab).size == 8
 }
@@ -72,7 +72,7 @@ test "raising the number disturbs nothing, and lowering it asks for the last box
   expect tab.stored(:unsent, "week") == before and tab.value("Boxes to fill") == "3"
 
   set_boxes(tab, 2)
-  tab.click("They're back in their bottles")
+  step(tab, "They're back in their bottles")
   expect holds(tab) == "Holds 16 tablets"
   expect box_tabs(tab) == ["Mar 7 to Mar 13", "Mar 14 to Mar 20"]
   tab.click("Refills")
@@ -101,7 +101,7 @@ test "a box isn't dropped if midnight or another tab has changed it since the qu
   tab = come_back_20s_before_midnight(come_back(open_filled_sitting(10, 2), 12))
   set_boxes(tab, 1)
   if each(false, true) { wait(30s) } else { steps.add_refill(open_tab("/"), "A", "1") }
-  tab.click("They're back in their bottles")
+  step(tab, "They're back in their bottles")
   expect tab.screen().contains("so that wasn't saved") and tab.value("Boxes to fill") == "2"
 }
 
@@ -141,7 +141,7 @@ test "a week that begins inside a sitting calls back the rest of it" {
     "From the box for Mar 21 to Mar 27: 7 tablets of A",
     "From the box for Mar 28 to Apr 3: 7 tablets of A",
   ]
-  tab.click("Start this week")
+  step(tab, "Start this week")
   expect holds(tab) == "Holds 20 tablets"
   expect box_tabs(tab) == [
     "Mar 14 to Mar 16",
@@ -160,13 +160,13 @@ test "the number can't change once the last box is over, until a week is started
   expect choices(saturday) == "23456" and not saturday.is_visible("Start the next week")
   tab = come_back(saturday, 1)
   expect tab.is_disabled("Boxes to fill") and tab.texts(css(".lid small")) == march(14, 20)
-  for target in ["Start the next week", "Start this week"] { tab.click(target) }
+  for target in ["Start the next week", "Start this week"] { step(tab, target) }
   expect tab.is_visible("Sitting: Mar 21 to Apr 3") and choices(tab) == "123456"
 }
 
 test "the number outlasts the bottles" {
   tab = open_sitting(30, 3)
-  for target in ["Remove all bottles", "Remove them", "Try an example"] { tab.click(target) }
+  for target in ["Remove all bottles", "Remove them", "Try an example"] { step(tab, target) }
   expect tab.value("Boxes to fill") == "3"
 }
 
@@ -175,7 +175,7 @@ test "a sitting that changed directions have emptied is kept" {
   tab = steps.open_filled_from_a(30)
   for target in ["Bottles", "Edit A"] { tab.click(target) }
   tab.type("Evening", "2")
-  for target in ["Save bottle", "It's back in the bottle"] { tab.click(target) }
+  for target in ["Save bottle", "It's back in the bottle"] { step(tab, target) }
   tab.reload()
   choose_week(tab, "2027-03-14")
   expect orders(tab) == ["Get at least 12 tablets before Sunday, Mar 21."]
@@ -196,7 +196,7 @@ test "a sentence about many boxes gives their number, and the days that they run
   for target in ["Bottles", "Change week"] { tab.click(target) }
   expect tab.texts(css("dialog .alert"))
     == ["The 3 boxes from Mar 14 to Apr 3 will be kept, with 21 gaps to fill first."]
-  for target in ["Start this week", "Refills"] { tab.click(target) }
+  for target in ["Start this week", "Refills"] { step(tab, target) }
   expect tab.is_visible("Short in the 7 boxes from Mar 14 to May 1")
 }
 

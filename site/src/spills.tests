@@ -210,8 +210,8 @@ test "a shaky second press isn't a yes" {
   tab = open_filled_from_a(30)
   list_day(tab, "Tuesday evening")
   before = tab.stored(:unsent, "week")
-  tab.click("It spilled: Tuesday evening")
-  step(tab, "Write it off")
+  wait(1s)
+  for target in ["It spilled: Tuesday evening", "Write it off"] { tab.click(target) }
   expect tab.stored(:unsent, "week") == before
   step(tab, "Write it off")
   expect ledger(tab)[1] == "30 1 6 23"

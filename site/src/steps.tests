@@ -19,8 +19,9 @@ pub fn drawn(tab: BrowserTab, time_of_day: Str, selector: Str, within: Str = "ma
   )
 }
 
-// Clicks, and then pauses as a person would, since the page ignores a hasty second press.
+// Pauses before and after a click, as a person would, since the page ignores a hasty second press.
 pub fn step(tab: BrowserTab, target: Str) {
+  wait(600ms)
   tab.click(target)
   wait(600ms)
 }
@@ -91,7 +92,7 @@ pub fn open_filled_from_a(count: Int) -> BrowserTab {
 pub fn choose_week(tab: BrowserTab, date: Str) {
   for target in ["Bottles", "Change week"] { tab.click(target) }
   tab.type("First day", date)
-  for target in ["Start this week", "Refills"] { tab.click(target) }
+  for target in ["Start this week", "Refills"] { step(tab, target) }
 }
 
 // Ticks off all that the open bottle lights, and returns the date on the lid above each dose.

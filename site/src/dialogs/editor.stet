@@ -11,6 +11,7 @@ import ../rules/fill { Fill }
 import ../rules/medicine { Color, Look, Medicine, Shape }
 import ../rules/week { Bottle }
 import ../state
+import ./question
 import ./step_fields { StepFields }
 import ./take_out
 
@@ -110,7 +111,7 @@ fn first_draft(bottle: Bottle?) -> Draft {
 }
 
 fn confirm_discard() -> Bool {
-  await dialog.confirm(
+  await question.ask(
     "Discard what you've typed?",
     accept: "Discard",
     decline: "Keep typing",

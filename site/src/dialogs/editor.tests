@@ -1,5 +1,5 @@
 import test_tabs { BrowserTab, css, open_tab }
-import ../steps { drawn, open_example }
+import ../steps { drawn, open_example, step }
 
 with test_tabs
 
@@ -73,7 +73,7 @@ test "Escape asks before it throws away a half-filled form" {
   tab.click("Keep typing")
   expect tab.value("Medicine") == "Testol"
   tab.click("Cancel")
-  tab.click("Discard")
+  step(tab, "Discard")
   tab.click("Add a bottle")
   expect tab.value("Medicine") == ""
 }

@@ -4,6 +4,7 @@ import time
 import widgets/dialog
 import ../navigation
 import ../parts/which_box
+import ../presses
 import ../rules/calendar { Day }
 import ../rules/span { DatedBox, Span }
 import ../rules/week { Bottle }
@@ -33,7 +34,7 @@ fn read_start(date: time.Date?) -> Day? {
 }
 
 fn begin(start: Day) {
-  if not question.is_current(state.week) { return }
+  if not presses.is_deliberate() or not question.is_current(state.week) { return }
   today = state.today
   state.change(it => it.move_to(start, today))
   which_box.forget_use()
@@ -43,13 +44,24 @@ fn begin(start: Day) {
 
 view WeekForm() {
   var date: time.Date? = calendar.date_of(likely_start())
+  var is_picking = false
 
   live start = read_start(@date)
 
   <dialog.Dialog aria-label="Choose a week" on.close={@is_open = false}>
     <form on.submit={if @start is some(day) { begin(day) }}>
       <h2>"Choose a week"</h2>
-      <label>"First day" <input type="date" value={edit @date}/></label>
+      // The page doesn't hear a click in the browser's calendar, only the date that it picks.
+      <label>
+        "First day"
+        <input
+          type="date"
+          value={edit @date}
+          on.pointerdown={@is_picking = true}
+          on.keydown={@is_picking = false}
+          on.input={if @is_picking { presses.hear() }}
+        />
+      </label>
       if @start is some(day) {
         <Consequences start={day}/>
       } else {

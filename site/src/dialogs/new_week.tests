@@ -56,7 +56,7 @@ test "the next week starts from what's left, and goes on alternating and taperin
   tab = come_back(open_filled(), 13)
   tab.click("Start the next week")
   expect tab.value("First day") == "2027-03-14" and tab.count(css("dialog .alert")) == 0
-  tab.click("Start this week")
+  step(tab, "Start this week")
   expect tab.texts(css(".stock")) == [
     "Holds 26 tablets. The whole week takes 14.",
     "Holds 2½ tablets. The whole week takes 5.",
@@ -77,7 +77,7 @@ test "an overlapping week takes back its days' tablets, and earlier gaps stay li
     ": 4 tablets of Samplamine 500 mg, 1½ tablets of Demoxin 5 mg, and 3 tablets of Examplone 10 mg.",
   )
   expect tab.has_text(css("dialog .danger"), "Mar 7 to Mar 11 will be kept, with 1 gap")
-  tab.click("Start this week")
+  step(tab, "Start this week")
   expect tab.texts(css(".stock"))[0] == "Holds 30 tablets. Placed 10 of 24, across 2 boxes."
   expect tab.texts(css(".lid small")) == [14, 15, 16, 17, 18, 12, 13].map(day => "Mar {day}")
   tab.click("Refills")
@@ -160,14 +160,14 @@ test "stopping a medicine calls it back from the previous box" {
   choose_week(tab, "2027-03-14")
   if each(false, true) {
     open_from_shelf(tab, 2)
-    tab.click("It's in")
+    step(tab, "It's in")
   }
 
   for target in ["Bottles", "Edit Demoxin 5 mg"] { tab.click(target) }
   tab.type("Last day (if it ends)", "2027-03-09")
   tab.click("Save bottle")
   expect tab.has_text(css("dialog.confirm"), "it out of Wednesday evening (½), Thursday")
-  tab.click("It's back in the bottle")
+  step(tab, "It's back in the bottle")
   expect tab.texts(css(".stock"))[1] == "Holds 5½ tablets. Placed 2½ of 2½, across 2 boxes."
 }
 
@@ -207,7 +207,7 @@ test "going back to a week that was filled asks for its tablets, and doesn't fil
   for target in ["Bottles", "Change week"] { tab.click(target) }
   tab.type("First day", "2027-03-07")
   expect tab.has_text(css("dialog"), "back in their bottles: 14 tablets of Samplamine 500 mg, 5½")
-  tab.click("Start this week")
+  step(tab, "Start this week")
   expect tab.texts(css(".stock"))[0] == "Holds 40 tablets. The whole week takes 14."
 }
 
@@ -225,10 +225,10 @@ test "the old box's gaps follow the directions, and go with their bottle" {
 
   for target in ["Bottles", "Edit Fictatin 20 mg"] { tab.click(target) }
   tab.type("Bedtime", "0.5")
-  for target in ["Save bottle", "It's back in the bottle", "Refills"] { tab.click(target) }
+  for target in ["Save bottle", "It's back in the bottle", "Refills"] { step(tab, target) }
   expect earlier(tab, 14).map(line => line.ends_with(": ½ tablet")) == [true; 6]
 
-  for target in ["Bottles", "Remove Fictatin 20 mg", "Remove it", "Refills"] { tab.click(target) }
+  for target in ["Bottles", "Remove Fictatin 20 mg", "Remove it", "Refills"] { step(tab, target) }
   expect earlier(tab, 14) == []
 }
 

@@ -1,7 +1,7 @@
 // Asks about moving real tablets, where a yes only holds for the box that the question described.
 import widgets/dialog
 import widgets/toasts
-import ../parts/step_button
+import ../presses
 import ../rules/week { Week }
 import ../state
 
@@ -13,6 +13,32 @@ pub var has_list = false
 // A long name wraps, so each line needs a mark to show where it begins.
 pub fn bulleted(lines: [Text]) -> Text { lines.map(line => "{bullet}{line}").join("\n") }
 
+// The second half of a double click can land on the yes, and then the question comes back.
+pub fn ask(
+  title: Str,
+  detail: Str = "",
+  accept: Str? = none,
+  decline: Str? = none,
+  is_destructive: Bool = false,
+) -> Bool {
+  claim if result {
+    dialog.confirm returned true and presses.is_deliberate returned true
+  }
+
+  // The page doesn't hear the press that picks from a select's list.
+  presses.hear()
+  loop {
+    is_accepted = await dialog.confirm(
+      title,
+      detail,
+      accept: accept,
+      decline: decline,
+      is_destructive: is_destructive,
+    )
+    if not is_accepted or presses.is_deliberate() { return is_accepted }
+  }
+}
+
 // Midnight or another tab can change the week while the question is open. Going ahead then would
 // record a move that the person was never asked to make.
 pub fn confirm(
@@ -22,17 +48,12 @@ pub fn confirm(
   decline: Str? = none,
   is_destructive: Bool = false,
 ) -> Bool {
-  claim if result { dialog.confirm returned true and step_button.is_deliberate_press returned true }
+  claim if result { ask returned true }
 
   asked_about = copy state.week
   @has_list = detail.contains(bullet)
-  is_accepted = await dialog.confirm(
-    title,
-    detail,
-    accept: accept,
-    decline: decline,
-    is_destructive: is_destructive,
-  )
+  is_accepted =
+    await ask(title, detail, accept: accept, decline: decline, is_destructive: is_destructive)
   @has_list = false
   is_accepted and is_current(asked_about)
 }

@@ -17,12 +17,12 @@ test "a recount calls back no dose that another tab placed after the question wa
   tab.click("Save")
   expect tab.has_text(css("dialog.confirm"), "Take it out of Tuesday bedtime (1).")
   step(open_tab("/"), "Wednesday bedtime: 1 tablet")
-  tab.click("It's back in the bottle")
+  step(tab, "It's back in the bottle")
   expect is_refused(tab) and tab.texts(css(".sum dd")) == ["3", "1", "4"]
 
   tab.click("Save")
   expect tab.has_text(css("dialog.confirm"), "Take it out of Wednesday bedtime (1).")
-  tab.click("It's back in the bottle")
+  step(tab, "It's back in the bottle")
   expect tab.texts(css(".sum dd")) == ["2", "1", "3"]
 }
 
@@ -44,7 +44,7 @@ test "passing over a dose leaves no gap in a week that another tab has started s
   other = open_tab("/")
   for target in ["Bottles", "Change week"] { other.click(target) }
   other.type("First day", "2027-03-14")
-  other.click("Start this week")
+  step(other, "Start this week")
   step(tab, "Leave it unfilled")
   expect is_refused(tab)
   expect tab.count(css(".well.gap[aria-label^='Sunday morning']")) == 0
@@ -58,7 +58,7 @@ test "a week isn't started on a day that has ended since it said what to put bac
   tab.type("First day", "2027-03-07")
   wait(30s)
   expect tab.has_text(css("dialog"), "back in their bottles: 1 tablet of Fictatin")
-  tab.click("Start this week")
+  step(tab, "Start this week")
   expect is_refused(tab) and tab.is_disabled("Start this week")
 }
 
@@ -67,6 +67,6 @@ test "removing every bottle doesn't forget what another tab has entered since" {
   tab = open_example()
   tab.click("Remove all bottles")
   add_refill(open_tab("/"), "Fictatin 20 mg", "3")
-  tab.click("Remove them")
+  step(tab, "Remove them")
   expect is_refused(tab) and tab.count(css(".stock")) == 4
 }

@@ -14,7 +14,7 @@ test "a bottle that runs out early moves a late dose to an earlier one" {
   tab.click("Go back")
   expect tab.texts(css(".sum dd")) == ["3", "37", "40"]
   tab.click("Save")
-  tab.click("It's back in the bottle")
+  step(tab, "It's back in the bottle")
   expect tab.texts(css(".sum dd")) == ["2", "1", "3"]
   expect tab.attribute(css(".lit"), "aria-label") == "Sunday evening: 1 tablet"
   expect drawn(tab, "morning", ".gap-mark") == [0, 0, 1, 1, 1, 1, 1]

@@ -1,5 +1,5 @@
 import test_tabs { BrowserTab, css, open_tab }
-import ../steps { drawn, fill_at_once, open_from_shelf, type_label }
+import ../steps { drawn, fill_at_once, open_from_shelf, type_label, step }
 
 with test_tabs
 
@@ -21,7 +21,7 @@ test "changed directions call back only the doses that differ" {
     css("dialog.confirm"),
     "Take it out of Sunday morning (1), Monday morning (1), Tuesday morning (1), Wednesday morning (1), Thursday morning (1), Friday morning (1), and Saturday morning (1). These were",
   )
-  tab.click("It's back in the bottle")
+  step(tab, "It's back in the bottle")
   expect tab.texts(css(".stock")) == ["Holds 23 tablets. Placed 7 of 10½."]
   tab.click("Fill")
   fill_at_once(tab, 7)
@@ -35,7 +35,7 @@ test "if that leaves the bottle short, the same question calls back the latest d
     css("dialog.confirm"),
     "Take it out of Sunday morning (1), Monday morning (1), Tuesday morning (1), Wednesday morning (1), Thursday morning (1), Thursday evening (1), Friday morning (1), Friday evening (1), Saturday morning (1), and Saturday evening (1). Some were",
   )
-  tab.click("It's back in the bottle")
+  step(tab, "It's back in the bottle")
   expect tab.texts(css(".stock")) == ["Holds 10 tablets. Placed 4 of 21."]
   open_from_shelf(tab, 1)
   expect tab.texts(css(".lit .figure")) == List.filled(5, "2")

@@ -1,6 +1,7 @@
 // The box while a bottle is open. Only that bottle's compartments stand out.
 import icons { Icon }
 import ../dialogs/question
+import ../presses
 import ../rules/calendar { Compartment }
 import ../rules/contents { Portion }
 import ../rules/span { DatedBox }
@@ -50,7 +51,7 @@ view Target(at: Compartment, portion: Portion, is_next: Bool) {
     aria-label="{words.compartment(state.week.span.origin, at)}: {tablets.phrase(portion.dose)}"
     aria-pressed={is_placed}
     on.mousedown={event.prevent_default()}
-    on.click={if step_button.is_deliberate_press() { await toggle(at, portion) }}
+    on.click={if presses.is_deliberate() { await toggle(at, portion) }}
   >
     <b class="figure">{tablets.number(portion.dose)}</b>
     <Pills look={portion.look} dose={portion.dose}/>
@@ -60,6 +61,7 @@ view Target(at: Compartment, portion: Portion, is_next: Bool) {
 }
 
 pub fn place(id: Int, compartments: [Compartment]) {
+  if not presses.is_deliberate() { return }
   step_button.take_focus()
   if question.is_current(state.week) {
     which_box.note_use(state.week.box_for(compartments[0]))

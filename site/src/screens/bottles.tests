@@ -31,7 +31,7 @@ test "a bottle is only removed once that's confirmed" {
   tab.click("Cancel")
   expect tab.count(css(".cards h3")) == 4
   tab.click("Remove Demoxin 5 mg")
-  tab.click("Remove it")
+  step(tab, "Remove it")
   expect tab.texts(css(".cards h3")) == ["Samplamine 500 mg", "Examplone 10 mg", "Fictatin 20 mg"]
   expect drawn(tab, "evening", ".pill") == [1; 7]
 }
@@ -61,7 +61,7 @@ test "the picture takes the shape of the person's box, but never hides a dose" {
 test "the example can be cleared in one go" {
   tab = open_example()
   tab.click("Remove all bottles")
-  tab.click("Remove them")
+  step(tab, "Remove them")
   tab.reload()
   expect tab.is_visible("Try an example")
 }

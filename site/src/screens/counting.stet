@@ -10,6 +10,7 @@ import ../parts/ledger { Ledger }
 import ../parts/pills { Pills }
 import ../parts/step_button { StepButton }
 import ../parts/which_box { BoxNotice }
+import ../presses
 import ../rules/calendar { Compartment }
 import ../rules/contents
 import ../rules/span { DatedBox }
@@ -67,14 +68,9 @@ pub view Counting() {
   action spill(at: Compartment) {
     skip if running
 
-    // The second half of a double click can land on the yes, and then the question comes back.
-    loop {
-      is_accepted = await take_out.confirm_spill(at)
-      step_button.take_focus()
-      if not is_accepted { return }
-      if step_button.is_deliberate_press() { break }
-    }
-
+    is_accepted = await take_out.confirm_spill(at)
+    step_button.take_focus()
+    if not is_accepted { return }
     look_at(state.week.box_for(at))
     state.change(week => week.spill(at))
     which_box.forget_use()
@@ -126,7 +122,10 @@ view CountedWell(box: DatedBox, at: Compartment, is_current: Bool, on.choose) {
     class.gap={portions.any(it => it.is_gap())}
     class.current={is_current}
     aria-label={describe(box, at, portions)}
-    on.click={on.choose(); step_button.take_focus()}
+    on.click={
+      on.choose()
+      step_button.take_focus()
+    }
   >
     <b class="figure">"{contents.pieces(state.week.bottles, at).total()}"</b>
     <Tablets portions={portions}/>
@@ -141,6 +140,7 @@ view DayCount(box: DatedBox, day: Int, on.done: Bool, on.spill: Compartment) {
   live to_count = if state.week.is_filled(box) { uncounted_in(box, day) } else { [] }
 
   fn confirm() {
+    if not presses.is_deliberate() { return }
     counted = copy @to_count
     state.change(week => for at in counted { week.mark_counted(at) })
     if not counted.is_empty() { which_box.note_use(box) }
@@ -188,7 +188,7 @@ view Breakdown(at: Compartment, on.spill) {
           <button
             class="small end"
             aria-label="It spilled: {words.compartment(state.week.span.origin, at)}"
-            on.click={if step_button.is_deliberate_press() { on.spill() }}
+            on.click={if presses.is_deliberate() { on.spill() }}
           >
             "It spilled"
           </button>

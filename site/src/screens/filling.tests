@@ -115,7 +115,7 @@ test "changing the directions asks for what they placed to be taken out" {
     css("dialog.confirm"),
     "Take it out of Sunday bedtime (1) and Monday bedtime (1).",
   )
-  tab.click("It's back in the bottle")
+  step(tab, "It's back in the bottle")
   tab.click("Fill")
   expect tab.texts(css(".lit .figure")) == List.filled(7, "½")
   expect sum(tab) == ["0", "4", "4"]

@@ -72,11 +72,6 @@ fn pass_over(id: Int, at: Compartment) {
   step_button.take_focus()
 }
 
-// With several boxes, the button comes straight back for the next one.
-fn place_all(id: Int, lit: [Compartment]) {
-  if not state.has_several_boxes or step_button.is_deliberate_press() { place(id, lit) }
-}
-
 pub view BottleDetails(bottle: Bottle, box: DatedBox) {
   placed = bottle.placed_in_all(state.boxes)
   in_boxes = if state.has_several_boxes { "In the boxes" } else { "In the box" }
@@ -94,7 +89,11 @@ pub view BottleDetails(bottle: Bottle, box: DatedBox) {
     <div class="paper"><Label medicine={bottle.medicine}/></div>
     <div class="row">
       if lit_here.size > 1 {
-        <button class="small" on.mousedown={event.prevent_default()} on.click={place_all(bottle.id, lit_here)}>
+        <button
+          class="small"
+          on.mousedown={event.prevent_default()}
+          on.click={place(bottle.id, lit_here)}
+        >
           "I've filled all {lit_here.size} lit ones"
           if state.has_several_boxes { " for {words.dates(box)}" }
         </button>
