@@ -1,0 +1,78 @@
+// Follows people whose device had the wrong date for a while.
+import json
+import test_tabs { BrowserTab, css, open_blank_tab }
+import ./rules/week { Week }
+import ./steps { add_refill, come_back, holds, open_filled_sitting, step }
+
+with test_tabs
+
+const march_1 = 20_878
+
+// Fills the boxes, and comes back on Mar 2. A test's clock can't go back, so this saves what the
+// page would have, had a refill of 1 been entered so many days after Mar 1.
+fn open_after_wrong_date(boxes: Int, days: Int) -> BrowserTab {
+  tab = come_back(open_filled_sitting(30, boxes), 1)
+  var week = json.decode<Week>(tab.stored(:unsent, "week") else panic("nothing was saved"))
+  week.catch_up(march_1 + days)
+  week.refill(1, 2)
+  tab.store(:unsent, "week", json.encode(week))
+  tab.reload()
+  tab
+}
+
+fn says_gone_back(tab: BrowserTab) -> Bool { tab.has_text(css("main"), "date has gone back") }
+
+fn type_week(tab: BrowserTab, date: Str) {
+  for target in ["Bottles", "Change week"] { tab.click(target) }
+  tab.type("First day", date)
+}
+
+fn to_fill(tab: BrowserTab) -> List<Text> {
+  tab.click("Fill")
+  tab.texts(css(".shelf .badge"))
+}
+
+test "a week that a wrong date closed isn't over, and its tablets are called back" {
+  set_time_limit(120s)
+  tab = open_after_wrong_date(1, 31)
+  expect not tab.has_text(css("main"), "week is over") and says_gone_back(tab)
+  type_week(tab, "2027-03-07")
+  expect tab.has_text(css("dialog .warning"), "back in their bottles: 7 tablets of A.")
+  step(tab, "Start this week")
+  expect holds(tab) == "Holds 31 tablets" and to_fill(tab) == ["7 to fill"]
+  expect not says_gone_back(tab)
+}
+
+test "so are those of a box that it had put away" {
+  set_time_limit(120s)
+  tab = open_after_wrong_date(2, 16)
+  type_week(tab, "2027-03-10")
+  expect tab.has_text(css("dialog .warning"), "back in their bottles: 11 tablets of A.")
+  expect tab.texts(css("dialog li")) == [
+    "From the box for Mar 7 to Mar 13: 4 tablets of A",
+    "From the box for Mar 14 to Mar 20: 7 tablets of A",
+  ]
+  step(tab, "Start this week")
+  expect holds(tab) == "Holds 28 tablets" and to_fill(tab) == ["14 to fill"]
+
+  // Mar 7 to Mar 9 are still closed, and the notice stays until they've really passed.
+  expect says_gone_back(tab)
+  tuesday = come_back(tab, 7)
+  expect says_gone_back(tuesday) and not says_gone_back(come_back(tuesday, 1))
+}
+
+test "a time zone can take the date back too" {
+  set_time_limit(120s)
+  tab = come_back(open_filled_sitting(30, 1), 13)
+  tab.click("Bottles")
+  add_refill(tab, "A", "1")
+  expect tab.has_text(css("main"), "week is over") and not says_gone_back(tab)
+  tab.close()
+
+  west = open_blank_tab()
+  west.set_time_zone("Pacific/Honolulu")
+  west.visit("/")
+  expect not west.has_text(css("main"), "week is over") and says_gone_back(west)
+  type_week(west, "2027-03-13")
+  expect west.has_text(css("dialog .warning"), "back in their bottles: 1 tablet of A.")
+}
