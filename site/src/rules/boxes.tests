@@ -23,6 +23,7 @@ type Move =
   | set_boxes(BoxCount)
   | next_day
   | spill(u8)
+  | wrong_date(Stock)
 
 // One bottle's dose for one date and time of day.
 data Due { id: Int, day: Int, time: Int, dose: Int }
@@ -145,6 +146,11 @@ fn Home.make(edit self, move: Move) {
       @relied_on.retain(day => day < end or day >= was_end)
     }
     :next_day => @today += 1
+    :wrong_date(ahead) => {
+      // They put the date right, and start a week today to open the days that it closed.
+      @week.catch_up(@today + ahead)
+      @choose_week(@today)
+    }
     :spill(pick) => {
       coming = @boxed.filter(
         due => due.day >= @today and @passed_over.all(it => (it.day, it.time) < (due.day, due.time))

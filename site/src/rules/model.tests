@@ -50,9 +50,11 @@ fn dose_at(label: Label, slot: Int) -> Int {
 data Due { slot: Int, dose: Int, is_in: Bool = false, is_past: Bool = false }
 data Jar { label: Label, holds: Int, dues: List<Due>, last_passed: Int = -1, spilled: Int = 0 }
 
-// `kept` has the days of each sitting that was left, unless it was only a plan.
+// `kept` has the days of each sitting that was left, unless it was only a plan. `latest_date` is
+// the latest that the device has given since the sitting was chosen.
 data Model {
   today: Int = 0,
+  latest_date: Int = 0,
   start: Int = 0,
   boxes: Int = 1,
   jars: List<Jar> = [],
@@ -140,8 +142,8 @@ fn Model.sitting(self) -> List<Status> {
 
 fn Model.set_boxes(edit self, boxes: Int) {
   (was_end, end, added) = (@end(), @start + 7 * boxes, boxes - @boxes)
-  has_come = @today >= end or @jars.any(jar => jar.last_passed >= 4 * end)
-  if @today >= was_end or (added < 0 and has_come) { return }
+  has_come = @latest_date >= end or @jars.any(jar => jar.last_passed >= 4 * end)
+  if @latest_date >= was_end or (added < 0 and has_come) { return }
 
   for edit jar in @jars {
     for at in 0..jar.dues.size {
@@ -177,8 +179,10 @@ fn Model.begin(edit self, start: Int) {
 
   for edit jar in @jars {
     if not is_kept { jar.dues.truncate(jar.dues.size - 28 * @boxes) }
-    for at in 0..jar.dues.size {
-      if jar.dues[at].slot >= 4 * start { jar.take_out(at) }
+    for due in jar.dues {
+      if due.is_in and due.slot >= 4 * start and due.slot > jar.last_passed {
+        jar.holds += due.dose
+      }
     }
 
     var dues = List<Due>()
@@ -192,7 +196,7 @@ fn Model.begin(edit self, start: Int) {
     jar.spilled = 0
   }
 
-  (@start, @is_begun) = (start, false)
+  (@start, @is_begun, @latest_date) = (start, false, @today)
 }
 
 type Id = Int where 1 <= it <= 2
@@ -214,6 +218,7 @@ type Move =
   | set_boxes(BoxCount)
   | next_week
   | spill(u8)
+  | wrong_date(Few)
 
 fn Model.index(self, pick: u8) -> Int { Int(pick) % @jars[0].dues.size }
 
@@ -234,7 +239,7 @@ fn Model.make(edit self, move: Move) {
     }
     :fill_from(id, pick) => for at in @index(pick)..@jars[0].dues.size { @jars[id - 1].put_in(at) }
     :pass_over(id, pick) => {
-      @jars[id - 1].last_passed = max(@jars[id - 1].last_passed, @slot(pick))
+      if not @jars[id - 1].dues[@index(pick)].is_past { @jars[id - 1].last_passed = @slot(pick) }
       if @slot(pick) >= 4 * @start { @is_begun = true }
     }
     :recount(id, counted) => @jars[id - 1].recount(counted)
@@ -250,11 +255,14 @@ fn Model.make(edit self, move: Move) {
     :set_boxes(boxes) => @set_boxes(boxes)
     :next_week => @today += 7
     :spill(pick) => @spill(@held_index(pick))
+    :wrong_date(_) => {}
   }
 
+  date = if move is :wrong_date(ahead) { @today + ahead } else { @today }
+  @latest_date = max(@latest_date, date)
   for edit jar in @jars {
     for edit due in jar.dues {
-      if due.slot / 4 < @today or due.slot <= jar.last_passed { due.is_past = true }
+      if due.slot / 4 < date or due.slot <= jar.last_passed { due.is_past = true }
     }
   }
 }
@@ -285,6 +293,7 @@ fn make(edit week: Week, move: Move, before: Model, today: Int) {
       week.move_to((week.span.end() + offset).clamp(today, today + 49), today)
     :set_boxes(boxes) => week.set_box_count(boxes)
     :spill(_) => week.spill(at)
+    :wrong_date(ahead) => week.catch_up(today + ahead)
   }
 
   if week.open_id is some(id) { week.close(id) }

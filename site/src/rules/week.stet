@@ -626,12 +626,19 @@ pub fn Week.set_box_count(edit self, box_count: BoxCount) {
   self = Week { ..self, span, bottles: @bottles.map(bottle => bottle.resized(span)), counted }
 }
 
+// Whether the person has passed over this bottle's dose for `time` or later, whatever the date
+// says.
+spec fn Week.is_passed_over(self, bottle: Bottle, time: Int) -> Bool {
+  time < bottle.passed_over
+    or (bottle.fill.passed > @passed and time < 4 * @span.origin + bottle.fill.passed)
+}
+
 // Tablets that were placed for `start` or later go back in their bottle when a week begins then,
 // whichever box they're in, since those days are about to be filled again.
 pub fn Week.returned_by(self, bottle: Bottle, start: Day) -> Halves {
   require bottle.fill.cells.size == @span.size()
   claim result == range_list(0, bottle.fill.cells.size).sum(at => {
-    is_ahead = at >= bottle.fill.passed and @span.origin + at / 4 >= start
+    is_ahead = @span.origin + at / 4 >= start and not @is_passed_over(bottle, 4 * @span.origin + at)
     if is_ahead and bottle.fill.cells.get(at) is some(cell) and cell.is_placed {
       Int(cell.dose)
     } else {
