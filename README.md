@@ -52,6 +52,13 @@ and every step covers it too.
   box, the same question calls back as few of the latest as it can. Those aren't written off.
 - **The table of tablets has a column, "Spilled",** while there are any. Recounts don't change it.
 
+### A wrong date
+
+- **The page can't know which date was true,** so days that a later date closed stay closed. While any
+  is still to come, the page says that the device's date has gone back, shows its box, and doesn't call
+  the week over.
+- **Starting a week calls back those days' tablets too,** from its first day on, and opens them again.
+
 ## Questions for the owner
 
 - **Should a spill call back a later dose when its bottle has run out?** With 7 of A, fill a box and
@@ -129,7 +136,7 @@ three limits, which apply to every rule below:
 - **"Placed" and "in a box" mean ticked off.** The page can't see the box.
 - **"Passed" means that the page has closed that dose,** because its day is over or you passed over it.
   Passing over a dose closes that bottle's earlier ones too, and a wrong date on the device closes days
-  that are still to come. A new week doesn't call back a closed dose (REVIEWS.md, bugs 2 and 3).
+  that are still to come.
 
 ### The page follows the directions, and never suggests a different dose
 
@@ -147,8 +154,8 @@ three limits, which apply to every rule below:
   count, a refill or a recount goes in full to the bottle named, and changes no other. Until the next
   week is started, nothing changes a past dose, or whether it was placed.
 - **Proved, as a week is started:** Its boxes are empty. Each bottle gets back exactly the doses that were
-  placed for the new first day or later, apart from any that have passed. Every other coming dose stays
-  where it is.
+  placed for the new first day or later, even if the date had closed them, apart from any up to one that
+  you passed over. Every other coming dose stays where it is.
 - **Proved, for a bottle from an old save:** It keeps its count, and its doses for the chosen week.
 - **Proved, as the number of boxes changes:** The total stays the same, an added box is empty, and the
   boxes that stay keep their tablets and their counts. The change is refused just if the sitting is
@@ -172,7 +179,8 @@ three limits, which apply to every rule below:
   that wait before it. After a dose that's short, no later one is lit or in a box, whatever order you
   filled in and however the number of boxes changes. The one exception is a dose that an old save had
   already placed out of turn. The amount that a bottle is short by is exactly enough to close its coming
-  gaps. Given today's date, the page closes every earlier day, and no other.
+  gaps. Given today's date, the page closes every earlier day, and no other. It finds that the date has
+  gone back just if a day from today on was closed by the date, or a dose after today was passed over.
 - **Proved, for calling doses back:** A recount or a spill only calls back doses that are then short.
   Changed directions call back each dose that differs, and otherwise only those that are then short.
 - **Only tested:** Keeping up with the date, which is read each minute and at each change.

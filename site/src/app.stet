@@ -63,7 +63,13 @@ view Page() {
       if state.week.bottles.is_empty() {
         <Welcome on.add={@is_adding = true}/>
       } else {
-        if state.week.is_over() {
+        if state.week.has_date_gone_back(state.today) {
+          <div class="alert warning row" role="alert">
+            "This device's date has gone back, so some days that are still to come are closed, and the page won't fill or change them. "
+            "Check the date. To open those days again, start a week on the first of them."
+            <button class="primary end" on.click={new_week.choose()}>"Start a week"</button>
+          </div>
+        } else if state.week.is_over() {
           <div class="alert warning row">
             "This week is over."
             <button class="primary end" on.click={new_week.choose()}>"Start the next week"</button>

@@ -6,11 +6,12 @@ import ./rules/week { Week }
 
 pub var today = read_today()
 
-// The area :unsent keeps the latest tap even if the browser is killed.
-live saved = storage.slot("week", Week(calendar.sunday_on_or_after(@today)), area: :unsent)
+// The area :unsent keeps the latest tap even if the browser is killed. Another tab may have
+// seen midnight first, which would otherwise look like the date going back.
+live saved = storage.slot("week", Week(calendar.sunday_on_or_after(@today)), area: :unsent, on.outside_change: update_today())
 
 pub live week = as_of(@saved.value, @today)
-pub live boxes = @week.boxes()
+pub live boxes = @week.boxes_on(@today)
 pub live has_several_boxes = @boxes.size > 1
 pub live has_kept_box = @boxes.any(box => box.first_day < @week.span.start)
 pub live is_unreadable = @saved.is_unreadable

@@ -1,6 +1,6 @@
 // Follows people whose device had the wrong date for a while.
 import json
-import test_tabs { BrowserTab, css, open_blank_tab }
+import test_tabs { BrowserTab, css, open_blank_tab, open_tab, wait }
 import ./rules/week { Week }
 import ./steps { add_refill, come_back, holds, open_filled_sitting, step }
 
@@ -75,4 +75,14 @@ test "a time zone can take the date back too" {
   expect not west.has_text(css("main"), "week is over") and says_gone_back(west)
   type_week(west, "2027-03-13")
   expect west.has_text(css("dialog .warning"), "back in their bottles: 1 tablet of A.")
+}
+
+test "a midnight that only another tab has seen isn't the date going back" {
+  set_time_limit(120s)
+  tab = steps.come_back_20s_before_midnight(come_back(open_filled_sitting(30, 1), 6))
+  wait(30s)
+  other = open_tab("/")
+  other.click("Bottles")
+  add_refill(other, "A", "1")
+  expect holds(tab) == "Holds 24 tablets" and not says_gone_back(tab)
 }

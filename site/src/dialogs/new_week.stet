@@ -78,8 +78,8 @@ view WeekForm() {
 // Says what comes out of one of several boxes, if anything does.
 view ReturnsFrom(box: DatedBox, start: Day) {
   returns = state.week.bottles.filter_map(bottle => {
-    called_back = bottle.compartments_in(box, :placed)
-      .filter(at => at >= bottle.fill.passed and state.week.span.day_of(at) >= start)
+    first = state.week.first_returned(bottle, start)
+    called_back = bottle.compartments_in(box, :placed).filter(at => at >= first)
     words.tablets_of(bottle, called_back.sum(at => bottle.placed_in(at)))
   })
 

@@ -8,8 +8,8 @@ import ./old_week { WeekV1 }
 import ./span { BoxCount, DatedBox, Span, Use }
 import ./tablets { Count, Halves }
 
-// Before this week was chosen, the person passed over the doses before `passed_over`. That counts
-// the times of day since 1970, so it means the same in any week.
+// The person has passed over the doses before `passed_over`, and perhaps more since the date was
+// last read. That counts the times of day since 1970, so it means the same in any week.
 pub data Bottle is Json { key id: Int, medicine: Medicine, fill: Fill, passed_over: Int = 0 }
 
 pub fn Bottle.has_lit(self) -> Bool { not @fill.compartments(:lit).is_empty() }
@@ -208,20 +208,36 @@ pub fn Week.has_twin(self, medicine: Medicine, own_id: Int?) -> Bool {
 
 pub fn Week.is_over(self) -> Bool { @passed == @span.size() }
 
-// The kept boxes, and then the sitting's. Each but the last is put away once it's over.
-pub fn Week.boxes(self) -> List<DatedBox> {
+// Whether the device has given a later date than `today`. Only today's doses can be passed over, so
+// a later one shows that too.
+pub fn Week.has_date_gone_back(self, today: Day) -> Bool {
+  claim result == any at in 0..@span.size() {
+    day = @span.origin + at / 4
+    (day >= today and at < @passed) or (day > today and any bottle in @bottles { at < bottle.fill.passed })
+  }
+
+  @passed > @span.boundary_before(today)
+    or @bottles.any(bottle => bottle.fill.passed > @span.boundary_at((today + 1) * calendar.times_in_day))
+}
+
+// The kept boxes, and then the sitting's. Each but the last is put away once it's over, and comes
+// out again if the date goes back.
+pub fn Week.boxes_on(self, today: Int) -> List<DatedBox> {
   claim result.last() == @span.sitting().last()
 
   // No coming dose or gap is in a box that can't be looked at.
-  claim every at in @passed..@span.size() {
-    if @span.has_box(@span.day_of(at)) {
+  claim every at in 0..@span.size() {
+    if (at >= @passed or @span.day_of(at) >= today) and @span.has_box(@span.day_of(at)) {
       any box in result { box.has(at) }
     }
   }
 
-  first_day = min(@span.day_of(@passed), @span.end() - 1)
+  first_day = min(min(@span.day_of(@passed), today), @span.end() - 1)
   (@span.kept_boxes() + @span.sitting()).filter(box => box.last_day >= first_day)
 }
+
+// The same, by the latest date that the week has seen.
+pub fn Week.boxes(self) -> List<DatedBox> { @boxes_on(@span.day_of(@passed)) }
 
 // The first of the sitting's boxes that hasn't been put away.
 pub fn Week.chosen_box(self) -> DatedBox {
@@ -295,12 +311,14 @@ pub fn Week.catch_up(edit self, today: Day) {
 
   claim every i, was in old @bottles {
     fill = @bottles[i].fill
-    @bottles[i] == Bottle { ..was, fill }
+    @bottles[i] == Bottle { ..was, fill, passed_over: (old self).passed_over_by(was) }
       and fill.passed == max(was.fill.passed, @passed)
       and fill.cells == was.fill.cells
       and fill.left == was.fill.left
   }
 
+  // The date may be wrong, so what was passed over is noted before the date can cover it.
+  @bottles = @bottles.map(bottle => Bottle { ..bottle, passed_over: @passed_over_by(bottle) })
   @passed = max(@passed, @span.boundary_before(today))
   for edit bottle in @bottles { bottle.fill.pass_to(@passed) }
 }
@@ -646,10 +664,16 @@ pub fn Week.returned_by(self, bottle: Bottle, start: Day) -> Halves {
     }
   })
 
-  bottle.fill.placed_from(max(bottle.fill.passed, @span.boundary_before(start)))
+  bottle.fill.placed_from(@first_returned(bottle, start))
 }
 
-// The bottle's `passed_over`, with anything that has been passed over since this week was chosen.
+// Where those tablets begin. They include any whose day the date has closed, since a week never
+// starts before today, and so that date may have been wrong.
+pub fn Week.first_returned(self, bottle: Bottle, start: Day) -> Boundary {
+  max(@span.boundary_before(start), @span.boundary_at(@passed_over_by(bottle)))
+}
+
+// The bottle's `passed_over`, with anything that has been passed over since that was noted.
 fn Week.passed_over_by(self, bottle: Bottle) -> Int {
   if bottle.fill.passed <= @passed { return bottle.passed_over }
   max(bottle.passed_over, @span.time_at(bottle.fill.passed))

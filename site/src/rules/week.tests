@@ -204,6 +204,15 @@ test "after any moves, the week reads back as saved and every short bottle is li
   expect listed.map(need => need.bottle.id).sorted() == short.map(bottle => bottle.id)
 }
 
+test "a dose that was passed over stays closed, though a wrong date has covered it since" {
+  var week = example_week()
+  week.pass_over(fictatin, 3)
+  week.catch_up(sunday + 30)
+  week.move_to(sunday, sunday)
+  expect week.bottles[3].fill.compartments(:missed) == [3] and not week.has_date_gone_back(sunday)
+  expect week.has_date_gone_back(sunday - 1)
+}
+
 test "days that have passed aren't counted, since their tablets are gone" {
   var week = filled_week()
   week.catch_up(sunday + 6)
