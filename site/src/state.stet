@@ -8,7 +8,12 @@ pub var today = read_today()
 
 // The area :unsent keeps the latest tap even if the browser is killed. Another tab may have
 // seen midnight first, which would otherwise look like the date going back.
-live saved = storage.slot("week", Week(calendar.sunday_on_or_after(@today)), area: :unsent, on.outside_change: update_today())
+live saved = storage.slot(
+  "week",
+  Week(calendar.sunday_on_or_after(@today)),
+  area: :unsent,
+  on.outside_change: update_today(),
+)
 
 pub live week = as_of(@saved.value, @today)
 pub live boxes = @week.boxes_on(@today)

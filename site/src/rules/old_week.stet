@@ -55,6 +55,9 @@ pub WeekV1 is Json
 pub fn WeekV1.span(self) -> Span {
   claim result.start == @start and result.box_count == 1
 
+  // Every earlier box that's brought over is in doubt.
+  claim every _, box in result.kept { box.is_in_doubt }
+
   filled = @bottles.flat_map(bottle => bottle.earlier_doses.filter_map(it => Day.of(it.day)))
   Span.around(@start, filled + @earlier_gaps.filter_map(gap => Day.of(gap.day)))
 }

@@ -16,8 +16,9 @@ pub type BoxCount = Int where 1 <= it <= max_boxes
 pub type Use = plan | waiting | touched
 pub Use is Json
 
-// A box that the person has moved on from, by the first day of its week.
-pub data KeptBox is Json { start: Day, use: Use }
+// A box that the person has moved on from, by the first day of its week. One that's known only from
+// an old save `is_in_doubt`, since it may hold doses that aren't on record.
+pub data KeptBox is Json { start: Day, use: Use, is_in_doubt: Bool = false }
 
 // Compartments are numbered from the morning of `origin`, and the sitting's boxes run on from
 // `start`. `kept` gives each day's box. Its days from `start` on are empty, and only matter if
@@ -40,6 +41,7 @@ pub fn Span.new(start: Day) -> Span { Span { origin: start, start, kept: Map() }
 pub fn Span.around(start: Day, days: [Day]) -> Span {
   claim result.start == start and result.box_count == 1
   claim every day in days { result.kept.has(day) }
+  claim every _, box in result.kept { box.is_in_doubt and box.use == :touched }
 
   var kept = Map<Int, KeptBox>(), origin = start
   for last in days {
@@ -129,6 +131,12 @@ pub fn Span.moved_to(self, start: Day, today: Day, use: Use) -> Span {
   // Days that were emptied stay with their old box, until something is done in a new one.
   claim every day, box in @kept {
     if day >= today and box.use == :touched and use != :touched { result.kept.get(day) == box }
+  }
+
+  // No box comes into doubt, and none comes out of it while its days are still to be taken.
+  claim every day, box in result.kept { not box.is_in_doubt or @kept.get(day) == box }
+  claim every day, box in @kept {
+    if day >= today and not (@start <= day < @end()) { result.kept.get(day) == box }
   }
 
   var kept = copy @kept

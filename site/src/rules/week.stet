@@ -213,11 +213,14 @@ pub fn Week.is_over(self) -> Bool { @passed == @span.size() }
 pub fn Week.has_date_gone_back(self, today: Day) -> Bool {
   claim result == any at in 0..@span.size() {
     day = @span.origin + at / 4
-    (day >= today and at < @passed) or (day > today and any bottle in @bottles { at < bottle.fill.passed })
+    (day >= today and at < @passed)
+      or (day > today and any bottle in @bottles { at < bottle.fill.passed })
   }
 
   @passed > @span.boundary_before(today)
-    or @bottles.any(bottle => bottle.fill.passed > @span.boundary_at((today + 1) * calendar.times_in_day))
+    or @bottles.any(
+      bottle => bottle.fill.passed > @span.boundary_at((today + 1) * calendar.times_in_day)
+    )
 }
 
 // The kept boxes, and then the sitting's. Each but the last is put away once it's over, and comes
