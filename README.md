@@ -109,7 +109,10 @@ and every step covers it too.
 - **A save from before boxes were kept has no first days for its earlier boxes.** They're taken to lie
   whole weeks from the chosen one, each from its first saved dose or gap to its last, even if a day
   between was skipped. A dose in one is taken to match the directions, as you were told to make it.
-  Anything else that you put in by hand wasn't saved, and shows as a gap, so look before you fill it.
+- **Such a box may hold doses that weren't saved.** Wherever the page asks for a dose in one, it says to
+  look first, and if the dose is there, to tick it off and recount the bottle. Its slip says that a
+  missing dose may already be in. A new week's box has no warning, but if it takes over that box's days,
+  the form says to look there for tablets to put back.
 - **Doses that such a save left out of turn stay in** until a recount or an edit calls them back. The
   earlier gaps are marked, and are first in line for a refill. The owner has settled this. So a spill in
   another compartment doesn't call them back.
@@ -161,7 +164,9 @@ three limits, which apply to every rule below:
   boxes that stay keep their tablets and their counts. The change is refused just if the sitting is
   over, or it would drop a box whose first day has come or that has a dose passed over. The next
   sitting has as many boxes.
-- **Only tested:** The table of tablets, and telling you what to put back for a new week or a dropped
+- **Proved, for an old save's earlier boxes:** Each is brought over as in doubt, and starting a week puts
+  no other in doubt. A coming day stays in doubt unless a sitting has taken it over.
+- **Only tested:** The warnings about those boxes, the table of tablets, and telling you what to put back for a new week or a dropped
   box. For an old save, that every bottle is brought over, and what's in its earlier boxes.
 
 ### A spill writes off just what the compartment held, for good

@@ -50,7 +50,7 @@ fn open_save(text: Str) -> BrowserTab {
   tab
 }
 
-const look_first = "Look first. The box for Mar 11 to Mar 13 is from an old save, so a dose may already be in. If it's there, tick it off without adding another, and then recount the bottle."
+const look_first = "Look first. An old save can't tell what's in the box for Mar 11 to Mar 13, so a dose may already be in. If it's there, tick it off without adding another, and then recount the bottle."
 
 fn warns(tab: BrowserTab) -> Bool { tab.has_text(css("main"), "Look first") }
 
@@ -81,6 +81,7 @@ test "an old save's box says to look first, and so does its slip" {
     tab.reload()
   }
 
+  expect not tab.is_visible("Interrupted? Find your place")
   for _ in 0..3 {
     expect warns(tab)
     step(tab, "It's in")
@@ -88,6 +89,7 @@ test "an old save's box says to look first, and so does its slip" {
 
   recount(tab, "B", "23")
   expect not warns(tab) and tab.texts(css(".sum dd")) == ["3", "23", "26"]
+  expect tab.is_visible("Interrupted? Find your place")
   expect follow_the_light(tab) == march(14, 20)
 }
 
@@ -105,4 +107,29 @@ test "so does one that was topped up by hand, but not the same box filled in thi
   open_from_shelf(tab, 1)
   expect instruction(tab) == "Put 1 tablet in Thursday evening in the box for Mar 7 to Mar 13"
   expect warns(tab) == is_old and slips_that_warn(tab) == [is_old, false]
+}
+
+test "the warning is on each screen that asks for such a dose, for a bottle that's added too" {
+  set_time_limit(120s)
+  tab = open_save(with_b_forgotten)
+  steps.type_label(tab, "C", 30, ["Noon"])
+  for target in ["Save bottle", "Refills"] { tab.click(target) }
+  expect tab.texts(css(".top-up .alert")) == [look_first, look_first]
+  tab.click("Fill")
+  expect tab.texts(css(".guide .alert")) == [look_first]
+}
+
+test "a week that takes over its days says to look there, and they're still in doubt if it's skipped" {
+  set_time_limit(120s)
+  tab = open_save(with_b_forgotten)
+  tab.click("Change week")
+  for (date, is_warned) in [(14, false), (13, true), (7, true)] {
+    tab.type("First day", "2027-03-{date.zero_pad(2)}")
+    expect tab.has_text(css("dialog"), "the box for Mar 11 to Mar 13, so look there") == is_warned
+  }
+
+  for target in ["Start this week", "Fill"] { step(tab, target) }
+  expect tab.is_visible("Open the bottle") and not warns(tab)
+  choose_week(tab, "2027-03-21")
+  expect warns(tab) and slips_that_warn(tab) == [true, false]
 }

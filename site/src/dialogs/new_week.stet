@@ -92,6 +92,7 @@ view Consequences(start: Day) {
   returns = state.week.bottles.filter_map(
     bottle => words.tablets_of(bottle, state.week.returned_by(bottle, start))
   )
+  in_doubt = state.boxes.filter(box => box.last_day >= start and state.week.span.is_in_doubt(box))
   (next, bottles) = state.week.preview(start, state.today)
   boxes: Text = if next.box_count == 1 { "an empty box" } else { "{next.box_count} empty boxes" }
 
@@ -109,6 +110,12 @@ view Consequences(start: Day) {
         for box in state.boxes { <ReturnsFrom box={box} start={start}/> }
       </ul>
     }
+  }
+  if not in_doubt.is_empty() {
+    <p class="alert warning">
+      "An old save can't tell what's in {which_box.name(in_doubt)}, so look there too. "
+      "Return any other tablets for {words.date(start)} or later to their bottles, and recount those afterward."
+    </p>
   }
   <KeptGaps next={next} bottles={bottles}/>
 }

@@ -59,12 +59,13 @@ fn count_lines(text: Str, width: Int, points: Int) -> Int {
 fn points_for(box: DatedBox, listed: [Bottle]) -> Int {
   names = TimeOfDay.all.flat_map(row => bottles_at(box, row)).map(it => it.medicine.title())
   entries = listed.map(it => "{it.medicine.title()}{describe(it.medicine)}")
+  headings = if state.week.span.is_in_doubt(box) { 19 } else { 16 }
   for points in reverse 7..=12 {
     in_grid = names.sum(name => count_lines(name, name_width, points))
     in_list = entries.sum(entry => count_lines(entry, sheet_width, points))
 
-    // A line is 1¼ times as high as its type. The headings take 16, and a row's edges take ⅓.
-    lines = 16 + in_grid + names.size / 3 + in_list + listed.size / 6
+    // A line is 1¼ times as high as its type, and a row's edges take ⅓ of one.
+    lines = headings + in_grid + names.size / 3 + in_list + listed.size / 6
     if lines * points * 5 / 4 <= sheet_height { return points }
   }
 
@@ -88,6 +89,12 @@ view Slip(box: DatedBox) {
       <p class="verdict">
         <b>"{missing.with_noun("dose is", "doses are")} missing from this box."</b>
         " Ask whoever filled it, or your pharmacist."
+      </p>
+    }
+    if state.week.span.is_in_doubt(box) {
+      <p>
+        <b>"This box's record is from an old save, so a missing dose may already be in."</b>
+        " Look before you add one."
       </p>
     }
     <div class="grid">

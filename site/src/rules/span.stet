@@ -45,7 +45,7 @@ pub fn Span.around(start: Day, days: [Day]) -> Span {
 
   var kept = Map<Int, KeptBox>(), origin = start
   for last in days {
-    box = KeptBox { start: max(0, last - (last - start).floor_mod(days_in_week)), use: :touched }
+    box = KeptBox { start: max(0, last - (last - start).floor_mod(days_in_week)), use: :touched, is_in_doubt: true }
     first = days.filter(day => box.start <= day <= last).min() else last
     for day in first..last + 1 { kept[day] = box }
     origin = min(origin, first)
@@ -183,6 +183,13 @@ pub fn DatedBox.compartment(self, day: Int, time_of_day: TimeOfDay) -> Compartme
 pub fn DatedBox.compartments(self) -> List<Compartment> {
   first = @compartment(@first_day, :morning)
   List.filled_by((@last_day - @first_day + 1) * times_in_day, i => Compartment(first + i))
+}
+
+// Whether `box` may hold doses that aren't on record. The sitting's own boxes began empty.
+pub fn Span.is_in_doubt(self, box: DatedBox) -> Bool {
+  claim result == any day, kept in @kept { kept.is_in_doubt and day < @start and box.first_day <= day <= box.last_day }
+
+  @kept.any((day, kept) => kept.is_in_doubt and day < @start and box.has_day(day))
 }
 
 // The sitting's boxes, in date order.

@@ -5,6 +5,7 @@ import ../parts/box { CurrentBox }
 import ../parts/box_tabs { BoxTabs }
 import ../parts/label { Label, Shortage }
 import ../parts/lit_box { LitBox }
+import ../parts/look_first { LookFirst }
 import ../parts/pills { Vial }
 import ../parts/step_button { StepButton }
 import ../parts/which_box
@@ -42,7 +43,7 @@ pub view Filling() {
   <div class="screen">
     <section class="card stack guide">
       if @open is some(bottle) {
-        <OpenBottle bottle={bottle}/>
+        <OpenBottle bottle={bottle} shown={@shown}/>
       } else if @next is some(bottle) {
         <PickUp key={bottle.id} bottle={bottle} on.open={take_cap_off(bottle.id)}/>
       } else {
@@ -115,6 +116,7 @@ view PickUp(bottle: Bottle, on.open) {
     if halves > 0 { ", using {halves.with_noun("half", "halves")}" }
     "."
   </p>
+  <LookFirst bottle={bottle} boxes={boxes}/>
   <Shortage bottle={bottle}/>
   <StepButton on.press={on.open()}>"Open the bottle"</StepButton>
   <div class="row">

@@ -3,6 +3,7 @@ import ../dialogs/question
 import ../dialogs/stock { StockButton }
 import ../parts/label { Label, Shortage }
 import ../parts/lit_box { place }
+import ../parts/look_first { LookFirst }
 import ../parts/pills { Pills, Vial }
 import ../parts/step_button { StepButton }
 import ../parts/which_box { BoxNotice }
@@ -14,7 +15,8 @@ import ../rules/week { Bottle }
 import ../state
 import ../words
 
-pub view OpenBottle(bottle: Bottle) {
+// `shown` is the box in the picture, whose lit compartments can be tapped too.
+pub view OpenBottle(bottle: Bottle, shown: DatedBox) {
   lit = bottle.fill.compartments(:lit)
 
   <header class="bottle-heading">
@@ -24,7 +26,10 @@ pub view OpenBottle(bottle: Bottle) {
       <h2>{bottle.medicine.title()}</h2>
     </div>
   </header>
-  if lit.first() is some(at) { <BoxNotice box={state.week.box_for(at)}/> }
+  if lit.first() is some(at) {
+    <BoxNotice box={state.week.box_for(at)}/>
+    <LookFirst bottle={bottle} boxes={state.boxes.filter(box => box.has(at) or box == shown)}/>
+  }
   <div class="instruction" class.finished={lit.is_empty()} role="status">
     if lit.first() is some(at) {
       dose = bottle.fill.cells[at].dose
@@ -110,6 +115,9 @@ pub view BottleDetails(bottle: Bottle, box: DatedBox) {
 
 // After an interruption, the doubt is whether the next dose went in without being ticked off.
 view LostPlace(bottle: Bottle, at: Compartment) {
+  // Another bottle's unrecorded tablet would be taken for this one's.
+  if state.week.span.is_in_doubt(state.week.box_for(at)) { return }
+
   before = contents.pieces(state.week.bottles, at).total()
   after = before + bottle.fill.cells[at].dose.ceil_div(2)
 

@@ -5,6 +5,7 @@ import ../dialogs/slips { SlipsButton }
 import ../dialogs/stock { StockButton }
 import ../navigation
 import ../parts/box { CurrentBox }
+import ../parts/look_first { LookFirst }
 import ../parts/pills { Vial }
 import ../parts/which_box
 import ../rules/calendar { Compartment }
@@ -119,6 +120,7 @@ view Waiting(bottle: Bottle) {
       <h3>{bottle.medicine.title()}</h3>
     </header>
     <Doses bottle={bottle} status={:lit}/>
+    <LookFirst bottle={bottle} boxes={lit}/>
     <button class="primary" on.click={navigation.show(:fill)}>
       "{verb} the {noun}"<Icon name={icons.arrow_right}/>
     </button>

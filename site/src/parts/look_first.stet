@@ -1,0 +1,22 @@
+// An old save can't settle what its earlier boxes hold, so a lit dose may already be in one.
+import ../rules/span { DatedBox }
+import ../rules/week { Bottle }
+import ../state
+import ./which_box
+
+// Goes wherever the bottle's doses are asked for in `boxes`, and draws nothing if there's no doubt.
+pub view LookFirst(bottle: Bottle, boxes: [DatedBox]) {
+  in_doubt = boxes.filter(
+    box => state.week.span.is_in_doubt(box) and not bottle.compartments_in(box, :lit).is_empty()
+  )
+
+  if in_doubt.is_empty() { return }
+
+  <p class="alert warning" role="alert">
+    <span>
+      <b>"Look first."</b>
+      " An old save can't tell what's in {which_box.name(in_doubt)}, so a dose may already be in. "
+      "If it's there, tick it off without adding another, and then recount the bottle."
+    </span>
+  </p>
+}
