@@ -154,6 +154,31 @@ test "a dose that was passed over isn't listed for topping up" {
   ]
 }
 
+test "a dose that went in before one that was passed over still counts, in a week that starts today" {
+  set_time_limit(120s)
+  first = test_tabs.open_tab("/")
+  steps.type_label(first, "A", 30, ["Morning", "Evening"])
+  first.click("Save bottle")
+  tab = come_back(first, 6)
+  open_from_shelf(tab, 1)
+  for target in ["It's in", "Its time has passed", "Leave it unfilled", "Close it for now"] {
+    step(tab, target)
+  }
+
+  if each(false, true) { choose_week(tab, "2027-03-14") }
+  for target in ["Bottles", "Change week"] { tab.click(target) }
+  tab.type("First day", "2027-03-07")
+  expect tab.count(css("dialog .alert")) == 0
+  for target in ["Start this week", "Refills"] { step(tab, target) }
+  expect tab.texts(css(".missed li")) == ["Sunday evening, Mar 7: 1 tablet"]
+  tab.click("Slip for the box")
+  expect tab.texts(css(".verdict b")) == ["13 doses are missing from this box."]
+  for target in ["Close", "Fill"] { tab.click(target) }
+  expect tab.texts(css(".shelf .badge")) == ["12 to fill"]
+  tab.click("Count")
+  expect tab.texts(css(".ledger td:not(:first-child)")) == ["30", "1", "29"]
+}
+
 test "stopping a medicine calls it back from the previous box" {
   set_time_limit(120s)
   tab = come_back(open_filled(), 8)
