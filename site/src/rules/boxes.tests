@@ -14,6 +14,7 @@ type Stock = Int where 0 <= it <= 60
 type Move =
   | fill_from(Id)
   | pass_over(Id)
+  | place_and_pass_over(Id)
   | refill(Id, Stock)
   | recount(Id, Few)
   | relabel(Id, Id)
@@ -114,6 +115,14 @@ fn Home.make(edit self, move: Move) {
       @passed_over.push(due)
       @week.pass_over(id, at)
     }
+    :place_and_pass_over(id) => {
+      at = @week.bottles[id - 1].fill.compartments(:lit).first() else return
+      @boxed += @dues(id, [at])
+      @week.open(id)
+      @week.place(id, at)
+      @week.close(id)
+      @make(:pass_over(id))
+    }
     :refill(id, added) => {
       @bought[id - 1] += added
       @week.refill(id, added)
@@ -192,6 +201,9 @@ fn Home.expect_no_harm(self, id: Int) {
   // No box holds a coming dose that the label doesn't give.
   wanted = @wanted(id)
   expect @boxed.all(due => due.id != id or @is_behind(due) or wanted.has(due))
+
+  // No dose that went in, and that they weren't told to take out, is called missing.
+  expect @shown(id, :missed).all(due => not @boxed.has(due))
 
   // Of the doses that they count on and don't have, the earliest are lit and the rest are marked.
   // Nothing else is, so no dose is given twice. Nor is one in a box while an earlier one is short.

@@ -179,8 +179,12 @@ fn Model.begin(edit self, start: Int) {
 
   for edit jar in @jars {
     if not is_kept { jar.dues.truncate(jar.dues.size - 28 * @boxes) }
+    var fresh = Jar(jar.label, 0, start, @boxes).dues
     for due in jar.dues {
-      if due.is_in and due.slot >= 4 * start and due.slot > jar.last_passed {
+      if not due.is_in or due.slot < 4 * start { continue }
+      if due.slot <= jar.last_passed and due.slot - 4 * start < fresh.size {
+        fresh[due.slot - 4 * start] = due
+      } else {
         jar.holds += due.dose
       }
     }
@@ -192,7 +196,7 @@ fn Model.begin(edit self, start: Int) {
         else Due { slot, dose: dose_at(jar.label, slot) })
     }
 
-    jar.dues = dues + Jar(jar.label, 0, start, @boxes).dues
+    jar.dues = dues + fresh
     jar.spilled = 0
   }
 

@@ -45,7 +45,12 @@ pub fn Span.around(start: Day, days: [Day]) -> Span {
 
   var kept = Map<Int, KeptBox>(), origin = start
   for last in days {
-    box = KeptBox { start: max(0, last - (last - start).floor_mod(days_in_week)), use: :touched, is_in_doubt: true }
+    box = KeptBox {
+      start: max(0, last - (last - start).floor_mod(days_in_week)),
+      use: :touched,
+      is_in_doubt: true,
+    }
+
     first = days.filter(day => box.start <= day <= last).min() else last
     for day in first..last + 1 { kept[day] = box }
     origin = min(origin, first)
@@ -187,7 +192,9 @@ pub fn DatedBox.compartments(self) -> List<Compartment> {
 
 // Whether `box` may hold doses that aren't on record. The sitting's own boxes began empty.
 pub fn Span.is_in_doubt(self, box: DatedBox) -> Bool {
-  claim result == any day, kept in @kept { kept.is_in_doubt and day < @start and box.first_day <= day <= box.last_day }
+  claim result == any day, kept in @kept {
+    kept.is_in_doubt and day < @start and box.first_day <= day <= box.last_day
+  }
 
   @kept.any((day, kept) => kept.is_in_doubt and day < @start and box.has_day(day))
 }

@@ -654,13 +654,20 @@ spec fn Week.is_passed_over(self, bottle: Bottle, time: Int) -> Bool {
     or (bottle.fill.passed > @passed and time < 4 * @span.origin + bottle.fill.passed)
 }
 
+// Whether a week that begins on `start` calls back the bottle's dose for `time`. One up to a dose
+// that was passed over stays, unless the new sitting ends too soon to hold it.
+spec fn Week.calls_back(self, bottle: Bottle, time: Int, start: Day) -> Bool {
+  time >= 4 * start
+    and not (@is_passed_over(bottle, time) and time < 4 * (start + 7 * @span.box_count))
+}
+
 // Tablets that were placed for `start` or later go back in their bottle when a week begins then,
 // whichever box they're in, since those days are about to be filled again.
 pub fn Week.returned_by(self, bottle: Bottle, start: Day) -> Halves {
   require bottle.fill.cells.size == @span.size()
   claim result == range_list(0, bottle.fill.cells.size).sum(at => {
-    is_ahead = @span.origin + at / 4 >= start and not @is_passed_over(bottle, 4 * @span.origin + at)
-    if is_ahead and bottle.fill.cells.get(at) is some(cell) and cell.is_placed {
+    is_wanted = @calls_back(bottle, 4 * @span.origin + at, start)
+    if is_wanted and bottle.fill.cells.get(at) is some(cell) and cell.is_placed {
       Int(cell.dose)
     } else {
       0
@@ -733,17 +740,21 @@ pub fn Week.move_to(edit self, start: Day, today: Day) {
 
   claim @passed == 0 or 4 * @span.origin + @passed <= 4 * old @span.origin + old @passed
 
-  // The new boxes are empty, open and uncounted.
+  // The new boxes are open and uncounted, and hold nothing that's been called back.
   claim every at in @span.boundary_before(start)..@span.size() {
-    @needs_count(at) and every bottle in @bottles { not bottle.fill.cells[at].is_placed }
+    @needs_count(at) and every i, was in old @bottles {
+      not @bottles[i].fill.cells[at].is_placed
+        or not (old self).calls_back(was, 4 * @span.origin + at, start)
+    }
   }
 
-  // Each coming dose that isn't called back is still on the books, in the same compartment.
+  // Each dose from today on that isn't called back is still on the books, in the same compartment.
   claim every i, was in old @bottles {
     every at, cell in was.fill.cells {
+      time = 4 * old @span.origin + at
       if amount_placed(cell) > 0
-          and at >= was.fill.passed
-          and today <= old @span.origin + at / 4 < start {
+          and time >= 4 * today
+          and not (old self).calls_back(was, time, start) {
         @bottles[i].fill.cells.get(at + 4 * (old @span.origin - @span.origin)) == cell
       }
     }
