@@ -82,7 +82,8 @@ and every step covers it too.
   saved, and the page says so. The same goes for ticking a dose off or starting a week just after
   midnight.
 - **Starting a week calls back every tablet that was placed for its first day or later,** even from a
-  box that you've already moved on from, so no day is filled twice.
+  box that you've already moved on from, so no day is filled twice. The exception is a dose that went in
+  before one of the same bottle's that you passed over. It still counts as in, whichever weeks you choose.
 - **A bottle serves the kept boxes and the whole sitting in date order,** at one opening, and has one
   order on the refill list for them all. "I've filled all the lit ones" covers just the box that's
   showing. A box can be counted as soon as it's filled, even if another isn't.
@@ -156,9 +157,10 @@ three limits, which apply to every rule below:
   refills, recounts and spills. Placing, undoing and changed directions never change the total. A first
   count, a refill or a recount goes in full to the bottle named, and changes no other. Until the next
   week is started, nothing changes a past dose, or whether it was placed.
-- **Proved, as a week is started:** Its boxes are empty. Each bottle gets back exactly the doses that were
-  placed for the new first day or later, even if the date had closed them, apart from any up to one that
-  you passed over. Every other coming dose stays where it is.
+- **Proved, as a week is started:** Each bottle gets back exactly the doses that were placed for the new
+  first day or later, even if the date had closed them, apart from any in the new sitting's days that
+  went in before one that you passed over. Those are all that its boxes hold. Every dose in a box from
+  today on is either called back or stays in its compartment.
 - **Proved, for a bottle from an old save:** It keeps its count, and its doses for the chosen week.
 - **Proved, as the number of boxes changes:** The total stays the same, an added box is empty, and the
   boxes that stay keep their tablets and their counts. The change is refused just if the sitting is

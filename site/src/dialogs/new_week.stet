@@ -111,6 +111,9 @@ view Consequences(start: Day) {
       </ul>
     }
   }
+  if bottles.any(bottle => bottle.placed_in_all(next.sitting()) > 0) {
+    <p>"A dose that went in before one that you passed over still counts, so leave it as it is."</p>
+  }
   if not in_doubt.is_empty() {
     <p class="alert warning">
       "An old save can't tell what's in {which_box.name(in_doubt)}, so look there too. "

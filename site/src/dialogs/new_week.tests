@@ -168,7 +168,7 @@ test "a dose that went in before one that was passed over still counts, in a wee
   if each(false, true) { choose_week(tab, "2027-03-14") }
   for target in ["Bottles", "Change week"] { tab.click(target) }
   tab.type("First day", "2027-03-07")
-  expect tab.count(css("dialog .alert")) == 0
+  expect tab.count(css("dialog .alert")) == 0 and tab.has_text(css("dialog"), "still counts")
   for target in ["Start this week", "Refills"] { step(tab, target) }
   expect tab.texts(css(".missed li")) == ["Sunday evening, Mar 7: 1 tablet"]
   tab.click("Slip for the box")

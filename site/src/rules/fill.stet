@@ -367,6 +367,27 @@ pub fn Fill.carried_over(self, from: Boundary, to: Boundary, doses: [Dose], coun
   }
 }
 
+// Adds to a new account the doses of `history` that went in. Those are for the compartments from
+// `first` on, whose time has passed.
+pub fn Fill.with_history(self, first: Boundary, history: [Cell]) -> Fill {
+  require history.is_empty() or first + history.size <= @passed
+  claim result.cells.size == @cells.size and result.passed == @passed and result.left == @left
+  claim result.refilled == @refilled and result.corrected == @corrected
+  claim result.spilled == @spilled and result.placed() <= @placed() + history.sum(amount_placed)
+  claim every at, cell in result.cells {
+    cell == if history.get(at - first) is some(was) and was.is_placed { was } else { @cells[at] }
+  }
+
+  var cells = copy @cells
+  for i, cell in history {
+    invariant cells.sum(amount_placed) <= @placed() + history[..i].sum(amount_placed)
+
+    if cell.is_placed { cells[first + i] = cell }
+  }
+
+  Fill { ..self, cells, starting: @starting + cells.sum(amount_placed) - @placed() }
+}
+
 // The same account, with one compartment for each of `doses`. Those that are added are empty, and
 // the tablets in those that are dropped are back in the bottle.
 pub fn Fill.resized(self, doses: [Dose]) -> Fill {

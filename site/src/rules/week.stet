@@ -680,7 +680,8 @@ pub fn Week.returned_by(self, bottle: Bottle, start: Day) -> Halves {
 // Where those tablets begin. They include any whose day the date has closed, since a week never
 // starts before today, and so that date may have been wrong.
 pub fn Week.first_returned(self, bottle: Bottle, start: Day) -> Boundary {
-  max(@span.boundary_before(start), @span.boundary_at(@passed_over_by(bottle)))
+  end = (start + calendar.days_in_week * @span.box_count) * calendar.times_in_day
+  max(@span.boundary_before(start), @span.boundary_at(min(@passed_over_by(bottle), end)))
 }
 
 // The bottle's `passed_over`, with anything that has been passed over since that was noted.
@@ -716,7 +717,18 @@ fn Week.carried_over(self, bottle: Bottle, next: Span) -> Bottle {
   var fill = bottle.fill.carried_over(from, to, doses[to - from..], count)
   passed_over = @passed_over_by(bottle)
   fill.pass_to(next.boundary_at(passed_over))
-  Bottle { ..bottle, fill, passed_over }
+
+  // What went in before a dose that was passed over isn't called back, so it's still in.
+  first = @span.boundary_before(next.start)
+  history = bottle.fill.cells[first..@first_returned(bottle, next.start)]
+  prove history.sum(amount_placed) + @returned_by(bottle, next.start)
+    == bottle.fill.placed_from(first)
+  prove bottle.fill.placed_from(first) <= bottle.fill.placed_from(to)
+  Bottle {
+    ..bottle,
+    fill: fill.with_history(next.boundary_at(@span.time_at(first)), history),
+    passed_over,
+  }
 }
 
 // The boxes and the bottles that `move_to` leaves, for saying so before it's done.
@@ -748,11 +760,12 @@ pub fn Week.move_to(edit self, start: Day, today: Day) {
     }
   }
 
-  // Each dose from today on that isn't called back is still on the books, in the same compartment.
+  // Each dose in a box, from today on, is called back or is still in the same compartment.
   claim every i, was in old @bottles {
     every at, cell in was.fill.cells {
       time = 4 * old @span.origin + at
       if amount_placed(cell) > 0
+          and (old @span).has_box(old @span.origin + at / 4)
           and time >= 4 * today
           and not (old self).calls_back(was, time, start) {
         @bottles[i].fill.cells.get(at + 4 * (old @span.origin - @span.origin)) == cell

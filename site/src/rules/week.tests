@@ -213,6 +213,19 @@ test "a dose that was passed over stays closed, though a wrong date has covered 
   expect week.has_date_gone_back(sunday - 1)
 }
 
+test "a dose that went in before one that was passed over outlasts new directions and a wrong date" {
+  var week = filled_week()
+  week.open(samplamine)
+  week.take_back(samplamine, 2)
+  week.pass_over(samplamine, 2)
+  week.revise(samplamine, fixtures.daily("A", directions.DayDoses { morning: 1, evening: 1 }))
+  week.catch_up(sunday + each(0, 30))
+  for start in [0, 1, 0, 14, 0] { week.move_to(sunday + start, sunday) }
+  fill = week.bottles[0].fill
+  expect fill.compartments(:placed) == [0] and fill.compartments(:missed) == [2]
+  expect (fill.starting, fill.placed(), fill.left) == (80, 2, 78)
+}
+
 test "days that have passed aren't counted, since their tablets are gone" {
   var week = filled_week()
   week.catch_up(sunday + 6)
