@@ -2,7 +2,7 @@
 
 A web page that guides you through filling a weekly pill organizer, one bottle at a time. It follows
 half tablets, alternate days, chosen weekdays and tapers, and shows where a short bottle runs out.
-There's no server. Every tap is saved in your browser, so an interruption doesn't lose your place.
+There's no server. Every dose is saved in your browser, so an interruption doesn't lose your place.
 
 It follows the directions that you enter, and doesn't check that they're right or safe. It's written
 in Stet, whose pages are experimental, and it has only been tried in Chromium.
@@ -49,7 +49,8 @@ and every step covers it too.
 - **A yes writes off all that it held.** Those tablets never go back into their bottles. Its doses are
   filled again by the usual routine, or are gaps, and it needs a new count.
 - **The earliest doses still come first.** If a bottle can't replace its dose, and has later ones in a
-  box, the same question calls back as few of the latest as it can. Those aren't written off.
+  box, the same question calls back as few of the latest as it can. Those aren't written off. The owner
+  has settled this.
 - **The table of tablets has a column, "Spilled",** while there are any. Recounts don't change it.
 
 ### A wrong date
@@ -61,10 +62,33 @@ and every step covers it too.
 
 ## Questions for the owner
 
-- **Should a spill call back a later dose when its bottle has run out?** With 7 of A, fill a box and
-  spill Tuesday. The ticket doesn't say, and a short bottle has to fill the earliest doses first. So the
-  question also asks for Saturday's tablet back, Tuesday is lit, and Saturday is the gap. Leaving Tuesday
-  as the gap would move fewer tablets, but would break that rule, and make the refill due sooner.
+- **Should a new week open a dose that was passed over under a wrong date?** Pass over Mar 10's dose,
+  and then put the date back to Mar 2. The page can't know which was true, and never asks again for a
+  dose that was passed over. So that bottle stays closed through Mar 10, with its gaps marked, and the
+  notice stays up. What went in before then stays in, unless the new sitting ends too soon to hold it.
+  The only way round is to remove the bottle and enter it again.
+- **Should passing over one bottle's dose keep another's earlier ones in too?** It doesn't. A week that
+  starts today calls back the other bottles' doses for today, and lights them again.
+
+## Limits
+
+- **A box that was forgotten by starting a week under a wrong date can't be recovered.** Its days can
+  be lit again with no warning, so empty it and recount first.
+- **An old save that a later version has already brought over** may have no warning to look first. Nor
+  can the page warn about an earlier box, or days of one, that such a save had no record of.
+- **A spill calls back later doses even when they won't replace it,** so one gap can become several.
+- **A short week that's dropped as a plan takes its gaps with it,** with no warning. That can be one
+  that a recount or an undo has emptied.
+- **After a spill, that day's other counted compartments lose "It spilled"** until you've counted the
+  one that spilled.
+- **A tab that's left open from before an update can save over newer work,** such as a spill. Close or
+  reload it.
+- **A dose that was taken today is listed as missing** if its directions change and you pass it over.
+- **A gap can't be passed over,** so one from earlier today can hold back tonight's dose.
+- **A browser that's killed can forget the leftmost lid,** if you chose it in the last minute or so.
+  The doses are kept, so go by the names on the lids.
+- **In high contrast, no compartment lights up,** and the chosen box's tab and the open bottle's name on
+  the shelf can't be read. The numbers, the gaps and the written instruction still show.
 
 ## Choices that the brief left open
 
@@ -190,7 +214,8 @@ three limits, which apply to every rule below:
   gone back just if a day from today on was closed by the date, or a dose after today was passed over.
 - **Proved, for calling doses back:** A recount or a spill only calls back doses that are then short.
   Changed directions call back each dose that differs, and otherwise only those that are then short.
-- **Only tested:** Keeping up with the date, which is read each minute and at each change.
+- **Only tested:** Keeping up with the date, which is read each minute and at each change, and showing
+  the notice that it has gone back.
 
 ### Every gap stays marked
 
@@ -203,8 +228,7 @@ three limits, which apply to every rule below:
 - **Only tested:** Drawing the marks, the other reasons to keep a sitting or not, that an emptied one
   is still kept after later changes, putting a box away after its last day, and saying which box is
   meant.
-- **Not covered:** A sitting that's dropped as a plan takes its gaps with it. That can be one that a
-  recount or an undo has emptied.
+- **Not covered:** A sitting that's dropped as a plan, which takes its gaps with it.
 
 ### An order is just enough
 
@@ -261,7 +285,8 @@ three limits, which apply to every rule below:
 - **Tested against a model:** rules/model.tests makes random moves on the real week and on a plain one,
   and compares their doses, counts, refills, spills and gaps after each. rules/boxes.tests follows real
   boxes through random sittings, and looks for a doubled dose, a lost tablet, a dose that's wrong or
-  out of turn, a gap that isn't marked, or an order that's wrong or out of date.
+  out of turn, a gap that isn't marked, a dose that went in and is called missing, or an order that's
+  wrong or out of date. Both draw wrong dates too.
 - The claims about totals and dates assume that the sums fit in 64 bits. The forms' limits keep them
   far below that.
 
@@ -273,7 +298,8 @@ three limits, which apply to every rule below:
     stet release                    # writes the site to site/dist
 
 In site/src, rules/ has no vars or views, and fill.stet is the place to start reading. span.stet
-says which box each day is in. state.stet saves the week, and screens/, dialogs/ and parts/ draw it.
+says which box each day is in. state.stet saves the week, presses.stet times each press, and screens/,
+dialogs/ and parts/ draw it.
 
 The page uses Stet's look, icons, dialogs, tabs, toasts and extra/data_table. It leaves these parts:
 
