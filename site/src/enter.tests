@@ -86,7 +86,13 @@ test "a second click that's ignored doesn't take Enter with it" {
   set_time_limit(120s)
   tab = open_with_friday_in()
   tab.click("Wednesday evening: 1 tablet")
-  tab.click(each("Thursday evening: 1 tablet", "I've filled all 5 lit ones for Mar 7 to Mar 13"))
+  tab.click(
+    each(
+      "Thursday evening: 1 tablet",
+      css(".well[aria-label^='Thursday noon']"),
+      "I've filled all 5 lit ones for Mar 7 to Mar 13",
+    )
+  )
   wait(1s)
   expect_enter_follows_the_light(tab)
 }

@@ -25,6 +25,7 @@ pub view PillBox(
   compartment: view(Compartment),
   is_dimmed: Bool = false,
   is_moved_to: Bool = false,
+  ...div,
 ) {
   is_named = state.has_several_boxes
 
@@ -35,6 +36,7 @@ pub view PillBox(
     role="group"
     class.named={is_named}
     aria-label={if is_named { "{label}, {words.dates(box)}" } else { "{label}" }}
+    ...
   >
     if is_named {
       <h3 class="box-name" class.moved={is_moved_to}>"Box for {words.dates(box)}"</h3>

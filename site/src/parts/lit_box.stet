@@ -15,6 +15,7 @@ import ./pills { Pills }
 import ./step_button
 import ./which_box
 
+// A click in it never moves the focus, or a stray one would take Enter away from the big button.
 pub view LitBox(bottle: Bottle, box: DatedBox) {
   live next = bottle.fill.compartments(:lit).first()
 
@@ -24,6 +25,7 @@ pub view LitBox(bottle: Bottle, box: DatedBox) {
     rows={box_shape.rows}
     is_dimmed={true}
     is_moved_to={which_box.is_a_move_to(box)}
+    on.mousedown={event.prevent_default()}
   >
     view compartment(at) {
       portion = contents.portion(bottle, at)
@@ -39,7 +41,6 @@ pub view LitBox(bottle: Bottle, box: DatedBox) {
   </PillBox>
 }
 
-// A click doesn't focus it, or one that's ignored as hasty would leave Enter to tick this one off.
 view Target(at: Compartment, portion: Portion, is_next: Bool) {
   is_placed = portion.status == :placed
   gap_count = contents.gaps(state.week.bottles, at).size
@@ -50,7 +51,6 @@ view Target(at: Compartment, portion: Portion, is_next: Bool) {
     class.gap={gap_count > 0}
     aria-label="{words.compartment(state.week.span.origin, at)}: {tablets.phrase(portion.dose)}"
     aria-pressed={is_placed}
-    on.mousedown={event.prevent_default()}
     on.click={if presses.is_deliberate() { await toggle(at, portion) }}
   >
     <b class="figure">{tablets.number(portion.dose)}</b>
