@@ -192,8 +192,9 @@ three limits, which apply to every rule below:
   sitting has as many boxes.
 - **Proved, for an old save's earlier boxes:** Each is brought over as in doubt, and starting a week puts
   no other in doubt. A coming day stays in doubt unless a sitting has taken it over.
-- **Only tested:** The warnings about those boxes, the table of tablets, and telling you what to put back for a new week or a dropped
-  box. For an old save, that every bottle is brought over, and what's in its earlier boxes.
+- **Only tested:** The warnings about those boxes, the table of tablets, and telling you what to put back
+  for a new week or a dropped box. For an old save, that every bottle is brought over, and what's in its
+  earlier boxes.
 
 ### A spill writes off just what the compartment held, for good
 

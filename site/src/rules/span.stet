@@ -138,7 +138,7 @@ pub fn Span.moved_to(self, start: Day, today: Day, use: Use) -> Span {
     if day >= today and box.use == :touched and use != :touched { result.kept.get(day) == box }
   }
 
-  // No box comes into doubt, and none comes out of it while its days are still to be taken.
+  // No box comes into doubt. Only the sitting that's being left can take a coming day from one.
   claim every day, box in result.kept { not box.is_in_doubt or @kept.get(day) == box }
   claim every day, box in @kept {
     if day >= today and not (@start <= day < @end()) { result.kept.get(day) == box }
