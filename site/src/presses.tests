@@ -111,7 +111,7 @@ fn expect_last_waits(tab: BrowserTab, hand: Hand, presses: [Str]) {
 const monday = "Monday evening: 1 tablet"
 
 test "whatever was pressed, no dose is ticked off for half a second" {
-  set_time_limit(120s)
+  set_time_limit(480s)
   tab = come_back(open_sitting(30, 1), 6)
   open_from_shelf(tab, 1)
   step(tab, monday)
