@@ -60,18 +60,14 @@ and every step covers it too.
   the week over.
 - **Starting a week calls back those days' tablets too,** from its first day on, and opens them again.
 
-## Questions for the owner
-
-- **Should a new week open a dose that was passed over under a wrong date?** Pass over Mar 10's dose,
-  and then put the date back to Mar 2. The page can't know which was true, and never asks again for a
-  dose that was passed over. So that bottle stays closed through Mar 10, with its gaps marked, and the
-  notice stays up. What went in before then stays in, unless the new sitting ends too soon to hold it.
-  The only way round is to remove the bottle and enter it again.
-- **Should passing over one bottle's dose keep another's earlier ones in too?** It doesn't. A week that
-  starts today calls back the other bottles' doses for today, and lights them again.
-
 ## Limits
 
+- **A dose that was passed over under a wrong date stays closed.** Pass over Mar 10's dose, and then put
+  the date back to Mar 2. That bottle stays closed through Mar 10, with its gaps marked, and the notice
+  stays up. What went in before then stays in, unless the new sitting ends too soon to hold it. The only
+  way round is to remove the bottle and enter it again.
+- **Passing over one bottle's dose keeps no other bottle's in.** A week that starts today calls back the
+  other bottles' doses for today, and lights them again.
 - **A box that was forgotten by starting a week under a wrong date can't be recovered.** Its days can
   be lit again with no warning, so empty it and recount first.
 - **An old save that a later version has already brought over** may have no warning to look first. Nor
