@@ -1,5 +1,5 @@
 import test_tabs { css, open_blank_tab, role }
-import ./steps { drawn, fill_at_once, fill_next_bottle, open_example }
+import ./steps { drawn, fill_at_once, fill_next_bottle, open_example, recount }
 
 with test_tabs
 
@@ -20,9 +20,7 @@ test "every screen marks every gap, even beside a tablet or another gap" {
   set_time_limit(120s)
   tab = open_example()
   for (title, count) in [("Samplamine 500 mg", "11"), ("Demoxin 5 mg", "5")] {
-    tab.click("Recount {title}")
-    tab.type("Tablets in the bottle now", count)
-    tab.click("Save")
+    recount(tab, title, count)
   }
 
   tab.click("Fill")

@@ -1,7 +1,7 @@
 // Follows people who mix the pointer with Enter.
 import test_tabs { BrowserTab, css, wait }
 import ./steps {
-  Hand, come_back, drawn, open_filled_from_a, open_from_shelf, open_sitting, press, step,
+  Hand, come_back, open_filled_from_a, open_from_shelf, open_sitting, press, step, ticks, totals,
 }
 
 with test_tabs
@@ -10,8 +10,6 @@ fn enter(tab: BrowserTab) {
   tab.press("enter")
   wait(1s)
 }
-
-fn ticks(tab: BrowserTab) -> List<Int> { drawn(tab, "evening", ".tick") }
 
 test "after an undo or a click, Enter ticks off the dose that's asked for" {
   set_time_limit(120s)
@@ -23,11 +21,11 @@ test "after an undo or a click, Enter ticks off the dose that's asked for" {
   }
 
   enter(tab)
-  expect ticks(tab) == [1, 1, 0, 0, 0, 0, 0] and tab.texts(css(".sum dd"))[1] == "28"
+  expect ticks(tab) == [1, 1, 0, 0, 0, 0, 0] and totals(tab) == ["2", "28", "30"]
   step(tab, "Thursday evening: 1 tablet")
   enter(tab)
   expect tab.count(css("dialog")) == 0
-  expect ticks(tab) == [1, 1, 1, 0, 1, 0, 0] and tab.texts(css(".sum dd"))[1] == "26"
+  expect ticks(tab) == [1, 1, 1, 0, 1, 0, 0] and totals(tab) == ["4", "26", "30"]
 }
 
 type Answer = yes | no | escape
@@ -46,10 +44,6 @@ fn use(tab: BrowserTab, hand: Hand, target: Str, answer: Answer) {
   wait(1s)
 }
 
-fn placed(tab: BrowserTab) -> Int {
-  tab.texts(css(".sum dd"))[0].to_int() else panic("no number")
-}
-
 // Has a dose that's due today, one that's ticked off, and a second box to go on to.
 fn open_with_friday_in() -> BrowserTab {
   tab = come_back(open_sitting(30, 2), 6)
@@ -60,10 +54,10 @@ fn open_with_friday_in() -> BrowserTab {
 
 fn expect_enter_follows_the_light(tab: BrowserTab) {
   asked = tab.attribute(css(".next"), "aria-label") else panic("no dose is asked for")
-  before = placed(tab)
+  placed = totals(tab)[0].to_int() else panic("no number")
   enter(tab)
   expect tab.attribute(asked, "aria-pressed") == "true"
-  expect placed(tab) == before + 1 and tab.count(css("dialog")) == 0
+  expect totals(tab)[0] == "{placed + 1}" and tab.count(css("dialog")) == 0
 }
 
 test "whatever was used to fill, Enter then ticks off just the dose that's asked for" {

@@ -1,8 +1,9 @@
 // Follows people who start another week while a box is still in use.
 import test_tabs { BrowserTab, css }
 import ./steps {
-  add_refill, choose_week, come_back, drawn, fill_next_bottle, follow_the_light, look_at, march,
-  open_filled_from_a, open_from_shelf, step, type_label,
+  add_refill, choose_week, come_back, drawn, fill_next_bottle, follow_the_light, holds, instruction,
+  ledger_figures, look_at, march, open_filled_from_a, open_from_shelf, recount, step, totals,
+  type_label, type_week,
 }
 
 with test_tabs
@@ -60,8 +61,7 @@ test "a medicine that's stopped comes out of both boxes, and only once" {
   step(tab, "It's back in the bottle")
   expect tab.has_text(css(".stock"), "Holds 27 tablets.")
 
-  tab.click("Change week")
-  tab.type("First day", "2027-03-10")
+  type_week(tab, "2027-03-10")
   expect tab.count(css("dialog .alert")) == 0
   step(tab, "Start this week")
   expect tab.has_text(css(".stock"), "Holds 27 tablets.")
@@ -129,13 +129,13 @@ test "a dose in a kept box can be undone, ticked off again or passed over" {
     step(tab, "Undo it")
   }
 
-  expect tab.texts(css(".sum dd")) == ["12", "18", "30"]
+  expect totals(tab) == ["12", "18", "30"]
   step(tab, "Its time has passed")
   expect tab.is_visible("Leave Friday evening in the box for Mar 7 to Mar 13 unfilled?")
   step(tab, "Leave it unfilled")
   expect drawn(tab, "evening", ".gap-mark") == [0, 0, 0, 0, 0, 1, 0]
   step(tab, "Saturday evening: 1 tablet")
-  expect tab.texts(css(".sum dd")) == ["13", "17", "30"]
+  expect totals(tab) == ["13", "17", "30"]
 }
 
 test "the picture goes back to the box that's being filled at the next step" {
@@ -201,9 +201,8 @@ test "days that were emptied and then skipped are filled again in their old box"
   set_time_limit(120s)
   tab = open_two_filled_weeks()
   choose_week(tab, "2027-03-21")
-  for target in ["Bottles", "Change week"] { tab.click(target) }
-  expect tab.has_text(css(".stock"), "Holds 16 tablets.")
-  tab.type("First day", "2027-03-12")
+  expect holds(tab) == "Holds 16 tablets"
+  type_week(tab, "2027-03-12")
   expect tab.has_text(css("dialog .warning"), "back in their bottles: 9 tablets of A.")
   expect tab.texts(css("dialog li")) == [
     "From the box for Mar 7 to Mar 13: 2 tablets of A",
@@ -214,8 +213,7 @@ test "days that were emptied and then skipped are filled again in their old box"
   look_at(tab, 1)
   expect tab.texts(css(".day:has(.pill) .lid small")) == march(7, 11)
 
-  tab.click("Change week")
-  tab.type("First day", "2027-03-14")
+  type_week(tab, "2027-03-14")
   expect tab.texts(css("dialog .alert"))
     == ["The box for Mar 7 to Mar 13 will be kept, with 2 gaps to fill first."]
   for target in ["Start this week", "Fill"] { step(tab, target) }
@@ -225,8 +223,7 @@ test "days that were emptied and then skipped are filled again in their old box"
 
   // One press ticks off no more than the box that's showing.
   step(tab, "Open the bottle")
-  expect tab.texts(css(".instruction p"))
-    == ["Put 1 tablet in Friday evening in the box for Mar 7 to Mar 13"]
+  expect instruction(tab) == "Put 1 tablet in Friday evening in the box for Mar 7 to Mar 13"
   step(tab, "I've filled all 2 lit ones for Mar 7 to Mar 13")
   expect follow_the_light(tab) == march(14, 20)
 }
@@ -236,9 +233,8 @@ test "a recount calls back the second box's last dose for the first box" {
   tab = open_two_filled_weeks()
   open_from_shelf(tab, 1)
   look_at(tab, 1)
-  for target in ["Monday evening: 1 tablet", "Undo it", "Recount A"] { step(tab, target) }
-  tab.type("Tablets in the bottle now", "0")
-  tab.click("Save")
+  for target in ["Monday evening: 1 tablet", "Undo it"] { step(tab, target) }
+  recount(tab, "A", "0")
   expect tab.has_text(
     css("dialog.confirm"),
     "In the box for Mar 14 to Mar 20, take it out of Saturday evening (1).",
@@ -304,12 +300,12 @@ test "the table accounts for the tablets in every box, even once the first is ov
   set_time_limit(120s)
   tab = open_two_filled_weeks()
   tab.click("Count")
-  expect tab.texts(css(".ledger td:not(:first-child)")) == ["30", "14", "16"]
+  expect ledger_figures(tab) == ["30", "14", "16"]
   sunday = come_back(tab, 13)
   expect sunday.has_text(css(".ledger"), "In past boxes")
-  expect sunday.texts(css(".ledger td:not(:first-child)")) == ["30", "7", "7", "16"]
+  expect ledger_figures(sunday) == ["30", "7", "7", "16"]
   open_from_shelf(sunday, 1)
-  expect sunday.texts(css(".sum dd")) == ["7", "16", "23"]
+  expect totals(sunday) == ["7", "16", "23"]
 }
 
 test "both boxes' gaps stay marked until they're topped up, which takes more than a double click" {

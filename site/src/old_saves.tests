@@ -1,6 +1,9 @@
 // Follows people who come back with a save from before boxes were kept.
 import test_tabs { BrowserTab, css, open_tab }
-import ./steps { add_refill, choose_week, follow_the_light, march, open_from_shelf, step }
+import ./steps {
+  add_refill, choose_week, follow_the_light, instruction, march, open_filled_from_a,
+  open_from_shelf, recount, step, totals, type_label,
+}
 
 with test_tabs
 
@@ -54,19 +57,11 @@ const look_first = "Look first. An old save can't tell what's in the box for Mar
 
 fn warns(tab: BrowserTab) -> Bool { tab.has_text(css("main"), "Look first") }
 
-fn instruction(tab: BrowserTab) -> Text { tab.texts(css(".instruction p")).join("") }
-
 fn slips_that_warn(tab: BrowserTab) -> List<Bool> {
   for target in ["Refills", "Slips for the boxes"] { tab.click(target) }
   found = tab.texts(css(".slip")).map(text => text.contains("a missing dose may already be in"))
   tab.click("Close")
   found
-}
-
-fn recount(tab: BrowserTab, title: Str, count: Str) {
-  tab.click("Recount {title}")
-  tab.type("Tablets in the bottle now", count)
-  tab.click("Save")
 }
 
 test "an old save's box says to look first, and so does its slip" {
@@ -88,7 +83,7 @@ test "an old save's box says to look first, and so does its slip" {
   }
 
   recount(tab, "B", "23")
-  expect not warns(tab) and tab.texts(css(".sum dd")) == ["3", "23", "26"]
+  expect not warns(tab) and totals(tab) == ["3", "23", "26"]
   expect tab.is_visible("Interrupted? Find your place")
   expect follow_the_light(tab) == march(14, 20)
 }
@@ -96,7 +91,7 @@ test "an old save's box says to look first, and so does its slip" {
 test "so does one that was topped up by hand, but not the same box filled in this page" {
   set_time_limit(120s)
   is_old = each(true, false)
-  tab = if is_old { open_save(topped_up_by_hand) } else { steps.open_filled_from_a(4) }
+  tab = if is_old { open_save(topped_up_by_hand) } else { open_filled_from_a(4) }
   if not is_old {
     choose_week(tab, "2027-03-14")
     add_refill(tab, "A", "30")
@@ -112,7 +107,7 @@ test "so does one that was topped up by hand, but not the same box filled in thi
 test "the warning is on each screen that asks for such a dose, for a bottle that's added too" {
   set_time_limit(120s)
   tab = open_save(with_b_forgotten)
-  steps.type_label(tab, "C", 30, ["Noon"])
+  type_label(tab, "C", 30, ["Noon"])
   for target in ["Save bottle", "Refills"] { tab.click(target) }
   expect tab.texts(css(".top-up .alert")) == [look_first, look_first]
   tab.click("Fill")

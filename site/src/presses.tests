@@ -1,12 +1,11 @@
 // Follows people whose hands shake.
 import test_tabs { BrowserTab, css, wait }
-import ./steps { Hand, add_refill, come_back, drawn, open_from_shelf, open_sitting, press, step }
+import ./steps {
+  Hand, add_refill, come_back, open_filled_from_a, open_filled_sitting, open_from_shelf,
+  open_sitting, press, step, ticks, totals,
+}
 
 with test_tabs
-
-fn in_bottle(tab: BrowserTab) -> Text { tab.texts(css(".sum dd"))[1] }
-
-fn ticks(tab: BrowserTab) -> List<Int> { drawn(tab, "evening", ".tick") }
 
 // Opens A, and ticks off its first doses.
 fn open_with(count: Int, placed: Int) -> BrowserTab {
@@ -44,7 +43,7 @@ test "two presses of Enter on the yes to an undo don't tick the dose off again" 
     wait(150ms)
   }
 
-  expect ticks(tab) == [0, 1, 1, 1, 1, 1, 1] and in_bottle(tab) == "24"
+  expect ticks(tab) == [0, 1, 1, 1, 1, 1, 1] and totals(tab) == ["6", "24", "30"]
 }
 
 test "two clicks on an answer don't tick off the compartment under it" {
@@ -53,7 +52,7 @@ test "two clicks on an answer don't tick off the compartment under it" {
   tab.resize(1366, 768)
   step(tab, "Sunday evening: 1 tablet")
   click_shakily_on(tab, "Leave it in")
-  expect ticks(tab) == [1, 0, 0, 0, 0, 0, 0] and in_bottle(tab) == "29"
+  expect ticks(tab) == [1, 0, 0, 0, 0, 0, 0] and totals(tab) == ["1", "29", "30"]
 }
 
 test "two clicks on the way to a top-up don't tick off its first dose" {
@@ -64,7 +63,7 @@ test "two clicks on the way to a top-up don't tick off its first dose" {
   add_refill(tab, "A", "30")
   wait(1s)
   click_shakily_on(tab, "Top up the box")
-  expect ticks(tab) == [1, 1, 1, 1, 0, 0, 0] and in_bottle(tab) == "30"
+  expect ticks(tab) == [1, 1, 1, 1, 0, 0, 0] and totals(tab) == ["4", "30", "34"]
 }
 
 test "two clicks on a compartment leave its question waiting" {
@@ -72,7 +71,7 @@ test "two clicks on a compartment leave its question waiting" {
   tab = open_with(30, 7)
   tab.resize(1280, 800)
   click_shakily(tab, 790.0, 436.0)
-  expect tab.is_visible("Undo Tuesday evening?") and in_bottle(tab) == "23"
+  expect tab.is_visible("Undo Tuesday evening?") and totals(tab) == ["7", "23", "30"]
 }
 
 // "Escape" and "Left" are keys, and any other target is a control.
@@ -150,7 +149,7 @@ test "so does a press after an arrow key has changed the step" {
 
 test "whatever was pressed, no count is confirmed for half a second" {
   set_time_limit(120s)
-  tab = steps.open_filled_from_a(30)
+  tab = open_filled_from_a(30)
   tuesday = "Tuesday evening: 1 tablet of A"
   first: List<Str> = match each(0..3) {
     0 => ["Count"]
@@ -188,7 +187,7 @@ test "nor does one that a form asks" {
 
 test "nor does one that's asked from a list, nor a week that's picked from the calendar" {
   set_time_limit(120s)
-  tab = steps.open_filled_sitting(30, 2)
+  tab = open_filled_sitting(30, 2)
   step(tab, "Bottles")
   is_list = each(false, true)
   if is_list {

@@ -1,8 +1,9 @@
 // Follows people who fill several boxes at one sitting.
 import test_tabs { BrowserTab, css, open_tab, wait }
 import ./steps {
-  choose_week, come_back, come_back_20s_before_midnight, fill_by_box, follow_the_light, holds,
-  march, orders, open_filled_sitting, open_from_shelf, open_sitting, set_boxes, step,
+  add_refill, choose_week, come_back, come_back_20s_before_midnight, fill_by_box, follow_the_light,
+  holds, look_at, march, open_filled_from_a, open_filled_sitting, open_from_shelf, open_sitting,
+  orders, set_boxes, step, type_label, type_week,
 }
 
 with test_tabs
@@ -52,13 +53,13 @@ test "one opening fills four boxes in order, and the next sitting has four more"
 
 test "raising the number disturbs nothing, and lowering it asks for the last box's tablets" {
   set_time_limit(120s)
-  tab = steps.open_filled_from_a(30)
+  tab = open_filled_from_a(30)
   step(tab, "Count the compartments")
   for _ in 0..7 { step(tab, "These match") }
   set_boxes(tab, 3)
   expect tab.count(css("dialog")) == 0 and holds(tab) == "Holds 23 tablets"
   tab.click("Count")
-  steps.look_at(tab, 1)
+  look_at(tab, 1)
   expect tab.is_visible("The box for Mar 7 to Mar 13 is filled and counted")
   open_from_shelf(tab, 1)
   expect follow_the_light(tab) == march(14, 27) and holds(tab) == "Holds 9 tablets"
@@ -87,7 +88,7 @@ test "one question names every bottle's tablets in each box that's dropped" {
   set_time_limit(120s)
   tab = open_filled_sitting(16, 4)
   tab.click("Bottles")
-  steps.type_label(tab, "B", 8, ["Morning"])
+  type_label(tab, "B", 8, ["Morning"])
   tab.click("Save bottle")
   fill_by_box(tab)
   set_boxes(tab, 1)
@@ -100,7 +101,7 @@ test "a box isn't dropped if midnight or another tab has changed it since the qu
   set_time_limit(120s)
   tab = come_back_20s_before_midnight(come_back(open_filled_sitting(10, 2), 12))
   set_boxes(tab, 1)
-  if each(false, true) { wait(30s) } else { steps.add_refill(open_tab("/"), "A", "1") }
+  if each(false, true) { wait(30s) } else { add_refill(open_tab("/"), "A", "1") }
   step(tab, "They're back in their bottles")
   expect tab.screen().contains("so that wasn't saved") and tab.value("Boxes to fill") == "2"
 }
@@ -134,8 +135,7 @@ test "a week that begins inside a sitting calls back the rest of it" {
   set_time_limit(120s)
   tab = come_back(open_filled_sitting(30, 4), 15)
   expect box_tabs(tab) == ["Mar 14 to Mar 20", "Mar 21 to Mar 27", "Mar 28 to Apr 3"]
-  for target in ["Bottles", "Change week"] { tab.click(target) }
-  tab.type("First day", "2027-03-17")
+  type_week(tab, "2027-03-17")
   expect tab.texts(css("dialog li")) == [
     "From the box for Mar 14 to Mar 20: 4 tablets of A",
     "From the box for Mar 21 to Mar 27: 7 tablets of A",
@@ -172,7 +172,7 @@ test "the number outlasts the bottles" {
 
 test "a sitting that changed directions have emptied is kept" {
   set_time_limit(120s)
-  tab = steps.open_filled_from_a(30)
+  tab = open_filled_from_a(30)
   for target in ["Bottles", "Edit A"] { tab.click(target) }
   tab.type("Evening", "2")
   for target in ["Save bottle", "It's back in the bottle"] { step(tab, target) }
@@ -189,7 +189,7 @@ test "a sentence about many boxes gives their number, and the days that they run
   tab = open_filled_sitting(7, 4)
   tab.click("Count")
   for _ in 0..28 { step(tab, "These match") }
-  steps.look_at(tab, 3)
+  look_at(tab, 3)
   expect tab.texts(css(".guide .alert"))
     == ["Don't forget 14 gaps in the 2 boxes from Mar 14 to Mar 20 and Mar 28 to Apr 3."]
 
@@ -235,6 +235,6 @@ test "on a phone, up to twelve boxes take two rows, and each shows its gaps" {
     }
   }
 
-  steps.look_at(tab, 7)
+  look_at(tab, 7)
   expect tab.texts(css(".box-name")) == ["Box for Apr 18 to Apr 24"]
 }

@@ -2,7 +2,8 @@
 import test_tabs { BrowserTab, css, open_tab, wait }
 import ./steps {
   choose_week, come_back, come_back_20s_before_midnight, drawn, fill_by_box, follow_the_light,
-  holds, look_at, march, open_filled_from_a, open_filled_sitting, open_from_shelf, orders, step,
+  holds, ledger_figures, look_at, march, open_filled_from_a, open_filled_sitting, open_from_shelf,
+  open_sitting, orders, step, type_label,
 }
 
 with test_tabs
@@ -30,10 +31,7 @@ fn count_buttons(tab: BrowserTab) -> Int { tab.count(css("button", text: "It spi
 
 fn ledger(tab: BrowserTab) -> List<Text> {
   tab.click("Count")
-  [
-    tab.texts(css(".ledger th:not(:first-child)")).join(", "),
-    tab.texts(css(".ledger td:not(:first-child)")).join(" "),
-  ]
+  [tab.texts(css(".ledger th:not(:first-child)")).join(", "), ledger_figures(tab).join(" ")]
 }
 
 // Fills all that the first bottle lights, and returns the dates.
@@ -71,7 +69,7 @@ test "every medicine in it is written off, to the half tablet" {
   set_time_limit(120s)
   tab = open_filled_from_a(30)
   tab.click("Bottles")
-  steps.type_label(tab, "D", 20, [])
+  type_label(tab, "D", 20, [])
   tab.type("How often", "Two doses, on alternate days")
   tab.type("Starting on", "2027-03-07")
   for i, dose in ["1", "1/2"] {
@@ -177,7 +175,7 @@ test "once a dose is passed over, no compartment up to its time has the button" 
   set_time_limit(120s)
   tab = come_back(open_filled_from_a(30), 6)
   tab.click("Bottles")
-  steps.type_label(tab, "B", 30, ["Evening"])
+  type_label(tab, "B", 30, ["Evening"])
   tab.click("Save bottle")
   list_day(tab, "Sunday evening")
   expect count_buttons(tab) == 1
@@ -219,7 +217,7 @@ test "a shaky second press isn't a yes" {
 
 test "a box's only dose is still marked to be filled after it has spilled" {
   set_time_limit(120s)
-  tab = steps.open_sitting(30, 1)
+  tab = open_sitting(30, 1)
   open_from_shelf(tab, 1)
   step(tab, "It's in")
   spill(tab, "Sunday evening")

@@ -19,6 +19,19 @@ pub fn drawn(tab: BrowserTab, time_of_day: Str, selector: Str, within: Str = "ma
   )
 }
 
+// How many ticks each evening's compartment has.
+pub fn ticks(tab: BrowserTab) -> List<Int> { drawn(tab, "evening", ".tick") }
+
+pub fn instruction(tab: BrowserTab) -> Text { tab.texts(css(".instruction p")).join("") }
+
+// The open bottle's tablets in the boxes, in the bottle, and in all.
+pub fn totals(tab: BrowserTab) -> List<Text> { tab.texts(css(".sum dd")) }
+
+// The numbers in the table of tablets, a bottle at a time.
+pub fn ledger_figures(tab: BrowserTab) -> List<Text> {
+  tab.texts(css(".ledger td:not(:first-child)"))
+}
+
 // Pauses before and after a click, as a person would, since the page ignores a hasty second press.
 pub fn step(tab: BrowserTab, target: Str) {
   wait(600ms)
@@ -47,6 +60,12 @@ pub fn open_from_shelf(tab: BrowserTab, position: Int) {
 pub fn add_refill(tab: BrowserTab, title: Str, count: Str) {
   tab.click("Refill {title}")
   tab.type("New tablets", count)
+  tab.click("Save")
+}
+
+pub fn recount(tab: BrowserTab, title: Str, count: Str) {
+  tab.click("Recount {title}")
+  tab.type("Tablets in the bottle now", count)
   tab.click("Save")
 }
 
@@ -89,9 +108,15 @@ pub fn open_filled_from_a(count: Int) -> BrowserTab {
   tab
 }
 
-pub fn choose_week(tab: BrowserTab, date: Str) {
+// Leaves the form for a new week open, so that what it says can be read.
+pub fn type_week(tab: BrowserTab, date: Str) {
   for target in ["Bottles", "Change week"] { tab.click(target) }
   tab.type("First day", date)
+}
+
+// Starts a week, and goes on to the refill list.
+pub fn choose_week(tab: BrowserTab, date: Str) {
+  type_week(tab, date)
   for target in ["Start this week", "Refills"] { step(tab, target) }
 }
 
@@ -154,6 +179,12 @@ pub fn holds(tab: BrowserTab) -> Text {
 pub fn orders(tab: BrowserTab) -> List<Text> {
   tab.click("Refills")
   tab.texts(css(".order"))
+}
+
+// What the shelf says of each bottle.
+pub fn shelf(tab: BrowserTab) -> List<Text> {
+  tab.click("Fill")
+  tab.texts(css(".shelf .badge"))
 }
 
 pub type Hand = mouse | finger | keys

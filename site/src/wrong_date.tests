@@ -2,7 +2,10 @@
 import json
 import test_tabs { BrowserTab, css, open_blank_tab, open_tab, wait }
 import ./rules/week { Week }
-import ./steps { add_refill, come_back, holds, open_filled_sitting, step }
+import ./steps {
+  add_refill, come_back, come_back_20s_before_midnight, holds, open_filled_sitting, shelf, step,
+  type_week,
+}
 
 with test_tabs
 
@@ -22,16 +25,6 @@ fn open_after_wrong_date(boxes: Int, days: Int) -> BrowserTab {
 
 fn says_gone_back(tab: BrowserTab) -> Bool { tab.has_text(css("main"), "date has gone back") }
 
-fn type_week(tab: BrowserTab, date: Str) {
-  for target in ["Bottles", "Change week"] { tab.click(target) }
-  tab.type("First day", date)
-}
-
-fn to_fill(tab: BrowserTab) -> List<Text> {
-  tab.click("Fill")
-  tab.texts(css(".shelf .badge"))
-}
-
 test "a week that a wrong date closed isn't over, and its tablets are called back" {
   set_time_limit(120s)
   tab = open_after_wrong_date(1, 31)
@@ -39,7 +32,7 @@ test "a week that a wrong date closed isn't over, and its tablets are called bac
   type_week(tab, "2027-03-07")
   expect tab.has_text(css("dialog .warning"), "back in their bottles: 7 tablets of A.")
   step(tab, "Start this week")
-  expect holds(tab) == "Holds 31 tablets" and to_fill(tab) == ["7 to fill"]
+  expect holds(tab) == "Holds 31 tablets" and shelf(tab) == ["7 to fill"]
   expect not says_gone_back(tab)
 }
 
@@ -53,7 +46,7 @@ test "so are those of a box that it had put away" {
     "From the box for Mar 14 to Mar 20: 7 tablets of A",
   ]
   step(tab, "Start this week")
-  expect holds(tab) == "Holds 28 tablets" and to_fill(tab) == ["14 to fill"]
+  expect holds(tab) == "Holds 28 tablets" and shelf(tab) == ["14 to fill"]
 
   // Mar 7 to Mar 9 are still closed, and the notice stays until they've really passed.
   expect says_gone_back(tab)
@@ -79,7 +72,7 @@ test "a time zone can take the date back too" {
 
 test "a midnight that only another tab has seen isn't the date going back" {
   set_time_limit(120s)
-  tab = steps.come_back_20s_before_midnight(come_back(open_filled_sitting(30, 1), 6))
+  tab = come_back_20s_before_midnight(come_back(open_filled_sitting(30, 1), 6))
   wait(30s)
   other = open_tab("/")
   other.click("Bottles")

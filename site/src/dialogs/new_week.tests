@@ -1,17 +1,11 @@
 import test_tabs { BrowserTab, css }
 import ../steps {
-  add_refill, choose_week, come_back, drawn, fill_at_once, open_example, open_from_shelf, step,
+  add_refill, choose_week, come_back, drawn, instruction, ledger_figures, open_example,
+  open_filled_example, open_filled_from_a, open_from_shelf, recount, shelf, step, type_label,
+  type_week, weekdays,
 }
 
 with test_tabs
-
-fn open_filled() -> BrowserTab {
-  tab = open_example()
-  tab.click("Fill")
-  for lit in [14, 7, 7, 4] { fill_at_once(tab, lit) }
-  tab.click("Bottles")
-  tab
-}
 
 // The lines that the refill list has for any box before the chosen week's, a bottle at a time.
 fn earlier(tab: BrowserTab, before: Int) -> List<Text> {
@@ -40,7 +34,7 @@ fn earlier_doses(tab: BrowserTab, before: Int) -> Int {
 // The compartments that the first box's picture marks as having a gap, or a dose to fill.
 fn marked(tab: BrowserTab) -> List<Text> {
   var found = List<Text>()
-  for day in steps.weekdays {
+  for day in weekdays {
     for time_of_day in ["morning", "noon", "evening", "bedtime"] {
       well = ".bench > .box:first-of-type .well[aria-label^='{day} {time_of_day}']"
       if tab.count(css("{well} :is(.gap-mark, .waiting-mark)")) > 0 {
@@ -53,7 +47,7 @@ fn marked(tab: BrowserTab) -> List<Text> {
 }
 
 test "the next week starts from what's left, and goes on alternating and tapering" {
-  tab = come_back(open_filled(), 13)
+  tab = come_back(open_filled_example(), 13)
   tab.click("Start the next week")
   expect tab.value("First day") == "2027-03-14" and tab.count(css("dialog .alert")) == 0
   step(tab, "Start this week")
@@ -69,9 +63,8 @@ test "the next week starts from what's left, and goes on alternating and taperin
 }
 
 test "an overlapping week takes back its days' tablets, and earlier gaps stay listed" {
-  tab = open_filled()
-  tab.click("Change week")
-  tab.type("First day", "2027-03-12")
+  tab = open_filled_example()
+  type_week(tab, "2027-03-12")
   expect tab.has_text(
     css("dialog .warning"),
     ": 4 tablets of Samplamine 500 mg, 1½ tablets of Demoxin 5 mg, and 3 tablets of Examplone 10 mg.",
@@ -89,7 +82,7 @@ test "an overlapping week takes back its days' tablets, and earlier gaps stay li
 }
 
 test "choosing a wrong date, and then the right one, loses none of the old box's gaps" {
-  tab = open_filled()
+  tab = open_filled_example()
 
   // The wrong date calls back Friday's and Saturday's eight doses, which are then gaps too.
   for (date, listed) in [(14, 3), (12, 1), (14, 3 + 8)] {
@@ -104,7 +97,7 @@ test "choosing a wrong date, and then the right one, loses none of the old box's
 }
 
 test "a wrong date that overlaps the box loses none of its gaps, nor the doses that it took out" {
-  tab = open_filled()
+  tab = open_filled_example()
   for date in ["2027-03-13", "2027-03-14"] { choose_week(tab, date) }
   expect earlier(tab, 14) == [
     "Samplamine 500 mg, Mar 7 to Mar 13: 2 doses, 2 tablets",
@@ -121,9 +114,7 @@ test "a wrong date that overlaps the box loses none of its gaps, nor the doses t
 test "a week whose bottles were all empty keeps its gaps" {
   tab = open_example()
   for title in ["Samplamine 500 mg", "Demoxin 5 mg", "Examplone 10 mg", "Fictatin 20 mg"] {
-    tab.click("Recount {title}")
-    tab.type("Tablets in the bottle now", "0")
-    tab.click("Save")
+    recount(tab, title, "0")
   }
 
   choose_week(tab, "2027-03-14")
@@ -141,7 +132,7 @@ test "a dose that was passed over doesn't light up in a week that starts today" 
   tab = pass_over_sunday_morning()
   choose_week(tab, "2027-03-07")
   open_from_shelf(tab, 1)
-  expect tab.texts(css(".instruction p")) == ["Put 1 tablet in Sunday evening"]
+  expect instruction(tab) == "Put 1 tablet in Sunday evening"
 }
 
 test "a dose that was passed over isn't listed for topping up" {
@@ -157,7 +148,7 @@ test "a dose that was passed over isn't listed for topping up" {
 test "a dose that went in before one that was passed over still counts, in a week that starts today" {
   set_time_limit(120s)
   first = test_tabs.open_tab("/")
-  steps.type_label(first, "A", 30, ["Morning", "Evening"])
+  type_label(first, "A", 30, ["Morning", "Evening"])
   first.click("Save bottle")
   tab = come_back(first, 6)
   open_from_shelf(tab, 1)
@@ -166,22 +157,21 @@ test "a dose that went in before one that was passed over still counts, in a wee
   }
 
   if each(false, true) { choose_week(tab, "2027-03-14") }
-  for target in ["Bottles", "Change week"] { tab.click(target) }
-  tab.type("First day", "2027-03-07")
+  type_week(tab, "2027-03-07")
   expect tab.count(css("dialog .alert")) == 0 and tab.has_text(css("dialog"), "still counts")
   for target in ["Start this week", "Refills"] { step(tab, target) }
   expect tab.texts(css(".missed li")) == ["Sunday evening, Mar 7: 1 tablet"]
   tab.click("Slip for the box")
   expect tab.texts(css(".verdict b")) == ["13 doses are missing from this box."]
-  for target in ["Close", "Fill"] { tab.click(target) }
-  expect tab.texts(css(".shelf .badge")) == ["12 to fill"]
+  tab.click("Close")
+  expect shelf(tab) == ["12 to fill"]
   tab.click("Count")
-  expect tab.texts(css(".ledger td:not(:first-child)")) == ["30", "1", "29"]
+  expect ledger_figures(tab) == ["30", "1", "29"]
 }
 
 test "stopping a medicine calls it back from the previous box" {
   set_time_limit(120s)
-  tab = come_back(open_filled(), 8)
+  tab = come_back(open_filled_example(), 8)
   choose_week(tab, "2027-03-14")
   if each(false, true) {
     open_from_shelf(tab, 2)
@@ -198,7 +188,7 @@ test "stopping a medicine calls it back from the previous box" {
 
 test "any change to a bottle names the doses that the previous box is wrong for, if any" {
   set_time_limit(120s)
-  tab = come_back(steps.open_filled_from_a(7), 10)
+  tab = come_back(open_filled_from_a(7), 10)
   choose_week(tab, "2027-03-14")
   all = "Thursday evening (1), Friday evening (1), and Saturday evening (1)."
   (field, typed, wrong) = each(
@@ -219,7 +209,8 @@ test "any change to a bottle names the doses that the previous box is wrong for,
 }
 
 test "a refill that came before next week was started still goes to the earlier gaps" {
-  tab = open_filled()
+  tab = open_filled_example()
+  tab.click("Bottles")
   add_refill(tab, "Fictatin 20 mg", "3")
   choose_week(tab, "2027-03-14")
   open_from_shelf(tab, 4)
@@ -227,10 +218,9 @@ test "a refill that came before next week was started still goes to the earlier 
 }
 
 test "going back to a week that was filled asks for its tablets, and doesn't fill it twice" {
-  tab = open_filled()
+  tab = open_filled_example()
   choose_week(tab, "2027-03-14")
-  for target in ["Bottles", "Change week"] { tab.click(target) }
-  tab.type("First day", "2027-03-07")
+  type_week(tab, "2027-03-07")
   expect tab.has_text(css("dialog"), "back in their bottles: 14 tablets of Samplamine 500 mg, 5½")
   step(tab, "Start this week")
   expect tab.texts(css(".stock"))[0] == "Holds 40 tablets. The whole week takes 14."
@@ -238,7 +228,7 @@ test "going back to a week that was filled asks for its tablets, and doesn't fil
 
 test "the old box's gaps follow the directions, and go with their bottle" {
   set_time_limit(120s)
-  tab = open_filled()
+  tab = open_filled_example()
   choose_week(tab, "2027-03-14")
   for target in ["Bottles", "Edit Fictatin 20 mg"] { tab.click(target) }
   tab.type("Last day (if it ends)", "2027-03-12")
@@ -258,7 +248,7 @@ test "the old box's gaps follow the directions, and go with their bottle" {
 }
 
 test "tonight's gap is still listed once next week is started and has all that it needs" {
-  tab = come_back(open_filled(), 12)
+  tab = come_back(open_filled_example(), 12)
   choose_week(tab, "2027-03-14")
   for title in ["Samplamine 500 mg", "Demoxin 5 mg", "Fictatin 20 mg"] {
     add_refill(tab, title, "30")

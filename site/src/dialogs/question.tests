@@ -1,6 +1,7 @@
 import test_tabs { BrowserTab, css, open_tab, wait }
 import ../steps {
-  add_refill, come_back, come_back_20s_before_midnight, open_example, open_from_shelf, step,
+  add_refill, come_back, come_back_20s_before_midnight, open_example, open_from_shelf, recount,
+  step, totals, type_week,
 }
 
 with test_tabs
@@ -12,18 +13,16 @@ test "a recount calls back no dose that another tab placed after the question wa
   tab = open_example()
   open_from_shelf(tab, 4)
   for day in ["Sunday", "Tuesday"] { step(tab, "{day} bedtime: 1 tablet") }
-  tab.click("Recount Fictatin 20 mg")
-  tab.type("Tablets in the bottle now", "0")
-  tab.click("Save")
+  recount(tab, "Fictatin 20 mg", "0")
   expect tab.has_text(css("dialog.confirm"), "Take it out of Tuesday bedtime (1).")
   step(open_tab("/"), "Wednesday bedtime: 1 tablet")
   step(tab, "It's back in the bottle")
-  expect is_refused(tab) and tab.texts(css(".sum dd")) == ["3", "1", "4"]
+  expect is_refused(tab) and totals(tab) == ["3", "1", "4"]
 
   tab.click("Save")
   expect tab.has_text(css("dialog.confirm"), "Take it out of Wednesday bedtime (1).")
   step(tab, "It's back in the bottle")
-  expect tab.texts(css(".sum dd")) == ["2", "1", "3"]
+  expect totals(tab) == ["2", "1", "3"]
 }
 
 test "an undo that's confirmed after midnight says that it wasn't saved" {
@@ -33,7 +32,7 @@ test "an undo that's confirmed after midnight says that it wasn't saved" {
   for target in ["It's in", "Sunday bedtime: 1 tablet"] { step(tab, target) }
   wait(each(30s, 1h))
   tab.click("Undo it")
-  expect is_refused(tab) and tab.texts(css(".sum dd")) == ["1", "3", "4"]
+  expect is_refused(tab) and totals(tab) == ["1", "3", "4"]
 }
 
 test "passing over a dose leaves no gap in a week that another tab has started since" {
@@ -42,8 +41,7 @@ test "passing over a dose leaves no gap in a week that another tab has started s
   open_from_shelf(tab, 1)
   tab.click("Its time has passed")
   other = open_tab("/")
-  for target in ["Bottles", "Change week"] { other.click(target) }
-  other.type("First day", "2027-03-14")
+  type_week(other, "2027-03-14")
   step(other, "Start this week")
   step(tab, "Leave it unfilled")
   expect is_refused(tab)

@@ -1,7 +1,7 @@
 import test_tabs { BrowserTab, css, wait }
 import ../steps {
-  come_back, come_back_20s_before_midnight, fill_by_box, open_example, open_from_shelf,
-  open_sitting, step,
+  choose_week, come_back, come_back_20s_before_midnight, fill_by_box, march, open_example,
+  open_filled_sitting, open_from_shelf, open_sitting, step, type_label,
 }
 
 with test_tabs
@@ -57,7 +57,7 @@ test "a slip describes each medicine, and follows the lids of the person's box" 
     "Fictatin 20 mg: blue capsule.",
   ]
 
-  expect tab.texts(css(".slip thead span")) == steps.march(8, 13) + ["Mar 7"]
+  expect tab.texts(css(".slip thead span")) == march(8, 13) + ["Mar 7"]
   expect lines(tab, 1, "evening") == [
     "Evening{times(7, "2 pieces")}",
     "Samplamine 500 mg{times(7, "1")}",
@@ -68,8 +68,8 @@ test "a slip describes each medicine, and follows the lids of the person's box" 
 
 test "a kept box's slip has just its own days, and doesn't say that a past dose is still in" {
   set_time_limit(120s)
-  tab = come_back(steps.open_filled_sitting(8, 2), 15)
-  steps.choose_week(tab, "2027-03-17")
+  tab = come_back(open_filled_sitting(8, 2), 15)
+  choose_week(tab, "2027-03-17")
   show_slips(tab)
   expect tab.texts(css(".slip h2"))
     == ["Box for Mar 14 to Mar 16", "Box for Mar 17 to Mar 23", "Box for Mar 24 to Mar 30"]
@@ -102,7 +102,7 @@ test "a slip with a dozen medicines, all missing, stays on one sheet" {
   set_time_limit(120s)
   tab = open_sitting(0, 1)
   for i in 1..12 {
-    steps.type_label(tab, "Hydrochlorosamplamine {i}", 0, ["Morning", "Bedtime"])
+    type_label(tab, "Hydrochlorosamplamine {i}", 0, ["Morning", "Bedtime"])
     tab.click("Save bottle")
   }
 

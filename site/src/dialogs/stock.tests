@@ -1,5 +1,7 @@
 import test_tabs { css, wait }
-import ../steps { add_refill, come_back, drawn, open_example, open_from_shelf, step }
+import ../steps {
+  add_refill, come_back, drawn, instruction, open_example, open_from_shelf, recount, step, totals,
+}
 
 with test_tabs
 
@@ -7,15 +9,13 @@ test "a bottle that runs out early moves a late dose to an earlier one" {
   tab = open_example()
   open_from_shelf(tab, 1)
   for day in ["Sunday", "Monday", "Tuesday"] { step(tab, "{day} morning: 1 tablet") }
-  tab.click("Recount Samplamine 500 mg")
-  tab.type("Tablets in the bottle now", "0")
-  tab.click("Save")
+  recount(tab, "Samplamine 500 mg", "0")
   expect tab.has_text(css("dialog.confirm"), "Take it out of Tuesday morning (1).")
   tab.click("Go back")
-  expect tab.texts(css(".sum dd")) == ["3", "37", "40"]
+  expect totals(tab) == ["3", "37", "40"]
   tab.click("Save")
   step(tab, "It's back in the bottle")
-  expect tab.texts(css(".sum dd")) == ["2", "1", "3"]
+  expect totals(tab) == ["2", "1", "3"]
   expect tab.attribute(css(".lit"), "aria-label") == "Sunday evening: 1 tablet"
   expect drawn(tab, "morning", ".gap-mark") == [0, 0, 1, 1, 1, 1, 1]
 }
@@ -41,11 +41,11 @@ test "a top-up on Friday leaves Thursday's gap marked, and can pass over that ni
   add_refill(tab, "Fictatin 20 mg", "30")
   open_from_shelf(tab, 4)
   expect tab.count(css(".lit")) == 2
-  expect tab.texts(css(".instruction p")) == ["Put 1 tablet in Friday bedtime"]
+  expect instruction(tab) == "Put 1 tablet in Friday bedtime"
   expect drawn(tab, "bedtime", ".gap-mark") == [0, 0, 0, 0, 1, 0, 0]
   for target in ["Its time has passed", "Leave it unfilled", "It's in"] { step(tab, target) }
   expect drawn(tab, "bedtime", ".gap-mark") == [0, 0, 0, 0, 1, 1, 0]
-  expect tab.texts(css(".sum dd")) == ["5", "29", "34"]
+  expect totals(tab) == ["5", "29", "34"]
 
   // The first four were taken days ago, so only Saturday's can be undone.
   expect tab.count(css("button.placed")) == 1

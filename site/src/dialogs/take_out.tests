@@ -1,5 +1,5 @@
 import test_tabs { BrowserTab, css, open_tab }
-import ../steps { drawn, fill_at_once, open_from_shelf, type_label, step }
+import ../steps { drawn, fill_at_once, open_from_shelf, step, type_label }
 
 with test_tabs
 

@@ -1,7 +1,7 @@
 import test_tabs { BrowserTab, css }
 import ../steps {
-  add_refill, come_back, drawn, fill_next_bottle, open_example, open_filled_example,
-  open_from_shelf, step,
+  add_refill, come_back, drawn, fill_next_bottle, ledger_figures, open_example, open_filled_example,
+  open_from_shelf, recount, shelf, step,
 }
 
 with test_tabs
@@ -40,15 +40,12 @@ test "each compartment's count is the pieces that went in" {
 test "the table accounts for every tablet, through a refill and a recount" {
   set_time_limit(120s)
   tab = open_filled_example()
-  expect tab.texts(css(".ledger td:not(:first-child)")).join(" ")
-    == "40 14 26 8 5½ 2½ 20 15 5 4 4 0"
+  expect ledger_figures(tab).join(" ") == "40 14 26 8 5½ 2½ 20 15 5 4 4 0"
   tab.click("Bottles")
   add_refill(tab, "Samplamine 500 mg", "10")
-  tab.click("Recount Samplamine 500 mg")
-  tab.type("Tablets in the bottle now", "34.5")
-  tab.click("Save")
+  recount(tab, "Samplamine 500 mg", "34.5")
   tab.click("Count")
-  expect tab.texts(css(".ledger td:not(:first-child)"))[..5] == ["40", "+10", "−1½", "14", "34½"]
+  expect ledger_figures(tab)[..5] == ["40", "+10", "−1½", "14", "34½"]
 }
 
 test "nothing can be ticked off as counted while a bottle is waiting" {
@@ -99,7 +96,7 @@ test "a box whose gaps have passed is never called complete" {
   add_refill(tab, "Fictatin 20 mg", "30")
   tab.click("Fill")
   fill_next_bottle(tab)
-  expect tab.texts(css(".shelf .badge")) == ["Done", "Done", "Done", "2 gaps"]
+  expect shelf(tab) == ["Done", "Done", "Done", "2 gaps"]
   step(tab, "Count the compartments")
   expect tab.is_visible("This is today. Skip any that have been taken, and don't fill them again.")
   step(tab, "These match")

@@ -1,11 +1,10 @@
 import test_tabs { BrowserTab, css, open_tab, wait }
-import ../steps { come_back, drawn, fill_next_bottle, open_example, open_from_shelf, step }
+import ../steps {
+  come_back, drawn, fill_next_bottle, instruction, open_example, open_from_shelf, shelf, step,
+  totals,
+}
 
 with test_tabs
-
-fn instruction(tab: BrowserTab) -> Text { tab.texts(css(".instruction p")).join("") }
-
-fn sum(tab: BrowserTab) -> List<Text> { tab.texts(css(".sum dd")) }
 
 test "a bottle lights only its own compartments, and is counted down dose by dose" {
   tab = open_example()
@@ -24,7 +23,7 @@ test "a bottle lights only its own compartments, and is counted down dose by dos
   expect tab.count(css(".hand .pill")) == 1 and tab.count(css(".hand .pink.half")) == 1
   expect tab.attribute(css(".next"), "aria-label") == "Monday evening: ½ tablet"
   step(tab, "It's in")
-  expect sum(tab) == ["1½", "6½", "8"]
+  expect totals(tab) == ["1½", "6½", "8"]
   step(tab, "I've filled all 5 lit ones")
   expect instruction(tab) == "That's all from this bottle. It should now hold 2½ tablets"
 }
@@ -40,7 +39,7 @@ test "a short bottle lights its earliest doses, and the rest stay marked" {
   expect drawn(tab, "morning", ".pill") == [1; 7]
   step(tab, "Open the bottle")
   expect drawn(tab, "bedtime", ".gap-mark") == [0, 0, 0, 0, 1, 1, 1]
-  expect tab.texts(css(".shelf .badge")) == ["Done", "Open", "7 to fill", "3 gaps"]
+  expect shelf(tab) == ["Done", "Open", "7 to fill", "3 gaps"]
 }
 
 test "an interruption loses nothing, whatever order the compartments were filled in" {
@@ -52,27 +51,27 @@ test "an interruption loses nothing, whatever order the compartments were filled
   expect instruction(tab) == "Put 3 tablets in Monday morning"
   step(tab, "Close it for now")
   open_from_shelf(tab, 3)
-  expect sum(tab) == ["4½", "15½", "20"]
+  expect totals(tab) == ["4½", "15½", "20"]
 }
 
 test "a double click or a held key ticks off one dose" {
   tab = open_example()
   open_from_shelf(tab, 1)
   tab.double_click("It's in")
-  expect sum(tab) == ["1", "39", "40"]
+  expect totals(tab) == ["1", "39", "40"]
   wait(1s)
   tab.key_down("enter")
   wait(1s)
   tab.key_repeat("enter")
   tab.key_up("enter")
-  expect sum(tab) == ["2", "38", "40"]
+  expect totals(tab) == ["2", "38", "40"]
 }
 
 test "a double click on a compartment fills it, and doesn't go on to undo it" {
   tab = open_example()
   open_from_shelf(tab, 1)
   tab.double_click("Monday morning: 1 tablet")
-  expect sum(tab) == ["1", "39", "40"] and not tab.is_visible("Undo it")
+  expect totals(tab) == ["1", "39", "40"] and not tab.is_visible("Undo it")
 }
 
 test "Enter alone goes through a bottle and on to the next" {
@@ -83,16 +82,16 @@ test "Enter alone goes through a bottle and on to the next" {
     wait(1s)
   }
 
-  expect tab.texts(css(".shelf .badge")) == ["Open", "7 to fill", "7 to fill", "3 gaps"]
+  expect shelf(tab) == ["Open", "7 to fill", "7 to fill", "3 gaps"]
 }
 
 test "a filled compartment only lights again once that's confirmed" {
   tab = open_example()
   open_from_shelf(tab, 1)
   for target in ["It's in", "Sunday morning: 1 tablet", "Leave it in"] { step(tab, target) }
-  expect sum(tab) == ["1", "39", "40"]
+  expect totals(tab) == ["1", "39", "40"]
   for target in ["Sunday morning: 1 tablet", "Undo it"] { step(tab, target) }
-  expect sum(tab) == ["0", "40", "40"]
+  expect totals(tab) == ["0", "40", "40"]
 }
 
 test "two tabs share one open bottle and one count" {
@@ -102,7 +101,7 @@ test "two tabs share one open bottle and one count" {
   first.click("Monday morning: 1 tablet")
   second.click("Tuesday morning: 1 tablet")
   wait(1s)
-  expect sum(first) == ["2", "38", "40"] and sum(second) == sum(first)
+  expect totals(first) == ["2", "38", "40"] and totals(second) == totals(first)
 }
 
 test "changing the directions asks for what they placed to be taken out" {
@@ -118,7 +117,7 @@ test "changing the directions asks for what they placed to be taken out" {
   step(tab, "It's back in the bottle")
   tab.click("Fill")
   expect tab.texts(css(".lit .figure")) == List.filled(7, "½")
-  expect sum(tab) == ["0", "4", "4"]
+  expect totals(tab) == ["0", "4", "4"]
 }
 
 test "someone who lost their place is told what the next compartment holds either way" {

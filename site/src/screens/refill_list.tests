@@ -1,7 +1,8 @@
 import test_tabs { BrowserTab, css, open_tab }
 import ../steps {
-  add_refill, come_back, drawn, fill_by_box, fill_next_bottle, holds, open_example,
-  open_filled_example, orders, set_boxes,
+  add_refill, choose_week, come_back, drawn, fill_by_box, fill_next_bottle, holds, open_example,
+  open_filled_example, open_filled_from_a, open_filled_sitting, open_sitting, orders, set_boxes,
+  step, type_label, weekdays,
 }
 
 with test_tabs
@@ -51,7 +52,7 @@ test "a late, partial refill keeps every gap marked until it's filled" {
 
 test "once the week is over, the list gives no order and no all-clear" {
   (count, on_the_last_day) = each((14, "Nothing to order."), (7, "Get at least 7 tablets"))
-  saturday = come_back(steps.open_filled_from_a(count), 12)
+  saturday = come_back(open_filled_from_a(count), 12)
   saturday.click("Refills")
   expect saturday.has_text(css(".cards"), on_the_last_day)
 
@@ -62,7 +63,7 @@ test "once the week is over, the list gives no order and no all-clear" {
 
 test "the last box of a sitting has an order until it's over" {
   set_time_limit(120s)
-  saturday = come_back(steps.open_filled_sitting(30, 4), 33)
+  saturday = come_back(open_filled_sitting(30, 4), 33)
   expect orders(saturday) == ["Get at least 26 tablets before Sunday, Apr 4."]
   sunday = come_back(saturday, 1)
   expect sunday.texts(css(".cards li")) == ["Start a week first, to see what to order."]
@@ -71,7 +72,7 @@ test "the last box of a sitting has an order until it's over" {
 // D alternates 1 and ½ each evening, with 1 on Mar 7.
 fn open_with_d(count: Str) -> BrowserTab {
   tab = open_tab("/")
-  steps.type_label(tab, "D", 0, ["Evening"])
+  type_label(tab, "D", 0, ["Evening"])
   tab.type("Tablets in the bottle now", count)
   tab.type("Starting on", "2027-03-07")
   tab.type("How often", "Two doses, on alternate days")
@@ -113,7 +114,7 @@ test "two amounts that agree once they're rounded are given as one" {
 test "a taper that ends in the next sitting is ordered for just that far" {
   set_time_limit(120s)
   tab = open_tab("/")
-  steps.type_label(tab, "T", 34, [])
+  type_label(tab, "T", 34, [])
   tab.type("Starting on", "2027-03-07")
   tab.type("Morning", "2")
   for (number, date, dose) in [(2, "2027-03-17", "1"), (3, "2027-03-27", "0.5")] {
@@ -133,13 +134,13 @@ test "a taper that ends in the next sitting is ordered for just that far" {
 }
 
 test "a card lists up to seven doses, and sums up any more by box" {
-  tab = steps.open_sitting(6, 2)
+  tab = open_sitting(6, 2)
   tab.click("Refills")
   expect tab.texts(css(".need li"))
     == ["Mar 7 to Mar 13: 1 dose, 1 tablet", "Mar 14 to Mar 20: 7 doses, 7 tablets"]
   add_refill(tab, "A", "1")
   expect tab.texts(css(".need li"))
-    == List.filled_by(7, i => "{steps.weekdays[i]} evening, Mar {14 + i}: 1 tablet")
+    == List.filled_by(7, i => "{weekdays[i]} evening, Mar {14 + i}: 1 tablet")
 }
 
 type FirstFilling = after_a_refill | of_added_boxes | of_kept_boxes
@@ -147,15 +148,11 @@ type FirstFilling = after_a_refill | of_added_boxes | of_kept_boxes
 test "a first filling isn't called a top-up" {
   set_time_limit(120s)
   filling = each(FirstFilling.after_a_refill, :of_added_boxes, :of_kept_boxes)
-  tab = if filling == :after_a_refill {
-    steps.open_sitting(2, 4)
-  } else {
-    steps.open_filled_from_a(30)
-  }
+  tab = if filling == :after_a_refill { open_sitting(2, 4) } else { open_filled_from_a(30) }
 
   set_boxes(tab, 4)
   if filling == :of_kept_boxes {
-    steps.choose_week(tab, "2027-04-04")
+    choose_week(tab, "2027-04-04")
   } else {
     add_refill(tab, "A", "26")
   }
@@ -168,9 +165,9 @@ test "a first filling isn't called a top-up" {
 
 test "filling the gaps of a box that was counted empty is a top-up" {
   set_time_limit(120s)
-  tab = steps.open_sitting(0, 1)
+  tab = open_sitting(0, 1)
   tab.click("Count")
-  for _ in 0..7 { steps.step(tab, "These match") }
+  for _ in 0..7 { step(tab, "These match") }
   tab.click("Refills")
   add_refill(tab, "A", "7")
   tab.click("Top up the box")
