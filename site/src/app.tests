@@ -1,5 +1,5 @@
 import test_tabs { css, open_blank_tab, role }
-import ./steps { drawn, fill_at_once, fill_next_bottle, open_example, recount }
+import ./steps { drawn, fill_box_by_box, fill_dose_by_dose, open_example, recount }
 
 with test_tabs
 
@@ -23,8 +23,7 @@ test "every screen marks every gap, even beside a tablet or another gap" {
     recount(tab, title, count)
   }
 
-  tab.click("Fill")
-  for lit in [11, 6, 7, 4] { fill_at_once(tab, lit) }
+  for lit in [11, 6, 7, 4] { fill_box_by_box(tab, lit: lit) }
   for screen in Screen.all {
     tab.click(screen.label)
     expect drawn(tab, "morning", ".gap-mark") == [0, 0, 0, 0, 0, 0, 1]
@@ -56,8 +55,7 @@ test "every screen fits a phone, even with a long name and a large dose" {
   expect not tab.overflows_horizontally(css("dialog.editor"))
   tab.click("Save bottle")
   expect tab.texts(css(".many")) == ["12×", "12×", "12×"]
-  tab.click("Fill")
-  fill_next_bottle(tab)
+  fill_dose_by_dose(tab)
   for screen in Screen.all {
     tab.click(screen.label)
     expect not tab.overflows_horizontally(css("html"))

@@ -1,9 +1,9 @@
 // Follows people who start another week while a box is still in use.
 import test_tabs { BrowserTab, css }
 import ./steps {
-  add_refill, choose_week, come_back, drawn, fill_next_bottle, follow_the_light, holds, instruction,
-  ledger_figures, look_at, march, open_filled_from_a, open_from_shelf, recount, step, totals,
-  type_label, type_week,
+  add_refill, choose_week, come_back, drawn, fill_dose_by_dose, follow_the_light, holds,
+  instruction, ledger_figures, look_at, march, open_filled_from_a, open_from_shelf, recount, step,
+  totals, type_label, type_week,
 }
 
 with test_tabs
@@ -16,8 +16,7 @@ fn open_second_week(count: Int) -> BrowserTab {
 
 fn open_two_filled_weeks() -> BrowserTab {
   tab = open_second_week(30)
-  tab.click("Fill")
-  fill_next_bottle(tab)
+  fill_dose_by_dose(tab)
   tab
 }
 

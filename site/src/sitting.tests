@@ -1,10 +1,6 @@
 // Follows people who fill several boxes at one sitting.
 import test_tabs { BrowserTab, css, open_tab, wait }
-import ./steps {
-  add_refill, choose_week, come_back, come_back_20s_before_midnight, fill_by_box, follow_the_light,
-  holds, look_at, march, open_filled_from_a, open_filled_sitting, open_from_shelf, open_sitting,
-  orders, set_boxes, step, type_label, type_week,
-}
+import ./steps { add_refill, choose_week, come_back, come_back_20s_before_midnight, fill_box_by_box, follow_the_light, holds, look_at, march, open_filled_from_a, open_filled_sitting, open_from_shelf, open_sitting, orders, set_boxes, step, type_label, type_week }
 
 with test_tabs
 
@@ -90,7 +86,7 @@ test "one question names every bottle's tablets in each box that's dropped" {
   tab.click("Bottles")
   type_label(tab, "B", 8, ["Morning"])
   tab.click("Save bottle")
-  fill_by_box(tab)
+  fill_box_by_box(tab)
   set_boxes(tab, 1)
   expect tab.texts(css("dialog.confirm p")) == [
     "From the box for Mar 14 to Mar 20, take: • 7 tablets of A • 1 tablet of B From the box for Mar 21 to Mar 27, take: • 2 tablets of A No box will cover Mar 14 to Apr 3.",

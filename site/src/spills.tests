@@ -1,10 +1,6 @@
 // Follows people whose lid has popped open.
 import test_tabs { BrowserTab, css, open_tab, wait }
-import ./steps {
-  choose_week, come_back, come_back_20s_before_midnight, drawn, fill_by_box, follow_the_light,
-  holds, ledger_figures, look_at, march, open_filled_from_a, open_filled_sitting, open_from_shelf,
-  open_sitting, orders, step, type_label,
-}
+import ./steps { choose_week, come_back, come_back_20s_before_midnight, drawn, fill_box_by_box, follow_the_light, holds, ledger_figures, look_at, march, open_filled_from_a, open_filled_sitting, open_from_shelf, open_sitting, orders, step, type_label }
 
 with test_tabs
 
@@ -77,13 +73,13 @@ test "every medicine in it is written off, to the half tablet" {
   }
 
   tab.click("Save bottle")
-  fill_by_box(tab)
+  fill_box_by_box(tab)
   ask(tab, "Monday evening")
   expect tab.texts(css(".tally"))[0] == "Morning: nothing" and count_buttons(tab) == 1
   expect question(tab)
     == ["Write off Monday evening, Mar 8?", "{warning} It held: • 1 tablet of A • ½ tablet of D"]
   step(tab, "Write it off")
-  for _ in 0..2 { fill_by_box(tab) }
+  for _ in 0..2 { fill_box_by_box(tab) }
   expect ledger(tab)[1] == "30 1 7 22 20 ½ 5½ 14"
 }
 
@@ -166,7 +162,7 @@ test "a kept box's compartment can be spilled too" {
   set_time_limit(120s)
   tab = open_filled_from_a(30)
   choose_week(tab, "2027-03-14")
-  fill_by_box(tab)
+  fill_box_by_box(tab)
   spill(tab, "Friday evening", position: 1)
   expect fill_again(tab) == ["Mar 12"] and holds(tab) == "Holds 15 tablets"
 }
@@ -195,7 +191,7 @@ test "a yes writes nothing off if midnight or another tab has changed the box" {
   } else {
     other = open_tab("/")
     spill(other, "Monday evening")
-    fill_by_box(other)
+    fill_box_by_box(other)
   }
 
   tab.click("Write it off")

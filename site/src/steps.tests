@@ -39,16 +39,38 @@ pub fn step(tab: BrowserTab, target: Str) {
   wait(600ms)
 }
 
-pub fn fill_next_bottle(tab: BrowserTab) {
-  step(tab, "Open the bottle")
-  while tab.is_visible("It's in") { step(tab, "It's in") }
+// Ticks off all that the open bottle lights, and returns the date on the lid above each dose.
+pub fn follow_the_light(tab: BrowserTab) -> List<Text> {
+  var lids = List<Text>()
+  while tab.is_visible("It's in") {
+    lids += tab.texts(css(".day:has(.next) .lid small"))
+    step(tab, "It's in")
+  }
+
   step(tab, "Close the bottle")
+  lids
 }
 
-pub fn fill_at_once(tab: BrowserTab, lit: Int) {
-  for target in ["Open the bottle", "I've filled all {lit} lit ones", "Close the bottle"] {
-    step(tab, target)
+// Fills from the next bottle with "It's in", for a test that's about the routine.
+pub fn fill_dose_by_dose(tab: BrowserTab) {
+  for target in ["Fill", "Open the bottle"] { step(tab, target) }
+  _ = follow_the_light(tab)
+}
+
+// Fills from the next bottle in fewer presses, for a test that only needs the tablets to be in. If
+// `lit` is given, the bottle has to light just so many doses, all in one box.
+pub fn fill_box_by_box(tab: BrowserTab, lit: Int? = none) {
+  for target in ["Fill", "Open the bottle"] { step(tab, target) }
+  if lit is some(count) {
+    step(tab, "I've filled all {count} lit ones")
+  } else {
+    while tab.is_visible("It's in") {
+      all_lit = tab.texts(css("button")).first_where(label => label.starts_with("I've filled all"))
+      step(tab, all_lit else "It's in")
+    }
   }
+
+  step(tab, "Close the bottle")
 }
 
 pub fn open_from_shelf(tab: BrowserTab, position: Int) {
@@ -83,10 +105,10 @@ pub fn come_back_20s_before_midnight(tab: BrowserTab) -> BrowserTab {
   open_tab("/")
 }
 
+// Fills what it can from the example's four bottles, and goes on to the Count step.
 pub fn open_filled_example() -> BrowserTab {
   tab = open_example()
-  tab.click("Fill")
-  for lit in [14, 7, 7, 4] { fill_at_once(tab, lit) }
+  for lit in [14, 7, 7, 4] { fill_box_by_box(tab, lit: lit) }
   step(tab, "Count the compartments")
   tab
 }
@@ -103,8 +125,8 @@ pub fn type_label(tab: BrowserTab, name: Str, count: Int, times: [Str]) {
 pub fn open_filled_from_a(count: Int) -> BrowserTab {
   tab = open_tab("/")
   type_label(tab, "A", count, ["Evening"])
-  for target in ["Save bottle", "Fill"] { tab.click(target) }
-  fill_at_once(tab, min(count, 7))
+  tab.click("Save bottle")
+  fill_box_by_box(tab, lit: min(count, 7))
   tab
 }
 
@@ -118,18 +140,6 @@ pub fn type_week(tab: BrowserTab, date: Str) {
 pub fn choose_week(tab: BrowserTab, date: Str) {
   type_week(tab, date)
   for target in ["Start this week", "Refills"] { step(tab, target) }
-}
-
-// Ticks off all that the open bottle lights, and returns the date on the lid above each dose.
-pub fn follow_the_light(tab: BrowserTab) -> List<Text> {
-  var lids = List<Text>()
-  while tab.is_visible("It's in") {
-    lids += tab.texts(css(".day:has(.next) .lid small"))
-    step(tab, "It's in")
-  }
-
-  step(tab, "Close the bottle")
-  lids
 }
 
 pub fn march(first: Int, last: Int) -> List<Text> {
@@ -154,20 +164,9 @@ pub fn open_sitting(count: Int, boxes: Int) -> BrowserTab {
   tab
 }
 
-// Fills all that the next bottle lights, a box at a time.
-pub fn fill_by_box(tab: BrowserTab) {
-  for target in ["Fill", "Open the bottle"] { step(tab, target) }
-  while tab.is_visible("It's in") {
-    all_lit = tab.texts(css("button")).first_where(label => label.starts_with("I've filled all"))
-    step(tab, all_lit else "It's in")
-  }
-
-  step(tab, "Close the bottle")
-}
-
 pub fn open_filled_sitting(count: Int, boxes: Int) -> BrowserTab {
   tab = open_sitting(count, boxes)
-  fill_by_box(tab)
+  fill_box_by_box(tab)
   tab
 }
 

@@ -2,10 +2,7 @@
 import json
 import test_tabs { BrowserTab, css, open_blank_tab, open_tab, wait }
 import ./rules/week { Week }
-import ./steps {
-  add_refill, come_back, come_back_20s_before_midnight, holds, open_filled_sitting, shelf, step,
-  type_week,
-}
+import ./steps { add_refill, come_back, come_back_20s_before_midnight, holds, open_filled_sitting, shelf, step, type_week }
 
 with test_tabs
 

@@ -1,9 +1,5 @@
 import test_tabs { BrowserTab, css }
-import ../steps {
-  add_refill, choose_week, come_back, drawn, instruction, ledger_figures, open_example,
-  open_filled_example, open_filled_from_a, open_from_shelf, recount, shelf, step, type_label,
-  type_week, weekdays,
-}
+import ../steps { add_refill, choose_week, come_back, drawn, instruction, ledger_figures, open_example, open_filled_example, open_filled_from_a, open_from_shelf, recount, shelf, step, type_label, type_week, weekdays }
 
 with test_tabs
 

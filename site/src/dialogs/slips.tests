@@ -1,8 +1,5 @@
 import test_tabs { BrowserTab, css, wait }
-import ../steps {
-  choose_week, come_back, come_back_20s_before_midnight, fill_by_box, march, open_example,
-  open_filled_sitting, open_from_shelf, open_sitting, step, type_label,
-}
+import ../steps { choose_week, come_back, come_back_20s_before_midnight, fill_box_by_box, march, open_example, open_filled_sitting, open_from_shelf, open_sitting, step, type_label }
 
 with test_tabs
 
@@ -48,7 +45,7 @@ test "a slip describes each medicine, and follows the lids of the person's box" 
   set_time_limit(120s)
   tab = open_example()
   tab.type("Its leftmost lid", "Monday")
-  for _ in 0..4 { fill_by_box(tab) }
+  for _ in 0..4 { fill_box_by_box(tab) }
   show_slips(tab)
   expect tab.texts(css(".medicines li")) == [
     "Samplamine 500 mg: white oval tablet. Take with food",

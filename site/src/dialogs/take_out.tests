@@ -1,5 +1,5 @@
 import test_tabs { BrowserTab, css, open_tab }
-import ../steps { drawn, fill_at_once, open_from_shelf, step, type_label }
+import ../steps { drawn, fill_box_by_box, open_from_shelf, step, type_label }
 
 with test_tabs
 
@@ -7,8 +7,8 @@ with test_tabs
 fn change_mornings(count: Int, dose: Str) -> BrowserTab {
   tab = open_tab("/")
   type_label(tab, "C", count, ["Morning", "Evening"])
-  for target in ["Save bottle", "Fill"] { tab.click(target) }
-  fill_at_once(tab, 14)
+  tab.click("Save bottle")
+  fill_box_by_box(tab, lit: 14)
   for target in ["Bottles", "Edit C"] { tab.click(target) }
   tab.type("Morning", dose)
   tab.click("Save bottle")
@@ -23,8 +23,7 @@ test "changed directions call back only the doses that differ" {
   )
   step(tab, "It's back in the bottle")
   expect tab.texts(css(".stock")) == ["Holds 23 tablets. Placed 7 of 10½."]
-  tab.click("Fill")
-  fill_at_once(tab, 7)
+  fill_box_by_box(tab, lit: 7)
   tab.click("Bottles")
   expect tab.texts(css(".stock")) == ["Holds 19½ tablets. Placed 10½ of 10½."]
 }

@@ -1,7 +1,7 @@
 import test_tabs { BrowserTab, css }
 import ../steps {
-  add_refill, come_back, drawn, fill_next_bottle, ledger_figures, open_example, open_filled_example,
-  open_from_shelf, recount, shelf, step,
+  add_refill, come_back, drawn, fill_dose_by_dose, ledger_figures, open_example,
+  open_filled_example, open_from_shelf, recount, shelf, step,
 }
 
 with test_tabs
@@ -64,8 +64,7 @@ test "after a top-up, only the compartments that changed are counted again" {
   for _ in 0..7 { step(tab, "These match") }
   tab.click("Bottles")
   add_refill(tab, "Fictatin 20 mg", "30")
-  tab.click("Fill")
-  fill_next_bottle(tab)
+  fill_dose_by_dose(tab)
   step(tab, "Count the compartments")
   for day in ["Thursday, Mar 11", "Friday, Mar 12", "Saturday, Mar 13"] {
     expect tab.is_visible(day) and tab.texts(css(".tally")) == ["Bedtime: 1 whole"]
@@ -94,8 +93,7 @@ test "a box whose gaps have passed is never called complete" {
   tab = come_back(open_filled_example(), 12)
   tab.click("Bottles")
   add_refill(tab, "Fictatin 20 mg", "30")
-  tab.click("Fill")
-  fill_next_bottle(tab)
+  fill_dose_by_dose(tab)
   expect shelf(tab) == ["Done", "Done", "Done", "2 gaps"]
   step(tab, "Count the compartments")
   expect tab.is_visible("This is today. Skip any that have been taken, and don't fill them again.")

@@ -1,6 +1,6 @@
 import test_tabs { BrowserTab, css, open_tab, wait }
 import ../steps {
-  come_back, drawn, fill_next_bottle, instruction, open_example, open_from_shelf, shelf, step,
+  come_back, drawn, fill_dose_by_dose, instruction, open_example, open_from_shelf, shelf, step,
   totals,
 }
 
@@ -35,7 +35,7 @@ test "a short bottle lights its earliest doses, and the rest stay marked" {
   expect tab.count(css(".well.gap:not(.aside)")) == 3
   step(tab, "I've filled all 4 lit ones")
   step(tab, "Close the bottle")
-  fill_next_bottle(tab)
+  fill_dose_by_dose(tab)
   expect drawn(tab, "morning", ".pill") == [1; 7]
   step(tab, "Open the bottle")
   expect drawn(tab, "bedtime", ".gap-mark") == [0, 0, 0, 0, 1, 1, 1]
@@ -122,8 +122,7 @@ test "changing the directions asks for what they placed to be taken out" {
 
 test "someone who lost their place is told what the next compartment holds either way" {
   tab = open_example()
-  tab.click("Fill")
-  fill_next_bottle(tab)
+  fill_dose_by_dose(tab)
   open_from_shelf(tab, 3)
   for _ in 0..5 { step(tab, "It's in") }
   tab.click("Interrupted? Find your place")
@@ -134,8 +133,7 @@ test "someone who lost their place is told what the next compartment holds eithe
 
 test "a bottle that was finished by mistake can be reopened" {
   tab = open_example()
-  tab.click("Fill")
-  fill_next_bottle(tab)
+  fill_dose_by_dose(tab)
   open_from_shelf(tab, 1)
   for target in ["Friday evening: 1 tablet", "Undo it"] { step(tab, target) }
   expect instruction(tab) == "Put 1 tablet in Friday evening"

@@ -1,8 +1,8 @@
 import test_tabs { BrowserTab, css, open_tab }
 import ../steps {
-  add_refill, choose_week, come_back, drawn, fill_by_box, fill_next_bottle, holds, open_example,
-  open_filled_example, open_filled_from_a, open_filled_sitting, open_sitting, orders, set_boxes,
-  step, type_label, weekdays,
+  add_refill, choose_week, come_back, drawn, fill_box_by_box, fill_dose_by_dose, holds,
+  open_example, open_filled_example, open_filled_from_a, open_filled_sitting, open_sitting, orders,
+  set_boxes, step, type_label, weekdays,
 }
 
 with test_tabs
@@ -44,7 +44,7 @@ test "a late, partial refill keeps every gap marked until it's filled" {
   expect drawn(tab, "bedtime", ".waiting-mark") == [0, 0, 0, 0, 0, 1, 0]
   tab.click("Top up the box")
   expect tab.is_visible("Top up from this bottle")
-  fill_next_bottle(tab)
+  fill_dose_by_dose(tab)
   expect drawn(tab, "bedtime", ".pill") == [1, 1, 1, 1, 0, 1, 0]
   expect drawn(tab, "bedtime", ".gap-mark") == [0, 0, 0, 0, 1, 0, 1]
   expect tab.count(css(".waiting-mark")) == 0
@@ -85,7 +85,7 @@ test "orders are rounded up to whole tablets, and nothing else is" {
   set_time_limit(120s)
   tab = open_with_d("12.5")
   set_boxes(tab, 4)
-  fill_by_box(tab)
+  fill_box_by_box(tab)
   expect holds(tab) == "Holds ½ tablet" and tab.has_text(css(".shortage"), ", 8½ tablets short.")
   expect tab.texts(css(".box-tabs .badge")) == ["5 gaps", "7 gaps"]
   expect orders(tab) == [
@@ -97,7 +97,7 @@ test "orders are rounded up to whole tablets, and nothing else is" {
   add_refill(tab, "D", "9")
   tab.click("Top up the boxes")
   expect tab.is_visible("Top up from this bottle")
-  fill_by_box(tab)
+  fill_box_by_box(tab)
   expect holds(tab) == "Holds ½ tablet" and tab.count(css(".box-tabs .badge")) == 0
   expect orders(tab) == ["Get at least 21 tablets before Sunday, Apr 4."]
 }
@@ -126,7 +126,7 @@ test "a taper that ends in the next sitting is ordered for just that far" {
   tab.type("Last day (if it ends)", "2027-04-08")
   tab.click("Save bottle")
   set_boxes(tab, 4)
-  fill_by_box(tab)
+  fill_box_by_box(tab)
   expect holds(tab) == "Holds 0 tablets" and tab.count(css(".box-tabs .badge")) == 0
   expect orders(tab) == ["Get at least 3 tablets before Sunday, Apr 4."]
   add_refill(tab, "T", "3")
