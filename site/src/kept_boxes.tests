@@ -2,8 +2,9 @@
 import test_tabs { BrowserTab, css }
 import ./steps {
   add_refill, choose_week, come_back, drawn, fill_dose_by_dose, follow_the_light, holds,
-  instruction, ledger_figures, look_at, march, open_filled_from_a, open_from_shelf, recount, step,
-  totals, type_label, type_week,
+  instruction, ledger_figures, look_at, march, open_example, open_filled_example,
+  open_filled_from_a, open_from_shelf, pass_over_sunday_morning, recount, step, totals, type_label,
+  type_week, weekdays,
 }
 
 with test_tabs
@@ -22,6 +23,37 @@ fn open_two_filled_weeks() -> BrowserTab {
 
 const first_box = "Box for Mar 7 to Mar 13"
 const second_box = "Box for Mar 14 to Mar 20"
+
+// The refill list's lines for doses that a kept box still lacks, each after its bottle's title. A
+// line is for one dose, as in "Friday bedtime, Mar 12: 1 tablet", or for a box, as in "Mar 7 to Mar
+// 13: 3 doses, 3 tablets". It's a kept box's if the date at its colon is before March `start`.
+fn kept_lines(tab: BrowserTab, start: Int) -> List<Text> {
+  var found = List<Text>()
+  for position in 1..=tab.count(css(".cards > li")) {
+    card = ".cards > li:nth-child({position}):is(.top-up, .need)"
+    title = tab.texts(css("{card} h3")).first() else continue
+    for line in tab.texts(css("{card} li")) {
+      if march(1, start - 1).any(date => line.contains("{date}:")) { found.push("{title}, {line}") }
+    }
+  }
+
+  found
+}
+
+// The compartments that the first box's picture marks as having a gap, or a dose to fill.
+fn marked(tab: BrowserTab) -> List<Text> {
+  var found = List<Text>()
+  for day in weekdays {
+    for time_of_day in ["morning", "noon", "evening", "bedtime"] {
+      well = ".bench > .box:first-of-type .well[aria-label^='{day} {time_of_day}']"
+      if tab.count(css("{well} :is(.gap-mark, .waiting-mark)")) > 0 {
+        found.push("{day} {time_of_day}")
+      }
+    }
+  }
+
+  found
+}
 
 test "a refill goes to the first box's gaps before the second's" {
   set_time_limit(120s)
@@ -196,7 +228,7 @@ test "a kept box can be counted before the chosen week is filled" {
   expect tab.texts(css(".box-name")) == [first_box, "Box for Mar 21 to Mar 27"]
 }
 
-test "days that were emptied and then skipped are filled again in their old box" {
+test "days that were emptied and then skipped are filled again in their kept box" {
   set_time_limit(120s)
   tab = open_two_filled_weeks()
   choose_week(tab, "2027-03-21")
@@ -338,4 +370,179 @@ test "clicking at random with two boxes never breaks the page, or what it saves"
   tab.run_random_steps(80)
   tab.reload()
   expect not tab.has_text(css("main"), "couldn't be read")
+}
+
+test "an overlapping week takes back its days' tablets, and the kept box's gaps stay listed" {
+  set_time_limit(120s)
+  tab = open_filled_example()
+  type_week(tab, "2027-03-12")
+  expect tab.has_text(
+    css("dialog .warning"),
+    ": 4 tablets of Samplamine 500 mg, 1½ tablets of Demoxin 5 mg, and 3 tablets of Examplone 10 mg.",
+  )
+  expect tab.has_text(css("dialog .danger"), "Mar 7 to Mar 11 will be kept, with 1 gap")
+  step(tab, "Start this week")
+  expect tab.texts(css(".stock"))[0] == "Holds 30 tablets. Placed 10 of 24, across 2 boxes."
+  expect tab.texts(css(".lid small")) == [14, 15, 16, 17, 18, 12, 13].map(day => "Mar {day}")
+  tab.click("Refills")
+  expect kept_lines(tab, 12) == ["Fictatin 20 mg, Mar 7 to Mar 11: 1 dose, 1 tablet"]
+  expect marked(tab) == ["Thursday bedtime"]
+  thursday = come_back(tab, 10)
+  expect kept_lines(thursday, 12) == ["Fictatin 20 mg, Mar 7 to Mar 11: 1 dose, 1 tablet"]
+  expect kept_lines(come_back(thursday, 1), 12) == []
+}
+
+test "a mistyped first day, and then the right one, loses none of the kept box's gaps" {
+  set_time_limit(120s)
+  tab = open_filled_example()
+  gaps = "Fictatin 20 mg, Mar 7 to Mar 13: 3 doses, 3 tablets"
+  choose_week(tab, "2027-03-14")
+  expect kept_lines(tab, 14) == [gaps]
+
+  // The mistake calls back Friday's and Saturday's eight doses, which are then gaps too.
+  choose_week(tab, "2027-03-12")
+  expect kept_lines(tab, 12) == ["Fictatin 20 mg, Mar 7 to Mar 11: 1 dose, 1 tablet"]
+  choose_week(tab, "2027-03-14")
+  expect kept_lines(tab, 14) == [
+    "Samplamine 500 mg, Mar 7 to Mar 13: 4 doses, 4 tablets",
+    "Demoxin 5 mg, Friday evening, Mar 12: ½ tablet",
+    "Demoxin 5 mg, Saturday evening, Mar 13: 1 tablet",
+    "Examplone 10 mg, Friday morning, Mar 12: 1½ tablets",
+    "Examplone 10 mg, Saturday morning, Mar 13: 1½ tablets",
+    gaps,
+  ]
+
+  tab.click("Copy")
+  expect (tab.copied() else "").starts_with(
+    "Fictatin 20 mg: Get at least 10 tablets before Thursday bedtime, Mar 11, or 17"
+  )
+}
+
+test "a mistyped first day inside the box loses none of its gaps, nor the doses that it took out" {
+  set_time_limit(120s)
+  tab = open_filled_example()
+  for date in ["2027-03-13", "2027-03-14"] { choose_week(tab, date) }
+  expect kept_lines(tab, 14) == [
+    "Samplamine 500 mg, Mar 7 to Mar 13: 2 doses, 2 tablets",
+    "Demoxin 5 mg, Saturday evening, Mar 13: 1 tablet",
+    "Examplone 10 mg, Saturday morning, Mar 13: 1½ tablets",
+    "Fictatin 20 mg, Mar 7 to Mar 13: 3 doses, 3 tablets",
+  ]
+  expect marked(tab) == [
+    "Thursday bedtime", "Friday bedtime", "Saturday morning", "Saturday evening",
+    "Saturday bedtime",
+  ]
+}
+
+test "a week whose bottles were all empty keeps its gaps" {
+  tab = open_example()
+  for title in ["Samplamine 500 mg", "Demoxin 5 mg", "Examplone 10 mg", "Fictatin 20 mg"] {
+    recount(tab, title, "0")
+  }
+
+  choose_week(tab, "2027-03-14")
+  expect kept_lines(tab, 14) == [
+    "Samplamine 500 mg, Mar 7 to Mar 13: 14 doses, 14 tablets",
+    "Examplone 10 mg, Mar 7 to Mar 13: 7 doses, 15 tablets",
+    "Demoxin 5 mg, Mar 7 to Mar 13: 7 doses, 5½ tablets",
+    "Fictatin 20 mg, Mar 7 to Mar 13: 7 doses, 7 tablets",
+  ]
+}
+
+test "a dose that was passed over isn't listed for topping up" {
+  tab = pass_over_sunday_morning()
+  choose_week(tab, "2027-03-08")
+  expect kept_lines(tab, 8) == [
+    "Demoxin 5 mg, Mar 7: 1 dose, 1 tablet",
+    "Examplone 10 mg, Mar 7: 1 dose, 3 tablets",
+    "Fictatin 20 mg, Sunday bedtime, Mar 7: 1 tablet",
+  ]
+}
+
+test "stopping a medicine calls it back from the kept box" {
+  set_time_limit(120s)
+  tab = come_back(open_filled_example(), 8)
+  choose_week(tab, "2027-03-14")
+  if each(false, true) {
+    open_from_shelf(tab, 2)
+    step(tab, "It's in")
+  }
+
+  for target in ["Bottles", "Edit Demoxin 5 mg"] { tab.click(target) }
+  tab.type("Last day (if it ends)", "2027-03-09")
+  tab.click("Save bottle")
+  expect tab.has_text(css("dialog.confirm"), "it out of Wednesday evening (½), Thursday")
+  step(tab, "It's back in the bottle")
+  expect tab.texts(css(".stock"))[1] == "Holds 5½ tablets. Placed 2½ of 2½, across 2 boxes."
+}
+
+test "any change to a bottle names the doses that the kept box is wrong for, if any" {
+  set_time_limit(120s)
+  tab = come_back(open_filled_from_a(7), 10)
+  choose_week(tab, "2027-03-14")
+  all = "Thursday evening (1), Friday evening (1), and Saturday evening (1)."
+  (field, typed, wrong) = each(
+    ("Evening", "0.5", all),
+    ("Noon", "1", "Friday evening (1) and Saturday evening (1)."),
+    ("How often", "Every other day", "Friday evening (1)."),
+    ("Starting on", "2027-03-12", "Thursday evening (1)."),
+    ("Starting on", "2027-03-11", ""),
+    ("Last day (if it ends)", "2027-03-12", "Saturday evening (1)."),
+    ("Last day (if it ends)", "2027-03-13", ""),
+    ("Note (optional)", "With water", ""),
+  )
+
+  for target in ["Bottles", "Edit A"] { tab.click(target) }
+  tab.type(field, typed)
+  tab.click("Save bottle")
+  expect tab.has_text(css("body"), "it out of {wrong}") == (wrong != "")
+}
+
+test "a refill that came before next week was started still goes to the kept box's gaps" {
+  set_time_limit(120s)
+  tab = open_filled_example()
+  tab.click("Bottles")
+  add_refill(tab, "Fictatin 20 mg", "3")
+  choose_week(tab, "2027-03-14")
+  open_from_shelf(tab, 4)
+  expect tab.texts(css(".day:has(.lit) .lid small")) == ["Mar 11", "Mar 12", "Mar 13"]
+}
+
+test "the kept box's gaps follow the directions, and go with their bottle" {
+  set_time_limit(120s)
+  tab = open_filled_example()
+  choose_week(tab, "2027-03-14")
+  for target in ["Bottles", "Edit Fictatin 20 mg"] { tab.click(target) }
+  tab.type("Last day (if it ends)", "2027-03-12")
+  for target in ["Save bottle", "Refills"] { tab.click(target) }
+  expect kept_lines(tab, 14) == [
+    "Fictatin 20 mg, Thursday bedtime, Mar 11: 1 tablet",
+    "Fictatin 20 mg, Friday bedtime, Mar 12: 1 tablet",
+  ]
+
+  for target in ["Bottles", "Edit Fictatin 20 mg"] { tab.click(target) }
+  tab.type("Bedtime", "0.5")
+  for target in ["Save bottle", "It's back in the bottle", "Refills"] { step(tab, target) }
+  expect kept_lines(tab, 14).map(line => line.ends_with(": ½ tablet")) == [true; 6]
+
+  for target in ["Bottles", "Remove Fictatin 20 mg", "Remove it", "Refills"] { step(tab, target) }
+  expect kept_lines(tab, 14) == []
+}
+
+test "tonight's gap is still listed once next week is started and has all that it needs" {
+  set_time_limit(120s)
+  tab = come_back(open_filled_example(), 12)
+  choose_week(tab, "2027-03-14")
+  for title in ["Samplamine 500 mg", "Demoxin 5 mg", "Fictatin 20 mg"] {
+    add_refill(tab, title, "30")
+  }
+
+  expect kept_lines(tab, 14) == ["Fictatin 20 mg, Mar 7 to Mar 13: 1 dose, 1 tablet"]
+  expect drawn(tab, "bedtime", ".waiting-mark", within: ".box:first-of-type")
+    == [0, 0, 0, 0, 0, 0, 1]
+  sunday = come_back(tab, 1)
+  expect kept_lines(sunday, 14) == []
+  expect sunday.is_visible(
+    "Nothing to order. Every bottle covers the box, and the next sitting too."
+  )
 }

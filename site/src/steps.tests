@@ -113,6 +113,14 @@ pub fn open_filled_example() -> BrowserTab {
   tab
 }
 
+// Comes back to the example on Mar 7, passes over its first dose, and ticks off the next.
+pub fn pass_over_sunday_morning() -> BrowserTab {
+  tab = come_back(open_example(), 6)
+  open_from_shelf(tab, 1)
+  for target in ["Its time has passed", "Leave it unfilled", "It's in"] { step(tab, target) }
+  tab
+}
+
 // Begins the label of a bottle that gives one tablet at each of `times`, every day.
 pub fn type_label(tab: BrowserTab, name: Str, count: Int, times: [Str]) {
   tab.click("Add a bottle")

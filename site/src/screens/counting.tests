@@ -1,8 +1,5 @@
 import test_tabs { BrowserTab, css }
-import ../steps {
-  add_refill, come_back, drawn, fill_dose_by_dose, ledger_figures, open_example,
-  open_filled_example, open_from_shelf, recount, shelf, step,
-}
+import ../steps { add_refill, come_back, drawn, fill_dose_by_dose, ledger_figures, open_example, open_filled_example, open_from_shelf, recount, shelf, step }
 
 with test_tabs
 

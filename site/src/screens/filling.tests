@@ -1,8 +1,5 @@
 import test_tabs { BrowserTab, css, open_tab, wait }
-import ../steps {
-  come_back, drawn, fill_dose_by_dose, instruction, open_example, open_from_shelf, shelf, step,
-  totals,
-}
+import ../steps { come_back, drawn, fill_dose_by_dose, instruction, open_example, open_from_shelf, shelf, step, totals }
 
 with test_tabs
 
