@@ -1,6 +1,8 @@
 // Follows people who mix the pointer with Enter.
 import test_tabs { BrowserTab, css, wait }
-import ./steps { Hand, come_back, open_filled_from_a, open_from_shelf, open_sitting, press, step, ticks, totals }
+import ./steps {
+  Hand, come_back, open_filled_from_a, open_from_shelf, open_sitting, press, step, ticks, totals,
+}
 
 with test_tabs
 

@@ -1,6 +1,9 @@
 // Follows people whose hands shake.
 import test_tabs { BrowserTab, css, wait }
-import ./steps { Hand, add_refill, come_back, open_filled_from_a, open_filled_sitting, open_from_shelf, open_sitting, press, step, ticks, totals }
+import ./steps {
+  Hand, add_refill, come_back, open_filled_from_a, open_filled_sitting, open_from_shelf,
+  open_sitting, press, step, ticks, totals,
+}
 
 with test_tabs
 

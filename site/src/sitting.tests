@@ -1,14 +1,16 @@
 // Follows people who fill several boxes at one sitting.
 import test_tabs { BrowserTab, css, open_tab, wait }
-import ./steps { add_refill, choose_week, come_back, come_back_20s_before_midnight, fill_box_by_box, follow_the_light, holds, look_at, march, open_filled_from_a, open_filled_sitting, open_from_shelf, open_sitting, orders, set_boxes, step, type_label, type_week }
+import ./steps {
+  add_bottle, add_refill, box_tabs, choose_week, come_back, come_back_20s_before_midnight,
+  fill_box_by_box, follow_the_light, holds, look_at, march, open_filled_from_a, open_filled_sitting,
+  open_from_shelf, open_sitting, orders, set_boxes, step, type_week,
+}
 
 with test_tabs
 
 fn april(first: Int, last: Int) -> List<Text> {
   List.filled_by(last - first + 1, i => "Apr {first + i}")
 }
-
-fn box_tabs(tab: BrowserTab) -> List<Text> { tab.texts(css(".box-tabs [role=tab]")) }
 
 // The numbers of boxes that can be chosen.
 fn choices(tab: BrowserTab) -> Text {
@@ -84,8 +86,7 @@ test "one question names every bottle's tablets in each box that's dropped" {
   set_time_limit(120s)
   tab = open_filled_sitting(16, 4)
   tab.click("Bottles")
-  type_label(tab, "B", 8, ["Morning"])
-  tab.click("Save bottle")
+  add_bottle(tab, "B", 8, ["Morning"])
   fill_box_by_box(tab)
   set_boxes(tab, 1)
   expect tab.texts(css("dialog.confirm p")) == [

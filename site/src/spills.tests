@@ -1,6 +1,10 @@
 // Follows people whose lid has popped open.
 import test_tabs { BrowserTab, css, open_tab, wait }
-import ./steps { choose_week, come_back, come_back_20s_before_midnight, drawn, fill_box_by_box, follow_the_light, holds, ledger_figures, look_at, march, open_filled_from_a, open_filled_sitting, open_from_shelf, open_sitting, orders, step, type_label }
+import ./steps {
+  add_bottle, choose_week, come_back, come_back_20s_before_midnight, drawn, fill_box_by_box,
+  follow_the_light, holds, ledger, look_at, march, open_filled_from_a, open_filled_sitting,
+  open_from_shelf, open_sitting, orders, step, type_label,
+}
 
 with test_tabs
 
@@ -24,11 +28,6 @@ fn spill(tab: BrowserTab, compartment: Str, position: Int? = none) {
 fn question(tab: BrowserTab) -> List<Text> { tab.texts(css("dialog.confirm :is(h2, p)")) }
 
 fn count_buttons(tab: BrowserTab) -> Int { tab.count(css("button", text: "It spilled")) }
-
-fn ledger(tab: BrowserTab) -> List<Text> {
-  tab.click("Count")
-  [tab.texts(css(".ledger th:not(:first-child)")).join(", "), ledger_figures(tab).join(" ")]
-}
 
 // Fills all that the first bottle lights, and returns the dates.
 fn fill_again(tab: BrowserTab) -> List<Text> {
@@ -171,8 +170,7 @@ test "once a dose is passed over, no compartment up to its time has the button" 
   set_time_limit(120s)
   tab = come_back(open_filled_from_a(30), 6)
   tab.click("Bottles")
-  type_label(tab, "B", 30, ["Evening"])
-  tab.click("Save bottle")
+  add_bottle(tab, "B", 30, ["Evening"])
   list_day(tab, "Sunday evening")
   expect count_buttons(tab) == 1
   open_from_shelf(tab, 2)

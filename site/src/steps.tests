@@ -129,11 +129,15 @@ pub fn type_label(tab: BrowserTab, name: Str, count: Int, times: [Str]) {
   for time_of_day in times { tab.type(time_of_day, "1") }
 }
 
+pub fn add_bottle(tab: BrowserTab, name: Str, count: Int, times: [Str]) {
+  type_label(tab, name, count, times)
+  tab.click("Save bottle")
+}
+
 // Fills what it can of the week from one bottle, A, which gives one tablet each evening.
 pub fn open_filled_from_a(count: Int) -> BrowserTab {
   tab = open_tab("/")
-  type_label(tab, "A", count, ["Evening"])
-  tab.click("Save bottle")
+  add_bottle(tab, "A", count, ["Evening"])
   fill_box_by_box(tab, lit: min(count, 7))
   tab
 }
@@ -158,6 +162,14 @@ pub fn look_at(tab: BrowserTab, position: Int) {
   tab.click(css(".box-tabs [role=tab]:nth-child({position})"))
 }
 
+pub fn box_tabs(tab: BrowserTab) -> List<Text> { tab.texts(css(".box-tabs [role=tab]")) }
+
+// The table's headings, and then its numbers.
+pub fn ledger(tab: BrowserTab) -> List<Text> {
+  tab.click("Count")
+  [tab.texts(css(".ledger th:not(:first-child)")).join(", "), ledger_figures(tab).join(" ")]
+}
+
 pub fn set_boxes(tab: BrowserTab, count: Int) {
   tab.click("Bottles")
   tab.type("Boxes to fill", "{count}")
@@ -166,8 +178,7 @@ pub fn set_boxes(tab: BrowserTab, count: Int) {
 // Has one bottle, A, which gives one tablet each evening, and nothing placed.
 pub fn open_sitting(count: Int, boxes: Int) -> BrowserTab {
   tab = open_tab("/")
-  type_label(tab, "A", count, ["Evening"])
-  tab.click("Save bottle")
+  add_bottle(tab, "A", count, ["Evening"])
   set_boxes(tab, boxes)
   tab
 }

@@ -2,22 +2,30 @@
 import json
 import test_tabs { BrowserTab, css, open_blank_tab, open_tab, wait }
 import ./rules/week { Week }
-import ./steps { add_refill, come_back, come_back_20s_before_midnight, holds, open_filled_sitting, shelf, step, type_week }
+import ./steps {
+  add_refill, box_tabs, choose_week, come_back, come_back_20s_before_midnight, holds,
+  open_filled_sitting, open_sitting, shelf, step, type_week, weekdays,
+}
 
 with test_tabs
 
 const march_1 = 20_878
 
-// Fills the boxes, and comes back on Mar 2. A test's clock can't go back, so this saves what the
-// page would have, had a refill of 1 been entered so many days after Mar 1.
-fn open_after_wrong_date(boxes: Int, days: Int) -> BrowserTab {
-  tab = come_back(open_filled_sitting(30, boxes), 1)
+// A test's clock can't go back. So this saves what the page would have, had the change been made so
+// many days after Mar 1, and opens that on Mar 2.
+fn change_on_wrong_date(first: BrowserTab, days: Int, make_change: fn(edit Week)) -> BrowserTab {
+  tab = come_back(first, 1)
   var week = json.decode<Week>(tab.stored(:unsent, "week") else panic("nothing was saved"))
   week.catch_up(march_1 + days)
-  week.refill(1, 2)
+  make_change(edit week)
   tab.store(:unsent, "week", json.encode(week))
   tab.reload()
   tab
+}
+
+// Fills the boxes, and enters a refill of 1 under the wrong date.
+fn open_after_wrong_date(boxes: Int, days: Int) -> BrowserTab {
+  change_on_wrong_date(open_filled_sitting(30, boxes), days, week => week.refill(1, 2))
 }
 
 fn says_gone_back(tab: BrowserTab) -> Bool { tab.has_text(css("main"), "date has gone back") }
@@ -47,6 +55,27 @@ test "so are those of a box that it had put away" {
 
   // Mar 7 to Mar 9 are still closed, and the notice stays until they've really passed.
   expect says_gone_back(tab)
+  tuesday = come_back(tab, 7)
+  expect says_gone_back(tuesday) and not says_gone_back(come_back(tuesday, 1))
+}
+
+test "that box is shown again, but the picture opens at the first one that isn't closed" {
+  set_time_limit(120s)
+  tab = open_after_wrong_date(2, 16)
+  tab.click("Bottles")
+  expect box_tabs(tab) == ["Mar 7 to Mar 13", "Mar 14 to Mar 20"]
+  expect tab.texts(css(".box-name")) == ["Box for Mar 14 to Mar 20"]
+}
+
+test "a dose that was passed over under a wrong date stays closed, and the notice stays up" {
+  set_time_limit(120s)
+  wednesday_evening = 4 * 3 + 2
+  tab = change_on_wrong_date(open_sitting(30, 1), 9, week => week.pass_over(1, wednesday_evening))
+  choose_week(tab, "2027-03-07")
+  expect says_gone_back(tab) and tab.is_visible("Not filled in time")
+  expect tab.texts(css(".missed li"))
+    == List.filled_by(4, i => "{weekdays[i]} evening, Mar {7 + i}: 1 tablet")
+  expect holds(tab) == "Holds 30 tablets" and shelf(tab) == ["3 to fill"]
   tuesday = come_back(tab, 7)
   expect says_gone_back(tuesday) and not says_gone_back(come_back(tuesday, 1))
 }

@@ -1,5 +1,5 @@
 import test_tabs { BrowserTab, css, open_tab }
-import ../steps { drawn, open_example, step }
+import ../steps { drawn, open_example, open_sitting, step }
 
 with test_tabs
 
@@ -85,6 +85,24 @@ test "editing a label changes its plan, and keeps its count" {
   tab.type("Bedtime", "1 1/2")
   tab.click("Save bottle")
   expect tab.texts(css(".shortage")) == ["Runs out before Tuesday bedtime, 6½ tablets short."]
+}
+
+test "an edit reads back its dates, across a year or on one day, and warns of a new strength" {
+  tab = open_sitting(30, 1)
+  tab.click("Edit A")
+  tab.type("Starting on", "2026-12-30")
+  tab.type("Last day (if it ends)", "2027-03-08")
+  doses = "1 tablet in the evening, every day"
+  expect tab.texts(css("dialog .label li")) == ["Dec 30, 2026 to Mar 8, 2027: {doses}"]
+  tab.type("Starting on", "2027-03-08")
+  expect tab.texts(css("dialog .label li")) == ["On Mar 8, 2027: {doses}"]
+
+  expect tab.count(css("dialog .warning")) == 0
+  tab.type("Strength (optional)", "5 mg")
+  expect tab.has_text(css("dialog .warning"), "Only change this to mend a typo.")
+  tab.click("Save bottle")
+  expect tab.texts(css(".cards h3")) == ["A 5 mg"]
+  expect tab.texts(css(".stock")) == ["Holds 30 tablets. The whole week takes 1."]
 }
 
 test "a label can't be entered twice, but a second strength can" {

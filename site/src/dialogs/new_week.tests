@@ -1,8 +1,7 @@
 // Follows people through the form for a new week. kept_boxes.tests follows the box that they leave.
-import test_tabs { css, open_tab }
+import test_tabs { css }
 import ../steps {
-  choose_week, come_back, drawn, instruction, ledger_figures, open_example, open_filled_example,
-  open_from_shelf, pass_over_sunday_morning, shelf, step, type_label, type_week,
+  choose_week, come_back, drawn, open_example, open_filled_example, step, type_week,
 }
 
 with test_tabs
@@ -21,37 +20,6 @@ test "the next week starts from what's left, and goes on alternating and taperin
 
   expect drawn(tab, "evening", ".pink.half") == [1, 0, 1, 0, 0, 0, 0]
   expect drawn(tab, "morning", ".orange") == [2, 2, 0, 0, 0, 0, 0]
-}
-
-test "a dose that was passed over doesn't light up in a week that starts today" {
-  tab = pass_over_sunday_morning()
-  choose_week(tab, "2027-03-07")
-  open_from_shelf(tab, 1)
-  expect instruction(tab) == "Put 1 tablet in Sunday evening"
-}
-
-test "a dose that went in before one that was passed over still counts, in a week that starts today" {
-  set_time_limit(120s)
-  first = open_tab("/")
-  type_label(first, "A", 30, ["Morning", "Evening"])
-  first.click("Save bottle")
-  tab = come_back(first, 6)
-  open_from_shelf(tab, 1)
-  for target in ["It's in", "Its time has passed", "Leave it unfilled", "Close it for now"] {
-    step(tab, target)
-  }
-
-  if each(false, true) { choose_week(tab, "2027-03-14") }
-  type_week(tab, "2027-03-07")
-  expect tab.count(css("dialog .alert")) == 0 and tab.has_text(css("dialog"), "still counts")
-  for target in ["Start this week", "Refills"] { step(tab, target) }
-  expect tab.texts(css(".missed li")) == ["Sunday evening, Mar 7: 1 tablet"]
-  tab.click("Slip for the box")
-  expect tab.texts(css(".verdict b")) == ["13 doses are missing from this box."]
-  tab.click("Close")
-  expect shelf(tab) == ["12 to fill"]
-  tab.click("Count")
-  expect ledger_figures(tab) == ["30", "1", "29"]
 }
 
 test "going back to a week that was filled asks for its tablets, and doesn't fill it twice" {

@@ -1,5 +1,8 @@
 import test_tabs { BrowserTab, css, wait }
-import ../steps { choose_week, come_back, come_back_20s_before_midnight, fill_box_by_box, march, open_example, open_filled_sitting, open_from_shelf, open_sitting, step, type_label }
+import ../steps {
+  add_bottle, choose_week, come_back, come_back_20s_before_midnight, fill_box_by_box, march,
+  open_example, open_filled_sitting, open_from_shelf, open_sitting, step,
+}
 
 with test_tabs
 
@@ -63,6 +66,22 @@ test "a slip describes each medicine, and follows the lids of the person's box" 
   expect lines(tab, 1, "bedtime")[1] == "Fictatin 20 mg{times(3, "1")}{times(3, "Missing 1")} | 1"
 }
 
+test "a box with one row, that begins on the week's first day, has a picture and a slip to match" {
+  set_time_limit(120s)
+  tab = open_sitting(30, 1)
+  choose_week(tab, "2027-03-10")
+  tab.click("Bottles")
+  tab.type("Its leftmost lid", "The week's first day")
+  for row in ["Morning", "Noon", "Bedtime"] { tab.click("{row} row") }
+  tab.reload()
+  expect tab.count(css(".well")) == 7 and tab.texts(css(".lid small")) == march(10, 16)
+  expect tab.texts(css(".lid b")).join(" ").upper_ascii() == "WED THU FRI SAT SUN MON TUE"
+
+  show_slips(tab)
+  expect tab.texts(css(".slip thead span")) == march(10, 16)
+  expect tab.texts(css(".slip tbody th")) == ["Evening", "A"]
+}
+
 test "a kept box's slip has just its own days, and doesn't say that a past dose is still in" {
   set_time_limit(120s)
   tab = come_back(open_filled_sitting(8, 2), 15)
@@ -99,8 +118,7 @@ test "a slip with a dozen medicines, all missing, stays on one sheet" {
   set_time_limit(120s)
   tab = open_sitting(0, 1)
   for i in 1..12 {
-    type_label(tab, "Hydrochlorosamplamine {i}", 0, ["Morning", "Bedtime"])
-    tab.click("Save bottle")
+    add_bottle(tab, "Hydrochlorosamplamine {i}", 0, ["Morning", "Bedtime"])
   }
 
   show_slips(tab)

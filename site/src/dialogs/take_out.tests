@@ -1,13 +1,12 @@
 import test_tabs { BrowserTab, css, open_tab }
-import ../steps { drawn, fill_box_by_box, open_from_shelf, step, type_label }
+import ../steps { add_bottle, drawn, fill_box_by_box, open_from_shelf, step }
 
 with test_tabs
 
 // Fills the week with one tablet of C each morning and evening, and then changes the mornings.
 fn change_mornings(count: Int, dose: Str) -> BrowserTab {
   tab = open_tab("/")
-  type_label(tab, "C", count, ["Morning", "Evening"])
-  tab.click("Save bottle")
+  add_bottle(tab, "C", count, ["Morning", "Evening"])
   fill_box_by_box(tab, lit: 14)
   for target in ["Bottles", "Edit C"] { tab.click(target) }
   tab.type("Morning", dose)

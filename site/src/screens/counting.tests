@@ -1,5 +1,9 @@
 import test_tabs { BrowserTab, css }
-import ../steps { add_refill, come_back, drawn, fill_dose_by_dose, ledger_figures, open_example, open_filled_example, open_from_shelf, recount, shelf, step }
+import ../steps {
+  add_bottle, add_refill, come_back, drawn, fill_box_by_box, fill_dose_by_dose, ledger,
+  ledger_figures, open_example, open_filled_example, open_filled_from_a, open_from_shelf,
+  open_sitting, recount, shelf, step, weekdays,
+}
 
 with test_tabs
 
@@ -96,4 +100,31 @@ test "a box whose gaps have passed is never called complete" {
   expect tab.is_visible("This is today. Skip any that have been taken, and don't fill them again.")
   step(tab, "These match")
   expect tab.is_visible("Counted, with 2 gaps")
+}
+
+test "removing a bottle asks for a new count of just the compartments that it was in" {
+  set_time_limit(120s)
+  tab = open_sitting(30, 1)
+  add_bottle(tab, "B", 30, ["Morning"])
+  for _ in 0..2 { fill_box_by_box(tab, lit: 7) }
+  step(tab, "Count the compartments")
+  for _ in 0..7 { step(tab, "These match") }
+  for target in ["Bottles", "Remove B", "Remove it", "Count"] { step(tab, target) }
+  for i, day in weekdays {
+    expect tab.texts(css(".guide h2")) == ["{day}, Mar {7 + i}"]
+    expect tab.texts(css(".tally")) == ["Morning: nothing"]
+    step(tab, "These match")
+  }
+
+  expect tab.is_visible("The box is filled and counted")
+}
+
+test "a week that's over has nothing to count, and still accounts for its tablets" {
+  set_time_limit(120s)
+  first = open_filled_from_a(30)
+  first.click("Bottles")
+  recount(first, "A", "25")
+  tab = come_back(first, 13)
+  expect ledger(tab) == ["Started with, Recounts, Placed, Left", "30 +2 7 25"]
+  expect tab.is_visible("Nothing left to count")
 }

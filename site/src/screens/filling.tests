@@ -1,5 +1,8 @@
 import test_tabs { BrowserTab, css, open_tab, wait }
-import ../steps { come_back, drawn, fill_dose_by_dose, instruction, open_example, open_from_shelf, shelf, step, totals }
+import ../steps {
+  come_back, drawn, fill_dose_by_dose, instruction, open_example, open_from_shelf, orders,
+  set_boxes, shelf, step, totals, type_label,
+}
 
 with test_tabs
 
@@ -158,4 +161,22 @@ test "only today's dose can be passed over, or may have been taken before it's c
   tab.type("Bedtime", "2")
   tab.click("Save bottle")
   expect tab.has_text(css("dialog.confirm"), "If some were taken today, recount the bottle")
+}
+
+test "a bottle that starts later has nothing to fill, and is ordered once a sitting is to reach it" {
+  set_time_limit(120s)
+  tab = open_tab("/")
+  type_label(tab, "A", 3, ["Evening"])
+  tab.type("Starting on", "2027-03-21")
+  tab.click("Save bottle")
+  expect orders(tab) == [] and tab.has_text(css(".cards"), "Nothing to order.")
+  expect shelf(tab) == ["None this week"]
+  tab.click(css(".shelf button"))
+  expect tab.texts(css(".job")) == [
+    "It should hold 3 tablets. There's nothing to fill from it, so only open it to undo a mistake.",
+  ]
+
+  set_boxes(tab, 2)
+  expect shelf(tab) == ["None to fill"]
+  expect orders(tab) == ["Get at least 11 tablets before Sunday, Mar 21."]
 }
