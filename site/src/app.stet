@@ -13,7 +13,7 @@ import ./navigation { Screen }
 import ./parts/pills { Vial }
 import ./presses
 import ./rules/medicine { Look }
-import ./rules/week { Week }
+import ./rules/cabinet { Cabinet }
 import ./screens/bottles { Bottles }
 import ./screens/counting { Counting }
 import ./screens/filling { Filling }
@@ -26,24 +26,24 @@ const config = site.Config { base: "./" }
 // No handler undoes a dose, gives up on one, writes one off or forgets a bottle without asking. A
 // recount, a new label or a number of boxes goes through take_out, which asks if any tablets have
 // to be moved.
-claim before Week.take_back(_, _, _) { question.confirm returned true }
-claim before Week.pass_over(_, _, _) { question.confirm returned true }
-claim before Week.spill(_, at) { take_out.confirm_spill(at) returned true }
-claim before Week.remove(_, _) { question.confirm returned true }
-claim before Week.recount(_, id, counted) { take_out.confirm_recount(id, counted) returned true }
-claim before Week.revise(_, id, revised) { take_out.confirm_revision(id, revised) returned true }
-claim before Week.set_box_count(_, count) { take_out.confirm_box_count(count) returned true }
+claim before Cabinet.take_back(_, _, _) { question.confirm returned true }
+claim before Cabinet.pass_over(_, _, _) { question.confirm returned true }
+claim before Cabinet.spill(_, at) { take_out.confirm_spill(at) returned true }
+claim before Cabinet.remove(_, _) { question.confirm returned true }
+claim before Cabinet.recount(_, id, counted) { take_out.confirm_recount(id, counted) returned true }
+claim before Cabinet.revise(_, id, revised) { take_out.confirm_revision(id, revised) returned true }
+claim before Cabinet.set_box_count(_, count) { take_out.confirm_box_count(count) returned true }
 claim before state.start_over() { question.confirm returned true }
 
 // The other changes that move tablets need no yes, but still check that the box is as it was shown.
-claim before Week.place(_, _, _) { question.is_current returned true }
-claim before Week.move_to(_, _, _) { question.is_current returned true }
+claim before Cabinet.place(_, _, _) { question.is_current returned true }
+claim before Cabinet.move_to(_, _, _) { question.is_current returned true }
 
 // Nothing is ticked off, counted or agreed to by a press that hasn't been checked for haste. The
 // form for a new week stands for a question, since it asks for tablets back.
-claim before Week.place(_, _, _) { presses.is_deliberate returned true }
-claim before Week.mark_counted(_, _) { presses.is_deliberate returned true }
-claim before Week.move_to(_, _, _) { presses.is_deliberate returned true }
+claim before Cabinet.place(_, _, _) { presses.is_deliberate returned true }
+claim before Cabinet.mark_counted(_, _) { presses.is_deliberate returned true }
+claim before Cabinet.move_to(_, _, _) { presses.is_deliberate returned true }
 claim never uses dialog.confirm except [question.ask]
 
 view Page() {
@@ -52,7 +52,7 @@ view Page() {
   <div class="page" class.asks-with-list={question.has_list} on.mount={presses.listen_in(element)}>
     <header id="masthead" class="masthead">
       <h1><Vial look={Look {}} holds={14}/>"Pill Box Filler"</h1>
-      if not state.week.bottles.is_empty() { <ScreenTabs/> }
+      if not state.cabinet.bottles.is_empty() { <ScreenTabs/> }
     </header>
     <main class="stack">
       if state.is_unreadable {
@@ -60,16 +60,16 @@ view Page() {
           "What was saved in this browser couldn't be read. Please copy your labels again."
         </p>
       }
-      if state.week.bottles.is_empty() {
+      if state.cabinet.bottles.is_empty() {
         <Welcome on.add={@is_adding = true}/>
       } else {
-        if state.week.has_date_gone_back(state.today) {
+        if state.cabinet.has_date_gone_back(state.today) {
           <div class="alert warning row" role="alert">
             "This device's date has gone back, so some days that are still to come are closed, and the page won't fill or change them. "
             "Check the date. To open those days again, start a week on the first of them."
             <button class="primary end" on.click={new_week.choose()}>"Start a week"</button>
           </div>
-        } else if state.week.is_over() {
+        } else if state.cabinet.is_over() {
           <div class="alert warning row">
             "This week is over."
             <button class="primary end" on.click={new_week.choose()}>"Start the next week"</button>

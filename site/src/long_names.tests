@@ -4,7 +4,7 @@ import test_tabs { BrowserTab, css, open_tab }
 import ./rules/directions { DayDoses }
 import ./rules/fixtures
 import ./rules/medicine { Medicine }
-import ./rules/week { Week }
+import ./rules/cabinet { Cabinet }
 import ./steps { set_boxes, step }
 
 with test_tabs
@@ -14,15 +14,18 @@ const name = "Hydrochlorosamplaminedihydrate extended-release"
 
 // Three boxes are filled, with a tablet from each bottle every evening.
 fn open_nine(width: Int) -> BrowserTab {
-  var week = Week(march_7, box_count: 3)
+  var cabinet = Cabinet(march_7, box_count: 3)
   for id in 1..=9 {
-    week.add(Medicine { ..fixtures.daily(name, DayDoses { evening: 2 }), strength: "{id} mg" }, 60)
-    fixtures.fill_from(edit week, id)
+    cabinet.add(
+      Medicine { ..fixtures.daily(name, DayDoses { evening: 2 }), strength: "{id} mg" },
+      60,
+    )
+    fixtures.fill_from(edit cabinet, id)
   }
 
   tab = open_tab("/")
   tab.resize(width, 600)
-  tab.store(:unsent, "week", json.encode(week))
+  tab.store(:unsent, "week", json.encode(cabinet))
   tab.reload()
   tab
 }

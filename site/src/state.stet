@@ -1,8 +1,8 @@
-// The week, which is saved at every change so that an interruption loses nothing.
+// The cabinet, which is saved at every change so that an interruption loses nothing.
 import locale
 import storage
 import ./rules/calendar { Day }
-import ./rules/week { Week }
+import ./rules/cabinet { Cabinet }
 
 pub var today = read_today()
 
@@ -10,15 +10,15 @@ pub var today = read_today()
 // seen midnight first, which would otherwise look like the date going back.
 live saved = storage.slot(
   "week",
-  Week(calendar.sunday_on_or_after(@today)),
+  Cabinet(calendar.sunday_on_or_after(@today)),
   area: :unsent,
   on.outside_change: update_today(),
 )
 
-pub live week = as_of(@saved.value, @today)
-pub live boxes = @week.boxes_on(@today)
+pub live cabinet = as_of(@saved.value, @today)
+pub live boxes = @cabinet.boxes_on(@today)
 pub live has_several_boxes = @boxes.size > 1
-pub live has_kept_box = @boxes.any(box => box.first_day < @week.span.start)
+pub live has_kept_box = @boxes.any(box => box.first_day < @cabinet.span.start)
 pub live is_unreadable = @saved.is_unreadable
 
 task follow_the_date {
@@ -35,13 +35,13 @@ fn read_today() -> Day {
   calendar.day_from(date) else panic("the clock is centuries out")
 }
 
-fn as_of(take current: Week, day: Day) -> Week {
+fn as_of(take current: Cabinet, day: Day) -> Cabinet {
   current.catch_up(day)
   current
 }
 
 // Every change goes through here, so none of them can fill a day that has passed.
-pub fn change(make_change: pure fn(edit Week)) {
+pub fn change(make_change: pure fn(edit Cabinet)) {
   update_today()
   day = @today
   @saved.change(it => {
@@ -52,5 +52,5 @@ pub fn change(make_change: pure fn(edit Week)) {
 
 // Forgets everything but the number of boxes.
 pub fn start_over() {
-  @saved.set(Week(calendar.sunday_on_or_after(@today), box_count: @week.span.box_count))
+  @saved.set(Cabinet(calendar.sunday_on_or_after(@today), box_count: @cabinet.span.box_count))
 }

@@ -4,7 +4,7 @@ import ./rules/calendar { Compartment, TimeOfDay }
 import ./rules/contents { Pieces }
 import ./rules/span { DatedBox }
 import ./rules/tablets
-import ./rules/week { Bottle }
+import ./rules/cabinet { Bottle }
 
 pub fn weekday(day: Int) -> Text { locale.date(calendar.date_of(day), :weekday) }
 

@@ -1,7 +1,7 @@
 // Follows people whose device had the wrong date for a while.
 import json
 import test_tabs { BrowserTab, css, open_blank_tab, open_tab, wait }
-import ./rules/week { Week }
+import ./rules/cabinet { Cabinet }
 import ./steps {
   add_refill, box_tabs, choose_week, come_back, come_back_20s_before_midnight, holds,
   open_filled_sitting, open_sitting, shelf, step, type_week, weekdays,
@@ -13,19 +13,19 @@ const march_1 = 20_878
 
 // A test's clock can't go back. So this saves what the page would have, had the change been made so
 // many days after Mar 1, and opens that on Mar 2.
-fn change_on_wrong_date(first: BrowserTab, days: Int, make_change: fn(edit Week)) -> BrowserTab {
+fn change_on_wrong_date(first: BrowserTab, days: Int, make_change: fn(edit Cabinet)) -> BrowserTab {
   tab = come_back(first, 1)
-  var week = json.decode<Week>(tab.stored(:unsent, "week") else panic("nothing was saved"))
-  week.catch_up(march_1 + days)
-  make_change(edit week)
-  tab.store(:unsent, "week", json.encode(week))
+  var cabinet = json.decode<Cabinet>(tab.stored(:unsent, "week") else panic("nothing was saved"))
+  cabinet.catch_up(march_1 + days)
+  make_change(edit cabinet)
+  tab.store(:unsent, "week", json.encode(cabinet))
   tab.reload()
   tab
 }
 
 // Fills the boxes, and enters a refill of 1 under the wrong date.
 fn open_after_wrong_date(boxes: Int, days: Int) -> BrowserTab {
-  change_on_wrong_date(open_filled_sitting(30, boxes), days, week => week.refill(1, 2))
+  change_on_wrong_date(open_filled_sitting(30, boxes), days, cabinet => cabinet.refill(1, 2))
 }
 
 fn says_gone_back(tab: BrowserTab) -> Bool { tab.has_text(css("main"), "date has gone back") }
@@ -70,7 +70,11 @@ test "that box is shown again, but the picture opens at the first one that isn't
 test "a dose that was passed over under a wrong date stays closed, and the notice stays up" {
   set_time_limit(120s)
   wednesday_evening = 4 * 3 + 2
-  tab = change_on_wrong_date(open_sitting(30, 1), 9, week => week.pass_over(1, wednesday_evening))
+  tab = change_on_wrong_date(
+    open_sitting(30, 1),
+    9,
+    cabinet => cabinet.pass_over(1, wednesday_evening),
+  )
   choose_week(tab, "2027-03-07")
   expect says_gone_back(tab) and tab.is_visible("Not filled in time")
   expect tab.texts(css(".missed li"))

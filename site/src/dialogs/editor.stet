@@ -9,7 +9,7 @@ import ../rules/directions { Directions }
 import ../rules/draft { Draft, StepDraft }
 import ../rules/fill { Fill }
 import ../rules/medicine { Color, Look, Medicine, Shape }
-import ../rules/week { Bottle }
+import ../rules/cabinet { Bottle }
 import ../state
 import ./question
 import ./step_fields { StepFields }
@@ -32,7 +32,7 @@ pub view Editor(bottle: Bottle? = none, on.close) {
 
   fn save() {
     entered = @typed.read()
-    if state.week.has_twin(entered, bottle?.id) {
+    if state.cabinet.has_twin(entered, bottle?.id) {
       fail draft.Problem {
         message: "That's already on your list. Edit or refill that bottle instead.",
       }
@@ -48,10 +48,10 @@ pub view Editor(bottle: Bottle? = none, on.close) {
       }
 
       if not await take_out.confirm_revision(existing.id, entered) { return }
-      state.change(week => week.revise(existing.id, entered))
+      state.change(cabinet => cabinet.revise(existing.id, entered))
     } else {
       counted = draft.read_count(@count)
-      state.change(week => week.add(entered, counted))
+      state.change(cabinet => cabinet.add(entered, counted))
     }
 
     await on.close()
@@ -171,7 +171,7 @@ view DirectionFields(edit typed: Draft) {
 view Preview(typed: Draft) {
   readable = typed.read_directions() catch _ { Directions { steps: [] } }
   entered = Medicine { name: typed.name, look: typed.look, directions: readable }
-  doses = state.week.span.doses(readable)
+  doses = state.cabinet.span.doses(readable)
   full_bottle = Bottle { id: 0, medicine: entered, fill: Fill(doses, doses.sum(dose => Int(dose))) }
 
   <aside class="bench">

@@ -7,7 +7,7 @@ import ../parts/which_box
 import ../presses
 import ../rules/calendar { Day }
 import ../rules/span { DatedBox, Span }
-import ../rules/week { Bottle }
+import ../rules/cabinet { Bottle }
 import ../state
 import ../words
 import ./question
@@ -24,8 +24,8 @@ pub view NewWeekDialog() {
 }
 
 fn likely_start() -> Int {
-  span = state.week.span
-  max(if state.week.sitting_has(:placed) { span.end() } else { span.start }, state.today)
+  span = state.cabinet.span
+  max(if state.cabinet.sitting_has(:placed) { span.end() } else { span.start }, state.today)
 }
 
 fn read_start(date: time.Date?) -> Day? {
@@ -34,7 +34,7 @@ fn read_start(date: time.Date?) -> Day? {
 }
 
 fn begin(start: Day) {
-  if not presses.is_deliberate() or not question.is_current(state.week) { return }
+  if not presses.is_deliberate() or not question.is_current(state.cabinet) { return }
   today = state.today
   state.change(it => it.move_to(start, today))
   which_box.forget_use()
@@ -77,8 +77,8 @@ view WeekForm() {
 
 // Says what comes out of one of several boxes, if anything does.
 view ReturnsFrom(box: DatedBox, start: Day) {
-  returns = state.week.bottles.filter_map(bottle => {
-    first = state.week.first_returned(bottle, start)
+  returns = state.cabinet.bottles.filter_map(bottle => {
+    first = state.cabinet.first_returned(bottle, start)
     called_back = bottle.compartments_in(box, :placed).filter(at => at >= first)
     words.tablets_of(bottle, called_back.sum(at => bottle.placed_in(at)))
   })
@@ -89,11 +89,12 @@ view ReturnsFrom(box: DatedBox, start: Day) {
 }
 
 view Consequences(start: Day) {
-  returns = state.week.bottles.filter_map(
-    bottle => words.tablets_of(bottle, state.week.returned_by(bottle, start))
+  returns = state.cabinet.bottles.filter_map(
+    bottle => words.tablets_of(bottle, state.cabinet.returned_by(bottle, start))
   )
-  in_doubt = state.boxes.filter(box => box.last_day >= start and state.week.span.is_in_doubt(box))
-  (next, bottles) = state.week.preview(start, state.today)
+  in_doubt =
+    state.boxes.filter(box => box.last_day >= start and state.cabinet.span.is_in_doubt(box))
+  (next, bottles) = state.cabinet.preview(start, state.today)
   boxes: Text = if next.box_count == 1 { "an empty box" } else { "{next.box_count} empty boxes" }
 
   <p>

@@ -2,7 +2,7 @@
 import widgets/dialog
 import widgets/toasts
 import ../presses
-import ../rules/week { Week }
+import ../rules/cabinet { Cabinet }
 import ../state
 
 const bullet = "• "
@@ -39,7 +39,7 @@ pub fn ask(
   }
 }
 
-// Midnight or another tab can change the week while the question is open. Going ahead then would
+// Midnight or another tab can change the cabinet while the question is open. Going ahead then would
 // record a move that the person was never asked to make.
 pub fn confirm(
   title: Str,
@@ -50,7 +50,7 @@ pub fn confirm(
 ) -> Bool {
   claim if result { ask returned true }
 
-  asked_about = copy state.week
+  asked_about = copy state.cabinet
   @has_list = detail.contains(bullet)
   is_accepted =
     await ask(title, detail, accept: accept, decline: decline, is_destructive: is_destructive)
@@ -58,10 +58,10 @@ pub fn confirm(
   is_accepted and is_current(asked_about)
 }
 
-// Whether the week is still the one that the person saw. If it isn't, they're told.
-pub fn is_current(take seen: Week) -> Bool {
+// Whether the cabinet is still as the person saw it. If it isn't, they're told.
+pub fn is_current(take seen: Cabinet) -> Bool {
   state.update_today()
-  if state.week == seen { return true }
+  if state.cabinet == seen { return true }
 
   toasts.show(
     "The box or the date has just changed, so that wasn't saved. Check the box against the picture, and try again.",

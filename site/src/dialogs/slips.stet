@@ -8,7 +8,7 @@ import ../rules/medicine { Medicine }
 import ../rules/slip
 import ../rules/span { DatedBox }
 import ../rules/tablets
-import ../rules/week { Bottle }
+import ../rules/cabinet { Bottle }
 import ../state
 import ../words
 
@@ -41,7 +41,7 @@ pub view SlipsDialog() {
 }
 
 fn bottles_at(box: DatedBox, time_of_day: TimeOfDay) -> List<Bottle> {
-  state.week.bottles.filter(bottle => slip.has_line(bottle, box, time_of_day))
+  state.cabinet.bottles.filter(bottle => slip.has_line(bottle, box, time_of_day))
 }
 
 // What fits on a sheet of A4 or Letter, in points.
@@ -59,7 +59,7 @@ fn count_lines(text: Str, width: Int, points: Int) -> Int {
 fn points_for(box: DatedBox, listed: [Bottle]) -> Int {
   names = TimeOfDay.all.flat_map(row => bottles_at(box, row)).map(it => it.medicine.title())
   entries = listed.map(it => "{it.medicine.title()}{describe(it.medicine)}")
-  headings = if state.week.span.is_in_doubt(box) { 19 } else { 16 }
+  headings = if state.cabinet.span.is_in_doubt(box) { 19 } else { 16 }
   for points in reverse 7..=12 {
     in_grid = names.sum(name => count_lines(name, name_width, points))
     in_list = entries.sum(entry => count_lines(entry, sheet_width, points))
@@ -75,8 +75,8 @@ fn points_for(box: DatedBox, listed: [Bottle]) -> Int {
 view Slip(box: DatedBox) {
   // The columns are in the order of the box's own lids.
   days = box_shape.columns_for(box.start).map(i => box.start + i).filter(day => box.has_day(day))
-  listed = state.week.bottles.filter(it => TimeOfDay.all.any(row => slip.has_line(it, box, row)))
-  missing = slip.count_missing(state.week.bottles, box)
+  listed = state.cabinet.bottles.filter(it => TimeOfDay.all.any(row => slip.has_line(it, box, row)))
+  missing = slip.count_missing(state.cabinet.bottles, box)
 
   <article class="slip" style.--type="{points_for(box, listed)}pt">
     <h2>"Box for {words.dates(box)}"</h2>
@@ -91,7 +91,7 @@ view Slip(box: DatedBox) {
         " Ask whoever filled it, or your pharmacist."
       </p>
     }
-    if state.week.span.is_in_doubt(box) {
+    if state.cabinet.span.is_in_doubt(box) {
       <p>
         <b>"This box's record is from an old save, so a missing dose may already be in."</b>
         " Look before you add one."
@@ -112,7 +112,7 @@ view Slip(box: DatedBox) {
     </div>
     <p>
       "Each number beside a medicine is in tablets."
-      if box.compartment(box.first_day, :morning) < state.week.passed {
+      if box.compartment(box.first_day, :morning) < state.cabinet.passed {
         " One in parentheses is what went in for a day that has passed."
       }
     </p>
@@ -136,7 +136,7 @@ view Row(box: DatedBox, days: [Int], time_of_day: TimeOfDay) {
       <tr>
         <th scope="row">{bottle.medicine.title()}</th>
         for at in compartments {
-          match slip.mark(bottle, at, state.week.passed) {
+          match slip.mark(bottle, at, state.cabinet.passed) {
             :no_dose => <td>"–"</td>
             :is_in(dose) => <td>{tablets.number(dose)}</td>
             :was_in(dose) => <td>"({tablets.number(dose)})"</td>
@@ -149,8 +149,8 @@ view Row(box: DatedBox, days: [Int], time_of_day: TimeOfDay) {
 }
 
 fn describe_pieces(at: Compartment) -> Text {
-  count = contents.pieces(state.week.bottles, at).total()
-  if at < state.week.passed { return "Past" }
+  count = contents.pieces(state.cabinet.bottles, at).total()
+  if at < state.cabinet.passed { return "Past" }
   if count == 0 { "Empty" } else { count.with_noun("piece", "pieces") }
 }
 

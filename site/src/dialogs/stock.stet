@@ -3,7 +3,7 @@ import widgets/dialog
 import widgets/toasts
 import ../rules/draft
 import ../rules/tablets { Count }
-import ../rules/week { Bottle }
+import ../rules/cabinet { Bottle }
 import ../state
 import ./take_out
 
@@ -33,7 +33,7 @@ view StockDialog(bottle: Bottle, entry: Entry, on.close) {
     match entry {
       :recount => {
         if not await take_out.confirm_recount(id, amount) { return }
-        state.change(week => week.recount(id, amount))
+        state.change(cabinet => cabinet.recount(id, amount))
       }
       :refill => refill(id, amount)
     }
@@ -68,8 +68,8 @@ view StockDialog(bottle: Bottle, entry: Entry, on.close) {
 }
 
 fn refill(id: Int, amount: Count) {
-  state.change(week => week.refill(id, amount))
-  bottle = state.week.bottle(id) else return
+  state.change(cabinet => cabinet.refill(id, amount))
+  bottle = state.cabinet.bottle(id) else return
   toasts.show(
     "{bottle.medicine.title()} now holds {tablets.phrase(bottle.fill.left)}.",
     kind: :success,

@@ -7,14 +7,14 @@ import ../rules/fill { Fill }
 import ../rules/medicine { Medicine }
 import ../rules/span { BoxCount, DatedBox }
 import ../rules/tablets { Count }
-import ../rules/week { Bottle }
+import ../rules/cabinet { Bottle }
 import ../state
 import ../words
 import ./question { bulleted }
 
 pub fn confirm_revision(id: Int, revised: Medicine) -> Bool {
-  bottle = copy state.week.bottle(id) else return true
-  after = bottle.fill.redirected(state.week.span.doses(revised.directions))
+  bottle = copy state.cabinet.bottle(id) else return true
+  after = bottle.fill.redirected(state.cabinet.span.doses(revised.directions))
   is_short =
     bottle.fill.emptied_by(after).any(at => after.cells[at].dose == bottle.fill.cells[at].dose)
   reason = if is_short {
@@ -27,7 +27,7 @@ pub fn confirm_revision(id: Int, revised: Medicine) -> Bool {
 }
 
 pub fn confirm_recount(id: Int, counted: Count) -> Bool {
-  bottle = copy state.week.bottle(id) else return true
+  bottle = copy state.cabinet.bottle(id) else return true
   wanted = if state.has_several_boxes { "every box" } else { "the week" }
   await confirm(
     bottle,
@@ -37,19 +37,20 @@ pub fn confirm_recount(id: Int, counted: Count) -> Bool {
 }
 
 pub fn confirm_box_count(box_count: BoxCount) -> Bool {
-  dropped =
-    state.week.span.sitting().filter(box => box.start >= state.week.span.resized(box_count).end())
+  dropped = state.cabinet.span.sitting()
+    .filter(box => box.start >= state.cabinet.span.resized(box_count).end())
   orders = dropped.filter_map(box => {
-    held =
-      state.week.bottles.filter_map(bottle => words.tablets_of(bottle, bottle.placed_in_all([box])))
+    held = state.cabinet.bottles.filter_map(
+      bottle => words.tablets_of(bottle, bottle.placed_in_all([box]))
+    )
     if held.is_empty() { return none }
     "From {which_box.name([box])}, take:\n{bulleted(held)}"
   })
 
-  if orders.is_empty() { return question.is_current(state.week) }
+  if orders.is_empty() { return question.is_current(state.cabinet) }
   await question.confirm(
     "Put some tablets back in their bottles",
-    "{orders.join("\n\n")}\n\nNo box will cover {words.days(dropped[0].first_day, state.week.span.end() - 1)}.",
+    "{orders.join("\n\n")}\n\nNo box will cover {words.days(dropped[0].first_day, state.cabinet.span.end() - 1)}.",
     accept: "They're back in their bottles",
     decline: "Go back",
   )
@@ -58,9 +59,9 @@ pub fn confirm_box_count(box_count: BoxCount) -> Bool {
 pub fn confirm_spill(at: Compartment) -> Bool {
   claim if result { question.confirm returned true }
 
-  held = state.week.bottles.filter_map(bottle => words.tablets_of(bottle, bottle.placed_in(at)))
+  held = state.cabinet.bottles.filter_map(bottle => words.tablets_of(bottle, bottle.placed_in(at)))
   within: Text = if state.has_several_boxes { "In {box_of(at)}, it" } else { "It" }
-  returns = state.week.bottles.flat_map(bottle => returns_for_spill(bottle, at))
+  returns = state.cabinet.bottles.flat_map(bottle => returns_for_spill(bottle, at))
 
   // The warning goes first, since a long list would push it out of sight.
   var detail = "Don't use any tablets that are left in it.\n\n{within} held:\n{bulleted(held)}"
@@ -87,10 +88,10 @@ fn returns_for_spill(bottle: Bottle, at: Compartment) -> List<Text> {
 }
 
 fn dated(at: Compartment) -> Text {
-  words.dated_time(state.week.span.day_of(at), calendar.time_of(at))
+  words.dated_time(state.cabinet.span.day_of(at), calendar.time_of(at))
 }
 
-fn box_of(at: Compartment) -> Text { which_box.name([state.week.box_for(at)]) }
+fn box_of(at: Compartment) -> Text { which_box.name([state.cabinet.box_for(at)]) }
 
 fn confirm(bottle: Bottle, after: Fill, reason: Str) -> Bool {
   emptied = bottle.fill.emptied_by(after)
@@ -112,7 +113,7 @@ fn confirm(bottle: Bottle, after: Fill, reason: Str) -> Bool {
     "In {each_of}{which_box.name(boxes)}, take it out of {places}."
   })
 
-  is_today = state.week.span.day_of(emptied[0]) == state.today
+  is_today = state.cabinet.span.day_of(emptied[0]) == state.today
   caution = if is_today { " If some were taken today, recount the bottle afterward." } else { "" }
   await question.confirm(
     "Put some {bottle.medicine.title()} back in its bottle",

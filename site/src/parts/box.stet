@@ -4,7 +4,7 @@ import ../rules/calendar { Compartment, TimeOfDay }
 import ../rules/contents { Portion }
 import ../rules/span { DatedBox }
 import ../rules/tablets
-import ../rules/week { Bottle }
+import ../rules/cabinet { Bottle }
 import ../state
 import ../words
 import ./box_shape
@@ -124,9 +124,9 @@ pub view WaitingMark(bottles: [Bottle], at: Compartment) {
 pub view CurrentBox(box: DatedBox) {
   <PillBox label="What's in the box" box={box} rows={box_shape.rows}>
     view compartment(at) {
-      portions = contents.settled(state.week.bottles, at)
+      portions = contents.settled(state.cabinet.bottles, at)
       <Well box={box} at={at} portions={portions}>
-        <Tablets portions={portions}/><WaitingMark bottles={state.week.bottles} at={at}/>
+        <Tablets portions={portions}/><WaitingMark bottles={state.cabinet.bottles} at={at}/>
       </Well>
     }
   </PillBox>
@@ -148,7 +148,7 @@ pub view PlannedBox(label: Str, box: DatedBox, bottles: [Bottle]) {
 pub view PlannedBoxes(id: HtmlName, label: Str, bottles: [Bottle]) {
   var looked_at: DatedBox? = none
 
-  live shown = box_tabs.still_there(@looked_at) else state.week.chosen_box()
+  live shown = box_tabs.still_there(@looked_at) else state.cabinet.chosen_box()
 
   <BoxTabs id={id} shown={@shown} bottles={bottles} on.select={@looked_at = value}>
     <PlannedBox label={label} box={@shown} bottles={bottles}/>

@@ -2,12 +2,12 @@
 import storage
 import ../rules/calendar { Day, TimeOfDay }
 import ../rules/layout { FirstLid, Layout }
-import ../rules/week { Bottle }
+import ../rules/cabinet { Bottle }
 import ../state
 
 live saved = storage.slot("layout", Layout {})
 
-pub live rows = rows_for(state.week.bottles)
+pub live rows = rows_for(state.cabinet.bottles)
 
 pub fn columns_for(start: Day) -> List<Int> { @saved.value.columns(start) }
 
@@ -31,7 +31,7 @@ pub view BoxShape() {
               type="checkbox"
               aria-label="{row.label} row"
               checked={@rows.has(row)}
-              disabled={layout.is_row_used(state.week.bottles, row) or @rows == [row]}
+              disabled={layout.is_row_used(state.cabinet.bottles, row) or @rows == [row]}
               on.change={set_row(row, checked)}
             />
             {row.label}

@@ -4,7 +4,7 @@ import ../rules/calendar { TimeOfDay }
 import ../rules/directions { DayDoses, Directions, Step }
 import ../rules/medicine { Medicine }
 import ../rules/tablets
-import ../rules/week { Bottle }
+import ../rules/cabinet { Bottle }
 import ../words
 import ./which_box
 

@@ -3,7 +3,7 @@
 import fields
 import extra/data_table
 import ../rules/tablets
-import ../rules/week { Bottle }
+import ../rules/cabinet { Bottle }
 import ../state
 
 pub data Line {
@@ -70,9 +70,13 @@ fn amounts(field: Str, label: Str) -> data_table.Column {
 }
 
 pub view Ledger() {
-  live lines = state.week.bottles.map(line_for)
-  live table =
-    data_table.table(@lines, line => "{line.id}", columns_for(state.week.bottles), is_paged: false)
+  live lines = state.cabinet.bottles.map(line_for)
+  live table = data_table.table(
+    @lines,
+    line => "{line.id}",
+    columns_for(state.cabinet.bottles),
+    is_paged: false,
+  )
 
   <div class="card stack ledger">
     <h3>"Every tablet, accounted for"</h3>

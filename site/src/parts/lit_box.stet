@@ -6,7 +6,7 @@ import ../rules/calendar { Compartment }
 import ../rules/contents { Portion }
 import ../rules/span { DatedBox }
 import ../rules/tablets
-import ../rules/week { Bottle }
+import ../rules/cabinet { Bottle }
 import ../state
 import ../words
 import ./box { GapMark, PillBox, Tablets, Well }
@@ -32,7 +32,7 @@ pub view LitBox(bottle: Bottle, box: DatedBox) {
       if at >= bottle.fill.passed and portion.status is :lit | :placed {
         <Target at={at} portion={portion} is_next={@next == at}/>
       } else {
-        others = contents.settled(state.week.bottles, at)
+        others = contents.settled(state.cabinet.bottles, at)
         <Well box={box} at={at} portions={others} class.aside={not portion.is_gap()}>
           <Tablets portions={others} is_faint={true}/>
         </Well>
@@ -43,13 +43,13 @@ pub view LitBox(bottle: Bottle, box: DatedBox) {
 
 view Target(at: Compartment, portion: Portion, is_next: Bool) {
   is_placed = portion.status == :placed
-  gap_count = contents.gaps(state.week.bottles, at).size
+  gap_count = contents.gaps(state.cabinet.bottles, at).size
 
   <button
     class="plain well {portion.status.name}"
     class.next={is_next}
     class.gap={gap_count > 0}
-    aria-label="{words.compartment(state.week.span.origin, at)}: {tablets.phrase(portion.dose)}"
+    aria-label="{words.compartment(state.cabinet.span.origin, at)}: {tablets.phrase(portion.dose)}"
     aria-pressed={is_placed}
     on.click={if presses.is_deliberate() { await toggle(at, portion) }}
   >
@@ -63,9 +63,9 @@ view Target(at: Compartment, portion: Portion, is_next: Bool) {
 pub fn place(id: Int, compartments: [Compartment]) {
   if not presses.is_deliberate() { return }
   step_button.take_focus()
-  if question.is_current(state.week) {
-    which_box.note_use(state.week.box_for(compartments[0]))
-    state.change(week => for at in compartments { week.place(id, at) })
+  if question.is_current(state.cabinet) {
+    which_box.note_use(state.cabinet.box_for(compartments[0]))
+    state.change(cabinet => for at in compartments { cabinet.place(id, at) })
   }
 }
 
@@ -80,7 +80,7 @@ fn toggle(at: Compartment, portion: Portion) {
     accept: "Undo it",
     decline: "Leave it in",
   ) {
-    state.change(week => week.take_back(id, at))
+    state.change(cabinet => cabinet.take_back(id, at))
   }
 
   step_button.take_focus()

@@ -1,13 +1,13 @@
 // An old save can't settle what its earlier boxes hold, so a lit dose may already be in one.
 import ../rules/span { DatedBox }
-import ../rules/week { Bottle }
+import ../rules/cabinet { Bottle }
 import ../state
 import ./which_box
 
 // Goes wherever the bottle's doses are asked for in `boxes`, and draws nothing if there's no doubt.
 pub view LookFirst(bottle: Bottle, boxes: [DatedBox]) {
   in_doubt = boxes.filter(
-    box => state.week.span.is_in_doubt(box) and not bottle.compartments_in(box, :lit).is_empty()
+    box => state.cabinet.span.is_in_doubt(box) and not bottle.compartments_in(box, :lit).is_empty()
   )
 
   if in_doubt.is_empty() { return }

@@ -16,7 +16,7 @@ pub TimeOfDay is Json
 
 pub const days_in_week = 7
 pub const times_in_day = 4
-pub const compartment_count = days_in_week * times_in_day
+pub const compartments_per_box = days_in_week * times_in_day
 
 // Compartments are numbered in the order that they're taken, from the first day's morning. The
 // numbers run on from one box to the next.

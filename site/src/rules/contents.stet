@@ -3,7 +3,7 @@ import ./calendar { Compartment }
 import ./fill { Status }
 import ./medicine { Look }
 import ./tablets { Dose }
-import ./week { Bottle }
+import ./cabinet { Bottle }
 
 // One bottle's dose for one compartment.
 pub data Portion { key bottle_id: Int, title: Text, look: Look, dose: Dose, status: Status }

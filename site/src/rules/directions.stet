@@ -1,6 +1,6 @@
 // What a label says to take, and so which dose falls in each compartment.
 import json { Json }
-import ./calendar { Day, TimeOfDay, compartment_count }
+import ./calendar { Day, TimeOfDay, compartments_per_box }
 import ./tablets { Dose }
 
 pub data DayDoses is Json {
@@ -116,5 +116,5 @@ pub fn Directions.weeks_from(self, start: Int, weeks: Size) -> List<Dose> {
   claim result.size == 28 * weeks
   claim every at in 0..28 * weeks { result[at] == @dose_for(start, at) }
 
-  List.filled_by(compartment_count * weeks, at => @dose_for(start, at))
+  List.filled_by(compartments_per_box * weeks, at => @dose_for(start, at))
 }

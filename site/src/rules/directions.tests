@@ -1,8 +1,8 @@
 const sunday = 20_828  // January 10, 2027
 
 fn row(directions: Directions, start: Int, time_of_day: TimeOfDay = :morning) -> List<Int> {
-  week = directions.weeks_from(start, 1)
-  List.filled_by(7, day => Int(week[calendar.compartment_at(day, time_of_day)]))
+  cabinet = directions.weeks_from(start, 1)
+  List.filled_by(7, day => Int(cabinet[calendar.compartment_at(day, time_of_day)]))
 }
 
 fn mornings_from(first_day: Day, dose: Dose) -> Step {
@@ -11,8 +11,8 @@ fn mornings_from(first_day: Day, dose: Dose) -> Step {
 
 test "each time of day has its own dose" {
   doses = DayDoses { morning: 1, noon: 2, evening: 3, bedtime: 4 }
-  week = Directions { steps: [Step { first_day: sunday, doses }] }.weeks_from(sunday, 1)
-  expect week[..8] == [1, 2, 3, 4, 1, 2, 3, 4]
+  cabinet = Directions { steps: [Step { first_day: sunday, doses }] }.weeks_from(sunday, 1)
+  expect cabinet[..8] == [1, 2, 3, 4, 1, 2, 3, 4]
 }
 
 test "alternate days swap over from one week to the next" {

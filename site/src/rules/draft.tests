@@ -1,4 +1,4 @@
-import ./fixtures { example_week, sunday }
+import ./fixtures { example_cabinet, sunday }
 
 fn typed_step(day: Int, morning: Str, pattern: Pattern = :daily) -> StepDraft {
   StepDraft { first_day: calendar.date_of(day), pattern, doses: [morning, "", "", ""] }
@@ -10,7 +10,7 @@ fn problem_with(steps: List<StepDraft>, last_day: time.Date? = none) -> Text {
 }
 
 test "opening a label and saving it changes nothing" {
-  saved = example_week().bottles[each(0..4)].medicine
+  saved = example_cabinet().bottles[each(0..4)].medicine
   expect from_medicine(saved).read() == saved
 }
 

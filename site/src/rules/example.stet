@@ -3,13 +3,13 @@
 import ./calendar { Day }
 import ./directions { DayDoses, Directions, Step }
 import ./medicine { Look, Medicine }
-import ./week { Week }
+import ./cabinet { Cabinet }
 
-pub fn add_bottles(edit week: Week) {
-  week.add(twice_daily(week.span.start), 2 * 40)
-  week.add(alternating(week.span.start), 2 * 8)
-  week.add(tapering(week.span.start), 2 * 20)
-  week.add(at_bedtime(week.span.start), 2 * 4)
+pub fn add_bottles(edit cabinet: Cabinet) {
+  cabinet.add(twice_daily(cabinet.span.start), 2 * 40)
+  cabinet.add(alternating(cabinet.span.start), 2 * 8)
+  cabinet.add(tapering(cabinet.span.start), 2 * 20)
+  cabinet.add(at_bedtime(cabinet.span.start), 2 * 4)
 }
 
 fn twice_daily(start: Day) -> Medicine {

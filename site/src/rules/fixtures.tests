@@ -1,8 +1,8 @@
-// The example week, for the tests of the rules.
+// A cabinet with the example's bottles, for the tests of the rules.
 import ./directions { DayDoses, Directions, Step }
 import ./example
 import ./medicine { Medicine }
-import ./week { Week }
+import ./cabinet { Cabinet }
 
 pub const sunday = 20_828  // January 10, 2027
 
@@ -11,22 +11,22 @@ pub const demoxin = 2
 pub const examplone = 3
 pub const fictatin = 4
 
-pub fn example_week() -> Week {
-  var week = Week(sunday)
-  example.add_bottles(edit week)
-  week
+pub fn example_cabinet() -> Cabinet {
+  var cabinet = Cabinet(sunday)
+  example.add_bottles(edit cabinet)
+  cabinet
 }
 
-pub fn fill_from(edit week: Week, id: Int) {
-  week.open(id)
-  for at in 0..week.span.size() { week.place(id, at) }
-  week.close(id)
+pub fn fill_from(edit cabinet: Cabinet, id: Int) {
+  cabinet.open(id)
+  for at in 0..cabinet.span.size() { cabinet.place(id, at) }
+  cabinet.close(id)
 }
 
-pub fn filled_week() -> Week {
-  var week = example_week()
-  for id in [samplamine, demoxin, examplone, fictatin] { fill_from(edit week, id) }
-  week
+pub fn filled_cabinet() -> Cabinet {
+  var cabinet = example_cabinet()
+  for id in [samplamine, demoxin, examplone, fictatin] { fill_from(edit cabinet, id) }
+  cabinet
 }
 
 pub fn daily(name: Str, doses: DayDoses) -> Medicine {

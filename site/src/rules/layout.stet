@@ -2,7 +2,7 @@
 // position lands in the wrong day.
 import json { Json }
 import ./calendar { Day, TimeOfDay, days_in_week }
-import ./week { Bottle }
+import ./cabinet { Bottle }
 
 pub table FirstLid | label: Str {
   sunday           | "Sunday"

@@ -9,7 +9,7 @@ import ./fixtures { sunday }
 import ./medicine { Medicine }
 import ./refills
 import ./span { BoxCount }
-import ./week { Week }
+import ./cabinet { Cabinet }
 
 type Label = twice_daily | alternating | taper | on_mondays
 
@@ -271,49 +271,49 @@ fn Model.make(edit self, move: Move) {
   }
 }
 
-fn compartment_for(week: Week, slot: Int) -> Int { slot + 4 * (sunday - week.span.origin) }
+fn compartment_for(cabinet: Cabinet, slot: Int) -> Int { slot + 4 * (sunday - cabinet.span.origin) }
 
 // `before` is the model as it was before this move.
-fn make(edit week: Week, move: Move, before: Model, today: Int) {
+fn make(edit cabinet: Cabinet, move: Move, before: Model, today: Int) {
   at = match move {
     :tap(_, pick) | :fill_from(_, pick) | :undo(_, pick) | :pass_over(_, pick) =>
-      compartment_for(week, before.slot(pick))
-    :spill(pick) => compartment_for(week, before.jars[0].dues[before.held_index(pick)].slot)
+      compartment_for(cabinet, before.slot(pick))
+    :spill(pick) => compartment_for(cabinet, before.jars[0].dues[before.held_index(pick)].slot)
     else => 0
   }
 
-  if move is :tap(id, _) | :fill_from(id, _) | :undo(id, _) { week.open(id) }
+  if move is :tap(id, _) | :fill_from(id, _) | :undo(id, _) { cabinet.open(id) }
   match move {
-    :tap(id, _) => week.place(id, at)
-    :fill_from(id, _) => for later in at..week.span.size() { week.place(id, later) }
-    :undo(id, _) => week.take_back(id, at)
-    :pass_over(id, _) => week.pass_over(id, at)
-    :recount(id, counted) => week.recount(id, counted)
-    :refill(id, added) => week.refill(id, added)
-    :relabel(id, label) => week.revise(id, medicine_for(label))
+    :tap(id, _) => cabinet.place(id, at)
+    :fill_from(id, _) => for later in at..cabinet.span.size() { cabinet.place(id, later) }
+    :undo(id, _) => cabinet.take_back(id, at)
+    :pass_over(id, _) => cabinet.pass_over(id, at)
+    :recount(id, counted) => cabinet.recount(id, counted)
+    :refill(id, added) => cabinet.refill(id, added)
+    :relabel(id, label) => cabinet.revise(id, medicine_for(label))
     :next_day | :next_week => {}
-    :new_week(offset) => week.move_to(max(today, week.span.start + offset), today)
+    :new_week(offset) => cabinet.move_to(max(today, cabinet.span.start + offset), today)
     :next_sitting(offset) =>
-      week.move_to((week.span.end() + offset).clamp(today, today + 49), today)
-    :set_boxes(boxes) => week.set_box_count(boxes)
-    :spill(_) => week.spill(at)
-    :wrong_date(ahead) => week.catch_up(today + ahead)
+      cabinet.move_to((cabinet.span.end() + offset).clamp(today, today + 49), today)
+    :set_boxes(boxes) => cabinet.set_box_count(boxes)
+    :spill(_) => cabinet.spill(at)
+    :wrong_date(ahead) => cabinet.catch_up(today + ahead)
   }
 
-  if week.open_id is some(id) { week.close(id) }
-  week.catch_up(today)
+  if cabinet.open_id is some(id) { cabinet.close(id) }
+  cabinet.catch_up(today)
 }
 
 fn slot_of(day: Int, time_of_day: calendar.TimeOfDay) -> Int {
   4 * (day - sunday) + Int(time_of_day)
 }
 
-fn expect_alike(week: Week, model: Model) {
-  expect week.span.box_count == model.boxes
+fn expect_alike(cabinet: Cabinet, model: Model) {
+  expect cabinet.span.box_count == model.boxes
   for i, jar in model.jars {
-    fill = week.bottles[i].fill
+    fill = cabinet.bottles[i].fill
     expect fill.left == jar.holds and fill.spilled == jar.spilled
-    compartments = jar.dues.map(due => compartment_for(week, due.slot))
+    compartments = jar.dues.map(due => compartment_for(cabinet, due.slot))
     expect compartments.map(at => Int(fill.cells[at].dose)) == jar.dues.map(due => due.dose)
     expect compartments.map(at => fill.status(at)) == jar.deal()
 
@@ -325,33 +325,33 @@ fn expect_alike(week: Week, model: Model) {
 
   for i, first in model.jars[0].dues {
     inside = model.jars.map(jar => jar.dues[i]).filter(due => due.is_in)
-    pieces = contents.pieces(week.bottles, compartment_for(week, first.slot))
+    pieces = contents.pieces(cabinet.bottles, compartment_for(cabinet, first.slot))
     expect pieces.total() == inside.sum(due => due.dose.ceil_div(2))
   }
 
-  needs = refills.needs(week.bottles, week.span)
+  needs = refills.needs(cabinet.bottles, cabinet.span)
   expect needs.map(it => (slot_of(it.day, it.time_of_day), it.for_boxes, it.with_next_sitting))
     == model.jars.filter_map(jar => jar.need(model.end(), model.boxes)).sorted_by(need => need.0)
 }
 
-test "the week agrees with a plain model after every move" (
+test "the cabinet agrees with a plain model after every move" (
   first: (Label, Few),
   second: (Label, Few),
   moves: List<Move>,
 ) {
   set_time_limit(480s)
-  var week = Week(sunday), model = Model {}
+  var cabinet = Cabinet(sunday), model = Model {}
   for (label, count) in [first, second] {
-    week.add(medicine_for(label), count)
+    cabinet.add(medicine_for(label), count)
     model.jars.push(Jar(label, count, 0, 1))
   }
 
   for move in moves {
     before = copy model
     model.make(move)
-    make(edit week, move, before, sunday + model.today)
-    expect_alike(week, model)
+    make(edit cabinet, move, before, sunday + model.today)
+    expect_alike(cabinet, model)
   }
 
-  expect json.try_decode<Week>(json.encode(week)) == week
+  expect json.try_decode<Cabinet>(json.encode(cabinet)) == cabinet
 }

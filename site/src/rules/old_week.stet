@@ -1,12 +1,12 @@
 // A week as it was saved before boxes were kept. Of an earlier box, it has only the doses and gaps
 // that were still to come when the person moved on.
 import json { Json }
-import ./calendar { Boundary, Day, TimeOfDay, compartment_count }
+import ./calendar { Boundary, Day, TimeOfDay, compartments_per_box }
 import ./fill { Cell, Fill }
 import ./medicine { Medicine }
 import ./span { Span }
 import ./tablets { Dose }
-import ./week { Bottle, Held }
+import ./cabinet { Bottle, Held }
 
 pub data EarlierDose is Json { day: Int, time_of_day: TimeOfDay, dose: Dose }
 
@@ -30,15 +30,15 @@ pub data WeekV1 {
   has_passed_over: Bool = false,
   next_id: Int = 1,
 }
-  where passed <= compartment_count
+  where passed <= compartments_per_box
     and (every _, bottle in bottles { bottle.is_sound(start) })
     and have_ids(bottles, open_id, next_id)
 
 // The limit leaves room to add the earlier doses. No count from the forms could come near it.
 fn BottleV1.is_sound(self, start: Day) -> Bool {
   @fill.starting <= (1 << 62)
-    and @fill.cells.size == compartment_count
-    and every at in @fill.passed..compartment_count {
+    and @fill.cells.size == compartments_per_box
+    and every at in @fill.passed..compartments_per_box {
       @fill.cells[at].dose == @medicine.directions.dose_for(start, at)
     }
 }
@@ -75,11 +75,11 @@ pub fn BottleV1.upgraded(self, span: Span) -> Bottle {
 
   // The chosen week's doses are in or out as they were.
   claim every at, was in @fill.cells {
-    cell = result.fill.cells[span.size() - compartment_count + at]
+    cell = result.fill.cells[span.size() - compartments_per_box + at]
     cell.dose == was.dose and cell.is_placed == was.is_placed
   }
 
-  count = span.size() - compartment_count
+  count = span.size() - compartments_per_box
   earlier = List.filled_by(count, at => {
     dose = span.dose_for(@medicine.directions, at)
     is_listed =

@@ -1,6 +1,6 @@
 import test_tabs
 import ./fill { Status }
-import ./week { Week }
+import ./cabinet { Cabinet }
 
 // Each of these saves has Mar 14, 2027 as its week, and dates are days of that March.
 fn march(date: Int) -> Day { 20_877 + date }
@@ -49,70 +49,70 @@ fn saved(
     .replace("GAPS", evenings(gaps, title: `"title":"A",`))
 }
 
-fn open_on(date: Int, text: Str) -> Week {
-  var week = json.decode<Week>(text)
-  week.catch_up(march(date))
-  expect json.decode<Week>(json.encode(week)) == week
-  week
+fn open_on(date: Int, text: Str) -> Cabinet {
+  var cabinet = json.decode<Cabinet>(text)
+  cabinet.catch_up(march(date))
+  expect json.decode<Cabinet>(json.encode(cabinet)) == cabinet
+  cabinet
 }
 
-fn dates(week: Week, status: Status) -> List<Int> {
-  week.bottles[0].fill.compartments(status).map(at => week.span.day_of(at) - march(0))
+fn dates(cabinet: Cabinet, status: Status) -> List<Int> {
+  cabinet.bottles[0].fill.compartments(status).map(at => cabinet.span.day_of(at) - march(0))
 }
 
-fn boxes(week: Week) -> List<(Int, Int)> {
-  week.boxes().map(box => (box.first_day - march(0), box.last_day - march(0)))
+fn boxes(cabinet: Cabinet) -> List<(Int, Int)> {
+  cabinet.boxes().map(box => (box.first_day - march(0), box.last_day - march(0)))
 }
 
 test "an old week opens with its count, its doses, its gaps and what was counted" {
-  week = open_on(1, saved([14, 15], [], 1))
-  expect boxes(week) == [(14, 20)] and week.bottles[0].fill.left == 2
-  expect dates(week, :placed) == [14, 15] and dates(week, :short) == [17, 18, 19, 20]
-  expect week.is_counted(2) and not week.is_counted(6)
+  cabinet = open_on(1, saved([14, 15], [], 1))
+  expect boxes(cabinet) == [(14, 20)] and cabinet.bottles[0].fill.left == 2
+  expect dates(cabinet, :placed) == [14, 15] and dates(cabinet, :short) == [17, 18, 19, 20]
+  expect cabinet.is_counted(2) and not cabinet.is_counted(6)
 }
 
 test "an earlier box is kept, and its gaps come first" {
-  week = open_on(1, saved([7, 8, 9, 10], [11, 12, 13], 4))
-  expect boxes(week) == [(7, 13), (14, 20)] and week.bottles[0].fill.left == 2 * 4
-  expect dates(week, :placed) == [7, 8, 9, 10] and dates(week, :lit) == [11, 12, 13, 14]
+  cabinet = open_on(1, saved([7, 8, 9, 10], [11, 12, 13], 4))
+  expect boxes(cabinet) == [(7, 13), (14, 20)] and cabinet.bottles[0].fill.left == 2 * 4
+  expect dates(cabinet, :placed) == [7, 8, 9, 10] and dates(cabinet, :lit) == [11, 12, 13, 14]
 }
 
 test "no gap is made up for a day that had been taken, or was skipped" {
-  week = open_on(4, saved([4, 5, 6, 7, 8], [9], 0))
-  expect boxes(week) == [(4, 6), (7, 9), (14, 20)]
-  expect dates(week, :missed) == [] and dates(week, :short)[..2] == [9, 14]
+  cabinet = open_on(4, saved([4, 5, 6, 7, 8], [9], 0))
+  expect boxes(cabinet) == [(4, 6), (7, 9), (14, 20)]
+  expect dates(cabinet, :missed) == [] and dates(cabinet, :short)[..2] == [9, 14]
 }
 
 test "doses that were filled out of turn stay in, until a recount asks for them" {
-  var week = open_on(1, saved([7, 8, 9, 10, 14, 15, 16], [11, 12, 13], 0))
-  expect dates(week, :placed) == [7, 8, 9, 10, 14, 15, 16] and week.is_counted(28 + 2)
-  expect dates(week, :short) == [11, 12, 13, 17, 18, 19, 20]
-  week.recount(1, 0)
-  expect dates(week, :placed) == [7, 8, 9, 10] and dates(week, :lit) == [11, 12, 13]
+  var cabinet = open_on(1, saved([7, 8, 9, 10, 14, 15, 16], [11, 12, 13], 0))
+  expect dates(cabinet, :placed) == [7, 8, 9, 10, 14, 15, 16] and cabinet.is_counted(28 + 2)
+  expect dates(cabinet, :short) == [11, 12, 13, 17, 18, 19, 20]
+  cabinet.recount(1, 0)
+  expect dates(cabinet, :placed) == [7, 8, 9, 10] and dates(cabinet, :lit) == [11, 12, 13]
 }
 
 test "doses that were taken out by hand aren't asked for again" {
-  var week = open_on(9, saved([7, 8, 9, 10, 11, 12, 13], [], 27, last_date: 9))
-  expect dates(week, :placed) == [7, 8, 9]
-  week.move_to(march(10), march(9))
-  expect week.bottles[0].fill.left == 2 * 27
+  var cabinet = open_on(9, saved([7, 8, 9, 10, 11, 12, 13], [], 27, last_date: 9))
+  expect dates(cabinet, :placed) == [7, 8, 9]
+  cabinet.move_to(march(10), march(9))
+  expect cabinet.bottles[0].fill.left == 2 * 27
 }
 
 test "a dose that was passed over in an earlier box stays closed" {
-  week = open_on(12, saved([], [12, 13], 1, passed_over: 4 * march(12) + 3))
-  expect dates(week, :missed) == [12] and dates(week, :lit) == [13]
+  cabinet = open_on(12, saved([], [12, 13], 1, passed_over: 4 * march(12) + 3))
+  expect dates(cabinet, :missed) == [12] and dates(cabinet, :lit) == [13]
 }
 
 test "gaps after the old week come back if their days are skipped" {
-  var week = open_on(1, saved([14, 15, 16, 17, 18, 19, 20], [21, 22], 2))
-  expect boxes(week) == [(14, 20)]
-  week.move_to(march(28), march(1))
-  expect dates(week, :lit) == [21, 22]
+  var cabinet = open_on(1, saved([14, 15, 16, 17, 18, 19, 20], [21, 22], 2))
+  expect boxes(cabinet) == [(14, 20)]
+  cabinet.move_to(march(28), march(1))
+  expect dates(cabinet, :lit) == [21, 22]
 }
 
 test "an old week is still refused if its counts or its doses have been tampered with" {
   (sound, tampered) = each((`"left":2`, `"left":3`), (`"evening":2`, `"evening":4`))
-  expect json.try_decode<Week>(saved([14], [], 1).replace(sound, tampered)) is none
+  expect json.try_decode<Cabinet>(saved([14], [], 1).replace(sound, tampered)) is none
 }
 
 test "the page opens an old week, and orders for its earlier box" with test_tabs {
@@ -124,30 +124,30 @@ test "the page opens an old week, and orders for its earlier box" with test_tabs
 }
 
 test "a week that was saved before sittings opens as it was, with one box to fill" {
-  week = open_on(1, saved([7, 8, 9, 10, 14, 15, 16], [11, 12, 13], 0))
-  var text = json.encode(week)
+  cabinet = open_on(1, saved([7, 8, 9, 10, 14, 15, 16], [11, 12, 13], 0))
+  var text = json.encode(cabinet)
   for added in [`,"box_count":1`, `,"was_redirected":false`] {
     expect text.contains(added)
     text = text.replace(added, "")
   }
 
-  expect json.decode<Week>(text) == week and boxes(week) == [(7, 13), (14, 20)]
+  expect json.decode<Cabinet>(text) == cabinet and boxes(cabinet) == [(7, 13), (14, 20)]
 }
 
 test "doses that were filled out of turn stay in as boxes are added and dropped" {
   before = open_on(1, saved([7, 8, 9, 10, 14, 15, 16], [11, 12, 13], 0))
-  var week = copy before
-  week.set_box_count(3)
-  expect dates(week, :placed) == dates(before, :placed) and dates(week, :lit) == []
-  week.set_box_count(1)
-  expect week == before
+  var cabinet = copy before
+  cabinet.set_box_count(3)
+  expect dates(cabinet, :placed) == dates(before, :placed) and dates(cabinet, :lit) == []
+  cabinet.set_box_count(1)
+  expect cabinet == before
 }
 
 test "doses that were filled out of turn stay in through a spill, unless it's their own" {
-  var week = open_on(1, saved([7, 8, 9, 10, 14, 15, 16], [11, 12, 13], 0))
-  for date in [8, 15] { week.spill(4 * (date - 7) + 2) }
-  expect dates(week, :placed) == [7, 9, 14, 16] and dates(week, :lit) == [8]
-  expect week.bottles[0].fill.left == 2 and week.bottles[0].fill.spilled == 4
+  var cabinet = open_on(1, saved([7, 8, 9, 10, 14, 15, 16], [11, 12, 13], 0))
+  for date in [8, 15] { cabinet.spill(4 * (date - 7) + 2) }
+  expect dates(cabinet, :placed) == [7, 9, 14, 16] and dates(cabinet, :lit) == [8]
+  expect cabinet.bottles[0].fill.left == 2 and cabinet.bottles[0].fill.spilled == 4
 }
 
 // What the version before spills saved, with Mar 7 as its week.
@@ -167,10 +167,10 @@ test "a week that was saved before spills opens as it was, with none" {
       if at % 4 == 2 { Cell { dose: 2, is_placed: true } } else { Cell { dose: 0 } }
     ),
   )
-  week = open_on(1, before_spills.replace("CELLS", cells.join(",")))
-  fill = week.bottles[0].fill
+  cabinet = open_on(1, before_spills.replace("CELLS", cells.join(",")))
+  fill = cabinet.bottles[0].fill
   expect (fill.starting, fill.refilled, fill.corrected, fill.spilled, fill.left)
     == (60, 4, -2, 0, 48)
-  expect dates(week, :placed) == [7, 8, 9, 10, 11, 12, 13] and week.is_counted(2)
-  expect json.encode(week).contains(`"was_redirected":true`)
+  expect dates(cabinet, :placed) == [7, 8, 9, 10, 11, 12, 13] and cabinet.is_counted(2)
+  expect json.encode(cabinet).contains(`"was_redirected":true`)
 }

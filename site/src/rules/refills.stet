@@ -3,7 +3,7 @@ import ./calendar { Day, TimeOfDay }
 import ./fill { Cell, Fill }
 import ./span { Span }
 import ./tablets { Halves }
-import ./week { Bottle, Week }
+import ./cabinet { Bottle, Cabinet }
 
 // A bottle that runs out by the end of the next sitting. `day` and `time_of_day` are those of its
 // first coming gap, or else that sitting's first morning. Both amounts are in whole tablets, and
@@ -116,11 +116,11 @@ pub fn needs(bottles: [Bottle], span: Span) -> List<Need> {
 }
 
 // The refill list, where an empty one is the all-clear.
-pub fn orders(week: Week) -> List<Need>? {
+pub fn orders(cabinet: Cabinet) -> List<Need>? {
   // It speaks just while some of the sitting is still to come.
-  claim (result is not none) == (week.passed < week.span.size())
-  claim if result is some(listed) { identical(listed, needs(week.bottles, week.span)) }
+  claim (result is not none) == (cabinet.passed < cabinet.span.size())
+  claim if result is some(listed) { identical(listed, needs(cabinet.bottles, cabinet.span)) }
 
-  if week.is_over() { return none }
-  needs(week.bottles, week.span)
+  if cabinet.is_over() { return none }
+  needs(cabinet.bottles, cabinet.span)
 }

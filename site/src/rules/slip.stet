@@ -3,7 +3,7 @@
 import ./calendar { Boundary, Compartment, TimeOfDay }
 import ./span { DatedBox }
 import ./tablets { Dose }
-import ./week { Bottle }
+import ./cabinet { Bottle }
 
 // A dose `was_in` if its day has passed, since it has probably been taken.
 pub type Mark = no_dose | is_in(Dose) | was_in(Dose) | missing(Dose)

@@ -13,12 +13,12 @@ import ../parts/pills { Vial }
 import ../parts/which_box
 import ../rules/span { BoxCount, max_boxes }
 import ../rules/tablets
-import ../rules/week { Bottle }
+import ../rules/cabinet { Bottle }
 import ../state
 import ../words
 
 pub view Bottles(on.add) {
-  span = state.week.span
+  span = state.cabinet.span
 
   <div class="screen">
     <section class="stack">
@@ -27,7 +27,7 @@ pub view Bottles(on.add) {
         <button class="end" on.click={on.add()}><Icon name={icons.plus}/>"Add a bottle"</button>
       </header>
       <ul class="cards" tabindex="-1">
-        for bottle in state.week.bottles { <BottleCard bottle={bottle}/> }
+        for bottle in state.cabinet.bottles { <BottleCard bottle={bottle}/> }
       </ul>
       <button class="small ghost" on.click={remove_all()}>"Remove all bottles"</button>
     </section>
@@ -46,7 +46,7 @@ pub view Bottles(on.add) {
           <Icon name={icons.arrow_right}/>
         </button>
       </header>
-      <PlannedBoxes id="boxes" label="The plan for the week" bottles={state.week.bottles}/>
+      <PlannedBoxes id="boxes" label="The plan for the week" bottles={state.cabinet.bottles}/>
       <BoxShape/>
     </section>
   </div>
@@ -56,12 +56,12 @@ view BoxCountField() {
   <label class="box-count">
     "Boxes to fill"
     <select
-      value={state.week.span.box_count}
-      disabled={state.week.is_over()}
+      value={state.cabinet.span.box_count}
+      disabled={state.cabinet.is_over()}
       on.change={await set_box_count(value)}
     >
       for count in 1..=max_boxes {
-        <option value="{count}" disabled={not state.week.can_have(count)}>"{count}"</option>
+        <option value="{count}" disabled={not state.cabinet.can_have(count)}>"{count}"</option>
       }
     </select>
   </label>
@@ -69,7 +69,7 @@ view BoxCountField() {
 
 fn set_box_count(count: BoxCount) {
   if not await take_out.confirm_box_count(count) { return }
-  state.change(week => week.set_box_count(count))
+  state.change(cabinet => cabinet.set_box_count(count))
   which_box.forget_use()
 }
 
@@ -128,7 +128,7 @@ action remove(bottle: Bottle) {
 
   title = "Remove {bottle.medicine.title()}?"
   if await question.confirm(title, detail, accept: "Remove it", is_destructive: true) {
-    state.change(week => week.remove(bottle.id))
+    state.change(cabinet => cabinet.remove(bottle.id))
   }
 }
 

@@ -23,12 +23,12 @@ fn compartments_of(box: DatedBox, day: Int) -> List<Compartment> {
 }
 
 fn uncounted_in(box: DatedBox, day: Int) -> List<Compartment> {
-  compartments_of(box, day).filter(at => state.week.needs_count(at))
+  compartments_of(box, day).filter(at => state.cabinet.needs_count(at))
 }
 
 // A box can be counted as soon as it's filled, even if another isn't.
 fn day_to_count(box: DatedBox) -> Int? {
-  if not state.week.is_filled(box) { return none }
+  if not state.cabinet.is_filled(box) { return none }
   for day in box.first_day..=box.last_day {
     if not uncounted_in(box, day).is_empty() { return day }
   }
@@ -39,7 +39,7 @@ fn day_to_count(box: DatedBox) -> Int? {
 // The first box that can be counted, or else the first that's still to be filled.
 fn unfinished_box() -> DatedBox? {
   state.boxes.first_where(box => day_to_count(box) is not none)
-    else state.boxes.first_where(box => not state.week.is_filled(box))
+    else state.boxes.first_where(box => not state.cabinet.is_filled(box))
 }
 
 pub view Counting() {
@@ -71,8 +71,8 @@ pub view Counting() {
     is_accepted = await take_out.confirm_spill(at)
     step_button.take_focus()
     if not is_accepted { return }
-    look_at(state.week.box_for(at))
-    state.change(week => week.spill(at))
+    look_at(state.cabinet.box_for(at))
+    state.change(cabinet => cabinet.spill(at))
     which_box.forget_use()
   }
 
@@ -80,7 +80,7 @@ pub view Counting() {
     <section class="card stack guide">
       if @day is some(day) {
         <DayCount box={@shown} day={day} on.done={finish_day(value)} on.spill={spill(value)}/>
-      } else if not state.week.is_filled(@shown) {
+      } else if not state.cabinet.is_filled(@shown) {
         <h2>"The count comes last"</h2>
         <p>
           "There's still a bottle to finish"
@@ -88,7 +88,7 @@ pub view Counting() {
           ". These numbers are what has gone in so far."
         </p>
         <StepButton on.press={navigation.show(:fill)}>"Go on filling"</StepButton>
-      } else if state.week.is_over() {
+      } else if state.cabinet.is_over() {
         <h2>"Nothing left to count"</h2>
         <p>"These numbers are what went in."</p>
       } else {
@@ -96,10 +96,10 @@ pub view Counting() {
       }
     </section>
     <section class="bench">
-      <BoxTabs id="boxes" shown={@shown} bottles={state.week.bottles} on.select={look_at(value)}>
+      <BoxTabs id="boxes" shown={@shown} bottles={state.cabinet.bottles} on.select={look_at(value)}>
         <PillBox label="Pieces in each compartment" box={@shown} rows={box_shape.rows}>
           view compartment(at) {
-            its_day = state.week.span.day_of(at)
+            its_day = state.cabinet.span.day_of(at)
             <CountedWell
               box={@shown}
               at={at}
@@ -115,7 +115,7 @@ pub view Counting() {
 }
 
 view CountedWell(box: DatedBox, at: Compartment, is_current: Bool, on.choose) {
-  portions = contents.settled(state.week.bottles, at)
+  portions = contents.settled(state.cabinet.bottles, at)
 
   <button
     class="plain well"
@@ -127,22 +127,22 @@ view CountedWell(box: DatedBox, at: Compartment, is_current: Bool, on.choose) {
       step_button.take_focus()
     }
   >
-    <b class="figure">"{contents.pieces(state.week.bottles, at).total()}"</b>
+    <b class="figure">"{contents.pieces(state.cabinet.bottles, at).total()}"</b>
     <Tablets portions={portions}/>
-    <WaitingMark bottles={state.week.bottles} at={at}/>
-    if state.week.is_counted(at) { <Icon class="tick" name={icons.check}/> }
+    <WaitingMark bottles={state.cabinet.bottles} at={at}/>
+    if state.cabinet.is_counted(at) { <Icon class="tick" name={icons.check}/> }
   </button>
 }
 
 // After a top-up, this asks only about the compartments that changed. A day with nothing to count
 // is simply shown.
 view DayCount(box: DatedBox, day: Int, on.done: Bool, on.spill: Compartment) {
-  live to_count = if state.week.is_filled(box) { uncounted_in(box, day) } else { [] }
+  live to_count = if state.cabinet.is_filled(box) { uncounted_in(box, day) } else { [] }
 
   fn confirm() {
     if not presses.is_deliberate() { return }
     counted = copy @to_count
-    state.change(week => for at in counted { week.mark_counted(at) })
+    state.change(cabinet => for at in counted { cabinet.mark_counted(at) })
     if not counted.is_empty() { which_box.note_use(box) }
     on.done(not counted.is_empty())
   }
@@ -177,24 +177,24 @@ view DayCount(box: DatedBox, day: Int, on.done: Bool, on.spill: Compartment) {
 }
 
 view Breakdown(at: Compartment, on.spill) {
-  pieces = contents.pieces(state.week.bottles, at)
+  pieces = contents.pieces(state.cabinet.bottles, at)
 
   <li>
     <b class="total" aria-hidden="true">"{pieces.total()}"</b>
     <div>
       <div class="row">
         <p class="tally"><b>{calendar.time_of(at).label}</b>": {words.pieces(pieces)}"</p>
-        if state.week.can_spill(at) {
+        if state.cabinet.can_spill(at) {
           <button
             class="small end"
-            aria-label="It spilled: {words.compartment(state.week.span.origin, at)}"
+            aria-label="It spilled: {words.compartment(state.cabinet.span.origin, at)}"
             on.click={if presses.is_deliberate() { on.spill() }}
           >
             "It spilled"
           </button>
         }
       </div>
-      for portion in contents.settled(state.week.bottles, at) {
+      for portion in contents.settled(state.cabinet.bottles, at) {
         if portion.is_gap() {
           <p class="portion danger">"Gap: {tablets.number(portion.dose)} × {portion.title}"</p>
         } else {
@@ -208,7 +208,9 @@ view Breakdown(at: Compartment, on.spill) {
   </li>
 }
 
-fn count_gaps(box: DatedBox) -> Int { state.week.bottles.sum(bottle => bottle.gaps_in(box).size) }
+fn count_gaps(box: DatedBox) -> Int {
+  state.cabinet.bottles.sum(bottle => bottle.gaps_in(box).size)
+}
 
 view Finished(box: DatedBox, on.next) {
   gap_count = count_gaps(box)

@@ -11,7 +11,7 @@ import ../parts/step_button { StepButton }
 import ../parts/which_box
 import ../rules/span { DatedBox }
 import ../rules/tablets
-import ../rules/week { Bottle }
+import ../rules/cabinet { Bottle }
 import ../state
 import ../words
 import ./open_bottle { BottleDetails, OpenBottle }
@@ -20,13 +20,13 @@ pub view Filling() {
   var chosen_id: Int? = none
   var looked_at: DatedBox? = none
 
-  live waiting = state.week.bottles.filter(bottle => bottle.has_lit())
+  live waiting = state.cabinet.bottles.filter(bottle => bottle.has_lit())
   live next =
-    state.week.bottles.first_where(bottle => bottle.id == @chosen_id) else @waiting.first()
-  live open = state.week.open_bottle()
+    state.cabinet.bottles.first_where(bottle => bottle.id == @chosen_id) else @waiting.first()
+  live open = state.cabinet.open_bottle()
   live in_hand = @open else @next
   live shown = box_tabs.still_there(@looked_at) else box_to_fill(@in_hand)
-  live step = (state.week.open_id, @in_hand?.id, @in_hand?.fill.compartments(:lit).first())
+  live step = (state.cabinet.open_id, @in_hand?.id, @in_hand?.fill.compartments(:lit).first())
 
   // The picture goes back to the box that's being filled as soon as the routine moves on.
   task follow_the_routine {
@@ -37,7 +37,7 @@ pub view Filling() {
 
   fn take_cap_off(id: Int) {
     @chosen_id = none
-    state.change(week => week.open(id))
+    state.change(cabinet => cabinet.open(id))
   }
 
   <div class="screen">
@@ -58,7 +58,7 @@ pub view Filling() {
       <BoxTabs
         id="boxes"
         shown={@shown}
-        bottles={state.week.bottles}
+        bottles={state.cabinet.bottles}
         on.select={@looked_at = value}
       >
         if @open is some(bottle) {
@@ -72,7 +72,7 @@ pub view Filling() {
           "You can also tap the lit compartments in any order, or a ticked one to undo it."
         </p>
       }
-      <Shelf current_id={state.week.open_id else @next?.id} on.choose={@chosen_id = value}/>
+      <Shelf current_id={state.cabinet.open_id else @next?.id} on.choose={@chosen_id = value}/>
     </section>
     if @open is some(bottle) {
       <BottleDetails key={bottle.id} bottle={bottle} box={@shown}/>
@@ -82,16 +82,16 @@ pub view Filling() {
 
 // The box for the bottle's next dose, or else the last that it has a dose in.
 fn box_to_fill(in_hand: Bottle?) -> DatedBox {
-  bottle = in_hand else return state.week.chosen_box()
-  if bottle.fill.compartments(:lit).first() is some(at) { return state.week.box_for(at) }
-  state.boxes.last_where(box => bottle.placed_in_all([box]) > 0) else state.week.chosen_box()
+  bottle = in_hand else return state.cabinet.chosen_box()
+  if bottle.fill.compartments(:lit).first() is some(at) { return state.cabinet.box_for(at) }
+  state.boxes.last_where(box => bottle.placed_in_all([box]) > 0) else state.cabinet.chosen_box()
 }
 
 view PickUp(bottle: Bottle, on.open) {
   lit = bottle.fill.compartments(:lit)
   amount = lit.sum(at => Int(bottle.fill.cells[at].dose))
   boxes = state.boxes.filter(box => lit.any(at => box.has(at)))
-  is_top_up = bottle.fill.refilled > 0 and state.week.is_top_up(bottle)
+  is_top_up = bottle.fill.refilled > 0 and state.cabinet.is_top_up(bottle)
   halves = lit.count(at => bottle.fill.cells[at].dose % 2 == 1)
 
   <header class="bottle-heading">
@@ -127,17 +127,17 @@ view PickUp(bottle: Bottle, on.open) {
 
 view Shelf(current_id: Int?, on.choose: Int) {
   <div class="shelf" role="group" aria-label="Bottles to fill from">
-    for bottle in state.week.bottles {
+    for bottle in state.cabinet.bottles {
       <button
         class="plain"
         aria-pressed={bottle.id == current_id}
-        disabled={state.week.open_id is not none}
+        disabled={state.cabinet.open_id is not none}
         on.click={on.choose(bottle.id)}
       >
         <Vial
           look={bottle.medicine.look}
           holds={bottle.fill.left}
-          is_open={bottle.id == state.week.open_id}
+          is_open={bottle.id == state.cabinet.open_id}
         />
         <span><b>{bottle.medicine.title()}</b> <Progress bottle={bottle}/></span>
       </button>
@@ -149,7 +149,7 @@ view Progress(bottle: Bottle) {
   to_fill = bottle.fill.compartments(:lit).size
   gaps = state.boxes.sum(box => bottle.gaps_in(box).size)
 
-  if bottle.id == state.week.open_id {
+  if bottle.id == state.cabinet.open_id {
     <span class="badge warning">"Open"</span>
   } else if to_fill > 0 {
     <span class="badge">"{to_fill} to fill"</span>

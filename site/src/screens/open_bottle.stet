@@ -11,7 +11,7 @@ import ../rules/calendar { Compartment }
 import ../rules/contents
 import ../rules/span { DatedBox }
 import ../rules/tablets
-import ../rules/week { Bottle }
+import ../rules/cabinet { Bottle }
 import ../state
 import ../words
 
@@ -27,7 +27,7 @@ pub view OpenBottle(bottle: Bottle, shown: DatedBox) {
     </div>
   </header>
   if lit.first() is some(at) {
-    <BoxNotice box={state.week.box_for(at)}/>
+    <BoxNotice box={state.cabinet.box_for(at)}/>
     <LookFirst bottle={bottle} boxes={state.boxes.filter(box => box.has(at) or box == shown)}/>
   }
   <div class="instruction" class.finished={lit.is_empty()} role="status">
@@ -37,8 +37,8 @@ pub view OpenBottle(bottle: Bottle, shown: DatedBox) {
         "Put "
         <b>{tablets.phrase(dose)}</b>
         " in "
-        <strong>{words.compartment(state.week.span.origin, at)}</strong>
-        if state.has_several_boxes { " in {which_box.name([state.week.box_for(at)])}" }
+        <strong>{words.compartment(state.cabinet.span.origin, at)}</strong>
+        if state.has_several_boxes { " in {which_box.name([state.cabinet.box_for(at)])}" }
       </p>
       <div class="hand"><Pills look={bottle.medicine.look} dose={dose}/></div>
     } else {
@@ -50,7 +50,7 @@ pub view OpenBottle(bottle: Bottle, shown: DatedBox) {
   </div>
   if lit.first() is some(at) {
     <StepButton on.press={place(bottle.id, [at])}>"It's in"</StepButton>
-    if state.week.span.day_of(at) == state.today {
+    if state.cabinet.span.day_of(at) == state.today {
       <div class="row">
         <span class="warning">"Today's dose. Already taken?"</span>
         <button class="small end" on.click={await pass_over(bottle.id, at)}>
@@ -59,7 +59,7 @@ pub view OpenBottle(bottle: Bottle, shown: DatedBox) {
       </div>
     }
   } else {
-    <StepButton on.press={state.change(week => week.close(bottle.id))}>
+    <StepButton on.press={state.change(cabinet => cabinet.close(bottle.id))}>
       "Close the bottle"
     </StepButton>
   }
@@ -71,7 +71,7 @@ fn pass_over(id: Int, at: Compartment) {
     "It will stay marked as a gap, and won't light up again.",
     accept: "Leave it unfilled",
   ) {
-    state.change(week => week.pass_over(id, at))
+    state.change(cabinet => cabinet.pass_over(id, at))
   }
 
   step_button.take_focus()
@@ -105,7 +105,7 @@ pub view BottleDetails(bottle: Bottle, box: DatedBox) {
       }
       <StockButton class="small" bottle={bottle} entry={:recount}/>
       if not lit.is_empty() {
-        <button class="small" on.click={state.change(week => week.close(bottle.id))}>
+        <button class="small" on.click={state.change(cabinet => cabinet.close(bottle.id))}>
           "Close it for now"
         </button>
       }
@@ -116,9 +116,9 @@ pub view BottleDetails(bottle: Bottle, box: DatedBox) {
 // After an interruption, the doubt is whether the next dose went in without being ticked off.
 view LostPlace(bottle: Bottle, at: Compartment) {
   // Another bottle's unrecorded tablet would be taken for this one's.
-  if state.week.span.is_in_doubt(state.week.box_for(at)) { return }
+  if state.cabinet.span.is_in_doubt(state.cabinet.box_for(at)) { return }
 
-  before = contents.pieces(state.week.bottles, at).total()
+  before = contents.pieces(state.cabinet.bottles, at).total()
   after = before + bottle.fill.cells[at].dose.ceil_div(2)
 
   <details>

@@ -13,16 +13,16 @@ import ../rules/fill { Status }
 import ../rules/refills { Need }
 import ../rules/span { DatedBox, Span }
 import ../rules/tablets
-import ../rules/week { Bottle }
+import ../rules/cabinet { Bottle }
 import ../state
 import ../words
 
 // A card with more doses than this sums them up by box.
 const most_listed = 7
 
-live orders = refills.orders(state.week)
+live orders = refills.orders(state.cabinet)
 live needs = @orders else []
-live next_sitting = days_of_next_sitting(state.week.span)
+live next_sitting = days_of_next_sitting(state.cabinet.span)
 
 pub view RefillList() {
   <div class="screen">
@@ -38,7 +38,7 @@ pub view RefillList() {
         <p class="muted">"The next sitting is for {@next_sitting}."</p>
       }
       <ul class="cards" tabindex="-1">
-        for bottle in state.week.bottles if is_waiting(bottle) {
+        for bottle in state.cabinet.bottles if is_waiting(bottle) {
           <Waiting bottle={bottle}/>
         }
         for need in @needs key need.bottle.id { <NeedCard need={need}/> }
@@ -49,7 +49,7 @@ pub view RefillList() {
             "Nothing to order. Every bottle covers {which_box.name(state.boxes)}, and the next sitting too."
           </li>
         }
-        for bottle in state.week.bottles if not doses(bottle, :missed).is_empty() {
+        for bottle in state.cabinet.bottles if not doses(bottle, :missed).is_empty() {
           <Missed bottle={bottle}/>
         }
       </ul>
@@ -77,7 +77,7 @@ fn doses(bottle: Bottle, status: Status) -> List<Compartment> {
 // A kept box's doses are always listed, even if their tablets were already in the bottle.
 fn is_waiting(bottle: Bottle) -> Bool {
   first = bottle.fill.compartments(:lit).first() else return false
-  bottle.fill.refilled > 0 or state.week.span.day_of(first) < state.week.span.start
+  bottle.fill.refilled > 0 or state.cabinet.span.day_of(first) < state.cabinet.span.start
 }
 
 view NeedCard(need: Need) {
@@ -105,7 +105,7 @@ view NeedCard(need: Need) {
 view Waiting(bottle: Bottle) {
   lit = state.boxes.filter(box => not bottle.compartments_in(box, :lit).is_empty())
   boxes = which_box.name(lit)
-  verb = if state.week.is_top_up(bottle) { "Top up" } else { "Fill" }
+  verb = if state.cabinet.is_top_up(bottle) { "Top up" } else { "Fill" }
   noun = if lit.size == 1 { "box" } else { "boxes" }
 
   <li class="card stack top-up">
@@ -150,7 +150,7 @@ view Doses(bottle: Bottle, status: Status) {
       for box in state.boxes { <BoxTotal bottle={bottle} box={box} status={status}/> }
     } else {
       for at in listed {
-        when = words.dated_time(state.week.span.day_of(at), calendar.time_of(at))
+        when = words.dated_time(state.cabinet.span.day_of(at), calendar.time_of(at))
         <li><span>"{when}: "</span><b>{tablets.phrase(bottle.fill.cells[at].dose)}</b></li>
       }
     }

@@ -2,21 +2,21 @@
 import ../parts/box { PlannedBox }
 import ../rules/calendar { Day }
 import ../rules/example
-import ../rules/week { Week }
+import ../rules/cabinet { Cabinet }
 import ../state
 
-fn example_week(start: Day) -> Week {
-  var week = Week(start)
-  example.add_bottles(edit week)
-  week
+fn example_cabinet(start: Day) -> Cabinet {
+  var cabinet = Cabinet(start)
+  example.add_bottles(edit cabinet)
+  cabinet
 }
 
 fn try_example() {
-  state.change(week => if week.bottles.is_empty() { example.add_bottles(edit week) })
+  state.change(cabinet => if cabinet.bottles.is_empty() { example.add_bottles(edit cabinet) })
 }
 
 pub view Welcome(on.add) {
-  live sample = example_week(state.week.span.start)
+  live sample = example_cabinet(state.cabinet.span.start)
 
   <div class="welcome">
     <div class="stack">

@@ -1,7 +1,7 @@
-// The sitting's boxes, the boxes that are kept from before it, and the bottles that fill them all,
-// of which at most one is open.
+// All that the page looks after: the sitting's boxes, the boxes that are kept from before it, and
+// the bottles that fill them, of which at most one is open.
 import json { Json }
-import ./calendar { Boundary, Compartment, Day, compartment_count }
+import ./calendar { Boundary, Compartment, Day, compartments_per_box }
 import ./fill { Fill, Status, amount_placed }
 import ./medicine { Medicine }
 import ./old_week { WeekV1 }
@@ -46,7 +46,7 @@ pub data Held is Json { id: Int, amount: Halves }
 
 // `counted` goes by `Span.time_at`, so that a kept box keeps its counts. `has_lost_dose` says that
 // changed directions or a spill have taken a dose out of the sitting.
-pub type Week {
+pub type Cabinet {
   pub readonly span: Span,
   pub readonly passed: Boundary = 0,
   pub readonly bottles: List<Bottle> = [],
@@ -82,19 +82,19 @@ pub type Week {
   claim every pub method except [add, refill, recount] { @has_no_more_tablets_than(old self) }
   claim every pub method except [spill] { @has_no_more_spilled_than(old self) }
 
-pub Week is Json {
+pub Cabinet is Json {
   is_saved = true
   version = 2
   has_lost_dose as "was_redirected"
-  fn upgrade(take old: WeekV1) -> Week {
+  fn upgrade(take old: WeekV1) -> Cabinet {
     span = old.span()
-    before = span.size() - compartment_count
+    before = span.size() - compartments_per_box
     var counted = Map<Int, List<Held>>()
-    for at in 0..compartment_count {
+    for at in 0..compartments_per_box {
       if old.counted.get(at) is some(held) { counted[span.time_at(before + at)] = held }
     }
 
-    Week {
+    Cabinet {
       span,
       passed: if old.passed > 0 { before + old.passed } else { 0 },
       bottles: old.bottles.map(bottle => bottle.upgraded(span)),
@@ -107,14 +107,14 @@ pub Week is Json {
 }
 
 // Whether the bottle `id` has its dose in the box, for a time that's counted as by `Span.time_at`.
-spec fn Week.has_placed(self, id: Int, time: Int) -> Bool {
+spec fn Cabinet.has_placed(self, id: Int, time: Int) -> Bool {
   at = time - 4 * @span.origin
   any bottle in @bottles {
     bottle.id == id and 0 <= at < bottle.fill.cells.size and bottle.fill.cells[at].is_placed
   }
 }
 
-spec fn Week.has_no_more_placed_than(self, before: Week) -> Bool {
+spec fn Cabinet.has_no_more_placed_than(self, before: Cabinet) -> Bool {
   every bottle in @bottles {
     every at, cell in bottle.fill.cells {
       if cell.is_placed { before.has_placed(bottle.id, 4 * @span.origin + at) }
@@ -122,7 +122,7 @@ spec fn Week.has_no_more_placed_than(self, before: Week) -> Bool {
   }
 }
 
-spec fn Week.has_counted_nothing_placed_since(self, before: Week) -> Bool {
+spec fn Cabinet.has_counted_nothing_placed_since(self, before: Cabinet) -> Bool {
   every bottle in @bottles {
     every at, cell in bottle.fill.cells {
       if cell.is_placed and @is_counted(at) { before.has_placed(bottle.id, 4 * @span.origin + at) }
@@ -131,7 +131,7 @@ spec fn Week.has_counted_nothing_placed_since(self, before: Week) -> Bool {
 }
 
 // Whether each dose that's out of turn already was, for the same bottle, day and time.
-spec fn Week.has_no_more_out_of_turn_than(self, before: Week) -> Bool {
+spec fn Cabinet.has_no_more_out_of_turn_than(self, before: Cabinet) -> Bool {
   every bottle in @bottles {
     every at, cell in bottle.fill.cells {
       if cell.is_out_of_turn {
@@ -142,7 +142,7 @@ spec fn Week.has_no_more_out_of_turn_than(self, before: Week) -> Bool {
   }
 }
 
-spec fn Week.has_no_more_tablets_than(self, before: Week) -> Bool {
+spec fn Cabinet.has_no_more_tablets_than(self, before: Cabinet) -> Bool {
   every bottle in @bottles {
     any was in before.bottles {
       was.id == bottle.id
@@ -151,7 +151,7 @@ spec fn Week.has_no_more_tablets_than(self, before: Week) -> Bool {
   }
 }
 
-spec fn Week.has_no_more_spilled_than(self, before: Week) -> Bool {
+spec fn Cabinet.has_no_more_spilled_than(self, before: Cabinet) -> Bool {
   every bottle in @bottles {
     bottle.fill.spilled == 0 or any was in before.bottles {
       was.id == bottle.id and was.fill.spilled == bottle.fill.spilled
@@ -160,12 +160,12 @@ spec fn Week.has_no_more_spilled_than(self, before: Week) -> Bool {
 }
 
 // Whether the boxes, the date and the counts are all as they were.
-spec fn Week.has_same_boxes_as(self, before: Week) -> Bool {
+spec fn Cabinet.has_same_boxes_as(self, before: Cabinet) -> Bool {
   identical(@span, before.span) and @passed == before.passed and identical(@counted, before.counted)
 }
 
 // Whether nothing has changed but the fill of the bottle `id`.
-spec fn Week.differs_only_in_fill(self, before: Week, id: Int) -> Bool {
+spec fn Cabinet.differs_only_in_fill(self, before: Cabinet, id: Int) -> Bool {
   @has_same_boxes_as(before)
     and @open_id == before.open_id
     and @bottles.size == before.bottles.size
@@ -177,16 +177,16 @@ spec fn Week.differs_only_in_fill(self, before: Week, id: Int) -> Bool {
     }
 }
 
-pub fn Week.new(start: Day, box_count: BoxCount = 1) -> Week {
+pub fn Cabinet.new(start: Day, box_count: BoxCount = 1) -> Cabinet {
   claim result.bottles.is_empty() and result.span.box_count == box_count
 
-  Week { span: Span(start).resized(box_count) }
+  Cabinet { span: Span(start).resized(box_count) }
 }
 
 // Another tab may have removed a bottle, so a change to one that's gone does nothing.
-fn Week.position(self, id: Int) -> Size? { @bottles.find_where(bottle => bottle.id == id) }
+fn Cabinet.position(self, id: Int) -> Size? { @bottles.find_where(bottle => bottle.id == id) }
 
-pub fn Week.bottle(self, id: Int) -> Bottle? {
+pub fn Cabinet.bottle(self, id: Int) -> Bottle? {
   claim every bottle in @bottles {
     if bottle.id == id { identical(result, some(bottle)) }
   }
@@ -196,21 +196,21 @@ pub fn Week.bottle(self, id: Int) -> Bottle? {
   @bottles[try @position(id)]
 }
 
-pub fn Week.open_bottle(self) -> Bottle? { @bottle(try @open_id) }
+pub fn Cabinet.open_bottle(self) -> Bottle? { @bottle(try @open_id) }
 
 // A label that's entered twice would double its doses. Case and spaces don't make a title
 // different.
-pub fn Week.has_twin(self, medicine: Medicine, own_id: Int?) -> Bool {
+pub fn Cabinet.has_twin(self, medicine: Medicine, own_id: Int?) -> Bool {
   @bottles.any(
     bottle => bottle.id != own_id and bottle.medicine.title_key() == medicine.title_key()
   )
 }
 
-pub fn Week.is_over(self) -> Bool { @passed == @span.size() }
+pub fn Cabinet.is_over(self) -> Bool { @passed == @span.size() }
 
 // Whether the device has given a later date than `today`. Only today's doses can be passed over, so
 // a later one shows that too.
-pub fn Week.has_date_gone_back(self, today: Day) -> Bool {
+pub fn Cabinet.has_date_gone_back(self, today: Day) -> Bool {
   claim result == any at in 0..@span.size() {
     day = @span.origin + at / 4
     (day >= today and at < @passed)
@@ -225,7 +225,7 @@ pub fn Week.has_date_gone_back(self, today: Day) -> Bool {
 
 // The kept boxes, and then the sitting's. Each but the last is put away once it's over, and comes
 // out again if the date goes back.
-pub fn Week.boxes_on(self, today: Int) -> List<DatedBox> {
+pub fn Cabinet.boxes_on(self, today: Int) -> List<DatedBox> {
   claim result.last() == @span.sitting().last()
 
   // No coming dose or gap is in a box that can't be looked at.
@@ -239,28 +239,28 @@ pub fn Week.boxes_on(self, today: Int) -> List<DatedBox> {
   (@span.kept_boxes() + @span.sitting()).filter(box => box.last_day >= first_day)
 }
 
-// The same, by the latest date that the week has seen.
-pub fn Week.boxes(self) -> List<DatedBox> { @boxes_on(@span.day_of(@passed)) }
+// The same, by the latest date that the cabinet has seen.
+pub fn Cabinet.boxes(self) -> List<DatedBox> { @boxes_on(@span.day_of(@passed)) }
 
 // The first of the sitting's boxes that hasn't been put away.
-pub fn Week.chosen_box(self) -> DatedBox {
+pub fn Cabinet.chosen_box(self) -> DatedBox {
   @boxes().first_where(box => box.first_day >= @span.start) else panic("the last box is gone")
 }
 
 // The box for a dose that's still to come.
-pub fn Week.box_for(self, at: Compartment) -> DatedBox {
+pub fn Cabinet.box_for(self, at: Compartment) -> DatedBox {
   @boxes().first_where(box => box.has(at)) else panic("a coming dose has no box")
 }
 
 // Whether the bottle's next dose adds to a box that it has been used for, or to a compartment that
 // has been counted. Anything else is a first filling.
-pub fn Week.is_top_up(self, bottle: Bottle) -> Bool {
+pub fn Cabinet.is_top_up(self, bottle: Bottle) -> Bool {
   at = bottle.fill.compartments(:lit).first() else return false
   bottle.placed_in_all([@box_for(at)]) > 0 or @is_counted(at)
 }
 
 // Whether any bottle has a dose with this status in `box`.
-pub fn Week.has_in(self, box: DatedBox, wanted: Status) -> Bool {
+pub fn Cabinet.has_in(self, box: DatedBox, wanted: Status) -> Bool {
   claim result == any bottle in @bottles {
     any at in 0..@span.size() { box.has(at) and bottle.fill.status(at) == wanted }
   }
@@ -269,7 +269,7 @@ pub fn Week.has_in(self, box: DatedBox, wanted: Status) -> Bool {
 }
 
 // The same for the whole sitting, with any of its boxes that have been put away.
-pub fn Week.sitting_has(self, wanted: Status) -> Bool {
+pub fn Cabinet.sitting_has(self, wanted: Status) -> Bool {
   claim result == any bottle in @bottles {
     any at in 0..@span.size() {
       @span.origin + at / 4 >= @span.start and bottle.fill.status(at) == wanted
@@ -280,7 +280,7 @@ pub fn Week.sitting_has(self, wanted: Status) -> Bool {
 }
 
 // Whether everything that can go in `box` is in, and the last bottle is closed.
-pub fn Week.is_filled(self, box: DatedBox) -> Bool {
+pub fn Cabinet.is_filled(self, box: DatedBox) -> Bool {
   claim result
     == (@open_id is none and every bottle in @bottles {
       every at in 0..@span.size() { not box.has(at) or bottle.fill.status(at) != :lit }
@@ -297,7 +297,7 @@ pub fn Week.is_filled(self, box: DatedBox) -> Bool {
 }
 
 // Closes the days before `today`, so that none of their doses is lit again.
-pub fn Week.catch_up(edit self, today: Day) {
+pub fn Cabinet.catch_up(edit self, today: Day) {
   claim every bottle in @bottles {
     every at in 0..@span.size() {
       if @span.day_of(at) < today { bottle.fill.status(at) != :lit }
@@ -326,7 +326,7 @@ pub fn Week.catch_up(edit self, today: Day) {
   for edit bottle in @bottles { bottle.fill.pass_to(@passed) }
 }
 
-pub fn Week.add(edit self, medicine: Medicine, count: Count) {
+pub fn Cabinet.add(edit self, medicine: Medicine, count: Count) {
   claim @has_same_boxes_as(old self) and @open_id == old @open_id
   claim @bottles.size == old @bottles.size + 1
   claim every i, was in old @bottles { identical(@bottles[i], was) }
@@ -341,7 +341,7 @@ pub fn Week.add(edit self, medicine: Medicine, count: Count) {
   @next_id += 1
 }
 
-pub fn Week.revise(edit self, id: Int, medicine: Medicine) {
+pub fn Cabinet.revise(edit self, id: Int, medicine: Medicine) {
   claim @has_same_boxes_as(old self) and @open_id == old @open_id
   claim @bottles.size == old @bottles.size
   claim every i, was in old @bottles {
@@ -369,7 +369,7 @@ fn takes_from_sitting(span: Span, before: Fill, after: Fill) -> Bool {
   before.emptied_by(after).any(at => span.day_of(at) >= span.start)
 }
 
-pub fn Week.remove(edit self, id: Int) {
+pub fn Cabinet.remove(edit self, id: Int) {
   claim @has_same_boxes_as(old self)
   claim identical(@bottles, (old @bottles).filter(bottle => bottle.id != id))
   claim old @open_id == id or @open_id == old @open_id
@@ -378,7 +378,7 @@ pub fn Week.remove(edit self, id: Int) {
   @bottles.retain(bottle => bottle.id != id)
 }
 
-pub fn Week.open(edit self, id: Int) {
+pub fn Cabinet.open(edit self, id: Int) {
   claim if old @open_id is not none { identical(self, old self) }
   claim if old @open_id is none and @bottles.any(bottle => bottle.id == id) { @open_id == id }
   claim @has_same_boxes_as(old self) and identical(@bottles, old @bottles)
@@ -386,20 +386,20 @@ pub fn Week.open(edit self, id: Int) {
   if @open_id is none and @position(id) is not none { @open_id = id }
 }
 
-pub fn Week.close(edit self, id: Int) {
+pub fn Cabinet.close(edit self, id: Int) {
   claim if old @open_id == id { @open_id is none } else { @open_id == old @open_id }
   claim @has_same_boxes_as(old self) and identical(@bottles, old @bottles)
 
   if @open_id == id { @open_id = none }
 }
 
-pub fn Week.place(edit self, id: Int, at: Compartment) {
+pub fn Cabinet.place(edit self, id: Int, at: Compartment) {
   require at < @span.size()
 
   // Tablets only come out of the bottle that's open.
   claim @bottles.size == old @bottles.size
   claim every i, bottle in old @bottles { bottle.id == @open_id or identical(@bottles[i], bottle) }
-  claim @differs_only_in_fill(Week { ..old self, counted: @counted }, id)
+  claim @differs_only_in_fill(Cabinet { ..old self, counted: @counted }, id)
   claim every other: Int {
     other == @span.time_at(at) or @counted.get(other) == (old @counted).get(other)
   }
@@ -421,7 +421,7 @@ pub fn Week.place(edit self, id: Int, at: Compartment) {
   _ = @counted.swap_remove(@span.time_at(at))
 }
 
-pub fn Week.take_back(edit self, id: Int, at: Compartment) {
+pub fn Cabinet.take_back(edit self, id: Int, at: Compartment) {
   require at < @span.size()
 
   // Tablets only go back into the bottle that's open.
@@ -445,7 +445,7 @@ pub fn Week.take_back(edit self, id: Int, at: Compartment) {
 }
 
 // The page knows the date, but only the person knows which of today's doses are behind them.
-pub fn Week.pass_over(edit self, id: Int, at: Compartment) {
+pub fn Cabinet.pass_over(edit self, id: Int, at: Compartment) {
   require at < @span.size()
   claim @differs_only_in_fill(old self, id)
   claim every i, was in old @bottles {
@@ -461,7 +461,7 @@ pub fn Week.pass_over(edit self, id: Int, at: Compartment) {
   if @span.day_of(at) >= @span.start { @has_passed_over = true }
 }
 
-pub fn Week.recount(edit self, id: Int, counted: Count) {
+pub fn Cabinet.recount(edit self, id: Int, counted: Count) {
   claim @differs_only_in_fill(old self, id)
   claim every i, was in old @bottles {
     if was.id == id { @bottles[i].fill == was.fill.recounted(counted) }
@@ -470,7 +470,7 @@ pub fn Week.recount(edit self, id: Int, counted: Count) {
   @bottles[@position(id) else return].fill.recount(counted)
 }
 
-pub fn Week.refill(edit self, id: Int, added: Count) {
+pub fn Cabinet.refill(edit self, id: Int, added: Count) {
   claim @differs_only_in_fill(old self, id)
   claim every i, was in old @bottles {
     fill = @bottles[i].fill
@@ -482,7 +482,7 @@ pub fn Week.refill(edit self, id: Int, added: Count) {
   @bottles[@position(id) else return].fill.refill(added)
 }
 
-fn Week.held_in(self, at: Compartment) -> List<Held> {
+fn Cabinet.held_in(self, at: Compartment) -> List<Held> {
   require at < @span.size()
   claim every bottle in @bottles {
     cell = bottle.fill.cells[at]
@@ -502,19 +502,19 @@ fn Week.held_in(self, at: Compartment) -> List<Held> {
 }
 
 // A count only stands while the compartment holds just what it held then.
-pub fn Week.is_counted(self, at: Compartment) -> Bool {
+pub fn Cabinet.is_counted(self, at: Compartment) -> Bool {
   require at < @span.size()
 
   @counted.get(@span.time_at(at)) == @held_in(at)
 }
 
-pub fn Week.needs_count(self, at: Compartment) -> Bool {
+pub fn Cabinet.needs_count(self, at: Compartment) -> Bool {
   require at < @span.size()
 
   at >= @passed and not @is_counted(at)
 }
 
-pub fn Week.mark_counted(edit self, at: Compartment) {
+pub fn Cabinet.mark_counted(edit self, at: Compartment) {
   require at < @span.size()
   claim not @needs_count(at) and identical(@bottles, old @bottles)
   claim every other: Int {
@@ -526,8 +526,8 @@ pub fn Week.mark_counted(edit self, at: Compartment) {
 
 // If a dose goes into a counted compartment or comes out of it, it has to be counted again.
 pub proof fn a_change_needs_a_new_count(
-  before: Week,
-  after: Week,
+  before: Cabinet,
+  after: Cabinet,
   i: Size,
   j: Size,
   at: Compartment,
@@ -542,7 +542,7 @@ pub proof fn a_change_needs_a_new_count(
 }
 
 // Passing over one bottle's dose says that its time has passed, and that goes for every bottle.
-pub fn Week.can_spill(self, at: Compartment) -> Bool {
+pub fn Cabinet.can_spill(self, at: Compartment) -> Bool {
   require at < @span.size()
   claim result
     == (at >= @passed
@@ -557,7 +557,7 @@ pub fn Week.can_spill(self, at: Compartment) -> Bool {
 }
 
 // Writes off all that's in one compartment.
-pub fn Week.spill(edit self, at: Compartment) {
+pub fn Cabinet.spill(edit self, at: Compartment) {
   require at < @span.size()
   claim (old self).can_spill(at) or identical(self, old self)
   claim identical(@span, old @span) and @passed == old @passed and @open_id == old @open_id
@@ -595,7 +595,7 @@ pub fn Week.spill(edit self, at: Compartment) {
 }
 
 // A box can't be dropped once its first day has come, and a sitting that's over can't change.
-pub fn Week.can_have(self, box_count: BoxCount) -> Bool {
+pub fn Cabinet.can_have(self, box_count: BoxCount) -> Bool {
   spec first_dropped = 4 * (@span.start + 7 * box_count - @span.origin)
   claim result
     == (@passed < @span.size()
@@ -615,7 +615,7 @@ fn Bottle.resized(self, next: Span) -> Bottle {
 }
 
 // Adds empty boxes to the sitting, or drops its last ones and takes their tablets back.
-pub fn Week.set_box_count(edit self, box_count: BoxCount) {
+pub fn Cabinet.set_box_count(edit self, box_count: BoxCount) {
   claim if (old self).can_have(box_count) {
     identical(@span, (old @span).resized(box_count))
   } else {
@@ -644,26 +644,26 @@ pub fn Week.set_box_count(edit self, box_count: BoxCount) {
   span = @span.resized(box_count)
   var counted = copy @counted
   counted.retain((time, _) => time < span.time_at(span.size()))
-  self = Week { ..self, span, bottles: @bottles.map(bottle => bottle.resized(span)), counted }
+  self = Cabinet { ..self, span, bottles: @bottles.map(bottle => bottle.resized(span)), counted }
 }
 
 // Whether the person has passed over this bottle's dose for `time` or later, whatever the date
 // says.
-spec fn Week.is_passed_over(self, bottle: Bottle, time: Int) -> Bool {
+spec fn Cabinet.is_passed_over(self, bottle: Bottle, time: Int) -> Bool {
   time < bottle.passed_over
     or (bottle.fill.passed > @passed and time < 4 * @span.origin + bottle.fill.passed)
 }
 
 // Whether a week that begins on `start` calls back the bottle's dose for `time`. One up to a dose
 // that was passed over stays, unless the new sitting ends too soon to hold it.
-spec fn Week.calls_back(self, bottle: Bottle, time: Int, start: Day) -> Bool {
+spec fn Cabinet.calls_back(self, bottle: Bottle, time: Int, start: Day) -> Bool {
   time >= 4 * start
     and not (@is_passed_over(bottle, time) and time < 4 * (start + 7 * @span.box_count))
 }
 
 // Tablets that were placed for `start` or later go back in their bottle when a week begins then,
 // whichever box they're in, since those days are about to be filled again.
-pub fn Week.returned_by(self, bottle: Bottle, start: Day) -> Halves {
+pub fn Cabinet.returned_by(self, bottle: Bottle, start: Day) -> Halves {
   require bottle.fill.cells.size == @span.size()
   claim result == range_list(0, bottle.fill.cells.size).sum(at => {
     is_wanted = @calls_back(bottle, 4 * @span.origin + at, start)
@@ -679,19 +679,19 @@ pub fn Week.returned_by(self, bottle: Bottle, start: Day) -> Halves {
 
 // Where those tablets begin. They include any whose day the date has closed, since a week never
 // starts before today, and so that date may have been wrong.
-pub fn Week.first_returned(self, bottle: Bottle, start: Day) -> Boundary {
+pub fn Cabinet.first_returned(self, bottle: Bottle, start: Day) -> Boundary {
   end = (start + calendar.days_in_week * @span.box_count) * calendar.times_in_day
   max(@span.boundary_before(start), @span.boundary_at(min(@passed_over_by(bottle), end)))
 }
 
 // The bottle's `passed_over`, with anything that has been passed over since that was noted.
-fn Week.passed_over_by(self, bottle: Bottle) -> Int {
+fn Cabinet.passed_over_by(self, bottle: Bottle) -> Int {
   if bottle.fill.passed <= @passed { return bottle.passed_over }
   max(bottle.passed_over, @span.time_at(bottle.fill.passed))
 }
 
 // What's done in a kept box doesn't make the sitting any more than a plan.
-fn Week.use(self) -> Use {
+fn Cabinet.use(self) -> Use {
   claim if @sitting_has(:placed) { result == :touched }
   claim if @sitting_has(:short) and not @sitting_has(:lit) { result != :plan }
   claim if result == :waiting { not @sitting_has(:lit) }
@@ -702,12 +702,12 @@ fn Week.use(self) -> Use {
 }
 
 // The compartments that stay just as they are, as the first ones of the span `next`.
-fn Week.staying(self, next: Span) -> (Boundary, Boundary) {
+fn Cabinet.staying(self, next: Span) -> (Boundary, Boundary) {
   end = if @use() == :plan { min(@span.start, next.start) } else { next.start }
   (@span.boundary_before(min(next.origin, end)), @span.boundary_before(end))
 }
 
-fn Week.carried_over(self, bottle: Bottle, next: Span) -> Bottle {
+fn Cabinet.carried_over(self, bottle: Bottle, next: Span) -> Bottle {
   require bottle.fill.cells.size == @span.size()
   claim result.fill.placed() + result.fill.left <= bottle.fill.placed() + bottle.fill.left
 
@@ -732,13 +732,13 @@ fn Week.carried_over(self, bottle: Bottle, next: Span) -> Bottle {
 }
 
 // The boxes and the bottles that `move_to` leaves, for saying so before it's done.
-pub fn Week.preview(self, start: Day, today: Day) -> (Span, List<Bottle>) {
+pub fn Cabinet.preview(self, start: Day, today: Day) -> (Span, List<Bottle>) {
   next = @span.moved_to(start, today, @use())
   (next, @bottles.map(bottle => @carried_over(bottle, next)))
 }
 
 // Begins a sitting on `start`, with the same bottles and as many empty boxes.
-pub fn Week.move_to(edit self, start: Day, today: Day) {
+pub fn Cabinet.move_to(edit self, start: Day, today: Day) {
   claim identical(@span, (old @span).moved_to(start, today, (old self).use()))
   claim @open_id is none and @bottles.size == old @bottles.size
   claim every i, was in old @bottles {
@@ -790,7 +790,7 @@ pub fn Week.move_to(edit self, start: Day, today: Day) {
   (from, to) = @staying(span)
   var counted = copy @counted
   counted.retain((time, _) => span.time_at(0) <= time < span.time_at(to - from))
-  self = Week {
+  self = Cabinet {
     span,
     passed: (@passed - from).clamp(0, to - from),
     bottles,
