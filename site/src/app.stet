@@ -12,8 +12,8 @@ import ./dialogs/take_out
 import ./navigation { Screen }
 import ./parts/pills { Vial }
 import ./presses
-import ./rules/medicine { Look }
 import ./rules/cabinet { Cabinet }
+import ./rules/medicine { Look }
 import ./screens/bottles { Bottles }
 import ./screens/counting { Counting }
 import ./screens/filling { Filling }

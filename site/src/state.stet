@@ -1,8 +1,8 @@
 // The cabinet, which is saved at every change so that an interruption loses nothing.
 import locale
 import storage
-import ./rules/calendar { Day }
 import ./rules/cabinet { Cabinet }
+import ./rules/calendar { Day }
 
 pub var today = read_today()
 

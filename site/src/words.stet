@@ -1,10 +1,10 @@
 // How dates and compartments are written.
 import locale
+import ./rules/bottle { Bottle }
 import ./rules/calendar { Compartment, TimeOfDay }
 import ./rules/contents { Pieces }
 import ./rules/span { DatedBox }
 import ./rules/tablets
-import ./rules/cabinet { Bottle }
 
 pub fn weekday(day: Int) -> Text { locale.date(calendar.date_of(day), :weekday) }
 

@@ -5,11 +5,11 @@ import widgets/dialog
 import ../parts/box { PlannedBoxes }
 import ../parts/label { Label }
 import ../parts/pills { Pill }
+import ../rules/bottle { Bottle }
 import ../rules/directions { Directions }
 import ../rules/draft { Draft, StepDraft }
 import ../rules/fill { Fill }
 import ../rules/medicine { Color, Look, Medicine, Shape }
-import ../rules/cabinet { Bottle }
 import ../state
 import ./question
 import ./step_fields { StepFields }

@@ -5,9 +5,9 @@ import widgets/dialog
 import ../navigation
 import ../parts/which_box
 import ../presses
+import ../rules/bottle { Bottle }
 import ../rules/calendar { Day }
 import ../rules/span { DatedBox, Span }
-import ../rules/cabinet { Bottle }
 import ../state
 import ../words
 import ./question

@@ -2,13 +2,13 @@
 import icons { Icon }
 import widgets/dialog
 import ../parts/box_shape
+import ../rules/bottle { Bottle }
 import ../rules/calendar { Compartment, TimeOfDay }
 import ../rules/contents
 import ../rules/medicine { Medicine }
 import ../rules/slip
 import ../rules/span { DatedBox }
 import ../rules/tablets
-import ../rules/cabinet { Bottle }
 import ../state
 import ../words
 

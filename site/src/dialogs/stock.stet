@@ -1,9 +1,9 @@
 // The two ways that a bottle's count changes other than by filling: a recount and a refill.
 import widgets/dialog
 import widgets/toasts
+import ../rules/bottle { Bottle }
 import ../rules/draft
 import ../rules/tablets { Count }
-import ../rules/cabinet { Bottle }
 import ../state
 import ./take_out
 

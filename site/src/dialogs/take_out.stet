@@ -2,12 +2,12 @@
 // first, and return whether the change may go ahead.
 import locale
 import ../parts/which_box
+import ../rules/bottle { Bottle }
 import ../rules/calendar { Compartment }
 import ../rules/fill { Fill }
 import ../rules/medicine { Medicine }
 import ../rules/span { BoxCount, DatedBox }
 import ../rules/tablets { Count }
-import ../rules/cabinet { Bottle }
 import ../state
 import ../words
 import ./question { bulleted }

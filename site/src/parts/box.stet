@@ -1,10 +1,10 @@
 // The pill box. Each screen draws its own compartments in it.
 import icons { Icon }
+import ../rules/bottle { Bottle }
 import ../rules/calendar { Compartment, TimeOfDay }
 import ../rules/contents { Portion }
 import ../rules/span { DatedBox }
 import ../rules/tablets
-import ../rules/cabinet { Bottle }
 import ../state
 import ../words
 import ./box_shape

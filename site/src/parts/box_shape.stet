@@ -1,8 +1,8 @@
 // The saved shape of the person's box, and the controls that set it.
 import storage
+import ../rules/bottle { Bottle }
 import ../rules/calendar { Day, TimeOfDay }
 import ../rules/layout { FirstLid, Layout }
-import ../rules/cabinet { Bottle }
 import ../state
 
 live saved = storage.slot("layout", Layout {})

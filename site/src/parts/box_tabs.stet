@@ -1,7 +1,7 @@
 // Chooses which box to look at, when there are several. Looking changes nothing that's saved.
 import widgets/tabs
+import ../rules/bottle { Bottle }
 import ../rules/span { DatedBox }
-import ../rules/cabinet { Bottle }
 import ../state
 import ../words
 

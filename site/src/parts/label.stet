@@ -1,10 +1,10 @@
 // A bottle's directions, read back in words so that they can be compared with its label.
 import locale
+import ../rules/bottle { Bottle }
 import ../rules/calendar { TimeOfDay }
 import ../rules/directions { DayDoses, Directions, Step }
 import ../rules/medicine { Medicine }
 import ../rules/tablets
-import ../rules/cabinet { Bottle }
 import ../words
 import ./which_box
 

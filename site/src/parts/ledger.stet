@@ -2,8 +2,8 @@
 // day, until another week is started.
 import fields
 import extra/data_table
+import ../rules/bottle { Bottle }
 import ../rules/tablets
-import ../rules/cabinet { Bottle }
 import ../state
 
 pub data Line {

@@ -2,11 +2,11 @@
 import icons { Icon }
 import ../dialogs/question
 import ../presses
+import ../rules/bottle { Bottle }
 import ../rules/calendar { Compartment }
 import ../rules/contents { Portion }
 import ../rules/span { DatedBox }
 import ../rules/tablets
-import ../rules/cabinet { Bottle }
 import ../state
 import ../words
 import ./box { GapMark, PillBox, Tablets, Well }

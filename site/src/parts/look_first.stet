@@ -1,6 +1,6 @@
 // An old save can't settle what its earlier boxes hold, so a lit dose may already be in one.
+import ../rules/bottle { Bottle }
 import ../rules/span { DatedBox }
-import ../rules/cabinet { Bottle }
 import ../state
 import ./which_box
 

@@ -1,9 +1,9 @@
 // What one compartment holds, from all the bottles together.
+import ./bottle { Bottle }
 import ./calendar { Compartment }
 import ./fill { Status }
 import ./medicine { Look }
 import ./tablets { Dose }
-import ./cabinet { Bottle }
 
 // One bottle's dose for one compartment.
 pub data Portion { key bottle_id: Int, title: Text, look: Look, dose: Dose, status: Status }

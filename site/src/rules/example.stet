@@ -1,9 +1,9 @@
 // Four made-up labels, which between them show each kind of directions and a short bottle. The
 // names are invented, so that nobody can mistake these doses for advice.
+import ./cabinet { Cabinet }
 import ./calendar { Day }
 import ./directions { DayDoses, Directions, Step }
 import ./medicine { Look, Medicine }
-import ./cabinet { Cabinet }
 
 pub fn add_bottles(edit cabinet: Cabinet) {
   cabinet.add(twice_daily(cabinet.span.start), 2 * 40)

@@ -1,8 +1,8 @@
 // The shape of the person's own box. The picture has to match it, or a tablet that's placed by
 // position lands in the wrong day.
 import json { Json }
+import ./bottle { Bottle }
 import ./calendar { Day, TimeOfDay, days_in_week }
-import ./cabinet { Bottle }
 
 pub table FirstLid | label: Str {
   sunday           | "Sunday"

@@ -1,12 +1,13 @@
 // A week as it was saved before boxes were kept. Of an earlier box, it has only the doses and gaps
 // that were still to come when the person moved on.
 import json { Json }
+import ./bottle { Bottle }
+import ./cabinet { Held }
 import ./calendar { Boundary, Day, TimeOfDay, compartments_per_box }
 import ./fill { Cell, Fill }
 import ./medicine { Medicine }
 import ./span { Span }
 import ./tablets { Dose }
-import ./cabinet { Bottle, Held }
 
 pub data EarlierDose is Json { day: Int, time_of_day: TimeOfDay, dose: Dose }
 

@@ -1,9 +1,10 @@
 // What to ask the pharmacy for.
+import ./bottle { Bottle }
+import ./cabinet { Cabinet }
 import ./calendar { Day, TimeOfDay }
 import ./fill { Cell, Fill }
 import ./span { Span }
 import ./tablets { Halves }
-import ./cabinet { Bottle, Cabinet }
 
 // A bottle that runs out by the end of the next sitting. `day` and `time_of_day` are those of its
 // first coming gap, or else that sitting's first morning. Both amounts are in whole tablets, and

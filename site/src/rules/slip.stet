@@ -1,9 +1,9 @@
 // What a box's slip says. It's for someone who can't see the page, so a dose is in or it's missing,
 // whether or not the bottle could still give it.
+import ./bottle { Bottle }
 import ./calendar { Boundary, Compartment, TimeOfDay }
 import ./span { DatedBox }
 import ./tablets { Dose }
-import ./cabinet { Bottle }
 
 // A dose `was_in` if its day has passed, since it has probably been taken.
 pub type Mark = no_dose | is_in(Dose) | was_in(Dose) | missing(Dose)

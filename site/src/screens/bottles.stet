@@ -11,9 +11,9 @@ import ../parts/box_shape { BoxShape }
 import ../parts/label { Label, Shortage }
 import ../parts/pills { Vial }
 import ../parts/which_box
+import ../rules/bottle { Bottle }
 import ../rules/span { BoxCount, max_boxes }
 import ../rules/tablets
-import ../rules/cabinet { Bottle }
 import ../state
 import ../words
 

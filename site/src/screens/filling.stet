@@ -9,11 +9,10 @@ import ../parts/look_first { LookFirst }
 import ../parts/pills { Vial }
 import ../parts/step_button { StepButton }
 import ../parts/which_box
+import ../rules/bottle { Bottle }
 import ../rules/span { DatedBox }
 import ../rules/tablets
-import ../rules/cabinet { Bottle }
 import ../state
-import ../words
 import ./open_bottle { BottleDetails, OpenBottle }
 
 pub view Filling() {

@@ -7,11 +7,11 @@ import ../parts/look_first { LookFirst }
 import ../parts/pills { Pills, Vial }
 import ../parts/step_button { StepButton }
 import ../parts/which_box { BoxNotice }
+import ../rules/bottle { Bottle }
 import ../rules/calendar { Compartment }
 import ../rules/contents
 import ../rules/span { DatedBox }
 import ../rules/tablets
-import ../rules/cabinet { Bottle }
 import ../state
 import ../words
 

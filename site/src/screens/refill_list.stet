@@ -8,12 +8,12 @@ import ../parts/box { CurrentBox }
 import ../parts/look_first { LookFirst }
 import ../parts/pills { Vial }
 import ../parts/which_box
+import ../rules/bottle { Bottle }
 import ../rules/calendar { Compartment }
 import ../rules/fill { Status }
 import ../rules/refills { Need }
 import ../rules/span { DatedBox, Span }
 import ../rules/tablets
-import ../rules/cabinet { Bottle }
 import ../state
 import ../words
 

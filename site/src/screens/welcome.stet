@@ -1,8 +1,8 @@
 // What someone sees until they've added a bottle.
 import ../parts/box { PlannedBox }
+import ../rules/cabinet { Cabinet }
 import ../rules/calendar { Day }
 import ../rules/example
-import ../rules/cabinet { Cabinet }
 import ../state
 
 fn example_cabinet(start: Day) -> Cabinet {

@@ -1,0 +1,48 @@
+// One bottle: its label, and its part in the boxes.
+import json { Json }
+import ./calendar { Compartment }
+import ./fill { Fill, Status, amount_placed }
+import ./medicine { Medicine }
+import ./span { DatedBox, Span }
+import ./tablets { Halves }
+
+// The person has passed over the doses before `passed_over`, and perhaps more since the date was
+// last read. That counts the times of day since 1970, so it means the same in any week.
+pub data Bottle is Json { key id: Int, medicine: Medicine, fill: Fill, passed_over: Int = 0 }
+
+pub fn Bottle.has_lit(self) -> Bool { not @fill.compartments(:lit).is_empty() }
+
+pub fn Bottle.placed_in(self, at: Compartment) -> Halves {
+  require at < @fill.cells.size
+  claim result == if @fill.cells[at].is_placed { Int(@fill.cells[at].dose) } else { 0 }
+
+  amount_placed(@fill.cells[at])
+}
+
+pub fn Bottle.compartments_in(self, box: DatedBox, wanted: Status) -> List<Compartment> {
+  claim every at in 0..@fill.cells.size {
+    result.has(at) == (box.has(at) and @fill.status(at) == wanted)
+  }
+
+  calendar.compartments(@fill.cells.size).filter(at => box.has(at) and @fill.status(at) == wanted)
+}
+
+pub fn Bottle.gaps_in(self, box: DatedBox) -> List<Compartment> {
+  claim every at in 0..@fill.cells.size {
+    result.has(at) == (box.has(at) and @fill.lacks(at) and @fill.status(at) != :lit)
+  }
+
+  @compartments_in(box, :missed) + @compartments_in(box, :short)
+}
+
+pub fn Bottle.placed_in_all(self, boxes: [DatedBox]) -> Int {
+  boxes.flat_map(box => @compartments_in(box, :placed)).sum(at => @placed_in(at))
+}
+
+pub fn Bottle.resized(self, next: Span) -> Bottle {
+  require @fill.passed <= next.size()
+
+  var fill = @fill.resized(next.doses(@medicine.directions))
+  fill.pass_to(next.boundary_at(@passed_over))
+  Bottle { ..self, fill }
+}
