@@ -2,15 +2,14 @@
 // the bottles that fill them, of which at most one is open.
 import json { Json }
 import ./bottle { Bottle }
-import ./calendar { Boundary, Compartment, Day, compartments_per_box }
-import ./fill { Fill, Status, amount_placed }
+import ./calendar { Boundary, Compartment, Day, TimeOfDay, compartments_per_box }
+import ./fill { Cell, Fill, Status, amount_placed }
 import ./medicine { Medicine }
-import ./old_week { WeekV1 }
 import ./span { BoxCount, DatedBox, Span, Use }
-import ./tablets { Count, Halves }
+import ./tablets { Count, Dose, Halves }
 
 part cabinet/stock, cabinet/filling, cabinet/counts, cabinet/spills, cabinet/resizing
-part cabinet/starting
+part cabinet/starting, cabinet/saving, cabinet/old_week
 
 // `counted` goes by `Span.time_at`, so that a kept box keeps its counts. `has_lost_dose` says that
 // changed directions or a spill have taken a dose out of the sitting.
@@ -33,7 +32,6 @@ pub type Cabinet {
     }
   }
   // An id names one bottle at most, and the bottle that's open is on the list.
-  // allow(slow-guard): one person has a few dozen bottles at most.
   claim every later, bottle in @bottles {
     bottle.id < @next_id and every earlier in 0..later { @bottles[earlier].id != bottle.id }
   }
@@ -49,30 +47,6 @@ pub type Cabinet {
   // tablets by the person's own count.
   claim every pub method except [add, refill, recount] { @has_no_more_tablets_than(old self) }
   claim every pub method except [spill] { @has_no_more_spilled_than(old self) }
-
-pub Cabinet is Json {
-  is_saved = true
-  version = 2
-  has_lost_dose as "was_redirected"
-  fn upgrade(take old: WeekV1) -> Cabinet {
-    span = old.span()
-    before = span.size() - compartments_per_box
-    var counted = Map<Int, List<Held>>()
-    for at in 0..compartments_per_box {
-      if old.counted.get(at) is some(held) { counted[span.time_at(before + at)] = held }
-    }
-
-    Cabinet {
-      span,
-      passed: if old.passed > 0 { before + old.passed } else { 0 },
-      bottles: old.bottles.map(bottle => bottle.upgraded(span)),
-      open_id: old.open_id,
-      counted,
-      has_passed_over: old.has_passed_over,
-      next_id: old.next_id,
-    }
-  }
-}
 
 // Whether the bottle `id` has its dose in the box, for a time that's counted as by `Span.time_at`.
 spec fn Cabinet.has_placed(self, id: Int, time: Int) -> Bool {

@@ -1,13 +1,6 @@
 // A week as it was saved before boxes were kept. Of an earlier box, it has only the doses and gaps
 // that were still to come when the person moved on.
-import json { Json }
-import ./bottle { Bottle }
-import ./cabinet { Held }
-import ./calendar { Boundary, Day, TimeOfDay, compartments_per_box }
-import ./fill { Cell, Fill }
-import ./medicine { Medicine }
-import ./span { Span }
-import ./tablets { Dose }
+part of cabinet
 
 pub data EarlierDose is Json { day: Int, time_of_day: TimeOfDay, dose: Dose }
 
@@ -53,7 +46,26 @@ fn have_ids(bottles: [BottleV1], open_id: Int?, next_id: Int) -> Bool {
 
 pub WeekV1 is Json
 
-pub fn WeekV1.span(self) -> Span {
+fn WeekV1.upgraded(self) -> Save {
+  span = @span()
+  before = span.size() - compartments_per_box
+  var counted = Map<Int, List<Held>>()
+  for at in 0..compartments_per_box {
+    if @counted.get(at) is some(held) { counted[span.time_at(before + at)] = held }
+  }
+
+  Save {
+    span,
+    passed: if @passed > 0 { before + @passed } else { 0 },
+    bottles: @bottles.map(bottle => bottle.upgraded(span)),
+    open_id: @open_id,
+    counted,
+    has_passed_over: @has_passed_over,
+    next_id: @next_id,
+  }
+}
+
+fn WeekV1.span(self) -> Span {
   claim result.start == @start and result.box_count == 1
 
   // Every earlier box that's brought over is in doubt.
@@ -65,7 +77,7 @@ pub fn WeekV1.span(self) -> Span {
 
 // An earlier dose is taken to be what the directions now give, since the person had to say that
 // they'd changed it by hand before those were saved.
-pub fn BottleV1.upgraded(self, span: Span) -> Bottle {
+fn BottleV1.upgraded(self, span: Span) -> Bottle {
   require @is_sound(span.start)
   proved require span.box_count == 1
   claim result.id == @id and result.medicine == @medicine and result.fill.left == @fill.left
