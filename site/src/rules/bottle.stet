@@ -6,8 +6,8 @@ import ./medicine { Medicine }
 import ./span { DatedBox, Span }
 import ./tablets { Halves }
 
-// The person has passed over the doses before `passed_over`, and perhaps more since the date was
-// last read. That counts the times of day since 1970, so it means the same in any week.
+// The person has passed over the doses before `passed_over`, which counts as `Span.time_at` does,
+// so it means the same in any week. `fill.passed` says what's closed, by that or by the date.
 pub data Bottle is Json { key id: Int, medicine: Medicine, fill: Fill, passed_over: Int = 0 }
 
 pub fn Bottle.has_lit(self) -> Bool { not @fill.compartments(:lit).is_empty() }

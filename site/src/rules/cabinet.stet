@@ -11,16 +11,16 @@ import ./tablets { Count, Dose, Halves }
 part cabinet/stock, cabinet/filling, cabinet/counts, cabinet/spills, cabinet/resizing
 part cabinet/starting, cabinet/saving, cabinet/old_week
 
-// `counted` goes by `Span.time_at`, so that a kept box keeps its counts. `has_lost_dose` says that
-// changed directions or a spill have taken a dose out of the sitting.
+// The date has closed the compartments before `passed`. `counted` goes by `Span.time_at`, so that a
+// kept box keeps its counts. `was_touched` remembers what leaves no tablet in the sitting to show
+// for it: a dose that was passed over, or that changed directions or a spill took out.
 pub type Cabinet {
   pub readonly span: Span,
   pub readonly passed: Boundary = 0,
   pub readonly bottles: List<Bottle> = [],
   pub readonly open_id: Int? = none,
   counted: Map<Int, List<Held>> = Map(),
-  has_passed_over: Bool = false,
-  has_lost_dose: Bool = false,
+  was_touched: Bool = false,
   next_id: Int = 1,
 }
   claim @passed <= @span.size()
@@ -30,6 +30,10 @@ pub type Cabinet {
     every at in bottle.fill.passed..bottle.fill.cells.size {
       bottle.fill.cells[at].dose == @span.dose_for(bottle.medicine.directions, at)
     }
+  }
+  // A dose is only ever closed by the date, or by being passed over.
+  claim every bottle in @bottles {
+    bottle.fill.passed <= @passed or 4 * @span.origin + bottle.fill.passed <= bottle.passed_over
   }
   // An id names one bottle at most, and the bottle that's open is on the list.
   claim every later, bottle in @bottles {
@@ -222,14 +226,12 @@ pub fn Cabinet.catch_up(edit self, today: Day) {
 
   claim every i, was in old @bottles {
     fill = @bottles[i].fill
-    @bottles[i] == Bottle { ..was, fill, passed_over: (old self).passed_over_by(was) }
+    @bottles[i] == Bottle { ..was, fill }
       and fill.passed == max(was.fill.passed, @passed)
       and fill.cells == was.fill.cells
       and fill.left == was.fill.left
   }
 
-  // The date may be wrong, so what was passed over is noted before the date can cover it.
-  @bottles = @bottles.map(bottle => Bottle { ..bottle, passed_over: @passed_over_by(bottle) })
   @passed = max(@passed, @span.boundary_before(today))
   for edit bottle in @bottles { bottle.fill.pass_to(@passed) }
 }

@@ -72,18 +72,29 @@ pub fn Cabinet.take_back(edit self, id: Int, at: Compartment) {
 // The page knows the date, but only the person knows which of today's doses are behind them.
 pub fn Cabinet.pass_over(edit self, id: Int, at: Compartment) {
   require at < @span.size()
-  claim @differs_only_in_fill(old self, id)
+  claim @has_same_boxes_as(old self) and @open_id == old @open_id
+  claim @bottles.size == old @bottles.size
   claim every i, was in old @bottles {
     fill = @bottles[i].fill
+    end = 4 * @span.origin + at + 1
+    passed_over = if at >= @passed { max(was.passed_over, end) } else { was.passed_over }
     if was.id == id {
-      fill.passed == max(was.fill.passed, at + 1)
+      identical(@bottles[i], Bottle { ..was, fill, passed_over })
+        and fill.passed == max(was.fill.passed, at + 1)
         and fill.cells == was.fill.cells
         and fill.left == was.fill.left
+    } else {
+      identical(@bottles[i], was)
     }
   }
 
-  @bottles[@position(id) else return].fill.pass_to(at + 1)
-  if @span.day_of(at) >= @span.start { @has_passed_over = true }
+  edit bottle = @bottles[@position(id) else return]
+  if at >= @passed {
+    bottle.passed_over = max(bottle.passed_over, @span.time_at(at + 1))
+  }
+
+  bottle.fill.pass_to(at + 1)
+  if @span.day_of(at) >= @span.start { @was_touched = true }
 }
 
 // Whether the bottle's next dose adds to a box that it has been used for, or to a compartment that

@@ -11,7 +11,7 @@ pub type Save {
   open_id: Int? = none,
   counted: Map<Int, List<Held>> = Map(),
   has_passed_over: Bool = false,
-  has_lost_dose: Bool = false,
+  was_redirected: Bool = false,
   next_id: Int = 1,
 }
   claim @passed <= @span.size()
@@ -30,7 +30,6 @@ pub type Save {
 pub Save is Json {
   is_saved = true
   version = 2
-  has_lost_dose as "was_redirected"
   fn upgrade(take old: WeekV1) -> Save { old.upgraded() }
 }
 
@@ -40,6 +39,7 @@ pub Cabinet is StandIn {
   fn from_stand_in(take save: Save) -> Cabinet? { save.opened() }
 }
 
+// Every version takes either flag to mean that the sitting was touched.
 fn Cabinet.saved(self) -> Save {
   Save {
     span: @span,
@@ -47,21 +47,46 @@ fn Cabinet.saved(self) -> Save {
     bottles: @bottles,
     open_id: @open_id,
     counted: @counted,
-    has_passed_over: @has_passed_over,
-    has_lost_dose: @has_lost_dose,
+    has_passed_over: @was_touched,
+    was_redirected: @was_touched,
     next_id: @next_id,
   }
 }
 
-fn Save.opened(take self) -> Cabinet {
+// Some saves show that a dose was passed over only by closing it ahead of their date. Opening one
+// puts that in `passed_over`, so that nothing else has to know.
+fn Save.opened(self) -> Cabinet {
+  claim identical(result.span, @span) and result.passed == @passed and result.open_id == @open_id
+  claim identical(result.counted, @counted) and result.next_id == @next_id
+  claim result.was_touched == (@has_passed_over or @was_redirected)
+  claim result.bottles.size == @bottles.size
+  claim every i, was in @bottles {
+    closed = 4 * @span.origin + was.fill.passed
+    passed_over = if was.fill.passed > @passed {
+      max(was.passed_over, closed)
+    } else {
+      was.passed_over
+    }
+
+    identical(result.bottles[i], Bottle { ..was, passed_over })
+  }
+
+  bottles = @bottles.map(bottle => {
+    if bottle.fill.passed <= @passed { return bottle }
+    Bottle { ..bottle, passed_over: max(bottle.passed_over, @span.time_at(bottle.fill.passed)) }
+  })
+
   Cabinet {
     span: @span,
     passed: @passed,
-    bottles: @bottles,
+    bottles,
     open_id: @open_id,
     counted: @counted,
-    has_passed_over: @has_passed_over,
-    has_lost_dose: @has_lost_dose,
+    was_touched: @has_passed_over or @was_redirected,
     next_id: @next_id,
   }
+}
+
+pub proof fn a_cabinet_opens_as_it_was_saved(cabinet: Cabinet) {
+  claim identical(cabinet.saved().opened(), cabinet)
 }

@@ -47,7 +47,7 @@ pub fn Cabinet.spill(edit self, at: Compartment) {
 
   if not @can_spill(at) { return }
   if @bottles.any(bottle => takes_from_sitting(@span, bottle.fill, bottle.fill.after_spill(at))) {
-    @has_lost_dose = true
+    @was_touched = true
   }
 
   @bottles = @bottles.map(bottle => Bottle { ..bottle, fill: bottle.fill.after_spill(at) })

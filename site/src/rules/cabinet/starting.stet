@@ -3,16 +3,13 @@ part of cabinet
 
 // Whether the person has passed over this bottle's dose for `time` or later, whatever the date
 // says.
-spec fn Cabinet.is_passed_over(self, bottle: Bottle, time: Int) -> Bool {
-  time < bottle.passed_over
-    or (bottle.fill.passed > @passed and time < 4 * @span.origin + bottle.fill.passed)
-}
+spec fn is_passed_over(bottle: Bottle, time: Int) -> Bool { time < bottle.passed_over }
 
 // Whether a week that begins on `start` calls back the bottle's dose for `time`. One up to a dose
 // that was passed over stays, unless the new sitting ends too soon to hold it.
 spec fn Cabinet.calls_back(self, bottle: Bottle, time: Int, start: Day) -> Bool {
   time >= 4 * start
-    and not (@is_passed_over(bottle, time) and time < 4 * (start + 7 * @span.box_count))
+    and not (is_passed_over(bottle, time) and time < 4 * (start + 7 * @span.box_count))
 }
 
 // Tablets that were placed for `start` or later go back in their bottle when a week begins then,
@@ -35,13 +32,7 @@ pub fn Cabinet.returned_by(self, bottle: Bottle, start: Day) -> Halves {
 // starts before today, and so that date may have been wrong.
 pub fn Cabinet.first_returned(self, bottle: Bottle, start: Day) -> Boundary {
   end = (start + calendar.days_in_week * @span.box_count) * calendar.times_in_day
-  max(@span.boundary_before(start), @span.boundary_at(min(@passed_over_by(bottle), end)))
-}
-
-// The bottle's `passed_over`, with anything that has been passed over since that was noted.
-fn Cabinet.passed_over_by(self, bottle: Bottle) -> Int {
-  if bottle.fill.passed <= @passed { return bottle.passed_over }
-  max(bottle.passed_over, @span.time_at(bottle.fill.passed))
+  max(@span.boundary_before(start), @span.boundary_at(min(bottle.passed_over, end)))
 }
 
 // What's done in a kept box doesn't make the sitting any more than a plan.
@@ -51,7 +42,7 @@ fn Cabinet.use(self) -> Use {
   claim if result == :waiting { not @sitting_has(:lit) }
 
   is_counted = @counted.any((time, _) => time >= @span.start * calendar.times_in_day)
-  if @sitting_has(:placed) or @has_passed_over or @has_lost_dose or is_counted { return :touched }
+  if @sitting_has(:placed) or @was_touched or is_counted { return :touched }
   if @sitting_has(:short) and not @sitting_has(:lit) { :waiting } else { :plan }
 }
 
@@ -69,8 +60,7 @@ fn Cabinet.carried_over(self, bottle: Bottle, next: Span) -> Bottle {
   doses = next.doses(bottle.medicine.directions)
   count = bottle.fill.left + @returned_by(bottle, next.start)
   var fill = bottle.fill.carried_over(from, to, doses[to - from..], count)
-  passed_over = @passed_over_by(bottle)
-  fill.pass_to(next.boundary_at(passed_over))
+  fill.pass_to(next.boundary_at(bottle.passed_over))
 
   // What went in before a dose that was passed over isn't called back, so it's still in.
   first = @span.boundary_before(next.start)
@@ -78,11 +68,7 @@ fn Cabinet.carried_over(self, bottle: Bottle, next: Span) -> Bottle {
   prove history.sum(amount_placed) + @returned_by(bottle, next.start)
     == bottle.fill.placed_from(first)
   prove bottle.fill.placed_from(first) <= bottle.fill.placed_from(to)
-  Bottle {
-    ..bottle,
-    fill: fill.with_history(next.boundary_at(@span.time_at(first)), history),
-    passed_over,
-  }
+  Bottle { ..bottle, fill: fill.with_history(next.boundary_at(@span.time_at(first)), history) }
 }
 
 // The boxes and the bottles that `move_to` leaves, for saying so before it's done.
@@ -98,6 +84,7 @@ pub fn Cabinet.move_to(edit self, start: Day, today: Day) {
   claim every i, was in old @bottles {
     @bottles[i].id == was.id
       and @bottles[i].medicine == was.medicine
+      and @bottles[i].passed_over == was.passed_over
       and @bottles[i].fill.left == was.fill.left + (old self).returned_by(was, start)
       and @bottles[i].fill.refilled == 0
       and @bottles[i].fill.corrected == 0
@@ -132,7 +119,7 @@ pub fn Cabinet.move_to(edit self, start: Day, today: Day) {
     every at in 0..@span.size() {
       time = 4 * @span.origin + at
       was_closed = time < 4 * old @span.origin + was.fill.passed
-      if (was_closed and was.fill.passed > old @passed) or time < was.passed_over {
+      if is_passed_over(was, time) {
         at < @bottles[i].fill.passed
       } else {
         at >= @bottles[i].fill.passed or (was_closed and time < 4 * start)

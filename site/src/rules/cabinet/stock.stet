@@ -43,7 +43,7 @@ pub fn Cabinet.revise(edit self, id: Int, medicine: Medicine) {
   before = copy bottle.fill
   bottle.fill.redirect(@span.doses(medicine.directions))
   bottle.medicine = medicine
-  if takes_from_sitting(@span, before, bottle.fill) { @has_lost_dose = true }
+  if takes_from_sitting(@span, before, bottle.fill) { @was_touched = true }
 }
 
 pub fn Cabinet.remove(edit self, id: Int) {
