@@ -91,7 +91,7 @@ fn dated(at: Compartment) -> Text {
   words.dated_time(state.cabinet.span.day_of(at), calendar.time_of(at))
 }
 
-fn box_of(at: Compartment) -> Text { which_box.name([state.cabinet.box_for(at)]) }
+fn box_of(at: Compartment) -> Text { which_box.name([state.cabinet.span.box_for(at)]) }
 
 fn confirm(bottle: Bottle, after: Fill, reason: Str) -> Bool {
   emptied = bottle.fill.emptied_by(after)

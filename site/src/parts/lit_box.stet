@@ -64,7 +64,7 @@ pub fn place(id: Int, compartments: [Compartment]) {
   if not presses.is_deliberate() { return }
   step_button.take_focus()
   if question.is_current(state.cabinet) {
-    which_box.note_use(state.cabinet.box_for(compartments[0]))
+    which_box.note_use(state.cabinet.span.box_for(compartments[0]))
     state.change(cabinet => for at in compartments { cabinet.place(id, at) })
   }
 }

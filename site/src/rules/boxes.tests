@@ -56,7 +56,7 @@ fn Home.dues(self, id: Int, compartments: [Compartment]) -> List<Due> {
 // The doses that the page shows them with this status.
 fn Home.shown(self, id: Int, status: Status) -> List<Due> {
   bottle = @cabinet.bottles[id - 1]
-  @dues(id, @cabinet.boxes().flat_map(box => bottle.compartments_in(box, status)))
+  @dues(id, @cabinet.boxes_on(@today).flat_map(box => bottle.compartments_in(box, status)))
 }
 
 fn Home.end(self) -> Int { @start + 7 * @boxes }

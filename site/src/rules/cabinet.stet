@@ -159,8 +159,8 @@ pub fn Cabinet.has_date_gone_back(self, today: Day) -> Bool {
     )
 }
 
-// The kept boxes, and then the sitting's. Each but the last is put away once it's over, and comes
-// out again if the date goes back.
+// The boxes that are shown. Each but the last is put away once it's over, and comes out again if
+// the date goes back.
 pub fn Cabinet.boxes_on(self, today: Int) -> List<DatedBox> {
   claim result.last() == @span.sitting().last()
 
@@ -172,20 +172,13 @@ pub fn Cabinet.boxes_on(self, today: Int) -> List<DatedBox> {
   }
 
   first_day = min(min(@span.day_of(@passed), today), @span.end() - 1)
-  (@span.kept_boxes() + @span.sitting()).filter(box => box.last_day >= first_day)
+  @span.boxes().filter(box => box.last_day >= first_day)
 }
 
-// The same, by the latest date that the cabinet has seen.
-pub fn Cabinet.boxes(self) -> List<DatedBox> { @boxes_on(@span.day_of(@passed)) }
-
-// The first of the sitting's boxes that hasn't been put away.
+// The first of the sitting's boxes that the date hasn't closed, or else its last.
 pub fn Cabinet.chosen_box(self) -> DatedBox {
-  @boxes().first_where(box => box.first_day >= @span.start) else panic("the last box is gone")
-}
-
-// The box for a dose that's still to come.
-pub fn Cabinet.box_for(self, at: Compartment) -> DatedBox {
-  @boxes().first_where(box => box.has(at)) else panic("a coming dose has no box")
+  sitting = @span.sitting()
+  sitting.first_where(box => box.last_day >= @span.day_of(@passed)) else sitting[sitting.size - 1]
 }
 
 // Whether any bottle has a dose with this status in `box`.

@@ -267,7 +267,7 @@ test "each box but the last is put away, and none is dropped once its first day 
   var cabinet = filled_sitting(3)
   (day, shown, fewest) = each((6, 3, 1), (7, 2, 2), (13, 2, 2), (14, 1, 3), (20, 1, 3), (21, 1, 7))
   cabinet.catch_up(sunday + day)
-  expect cabinet.boxes().size == shown and cabinet.is_over() == (day == 21)
+  expect cabinet.boxes_on(sunday + day).size == shown and cabinet.is_over() == (day == 21)
   box_count = each(1..7)
   cabinet.set_box_count(box_count)
   expect cabinet.span.box_count == if box_count >= fewest { box_count } else { 3 }
@@ -278,7 +278,7 @@ test "changed directions that take nothing out of the sitting leave it a plan" {
   cabinet.move_to(sunday + 7, sunday)
   cabinet.revise(1, fixtures.daily("A", directions.DayDoses { evening: 1 }))
   cabinet.move_to(sunday + 14, sunday)
-  expect cabinet.boxes().map(box => box.start - sunday) == [0, 14]
+  expect cabinet.boxes_on(sunday).map(box => box.start - sunday) == [0, 14]
 }
 
 test "a compartment can't be spilled once any bottle's dose there, or later, is passed over" {
@@ -297,7 +297,8 @@ test "a sitting that a spill has emptied is kept" {
   cabinet.place(1, 2)
   cabinet.spill(2)
   cabinet.move_to(sunday + 7, sunday)
-  expect cabinet.boxes().size == 2 and cabinet.bottles[0].fill.compartments(:lit).size == 14
+  expect cabinet.boxes_on(sunday).size == 2
+    and cabinet.bottles[0].fill.compartments(:lit).size == 14
 }
 
 test "so is one whose only dose is called back for a spill in a kept box" {
@@ -310,5 +311,5 @@ test "so is one whose only dose is called back for a spill in a kept box" {
   cabinet.spill(2)
   expect not cabinet.sitting_has(:placed) and cabinet.sitting_has(:lit)
   cabinet.move_to(sunday + 14, sunday)
-  expect cabinet.boxes().size == 3
+  expect cabinet.boxes_on(sunday).size == 3
 }

@@ -240,3 +240,11 @@ pub fn Span.kept_boxes(self) -> List<DatedBox> {
 
   found
 }
+
+// The kept boxes, and then the sitting's, whether or not their days are over.
+pub fn Span.boxes(self) -> List<DatedBox> { @kept_boxes() + @sitting() }
+
+// The box for a compartment that has a dose.
+pub fn Span.box_for(self, at: Compartment) -> DatedBox {
+  @boxes().first_where(box => box.has(at)) else panic("a dose has no box")
+}

@@ -71,7 +71,7 @@ pub view Counting() {
     is_accepted = await take_out.confirm_spill(at)
     step_button.take_focus()
     if not is_accepted { return }
-    look_at(state.cabinet.box_for(at))
+    look_at(state.cabinet.span.box_for(at))
     state.change(cabinet => cabinet.spill(at))
     which_box.forget_use()
   }

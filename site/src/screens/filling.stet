@@ -82,7 +82,7 @@ pub view Filling() {
 // The box for the bottle's next dose, or else the last that it has a dose in.
 fn box_to_fill(in_hand: Bottle?) -> DatedBox {
   bottle = in_hand else return state.cabinet.chosen_box()
-  if bottle.fill.compartments(:lit).first() is some(at) { return state.cabinet.box_for(at) }
+  if bottle.fill.compartments(:lit).first() is some(at) { return state.cabinet.span.box_for(at) }
   state.boxes.last_where(box => bottle.placed_in_all([box]) > 0) else state.cabinet.chosen_box()
 }
 

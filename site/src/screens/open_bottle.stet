@@ -27,7 +27,7 @@ pub view OpenBottle(bottle: Bottle, shown: DatedBox) {
     </div>
   </header>
   if lit.first() is some(at) {
-    <BoxNotice box={state.cabinet.box_for(at)}/>
+    <BoxNotice box={state.cabinet.span.box_for(at)}/>
     <LookFirst bottle={bottle} boxes={state.boxes.filter(box => box.has(at) or box == shown)}/>
   }
   <div class="instruction" class.finished={lit.is_empty()} role="status">
@@ -38,7 +38,7 @@ pub view OpenBottle(bottle: Bottle, shown: DatedBox) {
         <b>{tablets.phrase(dose)}</b>
         " in "
         <strong>{words.compartment(state.cabinet.span.origin, at)}</strong>
-        if state.has_several_boxes { " in {which_box.name([state.cabinet.box_for(at)])}" }
+        if state.has_several_boxes { " in {which_box.name([state.cabinet.span.box_for(at)])}" }
       </p>
       <div class="hand"><Pills look={bottle.medicine.look} dose={dose}/></div>
     } else {
@@ -116,7 +116,7 @@ pub view BottleDetails(bottle: Bottle, box: DatedBox) {
 // After an interruption, the doubt is whether the next dose went in without being ticked off.
 view LostPlace(bottle: Bottle, at: Compartment) {
   // Another bottle's unrecorded tablet would be taken for this one's.
-  if state.cabinet.span.is_in_doubt(state.cabinet.box_for(at)) { return }
+  if state.cabinet.span.is_in_doubt(state.cabinet.span.box_for(at)) { return }
 
   before = contents.pieces(state.cabinet.bottles, at).total()
   after = before + bottle.fill.cells[at].dose.ceil_div(2)

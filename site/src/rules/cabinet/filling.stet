@@ -101,7 +101,7 @@ pub fn Cabinet.pass_over(edit self, id: Int, at: Compartment) {
 // has been counted. Anything else is a first filling.
 pub fn Cabinet.is_top_up(self, bottle: Bottle) -> Bool {
   at = bottle.fill.compartments(:lit).first() else return false
-  bottle.placed_in_all([@box_for(at)]) > 0 or @is_counted(at)
+  bottle.placed_in_all([@span.box_for(at)]) > 0 or @is_counted(at)
 }
 
 // Whether everything that can go in `box` is in, and the last bottle is closed.

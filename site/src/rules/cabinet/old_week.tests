@@ -17,7 +17,7 @@ test "its earlier box is kept, and that box's gaps come first" {
 
 test "no gap is made up for a day that had been taken, or was skipped" {
   cabinet = open_on(4, saved_v1([4, 5, 6, 7, 8], [9], 0))
-  expect boxes(cabinet) == [(4, 6), (7, 9), (14, 20)]
+  expect boxes(cabinet, date: 4) == [(4, 6), (7, 9), (14, 20)]
   expect dates(cabinet, :missed) == [] and dates(cabinet, :short)[..2] == [9, 14]
 }
 

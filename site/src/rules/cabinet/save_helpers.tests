@@ -61,6 +61,7 @@ pub fn dates(cabinet: Cabinet, status: Status) -> List<Int> {
   cabinet.bottles[0].fill.compartments(status).map(at => cabinet.span.day_of(at) - march(0))
 }
 
-pub fn boxes(cabinet: Cabinet) -> List<(Int, Int)> {
-  cabinet.boxes().map(box => (box.first_day - march(0), box.last_day - march(0)))
+// The first and last dates of each box that's shown on `date`.
+pub fn boxes(cabinet: Cabinet, date: Int = 1) -> List<(Int, Int)> {
+  cabinet.boxes_on(march(date)).map(box => (box.first_day - march(0), box.last_day - march(0)))
 }
