@@ -344,48 +344,33 @@ pub fn Fill.spill(edit self, at: Compartment) {
   call_back_latest(edit @cells, edit @left, @passed, spares_out_of_turn: true)
 }
 
-// Begins a new account, with the compartments `from..to` as they stand, and then empty ones for
-// `doses`. The bottle now holds `count`.
-pub fn Fill.carried_over(self, from: Boundary, to: Boundary, doses: [Dose], count: Halves) -> Fill {
-  require from <= to <= @cells.size and count >= @left
-  claim result.cells.size == to - from + doses.size
+// Begins a new account, with the compartments `from..to` as they stand, and then `later`. The
+// bottle now holds `count`. What was closed stays closed, and so is all that's before `closed`.
+pub fn Fill.carried_over(
+  self,
+  from: Boundary,
+  to: Boundary,
+  later: [Cell],
+  count: Halves,
+  closed: Boundary = 0,
+) -> Fill {
+  require from <= to <= @cells.size and count >= @left and closed <= to - from + later.size
+  require every at, cell in later { not cell.is_placed or to - from + at < closed }
+  claim result.cells.size == to - from + later.size
   claim every at in 0..to - from { result.cells[at] == @cells[from + at] }
-  claim every at in to - from..result.cells.size {
-    result.cells[at] == Cell { dose: doses[at - (to - from)] }
-  }
-
-  claim result.passed == (@passed - from).clamp(0, to - from)
+  claim every at in to - from..result.cells.size { result.cells[at] == later[at - (to - from)] }
+  claim result.passed == max((@passed - from).clamp(0, to - from), closed)
   claim result.left == count and result.refilled == 0 and result.corrected == 0
-  claim result.spilled == 0 and result.placed() + @placed_from(to) <= @placed()
+  claim result.spilled == 0
+  claim result.placed() + @placed_from(to) <= @placed() + later.sum(amount_placed)
 
-  cells = @cells[from..to] + doses.map(dose => Cell { dose })
+  cells = @cells[from..to] + later
   Fill {
     cells,
-    passed: (@passed - from).clamp(0, to - from),
+    passed: max((@passed - from).clamp(0, to - from), closed),
     starting: cells.sum(amount_placed) + count,
     left: count,
   }
-}
-
-// Adds to a new account the doses of `history` that went in. Those are for the compartments from
-// `first` on, whose time has passed.
-pub fn Fill.with_history(self, first: Boundary, history: [Cell]) -> Fill {
-  require history.is_empty() or first + history.size <= @passed
-  claim result.cells.size == @cells.size and result.passed == @passed and result.left == @left
-  claim result.refilled == @refilled and result.corrected == @corrected
-  claim result.spilled == @spilled and result.placed() <= @placed() + history.sum(amount_placed)
-  claim every at, cell in result.cells {
-    cell == if history.get(at - first) is some(was) and was.is_placed { was } else { @cells[at] }
-  }
-
-  var cells = copy @cells
-  for i, cell in history {
-    invariant cells.sum(amount_placed) <= @placed() + history[..i].sum(amount_placed)
-
-    if cell.is_placed { cells[first + i] = cell }
-  }
-
-  Fill { ..self, cells, starting: @starting + cells.sum(amount_placed) - @placed() }
 }
 
 // The same account, with one compartment for each of `doses`. Those that are added are empty, and

@@ -86,7 +86,7 @@ pub proof fn an_order_is_just_enough(bottle: Bottle, span: Span, got: Size, coun
   require count == bottle.fill.left + 2 * got
 
   spec next = bottle.medicine.directions.weeks_from(span.end(), span.box_count)
-  spec both = bottle.fill.carried_over(0, bottle.fill.cells.size, next, count)
+  spec both = bottle.fill.carried_over(0, bottle.fill.cells.size, Fill(next, 0).cells, count)
   spec ordered = need_of(bottle, span)?.with_next_sitting else 0
   claim (got >= ordered) == every at in 0..both.cells.size { both.status(at) != :short }
 

@@ -54,21 +54,62 @@ fn Cabinet.staying(self, next: Span) -> (Boundary, Boundary) {
 
 fn Cabinet.carried_over(self, bottle: Bottle, next: Span) -> Bottle {
   require bottle.fill.cells.size == @span.size()
+  proved require next.box_count == @span.box_count
+  proved require next.origin >= @span.origin or next.origin == next.start
   claim result.fill.placed() + result.fill.left <= bottle.fill.placed() + bottle.fill.left
 
+  // A kept day is as it was. Any other is empty, but for a dose that isn't called back.
+  spec kept = @staying(next).1 - @staying(next).0
+  claim result.fill.cells.size == next.size()
+  claim every at, cell in result.fill.cells {
+    was = bottle.fill.cells.get(at + 4 * (next.origin - @span.origin))
+    time = 4 * next.origin + at
+    is_left_in = time >= 4 * next.start and not @calls_back(bottle, time, next.start)
+    if at < kept or (is_left_in and was?.is_placed == true) {
+      was == cell
+    } else {
+      cell == Cell { dose: next.dose_for(bottle.medicine.directions, at) }
+    }
+  }
+
   (from, to) = @staying(next)
-  doses = next.doses(bottle.medicine.directions)
-  count = bottle.fill.left + @returned_by(bottle, next.start)
-  var fill = bottle.fill.carried_over(from, to, doses[to - from..], count)
-  fill.pass_to(next.boundary_at(bottle.passed_over))
+  doses = next.doses(bottle.medicine.directions)[to - from..]
 
   // What went in before a dose that was passed over isn't called back, so it's still in.
   first = @span.boundary_before(next.start)
   history = bottle.fill.cells[first..@first_returned(bottle, next.start)]
-  prove history.sum(amount_placed) + @returned_by(bottle, next.start)
-    == bottle.fill.placed_from(first)
+  later = cells_for(doses, history, next.boundary_at(@span.time_at(first)) - (to - from))
+  returned = @returned_by(bottle, next.start)
+  prove history.sum(amount_placed) + returned == bottle.fill.placed_from(first)
   prove bottle.fill.placed_from(first) <= bottle.fill.placed_from(to)
-  Bottle { ..bottle, fill: fill.with_history(next.boundary_at(@span.time_at(first)), history) }
+
+  count = bottle.fill.left + returned
+  closed = next.boundary_at(bottle.passed_over)
+  Bottle { ..bottle, fill: bottle.fill.carried_over(from, to, later, count, closed: closed) }
+}
+
+// A compartment for each of `doses`. They're empty, but for the doses of `history` that went in,
+// which are for those from `first` on.
+fn cells_for(doses: [Dose], history: [Cell], first: Int) -> List<Cell> {
+  require history.is_empty() or 0 <= first <= doses.size - history.size
+  claim result.size == doses.size and result.sum(amount_placed) <= history.sum(amount_placed)
+  claim every at, cell in result {
+    cell
+      == if history.get(at - first) is some(was) and was.is_placed {
+        was
+      } else {
+        Cell { dose: doses[at] }
+      }
+  }
+
+  var cells = doses.map(dose => Cell { dose })
+  for i, cell in history {
+    invariant cells.sum(amount_placed) <= history[..i].sum(amount_placed)
+
+    if cell.is_placed { cells[first + i] = cell }
+  }
+
+  cells
 }
 
 // The boxes and the bottles that `move_to` leaves, for saying so before it's done.
