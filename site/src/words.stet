@@ -31,13 +31,19 @@ pub fn days(first: Int, last: Int) -> Text {
 
 pub fn dates(box: DatedBox) -> Text { days(box.first_day, box.last_day) }
 
+// Gives "box for Mar 7 to Mar 13" or "4 boxes from Mar 7 to Apr 3", for some of `all`.
+pub fn boxes(named: [DatedBox], all: [DatedBox]) -> Text {
+  if named is [only] { return "box for {dates(only)}" }
+  "{named.size} boxes from {stretches(named, all)}"
+}
+
 // Gives "Mar 7 to Mar 20 and Mar 28 to Apr 3". A stretch ends where a box in `all` is left out.
-pub fn stretches(boxes: [DatedBox], all: [DatedBox]) -> Text {
+fn stretches(named: [DatedBox], all: [DatedBox]) -> Text {
   var found = List<Text>(), first: Int? = none
   for i, box in all {
-    if not boxes.has(box) { continue }
+    if not named.has(box) { continue }
     from = first else box.first_day
-    goes_on = all.get(i + 1) is some(next) and boxes.has(next)
+    goes_on = all.get(i + 1) is some(next) and named.has(next)
     if not goes_on { found.push(days(from, box.last_day)) }
     first = if goes_on { from } else { none }
   }

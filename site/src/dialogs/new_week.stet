@@ -80,7 +80,7 @@ view ReturnsFrom(box: DatedBox, start: Day) {
   returns = state.cabinet.bottles.filter_map(bottle => {
     first = state.cabinet.first_returned(bottle, start)
     called_back = bottle.compartments_in(box, :placed).filter(at => at >= first)
-    words.tablets_of(bottle, called_back.sum(at => bottle.placed_in(at)))
+    words.tablets_of(bottle, bottle.amount_for(called_back))
   })
 
   if not returns.is_empty() {
@@ -133,12 +133,11 @@ fn count_lacking(bottles: [Bottle], box: DatedBox) -> Int {
 view KeptGaps(next: Span, bottles: [Bottle]) {
   lacking = next.kept_boxes().filter(box => count_lacking(bottles, box) > 0)
   gaps = lacking.sum(box => count_lacking(bottles, box))
-  dates = words.stretches(lacking, next.kept_boxes())
 
   if lacking.is_empty() { return }
 
   <p class="alert danger">
-    if lacking.size == 1 { "The box for {dates}" } else { "The {lacking.size} boxes from {dates}" }
-    " will be kept, with {gaps.with_noun("gap", "gaps")} to fill first."
+    "The {words.boxes(lacking, next.kept_boxes())} will be kept, "
+    "with {gaps.with_noun("gap", "gaps")} to fill first."
   </p>
 }

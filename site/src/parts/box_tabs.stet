@@ -1,6 +1,6 @@
 // Chooses which box to look at, when there are several. Looking changes nothing that's saved.
 import widgets/tabs
-import ../rules/bottle { Bottle }
+import ../rules/bottle { Bottle, count_gaps }
 import ../rules/span { DatedBox }
 import ../state
 import ../words
@@ -31,7 +31,7 @@ pub view BoxTabs(
       on.select={on.select(value)}
     >
       view label(box) {
-        gaps = bottles.sum(bottle => bottle.gaps_in(box).size)
+        gaps = count_gaps(bottles, [box])
         <span>
           {words.date(box.first_day)}
           if box.last_day > box.first_day {

@@ -17,7 +17,7 @@ import ./which_box
 
 // A click in it never moves the focus, or a stray one would take Enter away from the big button.
 pub view LitBox(bottle: Bottle, box: DatedBox) {
-  live next = bottle.fill.compartments(:lit).first()
+  live next = bottle.next_dose()
 
   <PillBox
     label="Compartments for {bottle.medicine.title()}"

@@ -6,9 +6,7 @@ import ./which_box
 
 // Goes wherever the bottle's doses are asked for in `boxes`, and draws nothing if there's no doubt.
 pub view LookFirst(bottle: Bottle, boxes: [DatedBox]) {
-  in_doubt = boxes.filter(
-    box => state.cabinet.span.is_in_doubt(box) and not bottle.compartments_in(box, :lit).is_empty()
-  )
+  in_doubt = bottle.boxes_with(boxes.filter(box => state.cabinet.span.is_in_doubt(box)), :lit)
 
   if in_doubt.is_empty() { return }
 

@@ -39,9 +39,7 @@ pub view BoxNotice(box: DatedBox) {
 // Gives "the box for Mar 7 to Mar 13" or "the 4 boxes from Mar 7 to Apr 3", or just "the box" if
 // there's no other.
 pub fn name(boxes: [DatedBox]) -> Text {
-  if not state.has_several_boxes { return "the box" }
-  if boxes is [only] { return "the box for {words.dates(only)}" }
-  "the {boxes.size} boxes from {words.stretches(boxes, state.boxes)}"
+  if state.has_several_boxes { "the {words.boxes(boxes, state.boxes)}" } else { "the box" }
 }
 
 // Gives "Sunday morning in the box for Mar 7 to Mar 13", or just "Sunday morning".

@@ -78,8 +78,7 @@ view BottleCard(bottle: Bottle) {
 
   title = bottle.medicine.title()
   placed = bottle.placed_in_all(state.boxes)
-  wanted =
-    state.boxes.flat_map(box => box.compartments()).sum(at => Int(bottle.fill.cells[at].dose))
+  wanted = bottle.amount_for(state.boxes.flat_map(box => box.compartments()))
 
   <li class="card stack">
     <header class="bottle-heading">
@@ -119,7 +118,7 @@ view BottleCard(bottle: Bottle) {
 action remove(bottle: Bottle) {
   skip if running
 
-  holding = state.boxes.filter(box => bottle.placed_in_all([box]) > 0)
+  holding = bottle.boxes_with(state.boxes, :placed)
   detail = if not holding.is_empty() {
     "Take its tablets out of {which_box.name(holding)} too, since the counts will no longer include them."
   } else {

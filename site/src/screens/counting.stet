@@ -11,6 +11,7 @@ import ../parts/pills { Pills }
 import ../parts/step_button { StepButton }
 import ../parts/which_box { BoxNotice }
 import ../presses
+import ../rules/bottle { count_gaps }
 import ../rules/calendar { Compartment }
 import ../rules/contents
 import ../rules/span { DatedBox }
@@ -208,13 +209,10 @@ view Breakdown(at: Compartment, on.spill) {
   </li>
 }
 
-fn count_gaps(box: DatedBox) -> Int {
-  state.cabinet.bottles.sum(bottle => bottle.gaps_in(box).size)
-}
-
 view Finished(box: DatedBox, on.next) {
-  gap_count = count_gaps(box)
-  others = state.boxes.filter(other => other != box and count_gaps(other) > 0)
+  bottles = state.cabinet.bottles
+  gap_count = count_gaps(bottles, [box])
+  others = state.boxes.filter(other => other != box and count_gaps(bottles, [other]) > 0)
 
   if gap_count == 0 {
     <Icon class="seal" name={icons.badge_check}/>
@@ -235,7 +233,7 @@ view Finished(box: DatedBox, on.next) {
   }
   if not others.is_empty() {
     <p class="alert warning">
-      "Don't forget {others.sum(count_gaps).with_noun("gap", "gaps")} in {which_box.name(others)}."
+      "Don't forget {count_gaps(bottles, others).with_noun("gap", "gaps")} in {which_box.name(others)}."
     </p>
   }
   if unfinished_box() is some(next) {

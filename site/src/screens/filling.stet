@@ -9,7 +9,7 @@ import ../parts/look_first { LookFirst }
 import ../parts/pills { Vial }
 import ../parts/step_button { StepButton }
 import ../parts/which_box
-import ../rules/bottle { Bottle }
+import ../rules/bottle { Bottle, count_gaps }
 import ../rules/span { DatedBox }
 import ../rules/tablets
 import ../state
@@ -19,13 +19,12 @@ pub view Filling() {
   var chosen_id: Int? = none
   var looked_at: DatedBox? = none
 
-  live waiting = state.cabinet.bottles.filter(bottle => bottle.has_lit())
-  live next =
-    state.cabinet.bottles.first_where(bottle => bottle.id == @chosen_id) else @waiting.first()
+  live waiting = state.cabinet.bottles.first_where(bottle => bottle.next_dose() is not none)
+  live next = state.cabinet.bottles.first_where(bottle => bottle.id == @chosen_id) else @waiting
   live open = state.cabinet.open_bottle()
   live in_hand = @open else @next
   live shown = box_tabs.still_there(@looked_at) else box_to_fill(@in_hand)
-  live step = (state.cabinet.open_id, @in_hand?.id, @in_hand?.fill.compartments(:lit).first())
+  live step = (state.cabinet.open_id, @in_hand?.id, @in_hand?.next_dose())
 
   // The picture goes back to the box that's being filled as soon as the routine moves on.
   task follow_the_routine {
@@ -82,14 +81,14 @@ pub view Filling() {
 // The box for the bottle's next dose, or else the last that it has a dose in.
 fn box_to_fill(in_hand: Bottle?) -> DatedBox {
   bottle = in_hand else return state.cabinet.chosen_box()
-  if bottle.fill.compartments(:lit).first() is some(at) { return state.cabinet.span.box_for(at) }
-  state.boxes.last_where(box => bottle.placed_in_all([box]) > 0) else state.cabinet.chosen_box()
+  if bottle.next_dose() is some(at) { return state.cabinet.span.box_for(at) }
+  bottle.boxes_with(state.boxes, :placed).last() else state.cabinet.chosen_box()
 }
 
 view PickUp(bottle: Bottle, on.open) {
   lit = bottle.fill.compartments(:lit)
-  amount = lit.sum(at => Int(bottle.fill.cells[at].dose))
-  boxes = state.boxes.filter(box => lit.any(at => box.has(at)))
+  amount = bottle.amount_for(lit)
+  boxes = bottle.boxes_with(state.boxes, :lit)
   is_top_up = bottle.fill.refilled > 0 and state.cabinet.is_top_up(bottle)
   halves = lit.count(at => bottle.fill.cells[at].dose % 2 == 1)
 
@@ -146,7 +145,7 @@ view Shelf(current_id: Int?, on.choose: Int) {
 
 view Progress(bottle: Bottle) {
   to_fill = bottle.fill.compartments(:lit).size
-  gaps = state.boxes.sum(box => bottle.gaps_in(box).size)
+  gaps = count_gaps([bottle], state.boxes)
 
   if bottle.id == state.cabinet.open_id {
     <span class="badge warning">"Open"</span>

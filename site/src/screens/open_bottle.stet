@@ -17,7 +17,7 @@ import ../words
 
 // `shown` is the box in the picture, whose lit compartments can be tapped too.
 pub view OpenBottle(bottle: Bottle, shown: DatedBox) {
-  lit = bottle.fill.compartments(:lit)
+  next = bottle.next_dose()
 
   <header class="bottle-heading">
     <Vial look={bottle.medicine.look} holds={bottle.fill.left} is_open={true}/>
@@ -26,12 +26,12 @@ pub view OpenBottle(bottle: Bottle, shown: DatedBox) {
       <h2>{bottle.medicine.title()}</h2>
     </div>
   </header>
-  if lit.first() is some(at) {
+  if next is some(at) {
     <BoxNotice box={state.cabinet.span.box_for(at)}/>
     <LookFirst bottle={bottle} boxes={state.boxes.filter(box => box.has(at) or box == shown)}/>
   }
-  <div class="instruction" class.finished={lit.is_empty()} role="status">
-    if lit.first() is some(at) {
+  <div class="instruction" class.finished={next is none} role="status">
+    if next is some(at) {
       dose = bottle.fill.cells[at].dose
       <p>
         "Put "
@@ -48,7 +48,7 @@ pub view OpenBottle(bottle: Bottle, shown: DatedBox) {
       </p>
     }
   </div>
-  if lit.first() is some(at) {
+  if next is some(at) {
     <StepButton on.press={place(bottle.id, [at])}>"It's in"</StepButton>
     if state.cabinet.span.day_of(at) == state.today {
       <div class="row">
@@ -81,7 +81,7 @@ pub view BottleDetails(bottle: Bottle, box: DatedBox) {
   placed = bottle.placed_in_all(state.boxes)
   in_boxes = if state.has_several_boxes { "In the boxes" } else { "In the box" }
   lit_here = bottle.compartments_in(box, :lit)
-  lit = bottle.fill.compartments(:lit)
+  next = bottle.next_dose()
 
   <section class="card stack">
     <dl class="sum">
@@ -90,7 +90,7 @@ pub view BottleDetails(bottle: Bottle, box: DatedBox) {
       <div><dt>"In all"</dt><dd>{tablets.number(placed + bottle.fill.left)}</dd></div>
     </dl>
     <Shortage bottle={bottle}/>
-    if lit.first() is some(at) { <LostPlace bottle={bottle} at={at}/> }
+    if next is some(at) { <LostPlace bottle={bottle} at={at}/> }
     <div class="paper"><Label medicine={bottle.medicine}/></div>
     <div class="row">
       if lit_here.size > 1 {
@@ -104,7 +104,7 @@ pub view BottleDetails(bottle: Bottle, box: DatedBox) {
         </button>
       }
       <StockButton class="small" bottle={bottle} entry={:recount}/>
-      if not lit.is_empty() {
+      if next is not none {
         <button class="small" on.click={state.change(cabinet => cabinet.close(bottle.id))}>
           "Close it for now"
         </button>

@@ -9,7 +9,7 @@ import ../parts/look_first { LookFirst }
 import ../parts/pills { Vial }
 import ../parts/which_box
 import ../rules/bottle { Bottle }
-import ../rules/calendar { Compartment }
+import ../rules/calendar
 import ../rules/fill { Status }
 import ../rules/refills { Need }
 import ../rules/span { DatedBox, Span }
@@ -49,7 +49,8 @@ pub view RefillList() {
             "Nothing to order. Every bottle covers {which_box.name(state.boxes)}, and the next sitting too."
           </li>
         }
-        for bottle in state.cabinet.bottles if not doses(bottle, :missed).is_empty() {
+        for bottle in state.cabinet.bottles
+            if not bottle.boxes_with(state.boxes, :missed).is_empty() {
           <Missed bottle={bottle}/>
         }
       </ul>
@@ -70,13 +71,9 @@ fn days_of_next_sitting(span: Span) -> Text {
   words.days(span.end(), span.end() + calendar.days_in_week * span.box_count - 1)
 }
 
-fn doses(bottle: Bottle, status: Status) -> List<Compartment> {
-  state.boxes.flat_map(box => bottle.compartments_in(box, status))
-}
-
 // A kept box's doses are always listed, even if their tablets were already in the bottle.
 fn is_waiting(bottle: Bottle) -> Bool {
-  first = bottle.fill.compartments(:lit).first() else return false
+  first = bottle.next_dose() else return false
   bottle.fill.refilled > 0 or state.cabinet.span.day_of(first) < state.cabinet.span.start
 }
 
@@ -103,7 +100,7 @@ view NeedCard(need: Need) {
 }
 
 view Waiting(bottle: Bottle) {
-  lit = state.boxes.filter(box => not bottle.compartments_in(box, :lit).is_empty())
+  lit = bottle.boxes_with(state.boxes, :lit)
   boxes = which_box.name(lit)
   verb = if state.cabinet.is_top_up(bottle) { "Top up" } else { "Fill" }
   noun = if lit.size == 1 { "box" } else { "boxes" }
@@ -141,7 +138,7 @@ view Missed(bottle: Bottle) {
 }
 
 view Doses(bottle: Bottle, status: Status) {
-  listed = doses(bottle, status)
+  listed = bottle.compartments_in_all(state.boxes, status)
 
   if listed.is_empty() { return }
 
@@ -159,7 +156,7 @@ view Doses(bottle: Bottle, status: Status) {
 
 view BoxTotal(bottle: Bottle, box: DatedBox, status: Status) {
   listed = bottle.compartments_in(box, status)
-  amount = listed.sum(at => Int(bottle.fill.cells[at].dose))
+  amount = bottle.amount_for(listed)
 
   if listed.is_empty() { return }
 
@@ -171,7 +168,7 @@ view BoxTotal(bottle: Bottle, box: DatedBox, status: Status) {
 
 fn urgency(need: Need) -> Text {
   if need.for_boxes == 0 { return "Short for the next sitting" }
-  short = state.boxes.filter(box => not need.bottle.compartments_in(box, :short).is_empty())
+  short = need.bottle.boxes_with(state.boxes, :short)
   if state.has_several_boxes { "Short in {which_box.name(short)}" } else { "Short this week" }
 }
 

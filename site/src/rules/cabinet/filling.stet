@@ -100,7 +100,7 @@ pub fn Cabinet.pass_over(edit self, id: Int, at: Compartment) {
 // Whether the bottle's next dose adds to a box that it has been used for, or to a compartment that
 // has been counted. Anything else is a first filling.
 pub fn Cabinet.is_top_up(self, bottle: Bottle) -> Bool {
-  at = bottle.fill.compartments(:lit).first() else return false
+  at = bottle.next_dose() else return false
   bottle.placed_in_all([@span.box_for(at)]) > 0 or @is_counted(at)
 }
 
