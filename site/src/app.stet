@@ -41,9 +41,9 @@ claim before Cabinet.move_to(_, _, _) { question.is_current returned true }
 
 // Nothing is ticked off, counted or agreed to by a press that hasn't been checked for haste. The
 // form for a new week stands for a question, since it asks for tablets back.
-claim before Cabinet.place(_, _, _) { presses.is_deliberate returned true }
-claim before Cabinet.mark_counted(_, _) { presses.is_deliberate returned true }
-claim before Cabinet.move_to(_, _, _) { presses.is_deliberate returned true }
+claim before Cabinet.place(_, _, _) { presses.admit returned true }
+claim before Cabinet.mark_counted(_, _) { presses.admit returned true }
+claim before Cabinet.move_to(_, _, _) { presses.admit returned true }
 claim never uses dialog.confirm except [question.ask]
 
 view Page() {

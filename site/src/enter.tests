@@ -128,3 +128,14 @@ test "using a compartment on a phone doesn't scroll the box from under the finge
     expect tab.bounding_box(saturday).y == before
   }
 }
+
+test "a press that's ignored leaves Enter where the person put it" {
+  set_time_limit(120s)
+  tab = open_sitting(30, 1)
+  open_from_shelf(tab, 1)
+  friday = "Friday evening: 1 tablet"
+  tab.press("enter")
+  tab.press_in(friday, "enter")
+  wait(1s)
+  expect tab.is_focused(friday) and ticks(tab) == [1, 0, 0, 0, 0, 0, 0]
+}

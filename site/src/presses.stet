@@ -5,8 +5,11 @@ import browser
 const settling_time = 500ms
 
 // The number of the press that's being handled, and whether an earlier one had yet to settle.
-var latest = 0
+pub var latest = 0
 var is_hasty = false
+
+// The number of the last press that `admit` turned away.
+pub var last_ignored: Int? = none
 
 action settle(press: Int) {
   skip if running for press
@@ -35,8 +38,11 @@ pub fn hear() {
   settle(@latest)
 }
 
-// The caller ignores a press that isn't deliberate, so that one doesn't put off the next.
-pub fn is_deliberate() -> Bool {
-  if @is_hasty { settle.stop_for(@latest) }
-  not @is_hasty
+// Lets the latest press through, or turns it away as hasty and returns false. One that's turned
+// away starts no wait of its own, so it doesn't put off the next.
+pub fn admit() -> Bool {
+  if not @is_hasty { return true }
+  settle.stop_for(@latest)
+  @last_ignored = @latest
+  false
 }

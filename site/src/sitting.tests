@@ -1,10 +1,6 @@
 // Follows people who fill several boxes at one sitting.
 import test_tabs { BrowserTab, css, open_tab, wait }
-import ./steps {
-  add_bottle, add_refill, box_tabs, choose_week, come_back, come_back_20s_before_midnight,
-  fill_box_by_box, follow_the_light, holds, look_at, march, open_filled_from_a, open_filled_sitting,
-  open_from_shelf, open_sitting, orders, set_boxes, step, type_week,
-}
+import ./steps { add_bottle, add_refill, box_tabs, choose_week, come_back, come_back_20s_before_midnight, fill_box_by_box, follow_the_light, holds, look_at, march, open_filled_from_a, open_filled_sitting, open_from_shelf, open_sitting, orders, set_boxes, step, type_week }
 
 with test_tabs
 

@@ -22,7 +22,7 @@ pub fn ask(
   is_destructive: Bool = false,
 ) -> Bool {
   claim if result {
-    dialog.confirm returned true and presses.is_deliberate returned true
+    dialog.confirm returned true and presses.admit returned true
   }
 
   // The page doesn't hear the press that picks from a select's list.
@@ -35,7 +35,7 @@ pub fn ask(
       decline: decline,
       is_destructive: is_destructive,
     )
-    if not is_accepted or presses.is_deliberate() { return is_accepted }
+    if not is_accepted or presses.admit() { return is_accepted }
   }
 }
 

@@ -1,7 +1,6 @@
 // The box while a bottle is open. Only that bottle's compartments stand out.
 import icons { Icon }
-import ../dialogs/question
-import ../presses
+import ../routine
 import ../rules/bottle { Bottle }
 import ../rules/calendar { Compartment }
 import ../rules/contents { Portion }
@@ -11,8 +10,8 @@ import ../state
 import ../words
 import ./box { GapMark, PillBox, Tablets, Well }
 import ./box_shape
+import ./buttons { RoutineButton }
 import ./pills { Pills }
-import ./step_button
 import ./which_box
 
 // A click in it never moves the focus, or a stray one would take Enter away from the big button.
@@ -45,43 +44,17 @@ view Target(at: Compartment, portion: Portion, is_next: Bool) {
   is_placed = portion.status == :placed
   gap_count = contents.gaps(state.cabinet.bottles, at).size
 
-  <button
+  <RoutineButton
     class="plain well {portion.status.name}"
     class.next={is_next}
     class.gap={gap_count > 0}
     aria-label="{words.compartment(state.cabinet.span.origin, at)}: {tablets.phrase(portion.dose)}"
     aria-pressed={is_placed}
-    on.click={if presses.is_deliberate() { await toggle(at, portion) }}
+    on.press={if is_placed { await routine.undo(portion, at) } else { routine.tick_off(portion.bottle_id, [at]) }}
   >
     <b class="figure">{tablets.number(portion.dose)}</b>
     <Pills look={portion.look} dose={portion.dose}/>
     if is_placed { <Icon class="tick" name={icons.check}/> }
     <GapMark count={gap_count}/>
-  </button>
-}
-
-pub fn place(id: Int, compartments: [Compartment]) {
-  if not presses.is_deliberate() { return }
-  step_button.take_focus()
-  if question.is_current(state.cabinet) {
-    which_box.note_use(state.cabinet.span.box_for(compartments[0]))
-    state.change(cabinet => for at in compartments { cabinet.place(id, at) })
-  }
-}
-
-// A stray tap that relit a full compartment would invite a second dose, so taking back asks first.
-fn toggle(at: Compartment, portion: Portion) {
-  id = portion.bottle_id
-  if portion.status == :lit { return place(id, [at]) }
-
-  if await question.confirm(
-    "Undo {which_box.compartment(at)}?",
-    "If you put {tablets.phrase(portion.dose)} of {portion.title} in, return that to the bottle.",
-    accept: "Undo it",
-    decline: "Leave it in",
-  ) {
-    state.change(cabinet => cabinet.take_back(id, at))
-  }
-
-  step_button.take_focus()
+  </RoutineButton>
 }

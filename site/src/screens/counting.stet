@@ -6,9 +6,9 @@ import ../navigation
 import ../parts/box { PillBox, Tablets, WaitingMark, describe }
 import ../parts/box_shape
 import ../parts/box_tabs { BoxTabs }
+import ../parts/buttons { RoutineButton, StepButton }
 import ../parts/ledger { Ledger }
 import ../parts/pills { Pills }
-import ../parts/step_button { StepButton }
 import ../parts/which_box { BoxNotice }
 import ../presses
 import ../rules/bottle { count_gaps }
@@ -66,12 +66,8 @@ pub view Counting() {
     if was_counted and day_to_count(@shown) is none { @looked_at = none }
   }
 
-  action spill(at: Compartment) {
-    skip if running
-
-    is_accepted = await take_out.confirm_spill(at)
-    step_button.take_focus()
-    if not is_accepted { return }
+  fn spill(at: Compartment) {
+    if not presses.admit() or not await take_out.confirm_spill(at) { return }
     look_at(state.cabinet.span.box_for(at))
     state.change(cabinet => cabinet.spill(at))
     which_box.forget_use()
@@ -80,7 +76,7 @@ pub view Counting() {
   <div class="screen">
     <section class="card stack guide">
       if @day is some(day) {
-        <DayCount box={@shown} day={day} on.done={finish_day(value)} on.spill={spill(value)}/>
+        <DayCount box={@shown} day={day} on.done={finish_day(value)} on.spill={await spill(value)}/>
       } else if not state.cabinet.is_filled(@shown) {
         <h2>"The count comes last"</h2>
         <p>
@@ -118,21 +114,18 @@ pub view Counting() {
 view CountedWell(box: DatedBox, at: Compartment, is_current: Bool, on.choose) {
   portions = contents.settled(state.cabinet.bottles, at)
 
-  <button
+  <RoutineButton
     class="plain well"
     class.gap={portions.any(it => it.is_gap())}
     class.current={is_current}
     aria-label={describe(box, at, portions)}
-    on.click={
-      on.choose()
-      step_button.take_focus()
-    }
+    on.press={on.choose()}
   >
     <b class="figure">"{contents.pieces(state.cabinet.bottles, at).total()}"</b>
     <Tablets portions={portions}/>
     <WaitingMark bottles={state.cabinet.bottles} at={at}/>
     if state.cabinet.is_counted(at) { <Icon class="tick" name={icons.check}/> }
-  </button>
+  </RoutineButton>
 }
 
 // After a top-up, this asks only about the compartments that changed. A day with nothing to count
@@ -140,8 +133,8 @@ view CountedWell(box: DatedBox, at: Compartment, is_current: Bool, on.choose) {
 view DayCount(box: DatedBox, day: Int, on.done: Bool, on.spill: Compartment) {
   live to_count = if state.cabinet.is_filled(box) { uncounted_in(box, day) } else { [] }
 
-  fn confirm() {
-    if not presses.is_deliberate() { return }
+  fn mark_counted() {
+    if not presses.admit() { return }
     counted = copy @to_count
     state.change(cabinet => for at in counted { cabinet.mark_counted(at) })
     if not counted.is_empty() { which_box.note_use(box) }
@@ -163,10 +156,10 @@ view DayCount(box: DatedBox, day: Int, on.done: Bool, on.spill: Compartment) {
   }
   <ul class="compartments" tabindex="-1">
     for at in if @to_count.is_empty() { compartments_of(box, day) } else { @to_count } {
-      <Breakdown at={at} on.spill={on.spill(at)}/>
+      <Breakdown at={at} on.spill={await on.spill(at)}/>
     }
   </ul>
-  <StepButton on.press={confirm()}>
+  <StepButton handler_admits on.press={mark_counted()}>
     if @to_count.is_empty() { "Back" } else { "These match" }
   </StepButton>
   <details>
@@ -186,13 +179,13 @@ view Breakdown(at: Compartment, on.spill) {
       <div class="row">
         <p class="tally"><b>{calendar.time_of(at).label}</b>": {words.pieces(pieces)}"</p>
         if state.cabinet.can_spill(at) {
-          <button
+          <RoutineButton
             class="small end"
             aria-label="It spilled: {words.compartment(state.cabinet.span.origin, at)}"
-            on.click={if presses.is_deliberate() { on.spill() }}
+            on.press={await on.spill()}
           >
             "It spilled"
-          </button>
+          </RoutineButton>
         }
       </div>
       for portion in contents.settled(state.cabinet.bottles, at) {

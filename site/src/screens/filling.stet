@@ -3,11 +3,11 @@ import ../dialogs/stock { StockButton }
 import ../navigation
 import ../parts/box { CurrentBox }
 import ../parts/box_tabs { BoxTabs }
+import ../parts/buttons { StepButton }
 import ../parts/label { Label, Shortage }
 import ../parts/lit_box { LitBox }
 import ../parts/look_first { LookFirst }
 import ../parts/pills { Vial }
-import ../parts/step_button { StepButton }
 import ../parts/which_box
 import ../rules/bottle { Bottle, count_gaps }
 import ../rules/span { DatedBox }

@@ -1,12 +1,11 @@
 // What to do next with the bottle that's open.
-import ../dialogs/question
 import ../dialogs/stock { StockButton }
+import ../parts/buttons { RoutineButton, StepButton }
 import ../parts/label { Label, Shortage }
-import ../parts/lit_box { place }
 import ../parts/look_first { LookFirst }
 import ../parts/pills { Pills, Vial }
-import ../parts/step_button { StepButton }
 import ../parts/which_box { BoxNotice }
+import ../routine
 import ../rules/bottle { Bottle }
 import ../rules/calendar { Compartment }
 import ../rules/contents
@@ -49,13 +48,13 @@ pub view OpenBottle(bottle: Bottle, shown: DatedBox) {
     }
   </div>
   if next is some(at) {
-    <StepButton on.press={place(bottle.id, [at])}>"It's in"</StepButton>
+    <StepButton handler_admits on.press={routine.tick_off(bottle.id, [at])}>"It's in"</StepButton>
     if state.cabinet.span.day_of(at) == state.today {
       <div class="row">
         <span class="warning">"Today's dose. Already taken?"</span>
-        <button class="small end" on.click={await pass_over(bottle.id, at)}>
+        <RoutineButton class="small end" on.press={await routine.pass_over(bottle.id, at)}>
           "Its time has passed"
-        </button>
+        </RoutineButton>
       </div>
     }
   } else {
@@ -63,18 +62,6 @@ pub view OpenBottle(bottle: Bottle, shown: DatedBox) {
       "Close the bottle"
     </StepButton>
   }
-}
-
-fn pass_over(id: Int, at: Compartment) {
-  if await question.confirm(
-    "Leave {which_box.compartment(at)} unfilled?",
-    "It will stay marked as a gap, and won't light up again.",
-    accept: "Leave it unfilled",
-  ) {
-    state.change(cabinet => cabinet.pass_over(id, at))
-  }
-
-  step_button.take_focus()
 }
 
 pub view BottleDetails(bottle: Bottle, box: DatedBox) {
@@ -94,14 +81,14 @@ pub view BottleDetails(bottle: Bottle, box: DatedBox) {
     <div class="paper"><Label medicine={bottle.medicine}/></div>
     <div class="row">
       if lit_here.size > 1 {
-        <button
+        <RoutineButton
           class="small"
           on.mousedown={event.prevent_default()}
-          on.click={place(bottle.id, lit_here)}
+          on.press={routine.tick_off(bottle.id, lit_here)}
         >
           "I've filled all {lit_here.size} lit ones"
           if state.has_several_boxes { " for {words.dates(box)}" }
-        </button>
+        </RoutineButton>
       }
       <StockButton class="small" bottle={bottle} entry={:recount}/>
       if next is not none {
