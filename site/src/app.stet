@@ -26,30 +26,30 @@ const config = site.Config { base: "./" }
 // No handler undoes a dose, gives up on one, writes one off or forgets a bottle without asking. A
 // recount, a new label or a number of boxes goes through take_out, which asks if any tablets have
 // to be moved.
-claim before Cabinet.take_back(_, _, _) { question.confirm returned true }
-claim before Cabinet.pass_over(_, _, _) { question.confirm returned true }
+claim before Cabinet.take_back(_, _, _) { question.confirm_if_unchanged returned true }
+claim before Cabinet.pass_over(_, _, _) { question.confirm_if_unchanged returned true }
 claim before Cabinet.spill(_, at) { take_out.confirm_spill(at) returned true }
-claim before Cabinet.remove(_, _) { question.confirm returned true }
+claim before Cabinet.remove(_, _) { question.confirm_if_unchanged returned true }
 claim before Cabinet.recount(_, id, counted) { take_out.confirm_recount(id, counted) returned true }
 claim before Cabinet.revise(_, id, revised) { take_out.confirm_revision(id, revised) returned true }
 claim before Cabinet.set_box_count(_, count) { take_out.confirm_box_count(count) returned true }
-claim before state.start_over() { question.confirm returned true }
+claim before state.start_over() { question.confirm_if_unchanged returned true }
 
 // The other changes that move tablets need no yes, but still check that the box is as it was shown.
-claim before Cabinet.place(_, _, _) { question.is_current returned true }
-claim before Cabinet.move_to(_, _, _) { question.is_current returned true }
+claim before Cabinet.place(_, _, _) { question.check_unchanged returned true }
+claim before Cabinet.move_to(_, _, _) { question.check_unchanged returned true }
 
 // Nothing is ticked off, counted or agreed to by a press that hasn't been checked for haste. The
 // form for a new week stands for a question, since it asks for tablets back.
 claim before Cabinet.place(_, _, _) { presses.admit returned true }
 claim before Cabinet.mark_counted(_, _) { presses.admit returned true }
 claim before Cabinet.move_to(_, _, _) { presses.admit returned true }
-claim never uses dialog.confirm except [question.ask]
+claim never uses dialog.confirm except [question.confirm_deliberately]
 
 view Page() {
   var is_adding = false
 
-  <div class="page" class.asks-with-list={question.has_list} on.mount={presses.listen_in(element)}>
+  <div class="page" class.asks-with-list={question.is_showing_list} on.mount={presses.listen_in(element)}>
     <header id="masthead" class="masthead">
       <h1><Vial look={Look {}} holds={14}/>"Pill Box Filler"</h1>
       if not state.cabinet.bottles.is_empty() { <ScreenTabs/> }

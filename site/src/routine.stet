@@ -8,7 +8,7 @@ import ./rules/tablets
 import ./state
 
 pub fn tick_off(id: Int, compartments: [Compartment]) {
-  if not presses.admit() or not question.is_current(state.cabinet) { return }
+  if not presses.admit() or not question.check_unchanged(state.cabinet) { return }
   which_box.note_use(state.cabinet.span.box_for(compartments[0]))
   state.change(cabinet => for at in compartments { cabinet.place(id, at) })
 }
@@ -17,7 +17,7 @@ pub fn tick_off(id: Int, compartments: [Compartment]) {
 pub fn undo(portion: Portion, at: Compartment) {
   if not presses.admit() { return }
   id = portion.bottle_id
-  if await question.confirm(
+  if await question.confirm_if_unchanged(
     "Undo {which_box.compartment(at)}?",
     "If you put {tablets.phrase(portion.dose)} of {portion.title} in, return that to the bottle.",
     accept: "Undo it",
@@ -28,7 +28,7 @@ pub fn undo(portion: Portion, at: Compartment) {
 }
 
 pub fn pass_over(id: Int, at: Compartment) {
-  if await question.confirm(
+  if await question.confirm_if_unchanged(
     "Leave {which_box.compartment(at)} unfilled?",
     "It will stay marked as a gap, and won't light up again.",
     accept: "Leave it unfilled",

@@ -111,7 +111,7 @@ fn first_draft(bottle: Bottle?) -> Draft {
 }
 
 fn confirm_discard() -> Bool {
-  await question.ask(
+  await question.confirm_deliberately(
     "Discard what you've typed?",
     accept: "Discard",
     decline: "Keep typing",

@@ -34,7 +34,7 @@ fn read_start(date: time.Date?) -> Day? {
 }
 
 fn begin(start: Day) {
-  if not presses.admit() or not question.is_current(state.cabinet) { return }
+  if not presses.admit() or not question.check_unchanged(state.cabinet) { return }
   today = state.today
   state.change(it => it.move_to(start, today))
   which_box.forget_use()

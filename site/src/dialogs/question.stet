@@ -5,25 +5,22 @@ import ../presses
 import ../rules/cabinet { Cabinet }
 import ../state
 
-const bullet = "• "
-
 // Whether the open question has a list, which style.css then makes room for.
-pub var has_list = false
+pub var is_showing_list = false
 
 // A long name wraps, so each line needs a mark to show where it begins.
-pub fn bulleted(lines: [Text]) -> Text { lines.map(line => "{bullet}{line}").join("\n") }
+pub fn bulleted(lines: [Text]) -> Text { lines.map(line => "• {line}").join("\n") }
 
-// The second half of a double click can land on the yes, and then the question comes back.
-pub fn ask(
+// Asks until the answer is a no, or a yes that isn't hasty, since the second half of a double click
+// can land on the yes. Every question goes through this.
+pub fn confirm_deliberately(
   title: Str,
   detail: Str = "",
   accept: Str? = none,
   decline: Str? = none,
   is_destructive: Bool = false,
 ) -> Bool {
-  claim if result {
-    dialog.confirm returned true and presses.admit returned true
-  }
+  claim if result { dialog.confirm returned true and presses.admit returned true }
 
   // The page doesn't hear the press that picks from a select's list.
   presses.hear()
@@ -39,27 +36,35 @@ pub fn ask(
   }
 }
 
-// Midnight or another tab can change the cabinet while the question is open. Going ahead then would
-// record a move that the person was never asked to make.
-pub fn confirm(
+// The same, for a question about the cabinet. Midnight or another tab can change that while the
+// question is open, and going ahead then would record a move that the person was never asked to
+// make. `has_list` says that `detail` has lines from `bulleted`.
+pub fn confirm_if_unchanged(
   title: Str,
   detail: Str,
   accept: Str? = none,
   decline: Str? = none,
   is_destructive: Bool = false,
+  has_list: Bool = false,
 ) -> Bool {
-  claim if result { ask returned true }
+  claim if result { confirm_deliberately returned true }
 
   asked_about = copy state.cabinet
-  @has_list = detail.contains(bullet)
-  is_accepted =
-    await ask(title, detail, accept: accept, decline: decline, is_destructive: is_destructive)
-  @has_list = false
-  is_accepted and is_current(asked_about)
+  @is_showing_list = has_list
+  is_accepted = await confirm_deliberately(
+    title,
+    detail,
+    accept: accept,
+    decline: decline,
+    is_destructive: is_destructive,
+  )
+  @is_showing_list = false
+  is_accepted and check_unchanged(asked_about)
 }
 
-// Whether the cabinet is still as the person saw it. If it isn't, they're told.
-pub fn is_current(take seen: Cabinet) -> Bool {
+// Reads the date again, and returns whether the cabinet is still as the person saw it. If it isn't,
+// they're told.
+pub fn check_unchanged(take seen: Cabinet) -> Bool {
   state.update_today()
   if state.cabinet == seen { return true }
 

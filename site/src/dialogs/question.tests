@@ -1,5 +1,8 @@
 import test_tabs { BrowserTab, css, open_tab, wait }
-import ../steps { add_refill, come_back, come_back_20s_before_midnight, open_example, open_from_shelf, recount, step, totals, type_week }
+import ../steps {
+  add_refill, come_back, come_back_20s_before_midnight, open_example, open_from_shelf, recount,
+  step, totals, type_week,
+}
 
 with test_tabs
 

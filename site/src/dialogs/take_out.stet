@@ -23,13 +23,13 @@ pub fn confirm_revision(id: Int, revised: Medicine) -> Bool {
     "These were filled by the old directions."
   }
 
-  await confirm(bottle, after, reason)
+  await confirm_call_back(bottle, after, reason)
 }
 
 pub fn confirm_recount(id: Int, counted: Count) -> Bool {
   bottle = copy state.cabinet.bottle(id) else return true
   wanted = if state.has_several_boxes { "every box" } else { "the week" }
-  await confirm(
+  await confirm_call_back(
     bottle,
     bottle.fill.recounted(counted),
     "There isn't enough for {wanted}, and the earliest doses come first.",
@@ -47,17 +47,18 @@ pub fn confirm_box_count(box_count: BoxCount) -> Bool {
     "From {which_box.name([box])}, take:\n{bulleted(held)}"
   })
 
-  if orders.is_empty() { return question.is_current(state.cabinet) }
-  await question.confirm(
+  if orders.is_empty() { return question.check_unchanged(state.cabinet) }
+  await question.confirm_if_unchanged(
     "Put some tablets back in their bottles",
     "{orders.join("\n\n")}\n\nNo box will cover {words.days(dropped[0].first_day, state.cabinet.span.end() - 1)}.",
     accept: "They're back in their bottles",
     decline: "Go back",
+    has_list: true,
   )
 }
 
 pub fn confirm_spill(at: Compartment) -> Bool {
-  claim if result { question.confirm returned true }
+  claim if result { question.confirm_if_unchanged returned true }
 
   held = state.cabinet.bottles.filter_map(bottle => words.tablets_of(bottle, bottle.placed_in(at)))
   within: Text = if state.has_several_boxes { "In {box_of(at)}, it" } else { "It" }
@@ -70,12 +71,13 @@ pub fn confirm_spill(at: Compartment) -> Bool {
     detail += "So put these later doses back in their bottles:\n{bulleted(returns)}"
   }
 
-  await question.confirm(
+  await question.confirm_if_unchanged(
     "Write off {dated(at)}?",
     detail,
     accept: if returns.is_empty() { "Write it off" } else { "Later doses are back. Write it off" },
     decline: "Go back",
     is_destructive: true,
+    has_list: true,
   )
 }
 
@@ -93,7 +95,8 @@ fn dated(at: Compartment) -> Text {
 
 fn box_of(at: Compartment) -> Text { which_box.name([state.cabinet.span.box_for(at)]) }
 
-fn confirm(bottle: Bottle, after: Fill, reason: Str) -> Bool {
+// Asks for the doses that have to come out for the bottle's fill to be `after`, if there are any.
+fn confirm_call_back(bottle: Bottle, after: Fill, reason: Str) -> Bool {
   emptied = bottle.fill.emptied_by(after)
   if emptied.is_empty() { return true }
 
@@ -115,7 +118,7 @@ fn confirm(bottle: Bottle, after: Fill, reason: Str) -> Bool {
 
   is_today = state.cabinet.span.day_of(emptied[0]) == state.today
   caution = if is_today { " If some were taken today, recount the bottle afterward." } else { "" }
-  await question.confirm(
+  await question.confirm_if_unchanged(
     "Put some {bottle.medicine.title()} back in its bottle",
     "{orders.join("\n")} {reason}{caution}",
     accept: "It's back in the bottle",

@@ -126,7 +126,7 @@ action remove(bottle: Bottle) {
   }
 
   title = "Remove {bottle.medicine.title()}?"
-  if await question.confirm(title, detail, accept: "Remove it", is_destructive: true) {
+  if await question.confirm_if_unchanged(title, detail, accept: "Remove it", is_destructive: true) {
     state.change(cabinet => cabinet.remove(bottle.id))
   }
 }
@@ -135,7 +135,7 @@ action remove_all() {
   skip if running
 
   detail = "All their directions and counts will be forgotten, along with what's in {which_box.name(state.boxes)}."
-  if await question.confirm(
+  if await question.confirm_if_unchanged(
     "Remove every bottle?",
     detail,
     accept: "Remove them",
