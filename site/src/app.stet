@@ -49,7 +49,11 @@ claim never uses dialog.confirm except [question.confirm_deliberately]
 view Page() {
   var is_adding = false
 
-  <div class="page" class.asks-with-list={question.is_showing_list} on.mount={presses.listen_in(element)}>
+  <div
+    class="page"
+    class.asks-with-list={question.is_showing_list}
+    on.mount={presses.listen_in(element)}
+  >
     <header id="masthead" class="masthead">
       <h1><Vial look={Look {}} holds={14}/>"Pill Box Filler"</h1>
       if not state.cabinet.bottles.is_empty() { <ScreenTabs/> }

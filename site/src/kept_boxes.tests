@@ -1,6 +1,11 @@
 // Follows people who start another week while a box is still in use.
 import test_tabs { BrowserTab, css }
-import ./steps { add_refill, choose_week, come_back, drawn, fill_dose_by_dose, follow_the_light, holds, instruction, ledger_figures, look_at, march, open_example, open_filled_example, open_filled_from_a, open_from_shelf, pass_over_sunday_morning, recount, step, totals, type_label, type_week, weekdays }
+import ./steps {
+  add_refill, choose_week, come_back, drawn, fill_dose_by_dose, follow_the_light, holds,
+  instruction, ledger_figures, look_at, march, open_example, open_filled_example,
+  open_filled_from_a, open_from_shelf, pass_over_sunday_morning, recount, step, totals, type_label,
+  type_week, weekdays,
+}
 
 with test_tabs
 

@@ -1,6 +1,9 @@
-// Follows people who come back with a save from before boxes were kept.
+// Follows people who come back with an old save, which has no whole record of its kept boxes.
 import test_tabs { BrowserTab, css, open_tab }
-import ./steps { add_refill, choose_week, follow_the_light, instruction, march, open_filled_from_a, open_from_shelf, recount, step, totals, type_label }
+import ./steps {
+  add_refill, choose_week, follow_the_light, instruction, march, open_filled_from_a,
+  open_from_shelf, recount, step, totals, type_label,
+}
 
 with test_tabs
 

@@ -1,6 +1,9 @@
 // Follows people who say that the time for one of today's doses has passed.
 import test_tabs { css, open_tab }
-import ./steps { add_bottle, box_tabs, choose_week, come_back, instruction, ledger_figures, open_from_shelf, open_sitting, pass_over_sunday_morning, shelf, step, type_week }
+import ./steps {
+  add_bottle, box_tabs, choose_week, come_back, instruction, ledger_figures, open_from_shelf,
+  open_sitting, pass_over_sunday_morning, shelf, step, type_week,
+}
 
 with test_tabs
 

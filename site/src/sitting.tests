@@ -1,6 +1,10 @@
 // Follows people who fill several boxes at one sitting.
 import test_tabs { BrowserTab, css, open_tab, wait }
-import ./steps { add_bottle, add_refill, box_tabs, choose_week, come_back, come_back_20s_before_midnight, fill_box_by_box, follow_the_light, holds, look_at, march, open_filled_from_a, open_filled_sitting, open_from_shelf, open_sitting, orders, set_boxes, step, type_week }
+import ./steps {
+  add_bottle, add_refill, box_tabs, choose_week, come_back, come_back_20s_before_midnight,
+  fill_box_by_box, follow_the_light, holds, look_at, march, open_filled_from_a, open_filled_sitting,
+  open_from_shelf, open_sitting, orders, set_boxes, step, type_week,
+}
 
 with test_tabs
 
@@ -210,7 +214,7 @@ test "boxes that lose the same doses share a sentence" {
   ]
 }
 
-// Two tabs with gaps used to take 108 pixels.
+// Two rows of tabs get 108 pixels, which leaves room for the box below them.
 test "on a phone, up to twelve boxes take two rows, and each shows its gaps" {
   set_time_limit(120s)
   (boxes, date, shown) = each((4, "2027-03-28", 7), (6, "2027-04-18", 12))

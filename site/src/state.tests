@@ -1,5 +1,7 @@
 import test_tabs { css, wait }
-import ./steps { come_back, come_back_20s_before_midnight, drawn, open_example, open_from_shelf, totals }
+import ./steps {
+  come_back, come_back_20s_before_midnight, drawn, open_example, open_from_shelf, totals,
+}
 
 with test_tabs
 

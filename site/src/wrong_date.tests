@@ -2,7 +2,10 @@
 import json
 import test_tabs { BrowserTab, css, open_blank_tab, open_tab, wait }
 import ./rules/cabinet { Cabinet }
-import ./steps { add_refill, box_tabs, choose_week, come_back, come_back_20s_before_midnight, holds, open_filled_sitting, open_sitting, shelf, step, type_week, weekdays }
+import ./steps {
+  add_refill, box_tabs, choose_week, come_back, come_back_20s_before_midnight, holds,
+  open_filled_sitting, open_sitting, shelf, step, type_week, weekdays,
+}
 
 with test_tabs
 

@@ -1,6 +1,8 @@
 // Follows people through the form for a new week. kept_boxes.tests follows the box that they leave.
 import test_tabs { css }
-import ../steps { choose_week, come_back, drawn, open_example, open_filled_example, step, type_week }
+import ../steps {
+  choose_week, come_back, drawn, open_example, open_filled_example, step, type_week,
+}
 
 with test_tabs
 

@@ -1,5 +1,8 @@
 import test_tabs { BrowserTab, css, wait }
-import ../steps { add_bottle, choose_week, come_back, come_back_20s_before_midnight, fill_box_by_box, march, open_example, open_filled_sitting, open_from_shelf, open_sitting, step }
+import ../steps {
+  add_bottle, choose_week, come_back, come_back_20s_before_midnight, fill_box_by_box, march,
+  open_example, open_filled_sitting, open_from_shelf, open_sitting, step,
+}
 
 with test_tabs
 

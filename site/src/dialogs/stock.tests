@@ -1,5 +1,7 @@
 import test_tabs { css, wait }
-import ../steps { add_refill, come_back, drawn, instruction, open_example, open_from_shelf, recount, step, totals }
+import ../steps {
+  add_refill, come_back, drawn, instruction, open_example, open_from_shelf, recount, step, totals,
+}
 
 with test_tabs
 

@@ -50,7 +50,13 @@ view Target(at: Compartment, portion: Portion, is_next: Bool) {
     class.gap={gap_count > 0}
     aria-label="{words.compartment(state.cabinet.span.origin, at)}: {tablets.phrase(portion.dose)}"
     aria-pressed={is_placed}
-    on.press={if is_placed { await routine.undo(portion, at) } else { routine.tick_off(portion.bottle_id, [at]) }}
+    on.press={
+      if is_placed {
+        await routine.undo(portion, at)
+      } else {
+        routine.tick_off(portion.bottle_id, [at])
+      }
+    }
   >
     <b class="figure">{tablets.number(portion.dose)}</b>
     <Pills look={portion.look} dose={portion.dose}/>

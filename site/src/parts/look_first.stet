@@ -1,4 +1,4 @@
-// An old save can't settle what its earlier boxes hold, so a lit dose may already be in one.
+// An old save can't settle what its kept boxes hold, so a lit dose may already be in one.
 import ../rules/bottle { Bottle }
 import ../rules/span { DatedBox }
 import ../state

@@ -45,5 +45,9 @@ pub fn name(boxes: [DatedBox]) -> Text {
 // Gives "Sunday morning in the box for Mar 7 to Mar 13", or just "Sunday morning".
 pub fn compartment(at: Compartment) -> Text {
   within = words.compartment(state.cabinet.span.origin, at)
-  if state.has_several_boxes { "{within} in {name([state.cabinet.span.box_for(at)])}" } else { within }
+  if state.has_several_boxes {
+    "{within} in {name([state.cabinet.span.box_for(at)])}"
+  } else {
+    within
+  }
 }

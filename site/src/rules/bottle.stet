@@ -12,7 +12,8 @@ pub data Bottle is Json { key id: Int, medicine: Medicine, fill: Fill, passed_ov
 
 // The compartment that the bottle fills next, if it has any lit.
 pub fn Bottle.next_dose(self) -> Compartment? {
-  claim result is none or (result is some(at) and at < @fill.cells.size and @fill.status(at) == :lit)
+  claim result is none
+    or (result is some(at) and at < @fill.cells.size and @fill.status(at) == :lit)
   claim every at in 0..@fill.cells.size {
     if @fill.status(at) == :lit { result is some(next) and next <= at }
   }

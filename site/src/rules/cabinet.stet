@@ -145,7 +145,7 @@ pub fn Cabinet.bottle(self, id: Int) -> Bottle? {
 pub fn Cabinet.is_over(self) -> Bool { @passed == @span.size() }
 
 // Whether the device has given a later date than `today`. Only today's doses can be passed over, so
-// a later one shows that too.
+// a later one that's closed shows that too.
 pub fn Cabinet.has_date_gone_back(self, today: Day) -> Bool {
   claim result == any at in 0..@span.size() {
     day = @span.origin + at / 4

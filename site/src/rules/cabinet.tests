@@ -107,7 +107,7 @@ test "today's gap is kept when the next week is started, and yesterday's isn't" 
   }
 }
 
-test "the old box's gaps outlast a week that's chosen and never filled" {
+test "a kept box's gaps outlast a week that's chosen and never filled" {
   var cabinet = filled_cabinet()
   today = sunday - 6
   cabinet.move_to(sunday + 7, today)

@@ -97,7 +97,7 @@ pub fn Directions.end_of_step(self, index: Size) -> Int? {
   try @last_day
 }
 
-// The dose for one compartment of the week that begins on `start`.
+// The dose for one compartment, where those are numbered from the morning of `start`.
 pub fn Directions.dose_for(self, start: Int, at: calendar.Compartment) -> Dose {
   // Each day's four compartments get that day's doses, from morning to bedtime. This is spelled
   // out, so that it shares no mistake with the calendar's functions.

@@ -3,8 +3,8 @@ import json { Json }
 import ./calendar { Boundary, Compartment }
 import ./tablets { Count, Dose, Halves }
 
-// An earlier version could fill next week while the box in use was short. Only a dose that it left
-// so is `is_out_of_turn`, and only until that dose comes out.
+// An old save can have next week's doses in while a kept box is short. Only such a dose is
+// `is_out_of_turn`, and only until it comes out.
 pub data Cell is Json { dose: Dose, is_placed: Bool = false, is_out_of_turn: Bool = false }
 
 pub fn amount_placed(cell: Cell) -> Dose {
@@ -394,7 +394,7 @@ pub fn Fill.resized(self, doses: [Dose]) -> Fill {
   }
 }
 
-// Puts the compartments of earlier boxes in front, for a week that was saved without them.
+// Puts the compartments of kept boxes in front, for an old save that lacks them.
 // `passed` of those are behind the person.
 pub fn Fill.preceded_by(self, earlier: [Cell], passed: Boundary) -> Fill {
   require passed <= earlier.size

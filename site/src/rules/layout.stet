@@ -14,7 +14,7 @@ pub FirstLid is Json
 
 pub data Layout is Json { first_lid: FirstLid = :sunday, missing_rows: List<TimeOfDay> = [] }
 
-// Which day of the week being filled is in each column, from left to right.
+// Which day of the box that begins on `start` is in each column, from left to right.
 pub fn Layout.columns(self, start: Day) -> List<Int> {
   // The days run in order from the leftmost lid, so each is drawn once and under its own weekday.
   claim result.size == 7

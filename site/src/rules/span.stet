@@ -35,7 +35,7 @@ pub Span is Json
 
 pub fn Span.new(start: Day) -> Span { Span { origin: start, start, kept: Map() } }
 
-// The span for a week that was saved with the `days` of earlier boxes, but not where those began.
+// The span for an old save, which has some `days` of its kept boxes, but not where those began.
 // They're taken to lie whole weeks from `start`, and to run from their first such day to their
 // last.
 pub fn Span.around(start: Day, days: [Day]) -> Span {
@@ -133,7 +133,7 @@ pub fn Span.moved_to(self, start: Day, today: Day, use: Use) -> Span {
     }
   }
 
-  // Days that were emptied stay with their old box, until something is done in a new one.
+  // Days that were emptied stay with their kept box, until something is done in a new one.
   claim every day, box in @kept {
     if day >= today and box.use == :touched and use != :touched { result.kept.get(day) == box }
   }

@@ -14,7 +14,7 @@ test "a box is kept whole until its last day is over" {
   expect after([(:touched, 14)], today: 14) == []
 }
 
-test "days that were emptied and then skipped go back to their old boxes" {
+test "days that were emptied and then skipped go back to their kept boxes" {
   expect after([(:touched, 14), (:touched, 12)]) == [(7, 11)]
   use = each(Use.plan, Use.waiting)
   expect after([(:touched, 14), (:touched, 12), (use, 21)]) == [(7, 13), (14, 20)]

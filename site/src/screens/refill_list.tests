@@ -1,5 +1,9 @@
 import test_tabs { BrowserTab, css, open_tab }
-import ../steps { add_refill, choose_week, come_back, drawn, fill_box_by_box, fill_dose_by_dose, holds, open_example, open_filled_example, open_filled_from_a, open_filled_sitting, open_sitting, orders, set_boxes, step, type_label, weekdays }
+import ../steps {
+  add_refill, choose_week, come_back, drawn, fill_box_by_box, fill_dose_by_dose, holds,
+  open_example, open_filled_example, open_filled_from_a, open_filled_sitting, open_sitting, orders,
+  set_boxes, step, type_label, weekdays,
+}
 
 with test_tabs
 

@@ -1,5 +1,5 @@
-// A week as it was saved before boxes were kept. Of an earlier box, it has only the doses and gaps
-// that were still to come when the person moved on.
+// An old save, which has one week and no whole record of a kept box. `earlier_doses` and
+// `earlier_gaps` are what was still to come in such a box when the person moved on.
 part of cabinet
 
 pub data EarlierDose is Json { day: Int, time_of_day: TimeOfDay, dose: Dose }
@@ -28,7 +28,7 @@ pub data WeekV1 {
     and (every _, bottle in bottles { bottle.is_sound(start) })
     and have_ids(bottles, open_id, next_id)
 
-// The limit leaves room to add the earlier doses. No count from the forms could come near it.
+// The limit leaves room to add the kept boxes' doses. No count from the forms could come near it.
 fn BottleV1.is_sound(self, start: Day) -> Bool {
   @fill.starting <= (1 << 62)
     and @fill.cells.size == compartments_per_box
@@ -68,15 +68,15 @@ fn WeekV1.upgraded(self) -> Save {
 fn WeekV1.span(self) -> Span {
   claim result.start == @start and result.box_count == 1
 
-  // Every earlier box that's brought over is in doubt.
+  // Every kept box that's brought over is in doubt.
   claim every _, box in result.kept { box.is_in_doubt }
 
   filled = @bottles.flat_map(bottle => bottle.earlier_doses.filter_map(it => Day.of(it.day)))
   Span.around(@start, filled + @earlier_gaps.filter_map(gap => Day.of(gap.day)))
 }
 
-// An earlier dose is taken to be what the directions now give, since the person had to say that
-// they'd changed it by hand before those were saved.
+// A dose in a kept box is taken to be what the directions now give, since the person had to say
+// that they'd changed it by hand before those were saved.
 fn BottleV1.upgraded(self, span: Span) -> Bottle {
   require @is_sound(span.start)
   proved require span.box_count == 1

@@ -1,4 +1,4 @@
-// Opens saves from before boxes were kept. saving.tests has the later ones.
+// Opens old saves, which are each a `WeekV1`. saving.tests has those with today's layout.
 import test_tabs
 import ./save_helpers { boxes, dates, march, open_on, saved_v1 }
 
@@ -9,7 +9,7 @@ test "an old week opens with its count, its doses, its gaps and what was counted
   expect cabinet.is_counted(2) and not cabinet.is_counted(6)
 }
 
-test "its earlier box is kept, and that box's gaps come first" {
+test "an old week's kept box is brought over, and its gaps come first" {
   cabinet = open_on(1, saved_v1([7, 8, 9, 10], [11, 12, 13], 4))
   expect boxes(cabinet) == [(7, 13), (14, 20)] and cabinet.bottles[0].fill.left == 2 * 4
   expect dates(cabinet, :placed) == [7, 8, 9, 10] and dates(cabinet, :lit) == [11, 12, 13, 14]
