@@ -46,6 +46,7 @@ test "a spilled compartment is written off after a yes, and is filled and counte
   ask(tab, "Tuesday evening")
   expect question(tab)
     == ["Write off Tuesday evening, Mar 9?", "{warning} It held: • 1 tablet of A"]
+  expect tab.count(css("[aria-busy=true]")) == 0
   if each(false, true) { tab.press("escape") } else { tab.click("Go back") }
   expect tab.stored(:unsent, "week") == before
 

@@ -5,7 +5,8 @@ import ../presses
 import ../rules/cabinet { Cabinet }
 import ../state
 
-// Whether the open question has a list, which style.css then makes room for.
+// Whether a question about the cabinet is open, and has a list, which style.css makes room for.
+pub var is_open = false
 pub var is_showing_list = false
 
 // A long name wraps, so each line needs a mark to show where it begins.
@@ -50,7 +51,7 @@ pub fn confirm_if_unchanged(
   claim if result { confirm_deliberately returned true }
 
   asked_about = copy state.cabinet
-  @is_showing_list = has_list
+  (@is_open, @is_showing_list) = (true, has_list)
   is_accepted = await confirm_deliberately(
     title,
     detail,
@@ -58,7 +59,7 @@ pub fn confirm_if_unchanged(
     decline: decline,
     is_destructive: is_destructive,
   )
-  @is_showing_list = false
+  (@is_open, @is_showing_list) = (false, false)
   is_accepted and check_unchanged(asked_about)
 }
 

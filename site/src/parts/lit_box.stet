@@ -50,7 +50,7 @@ view Target(at: Compartment, portion: Portion, is_next: Bool) {
     class.gap={gap_count > 0}
     aria-label="{words.compartment(state.cabinet.span.origin, at)}: {tablets.phrase(portion.dose)}"
     aria-pressed={is_placed}
-    on.press={
+    on.click={
       if is_placed {
         await routine.undo(portion, at)
       } else {

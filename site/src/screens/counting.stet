@@ -66,7 +66,9 @@ pub view Counting() {
     if was_counted and day_to_count(@shown) is none { @looked_at = none }
   }
 
-  fn spill(at: Compartment) {
+  action spill(at: Compartment) {
+    skip if running
+
     if not presses.admit() or not await take_out.confirm_spill(at) { return }
     look_at(state.cabinet.span.box_for(at))
     state.change(cabinet => cabinet.spill(at))
@@ -76,7 +78,7 @@ pub view Counting() {
   <div class="screen">
     <section class="card stack guide">
       if @day is some(day) {
-        <DayCount box={@shown} day={day} on.done={finish_day(value)} on.spill={await spill(value)}/>
+        <DayCount box={@shown} day={day} on.done={finish_day(value)} on.spill={spill(value)}/>
       } else if not state.cabinet.is_filled(@shown) {
         <h2>"The count comes last"</h2>
         <p>
@@ -119,7 +121,7 @@ view CountedWell(box: DatedBox, at: Compartment, is_current: Bool, on.choose) {
     class.gap={portions.any(it => it.is_gap())}
     class.current={is_current}
     aria-label={describe(box, at, portions)}
-    on.press={on.choose()}
+    on.click={on.choose()}
   >
     <b class="figure">"{contents.pieces(state.cabinet.bottles, at).total()}"</b>
     <Tablets portions={portions}/>
@@ -156,7 +158,7 @@ view DayCount(box: DatedBox, day: Int, on.done: Bool, on.spill: Compartment) {
   }
   <ul class="compartments" tabindex="-1">
     for at in if @to_count.is_empty() { compartments_of(box, day) } else { @to_count } {
-      <Breakdown at={at} on.spill={await on.spill(at)}/>
+      <Breakdown at={at} on.spill={on.spill(at)}/>
     }
   </ul>
   <StepButton handler_admits on.press={mark_counted()}>
@@ -182,7 +184,7 @@ view Breakdown(at: Compartment, on.spill) {
           <RoutineButton
             class="small end"
             aria-label="It spilled: {words.compartment(state.cabinet.span.origin, at)}"
-            on.press={await on.spill()}
+            on.click={on.spill()}
           >
             "It spilled"
           </RoutineButton>

@@ -52,7 +52,7 @@ pub view OpenBottle(bottle: Bottle, shown: DatedBox) {
     if state.cabinet.span.day_of(at) == state.today {
       <div class="row">
         <span class="warning">"Today's dose. Already taken?"</span>
-        <RoutineButton class="small end" on.press={await routine.pass_over(bottle.id, at)}>
+        <RoutineButton class="small end" on.click={await routine.pass_over(bottle.id, at)}>
           "Its time has passed"
         </RoutineButton>
       </div>
@@ -84,7 +84,7 @@ pub view BottleDetails(bottle: Bottle, box: DatedBox) {
         <RoutineButton
           class="small"
           on.mousedown={event.prevent_default()}
-          on.press={routine.tick_off(bottle.id, lit_here)}
+          on.click={routine.tick_off(bottle.id, lit_here)}
         >
           "I've filled all {lit_here.size} lit ones"
           if state.has_several_boxes { " for {words.dates(box)}" }
