@@ -12,8 +12,7 @@ To start it, you need Stet, and Node 22.15 or later. Run this, and open the addr
 
 ## Filling a box
 
-This example has four made-up medicines. Its dates are those that you'd see on Monday, March 1,
-2027.
+This example has four made-up medicines, and the dates that you'd see on Monday, March 1, 2027.
 
 1. Choose **Try an example**. The Bottles step lists the four labels, beside the box for Mar 7 to
    Mar 13. Fictatin "Runs out before Thursday bedtime, 3 tablets short."
@@ -22,8 +21,10 @@ This example has four made-up medicines. Its dates are those that you'd see on M
 3. Press **It's in**, or Enter, after each dose. When the page says "It should now hold 26 tablets",
    choose **Close the bottle**. Fill from the other three in the same way.
 4. Choose **Count the compartments**. Sunday's list begins with "Morning: 4 whole". Press **These
-   match** for each of the seven days, and the page says "Counted, with 3 gaps".
-5. Choose **See the refill list**. It has two orders, which you can copy or print:
+   match** for each of the seven days, and the page says "Counted, with 3 gaps". Those are the three
+   doses that Fictatin couldn't give.
+5. Choose **See the refill list**. It looks ahead to your next sitting, when you'll fill the
+   following week's box, and has two orders to copy or print:
    - Fictatin: "Get at least 3 tablets before Thursday bedtime, Mar 11, or 10 to cover the next
      sitting too."
    - Demoxin: "Get at least 3 tablets before Sunday, Mar 14."
@@ -95,9 +96,9 @@ first day or later, in any box, even if a wrong date had closed them. The except
 new sitting's days that went in before one of the same bottle's that you passed over. The new boxes
 hold nothing else, and every other dose from today on stays in its compartment.
 
-**A sitting that you've begun is kept.** Its coming days are kept if it has a tablet in it, if
-changed directions or a spill have just emptied it, or if it has coming gaps and nothing lit. They
-stay kept whichever weeks you choose, unless you drop the box that's on them.
+**A sitting that has a tablet in it is kept.** So is one that changed directions or a spill have
+just emptied, or that has coming gaps and nothing lit. Its coming days stay kept whichever weeks you
+choose, unless you drop the box that's on them.
 
 **Raising the number of boxes adds empty ones, and lowering it drops the last ones** and calls back
 their tablets. The boxes that stay keep their tablets and their counts. The change is refused just
