@@ -1,7 +1,7 @@
 // Follows people who start another week while a box is still in use.
 import test_tabs { BrowserTab, css }
 import ./steps {
-  add_refill, choose_week, come_back, drawn, fill_dose_by_dose, follow_the_light, holds,
+  add_refill, box_tabs, choose_week, come_back, drawn, fill_dose_by_dose, follow_the_light, holds,
   instruction, ledger_figures, look_at, march, open_example, open_filled_example,
   open_filled_from_a, open_from_shelf, pass_over_sunday_morning, recount, step, totals, type_label,
   type_week, weekdays,
@@ -69,7 +69,7 @@ test "a refill goes to the first box's gaps before the second's" {
 
   tab.click("Bottles")
   expect tab.has_text(css(".stock"), "Holds 0 tablets.")
-  expect tab.texts(css(".box-tabs [role=tab]")) == ["Mar 7 to Mar 13", "Mar 14 to Mar 20 7 gaps"]
+  expect box_tabs(tab) == ["Mar 7 to Mar 13", "Mar 14 to Mar 20 7 gaps"]
   tab.click("Refills")
   expect tab.texts(css(".order")) == [
     "Get at least 7 tablets before Sunday evening, Mar 14, or 14 to cover the next sitting too.",

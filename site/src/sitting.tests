@@ -214,7 +214,7 @@ test "boxes that lose the same doses share a sentence" {
   ]
 }
 
-// Two rows of tabs get 108 pixels, which leaves room for the box below them.
+// Two rows of tabs, with their gaps, fit in 108 pixels.
 test "on a phone, up to twelve boxes take two rows, and each shows its gaps" {
   set_time_limit(120s)
   (boxes, date, shown) = each((4, "2027-03-28", 7), (6, "2027-04-18", 12))
