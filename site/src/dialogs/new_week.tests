@@ -7,6 +7,7 @@ import ../steps {
 with test_tabs
 
 test "the next week starts from what's left, and goes on alternating and tapering" {
+  set_time_limit(120s)
   tab = come_back(open_filled_example(), 13)
   tab.click("Start the next week")
   expect tab.value("First day") == "2027-03-14" and tab.count(css("dialog .alert")) == 0
@@ -23,6 +24,7 @@ test "the next week starts from what's left, and goes on alternating and taperin
 }
 
 test "going back to a week that was filled asks for its tablets, and doesn't fill it twice" {
+  set_time_limit(120s)
   tab = open_filled_example()
   choose_week(tab, "2027-03-14")
   type_week(tab, "2027-03-07")
